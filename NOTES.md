@@ -1,0 +1,46 @@
+# Notes
+
+## Open questions
+The brief doesn't say, so each of these has a working answer that the owner may want to change.
+
+- **What if a family never records its weight?** The lot waits. The mediator can give a stage that hasn't begun to another family, or cancel the lot, but can't weigh in a family's place.
+- **Can one family do two stages?** No. A family has one trade, so every handover is between two families.
+- **Is a loss that's too small unusual?** Yes. Wet or padded plastic looks like that, so it's questioned too, and so is a gain.
+- **Does the app move money?** No. The pellet makers hold the proceeds. A payout is the mediator's word that the shares are final and are to be handed over.
+
+## Rules that must always hold
+
+### From the brief
+1. Nobody but my own family can record or change my family's weight. Nor can the mediator.
+2. A lot isn't paid out until the giver and the receiver have each recorded a weight at every handover.
+3. A lot isn't paid out while it has a loss outside the agreed range, or two weights that disagree, that the mediator hasn't settled.
+4. The families' shares add up to exactly the sale price, to the piastre, and none is below zero.
+5. Only a mediator sets the normal losses and the shares, and settles anything.
+
+### Added to keep the book fair
+6. I can't see the other family's weight until I've recorded mine, and once both are in, neither can change.
+7. A lot keeps the terms that it was opened under.
+8. Once a lot is paid out or canceled, its weights, price and shares never change.
+9. Only my family can say that it has received its share.
+10. Every change to a lot is written in its history, with who made it, and nothing there is changed or removed.
+
+### Who may see and do what
+| Who | Sees | Does |
+|-|-|-|
+| A visitor | Nothing | Creates an account, and signs in |
+| A newcomer, who has no family yet | Their own name | Waits for a mediator |
+| A member of a family | The terms, the families' names, and the lots that their family works on | Records and corrects their family's weights, writes notes, and confirms that its share came. Sorters open lots, and pellet makers record sales |
+| A mediator | Every lot, but not a weight that's waiting for the other family's. Everyone's name and email address | Adds families, invites people and places them, sets the terms, settles, reassigns, cancels, and releases payouts |
+| An admin | The same as a mediator | The same as a mediator, and gives roles |
+
+## Other rules that a user would notice
+- A mediator belongs to no family.
+- Weights are in kilograms to one decimal, up to 100,000. Money is in Egyptian pounds to the piastre, up to 100,000,000.
+- A lot is weighed four times, in order: by the sorters as it comes in, by both families at each of the two handovers, and by the pellet makers at the end.
+- Two weights agree if they differ by no more than the terms' tolerance, as a part of the larger. The weight that counts is then halfway between them, rounded down.
+- A family may correct its own weight until a loss has been worked out from it, or the other family's is in. After that only the mediator can say which weight counts, and the recorded ones stay beside it.
+- A loss that's exactly on a limit of its range is normal.
+- A settlement is for the weights that the mediator saw. If one of those changes, it lapses with its deduction, and the loss is judged afresh.
+- In settling a loss, the mediator may deduct an amount from that family's share. It's never more than the share, and the other two families get half each.
+- An odd piastre goes to the family that's earlier in the chain.
+- Shares are shown as soon as the pellets sell, and can still change until the payout. Until then the pellet makers or the mediator may correct the sale.
