@@ -1,0 +1,30 @@
+// Small views that several screens use.
+import icons { Icon }
+import messages { translate }
+import widgets/dialog
+import ../../share/stages { Stage }
+
+// Its color comes from the `stage-…` class of an element around it.
+pub view StageIcon(stage: Stage) {
+  <span class="stage-icon">
+    match stage {
+      :sorting => <Icon name={icons.hand}/>
+      :washing => <Icon name={icons.droplets}/>
+      :pelleting => <Icon name={icons.grip}/>
+    }
+  </span>
+}
+
+pub view FormDialog(title: Str, on.close, children: view()) {
+  <dialog.Dialog class="form-dialog" aria-label={title} on.close={on.close()}>
+    <h2>{title}</h2>
+    children()
+  </dialog.Dialog>
+}
+
+pub view FormButtons(label: Str, on.cancel) {
+  <footer>
+    <button class="primary">{label}</button>
+    <button type="button" on.click={on.cancel()}>{translate("Cancel")}</button>
+  </footer>
+}

@@ -1,0 +1,44 @@
+// The frame around every screen that needs an account.
+import avatar { Avatar }
+import icons { Icon }
+import messages { translate }
+import router
+import widgets/dialog
+import widgets/toasts
+import ../../src/account
+import ./layout { Layout }
+
+pub view Shell(children: view()) in Layout {
+  live me = await Server.account.me()
+
+  // Two families stand at one handover, and each should see the other's entry arrive.
+  task live { await Server.follow_changes() }
+
+  <div class="shell side">
+    <header>
+      <a class="brand" href="/"><Icon name={icons.scale}/>{translate("Weight Book")}</a>
+      <nav>
+        if @me.is_mediator {
+          <NavLink to="families"><Icon name={icons.users}/>{translate("Families")}</NavLink>
+        }
+      </nav>
+      <div class="row">
+        <a class="me" href="/account" aria-label={translate("Your account")}>
+          <Avatar name={@me.name}/>
+          <span class="wide-only">{@me.name}</span>
+        </a>
+      </div>
+    </header>
+    <main class="flow">children()</main>
+  </div>
+  <dialog.ConfirmDialog/>
+  <toasts.ToastList/>
+}
+
+view NavLink(to: Str, children: view()) {
+  live is_current = (router.segments().first() else "") == to
+
+  <a href="/{to}" aria-current={if @is_current { "page" }}>
+    children()
+  </a>
+}

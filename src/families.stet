@@ -1,0 +1,40 @@
+// The family workshops.
+import calls { Edit }
+import unicode
+import server/backend { Staff, Tx }
+import ../share/stages { Stage }
+import ./state { State }
+
+pub type FamilyName = state.FamilyName
+
+pub data Family { key id: Text, name: FamilyName, trade: Stage }
+
+export query list(_: Staff, db: State) -> List<Family> {
+  db.families.all()
+    .map(row => Family { id: row.key(), name: row.value().name, trade: row.value().trade })
+}
+
+export mutation add(_: Staff, edit db: State, edit tx: Tx, name: FamilyName, trade: Stage) -> Text {
+  id = tx.new_id()
+  check_name_is_free(db, id, name)
+  db.families.insert(id, state.Family { name, trade })
+  id
+}
+
+export mutation rename(_: Staff, edit db: State, id: Text, name: Edit<FamilyName>) -> FamilyName {
+  var family = db.families.get(id) else fail calls.not_found()
+  family.name = name.over(family.name)
+  check_name_is_free(db, id, family.name)
+  db.families.put(id, family)
+  family.name
+}
+
+// Sorters pick a family by its name, so two that read alike could send a share to the wrong one.
+fn check_name_is_free(db: State, own_id: Str, name: Str) {
+  wanted = unicode.name_key(name)
+  for row in db.families.all() {
+    if row.key() != own_id and unicode.name_key(row.value().name) == wanted {
+      fail calls.invalid("Another family has that name.", field: "name")
+    }
+  }
+}
