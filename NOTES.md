@@ -29,7 +29,7 @@ The brief doesn't say, so each of these has a working answer that the owner may 
 |-|-|-|
 | A visitor | Nothing | Creates an account, and signs in |
 | A newcomer, who has no family yet | Their own name | Waits for a mediator |
-| A member of a family | The terms, the families' names, and the lots that their family works on | Records and corrects their family's weights, writes notes, and confirms that its share came. Sorters open lots, and pellet makers record sales |
+| A member of a family | The terms, the families and who is in them, and the lots that their family works on | Records and corrects their family's weights, writes notes, and confirms that its share came. Sorters open lots, and pellet makers record sales |
 | A mediator | Every lot, but not a weight that's waiting for the other family's. Everyone's name and email address | Adds families, invites people and places them, sets the terms, settles, reassigns, cancels, and releases payouts |
 | An admin | The same as a mediator | The same as a mediator, and gives roles |
 

@@ -3,6 +3,7 @@ import calls
 import server/backend { Password, Session, User }
 import ../share/joining { anyone_may_join }
 import ./account_mail
+import ./families
 import ./roles { Role }
 import ./state { database, State }
 
@@ -10,11 +11,12 @@ pub type UserName = state.UserName
 
 pub fn name_of(db: State, user_id: Str) -> Text { db.names.get(user_id) else "" }
 
-pub data Me { name: Text, is_mediator: Bool, is_admin: Bool }
+pub data Me { name: Text, family: families.Family?, is_mediator: Bool, is_admin: Bool }
 
 export query me(user: User, db: State) -> Me {
   Me {
     name: name_of(db, user.id),
+    family: if db.actor(user.id, user.role) is :family(id) { families.shown(db, id) } else { none },
     is_mediator: roles.mediates(user.role),
     is_admin: user.role >= Role.admin.rank(),
   }

@@ -1,17 +1,29 @@
 // The family workshops.
 import calls { Edit }
 import unicode
-import server/backend { Staff, Tx }
+import server/backend { Staff, Tx, User }
 import ../share/stages { Stage }
+import ./access
+import ./account
 import ./state { State }
 
 pub type FamilyName = state.FamilyName
 
-pub data Family { key id: Text, name: FamilyName, trade: Stage }
+pub data Family { key id: Text, name: FamilyName, trade: Stage, members: List<Text> }
 
-export query list(_: Staff, db: State) -> List<Family> {
-  db.families.all()
-    .map(row => Family { id: row.key(), name: row.value().name, trade: row.value().trade })
+export query list(user: User, db: State) -> List<Family> {
+  _ = access.insider(db, user)
+  db.families.all().keys().filter_map(id => shown(db, id))
+}
+
+pub fn shown(db: State, id: Str) -> Family? {
+  state.Family { name, trade } = try db.families.get(id)
+  var members = List<Text>()
+  for row in db.memberships.all() {
+    if row.value() == id { members.push(account.name_of(db, row.key())) }
+  }
+
+  Family { id, name, trade, members }
 }
 
 export mutation add(_: Staff, edit db: State, edit tx: Tx, name: FamilyName, trade: Stage) -> Text {

@@ -1,20 +1,21 @@
-import test_tabs { open_tab }
-import server/scenarios { TestClient, anonymous, checkpoint }
-import ./account { mailed_code, signed_in }
+import test_tabs { css }
+import server/scenarios { TestClient, anonymous, becomes_true, checkpoint }
+import ./account { joined, mailed_code, signed_in }
 import ./main { play }
 import ./people
 import ./reset
 import ./roles { Role }
+import ./families
 
 // Returns someone whom the admin has invited, and their account's id.
-pub fn invited(name: Str, role: Role = :member) -> (TestClient, Text) {
+pub fn invited(name: Str, role: Role = :member, family_id: Text? = none) -> (TestClient, Text) {
   (admin, since) = (signed_in("admin"), checkpoint())
-  admin.send(Server.people.invite(name, "{name}@example.com", role))
+  admin.send(Server.people.invite(name, "{name}@example.com", role, family_id))
   anonymous().send(Server.reset.set_password(mailed_code(name, since), "a-password"))
   (signed_in(name), id_of(admin, name))
 }
 
-fn id_of(staff: TestClient, name: Str) -> Text {
+pub fn id_of(staff: TestClient, name: Str) -> Text {
   everyone = staff.send(Server.people.list())
   copy (everyone.first_where(it => it.email == "{name}@example.com") else panic("not listed")).id
 }
@@ -22,7 +23,8 @@ fn id_of(staff: TestClient, name: Str) -> Text {
 test "an admin invites someone as a mediator, demotes them, and disables them"
     with scenarios, test_tabs {
   play(() => {
-    (office, since) = (signed_in("admin").open_tab("/people"), checkpoint())
+    (office, since) = (signed_in("admin").open_tab("/families/people"), checkpoint())
+    office.click("Invite someone")
     office.type("Their name", "ann")
     office.type("Their email", "ann@example.com")
     office.type("Their role", "mediator")
@@ -31,9 +33,11 @@ test "an admin invites someone as a mediator, demotes them, and disables them"
 
     ann = signed_in("ann")
     expect ann.send(Server.people.list()).size == 2
-    office.click("Make ann@example.com member")
+    office.click("Change ann@example.com")
+    office.click("Change role to Family member")
     expect ann.send(Server.people.list()) fails e and e.kind is :forbidden
-    office.click("Disable ann@example.com")
+    office.click("Change ann@example.com")
+    office.click("Disable")
     expect ann.send(Server.people.list()) fails e and e.kind is :signed_out
   })
 }
@@ -55,5 +59,40 @@ test "an admin can disable another, even the first, but not themselves" with sce
     ann.send(Server.people.set_disabled(id_of(ann, "admin"), true))
     expect first.send(Server.people.list()) fails e and e.kind is :signed_out
     expect ann.send(Server.people.set_disabled(ann_id, true)) fails e and e.kind is :forbidden
+  })
+}
+
+test "a newcomer sees nothing until a mediator places them in a family" with scenarios, test_tabs {
+  play(() => {
+    (admin, ann) = (signed_in("admin"), joined("ann"))
+    hanna = admin.send(Server.families.add("Hanna", :sorting))
+    (office, home) = (admin.open_tab("/families/people"), ann.open_tab("/"))
+    expect home.has_text(css("main"), "ask the mediator to place you")
+    expect ann.send(Server.families.list()) fails e and e.kind is :forbidden
+    placing = Server.people.place(id_of(admin, "ann"), Edit.of(none, some(hanna)))
+    expect ann.send(placing) fails e and e.kind is :forbidden
+
+    office.click("Change ann@example.com")
+    office.click("Choose their family")
+    office.type("Their family", "Hanna (Sorting)")
+    office.click("Save")
+    expect office.texts(css("tbody tr"))
+      == ["Admin admin@example.com Admin", "ann ann@example.com Hanna"]
+    expect becomes_true(5s, () => home.texts(css(".me small")) == ["Hanna"])
+    expect ann.send(Server.families.list())[0].members == ["ann"]
+  })
+}
+
+test "nobody is both a mediator and in a family" with scenarios {
+  play(() => {
+    admin = signed_in("admin")
+    hanna = admin.send(Server.families.add("Hanna", :sorting))
+    ((_, member), (_, mediator)) = (invited("ann", family_id: hanna), invited("bo", :mediator))
+    refusal = "A mediator can't also be in a family."
+    expect admin.send(Server.people.set_role(member, :mediator)) fails e and e.message == refusal
+    placing = Server.people.place(mediator, Edit.of(none, some(hanna)))
+    expect admin.send(placing) fails e and e.message == refusal
+    inviting = Server.people.invite("cy", "cy@example.com", :mediator, hanna)
+    expect admin.send(inviting) fails e and e.message == refusal
   })
 }

@@ -15,13 +15,26 @@ pub type FamilyName = Text
 
 pub data Family { name: FamilyName, trade: Stage }
 
+// Whom someone acts for. A newcomer has an account, but no family yet.
+pub type Actor = mediator | family(id: Text) | newcomer
+
 pub type State {
   // By user id. Show these to others, and not email addresses.
   pub names: store.Table<Text, UserName> = store.Table(),
-  pub families: store.Table<Text, Family> = store.Table(),  // by id
+  pub families: store.Table<Text, Family> = store.Table(),   // by id
+  pub memberships: store.Table<Text, Text> = store.Table(),  // a family's id, by user id
 }
 
 pub State is store.Tables
+
+pub fn State.actor(self, user_id: Str, rank: Int) -> Actor {
+  // The rules and the mutations both call this, so only these claims would notice a mistake in it.
+  claim (result is :mediator) == (rank >= 1)
+  claim if result is :family(family_id) { @memberships.row(user_id) == family_id }
+
+  if roles.mediates(rank) { return :mediator }
+  :family(@memberships.get(user_id) else return :newcomer)
+}
 
 pub const database = saved_state.Database<State>.new()
 
@@ -44,7 +57,7 @@ pub State is saved_state.Stored {
   // This runs after every change, and nothing is saved if a rule is broken. Each `proved require`
   // also has `stet prove` show that no mutation can break that rule.
   fn rules(before: State, after: State, edit tx: saved_state.Tx) {
-    State { names, families } = after
+    State { names, families, memberships } = after
     is_mediator = roles.mediates(tx.role)
 
     only_own_name = names.all_changes(before.names, (user_id, _, _) => user_id == tx.user_id)
@@ -57,5 +70,9 @@ pub State is saved_state.Stored {
     kept_families =
       tx.keeps_rule("only a mediator changes a family, and never its trade", families_last)
     proved require kept_families
+
+    placed_fairly = memberships.all_changes(before.memberships, (_, _, _) => is_mediator)
+    kept_places = tx.keeps_rule("only a mediator says who is in a family", placed_fairly)
+    proved require kept_places
   }
 }

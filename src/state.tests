@@ -1,10 +1,12 @@
 // These tests break each rule in `State.rules` on purpose. The mutations never do, so nothing else
 // would notice if a rule were weakened or removed.
 
+// Each stage has a family with one member, and the stage's name is the id of both.
 fn sample_state() -> State {
   var sample = State {}
   for trade in Stage.all {
     sample.families.insert(trade.name, Family { name: trade.name, trade })
+    sample.memberships.insert(trade.name, trade.name)
   }
 
   sample
@@ -32,4 +34,10 @@ test "only a mediator adds or renames a family, which keeps its trade and is nev
   expect broken_rule("ann", db => db.families.put(id, hanna)) is not none
   expect broken_rule("mediator", db => db.families.put("washing", hanna)) is not none
   expect broken_rule("mediator", db => db.families.remove("washing")) is not none
+}
+
+test "only a mediator says who is in a family" {
+  expect broken_rule("mediator", db => db.memberships.put("sorting", "washing")) is none
+  expect broken_rule("sorting", db => db.memberships.put("sorting", "washing")) is not none
+  expect broken_rule("sorting", db => db.memberships.remove("washing")) is not none
 }

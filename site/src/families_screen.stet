@@ -1,6 +1,7 @@
 // The mediator's list of the family workshops, by trade.
 import editing { Draft }
 import icons { Icon }
+import locale
 import messages { translate }
 import ../../share/stages { Stage }
 import ../../src/families { Family }
@@ -16,6 +17,7 @@ view FamiliesScreen() at "/families" in Shell {
   <title>{translate("Families")}</title>
   <header>
     <h1>{translate("Families")}</h1>
+    <a class="button" href="/families/people">{translate("People")}</a>
     <button class="primary" on.click={@is_adding = true}>{translate("Add a family")}</button>
   </header>
   <div class="columns thirds">
@@ -42,7 +44,18 @@ view FamilyRow(family: Family) {
   var is_renaming = false
 
   <li>
-    <div><strong>{family.name}</strong></div>
+    <div>
+      <strong>{family.name}</strong>
+      <small>
+        {
+          if family.members.is_empty() {
+            translate("Nobody yet")
+          } else {
+            locale.list(family.members)
+          }
+        }
+      </small>
+    </div>
     <button
       class="ghost icon"
       aria-label={say(:rename(family.name))}

@@ -25,7 +25,18 @@ pub view Shell(children: view()) in Layout {
       <div class="row">
         <a class="me" href="/account" aria-label={translate("Your account")}>
           <Avatar name={@me.name}/>
-          <span class="wide-only">{@me.name}</span>
+          <span class="wide-only">
+            {@me.name}
+            <small>
+              {
+                if @me.is_mediator {
+                  translate("Mediator")
+                } else {
+                  @me.family?.name else translate("No family yet")
+                }
+              }
+            </small>
+          </span>
         </a>
       </div>
     </header>

@@ -8,6 +8,11 @@ view TodayScreen() at "/" in Shell {
 
   <title>{translate("Weight Book")}</title>
   <h1>{say(:greeting(@me.name))}</h1>
+  if not @me.is_mediator and @me.family is none {
+    <p class="empty">
+      {translate("You've joined. Now ask the mediator to place you in your family's workshop.")}
+    </p>
+  }
 }
 
 table Say              | text: Literal? {
