@@ -1,2 +1,12 @@
 // The three stages that every lot goes through, in order. A different family does each.
 pub type Stage = sorting | washing | pelleting
+
+pub data PerStage<T> { sorting: T, washing: T, pelleting: T }
+
+pub fn PerStage.at<T>(self, stage: Stage) -> edit T {
+  match stage {
+    :sorting => @sorting
+    :washing => @washing
+    :pelleting => @pelleting
+  }
+}

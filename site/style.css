@@ -27,6 +27,11 @@
 .me { display: flex; align-items: center; gap: 0.6rem; color: inherit; text-decoration: none }
 .me small { display: block; color: var(--muted-foreground) }
 
+.facts { display: grid; gap: 0.5rem; margin: 0 }
+.facts > div { display: flex; justify-content: space-between; align-items: baseline; gap: 1rem }
+.facts dt { color: var(--muted-foreground); font-weight: normal }
+.facts dd { margin: 0; font-weight: 600; font-variant-numeric: tabular-nums; text-align: end }
+
 .doorway { max-width: 28rem }
 .masthead { display: grid; justify-items: center; gap: 0.5rem; text-align: center }
 .masthead svg { width: 3rem; height: 3rem; color: var(--primary-text) }

@@ -13,6 +13,7 @@ test "each route keeps users apart" with scenarios {
     :shared("/_calls/account/join"),
     :shared("/_calls/reset/*"),
     :shared("/_calls/families/list"),
+    :shared("/_calls/terms/editions"),
   ])
 }
 
@@ -47,7 +48,9 @@ fn set_up_users(name: Str) -> Customer {
   Customer {
     people: [user],
     staff: [copy admin, copy clerk],  // They may see every user's data.
-    staff_only: ["/_calls/people/*", "/_calls/families/add", "/_calls/families/rename"],
+    staff_only: [
+      "/_calls/people/*", "/_calls/families/add", "/_calls/families/rename", "/_calls/terms/set",
+    ],
     refused: [(signed_out, "/_calls/account/me"), (clerk, only_for_admins)],
     leavers: [(leaver, admin.new_call(Server.people.set_disabled(leaver_id, true)))],
   }

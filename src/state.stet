@@ -3,6 +3,7 @@
 import server/members
 import server/saved_state
 import server/store
+import ../share/agreement { Terms }
 import ../share/stages { Stage }
 import ./roles { Role }
 
@@ -15,6 +16,8 @@ pub type FamilyName = Text
 
 pub data Family { name: FamilyName, trade: Stage }
 
+pub data Edition { terms: Terms, user_id: Text, at: Moment }
+
 // Whom someone acts for. A newcomer has an account, but no family yet.
 pub type Actor = mediator | family(id: Text) | newcomer
 
@@ -23,6 +26,7 @@ pub type State {
   pub names: store.Table<Text, UserName> = store.Table(),
   pub families: store.Table<Text, Family> = store.Table(),   // by id
   pub memberships: store.Table<Text, Text> = store.Table(),  // a family's id, by user id
+  pub editions: store.Table<Int, Edition> = store.Table(),   // of the terms, counting from 1
 }
 
 pub State is store.Tables
@@ -35,6 +39,8 @@ pub fn State.actor(self, user_id: Str, rank: Int) -> Actor {
   if roles.mediates(rank) { return :mediator }
   :family(@memberships.get(user_id) else return :newcomer)
 }
+
+pub fn State.current_terms(self) -> Terms? { @editions.get(@editions.size())?.terms }
 
 pub const database = saved_state.Database<State>.new()
 
@@ -57,7 +63,7 @@ pub State is saved_state.Stored {
   // This runs after every change, and nothing is saved if a rule is broken. Each `proved require`
   // also has `stet prove` show that no mutation can break that rule.
   fn rules(before: State, after: State, edit tx: saved_state.Tx) {
-    State { names, families, memberships } = after
+    State { names, families, memberships, editions } = after
     is_mediator = roles.mediates(tx.role)
 
     only_own_name = names.all_changes(before.names, (user_id, _, _) => user_id == tx.user_id)
@@ -74,5 +80,9 @@ pub State is saved_state.Stored {
     placed_fairly = memberships.all_changes(before.memberships, (_, _, _) => is_mediator)
     kept_places = tx.keeps_rule("only a mediator says who is in a family", placed_fairly)
     proved require kept_places
+
+    only_added = editions.all_changes(before.editions, (_, was, _) => is_mediator and was is none)
+    kept_terms = tx.keeps_rule("only a mediator sets terms, and earlier ones stay", only_added)
+    proved require kept_terms
   }
 }

@@ -1,9 +1,16 @@
 // These tests break each rule in `State.rules` on purpose. The mutations never do, so nothing else
 // would notice if a rule were weakened or removed.
 
+const first_edition = Edition {
+  terms: agreement.suggested,
+  user_id: "mediator",
+  at: Moment.epoch(),
+}
+
 // Each stage has a family with one member, and the stage's name is the id of both.
 fn sample_state() -> State {
   var sample = State {}
+  sample.editions.insert(1, first_edition)
   for trade in Stage.all {
     sample.families.insert(trade.name, Family { name: trade.name, trade })
     sample.memberships.insert(trade.name, trade.name)
@@ -40,4 +47,10 @@ test "only a mediator says who is in a family" {
   expect broken_rule("mediator", db => db.memberships.put("sorting", "washing")) is none
   expect broken_rule("sorting", db => db.memberships.put("sorting", "washing")) is not none
   expect broken_rule("sorting", db => db.memberships.remove("washing")) is not none
+}
+
+test "only a mediator sets terms, and earlier ones stay" {
+  expect broken_rule("mediator", db => db.editions.put(2, first_edition)) is none
+  expect broken_rule("sorting", db => db.editions.put(2, first_edition)) is not none
+  expect broken_rule("mediator", db => db.editions.remove(1)) is not none
 }

@@ -6,7 +6,7 @@ import messages { translate }
 import ../../share/stages { Stage }
 import ../../src/families { Family }
 import ./layout { Field }
-import ./parts { FormButtons, FormDialog, StageIcon }
+import ./parts { FormButtons, FormDialog, StageCard }
 import ./shell { Shell }
 import ./words { stage_name }
 
@@ -29,15 +29,14 @@ view FamiliesScreen() at "/families" in Shell {
 }
 
 view TradeCard(trade: Stage, workshops: [Family]) {
-  <div class="card stack stage-{trade.name}">
-    <h2 class="row"><StageIcon stage={trade}/>{stage_name(trade)}</h2>
+  <StageCard stage={trade}>
     if workshops.is_empty() {
       <p class="muted">{translate("No family does this yet.")}</p>
     }
     <ul class="list">
       for family in workshops { <FamilyRow family={family}/> }
     </ul>
-  </div>
+  </StageCard>
 }
 
 view FamilyRow(family: Family) {

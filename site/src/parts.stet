@@ -3,6 +3,7 @@ import icons { Icon }
 import messages { translate }
 import widgets/dialog
 import ../../share/stages { Stage }
+import ./words { stage_name }
 
 // Its color comes from the `stage-…` class of an element around it.
 pub view StageIcon(stage: Stage) {
@@ -13,6 +14,13 @@ pub view StageIcon(stage: Stage) {
       :pelleting => <Icon name={icons.grip}/>
     }
   </span>
+}
+
+pub view StageCard(stage: Stage, children: view()) {
+  <div class="card stack stage-{stage.name}">
+    <h2 class="row"><StageIcon stage={stage}/>{stage_name(stage)}</h2>
+    children()
+  </div>
 }
 
 pub view FormDialog(title: Str, on.close, children: view()) {

@@ -18,6 +18,7 @@ pub view Shell(children: view()) in Layout {
     <header>
       <a class="brand" href="/"><Icon name={icons.scale}/>{translate("Weight Book")}</a>
       <nav>
+        <NavLink to="terms"><Icon name={icons.handshake}/>{translate("Terms")}</NavLink>
         if @me.is_mediator {
           <NavLink to="families"><Icon name={icons.users}/>{translate("Families")}</NavLink>
         }
