@@ -1,0 +1,103 @@
+// Which weights count, what each stage lost, and whether the mediator has anything to settle.
+import ../share/agreement { StageTerms }
+import ../share/amounts { Kilos, Percent, Portion, Weight }
+import ../share/checkpoints { Checkpoint, Reading }
+import ../share/stages { Stage }
+import ./lot_record { Loss, Lot, Settlement }
+
+// Returns the weight halfway between two that agree, or none if they don't.
+fn agreed_weight(given: Weight, received: Weight, tolerance: Portion) -> Weight? {
+  claim if given == received { result == given }
+  claim (result is none)
+    == ((given.units - received.units).abs() * 1000
+      > max(given.units, received.units) * tolerance.units)
+  claim if result is some(weight) { 0 <= given.units + received.units - 2 * weight.units <= 1 }
+
+  (low, high) = (min(given.units, received.units), max(given.units, received.units))
+  if (high - low) * 1000 > high * tolerance.units { return none }
+  Weight(Kilos.units((low + high) / 2))
+}
+
+// Returns none until everyone has weighed there, and while their weights are in dispute.
+pub fn counted(lot: Lot, checkpoint: Checkpoint) -> Weight? {
+  (giver, receiver) = checkpoint.readings()
+  (given, received) = (try lot.weights.at(giver), try lot.weights.at(receiver))
+  if lot.rulings.at(checkpoint) is some(ruling) { return ruling.weight }
+  agreed_weight(given, received, lot.terms.tolerance)
+}
+
+pub fn is_disputed(lot: Lot, checkpoint: Checkpoint) -> Bool {
+  lot.is_weighed(checkpoint) and counted(lot, checkpoint) is none
+}
+
+pub fn at(lot: Lot, stage: Stage) -> Loss? {
+  (start, end) = checkpoints.around(stage)
+  Loss { weight_in: try counted(lot, start), weight_out: try counted(lot, end) }
+}
+
+pub type Verdict = normal | too_high | too_low
+
+// This compares whole numbers, so that no loss is rounded into its range. A percentage's units are
+// thousandths.
+pub fn verdict(loss: Loss, terms: StageTerms) -> Verdict {
+  claim if loss.weight_out > loss.weight_in { result is not :normal }
+
+  lost = (loss.weight_in.units - loss.weight_out.units) * 1000
+  if lost > loss.weight_in.units * terms.most_loss.units { return :too_high }
+  if lost < loss.weight_in.units * terms.least_loss.units { return :too_low }
+  :normal
+}
+
+// An unusual loss is rounded away from its range, so that 15.01% isn't shown as a normal 15%.
+pub fn percent(loss: Loss, terms: StageTerms) -> Percent {
+  rounding: Round = match verdict(loss, terms) {
+    :normal => :half_up
+    :too_high => :ceiling
+    :too_low => :floor
+  }
+
+  lost = loss.weight_in.units - loss.weight_out.units
+  Percent.from_ratio(lost * 100, loss.weight_in.units, rounding) else panic("a weight is above 0")
+}
+
+// Returns a stage's settlement, unless its weights have changed since.
+pub fn settlement(lot: Lot, stage: Stage) -> Settlement? {
+  saved = try lot.settlements.at(stage)
+  if at(lot, stage) == saved.loss { saved } else { none }
+}
+
+pub fn is_questioned(lot: Lot, stage: Stage) -> Bool {
+  loss = at(lot, stage) else return false
+  verdict(loss, lot.terms.stages.at(stage)) is not :normal and settlement(lot, stage) is none
+}
+
+pub fn is_held(lot: Lot) -> Bool {
+  Checkpoint.all.any(checkpoint => is_disputed(lot, checkpoint))
+    or Stage.all.any(stage => is_questioned(lot, stage))
+}
+
+// Whether the weights allow a payout.
+pub fn is_clear(lot: Lot) -> Bool {
+  claim if result {
+    every reading: Reading { lot.weights.at(reading) is not none }
+  }
+
+  claim result
+    == (is_accounted_for(lot, :sorting, :intake, :to_washers)
+      and is_accounted_for(lot, :washing, :to_washers, :to_pellet_makers)
+      and is_accounted_for(lot, :pelleting, :to_pellet_makers, :pellets))
+
+  lot.next_checkpoint() is none and not is_held(lot)
+}
+
+// The brief's rule, stated apart from the code that applies it: the loss is known, and it's either
+// in the agreed range or the very one that the mediator settled.
+spec fn is_accounted_for(lot: Lot, stage: Stage, start: Checkpoint, end: Checkpoint) -> Bool {
+  weight_in = counted(lot, start) else return false
+  weight_out = counted(lot, end) else return false
+  terms = lot.terms.stages.at(stage)
+  least_left = weight_in.units * (1000 - terms.most_loss.units)
+  most_left = weight_in.units * (1000 - terms.least_loss.units)
+  least_left <= weight_out.units * 1000 <= most_left
+    or lot.settlements.at(stage)?.loss == Loss { weight_in, weight_out }
+}

@@ -1,0 +1,60 @@
+import ../share/agreement
+import ../share/stages { PerStage }
+import ./lot_record { Ruling, Weights }
+
+// A lot under the suggested terms that has the first of its six readings. Each family's id is the
+// name of its stage.
+pub fn lot_with(readings: [Weight]) -> Lot {
+  var weights = Weights {}
+  for i, weight in readings { weights.set(Reading.all[i], weight) }
+  Lot {
+    plastic: :pet,
+    description: "Bottles",
+    opened_at: Moment.epoch(),
+    terms: agreement.suggested,
+    families: PerStage { sorting: "sorting", washing: "washing", pelleting: "pelleting" },
+    weights,
+  }
+}
+
+test "two weights agree up to the tolerance, whichever is the larger" {
+  expect agreed_weight(1000, 990, 1) == 995 and agreed_weight(990, 1000, 1) == 995
+  expect agreed_weight(1000, 989.9, 1) is none and agreed_weight(989.9, 1000, 1) is none
+  expect agreed_weight(100.1, 100, 1) == 100
+}
+
+fn judged(weight_in: Weight, weight_out: Weight) -> (Verdict, Percent) {
+  (loss, terms) = (Loss { weight_in, weight_out }, agreement.suggested.stages.sorting)
+  (verdict(loss, terms), percent(loss, terms))
+}
+
+test "a loss on a limit is normal, and one just past it never looks normal" {
+  expect judged(1000, 850) == (:normal, 15) and judged(1000, 849.9) == (:too_high, 15.1)
+  expect judged(1000, 950) == (:normal, 5) and judged(1000, 950.1) == (:too_low, 4.9)
+  expect judged(1000, 1020) == (:too_low, -2)
+  expect judged(0.1, 100_000) == (:too_low, -99_999_900)
+}
+
+test "a lot is clear only once all six weights are in" {
+  readings: [Weight] = [1000, 900, 900, 830, 830, 800]
+  count = each(1..=6)
+  lot = lot_with(readings[..count])
+  expect is_clear(lot) == (count == 6) and not is_held(lot)
+}
+
+test "weights that disagree hold a lot until there's a ruling" {
+  var lot = lot_with([1000, 920, 880, 830, 830, 800])
+  expect is_held(lot) and at(lot, :sorting) is none and at(lot, :washing) is none
+  lot.rulings.to_washers = Ruling { weight: 890, reason: "Weighed again" }
+  expect is_clear(lot) and at(lot, :washing) == Loss { weight_in: 890, weight_out: 830 }
+}
+
+test "a settlement lapses if a ruling changes the loss that it was for" {
+  var lot = lot_with([1000, 900, 900, 700, 700, 680])
+  expect is_questioned(lot, :washing) and not is_clear(lot)
+  loss = Loss { weight_in: 900, weight_out: 700 }
+  lot.settlements.washing = Settlement { loss, deduction: 0, reason: "Very muddy" }
+  expect is_clear(lot)
+  lot.rulings.to_washers = Ruling { weight: 940, reason: "Both scales read low" }
+  expect is_questioned(lot, :washing) and not is_clear(lot)
+}
