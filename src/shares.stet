@@ -1,0 +1,68 @@
+// Dividing a sale among the three families. The sums are done in piastres, and a percentage's units
+// are thousandths.
+import ../share/agreement { Terms }
+import ../share/amounts { Amount, Pounds, Price }
+import ../share/stages { PerStage, Stage }
+import ./losses
+import ./lot_record { Lot }
+
+fn piastres(count: Int) -> Amount { Amount(Pounds.units(count)) }
+
+// Each stage's part of the price, before any deduction.
+pub fn agreed(price: Price, terms: Terms) -> PerStage<Amount> {
+  claim never panics
+  claim result.sorting + result.washing + result.pelleting == price
+
+  // Rounding costs nobody as much as a piastre.
+  claim every stage: Stage {
+    -1000 < result.at(stage).units * 1000 - price.units * terms.stages.at(stage).share.units < 1000
+  }
+
+  PerStage { washing, pelleting, .. } = terms.stages
+  last = price.units * pelleting.share.units / 1000
+  last_two = price.units * (washing.share.units + pelleting.share.units) / 1000
+  PerStage {
+    sorting: piastres(price.units - last_two),
+    washing: piastres(last_two - last),
+    pelleting: piastres(last),
+  }
+}
+
+// Each deduction is limited to its family's share, and goes to the other two in halves.
+fn after_deductions(shares: PerStage<Amount>, deductions: PerStage<Amount>) -> PerStage<Amount> {
+  require shares.sorting + shares.washing + shares.pelleting <= 100_000_000
+  claim never panics
+  claim result.sorting + result.washing + result.pelleting
+    == shares.sorting + shares.washing + shares.pelleting
+
+  // No family loses more than was deducted from it, so one with no deduction loses nothing.
+  claim every stage: Stage { result.at(stage) >= shares.at(stage) - deductions.at(stage) }
+
+  sorting = min(deductions.sorting.units, shares.sorting.units)
+  washing = min(deductions.washing.units, shares.washing.units)
+  pelleting = min(deductions.pelleting.units, shares.pelleting.units)
+  PerStage {
+    sorting: piastres(shares.sorting.units - sorting + (washing + 1) / 2 + (pelleting + 1) / 2),
+    washing: piastres(shares.washing.units - washing + (sorting + 1) / 2 + pelleting / 2),
+    pelleting: piastres(shares.pelleting.units - pelleting + sorting / 2 + washing / 2),
+  }
+}
+
+// What each family would get as the lot stands, or none if it hasn't been sold.
+pub fn due(lot: Lot) -> PerStage<Amount>? {
+  claim (result is none) == (lot.sale is none)
+  claim if result is some(shares) and lot.sale is some(sale) {
+    shares.sorting + shares.washing + shares.pelleting == sale.price
+  }
+
+  sale = try lot.sale
+  deductions = PerStage {
+    sorting: deduction(lot, :sorting),
+    washing: deduction(lot, :washing),
+    pelleting: deduction(lot, :pelleting),
+  }
+
+  after_deductions(agreed(sale.price, lot.terms), deductions)
+}
+
+fn deduction(lot: Lot, stage: Stage) -> Amount { losses.settlement(lot, stage)?.deduction else 0 }

@@ -1,0 +1,34 @@
+import ./losses { lot_with }
+import ./lot_record { Loss, Ruling, Sale, Settlement }
+
+pub fn three(sorting: Amount, washing: Amount, pelleting: Amount) -> PerStage<Amount> {
+  PerStage { sorting, washing, pelleting }
+}
+
+test "a price is divided by the agreed shares, and an odd piastre goes up the chain" {
+  expect agreed(20_000, agreement.suggested) == three(8000, 5000, 7000)
+  expect agreed(100.01, agreement.suggested) == three(40.01, 25, 35)
+  expect agreed(0.02, agreement.suggested) == three(0.01, 0.01, 0)
+}
+
+test "a deduction goes to the other two families in halves" {
+  shares = three(400, 250, 350)
+  expect after_deductions(shares, three(10.01, 0, 0)) == three(389.99, 255.01, 355)
+  expect after_deductions(shares, three(0, 10.01, 0)) == three(405.01, 239.99, 355)
+  expect after_deductions(shares, three(0, 0, 10.01)) == three(405.01, 255, 339.99)
+  expect after_deductions(shares, three(100, 50, 0)) == three(325, 250, 425)
+}
+
+test "a deduction takes no more than the family's share" {
+  expect after_deductions(three(400, 250, 350), three(0, 9000, 0)) == three(525, 0, 475)
+}
+
+test "a deduction lapses with its settlement" {
+  var lot = lot_with([1000, 900, 900, 700, 700, 680])
+  lot.sale = Sale { price: 1000, buyer: "Nile Pipes" }
+  loss = Loss { weight_in: 900, weight_out: 700 }
+  lot.settlements.washing = Settlement { loss, deduction: 100, reason: "Two sacks went missing" }
+  expect due(lot) == three(450, 150, 400)
+  lot.rulings.to_pellet_makers = Ruling { weight: 820, reason: "The sacks were found" }
+  expect due(lot) == three(400, 250, 350)
+}
