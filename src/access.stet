@@ -2,6 +2,9 @@
 // test the user themselves.
 import calls
 import server/backend { User }
+import server/private_rows
+import ../share/stages { Stage }
+import ./lot_record { Lot }
 import ./state { Actor, State }
 
 // Anyone can create an account, so that alone opens nothing.
@@ -12,4 +15,29 @@ pub fn insider(db: State, user: User) -> Actor {
   }
 
   actor
+}
+
+// Returns none unless the actor is a mediator, or in one of the lot's three families.
+pub fn read_lot(db: State, actor: Actor, number: Int) -> Lot? {
+  claim if result is some(found) {
+    actor is :mediator or any stage: Stage { actor == :family(found.families.at(stage)) }
+  }
+
+  stored = try db.lots.get(number)
+  saved = try stored.read(private_rows.read_as(stored.owner))
+  match actor {
+    :mediator => saved
+    :family(id) if saved.involves(id) => saved
+    :family(_) | :newcomer => none
+  }
+}
+
+pub fn lot(db: State, actor: Actor, number: Int) -> Lot {
+  read_lot(db, actor, number) else fail calls.not_found("There's no such lot in your book.")
+}
+
+// Returns the id of the family that would open a lot.
+pub fn sorters(db: State, user: User) -> Text {
+  if insider(db, user) is :family(id) and db.families.get(id)?.trade == :sorting { return id }
+  fail calls.forbidden("Only a sorting family can open a lot.")
 }

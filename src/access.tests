@@ -1,9 +1,11 @@
 import server/access_test { Customer }
-import server/scenarios { anonymous }
+import server/scenarios { TestClient, anonymous }
 import server/two_worlds
 import ./account { joined, signed_in }
 import ./main { play }
 import ./people { invited }
+import ./quarter { Quarter }
+import ./lots
 
 // This fails if a user can see or change what's another's, or use what's only for mediators. It
 // finds each export by itself. What's meant to be shared is listed here.
@@ -14,6 +16,10 @@ test "each route keeps users apart" with scenarios {
     :shared("/_calls/reset/*"),
     :shared("/_calls/families/list"),
     :shared("/_calls/terms/editions"),
+
+    // Sorters may work with any family.
+    :shared_input("POST /_calls/lots/open", "washers_id"),
+    :shared_input("POST /_calls/lots/open", "pellet_makers_id"),
   ])
 }
 
@@ -38,15 +44,15 @@ const only_for_admins = """
   /_calls/people/set_disabled /_calls/people/place
   """
 
-// This is called for each of two users, on one server. If the test can't make an export work, it
-// prints a line to add here, and a release waits for that.
+// This is called for each of two chains of families, on one server. If the test can't make an
+// export work, it prints a line to add here, and a release waits for that.
 fn set_up_users(name: Str) -> Customer {
-  (user, signed_out, admin) = (joined(name), joined("old-{name}"), signed_in("admin"))
+  (signed_out, admin) = (joined("old-{name}"), signed_in("admin"))
   expect signed_out.post("/_calls/sign_out", "").status() == 204
   ((clerk, _), (leaver, leaver_id)) =
     (invited("clerk-{name}", :mediator), invited("left-{name}", :mediator))
   Customer {
-    people: [user],
+    people: three_families(name),
     staff: [copy admin, copy clerk],  // They may see every user's data.
     staff_only: [
       "/_calls/people/*", "/_calls/families/add", "/_calls/families/rename", "/_calls/terms/set",
@@ -54,4 +60,11 @@ fn set_up_users(name: Str) -> Customer {
     refused: [(signed_out, "/_calls/account/me"), (clerk, only_for_admins)],
     leavers: [(leaver, admin.new_call(Server.people.set_disabled(leaver_id, true)))],
   }
+}
+
+// Returns a member of each family, once they have a lot in the book.
+fn three_families(name: Str) -> List<TestClient> {
+  quarter = Quarter(suffix: "-{name}")
+  _ = quarter.sorter.send(Server.lots.open(quarter.new_lot(1000)))
+  [quarter.sorter, quarter.washer, quarter.pellet_maker]
 }

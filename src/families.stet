@@ -26,6 +26,16 @@ pub fn shown(db: State, id: Str) -> Family? {
   Family { id, name, trade, members }
 }
 
+pub fn name_of(db: State, id: Str) -> Text {
+  db.families.get(id)?.name else panic("a family is never removed")
+}
+
+pub fn check_trade(db: State, id: Str, trade: Stage) {
+  if db.families.get(id)?.trade != trade {
+    fail calls.invalid("Choose a family that does that work.")
+  }
+}
+
 export mutation add(_: Staff, edit db: State, edit tx: Tx, name: FamilyName, trade: Stage) -> Text {
   id = tx.new_id()
   check_name_is_free(db, id, name)

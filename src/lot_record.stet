@@ -104,3 +104,14 @@ pub fn Lot.is_weighed(self, checkpoint: Checkpoint) -> Bool {
 pub fn Lot.next_checkpoint(self) -> Checkpoint? {
   Checkpoint.all.first_where(checkpoint => not @is_weighed(checkpoint))
 }
+
+pub fn Lot.involves(self, family_id: Str) -> Bool {
+  @families.sorting == family_id
+    or @families.washing == family_id
+    or @families.pelleting == family_id
+}
+
+// What a line of a lot's history says happened.
+pub type Event = | weighed(reading: Reading, weight: Weight)
+
+pub data Entry { event: Event, user_id: Text, at: Moment }

@@ -1,10 +1,13 @@
 // What the server saves, and the rules that it follows. Rows are held in memory, and each change is
 // synced to a log on disk before the reply is sent.
 import server/members
+import server/private_rows { Private, Reader }
 import server/saved_state
 import server/store
 import ../share/agreement { Terms }
 import ../share/stages { Stage }
+import ./lot_record { Entry, Lot }
+import ./lot_rules
 import ./roles { Role }
 
 // A form shows the message that follows each `where`.
@@ -24,10 +27,15 @@ pub type Actor = mediator | family(id: Text) | newcomer
 pub type State {
   // By user id. Show these to others, and not email addresses.
   pub names: store.Table<Text, UserName> = store.Table(),
-  pub families: store.Table<Text, Family> = store.Table(),   // by id
+  pub families: store.Table<Text, Family> = store.Table(),  // by id
   pub memberships: store.Table<Text, Text> = store.Table(),  // a family's id, by user id
-  pub editions: store.Table<Int, Edition> = store.Table(),   // of the terms, counting from 1
+  pub editions: store.Table<Int, Edition> = store.Table(),  // of the terms, counting from 1
+  pub lots: store.Table<Int, Private<Lot>> = store.Table(),  // by number
+  pub history: store.Table<(Int, Int), Private<Entry>> = store.Table(),  // by lot and line
 }
+
+// Three families share each lot, so none of them owns its rows. access.stet decides who reads them.
+pub const book_owner = "book"
 
 pub State is store.Tables
 
@@ -63,7 +71,7 @@ pub State is saved_state.Stored {
   // This runs after every change, and nothing is saved if a rule is broken. Each `proved require`
   // also has `stet prove` show that no mutation can break that rule.
   fn rules(before: State, after: State, edit tx: saved_state.Tx) {
-    State { names, families, memberships, editions } = after
+    State { names, families, memberships, editions, lots, history } = after
     is_mediator = roles.mediates(tx.role)
 
     only_own_name = names.all_changes(before.names, (user_id, _, _) => user_id == tx.user_id)
@@ -84,5 +92,34 @@ pub State is saved_state.Stored {
     only_added = editions.all_changes(before.editions, (_, was, _) => is_mediator and was is none)
     kept_terms = tx.keeps_rule("only a mediator sets terms, and earlier ones stay", only_added)
     proved require kept_terms
+
+    actor = before.actor(tx.user_id, tx.role)
+    reader = private_rows.read_as(book_owner)
+
+    own_weights =
+      all_lots(before, after, reader, (was, now) => lot_rules.only_own_weights(was, now, actor))
+    kept_own_weights = tx.keeps_rule("only its own family records a weight", own_weights)
+    proved require kept_own_weights
+
+    same_terms = all_lots(before, after, reader, (was, now) => was.terms == now.terms)
+    kept_same_terms = tx.keeps_rule("a lot keeps its terms", same_terms)
+    proved require kept_same_terms
+
+    is_written_down = history.all_old_rows(before.history, _ => false)
+      and lots.all_changes(before.lots, (number, _, _) => {
+        history.count_under(number) > before.history.count_under(number)
+      })
+
+    kept_history = tx.keeps_rule("every change stays in the history", is_written_down)
+    proved require kept_history
   }
+}
+
+// Tests each lot that has been added or edited. Removing one never passes.
+fn all_lots(before: State, after: State, reader: Reader, rule: fn(Lot, Lot) -> Bool) -> Bool {
+  after.lots.all_changes(before.lots, (_, old_row, new_row) => {
+    now = new_row?.read(reader) else return false
+    was = old_row?.read(reader) else return rule(lot_rules.blank(now), now)
+    rule(was, now)
+  })
 }

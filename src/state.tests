@@ -1,5 +1,7 @@
 // These tests break each rule in `State.rules` on purpose. The mutations never do, so nothing else
 // would notice if a rule were weakened or removed.
+import ./book
+import ./losses { lot_with }
 
 const first_edition = Edition {
   terms: agreement.suggested,
@@ -20,13 +22,29 @@ fn sample_state() -> State {
 }
 
 // Returns the name of the rule that this edit breaks, if any. The user "mediator" is one.
-fn broken_rule(user_id: Str, make_edit: fn(edit State)) -> Text? {
+fn broken_rule(user_id: Str, before: State = sample_state(), make_edit: fn(edit State)) -> Text? {
   role = if user_id == "mediator" { Role.mediator } else { Role.member }
-  before = sample_state()
   var after = copy before, tx = saved_state.fake_tx(user_id, Moment.epoch(), role.rank())
   make_edit(edit after)
   saved_state.run_rules(before, after, edit tx)
   tx.broken_rule.map(rule => "{rule.text()}")
+}
+
+fn force_save(edit db: State, lot: Lot) {
+  book.save(edit db, saved_state.fake_tx("", Moment.epoch()), 1, lot, :weighed(:sorting_in, 1))
+}
+
+fn state_with(lot: Lot) -> State {
+  var sample = sample_state()
+  force_save(edit sample, lot)
+  sample
+}
+
+// The same as `broken_rule`, for an edit of a saved lot.
+fn broken_by(user_id: Str, lot: Lot, make_edit: fn(edit Lot)) -> Text? {
+  var changed = copy lot
+  make_edit(edit changed)
+  broken_rule(user_id, state_with(lot), db => force_save(edit db, changed))
 }
 
 test "only a mediator can set someone else's name" {
@@ -53,4 +71,27 @@ test "only a mediator sets terms, and earlier ones stay" {
   expect broken_rule("mediator", db => db.editions.put(2, first_edition)) is none
   expect broken_rule("sorting", db => db.editions.put(2, first_edition)) is not none
   expect broken_rule("mediator", db => db.editions.remove(1)) is not none
+}
+
+test "only its own family records a weight" {
+  (lot, rule) = (lot_with([1000, 900]), "only its own family records a weight")
+  other = each("washing", "mediator", "stranger")
+  expect broken_by("sorting", lot, it => { it.weights.sorting_out = 910 }) is none
+  expect broken_by(other, lot, it => { it.weights.sorting_out = 910 }) == rule
+  expect broken_by(other, lot, it => { it.weights.sorting_out = none }) == rule
+  expect broken_by("sorting", lot, it => { it.weights.washing_in = 900 }) == rule
+  expect broken_rule("sorting", db => force_save(edit db, lot_with([1000, 900, 900]))) == rule
+}
+
+test "a lot keeps its terms, and is never removed" {
+  lot = lot_with([1000])
+  expect broken_by("mediator", lot, it => { it.terms.tolerance = 9 }) == "a lot keeps its terms"
+  expect broken_rule("mediator", state_with(lot), db => db.lots.remove(1)) is not none
+}
+
+test "every change stays in the history" {
+  (before, rule) = (state_with(lot_with([1000])), "every change stays in the history")
+  expect broken_rule("mediator", before, db => db.history.remove((1, 0))) == rule
+  weighed = Private(book_owner, lot_with([1000, 900]))
+  expect broken_rule("sorting", before, db => db.lots.put(1, weighed)) == rule
 }

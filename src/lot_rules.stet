@@ -1,0 +1,18 @@
+// How a saved lot may change. `State.rules` applies each of these to the lot as it `was` and as it
+// is `now`. They don't use access.stet, so that a mistake there can't loosen them too.
+import ../share/checkpoints { Reading }
+import ./lot_record { Lot, Weights }
+import ./state { Actor }
+
+// A new lot is judged as a change from this one, on which nothing has been recorded.
+pub fn blank(lot: Lot) -> Lot {
+  Lot { plastic, description, opened_at, terms, families, .. } = lot
+  Lot { plastic, description, opened_at, terms, families, weights: Weights {} }
+}
+
+pub fn only_own_weights(was: Lot, now: Lot, actor: Actor) -> Bool {
+  Reading.all.all(reading => {
+    was.weights.at(reading) == now.weights.at(reading)
+      or actor == :family(was.families.at(reading.stage))
+  })
+}

@@ -1,0 +1,115 @@
+// A lot as one person may see it. Every screen draws from this, so none works out a rule itself.
+import ../share/agreement { StageTerms }
+import ../share/amounts { Percent, Portion, Weight }
+import ../share/checkpoints { Checkpoint, Reading }
+import ../share/stages { Stage }
+import ./families
+import ./losses { Verdict }
+import ./lot_record { Loss, Lot, Plastic, Ruling, Settlement }
+import ./state { Actor, State }
+
+pub type Status =
+  | held
+  | with_sorters
+  | with_washers
+  | with_pellet_makers
+  | for_sale
+  | sold
+  | paid
+  | canceled
+
+pub data LotView {
+  key number: Int,
+  plastic: Plastic,
+  description: Text,
+  opened_at: Moment,
+  status: Status,
+  tolerance: Portion,
+  checkpoints: List<CheckpointView>,
+  stages: List<StageView>,
+}
+
+pub data CheckpointView {
+  key checkpoint: Checkpoint,
+  readings: List<ReadingView>,
+  counted: Weight?,
+  is_disputed: Bool,
+  ruling: Ruling?,
+}
+
+pub data ReadingView { key reading: Reading, family: Text, weight: Weight? }
+
+pub data StageView {
+  key stage: Stage,
+  family: Text,
+  is_mine: Bool,
+  terms: StageTerms,
+  loss: LossView?,
+}
+
+pub data LossView { weights: Loss, percent: Percent, verdict: Verdict, settlement: Settlement? }
+
+pub fn of(db: State, actor: Actor, number: Int, lot: Lot) -> LotView {
+  LotView {
+    number,
+    plastic: lot.plastic,
+    description: lot.description,
+    opened_at: lot.opened_at,
+    status: status(lot),
+    tolerance: lot.terms.tolerance,
+    checkpoints: Checkpoint.all.map(checkpoint => of_checkpoint(db, lot, checkpoint)),
+    stages: Stage.all.map(stage => of_stage(db, actor, lot, stage)),
+  }
+}
+
+pub fn status(lot: Lot) -> Status {
+  if lot.outcome is :paid(_) { return :paid }
+  if lot.outcome is :canceled(_) { return :canceled }
+  if losses.is_held(lot) { return :held }
+  match lot.next_checkpoint() {
+    some(:intake) | some(:to_washers) => :with_sorters
+    some(:to_pellet_makers) => :with_washers
+    some(:pellets) => :with_pellet_makers
+    none => if lot.sale is none { :for_sale } else { :sold }
+  }
+}
+
+fn of_checkpoint(db: State, lot: Lot, checkpoint: Checkpoint) -> CheckpointView {
+  readings = Reading.all.filter(reading => reading.checkpoint == checkpoint)
+  CheckpointView {
+    checkpoint,
+    readings: readings.map(reading => of_reading(db, lot, reading)),
+    counted: losses.counted(lot, checkpoint),
+    is_disputed: losses.is_disputed(lot, checkpoint),
+    ruling: lot.rulings.at(checkpoint),
+  }
+}
+
+fn of_reading(db: State, lot: Lot, reading: Reading) -> ReadingView {
+  ReadingView {
+    reading,
+    family: families.name_of(db, lot.families.at(reading.stage)),
+    weight: lot.weights.at(reading),
+  }
+}
+
+fn of_stage(db: State, actor: Actor, lot: Lot, stage: Stage) -> StageView {
+  family_id = lot.families.at(stage)
+  StageView {
+    stage,
+    family: families.name_of(db, family_id),
+    is_mine: actor == :family(family_id),
+    terms: lot.terms.stages.at(stage),
+    loss: of_loss(lot, stage),
+  }
+}
+
+pub fn of_loss(lot: Lot, stage: Stage) -> LossView? {
+  (loss, terms) = (try losses.at(lot, stage), lot.terms.stages.at(stage))
+  LossView {
+    weights: loss,
+    percent: losses.percent(loss, terms),
+    verdict: losses.verdict(loss, terms),
+    settlement: losses.settlement(lot, stage),
+  }
+}

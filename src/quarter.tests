@@ -1,0 +1,55 @@
+// The people whom most scenes begin with: a mediator, and one member each of three families, under
+// the suggested terms.
+import calls { Edit }
+import server/scenarios { TestClient }
+import ../share/agreement
+import ../share/amounts { Weight }
+import ../share/stages { PerStage, Stage }
+import ./account { signed_in }
+import ./families
+import ./lot_view { LotView }
+import ./lots { NewLot }
+import ./people { invited }
+import ./terms
+
+pub data Quarter {
+  mediator: TestClient,
+  sorter: TestClient,
+  washer: TestClient,
+  pellet_maker: TestClient,
+  family_ids: PerStage<Text>,
+}
+
+// A `suffix` on every name lets a scene have two sets of families.
+pub fn Quarter.new(suffix: Str = "") -> Quarter {
+  (mediator, _) = invited("Samia{suffix}", :mediator)
+  _ = mediator.send(Server.terms.set(Edit.of(agreement.suggested, agreement.suggested)))
+  (sorter, sorting) = new_family("Hanna{suffix}", :sorting, "Mariam{suffix}")
+  (washer, washing) = new_family("Girgis{suffix}", :washing, "Youssef{suffix}")
+  (pellet_maker, pelleting) = new_family("Fawzy{suffix}", :pelleting, "Adel{suffix}")
+  Quarter {
+    mediator,
+    sorter,
+    washer,
+    pellet_maker,
+    family_ids: PerStage { sorting, washing, pelleting },
+  }
+}
+
+// Returns the family's one member, and its id.
+pub fn new_family(name: Str, trade: Stage, member: Str) -> (TestClient, Text) {
+  id = signed_in("admin").send(Server.families.add(name, trade))
+  (invited(member, family_id: id).0, id)
+}
+
+pub fn Quarter.new_lot(self, weight: Weight) -> NewLot {
+  NewLot {
+    plastic: :pet,
+    description: "Clear bottles",
+    weight,
+    washers_id: @family_ids.washing,
+    pellet_makers_id: @family_ids.pelleting,
+  }
+}
+
+pub fn Quarter.lot(self, number: Int) -> LotView { @mediator.send(Server.lots.one(number)) }
