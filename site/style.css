@@ -19,7 +19,9 @@
   color: var(--stage);
   background: color-mix(in srgb, var(--stage) 14%, transparent);
 }
+.badge.staged { color: var(--stage); background: color-mix(in srgb, var(--stage) 10%, transparent) }
 
+.lot-columns > .stack { --gap: 2rem; align-content: start }
 .thirds { --column-width: 14rem; --gap: 1rem }
 .short-form { max-width: 28rem }
 .form-dialog { width: 30rem }

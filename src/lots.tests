@@ -1,4 +1,5 @@
 import calls { Edit }
+import test_tabs { css }
 import server/scenarios { anonymous }
 import ../share/agreement { Terms, suggested }
 import ./account { joined }
@@ -49,5 +50,23 @@ test "new terms apply only to lots that are opened afterward" {
 
     later = quarter.sorter.send(opening)
     expect quarter.lot(earlier).tolerance == 1 and quarter.lot(later).tolerance == 3
+  })
+}
+
+test "a sorter opens a lot, after a slip that's explained" with test_tabs {
+  play(() => {
+    tab = Quarter().sorter.open_tab("/new-lot")
+    tab.type("Weight before sorting (kg)", "0")
+    tab.type("Description", "Crates")
+    tab.type("Who will wash it?", "Girgis")
+    tab.type("Who will make the pellets?", "Fawzy")
+    tab.click("Open the lot")
+    expect tab.is_visible("Enter a weight from 0.1 to 100,000 kg.")
+    tab.type("Weight before sorting (kg)", "1250.5")
+    tab.click("Open the lot")
+    expect tab.address() == "/lots/1" and tab.is_visible("With the sorters")
+    expect tab.texts(css(".counted")) == ["1,250.5 kg"]
+    expect tab.texts(css(".work h3"))
+      == ["Sorting · Hanna", "Washing · Girgis", "Pellet making · Fawzy"]
   })
 }

@@ -5,6 +5,8 @@ import site
 import ./account_screen
 import ./families_screen
 import ./layout { Doorway }
+import ./lot_screen
+import ./new_lot_screen
 import ./people_screen
 import ./reset_screens
 import ./sign_in { SignInForm }

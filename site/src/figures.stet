@@ -3,6 +3,7 @@ import locale
 import messages
 import ../../share/agreement { StageTerms }
 import ../../share/amounts { Kilos, Percent, Pounds }
+import ../../src/lot_view { LossView }
 
 pub fn kilos(weight: Kilos) -> Text { say(:kilos(locale.number(weight))) }
 pub fn pounds(amount: Pounds) -> Text { say(:pounds(locale.number(amount, decimals: 2))) }
@@ -12,11 +13,22 @@ pub fn normal_range(terms: StageTerms) -> Text {
   say(:range(percent(terms.least_loss), percent(terms.most_loss)))
 }
 
-table Say                        | text: Literal? {
-  kilos(number: Text)            | `{number} kg`
-  pounds(number: Text)           | `EGP {number}`
-  percent(number: Text)          | `{number}%`
-  range(least: Text, most: Text) | `{least} to {most}`
+pub fn lot_title(number: Int) -> Text { say(:lot(number)) }
+
+pub fn loss_summary(loss: LossView) -> Text {
+  lost = loss.weights.weight_in - loss.weights.weight_out
+  (weight, part) = (kilos(lost.abs()), percent(loss.percent.abs()))
+  say(if lost < 0 { :gained(weight, part) } else { :lost(weight, part) })
+}
+
+table Say                          | text: Literal? {
+  kilos(number: Text)              | `{number} kg`
+  pounds(number: Text)             | `EGP {number}`
+  percent(number: Text)            | `{number}%`
+  range(least: Text, most: Text)   | `{least} to {most}`
+  lot(number: Int)                 | `Lot {number}`
+  lost(weight: Text, part: Text)   | `Lost {weight} ({part})`
+  gained(weight: Text, part: Text) | `Gained {weight} ({part})`
 }
 
 Say is translated

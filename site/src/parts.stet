@@ -3,7 +3,9 @@ import icons { Icon }
 import messages { translate }
 import widgets/dialog
 import ../../share/stages { Stage }
-import ./words { stage_name }
+import ../../src/lot_view { Status }
+import ./layout { Field }
+import ./words { stage_name, status_name }
 
 // Its color comes from the `stage-…` class of an element around it.
 pub view StageIcon(stage: Stage) {
@@ -21,6 +23,24 @@ pub view StageCard(stage: Stage, children: view()) {
     <h2 class="row"><StageIcon stage={stage}/>{stage_name(stage)}</h2>
     children()
   </div>
+}
+
+pub view StatusBadge(status: Status) {
+  <span class="badge {tone(status)}">{status_name(status)}</span>
+}
+
+table tone(status: Status) -> Literal {
+  :held                            => "danger"
+  :with_sorters                    => "staged stage-sorting"
+  :with_washers                    => "staged stage-washing"
+  :with_pellet_makers or :for_sale => "staged stage-pelleting"
+  :sold                            => "success"
+  :paid or :canceled               => ""
+}
+
+// A field of `type="number"` would turn down the digits of an Arabic keyboard.
+pub view NumberField(label: Str, ...input) {
+  <Field label={label} inputmode="decimal" autocomplete="off" required .../>
 }
 
 pub view FormDialog(title: Str, on.close, children: view()) {

@@ -67,8 +67,9 @@ view PeopleScreen() at "/families/people" in Shell {
 
 fn place_name(person: Person, workshops: [families.Family]) -> Text {
   if person.role is not :member { return role_name(person.role) }
-  family = workshops.first_where(it => it.id == person.family_id)
-  family?.name else translate("No family yet")
+  family =
+    workshops.first_where(it => it.id == person.family_id) else return translate("No family yet")
+  family.name
 }
 
 view NameCell(person: Person) {

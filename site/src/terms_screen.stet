@@ -8,8 +8,7 @@ import ../../share/stages { Stage }
 import ../../src/account
 import ../../src/terms { Edition }
 import ./figures { normal_range, percent }
-import ./layout { Field }
-import ./parts { FormButtons, StageCard }
+import ./parts { FormButtons, NumberField, StageCard }
 import ./shell { Shell }
 
 view TermsScreen() at "/terms" in Shell {
@@ -87,11 +86,9 @@ view TermsForm(current: Terms, on.close) {
     </div>
     <output class.danger={@total != 100}>{say(:total(percent(@total)))}</output>
     <div class="short-form">
-      <Field
+      <NumberField
         label={translate("How far two scales may differ (%)")}
         value={edit @draft.tolerance}
-        inputmode="decimal"
-        required
       />
     </div>
     <FormButtons label={translate("Save")} on.cancel={on.close()}/>
@@ -100,24 +97,9 @@ view TermsForm(current: Terms, on.close) {
 
 view StageFields(stage: Stage, edit draft: Draft<StageTerms>) {
   <StageCard stage={stage}>
-    <Field
-      label={translate("Least normal loss (%)")}
-      value={edit @draft.least_loss}
-      inputmode="decimal"
-      required
-    />
-    <Field
-      label={translate("Most normal loss (%)")}
-      value={edit @draft.most_loss}
-      inputmode="decimal"
-      required
-    />
-    <Field
-      label={translate("Share of the sale (%)")}
-      value={edit @draft.share}
-      inputmode="decimal"
-      required
-    />
+    <NumberField label={translate("Least normal loss (%)")} value={edit @draft.least_loss}/>
+    <NumberField label={translate("Most normal loss (%)")} value={edit @draft.most_loss}/>
+    <NumberField label={translate("Share of the sale (%)")} value={edit @draft.share}/>
   </StageCard>
 }
 

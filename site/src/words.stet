@@ -1,6 +1,9 @@
 // The names of things that several screens show, in the reader's language.
 import messages { translate }
+import ../../share/checkpoints { Checkpoint }
 import ../../share/stages { Stage }
+import ../../src/lot_record { Plastic }
+import ../../src/lot_view { Status }
 import ../../src/roles { Role }
 
 pub fn stage_name(stage: Stage) -> Text {
@@ -18,3 +21,28 @@ pub fn role_name(role: Role) -> Text {
     :admin => translate("Admin")
   }
 }
+
+pub fn checkpoint_name(checkpoint: Checkpoint) -> Text {
+  match checkpoint {
+    :intake => translate("Before sorting")
+    :to_washers => translate("Handover to the washers")
+    :to_pellet_makers => translate("Handover to the pellet makers")
+    :pellets => translate("Finished pellets")
+  }
+}
+
+pub fn status_name(status: Status) -> Text {
+  match status {
+    :held => translate("Needs the mediator")
+    :with_sorters => translate("With the sorters")
+    :with_washers => translate("With the washers")
+    :with_pellet_makers => translate("With the pellet makers")
+    :for_sale => translate("Ready to sell")
+    :sold => translate("Ready to pay out")
+    :paid => translate("Paid out")
+    :canceled => translate("Canceled")
+  }
+}
+
+// These codes are stamped on the plastic itself, so they're the same in every language.
+pub fn plastic_code(plastic: Plastic) -> Text { plastic.name.upper_ascii() }

@@ -1,0 +1,86 @@
+// A lot's way down the chain: each weighing, and between them what each stage lost.
+import messages { translate }
+import ../../src/lot_view { CheckpointView, LossView, LotView, ReadingView, StageView }
+import ./figures { kilos, loss_summary, normal_range, pounds }
+import ./parts { StageIcon }
+import ./words { checkpoint_name, stage_name }
+
+pub view Chain(lot: LotView) {
+  <ol class="chain">
+    for i, point in lot.checkpoints {
+      <CheckpointRow point={point}/>
+      if lot.stages.get(i) is some(part) { <StageRow part={part}/> }
+    }
+  </ol>
+}
+
+view CheckpointRow(point: CheckpointView) {
+  <li class="checkpoint" class.disputed={point.is_disputed}>
+    <header>
+      <h3>{checkpoint_name(point.checkpoint)}</h3>
+      if point.counted is some(weight) { <strong class="counted">{kilos(weight)}</strong> }
+      if point.is_disputed {
+        <span class="badge danger">{translate("The weights disagree")}</span>
+      }
+    </header>
+    <dl class="readings">
+      for entry in point.readings { <ReadingItem entry={entry}/> }
+    </dl>
+    if point.ruling is some(ruling) { <p class="decision">{say(:ruled(ruling.reason))}</p> }
+  </li>
+}
+
+view ReadingItem(entry: ReadingView) {
+  <div>
+    <dt>{entry.family}</dt>
+    <dd class.muted={entry.weight is none}>
+      if entry.weight is some(weight) { {kilos(weight)} } else { {translate("Not weighed yet")} }
+    </dd>
+  </div>
+}
+
+view StageRow(part: StageView) {
+  <li class="work stage-{part.stage.name}">
+    <StageIcon stage={part.stage}/>
+    <div>
+      <header>
+        <h3>"{stage_name(part.stage)} · "<bdi>{part.family}</bdi></h3>
+        if part.loss is some(loss) { <VerdictBadge loss={loss}/> }
+      </header>
+      <p>
+        if part.loss is some(loss) { <span class="loss">{loss_summary(loss)}</span>" · " }
+        <span class="muted">{say(:normal(normal_range(part.terms)))}</span>
+      </p>
+      if part.loss?.settlement is some(settlement) {
+        <p class="decision">
+          if settlement.deduction == 0 {
+            {say(:accepted(settlement.reason))}
+          } else {
+            {say(:deducted(pounds(settlement.deduction), settlement.reason))}
+          }
+        </p>
+      }
+    </div>
+  </li>
+}
+
+view VerdictBadge(loss: LossView) {
+  if loss.settlement is not none {
+    <span class="badge warning">{translate("Settled")}</span>
+  } else {
+    match loss.verdict {
+      :normal => <span class="badge success">{translate("Normal")}</span>
+      :too_high => <span class="badge danger">{translate("Unusually high")}</span>
+      :too_low => <span class="badge danger">{translate("Unusually low")}</span>
+    }
+  }
+}
+
+table Say                              | text: Literal? {
+  normal(range: Text)                  | `Normal loss is {range}`
+  ruled(reason: Text)                  | `The mediator set the weight that counts: {reason}`
+  accepted(reason: Text)               | `The mediator accepted this: {reason}`
+  deducted(amount: Text, reason: Text) | `The mediator deducted {amount}: {reason}`
+}
+
+Say is translated

@@ -1,0 +1,35 @@
+// One lot's page in the book.
+import locale
+import messages { translate }
+import ../../src/lots
+import ./chain { Chain }
+import ./figures { lot_title }
+import ./parts { StatusBadge }
+import ./shell { Shell }
+import ./words { plastic_code }
+
+view LotScreen(number: Int) at "/lots/{number}" in Shell {
+  live lot = await Server.lots.one(number)
+
+  <title>{lot_title(number)}</title>
+  <header>
+    <hgroup>
+      <h1>{lot_title(number)}</h1>
+      <p>
+        <bdi>{@lot.description}</bdi>
+        " · "
+        <bdi>{plastic_code(@lot.plastic)}</bdi>
+        " · {locale.moment_date(@lot.opened_at)}"
+      </p>
+    </hgroup>
+    <StatusBadge status={@lot.status}/>
+  </header>
+  <div class="columns lot-columns">
+    <div class="wide stack">
+      <section>
+        <h2>{translate("From hand to hand")}</h2>
+        <Chain lot={@lot}/>
+      </section>
+    </div>
+  </div>
+}
