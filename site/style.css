@@ -34,6 +34,13 @@
 .facts dt { color: var(--muted-foreground); font-weight: normal }
 .facts dd { margin: 0; font-weight: 600; font-variant-numeric: tabular-nums; text-align: end }
 
+/* A card that asks the reader to do something. */
+.task { --gap: 0.75rem; border-color: var(--primary-text); background: var(--selected) }
+.inline-form { display: flex; flex-flow: row wrap; align-items: end; gap: 0.75rem }
+.inline-form > div { flex: 1 1 12rem; max-width: 20rem }
+.inline-form > button { align-self: end }
+.inline-form > .form-error { flex-basis: 100% }
+
 .doorway { max-width: 28rem }
 .masthead { display: grid; justify-items: center; gap: 0.5rem; text-align: center }
 .masthead svg { width: 3rem; height: 3rem; color: var(--primary-text) }

@@ -1,9 +1,11 @@
 // Who may see and do what. Queries and mutations get their rows from these functions, and don't
 // test the user themselves.
-import calls
+import calls { CallError }
 import server/backend { User }
 import server/private_rows
+import ../share/checkpoints { Reading }
 import ../share/stages { Stage }
+import ./actions { Action }
 import ./lot_record { Lot }
 import ./state { Actor, State }
 
@@ -40,4 +42,34 @@ pub fn lot(db: State, actor: Actor, number: Int) -> Lot {
 pub fn sorters(db: State, user: User) -> Text {
   if insider(db, user) is :family(id) and db.families.get(id)?.trade == :sorting { return id }
   fail calls.forbidden("Only a sorting family can open a lot.")
+}
+
+// Returns the lot if the user may do this to it now. Otherwise the page shows why they may not.
+pub fn lot_for(db: State, user: User, number: Int, action: Action) -> Lot {
+  actor = insider(db, user)
+  saved = lot(db, actor, number)
+  if refusal(actor, saved, action) is some(reason) { fail reason }
+  saved
+}
+
+// The page is sent these answers too, so it offers only what the server would allow.
+pub fn refusal(actor: Actor, saved: Lot, action: Action) -> CallError? {
+  if actor_refusal(actor, saved, action) is some(reason) { return reason }
+  actions.refusal(saved, action)
+}
+
+fn actor_refusal(actor: Actor, saved: Lot, action: Action) -> CallError? {
+  match action {
+    :weigh(reading) if works_on(actor, saved, reading.stage) => none
+    :weigh(_) => calls.forbidden("Only that family can record its own weight.")
+  }
+}
+
+pub fn works_on(actor: Actor, saved: Lot, stage: Stage) -> Bool {
+  actor == :family(saved.families.at(stage))
+}
+
+// Two weights are only worth more than one if the second wasn't copied from the first.
+pub fn may_see_weight(actor: Actor, saved: Lot, reading: Reading) -> Bool {
+  saved.is_weighed(reading.checkpoint) or works_on(actor, saved, reading.stage)
 }

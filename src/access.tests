@@ -4,8 +4,7 @@ import server/two_worlds
 import ./account { joined, signed_in }
 import ./main { play }
 import ./people { invited }
-import ./quarter { Quarter }
-import ./lots
+import ./quarter { Quarter, recording }
 
 // This fails if a user can see or change what's another's, or use what's only for mediators. It
 // finds each export by itself. What's meant to be shared is listed here.
@@ -38,6 +37,23 @@ test "only a mediator can tell what a member's email address is" with scenarios 
   })
 }
 
+test "nobody else can tell what a family weighed until both weights are in" with scenarios {
+  set_time_limit(5m)
+  two_worlds.run(play, worlds => {
+    quarter = Quarter()
+    number = quarter.weighed_lot([1000])
+    _ = worlds.secretly_either(
+      owner: quarter.sorter,
+      outsiders: [copy quarter.washer, copy quarter.pellet_maker, copy quarter.mediator],
+      () => quarter.sorter.post_call(recording(number, :sorting_out, 900)),
+      () => quarter.sorter.post_call(recording(number, :sorting_out, 600)),
+    )
+
+    // A right guess at the weight is refused just as a wrong one is.
+    _ = quarter.washer.post_call(recording(number, :sorting_out, 1, was: 900))
+  })
+}
+
 // List what a lower role may use after `except`, so that a route that's added later is refused too.
 const only_for_admins = """
   /_calls/people/* except /_calls/people/list /_calls/people/invite /_calls/people/withdraw
@@ -65,6 +81,6 @@ fn set_up_users(name: Str) -> Customer {
 // Returns a member of each family, once they have a lot in the book.
 fn three_families(name: Str) -> List<TestClient> {
   quarter = Quarter(suffix: "-{name}")
-  _ = quarter.sorter.send(Server.lots.open(quarter.new_lot(1000)))
+  _ = quarter.weighed_lot([1000, 900])
   [quarter.sorter, quarter.washer, quarter.pellet_maker]
 }

@@ -16,3 +16,11 @@ pub fn only_own_weights(was: Lot, now: Lot, actor: Actor) -> Bool {
       or actor == :family(was.families.at(reading.stage))
   })
 }
+
+// Otherwise two families could make an unusual loss go away without the mediator.
+pub fn keeps_final_weights(was: Lot, now: Lot) -> Bool {
+  Reading.all.all(reading => {
+    is_final = was.is_weighed(reading.checkpoint) and was.is_weighed(:to_washers)
+    was.weights.at(reading) == now.weights.at(reading) or not is_final
+  })
+}

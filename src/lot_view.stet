@@ -3,6 +3,8 @@ import ../share/agreement { StageTerms }
 import ../share/amounts { Percent, Portion, Weight }
 import ../share/checkpoints { Checkpoint, Reading }
 import ../share/stages { Stage }
+import ./access
+import ./actions { Action }
 import ./families
 import ./losses { Verdict }
 import ./lot_record { Loss, Lot, Plastic, Ruling, Settlement }
@@ -27,6 +29,7 @@ pub data LotView {
   tolerance: Portion,
   checkpoints: List<CheckpointView>,
   stages: List<StageView>,
+  allowed: List<Action>,
 }
 
 pub data CheckpointView {
@@ -37,7 +40,8 @@ pub data CheckpointView {
   ruling: Ruling?,
 }
 
-pub data ReadingView { key reading: Reading, family: Text, weight: Weight? }
+// A weight that `is_sealed` has been recorded, but isn't shown to this person yet.
+pub data ReadingView { key reading: Reading, family: Text, weight: Weight?, is_sealed: Bool }
 
 pub data StageView {
   key stage: Stage,
@@ -57,8 +61,9 @@ pub fn of(db: State, actor: Actor, number: Int, lot: Lot) -> LotView {
     opened_at: lot.opened_at,
     status: status(lot),
     tolerance: lot.terms.tolerance,
-    checkpoints: Checkpoint.all.map(checkpoint => of_checkpoint(db, lot, checkpoint)),
+    checkpoints: Checkpoint.all.map(checkpoint => of_checkpoint(db, actor, lot, checkpoint)),
     stages: Stage.all.map(stage => of_stage(db, actor, lot, stage)),
+    allowed: actions.all().filter(action => access.refusal(actor, lot, action) is none),
   }
 }
 
@@ -74,31 +79,33 @@ pub fn status(lot: Lot) -> Status {
   }
 }
 
-fn of_checkpoint(db: State, lot: Lot, checkpoint: Checkpoint) -> CheckpointView {
+fn of_checkpoint(db: State, actor: Actor, lot: Lot, checkpoint: Checkpoint) -> CheckpointView {
   readings = Reading.all.filter(reading => reading.checkpoint == checkpoint)
   CheckpointView {
     checkpoint,
-    readings: readings.map(reading => of_reading(db, lot, reading)),
+    readings: readings.map(reading => of_reading(db, actor, lot, reading)),
     counted: losses.counted(lot, checkpoint),
     is_disputed: losses.is_disputed(lot, checkpoint),
     ruling: lot.rulings.at(checkpoint),
   }
 }
 
-fn of_reading(db: State, lot: Lot, reading: Reading) -> ReadingView {
+fn of_reading(db: State, actor: Actor, lot: Lot, reading: Reading) -> ReadingView {
+  weight = lot.weights.at(reading)
+  is_sealed = weight is not none and not access.may_see_weight(actor, lot, reading)
   ReadingView {
     reading,
     family: families.name_of(db, lot.families.at(reading.stage)),
-    weight: lot.weights.at(reading),
+    weight: if is_sealed { none } else { weight },
+    is_sealed,
   }
 }
 
 fn of_stage(db: State, actor: Actor, lot: Lot, stage: Stage) -> StageView {
-  family_id = lot.families.at(stage)
   StageView {
     stage,
-    family: families.name_of(db, family_id),
-    is_mine: actor == :family(family_id),
+    family: families.name_of(db, lot.families.at(stage)),
+    is_mine: access.works_on(actor, lot, stage),
     terms: lot.terms.stages.at(stage),
     loss: of_loss(lot, stage),
   }

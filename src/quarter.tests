@@ -1,9 +1,10 @@
 // The people whom most scenes begin with: a mediator, and one member each of three families, under
 // the suggested terms.
-import calls { Edit }
+import calls { Edit, ExportCall, Seen }
 import server/scenarios { TestClient }
 import ../share/agreement
 import ../share/amounts { Weight }
+import ../share/checkpoints { Reading }
 import ../share/stages { PerStage, Stage }
 import ./account { signed_in }
 import ./families
@@ -11,6 +12,7 @@ import ./lot_view { LotView }
 import ./lots { NewLot }
 import ./people { invited }
 import ./terms
+import ./weighing
 
 pub data Quarter {
   mediator: TestClient,
@@ -53,3 +55,31 @@ pub fn Quarter.new_lot(self, weight: Weight) -> NewLot {
 }
 
 pub fn Quarter.lot(self, number: Int) -> LotView { @mediator.send(Server.lots.one(number)) }
+
+pub fn Quarter.worker(self, stage: Stage) -> TestClient {
+  match stage {
+    :sorting => @sorter
+    :washing => @washer
+    :pelleting => @pellet_maker
+  }
+}
+
+pub fn recording(
+  number: Int,
+  reading: Reading,
+  weight: Weight,
+  was: Weight? = none,
+) -> ExportCall<()> {
+  Server.weighing.record(number, reading, Seen.of(was), weight)
+}
+
+// Opens a lot, has the families record the first of its six readings, and returns its number.
+pub fn Quarter.weighed_lot(self, weights: [Weight]) -> Int {
+  number = @sorter.send(Server.lots.open(@new_lot(weights[0])))
+  for i in 1..weights.size {
+    reading = Reading.all[i]
+    @worker(reading.stage).send(recording(number, reading, weights[i]))
+  }
+
+  number
+}

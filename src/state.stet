@@ -101,6 +101,10 @@ pub State is saved_state.Stored {
     kept_own_weights = tx.keeps_rule("only its own family records a weight", own_weights)
     proved require kept_own_weights
 
+    final_weights = all_lots(before, after, reader, lot_rules.keeps_final_weights)
+    kept_final_weights = tx.keeps_rule("a weight is final once both are in", final_weights)
+    proved require kept_final_weights
+
     same_terms = all_lots(before, after, reader, (was, now) => was.terms == now.terms)
     kept_same_terms = tx.keeps_rule("a lot keeps its terms", same_terms)
     proved require kept_same_terms

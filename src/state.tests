@@ -83,6 +83,13 @@ test "only its own family records a weight" {
   expect broken_rule("sorting", db => force_save(edit db, lot_with([1000, 900, 900]))) == rule
 }
 
+test "a weight is final once both are in" {
+  (lot, rule) = (lot_with([1000, 900, 900]), "a weight is final once both are in")
+  expect broken_by("washing", lot, it => { it.weights.washing_in = 890 }) == rule
+  expect broken_by("sorting", lot, it => { it.weights.sorting_in = 990 }) == rule
+  expect broken_by("sorting", lot_with([1000, 900]), it => { it.weights.sorting_in = 990 }) is none
+}
+
 test "a lot keeps its terms, and is never removed" {
   lot = lot_with([1000])
   expect broken_by("mediator", lot, it => { it.terms.tolerance = 9 }) == "a lot keeps its terms"

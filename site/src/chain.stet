@@ -3,18 +3,19 @@ import messages { translate }
 import ../../src/lot_view { CheckpointView, LossView, LotView, ReadingView, StageView }
 import ./figures { kilos, loss_summary, normal_range, pounds }
 import ./parts { StageIcon }
+import ./weighing_cards { CorrectButton }
 import ./words { checkpoint_name, stage_name }
 
 pub view Chain(lot: LotView) {
   <ol class="chain">
     for i, point in lot.checkpoints {
-      <CheckpointRow point={point}/>
+      <CheckpointRow lot={lot} point={point}/>
       if lot.stages.get(i) is some(part) { <StageRow part={part}/> }
     }
   </ol>
 }
 
-view CheckpointRow(point: CheckpointView) {
+view CheckpointRow(lot: LotView, point: CheckpointView) {
   <li class="checkpoint" class.disputed={point.is_disputed}>
     <header>
       <h3>{checkpoint_name(point.checkpoint)}</h3>
@@ -24,19 +25,29 @@ view CheckpointRow(point: CheckpointView) {
       }
     </header>
     <dl class="readings">
-      for entry in point.readings { <ReadingItem entry={entry}/> }
+      for entry in point.readings { <ReadingItem lot={lot} entry={entry}/> }
     </dl>
     if point.ruling is some(ruling) { <p class="decision">{say(:ruled(ruling.reason))}</p> }
   </li>
 }
 
-view ReadingItem(entry: ReadingView) {
+view ReadingItem(lot: LotView, entry: ReadingView) {
   <div>
     <dt>{entry.family}</dt>
-    <dd class.muted={entry.weight is none}>
-      if entry.weight is some(weight) { {kilos(weight)} } else { {translate("Not weighed yet")} }
-    </dd>
+    <dd class="reading">{reading_text(entry)}</dd>
+    if entry.weight is not none and lot.allowed.has(:weigh(entry.reading)) {
+      <dd><CorrectButton number={lot.number} entry={entry}/></dd>
+    }
   </div>
+}
+
+fn reading_text(entry: ReadingView) -> Text {
+  if entry.weight is some(weight) { return kilos(weight) }
+  if entry.is_sealed {
+    translate("Weighed, and hidden for now")
+  } else {
+    translate("Not weighed yet")
+  }
 }
 
 view StageRow(part: StageView) {

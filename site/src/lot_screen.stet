@@ -6,6 +6,7 @@ import ./chain { Chain }
 import ./figures { lot_title }
 import ./parts { StatusBadge }
 import ./shell { Shell }
+import ./weighing_cards { WeighingCards }
 import ./words { plastic_code }
 
 view LotScreen(number: Int) at "/lots/{number}" in Shell {
@@ -24,6 +25,7 @@ view LotScreen(number: Int) at "/lots/{number}" in Shell {
     </hgroup>
     <StatusBadge status={@lot.status}/>
   </header>
+  <WeighingCards lot={@lot}/>
   <div class="columns lot-columns">
     <div class="wide stack">
       <section>

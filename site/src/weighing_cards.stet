@@ -1,0 +1,93 @@
+// Where a family records its weight, and corrects it while it still may.
+import calls
+import messages { translate }
+import widgets/dialog
+import widgets/toasts
+import ../../share/amounts { Weight }
+import ../../src/lot_view { LotView, ReadingView }
+import ../../src/weighing
+import ./figures { kilos }
+import ./parts { FormButtons, FormDialog, NumberField }
+import ./words { checkpoint_name }
+
+pub view WeighingCards(lot: LotView) {
+  for point in lot.checkpoints {
+    for entry in point.readings if entry.weight is none and lot.allowed.has(:weigh(entry.reading)) {
+      is_last = point.readings.all(other => other == entry or other.is_sealed)
+      <div class="card stack task">
+        <h2>{checkpoint_name(point.checkpoint)}</h2>
+        if point.readings.size > 1 {
+          <p>
+            {translate(
+              "Weigh it on your own scale. Neither family sees the other's weight until both are in."
+            )}
+          </p>
+        }
+        <WeightForm
+          number={lot.number}
+          entry={entry}
+          is_final={is_last}
+          class="inline-form"
+          on.saved={}
+        >
+          <button class="primary">{translate("Record the weight")}</button>
+        </WeightForm>
+      </div>
+    }
+  }
+}
+
+pub view CorrectButton(number: Int, entry: ReadingView) {
+  var is_open = false
+  live title = say(:correct(checkpoint_name(entry.reading.checkpoint)))
+
+  <button class="link" aria-label={@title} on.click={@is_open = true}>
+    {translate("Correct")}
+  </button>
+  if @is_open {
+    <FormDialog title={@title} on.close={@is_open = false}>
+      <WeightForm number={number} entry={entry} is_final={false} on.saved={@is_open = false}>
+        <FormButtons label={translate("Save")} on.cancel={@is_open = false}/>
+      </WeightForm>
+    </FormDialog>
+  }
+}
+
+view WeightForm(
+  number: Int,
+  entry: ReadingView,
+  is_final: Bool,
+  on.saved,
+  children: view(),
+  ...form,
+) {
+  live decision = calls.deciding_on(entry.weight)
+
+  fn record(weight: Weight) {
+    if is_final and not await is_sure(weight) { return }
+    await Server.weighing.record(number, entry.reading, @decision.seen, weight)
+    toasts.show(say(:recorded(kilos(weight))), kind: :success)
+    await on.saved()
+  }
+
+  <form on.submit={await record(form)} ...>
+    <NumberField label={translate("Weight on your scale (kg)")} name="weight"/>
+    children()
+  </form>
+}
+
+fn is_sure(weight: Weight) -> Bool {
+  await dialog.confirm(
+    say(:question(kilos(weight))),
+    detail: translate("You won't be able to change it afterward."),
+    accept: translate("Yes, record it"),
+  )
+}
+
+table Say                   | text: Literal? {
+  correct(checkpoint: Text) | `Correct your weight: {checkpoint}`
+  question(weight: Text)    | `Record {weight}?`
+  recorded(weight: Text)    | `Recorded {weight}`
+}
+
+Say is translated

@@ -1,0 +1,24 @@
+// A family records its weight, or corrects it.
+import calls { Seen }
+import server/backend { Tx, User }
+import ../share/amounts { Weight }
+import ../share/checkpoints { Reading }
+import ./access
+import ./book
+import ./state { State }
+
+// `seen` is the weight that their screen had, so that two relatives can't overwrite each other.
+export mutation record(
+  user: User,
+  edit db: State,
+  edit tx: Tx,
+  number: Int,
+  reading: Reading,
+  seen: Seen<Weight?>,
+  weight: Weight,
+) {
+  var lot = access.lot_for(db, user, number, :weigh(reading))
+  seen.check_unchanged(lot.weights.at(reading))
+  lot.weights.set(reading, weight)
+  book.save(edit db, tx, number, lot, :weighed(reading, weight))
+}

@@ -1,0 +1,97 @@
+import tasks
+import test_tabs { BrowserTab, css }
+import server/scenarios { becomes_true, wait }
+import ./lots
+import ./main { play }
+import ./people { invited }
+import ./quarter { Quarter, recording }
+
+with scenarios
+
+fn first_handover(tab: BrowserTab) -> List<Text> {
+  tab.texts(css(".checkpoint:nth-child(3) .reading"))
+}
+
+test "two families weigh a handover, and neither sees the other's weight first" with test_tabs {
+  play(() => {
+    quarter = Quarter()
+    address = "/lots/{quarter.weighed_lot([1000])}"
+    (giver, receiver) = (quarter.sorter.open_tab(address), quarter.washer.open_tab(address))
+    giver.type("Weight on your scale (kg)", "90")
+    giver.click("Record the weight")
+    giver.click("Correct your weight: Handover to the washers")
+    giver.type("Weight on your scale (kg)", "900")
+    giver.click("Save")
+    expect first_handover(giver) == ["900 kg", "Not weighed yet"]
+    expect becomes_true(
+      5s,
+      () => first_handover(receiver) == ["Weighed, and hidden for now", "Not weighed yet"],
+    )
+
+    wait(1s)
+    receiver.type("Weight on your scale (kg)", "894")
+    receiver.click("Record the weight")
+    receiver.click("Yes, record it")
+    expect becomes_true(5s, () => first_handover(giver) == ["900 kg", "894 kg"])
+    expect giver.texts(css(".counted")) == ["1,000 kg", "897 kg"]
+    expect giver.texts(css(".loss")) == ["Lost 103 kg (10.3%)"] and giver.is_visible("Normal")
+    expect not giver.is_visible("Correct your weight: Handover to the washers")
+  })
+}
+
+test "nobody can record or change another family's weight" {
+  play(() => {
+    quarter = Quarter()
+    number = quarter.weighed_lot([1000, 900])
+    before = quarter.sorter.send(Server.lots.one(number))
+    refusal = "Only that family can record its own weight."
+    for other in [copy quarter.washer, copy quarter.pellet_maker, copy quarter.mediator] {
+      expect other.send(recording(number, :sorting_out, 800, was: 900)) fails e
+        and e.message == refusal
+    }
+
+    expect quarter.sorter.send(recording(number, :washing_in, 900)) fails e and e.message == refusal
+    expect quarter.sorter.send(Server.lots.one(number)) == before
+  })
+}
+
+test "a family can't explain away an unusual loss by changing its own weight" {
+  play(() => {
+    quarter = Quarter()
+    weights: [Weight] = [1000, 700, 700, 500, 500, 300]
+    number = quarter.weighed_lot(weights)
+    for i, reading in Reading.all {
+      change = recording(number, reading, 650, was: weights[i])
+      expect quarter.worker(reading.stage).send(change) fails e and e.message.contains("is final")
+    }
+  })
+}
+
+test "the receiver may weigh first, but nobody may skip a handover" {
+  play(() => {
+    quarter = Quarter()
+    number = quarter.weighed_lot([1000])
+    quarter.washer.send(recording(number, :washing_in, 900))
+    expect quarter.washer.send(recording(number, :washing_out, 830)) fails e
+      and e.message == "Both families have to weigh the earlier handover first."
+  })
+}
+
+test "when both families and a relative weigh at once, each family's weight is saved once" {
+  play(() => {
+    quarter = Quarter()
+    (relative, _) = invited("Mina", family_id: quarter.family_ids.washing)
+    number = quarter.weighed_lot([1000])
+    attempts = [
+      (copy quarter.sorter, recording(number, :sorting_out, 900)),
+      (copy quarter.washer, recording(number, :washing_in, 898)),
+      (relative, recording(number, :washing_in, 896)),
+    ]
+    simulate(only: [], () => {
+      saved = tasks.map_index(3, i => attempts[i].0.post_call(attempts[i].1).status() == 200)
+      expect saved[0] and saved[1] != saved[2]
+      halfway: Weight = if saved[1] { 899 } else { 898 }
+      expect quarter.lot(number).checkpoints[1].counted == halfway
+    })
+  })
+}
