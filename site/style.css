@@ -36,6 +36,8 @@
 
 /* A card that asks the reader to do something. */
 .task { --gap: 0.75rem; border-color: var(--primary-text); background: var(--selected) }
+.questions { --gap: 0.25rem; border-color: var(--destructive); background: var(--destructive-soft) }
+.questions > h2 { flex-wrap: nowrap; color: var(--destructive) }
 .inline-form { display: flex; flex-flow: row wrap; align-items: end; gap: 0.75rem }
 .inline-form > div { flex: 1 1 12rem; max-width: 20rem }
 .inline-form > button { align-self: end }

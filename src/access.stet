@@ -62,6 +62,11 @@ fn actor_refusal(actor: Actor, saved: Lot, action: Action) -> CallError? {
   match action {
     :weigh(reading) if works_on(actor, saved, reading.stage) => none
     :weigh(_) => calls.forbidden("Only that family can record its own weight.")
+    :rule(_) | :settle(_) => if actor is :mediator {
+      none
+    } else {
+      calls.forbidden("Only a mediator can do that.")
+    }
   }
 }
 

@@ -2,7 +2,7 @@
 import ../share/agreement { Terms }
 import ../share/amounts { Amount, Price, Weight }
 import ../share/checkpoints { Checkpoint, Reading }
-import ../share/stages { PerStage }
+import ../share/stages { PerStage, Stage }
 
 pub type Label = Text
   where not it.is_blank() and it.char_count() <= 60, "Enter a few words, up to 60 characters."
@@ -112,6 +112,9 @@ pub fn Lot.involves(self, family_id: Str) -> Bool {
 }
 
 // What a line of a lot's history says happened.
-pub type Event = | weighed(reading: Reading, weight: Weight)
+pub type Event =
+  | weighed(reading: Reading, weight: Weight)
+  | ruled(checkpoint: Checkpoint, ruling: Ruling)
+  | settled(stage: Stage, settlement: Settlement)
 
 pub data Entry { event: Event, user_id: Text, at: Moment }

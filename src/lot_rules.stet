@@ -24,3 +24,11 @@ pub fn keeps_final_weights(was: Lot, now: Lot) -> Bool {
     was.weights.at(reading) == now.weights.at(reading) or not is_final
   })
 }
+
+pub fn only_mediator_decides(was: Lot, now: Lot, actor: Actor) -> Bool {
+  actor is :mediator
+    or (was.rulings == now.rulings
+      and was.settlements == now.settlements
+      and was.families == now.families
+      and was.outcome == now.outcome)
+}

@@ -51,7 +51,13 @@ pub data StageView {
   loss: LossView?,
 }
 
-pub data LossView { weights: Loss, percent: Percent, verdict: Verdict, settlement: Settlement? }
+pub data LossView {
+  weights: Loss,
+  percent: Percent,
+  verdict: Verdict,
+  is_questioned: Bool,
+  settlement: Settlement?,
+}
 
 pub fn of(db: State, actor: Actor, number: Int, lot: Lot) -> LotView {
   LotView {
@@ -117,6 +123,7 @@ pub fn of_loss(lot: Lot, stage: Stage) -> LossView? {
     weights: loss,
     percent: losses.percent(loss, terms),
     verdict: losses.verdict(loss, terms),
+    is_questioned: losses.is_questioned(lot, stage),
     settlement: losses.settlement(lot, stage),
   }
 }

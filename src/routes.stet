@@ -5,6 +5,7 @@ import ./account
 import ./account_mail
 import ./families
 import ./lots
+import ./mediation
 import ./people
 import ./reset
 import ./state { database }
@@ -23,6 +24,7 @@ pub fn add(edit router: backend.Router) {
   account.add_routes(edit router)
   families.add_routes(edit router)
   lots.add_routes(edit router)
+  mediation.add_routes(edit router)
   people.add_routes(edit router)
   reset.add_routes(edit router)
   terms.add_routes(edit router)

@@ -105,6 +105,15 @@ pub State is saved_state.Stored {
     kept_final_weights = tx.keeps_rule("a weight is final once both are in", final_weights)
     proved require kept_final_weights
 
+    decisions = all_lots(
+      before,
+      after,
+      reader,
+      (was, now) => lot_rules.only_mediator_decides(was, now, actor),
+    )
+    kept_decisions = tx.keeps_rule("only a mediator decides", decisions)
+    proved require kept_decisions
+
     same_terms = all_lots(before, after, reader, (was, now) => was.terms == now.terms)
     kept_same_terms = tx.keeps_rule("a lot keeps its terms", same_terms)
     proved require kept_same_terms

@@ -2,6 +2,7 @@
 // would notice if a rule were weakened or removed.
 import ./book
 import ./losses { lot_with }
+import ./lot_record { Loss, Ruling, Settlement }
 
 const first_edition = Edition {
   terms: agreement.suggested,
@@ -88,6 +89,22 @@ test "a weight is final once both are in" {
   expect broken_by("washing", lot, it => { it.weights.washing_in = 890 }) == rule
   expect broken_by("sorting", lot, it => { it.weights.sorting_in = 990 }) == rule
   expect broken_by("sorting", lot_with([1000, 900]), it => { it.weights.sorting_in = 990 }) is none
+}
+
+test "only a mediator decides" {
+  (lot, user) = (lot_with([1000, 700, 700]), each("mediator", "sorting"))
+  rule: Text? = if user == "mediator" { none } else { "only a mediator decides" }
+  ruling = Ruling { weight: 800, reason: "A slip" }
+  settlement = Settlement {
+    loss: Loss { weight_in: 1000, weight_out: 700 },
+    deduction: 0,
+    reason: "Mud",
+  }
+
+  expect broken_by(user, lot, it => { it.rulings.intake = ruling }) == rule
+  expect broken_by(user, lot, it => { it.settlements.sorting = settlement }) == rule
+  expect broken_by(user, lot, it => { it.families.pelleting = "cousins" }) == rule
+  expect broken_by(user, lot, it => { it.outcome = :canceled("Burned") }) == rule
 }
 
 test "a lot keeps its terms, and is never removed" {

@@ -2,6 +2,7 @@
 import messages { translate }
 import ../../src/lot_view { CheckpointView, LossView, LotView, ReadingView, StageView }
 import ./figures { kilos, loss_summary, normal_range, pounds }
+import ./mediation_forms { RulingButton, SettleButton }
 import ./parts { StageIcon }
 import ./weighing_cards { CorrectButton }
 import ./words { checkpoint_name, stage_name }
@@ -10,7 +11,7 @@ pub view Chain(lot: LotView) {
   <ol class="chain">
     for i, point in lot.checkpoints {
       <CheckpointRow lot={lot} point={point}/>
-      if lot.stages.get(i) is some(part) { <StageRow part={part}/> }
+      if lot.stages.get(i) is some(part) { <StageRow lot={lot} part={part}/> }
     }
   </ol>
 }
@@ -19,6 +20,9 @@ view CheckpointRow(lot: LotView, point: CheckpointView) {
   <li class="checkpoint" class.disputed={point.is_disputed}>
     <header>
       <h3>{checkpoint_name(point.checkpoint)}</h3>
+      if not point.is_disputed and lot.allowed.has(:rule(point.checkpoint)) {
+        <RulingButton number={lot.number} point={point} label={translate("Change")} class="link"/>
+      }
       if point.counted is some(weight) { <strong class="counted">{kilos(weight)}</strong> }
       if point.is_disputed {
         <span class="badge danger">{translate("The weights disagree")}</span>
@@ -50,7 +54,7 @@ fn reading_text(entry: ReadingView) -> Text {
   }
 }
 
-view StageRow(part: StageView) {
+view StageRow(lot: LotView, part: StageView) {
   <li class="work stage-{part.stage.name}">
     <StageIcon stage={part.stage}/>
     <div>
@@ -62,17 +66,33 @@ view StageRow(part: StageView) {
         if part.loss is some(loss) { <span class="loss">{loss_summary(loss)}</span>" · " }
         <span class="muted">{say(:normal(normal_range(part.terms)))}</span>
       </p>
-      if part.loss?.settlement is some(settlement) {
-        <p class="decision">
-          if settlement.deduction == 0 {
-            {say(:accepted(settlement.reason))}
-          } else {
-            {say(:deducted(pounds(settlement.deduction), settlement.reason))}
-          }
-        </p>
-      }
+      <SettlementNote lot={lot} part={part}/>
     </div>
   </li>
+}
+
+view SettlementNote(lot: LotView, part: StageView) {
+  loss = part.loss else return
+  settlement = loss.settlement else return
+
+  <div class="decision">
+    <p>
+      if settlement.deduction == 0 {
+        {say(:accepted(settlement.reason))}
+      } else {
+        {say(:deducted(pounds(settlement.deduction), settlement.reason))}
+      }
+    </p>
+    if lot.allowed.has(:settle(part.stage)) {
+      <SettleButton
+        number={lot.number}
+        part={part}
+        loss={loss}
+        label={translate("Change")}
+        class="link"
+      />
+    }
+  </div>
 }
 
 view VerdictBadge(loss: LossView) {

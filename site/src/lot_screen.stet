@@ -5,6 +5,7 @@ import ../../src/lots
 import ./chain { Chain }
 import ./figures { lot_title }
 import ./parts { StatusBadge }
+import ./questions { Questions }
 import ./shell { Shell }
 import ./weighing_cards { WeighingCards }
 import ./words { plastic_code }
@@ -25,6 +26,7 @@ view LotScreen(number: Int) at "/lots/{number}" in Shell {
     </hgroup>
     <StatusBadge status={@lot.status}/>
   </header>
+  <Questions lot={@lot}/>
   <WeighingCards lot={@lot}/>
   <div class="columns lot-columns">
     <div class="wide stack">

@@ -43,6 +43,12 @@ pub view NumberField(label: Str, ...input) {
   <Field label={label} inputmode="decimal" autocomplete="off" required .../>
 }
 
+pub view ReasonField() {
+  <div>
+    <label>{translate("Reason")} <textarea name="reason" dir="auto" required></textarea></label>
+  </div>
+}
+
 pub view FormDialog(title: Str, on.close, children: view()) {
   <dialog.Dialog class="form-dialog" aria-label={title} on.close={on.close()}>
     <h2>{title}</h2>

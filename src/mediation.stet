@@ -1,0 +1,45 @@
+// The mediator's decisions about weights and losses. Either can be made again until the payout.
+import calls { Seen }
+import server/backend { Tx, User }
+import ../share/amounts { Amount }
+import ../share/checkpoints { Checkpoint }
+import ../share/stages { Stage }
+import ./access
+import ./book
+import ./lot_record { Remark, Ruling, Settlement }
+import ./lot_view { LossView }
+import ./state { State }
+
+// Says which weight counts, where two disagree or a final one was a slip.
+export mutation rule(
+  user: User,
+  edit db: State,
+  edit tx: Tx,
+  number: Int,
+  checkpoint: Checkpoint,
+  seen: Seen<Ruling?>,
+  ruling: Ruling,
+) {
+  var lot = access.lot_for(db, user, number, :rule(checkpoint))
+  seen.check_unchanged(lot.rulings.at(checkpoint))
+  lot.rulings.set(checkpoint, ruling)
+  book.save(edit db, tx, number, lot, :ruled(checkpoint, ruling))
+}
+
+export mutation settle(
+  user: User,
+  edit db: State,
+  edit tx: Tx,
+  number: Int,
+  stage: Stage,
+  seen: Seen<LossView>,
+  deduction: Amount,
+  reason: Remark,
+) {
+  var lot = access.lot_for(db, user, number, :settle(stage))
+  loss = lot_view.of_loss(lot, stage) else panic("only a known loss may be settled")
+  seen.check_unchanged(loss)
+  settlement = Settlement { loss: loss.weights, deduction, reason }
+  lot.settlements.set(stage, settlement)
+  book.save(edit db, tx, number, lot, :settled(stage, settlement))
+}

@@ -1,0 +1,89 @@
+import calls { ExportCall }
+import test_tabs { css }
+import server/scenarios
+import ./main { play }
+import ./quarter { Quarter }
+
+with scenarios
+
+// The call that settles a loss as it stands now.
+pub fn settling(
+  quarter: Quarter,
+  number: Int,
+  stage: Stage,
+  deduction: Amount = 0,
+) -> ExportCall<()> {
+  loss = quarter.lot(number).stages[Int(stage)].loss else panic("the loss isn't known")
+  Server.mediation.settle(number, stage, Seen.of(loss), deduction, "I saw the sacks")
+}
+
+pub fn ruling_of(number: Int, checkpoint: Checkpoint, weight: amounts.Weight) -> ExportCall<()> {
+  Server.mediation.rule(number, checkpoint, Seen.of(none), Ruling {
+    weight,
+    reason: "Weighed again",
+  })
+}
+
+test "a mediator settles two weights that disagree, and then the loss that this shows"
+    with test_tabs {
+  play(() => {
+    quarter = Quarter()
+    tab = quarter.mediator.open_tab("/lots/{quarter.weighed_lot([1000, 920, 880, 720, 720])}")
+    expect tab.texts(css(".questions p"))
+      == ["Hanna weighed 920 kg and Girgis weighed 880 kg. That's more than 1% apart."]
+    tab.click("Settle: Handover to the washers")
+    tab.type("Weight that counts (kg)", "900")
+    tab.type("Reason", "Weighed again")
+    tab.click("Save the decision")
+    expect tab.texts(css(".counted")) == ["1,000 kg", "900 kg", "720 kg"]
+    expect tab.texts(css(".reading"))[1..3] == ["920 kg", "880 kg"]
+
+    expect tab.texts(css(".questions p"))
+      == ["Lost 180 kg (20%), where a loss of 4% to 12% is normal."]
+    tab.click("Settle: Washing")
+    tab.type("Deduct from their share (EGP)", "750")
+    tab.type("Reason", "Two sacks are missing")
+    tab.click("Save the decision")
+    expect tab.is_visible("The mediator deducted EGP 750.00: Two sacks are missing")
+    expect tab.count(css(".questions")) == 0 and tab.is_visible("With the pellet makers")
+  })
+}
+
+test "a family sees what's questioned, but can't settle it" with test_tabs {
+  play(() => {
+    quarter = Quarter()
+    number = quarter.weighed_lot([1000, 900, 900, 918, 918])
+    tab = quarter.washer.open_tab("/lots/{number}")
+    expect tab.texts(css(".questions p"))
+      == ["Gained 18 kg (2%), where a loss of 4% to 12% is normal."]
+    expect tab.count(css(".questions button")) == 0
+    for call in [settling(quarter, number, :washing), ruling_of(number, :to_pellet_makers, 830)] {
+      expect quarter.washer.send(call) fails e and e.message == "Only a mediator can do that."
+    }
+  })
+}
+
+test "a loss isn't settled from a screen that shows an older one" {
+  play(() => {
+    quarter = Quarter()
+    number = quarter.weighed_lot([1000, 840, 840])
+    late = settling(quarter, number, :sorting)
+    quarter.mediator.send(ruling_of(number, :intake, 2000))
+    for call in [late, ruling_of(number, :intake, 950)] {
+      expect quarter.mediator.send(call) fails e and e.code == "changed_elsewhere"
+    }
+
+    expect quarter.lot(number).status is :held
+  })
+}
+
+test "a mediator can't rule before both have weighed, or deduct for a normal loss" {
+  play(() => {
+    quarter = Quarter()
+    number = quarter.weighed_lot([1000, 900, 900, 830])
+    expect quarter.mediator.send(ruling_of(number, :to_pellet_makers, 800)) fails e
+      and e.message == "The families have to finish weighing first."
+    expect quarter.mediator.send(settling(quarter, number, :sorting, 50)) fails e
+      and e.message == "That stage has no unusual loss to settle."
+  })
+}
