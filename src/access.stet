@@ -62,12 +62,16 @@ fn actor_refusal(actor: Actor, saved: Lot, action: Action) -> CallError? {
   match action {
     :weigh(reading) if works_on(actor, saved, reading.stage) => none
     :weigh(_) => calls.forbidden("Only that family can record its own weight.")
-    :rule(_) | :settle(_) => if actor is :mediator {
-      none
-    } else {
-      calls.forbidden("Only a mediator can do that.")
-    }
+    :confirm(stage) if works_on(actor, saved, stage) => none
+    :confirm(_) => calls.forbidden("Only that family can say that its share came.")
+    :sell if actor is :mediator or works_on(actor, saved, :pelleting) => none
+    :sell => calls.forbidden("Only the pellet makers or a mediator can record the sale.")
+    :rule(_) | :settle(_) | :pay_out => unless_mediator(actor)
   }
+}
+
+fn unless_mediator(actor: Actor) -> CallError? {
+  if actor is :mediator { none } else { calls.forbidden("Only a mediator can do that.") }
 }
 
 pub fn works_on(actor: Actor, saved: Lot, stage: Stage) -> Bool {

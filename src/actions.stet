@@ -5,22 +5,38 @@ import ../share/stages { Stage }
 import ./losses
 import ./lot_record { Lot }
 
-pub type Action = weigh(Reading) | rule(Checkpoint) | settle(Stage)
+pub type Action =
+  | weigh(Reading)
+  | rule(Checkpoint)
+  | settle(Stage)
+  | sell
+  | pay_out
+  | confirm(Stage)
 
 pub fn all() -> List<Action> {
-  var listed: List<Action> = []
+  var listed: List<Action> = [:sell, :pay_out]
   for reading in Reading.all { listed.push(:weigh(reading)) }
   for checkpoint in Checkpoint.all { listed.push(:rule(checkpoint)) }
-  for stage in Stage.all { listed.extend([:settle(stage)]) }
+  for stage in Stage.all { listed.extend([:settle(stage), :confirm(stage)]) }
   listed
 }
 
 // Returns why the lot isn't in a state for this, or none if it is.
 pub fn refusal(lot: Lot, action: Action) -> CallError? {
+  // The rules would all hold if no lot were ever paid, so this says exactly when one can be.
+  claim if action is :pay_out {
+    (result is none) == (lot.outcome is :open and lot.sale is not none and losses.is_clear(lot))
+  }
+
   match action {
+    :confirm(stage) => receipt_refusal(lot, stage)
+    _ if lot.outcome is :paid(_) => calls.invalid("This lot has been paid out, so it can't change.")
+    _ if lot.outcome is :canceled(_) => calls.invalid("This lot has been canceled.")
     :weigh(reading) => weighing_refusal(lot, reading)
     :rule(checkpoint) => ruling_refusal(lot, checkpoint)
     :settle(stage) => settling_refusal(lot, stage)
+    :sell => sale_refusal(lot)
+    :pay_out => payout_refusal(lot)
   }
 }
 
@@ -46,4 +62,21 @@ fn ruling_refusal(lot: Lot, checkpoint: Checkpoint) -> CallError? {
 fn settling_refusal(lot: Lot, stage: Stage) -> CallError? {
   if losses.is_questioned(lot, stage) or losses.settlement(lot, stage) is not none { return none }
   calls.invalid("That stage has no unusual loss to settle.")
+}
+
+fn sale_refusal(lot: Lot) -> CallError? {
+  if lot.is_weighed(:pellets) { return none }
+  calls.invalid("The pellets have to be weighed first.")
+}
+
+fn payout_refusal(lot: Lot) -> CallError? {
+  if lot.sale is none { return calls.invalid("The pellets haven't been sold yet.") }
+  if losses.is_clear(lot) { return none }
+  calls.invalid("The mediator has to settle this lot first.")
+}
+
+fn receipt_refusal(lot: Lot, stage: Stage) -> CallError? {
+  if lot.outcome is not :paid(_) { return calls.invalid("This lot hasn't been paid out.") }
+  if not lot.has_received.at(stage) { return none }
+  calls.invalid("Your family has already confirmed that.")
 }

@@ -116,5 +116,8 @@ pub type Event =
   | weighed(reading: Reading, weight: Weight)
   | ruled(checkpoint: Checkpoint, ruling: Ruling)
   | settled(stage: Stage, settlement: Settlement)
+  | sold(sale: Sale)
+  | paid_out
+  | received(stage: Stage)
 
 pub data Entry { event: Event, user_id: Text, at: Moment }

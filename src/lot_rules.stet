@@ -1,6 +1,8 @@
 // How a saved lot may change. `State.rules` applies each of these to the lot as it `was` and as it
 // is `now`. They don't use access.stet, so that a mistake there can't loosen them too.
 import ../share/checkpoints { Reading }
+import ../share/stages { Stage }
+import ./losses
 import ./lot_record { Lot, Weights }
 import ./state { Actor }
 
@@ -31,4 +33,29 @@ pub fn only_mediator_decides(was: Lot, now: Lot, actor: Actor) -> Bool {
       and was.settlements == now.settlements
       and was.families == now.families
       and was.outcome == now.outcome)
+}
+
+pub fn only_seller_records_sale(was: Lot, now: Lot, actor: Actor) -> Bool {
+  was.sale == now.sale or actor is :mediator or actor == :family(was.families.pelleting)
+}
+
+pub fn pays_only_if_clear(was: Lot, now: Lot) -> Bool {
+  was.outcome == now.outcome or now.outcome is not :paid(_) or losses.is_clear(now)
+}
+
+pub fn pays_whole_price(was: Lot, now: Lot) -> Bool {
+  :paid(shares) = now.outcome else return true
+  was.outcome == now.outcome
+    or (now.sale is some(sale) and shares.sorting + shares.washing + shares.pelleting == sale.price)
+}
+
+pub fn stays_closed(was: Lot, now: Lot) -> Bool {
+  was.outcome is :open or now == Lot { ..was, has_received: now.has_received }
+}
+
+pub fn only_own_receipts(was: Lot, now: Lot, actor: Actor) -> Bool {
+  Stage.all.all(stage => {
+    was.has_received.at(stage) == now.has_received.at(stage)
+      or actor == :family(was.families.at(stage))
+  })
 }

@@ -1,13 +1,14 @@
 // A lot as one person may see it. Every screen draws from this, so none works out a rule itself.
 import ../share/agreement { StageTerms }
-import ../share/amounts { Percent, Portion, Weight }
+import ../share/amounts { Amount, Percent, Portion, Weight }
 import ../share/checkpoints { Checkpoint, Reading }
-import ../share/stages { Stage }
+import ../share/stages { PerStage, Stage }
 import ./access
 import ./actions { Action }
 import ./families
 import ./losses { Verdict }
-import ./lot_record { Loss, Lot, Plastic, Ruling, Settlement }
+import ./lot_record { Loss, Lot, Plastic, Ruling, Sale, Settlement }
+import ./shares
 import ./state { Actor, State }
 
 pub type Status =
@@ -29,6 +30,7 @@ pub data LotView {
   tolerance: Portion,
   checkpoints: List<CheckpointView>,
   stages: List<StageView>,
+  proceeds: Proceeds?,
   allowed: List<Action>,
 }
 
@@ -49,6 +51,7 @@ pub data StageView {
   is_mine: Bool,
   terms: StageTerms,
   loss: LossView?,
+  has_received: Bool,
 }
 
 pub data LossView {
@@ -58,6 +61,9 @@ pub data LossView {
   is_questioned: Bool,
   settlement: Settlement?,
 }
+
+// `agreed` is what the terms give each family, and `shares` is that after any deductions.
+pub data Proceeds { sale: Sale, agreed: PerStage<Amount>, shares: PerStage<Amount> }
 
 pub fn of(db: State, actor: Actor, number: Int, lot: Lot) -> LotView {
   LotView {
@@ -69,6 +75,7 @@ pub fn of(db: State, actor: Actor, number: Int, lot: Lot) -> LotView {
     tolerance: lot.terms.tolerance,
     checkpoints: Checkpoint.all.map(checkpoint => of_checkpoint(db, actor, lot, checkpoint)),
     stages: Stage.all.map(stage => of_stage(db, actor, lot, stage)),
+    proceeds: proceeds(lot),
     allowed: actions.all().filter(action => access.refusal(actor, lot, action) is none),
   }
 }
@@ -114,6 +121,7 @@ fn of_stage(db: State, actor: Actor, lot: Lot, stage: Stage) -> StageView {
     is_mine: access.works_on(actor, lot, stage),
     terms: lot.terms.stages.at(stage),
     loss: of_loss(lot, stage),
+    has_received: lot.has_received.at(stage),
   }
 }
 
@@ -126,4 +134,15 @@ pub fn of_loss(lot: Lot, stage: Stage) -> LossView? {
     is_questioned: losses.is_questioned(lot, stage),
     settlement: losses.settlement(lot, stage),
   }
+}
+
+pub fn proceeds(lot: Lot) -> Proceeds? {
+  sale = try lot.sale
+  amounts = match lot.outcome {
+    :open => try shares.due(lot)
+    :paid(saved) => saved
+    :canceled(_) => return none
+  }
+
+  Proceeds { sale, agreed: shares.agreed(sale.price, lot.terms), shares: amounts }
 }

@@ -6,6 +6,7 @@ import ./account_mail
 import ./families
 import ./lots
 import ./mediation
+import ./payouts
 import ./people
 import ./reset
 import ./state { database }
@@ -25,6 +26,7 @@ pub fn add(edit router: backend.Router) {
   families.add_routes(edit router)
   lots.add_routes(edit router)
   mediation.add_routes(edit router)
+  payouts.add_routes(edit router)
   people.add_routes(edit router)
   reset.add_routes(edit router)
   terms.add_routes(edit router)

@@ -114,6 +114,32 @@ pub State is saved_state.Stored {
     kept_decisions = tx.keeps_rule("only a mediator decides", decisions)
     proved require kept_decisions
 
+    sales = all_lots(
+      before,
+      after,
+      reader,
+      (was, now) => lot_rules.only_seller_records_sale(was, now, actor),
+    )
+    kept_sales = tx.keeps_rule("only the seller or a mediator records a sale", sales)
+    proved require kept_sales
+
+    clear = all_lots(before, after, reader, lot_rules.pays_only_if_clear)
+    kept_clear = tx.keeps_rule("nothing unsettled is paid out", clear)
+    proved require kept_clear
+
+    totals = all_lots(before, after, reader, lot_rules.pays_whole_price)
+    kept_totals = tx.keeps_rule("the shares add up to the price", totals)
+    proved require kept_totals
+
+    closed = all_lots(before, after, reader, lot_rules.stays_closed)
+    kept_closed = tx.keeps_rule("a closed lot never changes", closed)
+    proved require kept_closed
+
+    receipts =
+      all_lots(before, after, reader, (was, now) => lot_rules.only_own_receipts(was, now, actor))
+    kept_receipts = tx.keeps_rule("only its own family confirms a share", receipts)
+    proved require kept_receipts
+
     same_terms = all_lots(before, after, reader, (was, now) => was.terms == now.terms)
     kept_same_terms = tx.keeps_rule("a lot keeps its terms", same_terms)
     proved require kept_same_terms

@@ -1,8 +1,10 @@
 // These tests break each rule in `State.rules` on purpose. The mutations never do, so nothing else
 // would notice if a rule were weakened or removed.
+import ../share/amounts { Weight }
 import ./book
 import ./losses { lot_with }
-import ./lot_record { Loss, Ruling, Settlement }
+import ./lot_record { Loss, Ruling, Sale, Settlement }
+import ./shares { three }
 
 const first_edition = Edition {
   terms: agreement.suggested,
@@ -105,6 +107,50 @@ test "only a mediator decides" {
   expect broken_by(user, lot, it => { it.settlements.sorting = settlement }) == rule
   expect broken_by(user, lot, it => { it.families.pelleting = "cousins" }) == rule
   expect broken_by(user, lot, it => { it.outcome = :canceled("Burned") }) == rule
+}
+
+fn sold(weights: [Weight]) -> Lot {
+  Lot { ..lot_with(weights), sale: Sale { price: 100, buyer: "Nile Pipes" } }
+}
+
+fn paid_lot() -> Lot {
+  Lot { ..sold([1000, 900, 900, 830, 830, 800]), outcome: :paid(three(40, 25, 35)) }
+}
+
+test "only the seller or a mediator records a sale" {
+  lot = sold([1000, 900, 900, 830, 830, 800])
+  expect broken_by(each("pelleting", "mediator"), lot, it => { it.sale = none }) is none
+  expect broken_by("washing", lot, it => { it.sale = none })
+    == "only the seller or a mediator records a sale"
+}
+
+test "nothing unsettled is paid out" {
+  unusual = sold([1000, 900, 900, 830, 830, 500])
+  disputed = sold([1000, 920, 880, 830, 830, 800])
+  lot = each(unusual, disputed, sold([1000, 900]))
+  expect broken_by("mediator", lot, it => { it.outcome = :paid(three(40, 25, 35)) })
+    == "nothing unsettled is paid out"
+}
+
+test "the shares add up to the price" {
+  lot = sold([1000, 900, 900, 830, 830, 800])
+  wrong = each(three(40, 25, 34.99), three(40.01, 25, 35))
+  expect broken_by("mediator", lot, it => { it.outcome = :paid(three(40, 25, 35)) }) is none
+  expect broken_by("mediator", lot, it => { it.outcome = :paid(wrong) })
+    == "the shares add up to the price"
+}
+
+test "a closed lot never changes" {
+  rule = "a closed lot never changes"
+  expect broken_by("mediator", paid_lot(), it => { it.outcome = :open }) == rule
+  expect broken_by("mediator", paid_lot(), it => { it.sale = none }) == rule
+}
+
+test "only its own family confirms a share" {
+  other = each("pelleting", "mediator")
+  expect broken_by("washing", paid_lot(), it => { it.has_received.washing = true }) is none
+  expect broken_by(other, paid_lot(), it => { it.has_received.washing = true })
+    == "only its own family confirms a share"
 }
 
 test "a lot keeps its terms, and is never removed" {

@@ -1,0 +1,45 @@
+// The pellets sell, the mediator releases the payout, and each family says that its share came.
+import calls { Seen }
+import server/backend { Tx, User }
+import ../share/stages { Stage }
+import ./access
+import ./book
+import ./lot_record { Sale }
+import ./lot_view { Proceeds }
+import ./shares
+import ./state { State }
+
+// Records the sale, or corrects the one that was `seen`.
+export mutation sell(
+  user: User,
+  edit db: State,
+  edit tx: Tx,
+  number: Int,
+  seen: Seen<Sale?>,
+  sale: Sale,
+) {
+  var lot = access.lot_for(db, user, number, :sell)
+  seen.check_unchanged(lot.sale)
+  lot.sale = sale
+  book.save(edit db, tx, number, lot, :sold(sale))
+}
+
+// The shares are saved as they stand, so that no later version of the sums can change them.
+export mutation release(
+  user: User,
+  edit db: State,
+  edit tx: Tx,
+  number: Int,
+  seen: Seen<Proceeds?>,
+) {
+  var lot = access.lot_for(db, user, number, :pay_out)
+  seen.check_unchanged(lot_view.proceeds(lot))
+  lot.outcome = :paid(shares.due(lot) else panic("only a sold lot may be paid out"))
+  book.save(edit db, tx, number, lot, :paid_out)
+}
+
+export mutation confirm(user: User, edit db: State, edit tx: Tx, number: Int, stage: Stage) {
+  var lot = access.lot_for(db, user, number, :confirm(stage))
+  lot.has_received.set(stage, true)
+  book.save(edit db, tx, number, lot, :received(stage))
+}

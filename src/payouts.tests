@@ -1,0 +1,110 @@
+import calls { ExportCall }
+import tasks
+import server/scenarios
+import ../share/amounts { Amount, Price, Weight }
+import ./main { play }
+import ./mediation { ruling_of, settling }
+import ./quarter { Quarter }
+import ./shares { three }
+
+with scenarios
+
+pub const normal_weights: List<Weight> = [1000, 900, 900, 830, 830, 800]
+
+pub fn selling(number: Int, price: Price, was: Price? = none) -> ExportCall<()> {
+  seen = was.map(old_price => Sale { price: old_price, buyer: "Nile Pipes" })
+  Server.payouts.sell(number, Seen.of(seen), Sale { price, buyer: "Nile Pipes" })
+}
+
+// The call that releases the shares as they stand now.
+pub fn releasing(quarter: Quarter, number: Int) -> ExportCall<()> {
+  Server.payouts.release(number, Seen.of(quarter.lot(number).proceeds))
+}
+
+pub fn sold_lot(quarter: Quarter, weights: [Weight], price: Price) -> Int {
+  number = quarter.weighed_lot(weights)
+  quarter.pellet_maker.send(selling(number, price))
+  number
+}
+
+const held = "The mediator has to settle this lot first."
+
+test "a payout waits until every unusual loss is settled" {
+  play(() => {
+    quarter = Quarter()
+    number = sold_lot(quarter, [1000, 900, 900, 700, 700, 600], 10_000)
+    expect quarter.mediator.send(releasing(quarter, number)) fails e and e.message == held
+    quarter.mediator.send(settling(quarter, number, :washing, 500))
+    expect quarter.mediator.send(releasing(quarter, number)) fails e and e.message == held
+    quarter.mediator.send(settling(quarter, number, :pelleting))
+    quarter.mediator.send(releasing(quarter, number))
+    expect quarter.lot(number).status is :paid
+    expect quarter.lot(number).proceeds?.shares == three(4250, 2000, 3750)
+  })
+}
+
+test "a payout waits for a ruling on weights that disagree" {
+  play(() => {
+    quarter = Quarter()
+    number = sold_lot(quarter, [1000, 900, 900, 840, 820, 800], 10_000)
+    expect quarter.mediator.send(releasing(quarter, number)) fails e and e.message == held
+    quarter.mediator.send(ruling_of(number, :to_pellet_makers, 830))
+    quarter.mediator.send(releasing(quarter, number))
+  })
+}
+
+test "each step is refused before its time, and to anyone whose step it isn't" {
+  play(() => {
+    quarter = Quarter()
+    early = quarter.weighed_lot(normal_weights[..5])
+    expect quarter.pellet_maker.send(selling(early, 100)) fails e
+      and e.message == "The pellets have to be weighed first."
+    expect quarter.mediator.send(releasing(quarter, early)) fails e
+      and e.message == "The pellets haven't been sold yet."
+
+    number = sold_lot(quarter, normal_weights, 100)
+    confirming = Server.payouts.confirm(number, :washing)
+    expect quarter.washer.send(confirming) fails e and e.message == "This lot hasn't been paid out."
+    expect quarter.washer.send(selling(number, 900, was: 100)) fails e and e.kind is :forbidden
+    expect quarter.pellet_maker.send(releasing(quarter, number)) fails e and e.kind is :forbidden
+    quarter.mediator.send(releasing(quarter, number))
+    expect quarter.pellet_maker.send(confirming) fails e and e.kind is :forbidden
+    expect quarter.mediator.send(confirming) fails e and e.kind is :forbidden
+    quarter.washer.send(confirming)
+    expect quarter.washer.send(confirming) fails e
+      and e.message == "Your family has already confirmed that."
+  })
+}
+
+test "a lot that's been paid out can't be changed, or paid again" {
+  play(() => {
+    quarter = Quarter()
+    number = sold_lot(quarter, normal_weights, 100)
+    quarter.mediator.send(releasing(quarter, number))
+    for call in [
+      releasing(quarter, number),
+      selling(number, 5, was: 100),
+      ruling_of(number, :pellets, 5),
+    ] {
+      expect quarter.mediator.send(call) fails e
+        and e.message == "This lot has been paid out, so it can't change."
+    }
+  })
+}
+
+test "if a price is corrected as it's paid out, only one of the two happens" {
+  play(() => {
+    quarter = Quarter()
+    number = sold_lot(quarter, normal_weights, 1000)
+    attempts = [
+      (copy quarter.mediator, releasing(quarter, number)),
+      (copy quarter.pellet_maker, selling(number, 100, was: 1000)),
+    ]
+    simulate(only: [], () => {
+      saved = tasks.map_index(2, i => attempts[i].0.post_call(attempts[i].1).status() == 200)
+      lot = quarter.lot(number)
+      expect saved[0] != saved[1] and (lot.status is :paid) == saved[0]
+      expect lot.proceeds?.shares == if saved[0] { three(400, 250, 350) } else { three(40, 25, 35) }
+    })
+  })
+}
