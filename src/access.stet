@@ -26,7 +26,7 @@ pub fn read_lot(db: State, actor: Actor, number: Int) -> Lot? {
   }
 
   stored = try db.lots.get(number)
-  saved = try stored.read(private_rows.read_as(stored.owner))
+  saved = try stored.read(private_rows.read_as(state.book_owner))
   match actor {
     :mediator => saved
     :family(id) if saved.involves(id) => saved

@@ -4,10 +4,11 @@ import server/backend { Tx, User }
 import ../share/stages { Stage }
 import ./access
 import ./book
-import ./lot_record { Sale }
+import ./lot_record { Lot, Sale }
 import ./lot_view { Proceeds }
 import ./shares
 import ./state { State }
+import ./losses
 
 // Records the sale, or corrects the one that was `seen`.
 export mutation sell(
@@ -24,7 +25,7 @@ export mutation sell(
   book.save(edit db, tx, number, lot, :sold(sale))
 }
 
-// The shares are saved as they stand, so that no later version of the sums can change them.
+// The mediator pays out the very price and shares that their screen showed, or nothing.
 export mutation release(
   user: User,
   edit db: State,
@@ -32,10 +33,16 @@ export mutation release(
   number: Int,
   seen: Seen<Proceeds?>,
 ) {
-  var lot = access.lot_for(db, user, number, :pay_out)
+  lot = access.lot_for(db, user, number, :pay_out)
   seen.check_unchanged(lot_view.proceeds(lot))
-  lot.outcome = :paid(shares.due(lot) else panic("only a sold lot may be paid out"))
-  book.save(edit db, tx, number, lot, :paid_out)
+  book.save(edit db, tx, number, paid_out(lot), :paid_out)
+}
+
+// The shares are saved as they stand, so that no later version of the sums can change them.
+fn paid_out(lot: Lot) -> Lot {
+  claim losses.is_clear(result) == losses.is_clear(lot)
+
+  Lot { ..lot, outcome: :paid(shares.due(lot) else panic("only a sold lot may be paid out")) }
 }
 
 export mutation confirm(user: User, edit db: State, edit tx: Tx, number: Int, stage: Stage) {

@@ -7,7 +7,7 @@ import server/store
 import ../share/agreement { Terms }
 import ../share/stages { Stage }
 import ./lot_record { Entry, Lot }
-import ./lot_rules
+import ./lot_rules { Change }
 import ./roles { Role }
 
 // A form shows the message that follows each `where`.
@@ -96,51 +96,39 @@ pub State is saved_state.Stored {
     actor = before.actor(tx.user_id, tx.role)
     reader = private_rows.read_as(book_owner)
 
-    own_weights =
-      all_lots(before, after, reader, (was, now) => lot_rules.only_own_weights(was, now, actor))
+    own_weights = all_lots(before, after, reader, it => it.is_own_weight(actor))
     kept_own_weights = tx.keeps_rule("only its own family records a weight", own_weights)
     proved require kept_own_weights
 
-    final_weights = all_lots(before, after, reader, lot_rules.keeps_final_weights)
+    final_weights = all_lots(before, after, reader, it => it.keeps_final_weights())
     kept_final_weights = tx.keeps_rule("a weight is final once both are in", final_weights)
     proved require kept_final_weights
 
-    decisions = all_lots(
-      before,
-      after,
-      reader,
-      (was, now) => lot_rules.only_mediator_decides(was, now, actor),
-    )
+    decisions = all_lots(before, after, reader, it => is_mediator or it.decides_nothing())
     kept_decisions = tx.keeps_rule("only a mediator decides", decisions)
     proved require kept_decisions
 
-    sales = all_lots(
-      before,
-      after,
-      reader,
-      (was, now) => lot_rules.only_seller_records_sale(was, now, actor),
-    )
+    sales = all_lots(before, after, reader, it => is_mediator or it.is_own_sale(actor))
     kept_sales = tx.keeps_rule("only the seller or a mediator records a sale", sales)
     proved require kept_sales
 
-    clear = all_lots(before, after, reader, lot_rules.pays_only_if_clear)
+    clear = all_lots(before, after, reader, it => it.pays_only_if_clear())
     kept_clear = tx.keeps_rule("nothing unsettled is paid out", clear)
     proved require kept_clear
 
-    totals = all_lots(before, after, reader, lot_rules.pays_whole_price)
+    totals = all_lots(before, after, reader, it => it.pays_whole_price())
     kept_totals = tx.keeps_rule("the shares add up to the price", totals)
     proved require kept_totals
 
-    closed = all_lots(before, after, reader, lot_rules.stays_closed)
+    closed = all_lots(before, after, reader, it => it.stays_closed())
     kept_closed = tx.keeps_rule("a closed lot never changes", closed)
     proved require kept_closed
 
-    receipts =
-      all_lots(before, after, reader, (was, now) => lot_rules.only_own_receipts(was, now, actor))
+    receipts = all_lots(before, after, reader, it => it.is_own_receipt(actor))
     kept_receipts = tx.keeps_rule("only its own family confirms a share", receipts)
     proved require kept_receipts
 
-    same_terms = all_lots(before, after, reader, (was, now) => was.terms == now.terms)
+    same_terms = all_lots(before, after, reader, it => it.was.terms == it.now.terms)
     kept_same_terms = tx.keeps_rule("a lot keeps its terms", same_terms)
     proved require kept_same_terms
 
@@ -155,10 +143,10 @@ pub State is saved_state.Stored {
 }
 
 // Tests each lot that has been added or edited. Removing one never passes.
-fn all_lots(before: State, after: State, reader: Reader, rule: fn(Lot, Lot) -> Bool) -> Bool {
+fn all_lots(before: State, after: State, reader: Reader, rule: fn(Change) -> Bool) -> Bool {
   after.lots.all_changes(before.lots, (_, old_row, new_row) => {
     now = new_row?.read(reader) else return false
-    was = old_row?.read(reader) else return rule(lot_rules.blank(now), now)
-    rule(was, now)
+    was = old_row?.read(reader) else return rule(lot_rules.opening(now))
+    rule(Change { was, now })
   })
 }
