@@ -22,6 +22,7 @@
 .badge.staged { color: var(--stage); background: color-mix(in srgb, var(--stage) 10%, transparent) }
 
 .lot-columns > .stack { --gap: 2rem; align-content: start }
+.amount { white-space: nowrap; font-variant-numeric: tabular-nums }
 .thirds { --column-width: 14rem; --gap: 1rem }
 .short-form { max-width: 28rem }
 .form-dialog { width: 30rem }

@@ -1,6 +1,7 @@
 import calls { ExportCall }
 import tasks
-import server/scenarios
+import test_tabs { css }
+import server/scenarios { wait }
 import ../share/amounts { Amount, Price, Weight }
 import ./main { play }
 import ./mediation { ruling_of, settling }
@@ -106,5 +107,40 @@ test "if a price is corrected as it's paid out, only one of the two happens" {
       expect saved[0] != saved[1] and (lot.status is :paid) == saved[0]
       expect lot.proceeds?.shares == if saved[0] { three(400, 250, 350) } else { three(40, 25, 35) }
     })
+  })
+}
+
+test "a sale shows each family's share, which is then released and received" with test_tabs {
+  play(() => {
+    quarter = Quarter()
+    number = quarter.weighed_lot([1000, 900, 900, 700, 700, 680])
+    (seller, mediator) =
+      (quarter.pellet_maker.open_tab("/lots/1"), quarter.mediator.open_tab("/lots/1"))
+    seller.type("Price for the whole lot (EGP)", "2000")
+    seller.type("Buyer", "Nile Pipes")
+    seller.click("Record the sale")
+    seller.click("Correct the sale")
+    seller.type("Price for the whole lot (EGP)", "20000.01")
+    seller.click("Save")
+    expect seller.texts(css(".amount"))
+      == ["EGP 8,000.01", "EGP 5,000.00", "EGP 7,000.00", "EGP 20,000.01"]
+    wait(2s)
+    expect not mediator.is_visible("Release the payout")
+
+    quarter.mediator.send(settling(quarter, number, :washing, 900))
+    wait(3s)
+    mediator.click("Release the payout")
+    mediator.click("Yes, release it")
+
+    washer = quarter.washer.open_tab("/lots/1")
+    expect washer.is_visible("Your family's share is EGP 4,100.00")
+    expect washer.texts(css(".basis"))
+      == ["40%, plus EGP 450.00", "25%, less EGP 900.00", "35%, plus EGP 450.00"]
+    expect washer.texts(css(".amount"))
+      == ["EGP 8,450.01", "EGP 4,100.00", "EGP 7,450.00", "EGP 20,000.01"]
+    washer.click("We have received it")
+    washer.click("Yes, all of it")
+    expect washer.texts(css(".basis + small"))
+      == ["Not received yet", "Received", "Not received yet"]
   })
 }

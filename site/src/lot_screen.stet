@@ -5,7 +5,9 @@ import ../../src/lots
 import ./chain { Chain }
 import ./figures { lot_title }
 import ./parts { StatusBadge }
+import ./payout_cards { PayoutCards }
 import ./questions { Questions }
+import ./share_list { ShareList }
 import ./shell { Shell }
 import ./weighing_cards { WeighingCards }
 import ./words { plastic_code }
@@ -28,11 +30,18 @@ view LotScreen(number: Int) at "/lots/{number}" in Shell {
   </header>
   <Questions lot={@lot}/>
   <WeighingCards lot={@lot}/>
+  <PayoutCards lot={@lot}/>
   <div class="columns lot-columns">
     <div class="wide stack">
       <section>
         <h2>{translate("From hand to hand")}</h2>
         <Chain lot={@lot}/>
+      </section>
+    </div>
+    <div class="stack">
+      <section>
+        <h2>{translate("Shares")}</h2>
+        <ShareList lot={@lot}/>
       </section>
     </div>
   </div>

@@ -1,0 +1,91 @@
+// The steps from the pellets to the money: the sale, the payout and each family's receipt.
+import calls
+import messages { translate }
+import widgets/dialog
+import ../../share/amounts { Amount }
+import ../../share/stages { Stage }
+import ../../src/lot_record { Sale }
+import ../../src/lot_view { LotView, Proceeds }
+import ../../src/payouts
+import ./figures { pounds }
+import ./layout { Field }
+import ./parts { FormButtons, FormDialog, NumberField }
+
+pub view PayoutCards(lot: LotView) {
+  if lot.proceeds is some(proceeds) {
+    if lot.allowed.has(:pay_out) { <ReleaseCard number={lot.number} proceeds={proceeds}/> }
+    for stage in Stage.all if lot.allowed.has(:confirm(stage)) {
+      <ReceiptCard number={lot.number} stage={stage} amount={proceeds.shares.at(stage)}/>
+    }
+  } else if lot.allowed.has(:sell) {
+    <div class="card stack task">
+      <h2>{translate("Have the pellets sold?")}</h2>
+      <SaleForm number={lot.number} saved={none} class="inline-form" on.saved={}>
+        <button class="primary">{translate("Record the sale")}</button>
+      </SaleForm>
+    </div>
+  }
+}
+
+pub view CorrectSaleButton(number: Int, sale: Sale) {
+  var is_open = false
+
+  <button class="link" on.click={@is_open = true}>{translate("Correct the sale")}</button>
+  if @is_open {
+    <FormDialog title={translate("Correct the sale")} on.close={@is_open = false}>
+      <SaleForm number={number} saved={sale} on.saved={@is_open = false}>
+        <FormButtons label={translate("Save")} on.cancel={@is_open = false}/>
+      </SaleForm>
+    </FormDialog>
+  }
+}
+
+view SaleForm(number: Int, saved: Sale?, on.saved, children: view(), ...form) {
+  live decision = calls.deciding_on(saved)
+
+  <form on.submit={await Server.payouts.sell(number, @decision.seen, form); await on.saved()} ...>
+    <NumberField label={translate("Price for the whole lot (EGP)")} name="price" value={saved?.price}/>
+    <Field label={translate("Buyer")} name="buyer" value={saved?.buyer} required/>
+    children()
+  </form>
+}
+
+view ReleaseCard(number: Int, proceeds: Proceeds) {
+  live decision = calls.deciding_on(some(proceeds))
+
+  fn release() {
+    is_sure = await dialog.confirm(
+      say(:release(pounds(proceeds.sale.price))),
+      detail: translate("The weights, the price and the shares can't change afterward."),
+      accept: translate("Yes, release it"),
+    )
+    if is_sure { await Server.payouts.release(number, @decision.seen) }
+  }
+
+  <div class="card stack task">
+    <h2>{translate("Nothing is left to settle")}</h2>
+    <p>{translate("Check the price and the shares, and then make them final.")}</p>
+    <div><button class="primary" on.click={await release()}>{translate("Release the payout")}</button></div>
+  </div>
+}
+
+view ReceiptCard(number: Int, stage: Stage, amount: Amount) {
+  fn confirm() {
+    if await dialog.confirm(say(:receipt(pounds(amount))), accept: translate("Yes, all of it")) {
+      await Server.payouts.confirm(number, stage)
+    }
+  }
+
+  <div class="card stack task">
+    <h2>{say(:share(pounds(amount)))}</h2>
+    <div><button class="primary" on.click={await confirm()}>{translate("We have received it")}</button></div>
+  </div>
+}
+
+table Say | text: Literal? {
+  release(price: Text) | `Pay out {price}?`
+  share(amount: Text) | `Your family's share is {amount}`
+  receipt(amount: Text) | `Has your family received {amount}?`
+}
+
+Say is translated
