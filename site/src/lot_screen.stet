@@ -9,6 +9,7 @@ import ./payout_cards { PayoutCards }
 import ./questions { Questions }
 import ./share_list { ShareList }
 import ./shell { Shell }
+import ./waterfall { Waterfall, lot_bars }
 import ./weighing_cards { WeighingCards }
 import ./words { plastic_code }
 
@@ -33,6 +34,10 @@ view LotScreen(number: Int) at "/lots/{number}" in Shell {
   <PayoutCards lot={@lot}/>
   <div class="columns lot-columns">
     <div class="wide stack">
+      <section>
+        <h2>{translate("Where the weight went")}</h2>
+        <Waterfall bars={lot_bars(@lot)}/>
+      </section>
       <section>
         <h2>{translate("From hand to hand")}</h2>
         <Chain lot={@lot}/>
