@@ -21,7 +21,13 @@
 }
 .badge.staged { color: var(--stage); background: color-mix(in srgb, var(--stage) 10%, transparent) }
 
-.lot-columns > .stack { --gap: 2rem; align-content: start }
+.lot-grid { display: grid; grid-template-columns: minmax(0, 1fr); gap: 2rem 2.5rem; padding-block-start: 0.75rem }
+@media (min-width: 68rem) { .lot-grid { grid-template-columns: minmax(0, 3fr) minmax(0, 2fr) } }
+.lot-grid > section { margin: 0; padding: 0; border: 0 }
+.list small { white-space: normal }
+.list p { overflow-wrap: anywhere }
+.history { font-size: 0.92rem }
+.history .note { padding: 0.4rem 0.6rem; border-radius: 6px; background: var(--secondary); white-space: pre-line }
 .amount { white-space: nowrap; font-variant-numeric: tabular-nums }
 .thirds { --column-width: 14rem; --gap: 1rem }
 .short-form { max-width: 28rem }

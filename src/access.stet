@@ -6,7 +6,7 @@ import server/private_rows
 import ../share/checkpoints { Reading }
 import ../share/stages { Stage }
 import ./actions { Action }
-import ./lot_record { Lot }
+import ./lot_record { Entry, Lot }
 import ./state { Actor, State }
 
 // Anyone can create an account, so that alone opens nothing.
@@ -36,6 +36,14 @@ pub fn read_lot(db: State, actor: Actor, number: Int) -> Lot? {
 
 pub fn lot(db: State, actor: Actor, number: Int) -> Lot {
   read_lot(db, actor, number) else fail calls.not_found("There's no such lot in your book.")
+}
+
+pub fn read_history(db: State, actor: Actor, number: Int) -> List<Entry> {
+  claim if read_lot(db, actor, number) is none { result.is_empty() }
+
+  if read_lot(db, actor, number) is none { return [] }
+  reader = private_rows.read_as(state.book_owner)
+  db.history.all().under(number).values().filter_map(stored => some(copy try stored.read(reader)))
 }
 
 // Returns the id of the family that would open a lot.

@@ -119,5 +119,6 @@ pub type Event =
   | sold(sale: Sale)
   | paid_out
   | received(stage: Stage)
+  | noted(text: Remark)
 
 pub data Entry { event: Event, user_id: Text, at: Moment }

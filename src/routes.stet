@@ -4,6 +4,7 @@ import server/http
 import ./account
 import ./account_mail
 import ./families
+import ./history
 import ./lots
 import ./mediation
 import ./payouts
@@ -24,6 +25,7 @@ pub fn config() -> http.Config {
 pub fn add(edit router: backend.Router) {
   account.add_routes(edit router)
   families.add_routes(edit router)
+  history.add_routes(edit router)
   lots.add_routes(edit router)
   mediation.add_routes(edit router)
   payouts.add_routes(edit router)

@@ -1,9 +1,11 @@
 // One lot's page in the book.
 import locale
 import messages { translate }
+import ../../src/history
 import ../../src/lots
 import ./chain { Chain }
 import ./figures { lot_title }
+import ./history_list { HistoryList }
 import ./parts { StatusBadge }
 import ./payout_cards { PayoutCards }
 import ./questions { Questions }
@@ -15,6 +17,7 @@ import ./words { plastic_code }
 
 view LotScreen(number: Int) at "/lots/{number}" in Shell {
   live lot = await Server.lots.one(number)
+  live lines = await Server.history.lines(number)
 
   <title>{lot_title(number)}</title>
   <header>
@@ -32,22 +35,22 @@ view LotScreen(number: Int) at "/lots/{number}" in Shell {
   <Questions lot={@lot}/>
   <WeighingCards lot={@lot}/>
   <PayoutCards lot={@lot}/>
-  <div class="columns lot-columns">
-    <div class="wide stack">
-      <section>
-        <h2>{translate("Where the weight went")}</h2>
-        <Waterfall bars={lot_bars(@lot)}/>
-      </section>
-      <section>
-        <h2>{translate("From hand to hand")}</h2>
-        <Chain lot={@lot}/>
-      </section>
-    </div>
-    <div class="stack">
-      <section>
-        <h2>{translate("Shares")}</h2>
-        <ShareList lot={@lot}/>
-      </section>
-    </div>
+  <div class="lot-grid">
+    <section>
+      <h2>{translate("Where the weight went")}</h2>
+      <Waterfall bars={lot_bars(@lot)}/>
+    </section>
+    <section>
+      <h2>{translate("Shares")}</h2>
+      <ShareList lot={@lot}/>
+    </section>
+    <section>
+      <h2>{translate("From hand to hand")}</h2>
+      <Chain lot={@lot}/>
+    </section>
+    <section>
+      <h2>{translate("History and notes")}</h2>
+      <HistoryList number={number} lines={@lines}/>
+    </section>
   </div>
 }

@@ -1,0 +1,55 @@
+// Everything that has been written about a lot, newest first.
+import locale
+import messages { translate }
+import ../../src/history { Line }
+import ../../src/lot_record { Event }
+import ./figures { kilos, pounds }
+import ./words { checkpoint_name, stage_name }
+
+pub view HistoryList(number: Int, lines: [Line]) {
+  <form class="inline-form" on.submit={await Server.history.add_note(number, form); form.reset()}>
+    <div>
+      <textarea name="text" aria-label={translate("Note")} placeholder={translate("Explain a loss, or question a figure")} required></textarea>
+    </div>
+    <button>{translate("Add a note")}</button>
+  </form>
+  <ol class="list history">
+    for i, line in lines.reversed() key lines.size - i {
+      <li>
+        <div>
+          match line.told {
+            :whole(:noted(text)) => <p class="note" dir="auto">{text}</p>
+            :whole(event) => <p>{sentence(event)}</p>
+            :sealed(reading) => <p>{say(:sealed(checkpoint_name(reading.checkpoint)))}</p>
+          }
+          <small><bdi>{line.author}</bdi>" · {locale.date_time(line.at)}"</small>
+        </div>
+      </li>
+    }
+  </ol>
+}
+
+fn sentence(event: Event) -> Text {
+  match event {
+    :weighed(reading, weight) => say(:weighed(checkpoint_name(reading.checkpoint), kilos(weight)))
+    :ruled(checkpoint, ruling) => say(:ruled(checkpoint_name(checkpoint), kilos(ruling.weight), ruling.reason))
+    :settled(stage, it) if it.deduction == 0 => say(:accepted(stage_name(stage), it.reason))
+    :settled(stage, it) => say(:deducted(stage_name(stage), pounds(it.deduction), it.reason))
+    :sold(sale) => say(:sold(sale.buyer, pounds(sale.price)))
+    :paid_out => translate("Released the payout")
+    :received(stage) => say(:received(stage_name(stage)))
+    :noted(text) => text
+  }
+}
+
+table Say | text: Literal? {
+  weighed(checkpoint: Text, weight: Text) | `{checkpoint}: weighed {weight}`
+  sealed(checkpoint: Text) | `{checkpoint}: weighed, and hidden for now`
+  ruled(checkpoint: Text, weight: Text, reason: Text) | `{checkpoint}: {weight} counts. {reason}`
+  accepted(stage: Text, reason: Text) | `{stage}: accepted the loss. {reason}`
+  deducted(stage: Text, amount: Text, reason: Text) | `{stage}: deducted {amount}. {reason}`
+  sold(buyer: Text, price: Text) | `Sold to {buyer} for {price}`
+  received(stage: Text) | `{stage}: received the share`
+}
+
+Say is translated

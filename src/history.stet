@@ -1,0 +1,36 @@
+// A lot's history, and the notes that its families and the mediator add to it.
+import server/backend { Tx, User }
+import ../share/checkpoints { Reading }
+import ./access
+import ./account
+import ./book
+import ./lot_record { Event, Lot, Remark }
+import ./state { Actor, State }
+
+pub type Told = whole(Event) | sealed(Reading)
+
+pub data Line { told: Told, author: Text, at: Moment }
+
+// The oldest is first.
+export query lines(user: User, db: State, number: Int) -> List<Line> {
+  actor = access.insider(db, user)
+  lot = access.lot(db, actor, number)
+  access.read_history(db, actor, number).map(entry => Line {
+    told: told(actor, lot, entry.event),
+    author: account.name_of(db, entry.user_id),
+    at: entry.at,
+  })
+}
+
+fn told(actor: Actor, lot: Lot, event: Event) -> Told {
+  if event is :weighed(reading, _) and not access.may_see_weight(actor, lot, reading) {
+    return :sealed(reading)
+  }
+
+  :whole(event)
+}
+
+export mutation add_note(user: User, edit db: State, edit tx: Tx, number: Int, text: Remark) {
+  lot = access.lot(db, access.insider(db, user), number)
+  book.save(edit db, tx, number, lot, :noted(text))
+}
