@@ -19,7 +19,7 @@ The brief doesn't say, so each of these has a working answer that the owner may 
 
 ### Added to keep the book fair
 6. I can't see the other family's weight until I've recorded mine, and once both are in, neither can change.
-7. A lot keeps the terms that it was opened under.
+7. A lot keeps the terms that it was opened under, and every family that has weighed it.
 8. Once a lot is paid out or canceled, its weights, price and shares never change.
 9. Only my family can say that it has received its share.
 10. Every change to a lot is written in its history, with who made it, and nothing there is changed or removed.

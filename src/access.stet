@@ -74,7 +74,7 @@ fn actor_refusal(actor: Actor, saved: Lot, action: Action) -> CallError? {
     :confirm(_) => calls.forbidden("Only that family can say that its share came.")
     :sell if actor is :mediator or works_on(actor, saved, :pelleting) => none
     :sell => calls.forbidden("Only the pellet makers or a mediator can record the sale.")
-    :rule(_) | :settle(_) | :pay_out => unless_mediator(actor)
+    :rule(_) | :settle(_) | :pay_out | :reassign(_) | :cancel => unless_mediator(actor)
   }
 }
 

@@ -11,13 +11,13 @@ pub type Action =
   | settle(Stage)
   | sell
   | pay_out
-  | confirm(Stage)
+  | confirm(Stage) | reassign(Stage) | cancel
 
 pub fn all() -> List<Action> {
-  var listed: List<Action> = [:sell, :pay_out]
+  var listed: List<Action> = [:sell, :pay_out, :cancel]
   for reading in Reading.all { listed.push(:weigh(reading)) }
   for checkpoint in Checkpoint.all { listed.push(:rule(checkpoint)) }
-  for stage in Stage.all { listed.extend([:settle(stage), :confirm(stage)]) }
+  for stage in Stage.all { listed.extend([:settle(stage), :confirm(stage), :reassign(stage)]) }
   listed
 }
 
@@ -37,6 +37,8 @@ pub fn refusal(lot: Lot, action: Action) -> CallError? {
     :settle(stage) => settling_refusal(lot, stage)
     :sell => sale_refusal(lot)
     :pay_out => payout_refusal(lot)
+    :reassign(stage) => reassigning_refusal(lot, stage)
+    :cancel => none
   }
 }
 
@@ -79,4 +81,9 @@ fn receipt_refusal(lot: Lot, stage: Stage) -> CallError? {
   if lot.outcome is not :paid(_) { return calls.invalid("This lot hasn't been paid out.") }
   if not lot.has_received.at(stage) { return none }
   calls.invalid("Your family has already confirmed that.")
+}
+
+fn reassigning_refusal(lot: Lot, stage: Stage) -> CallError? {
+  has_begun = Reading.all.any(it => it.stage == stage and lot.weights.at(it) is not none)
+  if has_begun { calls.invalid("That family has already weighed this lot.") } else { none }
 }

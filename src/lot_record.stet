@@ -119,6 +119,8 @@ pub type Event =
   | sold(sale: Sale)
   | paid_out
   | received(stage: Stage)
+  | reassigned(stage: Stage, old_name: Text, new_name: Text)
+  | canceled(reason: Remark)
   | noted(text: Remark)
 
 pub data Entry { event: Event, user_id: Text, at: Moment }

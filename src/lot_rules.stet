@@ -30,6 +30,13 @@ pub fn Change.keeps_final_weights(self) -> Bool {
   })
 }
 
+// Otherwise its weights would pass for another family's, who would get its share.
+pub fn Change.keeps_workers(self) -> Bool {
+  Reading.all.all(reading => {
+    @was.weights.at(reading) is none or @was.families.at(reading.stage) == @now.families.at(reading.stage)
+  })
+}
+
 pub fn Change.decides_nothing(self) -> Bool {
   @was.rulings == @now.rulings
     and @was.settlements == @now.settlements

@@ -47,6 +47,7 @@ pub data ReadingView { key reading: Reading, family: Text, weight: Weight?, is_s
 
 pub data StageView {
   key stage: Stage,
+  family_id: Text,
   family: Text,
   is_mine: Bool,
   terms: StageTerms,
@@ -117,6 +118,7 @@ fn of_reading(db: State, actor: Actor, lot: Lot, reading: Reading) -> ReadingVie
 fn of_stage(db: State, actor: Actor, lot: Lot, stage: Stage) -> StageView {
   StageView {
     stage,
+    family_id: lot.families.at(stage),
     family: families.name_of(db, lot.families.at(stage)),
     is_mine: access.works_on(actor, lot, stage),
     terms: lot.terms.stages.at(stage),

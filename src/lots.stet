@@ -1,12 +1,12 @@
-// Opening a lot, and reading it.
-import calls
+// Opening a lot, reading it, and what the mediator can do if it's stuck.
+import calls { Seen }
 import server/backend { Tx, User }
 import ../share/amounts { Weight }
-import ../share/stages { PerStage }
+import ../share/stages { PerStage, Stage }
 import ./access
 import ./book
 import ./families
-import ./lot_record { Label, Lot, Plastic, Weights }
+import ./lot_record { Label, Lot, Plastic, Remark, Sale, Weights }
 import ./lot_view { LotView }
 import ./state { State }
 
@@ -46,4 +46,37 @@ export mutation open(user: User, edit db: State, edit tx: Tx, new: NewLot) -> In
 export query one(user: User, db: State, number: Int) -> LotView {
   actor = access.insider(db, user)
   lot_view.of(db, actor, number, access.lot(db, actor, number))
+}
+
+// Gives a stage to another family. `seen` is the id of the one that the mediator's screen showed.
+export mutation reassign(
+  user: User,
+  edit db: State,
+  edit tx: Tx,
+  number: Int,
+  stage: Stage,
+  seen: Seen<Text>,
+  family_id: Text,
+) {
+  var lot = access.lot_for(db, user, number, :reassign(stage))
+  previous = families.name_of(db, lot.families.at(stage))
+  seen.check_unchanged(lot.families.at(stage))
+  families.check_trade(db, family_id, stage)
+  lot.families.set(stage, family_id)
+  book.save(edit db, tx, number, lot, :reassigned(stage, previous, families.name_of(db, family_id)))
+}
+
+// `seen` stops a lot from being canceled by someone who doesn't know that it has just sold.
+export mutation cancel(
+  user: User,
+  edit db: State,
+  edit tx: Tx,
+  number: Int,
+  seen: Seen<Sale?>,
+  reason: Remark,
+) {
+  var lot = access.lot_for(db, user, number, :cancel)
+  seen.check_unchanged(lot.sale)
+  lot.outcome = :canceled(reason)
+  book.save(edit db, tx, number, lot, :canceled(reason))
 }

@@ -4,7 +4,8 @@ import server/scenarios { anonymous }
 import ../share/agreement { Terms, suggested }
 import ./account { joined }
 import ./main { play }
-import ./quarter { Quarter, new_family }
+import ./payouts { normal_weights, releasing, sold_lot }
+import ./quarter { Quarter, new_family, recording }
 import ./terms
 
 with scenarios
@@ -68,5 +69,49 @@ test "a sorter opens a lot, after a slip that's explained" with test_tabs {
     expect tab.texts(css(".counted")) == ["1,250.5 kg"]
     expect tab.texts(css(".work h3"))
       == ["Sorting · Hanna", "Washing · Girgis", "Pellet making · Fawzy"]
+  })
+}
+
+test "a mediator gives a stage to another family, but not once it has begun" with test_tabs {
+  play(() => {
+    quarter = Quarter()
+    (nabil, rizk) = new_family("Rizk", :washing, "Nabil")
+    number = quarter.weighed_lot([1000, 900])
+    tab = quarter.mediator.open_tab("/lots/1")
+    tab.click("More")
+    tab.click("Replace Girgis")
+    tab.type("Who will do it instead?", "Rizk")
+    tab.click("Save")
+    expect tab.is_visible("Washing: moved from Girgis to Rizk")
+    expect quarter.washer.send(recording(number, :washing_in, 900)) fails e and e.kind is :not_found
+
+    back = Server.lots.reassign(number, :washing, Seen.of(rizk), quarter.family_ids.washing)
+    to_sorters = Server.lots.reassign(number, :washing, Seen.of(rizk), quarter.family_ids.sorting)
+    expect quarter.sorter.send(back) fails e and e.kind is :forbidden
+    expect quarter.mediator.send(to_sorters) fails e
+      and e.message == "Choose a family that does that work."
+    nabil.send(recording(number, :washing_in, 900))
+    expect quarter.mediator.send(back) fails e
+      and e.message == "That family has already weighed this lot."
+  })
+}
+
+test "a mediator cancels a lot, which can then never be paid out" with test_tabs {
+  play(() => {
+    quarter = Quarter()
+    number = sold_lot(quarter, normal_weights, 100)
+    unaware_of_sale = Server.lots.cancel(number, Seen.of(none), "No buyer")
+    expect quarter.sorter.send(unaware_of_sale) fails e and e.kind is :forbidden
+    expect quarter.mediator.send(unaware_of_sale) fails e and e.code == "changed_elsewhere"
+
+    tab = quarter.mediator.open_tab("/lots/1")
+    tab.click("More")
+    tab.click("Cancel this lot")
+    tab.type("Reason", "It was entered twice")
+    tab.click("Yes, cancel it")
+    expect tab.is_visible("Canceled the lot. It was entered twice")
+      and tab.count(css(".amount")) == 0
+    expect quarter.mediator.send(releasing(quarter, number)) fails e
+      and e.message == "This lot has been canceled."
   })
 }

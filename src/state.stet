@@ -104,6 +104,10 @@ pub State is saved_state.Stored {
     kept_final_weights = tx.keeps_rule("a weight is final once both are in", final_weights)
     proved require kept_final_weights
 
+    workers = all_lots(before, after, reader, it => it.keeps_workers())
+    kept_workers = tx.keeps_rule("a family that has weighed a lot stays on it", workers)
+    proved require kept_workers
+
     decisions = all_lots(before, after, reader, it => is_mediator or it.decides_nothing())
     kept_decisions = tx.keeps_rule("only a mediator decides", decisions)
     proved require kept_decisions

@@ -93,6 +93,12 @@ test "a weight is final once both are in" {
   expect broken_by("sorting", lot_with([1000, 900]), it => { it.weights.sorting_in = 990 }) is none
 }
 
+test "a family that has weighed a lot stays on it" {
+  expect broken_by("mediator", lot_with([1000, 900, 900]), it => {
+    it.families.washing = "cousins"
+  }) == "a family that has weighed a lot stays on it"
+}
+
 test "only a mediator decides" {
   (lot, user) = (lot_with([1000, 700, 700]), each("mediator", "sorting"))
   rule: Text? = if user == "mediator" { none } else { "only a mediator decides" }

@@ -38,6 +38,8 @@ fn sentence(event: Event) -> Text {
     :sold(sale) => say(:sold(sale.buyer, pounds(sale.price)))
     :paid_out => translate("Released the payout")
     :received(stage) => say(:received(stage_name(stage)))
+    :reassigned(stage, was, now) => say(:reassigned(stage_name(stage), was, now))
+    :canceled(reason) => say(:canceled(reason))
     :noted(text) => text
   }
 }
@@ -50,6 +52,8 @@ table Say | text: Literal? {
   deducted(stage: Text, amount: Text, reason: Text) | `{stage}: deducted {amount}. {reason}`
   sold(buyer: Text, price: Text) | `Sold to {buyer} for {price}`
   received(stage: Text) | `{stage}: received the share`
+  reassigned(stage: Text, was: Text, now: Text) | `{stage}: moved from {was} to {now}`
+  canceled(reason: Text) | `Canceled the lot. {reason}`
 }
 
 Say is translated

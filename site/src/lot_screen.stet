@@ -6,6 +6,7 @@ import ../../src/lots
 import ./chain { Chain }
 import ./figures { lot_title }
 import ./history_list { HistoryList }
+import ./lot_menu { LotMenu }
 import ./parts { StatusBadge }
 import ./payout_cards { PayoutCards }
 import ./questions { Questions }
@@ -31,6 +32,7 @@ view LotScreen(number: Int) at "/lots/{number}" in Shell {
       </p>
     </hgroup>
     <StatusBadge status={@lot.status}/>
+    if @lot.allowed.has(:cancel) { <LotMenu lot={@lot}/> }
   </header>
   <Questions lot={@lot}/>
   <WeighingCards lot={@lot}/>

@@ -1,12 +1,11 @@
 // Where sorters open a lot.
 import messages { translate }
 import router
-import ../../share/stages { Stage }
-import ../../src/families { Family }
+import ../../src/families
 import ../../src/lot_record { Plastic }
 import ../../src/lots
 import ./layout { Field }
-import ./parts { FormButtons, NumberField }
+import ./parts { FamilyChoice, FormButtons, NumberField }
 import ./shell { Shell }
 import ./words { plastic_code }
 
@@ -53,16 +52,3 @@ view NewLotScreen() at "/new-lot" in Shell {
   </form>
 }
 
-pub view FamilyChoice(label: Str, workshops: [Family], trade: Stage, ...select) {
-  <div>
-    <label>
-      {label}
-      <select required ...>
-        <option value="">{translate("Choose a family")}</option>
-        for family in workshops if family.trade == trade {
-          <option value={family.id}>{family.name}</option>
-        }
-      </select>
-    </label>
-  </div>
-}

@@ -3,6 +3,7 @@ import icons { Icon }
 import messages { translate }
 import widgets/dialog
 import ../../share/stages { Stage }
+import ../../src/families { Family }
 import ../../src/lot_view { Status }
 import ./layout { Field }
 import ./words { stage_name, status_name }
@@ -46,6 +47,20 @@ pub view NumberField(label: Str, ...input) {
 pub view ReasonField() {
   <div>
     <label>{translate("Reason")} <textarea name="reason" dir="auto" required></textarea></label>
+  </div>
+}
+
+pub view FamilyChoice(label: Str, workshops: [Family], trade: Stage, ...select) {
+  <div>
+    <label>
+      {label}
+      <select required ...>
+        <option value="">{translate("Choose a family")}</option>
+        for family in workshops if family.trade == trade {
+          <option value={family.id}>{family.name}</option>
+        }
+      </select>
+    </label>
   </div>
 }
 
