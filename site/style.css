@@ -21,6 +21,7 @@
 }
 .badge.staged { color: var(--stage); background: color-mix(in srgb, var(--stage) 10%, transparent) }
 
+.lot-cards { display: grid; grid-template-columns: repeat(auto-fill, minmax(min(18rem, 100%), 1fr)); gap: 1rem }
 .lot-grid { display: grid; grid-template-columns: minmax(0, 1fr); gap: 2rem 2.5rem; padding-block-start: 0.75rem }
 @media (min-width: 68rem) { .lot-grid { grid-template-columns: minmax(0, 3fr) minmax(0, 2fr) } }
 .lot-grid > section { margin: 0; padding: 0; border: 0 }

@@ -38,6 +38,11 @@ pub fn lot(db: State, actor: Actor, number: Int) -> Lot {
   read_lot(db, actor, number) else fail calls.not_found("There's no such lot in your book.")
 }
 
+// Every lot that the actor may see, with its number. The oldest is first.
+pub fn lots(db: State, actor: Actor) -> List<(Int, Lot)> {
+  db.lots.all().keys().filter_map(number => some((number, try read_lot(db, actor, number))))
+}
+
 pub fn read_history(db: State, actor: Actor, number: Int) -> List<Entry> {
   claim if read_lot(db, actor, number) is none { result.is_empty() }
 

@@ -5,6 +5,7 @@ import ./account
 import ./account_mail
 import ./families
 import ./history
+import ./lot_lists
 import ./lots
 import ./mediation
 import ./payouts
@@ -26,6 +27,7 @@ pub fn add(edit router: backend.Router) {
   account.add_routes(edit router)
   families.add_routes(edit router)
   history.add_routes(edit router)
+  lot_lists.add_routes(edit router)
   lots.add_routes(edit router)
   mediation.add_routes(edit router)
   payouts.add_routes(edit router)

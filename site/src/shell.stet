@@ -17,12 +17,7 @@ pub view Shell(children: view()) in Layout {
   <div class="shell side">
     <header>
       <a class="brand" href="/"><Icon name={icons.scale}/>{translate("Weight Book")}</a>
-      <nav>
-        <NavLink to="terms"><Icon name={icons.handshake}/>{translate("Terms")}</NavLink>
-        if @me.is_mediator {
-          <NavLink to="families"><Icon name={icons.users}/>{translate("Families")}</NavLink>
-        }
-      </nav>
+      if @me.is_mediator or @me.family is not none { <Links is_mediator={@me.is_mediator}/> }
       <div class="row">
         <a class="me" href="/account" aria-label={translate("Your account")}>
           <Avatar name={@me.name}/>
@@ -45,6 +40,14 @@ pub view Shell(children: view()) in Layout {
   </div>
   <dialog.ConfirmDialog/>
   <toasts.ToastList/>
+}
+
+view Links(is_mediator: Bool) {
+  <nav>
+    <NavLink to=""><Icon name={icons.house}/>{translate("Today")}</NavLink>
+    <NavLink to="terms"><Icon name={icons.handshake}/>{translate("Terms")}</NavLink>
+    if is_mediator { <NavLink to="families"><Icon name={icons.users}/>{translate("Families")}</NavLink> }
+  </nav>
 }
 
 view NavLink(to: Str, children: view()) {

@@ -1,0 +1,58 @@
+import calls { Seen }
+import test_tabs { css }
+import server/scenarios { TestClient }
+import ./account { joined, signed_in }
+import ./lots
+import ./main { play }
+import ./payouts { normal_weights, releasing, sold_lot }
+import ./quarter { Quarter, new_family }
+
+with scenarios, test_tabs
+
+// Lot 1 is paid out and only the sorters have confirmed, 2 is sold, 3 is sold but held, 4 is for
+// sale, 5 is sold but canceled, and 6 is waiting for the washers' first weight.
+pub fn busy_quarter() -> Quarter {
+  quarter = Quarter()
+  quarter.mediator.send(releasing(quarter, sold_lot(quarter, normal_weights, 20_000)))
+  quarter.sorter.send(Server.payouts.confirm(1, :sorting))
+  _ = sold_lot(quarter, [500, 450, 450, 420, 420, 400], 9000)
+  _ = sold_lot(quarter, [2000, 1800, 1800, 1400, 1400, 1350], 30_000)
+  _ = quarter.weighed_lot([100, 88, 88, 80, 80, 78])
+  canceled = sold_lot(quarter, normal_weights, 777)
+  seen = Seen.of(quarter.lot(canceled).proceeds.map(it => it.sale))
+  quarter.mediator.send(Server.lots.cancel(canceled, seen, "Entered twice"))
+  _ = quarter.weighed_lot([700, 630])
+  quarter
+}
+
+fn tasks_of(person: TestClient) -> List<Text> {
+  person.open_tab("/").texts(css(".for-me h3, .for-me .next"))
+}
+
+test "each person's first screen has just what's waiting for them" {
+  play(() => {
+    quarter = busy_quarter()
+    expect tasks_of(quarter.sorter).is_empty()
+    expect tasks_of(quarter.washer)
+      == ["Lot 1", "Confirm your share", "Lot 6", "Record your weight"]
+    expect tasks_of(quarter.pellet_maker)
+      == ["Lot 1", "Confirm your share", "Lot 4", "Record the sale"]
+    expect tasks_of(quarter.mediator) == ["Lot 2", "Release the payout", "Lot 3", "Settle it"]
+    expect quarter.sorter.open_tab("/").texts(css(".for-others .amount"))
+      == ["400 kg", "1,350 kg", "78 kg", "700 kg"]
+    expect new_family("Rizk", :washing, "Nabil").0.open_tab("/").count(css(".lot-card")) == 0
+  })
+}
+
+test "a new book tells its mediator what to set up" {
+  play(() => {
+    _ = joined("ann")
+    waiting = "1 person is waiting to be placed in a family"
+    expect signed_in("admin").open_tab("/").texts(css(".alert")) == [
+      "Set the normal losses and the shares",
+      "Add a family for each of the three trades",
+      waiting,
+    ]
+    expect Quarter().mediator.open_tab("/").texts(css(".alert")) == [waiting]
+  })
+}
