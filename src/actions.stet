@@ -11,13 +11,18 @@ pub type Action =
   | settle(Stage)
   | sell
   | pay_out
-  | confirm(Stage) | reassign(Stage) | cancel
+  | confirm(Stage)
+  | reassign(Stage)
+  | cancel
 
 pub fn all() -> List<Action> {
   var listed: List<Action> = [:sell, :pay_out, :cancel]
   for reading in Reading.all { listed.push(:weigh(reading)) }
   for checkpoint in Checkpoint.all { listed.push(:rule(checkpoint)) }
-  for stage in Stage.all { listed.extend([:settle(stage), :confirm(stage), :reassign(stage)]) }
+  for stage in Stage.all {
+    listed.extend([:settle(stage), :confirm(stage), :reassign(stage)])
+  }
+
   listed
 }
 

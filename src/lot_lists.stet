@@ -1,10 +1,16 @@
 // The lists of lots that the page shows.
+import fields
+import text_search
+import extra/data_table { Query, ServerPage }
 import server/backend { User }
+import ../share/amounts { Amount, Price, Weight }
 import ../share/stages { Stage }
 import ./access
 import ./actions
+import ./families
+import ./losses
 import ./lot_record { Lot }
-import ./lot_view { LotView }
+import ./lot_view { LotView, Status }
 import ./state { Actor, State }
 
 // The lots that are still open, and those whose share this family has yet to confirm.
@@ -19,4 +25,68 @@ fn awaits_receipt(actor: Actor, lot: Lot) -> Bool {
   Stage.all.any(
     stage => access.works_on(actor, lot, stage) and actions.refusal(lot, :confirm(stage)) is none
   )
+}
+
+// `share` is that of the reader's own family.
+pub data Row {
+  number: Int,
+  opened_at: Moment,
+  description: Text,
+  families: List<Text>,
+  weight_in: Weight?,
+  pellets: Weight?,
+  price: Price?,
+  share: Amount?,
+  status: Status,
+}
+
+pub Row is fields.Fields
+
+// The book only grows, so the page gets it a part at a time.
+export query page(user: User, db: State, query: Query) -> ServerPage<Row> {
+  actor = access.insider(db, user)
+  (words, statuses) = (query.search_words(), query.filter_values("status"))
+  var found = access.lots(db, actor).map(((number, lot)) => row_of(db, actor, number, lot))
+  found.retain(row => statuses.is_empty() or statuses.has(row.status.name))
+  found.retain(row => words.all(word => mentions(row, word)))
+  order = query.order("-number")
+  found.sort_by(row => sort_key(row, order.field))
+  if order.is_descending { found.reverse() }
+  query.page_of(found)
+}
+
+fn row_of(db: State, actor: Actor, number: Int, lot: Lot) -> Row {
+  proceeds = lot_view.proceeds(lot)
+  own_stage = Stage.all.first_where(stage => access.works_on(actor, lot, stage))
+  Row {
+    number,
+    opened_at: lot.opened_at,
+    description: lot.description,
+    families: Stage.all.map(stage => families.name_of(db, lot.families.at(stage))),
+    weight_in: losses.counted(lot, :intake),
+    pellets: losses.counted(lot, :pellets),
+    price: proceeds?.sale.price,
+    share: if own_stage is some(stage) and proceeds is some(sold) {
+      sold.shares.at(stage)
+    } else {
+      none
+    },
+    status: lot_view.status(lot),
+  }
+}
+
+fn mentions(row: Row, word: Str) -> Bool {
+  word == "{row.number}"
+    or text_search.contains(row.description, word)
+    or row.families.any(name => text_search.contains(name, word))
+}
+
+fn sort_key(row: Row, field: Str) -> Int {
+  match field {
+    "weight_in" => row.weight_in?.units else 0
+    "pellets" => row.pellets?.units else 0
+    "price" => row.price?.units else 0
+    "share" => row.share?.units else 0
+    else => row.number
+  }
 }

@@ -56,3 +56,23 @@ test "a new book tells its mediator what to set up" {
     expect Quarter().mediator.open_tab("/").texts(css(".alert")) == [waiting]
   })
 }
+
+test "the table has each lot's weights and the family's share, to sort, filter and search" {
+  play(() => {
+    tab = busy_quarter().washer.open_tab("/lots")
+    expect tab.texts(css("td:nth-child(3)"))
+      == ["700 kg", "1,000 kg", "100 kg", "2,000 kg", "500 kg", "1,000 kg"]
+    expect tab.texts(css("td:nth-child(4)"))
+      == ["–", "800 kg", "78 kg", "1,350 kg", "400 kg", "800 kg"]
+    expect tab.texts(css("td:nth-child(5)"))
+      == ["–", "–", "–", "EGP 7,500.00", "EGP 2,250.00", "EGP 5,000.00"]
+    tab.visit("/lots?sort=-share")
+    expect tab.texts(css(".row-link"))[..3] == ["Lot 3", "Lot 1", "Lot 2"]
+    tab.visit("/lots?filter=status:held")
+    expect tab.texts(css(".row-link")) == ["Lot 3"]
+    tab.visit("/lots?search=fawzy+bottles+4")
+    expect tab.texts(css(".row-link")) == ["Lot 4"]
+    tab.click("Today")
+    expect tab.address() == "/"
+  })
+}

@@ -33,7 +33,8 @@ pub fn Change.keeps_final_weights(self) -> Bool {
 // Otherwise its weights would pass for another family's, who would get its share.
 pub fn Change.keeps_workers(self) -> Bool {
   Reading.all.all(reading => {
-    @was.weights.at(reading) is none or @was.families.at(reading.stage) == @now.families.at(reading.stage)
+    @was.weights.at(reading) is none
+      or @was.families.at(reading.stage) == @now.families.at(reading.stage)
   })
 }
 

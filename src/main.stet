@@ -18,7 +18,11 @@ import ./routes
 import ./state { database }
 
 // A query that's added later can't reach a lot without asking who may see it.
-claim never uses private_rows.read_as except [access.read_lot, access.read_history, state.State.rules]
+claim never uses private_rows.read_as except [
+  access.read_lot,
+  access.read_history,
+  state.State.rules,
+]
 
 fn main() {
   system.private_file_modes()  // so that this machine's other users can't read what it saves

@@ -6,6 +6,7 @@ import ./account_screen
 import ./families_screen
 import ./layout { Doorway }
 import ./lot_screen
+import ./lots_screen
 import ./new_lot_screen
 import ./people_screen
 import ./reset_screens

@@ -7,9 +7,20 @@ import ./figures { kilos, pounds }
 import ./words { checkpoint_name, stage_name }
 
 pub view HistoryList(number: Int, lines: [Line]) {
-  <form class="inline-form" on.submit={await Server.history.add_note(number, form); form.reset()}>
+  <form
+    class="inline-form"
+    on.submit={
+      await Server.history.add_note(number, form)
+      form.reset()
+    }
+  >
     <div>
-      <textarea name="text" aria-label={translate("Note")} placeholder={translate("Explain a loss, or question a figure")} required></textarea>
+      <textarea
+        name="text"
+        aria-label={translate("Note")}
+        placeholder={translate("Explain a loss, or question a figure")}
+        required
+      ></textarea>
     </div>
     <button>{translate("Add a note")}</button>
   </form>
@@ -32,7 +43,8 @@ pub view HistoryList(number: Int, lines: [Line]) {
 fn sentence(event: Event) -> Text {
   match event {
     :weighed(reading, weight) => say(:weighed(checkpoint_name(reading.checkpoint), kilos(weight)))
-    :ruled(checkpoint, ruling) => say(:ruled(checkpoint_name(checkpoint), kilos(ruling.weight), ruling.reason))
+    :ruled(checkpoint, ruling) =>
+      say(:ruled(checkpoint_name(checkpoint), kilos(ruling.weight), ruling.reason))
     :settled(stage, it) if it.deduction == 0 => say(:accepted(stage_name(stage), it.reason))
     :settled(stage, it) => say(:deducted(stage_name(stage), pounds(it.deduction), it.reason))
     :sold(sale) => say(:sold(sale.buyer, pounds(sale.price)))
@@ -44,16 +56,16 @@ fn sentence(event: Event) -> Text {
   }
 }
 
-table Say | text: Literal? {
-  weighed(checkpoint: Text, weight: Text) | `{checkpoint}: weighed {weight}`
-  sealed(checkpoint: Text) | `{checkpoint}: weighed, and hidden for now`
+table Say                                       | text: Literal? {
+  weighed(checkpoint: Text, weight: Text)       | `{checkpoint}: weighed {weight}`
+  sealed(checkpoint: Text)                      | `{checkpoint}: weighed, and hidden for now`
   ruled(checkpoint: Text, weight: Text, reason: Text) | `{checkpoint}: {weight} counts. {reason}`
-  accepted(stage: Text, reason: Text) | `{stage}: accepted the loss. {reason}`
+  accepted(stage: Text, reason: Text)           | `{stage}: accepted the loss. {reason}`
   deducted(stage: Text, amount: Text, reason: Text) | `{stage}: deducted {amount}. {reason}`
-  sold(buyer: Text, price: Text) | `Sold to {buyer} for {price}`
-  received(stage: Text) | `{stage}: received the share`
+  sold(buyer: Text, price: Text)                | `Sold to {buyer} for {price}`
+  received(stage: Text)                         | `{stage}: received the share`
   reassigned(stage: Text, was: Text, now: Text) | `{stage}: moved from {was} to {now}`
-  canceled(reason: Text) | `Canceled the lot. {reason}`
+  canceled(reason: Text)                        | `Canceled the lot. {reason}`
 }
 
 Say is translated

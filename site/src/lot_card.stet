@@ -13,7 +13,10 @@ pub fn next_task(lot: LotView) -> Text? {
   })
 
   if has_weight_to_record { return translate("Record your weight") }
-  if is_own and lot.proceeds is none and lot.allowed.has(:sell) { return translate("Record the sale") }
+  if is_own and lot.proceeds is none and lot.allowed.has(:sell) {
+    return translate("Record the sale")
+  }
+
   if not is_own and lot.status is :held { return translate("Settle it") }
   if lot.allowed.has(:pay_out) { return translate("Release the payout") }
   if lot.allowed.any(action => action is :confirm(_)) { return translate("Confirm your share") }
@@ -29,7 +32,9 @@ pub view LotCard(lot: LotView) {
       <StatusBadge status={lot.status}/>
     </div>
     <div class="line">
-      <span class="muted"><bdi>{lot.description}</bdi>" · "<bdi>{plastic_code(lot.plastic)}</bdi></span>
+      <span class="muted">
+        <bdi>{lot.description}</bdi>" · "<bdi>{plastic_code(lot.plastic)}</bdi>
+      </span>
       if @weight is some(latest) { <strong class="amount">{kilos(latest)}</strong> }
     </div>
     <div class="route">
@@ -42,5 +47,10 @@ pub view LotCard(lot: LotView) {
 view RouteStep(lot: LotView, part: StageView) {
   live start = lot.checkpoints[Int(part.stage)]
 
-  <span class="stage-{part.stage.name}" class.reached={@start.counted is not none or @start.is_disputed}>{part.family}</span>
+  <span
+    class="stage-{part.stage.name}"
+    class.reached={@start.counted is not none or @start.is_disputed}
+  >
+    {part.family}
+  </span>
 }

@@ -17,7 +17,9 @@ pub view LotMenu(lot: LotView) {
   <menus.Menu class="icon" aria-label={translate("More")}>
     view label() { <Icon name={icons.ellipsis}/> }
     for part in lot.stages if lot.allowed.has(:reassign(part.stage)) {
-      <menus.MenuItem on.click={@reassigning = part.stage}>{say(:replace(part.family))}</menus.MenuItem>
+      <menus.MenuItem on.click={@reassigning = part.stage}>
+        {say(:replace(part.family))}
+      </menus.MenuItem>
     }
     <menus.MenuItem on.click={@is_canceling = true}>{translate("Cancel this lot")}</menus.MenuItem>
   </menus.Menu>
@@ -44,14 +46,24 @@ view ReassignDialog(number: Int, part: StageView, on.close) {
   live decision = calls.deciding_on(part.family_id)
 
   <FormDialog title={say(:replace(part.family))} on.close={on.close()}>
-    <form on.submit={await Server.lots.reassign(number, part.stage, @decision.seen, form); await on.close()}>
-      <FamilyChoice label={translate("Who will do it instead?")} name="family_id" workshops={@others} trade={part.stage}/>
+    <form
+      on.submit={
+        await Server.lots.reassign(number, part.stage, @decision.seen, form)
+        await on.close()
+      }
+    >
+      <FamilyChoice
+        label={translate("Who will do it instead?")}
+        name="family_id"
+        workshops={@others}
+        trade={part.stage}
+      />
       <FormButtons label={translate("Save")} on.cancel={on.close()}/>
     </form>
   </FormDialog>
 }
 
-table Say | text: Literal? {
+table Say               | text: Literal? {
   replace(family: Text) | `Replace {family}`
 }
 

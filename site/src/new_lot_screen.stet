@@ -51,4 +51,3 @@ view NewLotScreen() at "/new-lot" in Shell {
     <FormButtons label={translate("Open the lot")} on.cancel={router.push("/")}/>
   </form>
 }
-

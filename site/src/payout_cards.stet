@@ -43,8 +43,18 @@ pub view CorrectSaleButton(number: Int, sale: Sale) {
 view SaleForm(number: Int, saved: Sale?, on.saved, children: view(), ...form) {
   live decision = calls.deciding_on(saved)
 
-  <form on.submit={await Server.payouts.sell(number, @decision.seen, form); await on.saved()} ...>
-    <NumberField label={translate("Price for the whole lot (EGP)")} name="price" value={saved?.price}/>
+  <form
+    on.submit={
+      await Server.payouts.sell(number, @decision.seen, form)
+      await on.saved()
+    }
+    ...
+  >
+    <NumberField
+      label={translate("Price for the whole lot (EGP)")}
+      name="price"
+      value={saved?.price}
+    />
     <Field label={translate("Buyer")} name="buyer" value={saved?.buyer} required/>
     children()
   </form>
@@ -65,7 +75,9 @@ view ReleaseCard(number: Int, proceeds: Proceeds) {
   <div class="card stack task">
     <h2>{translate("Nothing is left to settle")}</h2>
     <p>{translate("Check the price and the shares, and then make them final.")}</p>
-    <div><button class="primary" on.click={await release()}>{translate("Release the payout")}</button></div>
+    <div>
+      <button class="primary" on.click={await release()}>{translate("Release the payout")}</button>
+    </div>
   </div>
 }
 
@@ -78,13 +90,15 @@ view ReceiptCard(number: Int, stage: Stage, amount: Amount) {
 
   <div class="card stack task">
     <h2>{say(:share(pounds(amount)))}</h2>
-    <div><button class="primary" on.click={await confirm()}>{translate("We have received it")}</button></div>
+    <div>
+      <button class="primary" on.click={await confirm()}>{translate("We have received it")}</button>
+    </div>
   </div>
 }
 
-table Say | text: Literal? {
-  release(price: Text) | `Pay out {price}?`
-  share(amount: Text) | `Your family's share is {amount}`
+table Say               | text: Literal? {
+  release(price: Text)  | `Pay out {price}?`
+  share(amount: Text)   | `Your family's share is {amount}`
   receipt(amount: Text) | `Has your family received {amount}?`
 }
 

@@ -18,7 +18,9 @@ pub view ShareList(lot: LotView) {
   if lot.proceeds is some(proceeds) and lot.status is not :paid {
     <p class="muted">
       {translate("These shares can still change until the payout.")}
-      if lot.allowed.has(:sell) { " " <CorrectSaleButton number={lot.number} sale={proceeds.sale}/> }
+      if lot.allowed.has(:sell) {
+        " " <CorrectSaleButton number={lot.number} sale={proceeds.sale}/>
+      }
     </p>
   }
 }
@@ -35,7 +37,9 @@ view ShareRow(lot: LotView, part: StageView) {
         <small class="warning">{translate("Not received yet")}</small>
       }
     </div>
-    if lot.proceeds is some(proceeds) { <strong class="amount">{pounds(proceeds.shares.at(part.stage))}</strong> }
+    if lot.proceeds is some(proceeds) {
+      <strong class="amount">{pounds(proceeds.shares.at(part.stage))}</strong>
+    }
   </li>
 }
 
@@ -49,8 +53,8 @@ fn basis(part: StageView, proceeds: Proceeds?) -> Text {
   say(if change < 0 { :less(portion, amount) } else { :plus(portion, amount) })
 }
 
-table Say | text: Literal? {
-  buyer(name: Text) | `Sold to {name}`
+table Say                           | text: Literal? {
+  buyer(name: Text)                 | `Sold to {name}`
   less(portion: Text, amount: Text) | `{portion}, less {amount}`
   plus(portion: Text, amount: Text) | `{portion}, plus {amount}`
 }

@@ -44,16 +44,19 @@ pub view Shell(children: view()) in Layout {
 
 view Links(is_mediator: Bool) {
   <nav>
-    <NavLink to=""><Icon name={icons.house}/>{translate("Today")}</NavLink>
-    <NavLink to="terms"><Icon name={icons.handshake}/>{translate("Terms")}</NavLink>
-    if is_mediator { <NavLink to="families"><Icon name={icons.users}/>{translate("Families")}</NavLink> }
+    <NavLink to="/"><Icon name={icons.house}/>{translate("Today")}</NavLink>
+    <NavLink to="/lots"><Icon name={icons.book_open}/>{translate("Lots")}</NavLink>
+    <NavLink to="/terms"><Icon name={icons.handshake}/>{translate("Terms")}</NavLink>
+    if is_mediator {
+      <NavLink to="/families"><Icon name={icons.users}/>{translate("Families")}</NavLink>
+    }
   </nav>
 }
 
-view NavLink(to: Str, children: view()) {
-  live is_current = (router.segments().first() else "") == to
+view NavLink(to: Href, children: view()) {
+  live is_current = "/{router.segments().first() else ""}" == "{to}"
 
-  <a href="/{to}" aria-current={if @is_current { "page" }}>
+  <a href={to} aria-current={if @is_current { "page" }}>
     children()
   </a>
 }

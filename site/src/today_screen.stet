@@ -16,13 +16,17 @@ view TodayScreen() at "/" in Shell {
   <title>{translate("Weight Book")}</title>
   <header>
     <h1>{say(:greeting(@me.name))}</h1>
-    if @me.family?.trade == :sorting { <a class="button primary" href="/new-lot">{translate("Open a lot")}</a> }
+    if @me.family?.trade == :sorting {
+      <a class="button primary" href="/new-lot">{translate("Open a lot")}</a>
+    }
   </header>
   if @me.is_mediator { <Reminders/> }
   if @me.is_mediator or @me.family is not none {
     <UnfinishedLots/>
   } else {
-    <p class="empty">{translate("You've joined. Now ask the mediator to place you in your family's workshop.")}</p>
+    <p class="empty">
+      {translate("You've joined. Now ask the mediator to place you in your family's workshop.")}
+    </p>
   }
 }
 
@@ -31,13 +35,19 @@ view Reminders() {
   live editions = Server.terms.editions()
   live workshops = Server.families.list()
   live everyone = Server.people.list()
-  live waiting = (@everyone else []).count(it => it.role is :member and it.family_id is none and not it.is_disabled)
+  live waiting = (@everyone else []).count(
+    it => it.role is :member and it.family_id is none and not it.is_disabled
+  )
 
   if @editions?.is_empty() == true {
-    <p class="alert warning"><a href="/terms">{translate("Set the normal losses and the shares")}</a></p>
+    <p class="alert warning">
+      <a href="/terms">{translate("Set the normal losses and the shares")}</a>
+    </p>
   }
   if @workshops is some(added) and Stage.all.any(trade => not added.any(it => it.trade == trade)) {
-    <p class="alert warning"><a href="/families">{translate("Add a family for each of the three trades")}</a></p>
+    <p class="alert warning">
+      <a href="/families">{translate("Add a family for each of the three trades")}</a>
+    </p>
   }
   if @waiting > 0 {
     <p class="alert warning"><a href="/families/people">{say(:waiting(@waiting))}</a></p>
@@ -48,13 +58,20 @@ view UnfinishedLots() {
   live unfinished = Server.lot_lists.unfinished()
 
   all = @unfinished else return
+
   <section class="for-me">
     <h2>{translate("Waiting for you")}</h2>
-    <Cards lots={all.filter(lot => next_task(lot) is not none)} empty={translate("Nothing needs you right now.")}/>
+    <Cards
+      lots={all.filter(lot => next_task(lot) is not none)}
+      empty={translate("Nothing needs you right now.")}
+    />
   </section>
   <section class="for-others">
     <h2>{translate("Waiting for others")}</h2>
-    <Cards lots={all.filter(lot => next_task(lot) is none)} empty={translate("No other lots are under way.")}/>
+    <Cards
+      lots={all.filter(lot => next_task(lot) is none)}
+      empty={translate("No other lots are under way.")}
+    />
   </section>
 }
 
@@ -65,9 +82,9 @@ view Cards(lots: [LotView], empty: Str) {
   </div>
 }
 
-table Say | text: Literal? {
+table Say              | text: Literal? {
   greeting(name: Text) | `Welcome, {name}`
-  waiting(count: Int) | `{count, plural, one {# person is} other {# people are}} waiting to be placed in a family`
+  waiting(count: Int)  | `{count, plural, one {# person is} other {# people are}} waiting to be placed in a family`
 }
 
 Say is translated

@@ -19,10 +19,14 @@ pub data Bar {
   is_unusual: Bool = false,
 }
 
-pub fn weight_bar(label: Str, weight: Kilos) -> Bar { Bar { label, figure: kilos(weight), to: weight } }
+pub fn weight_bar(label: Str, weight: Kilos) -> Bar {
+  Bar { label, figure: kilos(weight), to: weight }
+}
 
 pub fn lot_bars(lot: LotView) -> List<Bar> {
-  weights = lot.checkpoints.filter_map(it => some(weight_bar(checkpoint_name(it.checkpoint), try it.counted)))
+  weights = lot.checkpoints.filter_map(
+    it => some(weight_bar(checkpoint_name(it.checkpoint), try it.counted))
+  )
   stages_done = lot.checkpoints.find_last_where(it => it.counted is not none) else return []
   var bars: List<Bar> = [weights[0]]
   for part in lot.stages[..stages_done] { bars.push(loss_bar(part)) }
@@ -51,7 +55,9 @@ pub view Waterfall(bars: [Bar]) {
   <figure class="waterfall">
     for i, bar in bars key i { <BarRow bar={bar} longest={@longest}/> }
     if bars.any(bar => bar.terms is not none) {
-      <figcaption><i class="band-key"></i>{translate("A normal loss ends inside its bracket.")}</figcaption>
+      <figcaption>
+        <i class="band-key"></i>{translate("A normal loss ends inside its bracket.")}
+      </figcaption>
     }
   </figure>
 }
@@ -66,7 +72,11 @@ view BarRow(bar: Bar, longest: Kilos) {
     <div class="track" aria-hidden="true">
       <Span class="bar" from={@start} to={@end}/>
       if bar.terms is some(terms) {
-        <Span class="band" from={@start * left_after(terms.most_loss)} to={@start * left_after(terms.least_loss)}/>
+        <Span
+          class="band"
+          from={@start * left_after(terms.most_loss)}
+          to={@start * left_after(terms.least_loss)}
+        />
       }
     </div>
   </div>
@@ -81,8 +91,8 @@ fn position(weight: Kilos, longest: Kilos) -> F64 { F64(weight.units) * 100.0 / 
 fn left_after(loss: Portion) -> F64 { F64(1000 - loss.units) / 1000.0 }
 
 table color(stage: Stage?) -> Literal {
-  some(:sorting) => "stage-sorting"
-  some(:washing) => "stage-washing"
+  some(:sorting)   => "stage-sorting"
+  some(:washing)   => "stage-washing"
   some(:pelleting) => "stage-pelleting"
-  none => ""
+  none             => ""
 }
