@@ -91,6 +91,11 @@ pub fn works_on(actor: Actor, saved: Lot, stage: Stage) -> Bool {
   actor == :family(saved.families.at(stage))
 }
 
+// Whether this stage's share counts toward the totals that the actor is shown.
+pub fn follows(actor: Actor, saved: Lot, stage: Stage) -> Bool {
+  actor is :mediator or works_on(actor, saved, stage)
+}
+
 // Two weights are only worth more than one if the second wasn't copied from the first.
 pub fn may_see_weight(actor: Actor, saved: Lot, reading: Reading) -> Bool {
   saved.is_weighed(reading.checkpoint) or works_on(actor, saved, reading.stage)

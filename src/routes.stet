@@ -8,6 +8,7 @@ import ./history
 import ./lot_lists
 import ./lots
 import ./mediation
+import ./money
 import ./payouts
 import ./people
 import ./reset
@@ -30,6 +31,7 @@ pub fn add(edit router: backend.Router) {
   lot_lists.add_routes(edit router)
   lots.add_routes(edit router)
   mediation.add_routes(edit router)
+  money.add_routes(edit router)
   payouts.add_routes(edit router)
   people.add_routes(edit router)
   reset.add_routes(edit router)

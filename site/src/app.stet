@@ -7,6 +7,7 @@ import ./families_screen
 import ./layout { Doorway }
 import ./lot_screen
 import ./lots_screen
+import ./money_screen
 import ./new_lot_screen
 import ./people_screen
 import ./reset_screens

@@ -1,0 +1,65 @@
+// Where each family's shares stand, over all the lots in the reader's book.
+import fields
+import server/backend { User }
+import ../share/amounts { Pounds }
+import ../share/stages { Stage }
+import ./access
+import ./families
+import ./lot_record { Lot }
+import ./lot_view
+import ./state { Actor, State }
+
+// A share is `expected` from the sale until the payout, and then `owed` until it's `received`.
+pub data Balance { family: Text, expected: Pounds = 0, owed: Pounds = 0, received: Pounds = 0 }
+
+// A share that has been released, and that its family hasn't yet confirmed.
+pub data Debt { number: Int, payer: Text, payee: Text, amount: Pounds }
+
+pub Balance is fields.Fields
+pub Debt is fields.Fields
+
+// A family gets only its own balance, since it can't see all the lots that make up another's.
+export query balances(user: User, db: State) -> List<Balance> {
+  actor = access.insider(db, user)
+  var by_family = Map<Text, Balance>()
+  for (_, lot) in access.lots(db, actor) {
+    proceeds = lot_view.proceeds(lot) else continue
+    for stage in Stage.all.filter(it => access.follows(actor, lot, it)) {
+      id = lot.families.at(stage)
+      edit balance = by_family.get_or_insert(id, Balance { family: families.name_of(db, id) })
+      balance.add(lot, stage, proceeds.shares.at(stage))
+    }
+  }
+
+  by_family.values()
+}
+
+fn Balance.add(edit self, lot: Lot, stage: Stage, share: Pounds) {
+  if lot.outcome is :open {
+    @expected += share
+  } else if lot.has_received.at(stage) {
+    @received += share
+  } else {
+    @owed += share
+  }
+}
+
+export query debts(user: User, db: State) -> List<Debt> {
+  actor = access.insider(db, user)
+  access.lots(db, actor).flat_map(((number, lot)) => debts_of(db, actor, number, lot))
+}
+
+// The pellet makers hold the proceeds, so they're shown what they owe the others.
+fn debts_of(db: State, actor: Actor, number: Int, lot: Lot) -> List<Debt> {
+  :paid(shares) = lot.outcome else return []
+  is_payer = access.works_on(actor, lot, :pelleting)
+  Stage.all
+    .filter(stage => is_payer or access.follows(actor, lot, stage))
+    .filter(stage => not lot.has_received.at(stage))
+    .map(stage => Debt {
+      number,
+      payer: families.name_of(db, lot.families.pelleting),
+      payee: families.name_of(db, lot.families.at(stage)),
+      amount: shares.at(stage),
+    })
+}
