@@ -29,6 +29,8 @@
 .list p { overflow-wrap: anywhere }
 .history { font-size: 0.92rem }
 .history .note { padding: 0.4rem 0.6rem; border-radius: 6px; background: var(--secondary); white-space: pre-line }
+.report { --gap: 0.6rem }
+.report > h2 { margin-block-start: 1rem }
 .two-lines { display: grid }
 .two-lines small { color: var(--muted-foreground); font-weight: normal }
 .amount { white-space: nowrap; font-variant-numeric: tabular-nums }

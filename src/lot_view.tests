@@ -6,8 +6,8 @@ import ./quarter { Quarter }
 with scenarios, test_tabs
 
 // Where each match is drawn along the chart's tracks, in thousandths of their length.
-pub fn spans(tab: BrowserTab, selector: Str) -> List<(Int, Int)> {
-  track = copy tab.bounding_boxes(css(".track"))[0]
+pub fn spans(tab: BrowserTab, selector: Str, along: Str = ".track") -> List<(Int, Int)> {
+  track = copy tab.bounding_boxes(css(along))[0]
   tab.bounding_boxes(css(selector)).map(box => {
     start = box.x - track.x
     (thousandths(start / track.width), thousandths((start + box.width) / track.width))

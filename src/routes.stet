@@ -11,6 +11,7 @@ import ./mediation
 import ./money
 import ./payouts
 import ./people
+import ./report
 import ./reset
 import ./state { database }
 import ./terms
@@ -34,6 +35,7 @@ pub fn add(edit router: backend.Router) {
   money.add_routes(edit router)
   payouts.add_routes(edit router)
   people.add_routes(edit router)
+  report.add_routes(edit router)
   reset.add_routes(edit router)
   terms.add_routes(edit router)
   weighing.add_routes(edit router)

@@ -5,6 +5,7 @@ import site
 import ./account_screen
 import ./families_screen
 import ./layout { Doorway }
+import ./losses_screen
 import ./lot_screen
 import ./lots_screen
 import ./money_screen

@@ -16,8 +16,18 @@ pub fn normal_range(terms: StageTerms) -> Text {
 pub fn lot_title(number: Int) -> Text { say(:lot(number)) }
 
 pub fn loss_summary(loss: LossView) -> Text {
-  lost = loss.weights.weight_in - loss.weights.weight_out
-  (weight, part) = (kilos(lost.abs()), percent(loss.percent.abs()))
+  summary(loss.weights.weight_in - loss.weights.weight_out, loss.percent)
+}
+
+// The same for a total over several lots.
+pub fn change_summary(weight_in: Kilos, weight_out: Kilos) -> Text {
+  lost = weight_in - weight_out
+  portion = Percent.from_ratio(lost.units * 100, weight_in.units, :half_up)
+  summary(lost, portion else panic("a weight is above 0"))
+}
+
+fn summary(lost: Kilos, portion: Percent) -> Text {
+  (weight, part) = (kilos(lost.abs()), percent(portion.abs()))
   say(if lost < 0 { :gained(weight, part) } else { :lost(weight, part) })
 }
 

@@ -46,6 +46,7 @@ view Links(is_mediator: Bool) {
   <nav>
     <NavLink to="/"><Icon name={icons.house}/>{translate("Today")}</NavLink>
     <NavLink to="/lots"><Icon name={icons.book_open}/>{translate("Lots")}</NavLink>
+    <NavLink to="/losses"><Icon name={icons.trending_down}/>{translate("Losses")}</NavLink>
     <NavLink to="/money"><Icon name={icons.banknote}/>{translate("Money")}</NavLink>
     <NavLink to="/terms"><Icon name={icons.handshake}/>{translate("Terms")}</NavLink>
     if is_mediator {
