@@ -44,3 +44,4 @@ The brief doesn't say, so each of these has a working answer that the owner may 
 - In settling a loss, the mediator may deduct an amount from that family's share. It's never more than the share, and the other two families get half each.
 - An odd piastre goes to the family that's earlier in the chain.
 - Shares are shown as soon as the pellets sell, and can still change until the payout. Until then the pellet makers or the mediator may correct the sale.
+- The pellet makers' own share counts as received at the payout. The other two families confirm theirs.

@@ -84,8 +84,8 @@ fn payout_refusal(lot: Lot) -> CallError? {
 
 fn receipt_refusal(lot: Lot, stage: Stage) -> CallError? {
   if lot.outcome is not :paid(_) { return calls.invalid("This lot hasn't been paid out.") }
-  if not lot.has_received.at(stage) { return none }
-  calls.invalid("Your family has already confirmed that.")
+  if not lot.has_share(stage) { return none }
+  calls.invalid("Your family already has its share.")
 }
 
 fn reassigning_refusal(lot: Lot, stage: Stage) -> CallError? {

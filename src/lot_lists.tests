@@ -35,8 +35,7 @@ test "each person's first screen has just what's waiting for them" {
     expect tasks_of(quarter.sorter).is_empty()
     expect tasks_of(quarter.washer)
       == ["Lot 1", "Confirm your share", "Lot 6", "Record your weight"]
-    expect tasks_of(quarter.pellet_maker)
-      == ["Lot 1", "Confirm your share", "Lot 4", "Record the sale"]
+    expect tasks_of(quarter.pellet_maker) == ["Lot 4", "Record the sale"]
     expect tasks_of(quarter.mediator) == ["Lot 2", "Release the payout", "Lot 3", "Settle it"]
     expect quarter.sorter.open_tab("/").texts(css(".for-others .amount"))
       == ["400 kg", "1,350 kg", "78 kg", "700 kg"]

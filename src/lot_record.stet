@@ -105,6 +105,11 @@ pub fn Lot.next_checkpoint(self) -> Checkpoint? {
   Checkpoint.all.first_where(checkpoint => not @is_weighed(checkpoint))
 }
 
+// The pellet makers hold the proceeds, so their own share is theirs as soon as it's released.
+pub fn Lot.has_share(self, stage: Stage) -> Bool {
+  @outcome is :paid(_) and (stage is :pelleting or @has_received.at(stage))
+}
+
 pub fn Lot.involves(self, family_id: Str) -> Bool {
   @families.sorting == family_id
     or @families.washing == family_id

@@ -123,7 +123,7 @@ fn of_stage(db: State, actor: Actor, lot: Lot, stage: Stage) -> StageView {
     is_mine: access.works_on(actor, lot, stage),
     terms: lot.terms.stages.at(stage),
     loss: of_loss(lot, stage),
-    has_received: lot.has_received.at(stage),
+    has_received: lot.has_share(stage),
   }
 }
 

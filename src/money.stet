@@ -37,7 +37,7 @@ export query balances(user: User, db: State) -> List<Balance> {
 fn Balance.add(edit self, lot: Lot, stage: Stage, share: Pounds) {
   if lot.outcome is :open {
     @expected += share
-  } else if lot.has_received.at(stage) {
+  } else if lot.has_share(stage) {
     @received += share
   } else {
     @owed += share
@@ -55,7 +55,7 @@ fn debts_of(db: State, actor: Actor, number: Int, lot: Lot) -> List<Debt> {
   is_payer = access.works_on(actor, lot, :pelleting)
   Stage.all
     .filter(stage => is_payer or access.follows(actor, lot, stage))
-    .filter(stage => not lot.has_received.at(stage))
+    .filter(stage => not lot.has_share(stage))
     .map(stage => Debt {
       number,
       payer: families.name_of(db, lot.families.pelleting),

@@ -13,7 +13,7 @@ test "a family sees its own totals, and the pellet makers what they still have t
     expect washer.texts(css(".stats dd")) == ["EGP 9,750.00", "EGP 5,000.00", "EGP 0.00"]
     expect washer.texts(css(".debts tbody tr")) == ["Lot 1 Fawzy Girgis EGP 5,000.00"]
     expect quarter.pellet_maker.open_tab("/money").texts(css(".debts tbody tr"))
-      == ["Lot 1 Fawzy Girgis EGP 5,000.00", "Lot 1 Fawzy Fawzy EGP 7,000.00"]
+      == ["Lot 1 Fawzy Girgis EGP 5,000.00"]
 
     outsider = new_family("Rizk", :washing, "Nabil").0.open_tab("/money")
     expect outsider.texts(css(".stats dd")) == ["EGP 0.00", "EGP 0.00", "EGP 0.00"]
@@ -24,11 +24,11 @@ test "a family sees its own totals, and the pellet makers what they still have t
 test "a mediator sees every family's totals, which add up to the sales" {
   play(() => {
     tab = busy_quarter().mediator.open_tab("/money")
-    expect tab.texts(css(".stats dd")) == ["EGP 39,000.00", "EGP 12,000.00", "EGP 8,000.00"]
+    expect tab.texts(css(".stats dd")) == ["EGP 39,000.00", "EGP 5,000.00", "EGP 15,000.00"]
     expect tab.texts(css(".balances tbody tr")) == [
       "Hanna EGP 15,600.00 EGP 0.00 EGP 8,000.00",
       "Girgis EGP 9,750.00 EGP 5,000.00 EGP 0.00",
-      "Fawzy EGP 13,650.00 EGP 7,000.00 EGP 0.00",
+      "Fawzy EGP 13,650.00 EGP 0.00 EGP 7,000.00",
     ]
   })
 }

@@ -73,7 +73,7 @@ test "each step is refused before its time, and to anyone whose step it isn't" {
     expect quarter.mediator.send(confirming) fails e and e.kind is :forbidden
     quarter.washer.send(confirming)
     expect quarter.washer.send(confirming) fails e
-      and e.message == "Your family has already confirmed that."
+      and e.message == "Your family already has its share."
   })
 }
 
@@ -140,7 +140,6 @@ test "a sale shows each family's share, which is then released and received" wit
       == ["EGP 8,450.01", "EGP 4,100.00", "EGP 7,450.00", "EGP 20,000.01"]
     washer.click("We have received it")
     washer.click("Yes, all of it")
-    expect washer.texts(css(".basis + small"))
-      == ["Not received yet", "Received", "Not received yet"]
+    expect washer.texts(css(".basis + small")) == ["Not received yet", "Received", "Received"]
   })
 }
