@@ -31,10 +31,18 @@
 .history .note { padding: 0.4rem 0.6rem; border-radius: 6px; background: var(--secondary); white-space: pre-line }
 .report { --gap: 0.6rem }
 .report > h2 { margin-block-start: 1rem }
+@media (max-width: 40rem) { .stats { grid-template-columns: 1fr; row-gap: 0.75rem } }
+
+/* A lot's number is its name, so it isn't aligned as a table's other numbers are. */
+tr > :first-child { text-align: start }
+th:first-child button { flex-direction: row; justify-content: start }
+.row-link { font-weight: 600 }
 .two-lines { display: grid }
 .two-lines small { color: var(--muted-foreground); font-weight: normal }
 .amount { white-space: nowrap; font-variant-numeric: tabular-nums }
 .thirds { --column-width: 14rem; --gap: 1rem }
+.full-width { max-width: none }
+.note-form { gap: 0.5rem }
 .short-form { max-width: 28rem }
 .form-dialog { width: 30rem }
 .form-dialog > h2 { margin-block-end: 1rem }

@@ -8,7 +8,7 @@ import ./words { checkpoint_name, stage_name }
 
 pub view HistoryList(number: Int, lines: [Line]) {
   <form
-    class="inline-form"
+    class="note-form"
     on.submit={
       await Server.history.add_note(number, form)
       form.reset()

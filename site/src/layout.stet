@@ -16,7 +16,10 @@ pub view Layout(children: view()) {
 }
 
 // Goes around the screens that a visitor sees.
-pub view Doorway(children: view()) in Layout {
+pub view VisitorLayout(children: view()) in Layout { <Doorway>children()</Doorway> }
+
+// The error page draws this itself, since it only gets the outermost layout.
+pub view Doorway(children: view()) {
   <main class="flow narrow doorway">
     <div class="masthead">
       <Icon name={icons.scale}/>

@@ -64,7 +64,7 @@ fn columns(is_mediator: Bool) -> List<Column> {
   }
 
   [
-    data_table.column("number", translate("Lot"), cell_class: "lot-number"),
+    data_table.column("number", translate("Lot")),
     data_table.column("description", translate("Description"), sortable: false, cell_class: "wrap"),
     data_table.column("weight_in", translate("Weight in"), numeric: true),
     data_table.column("pellets", translate("Pellets"), numeric: true),

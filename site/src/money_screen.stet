@@ -36,7 +36,7 @@ view MoneyScreen() at "/money" in Shell {
 view Debts(debts: List<Debt>) {
   live title = translate("Still to be handed over")
   live columns = [
-    data_table.column("number", translate("Lot"), cell_class: "lot-number"),
+    data_table.column("number", translate("Lot")),
     data_table.column("payer", translate("From")),
     data_table.column("payee", translate("To")),
     data_table.column("amount", translate("Amount")),

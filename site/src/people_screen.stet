@@ -48,6 +48,12 @@ view PeopleScreen() at "/families/people" in Shell {
       person = @everyone.first_where(it => it.id == row.id) else return
       match field {
         "name" => <NameCell person={person}/>
+        "place" if person.role is :member and person.family_id is none => <button
+          class="small"
+          on.click={@placing_id = row.id}
+        >
+          {translate("Choose a family")}
+        </button>
         "actions" => <Actions
           person={person}
           is_admin={@me.is_admin}

@@ -2,9 +2,9 @@
 import messages { translate }
 import router
 import ../../src/reset
-import ./layout { Doorway, Field }
+import ./layout { Field, VisitorLayout }
 
-view ForgotPassword() at "/forgot-password" in Doorway {
+view ForgotPassword() at "/forgot-password" in VisitorLayout {
   var is_sent = false
 
   <title>{translate("Forgot your password?")}</title>
@@ -40,7 +40,7 @@ view ForgotPassword() at "/forgot-password" in Doorway {
 }
 
 // The mailed link is /reset#CODE. Opening a second one in the same tab changes only the code.
-view ChoosePassword() at "/reset" in Doorway {
+view ChoosePassword() at "/reset" in VisitorLayout {
   var is_set = false
 
   <title>{translate("Choose a password")}</title>

@@ -72,6 +72,7 @@ view TermsForm(current: Terms, on.close) {
     + (@draft.stages.pelleting.share.value() else 0)
 
   <form
+    class="full-width"
     edits={edit @draft}
     key={1}
     on.submit={
