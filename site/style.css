@@ -26,6 +26,8 @@
 @media (min-width: 68rem) { .lot-grid { grid-template-columns: minmax(0, 3fr) minmax(0, 2fr) } }
 .lot-grid > section { margin: 0; padding: 0; border: 0 }
 .list small { white-space: normal }
+.list small.success { color: var(--success) }
+.list small.warning { color: var(--warning) }
 .list p { overflow-wrap: anywhere }
 .history { font-size: 0.92rem }
 .history .note { padding: 0.4rem 0.6rem; border-radius: 6px; background: var(--secondary); white-space: pre-line }
@@ -47,6 +49,7 @@ th:first-child button { flex-direction: row; justify-content: start }
 .form-dialog { width: 30rem }
 .form-dialog > h2 { margin-block-end: 1rem }
 .me { display: flex; align-items: center; gap: 0.6rem; color: inherit; text-decoration: none }
+.row > .language { margin-inline-start: auto }
 .me small { display: block; color: var(--muted-foreground) }
 
 .facts { display: grid; gap: 0.5rem; margin: 0 }

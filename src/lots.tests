@@ -68,7 +68,7 @@ test "a sorter opens a lot, after a slip that's explained" with test_tabs {
     expect tab.address() == "/lots/1" and tab.is_visible("With the sorters")
     expect tab.texts(css(".counted")) == ["1,250.5 kg"]
     expect tab.texts(css(".work h3"))
-      == ["Sorting · Hanna", "Washing · Girgis", "Pellet making · Fawzy"]
+      == ["Sorting – Hanna", "Washing – Girgis", "Pellet making – Fawzy"]
   })
 }
 

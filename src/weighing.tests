@@ -95,3 +95,25 @@ test "when both families and a relative weigh at once, each family's weight is s
     })
   })
 }
+
+test "a family reads the book in Arabic, and types in Arabic digits" with test_tabs {
+  play(() => {
+    quarter = Quarter()
+    number = quarter.weighed_lot([1000])
+    tab = quarter.sorter.open_tab("/lots/{number}")
+    tab.click("العربية")
+    expect tab.attribute(css("html"), "dir") == "rtl"
+    tab.type("الوزن على ميزانك (كجم)", "٠")
+    tab.click("سجّل الوزن")
+    expect tab.is_visible("اكتب وزنًا من 0.1 إلى 100 ألف كجم.")
+    tab.type("الوزن على ميزانك (كجم)", "٩٠٢٫٥")
+    tab.click("سجّل الوزن")
+    expect quarter.sorter.send(Server.lots.one(number)).checkpoints[1].readings[0].weight == 902.5
+
+    _ = quarter.weighed_lot([500])
+    tab.click("الشحنات")
+    tab.type("بحث", "١")
+    wait(2s)
+    expect tab.count(css(".row-link")) == 1
+  })
+}

@@ -59,11 +59,11 @@ view StageRow(lot: LotView, part: StageView) {
     <StageIcon stage={part.stage}/>
     <div>
       <header>
-        <h3>"{stage_name(part.stage)} · "<bdi>{part.family}</bdi></h3>
+        <h3>"{stage_name(part.stage)} – "<bdi>{part.family}</bdi></h3>
         if part.loss is some(loss) { <VerdictBadge loss={loss}/> }
       </header>
       <p>
-        if part.loss is some(loss) { <span class="loss">{loss_summary(loss)}</span>" · " }
+        if part.loss is some(loss) { <span class="loss">{loss_summary(loss)}</span>" – " }
         <span class="muted">{say(:normal(normal_range(part.terms)))}</span>
       </p>
       <SettlementNote lot={lot} part={part}/>

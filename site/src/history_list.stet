@@ -33,7 +33,7 @@ pub view HistoryList(number: Int, lines: [Line]) {
             :whole(event) => <p>{sentence(event)}</p>
             :sealed(reading) => <p>{say(:sealed(checkpoint_name(reading.checkpoint)))}</p>
           }
-          <small><bdi>{line.author}</bdi>" · {locale.date_time(line.at)}"</small>
+          <small><bdi>{line.author}</bdi>" – {locale.date_time(line.at)}"</small>
         </div>
       </li>
     }

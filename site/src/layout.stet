@@ -1,5 +1,6 @@
 // What the screens share.
 import icons { Icon }
+import locale
 import messages { translate }
 import ./sign_in { SignInAgain }
 
@@ -29,9 +30,19 @@ pub view Doorway(children: view()) {
           "From the sorters to the washers to the pellet makers: two weights at every handover, and a fair share of every sale."
         )}
       </p>
+      <LanguageLink/>
     </div>
     children()
   </main>
+}
+
+// Each language is named in itself, for someone who can't read the other.
+pub view LanguageLink() {
+  if locale.language().starts_with("ar") {
+    <a class="language" href="?lang=en" lang="en">"English"</a>
+  } else {
+    <a class="language" href="?lang=ar" lang="ar">"العربية"</a>
+  }
 }
 
 // An input and its label. If what's typed is refused, Stet puts the reason after the label, inside

@@ -33,7 +33,7 @@ pub view LotCard(lot: LotView) {
     </div>
     <div class="line">
       <span class="muted">
-        <bdi>{lot.description}</bdi>" · "<bdi>{plastic_code(lot.plastic)}</bdi>
+        <bdi>{lot.description}</bdi>" – "<bdi>{plastic_code(lot.plastic)}</bdi>
       </span>
       if @weight is some(latest) { <strong class="amount">{kilos(latest)}</strong> }
     </div>

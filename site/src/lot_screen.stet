@@ -26,9 +26,9 @@ view LotScreen(number: Int) at "/lots/{number}" in Shell {
       <h1>{lot_title(number)}</h1>
       <p>
         <bdi>{@lot.description}</bdi>
-        " · "
+        " – "
         <bdi>{plastic_code(@lot.plastic)}</bdi>
-        " · {locale.moment_date(@lot.opened_at)}"
+        " – {locale.moment_date(@lot.opened_at)}"
       </p>
     </hgroup>
     <StatusBadge status={@lot.status}/>

@@ -86,7 +86,7 @@ view Cell(row: Row, field: Text) {
       <small>{locale.moment_date(row.opened_at)}</small>
     </div>
     "description" => <div class="two-lines">
-      <bdi>{row.description}</bdi><small>{row.families.join(" · ")}</small>
+      <bdi>{row.description}</bdi><small>{row.families.join(" – ")}</small>
     </div>
     "weight_in" => <Figure text={row.weight_in.map(it => kilos(it))}/>
     "pellets" => <Figure text={row.pellets.map(it => kilos(it))}/>

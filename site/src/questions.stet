@@ -42,7 +42,7 @@ view Dispute(lot: LotView, point: CheckpointView) {
 view UnusualLoss(lot: LotView, part: StageView, loss: LossView) {
   <li>
     <div>
-      <strong>"{stage_name(part.stage)} · "<bdi>{part.family}</bdi></strong>
+      <strong>"{stage_name(part.stage)} – "<bdi>{part.family}</bdi></strong>
       <p>{say(:unusual(loss_summary(loss), normal_range(part.terms)))}</p>
     </div>
     if lot.allowed.has(:settle(part.stage)) {

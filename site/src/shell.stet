@@ -6,7 +6,7 @@ import router
 import widgets/dialog
 import widgets/toasts
 import ../../src/account
-import ./layout { Layout }
+import ./layout { LanguageLink, Layout }
 
 pub view Shell(children: view()) in Layout {
   live me = await Server.account.me()
@@ -34,6 +34,7 @@ pub view Shell(children: view()) in Layout {
             </small>
           </span>
         </a>
+        <LanguageLink/>
       </div>
     </header>
     <main class="flow">children()</main>
