@@ -75,3 +75,18 @@ test "the table has each lot's weights and the family's share, to sort, filter a
     expect tab.address() == "/"
   })
 }
+
+test "every screen fits a small phone, in both languages" {
+  set_time_limit(120s)
+  play(() => {
+    tab = busy_quarter().mediator.open_tab("/?lang={each("en", "ar")}")
+    tab.resize(340, 700)
+    for screen in [
+      "", "lots", "lots/3", "losses", "money", "terms", "families", "families/people",
+    ] {
+      tab.visit("/{screen}")
+      expect tab.count(css("nav [aria-current=page] svg")) == 1
+      expect not tab.overflows_horizontally(css("html"))
+    }
+  })
+}

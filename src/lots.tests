@@ -1,10 +1,11 @@
 import calls { Edit }
-import test_tabs { css }
-import server/scenarios { anonymous }
+import test_tabs { BrowserTab, css }
+import server/scenarios { anonymous, wait }
 import ../share/agreement { Terms, suggested }
 import ./account { joined }
 import ./main { play }
 import ./payouts { normal_weights, releasing, sold_lot }
+import ./people { id_of }
 import ./quarter { Quarter, new_family, recording }
 import ./terms
 
@@ -54,13 +55,17 @@ test "new terms apply only to lots that are opened afterward" {
   })
 }
 
+fn fill_in_new_lot(tab: BrowserTab, weight: Str) {
+  tab.type("Weight before sorting (kg)", weight)
+  tab.type("Description", "Crates")
+  tab.type("Who will wash it?", "Girgis")
+  tab.type("Who will make the pellets?", "Fawzy")
+}
+
 test "a sorter opens a lot, after a slip that's explained" with test_tabs {
   play(() => {
     tab = Quarter().sorter.open_tab("/new-lot")
-    tab.type("Weight before sorting (kg)", "0")
-    tab.type("Description", "Crates")
-    tab.type("Who will wash it?", "Girgis")
-    tab.type("Who will make the pellets?", "Fawzy")
+    fill_in_new_lot(tab, "0")
     tab.click("Open the lot")
     expect tab.is_visible("Enter a weight from 0.1 to 100,000 kg.")
     tab.type("Weight before sorting (kg)", "1250.5")
@@ -113,5 +118,30 @@ test "a mediator cancels a lot, which can then never be paid out" with test_tabs
       and tab.count(css(".amount")) == 0
     expect quarter.mediator.send(releasing(quarter, number)) fails e
       and e.message == "This lot has been canceled."
+  })
+}
+
+test "a lot is opened once, whatever the network does" with test_tabs {
+  play(() => {
+    quarter = Quarter()
+    tab = quarter.sorter.open_tab("/")
+    tab.click("Open a lot")
+    fill_in_new_lot(tab, "800")
+    tab.set_network(each(:lost_request(1), :lost_reply(1), :repeat(5s)))
+    tab.click("Open the lot")
+    wait(45s)
+    expect tab.address() == "/lots/1"
+    expect quarter.sorter.send(Server.lots.one(2)) fails e and e.kind is :not_found
+  })
+}
+
+test "someone who is taken out of a family loses its lots at once" {
+  play(() => {
+    quarter = Quarter()
+    number = quarter.weighed_lot([1000])
+    leaving = Edit.of(some(quarter.family_ids.washing), none)
+    _ = quarter.mediator.send(Server.people.place(id_of(quarter.mediator, "Youssef"), leaving))
+    expect quarter.washer.send(Server.lots.one(number)) fails e and e.kind is :forbidden
+    expect quarter.washer.send(recording(number, :washing_in, 900)) fails e and e.kind is :forbidden
   })
 }

@@ -1,8 +1,9 @@
 import calls { ExportCall }
 import tasks
 import test_tabs { css }
-import server/scenarios { wait }
+import server/scenarios { kill, start, wait }
 import ../share/amounts { Amount, Price, Weight }
+import ./history
 import ./main { play }
 import ./mediation { ruling_of, settling }
 import ./quarter { Quarter }
@@ -141,5 +142,36 @@ test "a sale shows each family's share, which is then released and received" wit
     washer.click("We have received it")
     washer.click("Yes, all of it")
     expect washer.texts(css(".basis + small")) == ["Not received yet", "Received", "Received"]
+  })
+}
+
+test "a payout is saved once and survives a restart, even if the server or its disk fails" {
+  play(() => {
+    quarter = Quarter()
+    number = sold_lot(quarter, normal_weights, 1000)
+    (same_caller, call) =
+      (quarter.mediator.with_header("idempotency-key", "payout"), releasing(quarter, number))
+    _ = simulate(() => same_caller.post_call(call))
+    same_caller.send(call)
+    kill()
+    start([])
+    expect quarter.lot(number).status is :paid
+    expect quarter.lot(number).proceeds?.shares == three(400, 250, 350)
+    lines = quarter.washer.send(Server.history.lines(number))
+    expect lines.count(line => line.told is :whole(:paid_out)) == 1
+  })
+}
+
+test "a price that changes while the mediator is confirming isn't paid out" with test_tabs {
+  play(() => {
+    quarter = Quarter()
+    number = sold_lot(quarter, normal_weights, 1000)
+    tab = quarter.mediator.open_tab("/lots/1")
+    tab.click("Release the payout")
+    quarter.pellet_maker.send(selling(number, 100, was: 1000))
+    wait(3s)
+    tab.click("Yes, release it")
+    expect tab.has_text(css("body"), "has changed since")
+    expect quarter.lot(number).status is :sold
   })
 }
