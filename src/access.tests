@@ -3,8 +3,9 @@ import server/scenarios { TestClient, anonymous }
 import server/two_worlds
 import ./account { joined, signed_in }
 import ./main { play }
+import ./payouts { normal_weights, releasing, selling, sold_lot }
 import ./people { invited }
-import ./quarter { Quarter, recording }
+import ./quarter { Quarter, new_family, recording }
 
 // This fails if a user can see or change what's another's, or use what's only for mediators. It
 // finds each export by itself. What's meant to be shared is listed here.
@@ -54,6 +55,20 @@ test "nobody else can tell what a family weighed until both weights are in" with
   })
 }
 
+test "a rival family can't tell what a lot sold for" with scenarios {
+  set_time_limit(5m)
+  two_worlds.run(play, worlds => {
+    quarter = Quarter()
+    number = quarter.weighed_lot(normal_weights)
+    _ = worlds.secretly_either(
+      owner: quarter.pellet_maker,
+      outsiders: [new_family("Rizk", :pelleting, "Nabil").0, joined("mal")],
+      () => quarter.pellet_maker.post_call(selling(number, 1000)),
+      () => quarter.pellet_maker.post_call(selling(number, 2000)),
+    )
+  })
+}
+
 // List what a lower role may use after `except`, so that a route that's added later is refused too.
 const only_for_admins = """
   /_calls/people/* except /_calls/people/list /_calls/people/invite /_calls/people/withdraw
@@ -72,16 +87,20 @@ fn set_up_users(name: Str) -> Customer {
     staff: [copy admin, copy clerk],  // They may see every user's data.
     staff_only: [
       "/_calls/people/*", "/_calls/families/add", "/_calls/families/rename", "/_calls/terms/set",
-      "/_calls/mediation/*", "/_calls/payouts/release",
+      "/_calls/mediation/*", "/_calls/payouts/release", "/_calls/lots/reassign",
+      "/_calls/lots/cancel",
     ],
     refused: [(signed_out, "/_calls/account/me"), (clerk, only_for_admins)],
     leavers: [(leaver, admin.new_call(Server.people.set_disabled(leaver_id, true)))],
   }
 }
 
-// Returns a member of each family, once they have a lot in the book.
+// Returns a member of each family, once they have one lot paid out and another under way.
 fn three_families(name: Str) -> List<TestClient> {
   quarter = Quarter(suffix: "-{name}")
+  paid = sold_lot(quarter, normal_weights, 1000)
+  quarter.mediator.send(releasing(quarter, paid))
+  quarter.sorter.send(Server.payouts.confirm(paid, :sorting))
   _ = quarter.weighed_lot([1000, 900])
   [quarter.sorter, quarter.washer, quarter.pellet_maker]
 }
