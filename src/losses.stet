@@ -3,7 +3,7 @@ import ../share/agreement { StageTerms }
 import ../share/amounts { Kilos, Percent, Portion, Weight }
 import ../share/checkpoints { Checkpoint, Reading }
 import ../share/stages { Stage }
-import ./lot_record { Loss, Lot, Settlement }
+import ./lot_record { Loss, Lot, Ruling, Settlement }
 
 // Returns the weight halfway between two that agree, or none if they don't.
 fn agreed_weight(given: Weight, received: Weight, tolerance: Portion) -> Weight? {
@@ -20,6 +20,20 @@ fn agreed_weight(given: Weight, received: Weight, tolerance: Portion) -> Weight?
 
 // Returns none until everyone has weighed there, and while their weights are in dispute.
 pub fn counted(lot: Lot, checkpoint: Checkpoint) -> Weight? {
+  // The weight that counts is the mediator's, or else lies between those that were recorded there.
+  claim if result is some(weight) {
+    if lot.rulings.at(checkpoint) is some(ruled) {
+      weight == ruled.weight
+    } else {
+      Reading.all.any(
+        it => it.checkpoint == checkpoint and lot.weights.at(it) is some(low) and low <= weight
+      )
+        and Reading.all.any(
+          it => it.checkpoint == checkpoint and lot.weights.at(it) is some(high) and weight <= high
+        )
+    }
+  }
+
   (giver, receiver) = checkpoint.readings()
   (given, received) = (try lot.weights.at(giver), try lot.weights.at(receiver))
   if lot.rulings.at(checkpoint) is some(ruling) { return ruling.weight }
@@ -82,6 +96,13 @@ pub fn is_clear(lot: Lot) -> Bool {
     every reading: Reading { lot.weights.at(reading) is not none }
   }
 
+  claim if result {
+    is_undisputed(lot, lot.weights.sorting_out, lot.weights.washing_in, lot.rulings.to_washers)
+      and is_undisputed(
+        lot, lot.weights.washing_out, lot.weights.pelleting_in, lot.rulings.to_pellet_makers,
+      )
+  }
+
   claim result
     == (is_accounted_for(lot, :sorting, :intake, :to_washers)
       and is_accounted_for(lot, :washing, :to_washers, :to_pellet_makers)
@@ -100,4 +121,9 @@ spec fn is_accounted_for(lot: Lot, stage: Stage, start: Checkpoint, end: Checkpo
   most_left = weight_in.units * (1000 - terms.least_loss.units)
   least_left <= weight_out.units * 1000 <= most_left
     or lot.settlements.at(stage)?.loss == Loss { weight_in, weight_out }
+}
+
+spec fn is_undisputed(lot: Lot, given: Weight?, received: Weight?, ruling: Ruling?) -> Bool {
+  (some(first), some(second)) = (given, received) else return false
+  ruling is not none or agreed_weight(first, second, lot.terms.tolerance) is not none
 }

@@ -55,6 +55,13 @@ pub fn due(lot: Lot) -> PerStage<Amount>? {
     shares.sorting + shares.washing + shares.pelleting == sale.price
   }
 
+  // A family that has had nothing settled gets at least its agreed part.
+  claim every stage: Stage {
+    if result is some(shares) and lot.sale is some(sale) and lot.settlements.at(stage) is none {
+      shares.at(stage) >= agreed(sale.price, lot.terms).at(stage)
+    }
+  }
+
   sale = try lot.sale
   deductions = PerStage {
     sorting: deduction(lot, :sorting),
