@@ -1,0 +1,116 @@
+#!/usr/bin/env python3
+"""Takes a thousand lots through the built server, several at once, and checks the totals."""
+import json
+import os
+import re
+import subprocess
+import time
+import urllib.request
+from concurrent.futures import ThreadPoolExecutor
+from decimal import Decimal
+
+LOTS = int(os.environ.get("LOTS", 1000))
+PASSWORD = "a-long-test-password"
+READINGS = {
+    "sorting_out": 900, "washing_in": 898, "washing_out": 830, "pelleting_in": 831, "pelleting_out": 800,
+}
+TERMS = {
+    "stages": {
+        "sorting": {"least_loss": 5, "most_loss": 15, "share": 40},
+        "washing": {"least_loss": 4, "most_loss": 12, "share": 25},
+        "pelleting": {"least_loss": 1, "most_loss": 6, "share": 35},
+    },
+    "tolerance": 1,
+}
+
+
+class Client:
+    def __init__(self):
+        self.opener = urllib.request.build_opener(
+            urllib.request.ProxyHandler({}), urllib.request.HTTPCookieProcessor()
+        )
+
+    def call(self, export, **arguments):
+        url = os.environ["URL"].rstrip("/")
+        headers = {"content-type": "application/json", "origin": url}
+        body = json.dumps(arguments, default=float).encode()
+        request = urllib.request.Request(f"{url}/_calls/{export}", body, headers)
+        with self.opener.open(request, timeout=60) as reply:
+            return json.load(reply, parse_float=Decimal)
+
+
+def signed_in(name):
+    client = Client()
+    client.call("account/sign_in", email=f"{name}@example.com", password=PASSWORD)
+    return client
+
+
+def eventually(attempt):
+    """Waits for the server to start, or to print a mail."""
+    for _ in range(300):
+        try:
+            return attempt()
+        except (OSError, IndexError):
+            time.sleep(0.1)
+    return attempt()
+
+
+def mailed_codes():
+    with open("server.log") as log:
+        return re.findall(r"/reset#([\w-]+)", log.read())
+
+
+def add_families(admin):
+    ids, members = {}, {}
+    for count, trade in enumerate(TERMS["stages"]):
+        ids[trade] = admin.call("families/add", name=trade, trade=trade)
+        admin.call("people/invite", name=trade, email=f"{trade}@example.com", role="member", family_id=ids[trade])
+        code = eventually(lambda: mailed_codes()[count])
+        Client().call("reset/set_password", code=code, password=PASSWORD)
+        members[trade] = signed_in(trade)
+    return ids, members
+
+
+def take_through(admin, ids, members, price):
+    new = {"plastic": "pet", "description": "Bottles", "weight": 1000}
+    new.update(washers_id=ids["washing"], pellet_makers_id=ids["pelleting"])
+    number = members["sorting"].call("lots/open", new=new)
+    for reading, weight in READINGS.items():
+        member = members[reading.split("_")[0]]
+        member.call("weighing/record", number=number, reading=reading, seen=None, weight=weight)
+    sale = {"price": price, "buyer": "Nile Pipes"}
+    members["pelleting"].call("payouts/sell", number=number, seen=None, sale=sale)
+    admin.call("payouts/release", number=number, seen=admin.call("lots/one", number=number)["proceeds"])
+
+
+def timed(client, export, **arguments):
+    start = time.monotonic()
+    result = client.call(export, **arguments)
+    print(f"{export} took {(time.monotonic() - start) * 1000:.0f} ms")
+    return result
+
+
+def check():
+    admin = eventually(lambda: signed_in("admin"))
+    admin.call("terms/set", change={"was": TERMS, "now": TERMS})
+    ids, members = add_families(admin)
+    prices = [20000 + Decimal("0.07") * i for i in range(LOTS)]
+    with ThreadPoolExecutor(8) as pool:
+        list(pool.map(lambda price: take_through(admin, ids, members, price), prices))
+
+    balances = timed(admin, "money/balances")
+    assert sum(it["owed"] + it["received"] for it in balances) == sum(prices)
+    assert len(timed(admin, "money/debts")) == 2 * LOTS
+    assert timed(admin, "lot_lists/page", query={"search": "bottles"})["total"] == LOTS
+    assert timed(admin, "report/over", period="year")["totals"][3] == 800 * LOTS
+    assert timed(admin, "lot_lists/unfinished") == []
+
+
+settings = {"ADMIN_EMAIL": "admin@example.com", "ADMIN_PASSWORD": PASSWORD, "SMTP": "log", "DATA": "data"}
+with open("server.log", "w") as output:
+    server = subprocess.Popen([os.environ["PROGRAM"]], env=os.environ | settings, stdout=output, stderr=output)
+    try:
+        check()
+    finally:
+        server.terminate()
+        server.wait()
