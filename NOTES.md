@@ -40,8 +40,11 @@ The brief doesn't say, so each of these has a working answer that the owner may 
 - Two weights agree if they differ by no more than the terms' tolerance, as a part of the larger. The weight that counts is then halfway between them, rounded down.
 - A family may correct its own weight until a loss has been worked out from it, or the other family's is in. After that only the mediator can say which weight counts, and the recorded ones stay beside it.
 - A loss that's exactly on a limit of its range is normal.
-- A settlement is for the weights that the mediator saw. If one of those changes, it lapses with its deduction, and the loss is judged afresh.
+- A settlement and its deduction count only while the stage's weights are those that the mediator saw. If one changes, the loss is judged afresh.
 - In settling a loss, the mediator may deduct an amount from that family's share. It's never more than the share, and the other two families get half each.
 - An odd piastre goes to the family that's earlier in the chain.
 - Shares are shown as soon as the pellets sell, and can still change until the payout. Until then the pellet makers or the mediator may correct the sale.
 - The pellet makers' own share counts as received at the payout. The other two families confirm theirs.
+- A lot's families and the mediator can add notes to it at any time, even after it's closed.
+- Two families can't have names that read alike.
+- The Losses screen goes by the day that a lot was opened, and leaves out canceled lots. It draws a dot for each family's latest 30.
