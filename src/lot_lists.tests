@@ -76,6 +76,20 @@ test "the table has each lot's weights and the family's share, to sort, filter a
   })
 }
 
+test "the mediator's table has each price and status, and a card shows how far its lot has come" {
+  play(() => {
+    tab = busy_quarter().mediator.open_tab("/lots?sort=number")
+    expect tab.texts(css("td:nth-child(5)"))
+      == ["EGP 20,000.00", "EGP 9,000.00", "EGP 30,000.00", "–", "–", "–"]
+    expect tab.texts(css("td .badge")) == [
+      "Paid out", "Ready to pay out", "Needs the mediator", "Ready to sell", "Canceled",
+      "With the sorters",
+    ]
+    tab.click("Today")
+    expect tab.texts(css(`[href="/lots/6"] .reached`)) == ["Hanna"]
+  })
+}
+
 test "every screen fits a small phone, in both languages" {
   set_time_limit(120s)
   play(() => {

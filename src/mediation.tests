@@ -87,3 +87,13 @@ test "a mediator can't rule before both have weighed, or deduct for a normal los
       and e.message == "That stage has no unusual loss to settle."
   })
 }
+
+test "each stage is marked with how its loss was judged" with test_tabs {
+  play(() => {
+    quarter = Quarter()
+    number = quarter.weighed_lot([1000, 990, 990, 700, 700, 500])
+    quarter.mediator.send(settling(quarter, number, :pelleting))
+    expect quarter.sorter.open_tab("/lots/1").texts(css(".work .badge"))
+      == ["Unusually low", "Unusually high", "Settled"]
+  })
+}

@@ -55,3 +55,13 @@ test "a family can read the terms but not set them, and a newcomer can do neithe
     expect admin.send(setting) fails e and e.code == "changed_elsewhere"
   })
 }
+
+test "the newest terms are shown as those in force" with scenarios, test_tabs {
+  play(() => {
+    (admin, first) = (signed_in("admin"), agreement.suggested)
+    _ = admin.send(Server.terms.set(Edit.of(first, first)))
+    _ = admin.send(Server.terms.set(Edit.of(first, Terms { ..first, tolerance: 2.5 })))
+    tab = admin.open_tab("/terms")
+    expect tab.has_text(css(".current-terms"), "within 2.5%") and tab.count(css("details")) == 1
+  })
+}
