@@ -20,6 +20,8 @@ fn agreed_weight(given: Weight, received: Weight, tolerance: Portion) -> Weight?
 
 // Returns none until everyone has weighed there, and while their weights are in dispute.
 pub fn counted(lot: Lot, checkpoint: Checkpoint) -> Weight? {
+  claim result == should_count(lot, checkpoint)
+
   // The weight that counts is the mediator's, or else lies between those that were recorded there.
   claim if result is some(weight) {
     if lot.rulings.at(checkpoint) is some(ruled) {
@@ -40,13 +42,40 @@ pub fn counted(lot: Lot, checkpoint: Checkpoint) -> Weight? {
   agreed_weight(given, received, lot.terms.tolerance)
 }
 
+// NOTES.md's rule. It names the saved fields, so that it shares no table or helper with the code.
+spec fn should_count(lot: Lot, checkpoint: Checkpoint) -> Weight? {
+  Lot { weights, rulings, .. } = lot
+  (giver, receiver, ruling) = match checkpoint {
+    :intake => (weights.sorting_in, weights.sorting_in, rulings.intake)
+    :to_washers => (weights.sorting_out, weights.washing_in, rulings.to_washers)
+    :to_pellet_makers => (weights.washing_out, weights.pelleting_in, rulings.to_pellet_makers)
+    :pellets => (weights.pelleting_out, weights.pelleting_out, rulings.pellets)
+  }
+
+  (some(given), some(received)) = (giver, receiver) else return none
+  if ruling is some(ruled) { return ruled.weight }
+  gap = (given.units - received.units).abs()
+  if gap * 1000 > max(given.units, received.units) * lot.terms.tolerance.units { return none }
+  Weight(Kilos.units((given.units + received.units) / 2))
+}
+
 pub fn is_disputed(lot: Lot, checkpoint: Checkpoint) -> Bool {
   lot.is_weighed(checkpoint) and counted(lot, checkpoint) is none
 }
 
 pub fn at(lot: Lot, stage: Stage) -> Loss? {
+  claim result == match stage {
+    :sorting => loss_between(lot, :intake, :to_washers)
+    :washing => loss_between(lot, :to_washers, :to_pellet_makers)
+    :pelleting => loss_between(lot, :to_pellet_makers, :pellets)
+  }
+
   (start, end) = checkpoints.around(stage)
   Loss { weight_in: try counted(lot, start), weight_out: try counted(lot, end) }
+}
+
+spec fn loss_between(lot: Lot, start: Checkpoint, end: Checkpoint) -> Loss? {
+  Loss { weight_in: try should_count(lot, start), weight_out: try should_count(lot, end) }
 }
 
 pub type Verdict = normal | too_high | too_low
@@ -114,8 +143,7 @@ pub fn is_clear(lot: Lot) -> Bool {
 // The brief's rule, stated apart from the code that applies it: the loss is known, and it's either
 // in the agreed range or the very one that the mediator settled.
 spec fn is_accounted_for(lot: Lot, stage: Stage, start: Checkpoint, end: Checkpoint) -> Bool {
-  weight_in = counted(lot, start) else return false
-  weight_out = counted(lot, end) else return false
+  Loss { weight_in, weight_out } = loss_between(lot, start, end) else return false
   terms = lot.terms.stages.at(stage)
   least_left = weight_in.units * (1000 - terms.most_loss.units)
   most_left = weight_in.units * (1000 - terms.least_loss.units)

@@ -50,6 +50,11 @@ pub fn State.actor(self, user_id: Str, rank: Int) -> Actor {
 
 pub fn State.current_terms(self) -> Terms? { @editions.get(@editions.size())?.terms }
 
+// For claims, which have to say what's saved whoever is asking.
+pub spec fn State.saved_lot(self, number: Int) -> Lot? {
+  @lots.row(number)?.read(private_rows.read_as(book_owner))
+}
+
 pub const database = saved_state.Database<State>.new()
 
 // Users sign in with an email address that they've shown is theirs. Their session is in a cookie.

@@ -1,0 +1,91 @@
+// A server that refused everything would keep every rule. So this proves that a lot can always be
+// weighed, sold and paid out in its turn. Nothing calls this code.
+import calls { Seen }
+import server/backend { Tx, User }
+import ../share/amounts { Weight }
+import ../share/checkpoints { Reading }
+import ./losses
+import ./lot_record { Lot, Sale }
+import ./lot_view
+import ./payouts
+import ./state { State }
+import ./weighing
+
+pub fn weight_is_taken(
+  user: User,
+  edit db: State,
+  edit tx: Tx,
+  number: Int,
+  reading: Reading,
+  weight: Weight,
+) -> ProofOnly<Bool> fails nothing {
+  claim result
+
+  spec is_due = db.saved_lot(number) is some(lot)
+    and is_in_family(db, user, lot.families.at(reading.stage))
+    and is_awaited(lot, reading)
+
+  weighing.record(user, edit db, edit tx, number, reading, Seen.of(none), weight) catch _ {
+    return proof_only(not is_due)
+  }
+
+  proof_only(db.saved_lot(number)?.weights.at(reading) == weight)
+}
+
+pub fn sale_is_taken(
+  user: User,
+  edit db: State,
+  edit tx: Tx,
+  number: Int,
+  sale: Sale,
+) -> ProofOnly<Bool> fails nothing {
+  claim result
+
+  spec is_due = db.saved_lot(number) is some(lot)
+    and is_in_family(db, user, lot.families.pelleting)
+    and lot.outcome is :open
+    and lot.weights.pelleting_out is not none
+    and lot.sale is none
+
+  payouts.sell(user, edit db, edit tx, number, Seen.of(none), sale) catch _ {
+    return proof_only(not is_due)
+  }
+
+  proof_only(db.saved_lot(number)?.sale == sale)
+}
+
+// The shares that are saved are the very ones that the mediator was shown.
+pub fn payout_is_released(
+  user: User,
+  edit db: State,
+  edit tx: Tx,
+  number: Int,
+  seen: Seen<lot_view.Proceeds?>,
+) -> ProofOnly<Bool> fails nothing {
+  claim result
+
+  spec is_due = db.saved_lot(number) is some(lot)
+    and user.role >= 1
+    and db.memberships.row(user.id) is none
+    and lot.outcome is :open
+    and lot.sale is not none
+    and losses.is_clear(lot)
+    and seen.value == lot_view.proceeds(lot)
+
+  payouts.release(user, edit db, edit tx, number, seen) catch _ { return proof_only(not is_due) }
+  proof_only(seen.value is some(shown) and db.saved_lot(number)?.outcome == :paid(shown.shares))
+}
+
+spec fn is_in_family(db: State, user: User, family_id: Str) -> Bool {
+  user.role == 0 and db.memberships.row(user.id) == family_id
+}
+
+// The first weight is never awaited, since a lot is opened with it.
+spec fn is_awaited(lot: Lot, reading: Reading) -> Bool {
+  lot.outcome is :open
+    and reading is not :sorting_in
+    and lot.weights.at(reading) is none
+    and every other: Reading {
+      if Int(other.checkpoint) < Int(reading.checkpoint) { lot.weights.at(other) is not none }
+    }
+}
