@@ -44,6 +44,7 @@ pub fn counted(lot: Lot, checkpoint: Checkpoint) -> Weight? {
 
 // NOTES.md's rule. It names the saved fields, so that it shares no table or helper with the code.
 spec fn should_count(lot: Lot, checkpoint: Checkpoint) -> Weight? {
+  opaque
   Lot { weights, rulings, .. } = lot
   (giver, receiver, ruling) = match checkpoint {
     :intake => (weights.sorting_in, weights.sorting_in, rulings.intake)
@@ -83,6 +84,7 @@ pub type Verdict = normal | too_high | too_low
 // This compares whole numbers, so that no loss is rounded into its range. A percentage's units are
 // thousandths.
 pub fn verdict(loss: Loss, terms: StageTerms) -> Verdict {
+  claim (result is :normal) == is_in_range(loss, terms)
   claim if loss.weight_out > loss.weight_in { result is not :normal }
 
   lost = (loss.weight_in.units - loss.weight_out.units) * 1000
@@ -143,12 +145,15 @@ pub fn is_clear(lot: Lot) -> Bool {
 // The brief's rule, stated apart from the code that applies it: the loss is known, and it's either
 // in the agreed range or the very one that the mediator settled.
 spec fn is_accounted_for(lot: Lot, stage: Stage, start: Checkpoint, end: Checkpoint) -> Bool {
-  Loss { weight_in, weight_out } = loss_between(lot, start, end) else return false
-  terms = lot.terms.stages.at(stage)
-  least_left = weight_in.units * (1000 - terms.most_loss.units)
-  most_left = weight_in.units * (1000 - terms.least_loss.units)
-  least_left <= weight_out.units * 1000 <= most_left
-    or lot.settlements.at(stage)?.loss == Loss { weight_in, weight_out }
+  loss = loss_between(lot, start, end) else return false
+  is_in_range(loss, lot.terms.stages.at(stage)) or lot.settlements.at(stage)?.loss == loss
+}
+
+spec fn is_in_range(loss: Loss, terms: StageTerms) -> Bool {
+  opaque
+  least_left = loss.weight_in.units * (1000 - terms.most_loss.units)
+  most_left = loss.weight_in.units * (1000 - terms.least_loss.units)
+  least_left <= loss.weight_out.units * 1000 <= most_left
 }
 
 spec fn is_undisputed(lot: Lot, given: Weight?, received: Weight?, ruling: Ruling?) -> Bool {

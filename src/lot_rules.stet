@@ -4,6 +4,7 @@ import ../share/checkpoints { Reading }
 import ../share/stages { Stage }
 import ./losses
 import ./lot_record { Lot, Weights }
+import ./shares
 import ./state { Actor }
 
 pub data Change { was: Lot, now: Lot }
@@ -54,10 +55,36 @@ pub fn Change.pays_only_if_clear(self) -> Bool {
 }
 
 pub fn Change.pays_whole_price(self) -> Bool {
-  :paid(shares) = @now.outcome else return true
+  :paid(amounts) = @now.outcome else return true
   @was.outcome == @now.outcome
     or (@now.sale is some(sale)
-      and shares.sorting + shares.washing + shares.pelleting == sale.price)
+      and amounts.sorting + amounts.washing + amounts.pelleting == sale.price)
+}
+
+// The claims on `shares.due` say what each family is due.
+pub fn Change.pays_what_is_due(self) -> Bool {
+  :paid(amounts) = @now.outcome else return true
+  @was.outcome == @now.outcome or shares.due(@was) == amounts
+}
+
+// Whatever `shares.due` says, a family that has had no loss settled is never short by a piastre.
+pub fn Change.shorts_nobody(self) -> Bool {
+  (:paid(amounts), some(sale)) = (@now.outcome, @now.sale) else return true
+  @was.outcome == @now.outcome or Stage.all.all(stage => {
+    thousandths = sale.price.units * @now.terms.stages.at(stage).share.units
+    @now.settlements.at(stage) is not none or (amounts.at(stage).units + 1) * 1000 > thousandths
+  })
+}
+
+// Otherwise a deduction could take the share of a family whose loss was normal. A loss that has
+// been settled once may be settled again.
+pub fn Change.settles_only_unusual(self) -> Bool {
+  Stage.all.all(stage => {
+    loss = @now.settlements.at(stage)?.loss else return true
+    @was.settlements.at(stage)?.loss == loss
+      or (losses.at(@was, stage) == loss
+        and losses.verdict(loss, @was.terms.stages.at(stage)) is not :normal)
+  })
 }
 
 pub fn Change.stays_closed(self) -> Bool {

@@ -5,6 +5,7 @@ import ../share/stages { Stage }
 import ./access
 import ./book
 import ./lot_record { Lot, Sale }
+import ./lot_rules { Change }
 import ./lot_view { Proceeds }
 import ./shares
 import ./state { State }
@@ -33,14 +34,35 @@ export mutation release(
   number: Int,
   seen: Seen<Proceeds?>,
 ) {
+  // The proof of `State.rules` goes by this claim, and so needn't follow the sums.
+  claim if succeeds {
+    book.change(old db, db, number) is some(change)
+      and (old db).actor(user.id, user.role) is :mediator
+      and change.was.outcome is :open
+      and identical(change.now, Lot { ..change.was, outcome: change.now.outcome })
+      and change.pays_only_if_clear()
+      and change.pays_whole_price()
+      and change.shorts_nobody()
+      and change.pays_what_is_due()
+  }
+
   lot = access.lot_for(db, user, number, :pay_out)
+  prove identical(db.saved_lot(number), some(lot))
+  prove db.actor(user.id, user.role) is :mediator
+  prove lot.outcome is :open and losses.is_clear(lot)
   seen.check_unchanged(lot_view.proceeds(lot))
-  book.save(edit db, tx, number, paid_out(lot), :paid_out)
+  paid = paid_out(lot)
+  book.save(edit db, tx, number, paid, :paid_out)
+  prove identical(book.change(old db, db, number), some(Change { was: lot, now: paid }))
 }
 
 // The shares are saved as they stand, so that no later version of the sums can change them.
 fn paid_out(lot: Lot) -> Lot {
   claim losses.is_clear(result) == losses.is_clear(lot)
+  claim identical(result, Lot { ..lot, outcome: result.outcome })
+  claim Change { was: lot, now: result }.pays_whole_price()
+  claim Change { was: lot, now: result }.shorts_nobody()
+  claim Change { was: lot, now: result }.pays_what_is_due()
 
   Lot { ..lot, outcome: :paid(shares.due(lot) else panic("only a sold lot may be paid out")) }
 }

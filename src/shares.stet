@@ -4,7 +4,7 @@ import ../share/agreement { Terms }
 import ../share/amounts { Amount, Pounds, Price }
 import ../share/stages { PerStage, Stage }
 import ./losses
-import ./lot_record { Lot }
+import ./lot_record { Loss, Lot, Settlement }
 
 fn piastres(count: Int) -> Amount { Amount(Pounds.units(count)) }
 
@@ -17,6 +17,10 @@ pub fn agreed(price: Price, terms: Terms) -> PerStage<Amount> {
   claim every stage: Stage {
     -1000 < result.at(stage).units * 1000 - price.units * terms.stages.at(stage).share.units < 1000
   }
+
+  // An odd piastre goes up the chain.
+  claim result.sorting.units * 1000 >= price.units * terms.stages.sorting.share.units
+  claim result.pelleting.units * 1000 <= price.units * terms.stages.pelleting.share.units
 
   PerStage { washing, pelleting, .. } = terms.stages
   last = price.units * pelleting.share.units / 1000
@@ -62,6 +66,10 @@ pub fn due(lot: Lot) -> PerStage<Amount>? {
     }
   }
 
+  claim if result is some(shares) and lot.sale is some(sale) {
+    is_divided_by_rule(lot, agreed(sale.price, lot.terms), shares)
+  }
+
   sale = try lot.sale
   deductions = PerStage {
     sorting: deduction(lot, :sorting),
@@ -73,3 +81,22 @@ pub fn due(lot: Lot) -> PerStage<Amount>? {
 }
 
 fn deduction(lot: Lot, stage: Stage) -> Amount { losses.settlement(lot, stage)?.deduction else 0 }
+
+// NOTES.md's rule, stated apart from the code. A family gets its agreed part, less what's deducted
+// from it, plus half of what's deducted from each of the others. The earlier gets the larger half.
+spec fn is_divided_by_rule(lot: Lot, parts: PerStage<Amount>, shares: PerStage<Amount>) -> Bool {
+  opaque
+  first = deducted(lot.settlements.sorting, losses.at(lot, :sorting), parts.sorting)
+  second = deducted(lot.settlements.washing, losses.at(lot, :washing), parts.washing)
+  third = deducted(lot.settlements.pelleting, losses.at(lot, :pelleting), parts.pelleting)
+  shares.sorting.units == parts.sorting.units - first + larger_half(second) + larger_half(third)
+    and shares.washing.units == parts.washing.units - second + larger_half(first) + third / 2
+    and shares.pelleting.units == parts.pelleting.units - third + first / 2 + second / 2
+}
+
+spec fn deducted(settlement: Settlement?, loss: Loss?, part: Amount) -> Int {
+  settled = settlement else return 0
+  if loss == settled.loss { min(settled.deduction.units, part.units) } else { 0 }
+}
+
+spec fn larger_half(count: Int) -> Int { count - count / 2 }

@@ -129,6 +129,18 @@ pub State is saved_state.Stored {
     kept_totals = tx.keeps_rule("the shares add up to the price", totals)
     proved require kept_totals
 
+    floors = all_lots(before, after, reader, it => it.shorts_nobody())
+    kept_floors = tx.keeps_rule("only a settlement lowers a family's share", floors)
+    proved require kept_floors
+
+    dues = all_lots(before, after, reader, it => it.pays_what_is_due())
+    kept_dues = tx.keeps_rule("each family is paid what it's due", dues)
+    proved require kept_dues
+
+    unusual = all_lots(before, after, reader, it => it.settles_only_unusual())
+    kept_unusual = tx.keeps_rule("only an unusual loss is settled", unusual)
+    proved require kept_unusual
+
     closed = all_lots(before, after, reader, it => it.stays_closed())
     kept_closed = tx.keeps_rule("a closed lot never changes", closed)
     proved require kept_closed

@@ -146,6 +146,42 @@ test "the shares add up to the price" {
     == "the shares add up to the price"
 }
 
+test "only a settlement lowers a family's share" {
+  lot = sold([1000, 900, 900, 830, 830, 800])
+  unfair = each(
+    three(100, 0, 0),
+    three(39.99, 25, 35.01),
+    three(40.01, 24.99, 35),
+    three(40, 25.01, 34.99),
+  )
+  expect broken_by("mediator", lot, it => { it.outcome = :paid(unfair) })
+    == "only a settlement lowers a family's share"
+}
+
+fn deducting_ten(weight_in: Weight, weight_out: Weight) -> Settlement {
+  Settlement { loss: Loss { weight_in, weight_out }, deduction: 10, reason: "A sack is missing" }
+}
+
+test "each family is paid what it's due" {
+  var lot = sold([1000, 900, 900, 700, 700, 680])
+  lot.settlements.washing = deducting_ten(900, 700)
+  expect broken_by("mediator", lot, it => { it.outcome = :paid(three(45, 15, 40)) }) is none
+
+  // The deduction is forgotten, doubled, or given to one family.
+  wrong = each(three(40, 25, 35), three(50, 5, 45), three(50, 15, 35))
+  expect broken_by("mediator", lot, it => { it.outcome = :paid(wrong) })
+    == "each family is paid what it's due"
+}
+
+test "only an unusual loss is settled" {
+  (lot, rule) = (lot_with([1000, 900, 900, 700, 700]), "only an unusual loss is settled")
+  (unusual, normal) = (deducting_ten(900, 700), deducting_ten(1000, 900))
+  expect broken_by("mediator", lot, it => { it.settlements.washing = unusual }) is none
+  expect broken_by("mediator", lot, it => { it.settlements.sorting = each(normal, unusual) })
+    == rule
+  expect broken_by("mediator", lot, it => { it.settlements.pelleting = unusual }) == rule
+}
+
 test "a closed lot never changes" {
   rule = "a closed lot never changes"
   expect broken_by("mediator", paid_lot(), it => { it.outcome = :open }) == rule
