@@ -6,6 +6,7 @@ import ../share/checkpoints { Checkpoint }
 import ../share/stages { Stage }
 import ./access
 import ./book
+import ./history_rules
 import ./lot_record { Lot, Remark, Ruling, Settlement }
 import ./lot_rules { Change }
 import ./lot_view { LossView }
@@ -39,7 +40,7 @@ export mutation settle(
 ) {
   // The proof of `State.rules` goes by this claim, and so needn't follow the sums.
   claim if succeeds {
-    book.change(old db, db, number) is some(change)
+    book.change(old db, db, tx, number) is some(change)
       and (old db).actor(user.id, user.role) is :mediator
       and change.was.outcome is :open
       and identical(change.now, Lot { ..change.was, settlements: change.now.settlements })
@@ -54,6 +55,7 @@ export mutation settle(
   settlement = Settlement { loss: loss.weights, deduction, reason }
   lot.settlements.set(stage, settlement)
   prove Change { was, now: lot }.settles_only_unusual()
+  prove history_rules.tells(:settled(stage, settlement), Change { was, now: lot }, db.families)
   book.save(edit db, tx, number, lot, :settled(stage, settlement))
-  prove identical(book.change(old db, db, number), some(Change { was, now: lot }))
+  prove identical(book.change(old db, db, tx, number), some(Change { was, now: lot }))
 }

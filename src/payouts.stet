@@ -4,6 +4,7 @@ import server/backend { Tx, User }
 import ../share/stages { Stage }
 import ./access
 import ./book
+import ./history_rules
 import ./lot_record { Lot, Sale }
 import ./lot_rules { Change }
 import ./lot_view { Proceeds }
@@ -36,7 +37,7 @@ export mutation release(
 ) {
   // The proof of `State.rules` goes by this claim, and so needn't follow the sums.
   claim if succeeds {
-    book.change(old db, db, number) is some(change)
+    book.change(old db, db, tx, number) is some(change)
       and (old db).actor(user.id, user.role) is :mediator
       and change.was.outcome is :open
       and identical(change.now, Lot { ..change.was, outcome: change.now.outcome })
@@ -52,14 +53,15 @@ export mutation release(
   prove lot.outcome is :open and losses.is_clear(lot)
   seen.check_unchanged(lot_view.proceeds(lot))
   paid = paid_out(lot)
+  prove history_rules.tells(:paid_out, Change { was: lot, now: paid }, db.families)
   book.save(edit db, tx, number, paid, :paid_out)
-  prove identical(book.change(old db, db, number), some(Change { was: lot, now: paid }))
+  prove identical(book.change(old db, db, tx, number), some(Change { was: lot, now: paid }))
 }
 
 // The shares are saved as they stand, so that no later version of the sums can change them.
 fn paid_out(lot: Lot) -> Lot {
   claim losses.is_clear(result) == losses.is_clear(lot)
-  claim identical(result, Lot { ..lot, outcome: result.outcome })
+  claim result.outcome is :paid(_) and identical(result, Lot { ..lot, outcome: result.outcome })
   claim Change { was: lot, now: result }.pays_whole_price()
   claim Change { was: lot, now: result }.shorts_nobody()
   claim Change { was: lot, now: result }.pays_what_is_due()

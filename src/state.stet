@@ -6,6 +6,7 @@ import server/saved_state
 import server/store
 import ../share/agreement { Terms }
 import ../share/stages { Stage }
+import ./history_rules
 import ./lot_record { Entry, Lot }
 import ./lot_rules { Change }
 import ./roles { Role }
@@ -53,6 +54,10 @@ pub fn State.current_terms(self) -> Terms? { @editions.get(@editions.size())?.te
 // For claims, which have to say what's saved whoever is asking.
 pub spec fn State.saved_lot(self, number: Int) -> Lot? {
   @lots.row(number)?.read(private_rows.read_as(book_owner))
+}
+
+pub spec fn State.saved_line(self, key: (Int, Int)) -> Entry? {
+  @history.row(key)?.read(private_rows.read_as(book_owner))
 }
 
 pub const database = saved_state.Database<State>.new()
@@ -160,14 +165,36 @@ pub State is saved_state.Stored {
 
     kept_history = tx.keeps_rule("every change stays in the history", is_written_down)
     proved require kept_history
+
+    (author, time) = (copy tx.user_id, tx.now)
+    is_signed = history.all_changes(before.history, ((number, line), _, row) => {
+      entry = row?.read(reader) else return false
+      entry.user_id == author and entry.at == time and line == before.history.count_under(number)
+    })
+
+    kept_signed = tx.keeps_rule("a new line comes last, with its author and its time", is_signed)
+    proved require kept_signed
+
+    is_true = history.all_changes(before.history, ((number, _), _, row) => {
+      entry = row?.read(reader) else return false
+      change = change_of(before.lots.get(number), lots.get(number), reader) else return false
+      history_rules.tells(entry.event, change, families)
+    })
+
+    kept_true = tx.keeps_rule("a new line tells just what changed", is_true)
+    proved require kept_true
   }
 }
 
 // Tests each lot that has been added or edited. Removing one never passes.
 fn all_lots(before: State, after: State, reader: Reader, rule: fn(Change) -> Bool) -> Bool {
   after.lots.all_changes(before.lots, (_, old_row, new_row) => {
-    now = new_row?.read(reader) else return false
-    was = old_row?.read(reader) else return rule(lot_rules.opening(now))
-    rule(Change { was, now })
+    rule(change_of(old_row, new_row, reader) else return false)
   })
+}
+
+fn change_of(old_row: Private<Lot>?, new_row: Private<Lot>?, reader: Reader) -> Change? {
+  now = try new_row?.read(reader)
+  was = old_row?.read(reader) else return lot_rules.opening(now)
+  Change { was, now }
 }

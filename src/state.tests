@@ -1,9 +1,10 @@
 // These tests break each rule in `State.rules` on purpose. The mutations never do, so nothing else
 // would notice if a rule were weakened or removed.
 import ../share/amounts { Weight }
+import ../share/checkpoints { Checkpoint, Reading }
 import ./book
 import ./losses { lot_with }
-import ./lot_record { Loss, Ruling, Sale, Settlement }
+import ./lot_record { Event, Loss, Ruling, Sale, Settlement }
 import ./shares { three }
 
 const first_edition = Edition {
@@ -21,6 +22,7 @@ fn sample_state() -> State {
     sample.memberships.insert(trade.name, trade.name)
   }
 
+  sample.families.insert("cousins", Family { name: "cousins", trade: :pelleting })
   sample
 }
 
@@ -33,21 +35,49 @@ fn broken_rule(user_id: Str, before: State = sample_state(), make_edit: fn(edit 
   tx.broken_rule.map(rule => "{rule.text()}")
 }
 
-fn force_save(edit db: State, lot: Lot) {
-  book.save(edit db, saved_state.fake_tx("", Moment.epoch()), 1, lot, :weighed(:sorting_in, 1))
+fn force_save(edit db: State, user_id: Str, lot: Lot, event: Event = :weighed(:sorting_in, 1000)) {
+  book.save(edit db, saved_state.fake_tx(user_id, Moment.epoch()), 1, lot, event)
 }
 
 fn state_with(lot: Lot) -> State {
   var sample = sample_state()
-  force_save(edit sample, lot)
+  force_save(edit sample, "sorting", lot)
   sample
 }
 
-// The same as `broken_rule`, for an edit of a saved lot.
-fn broken_by(user_id: Str, lot: Lot, make_edit: fn(edit Lot)) -> Text? {
+// The same as `broken_rule`, for an edit of a saved lot. `told` replaces its true line of history.
+fn broken_by(user_id: Str, lot: Lot, told: Event? = none, make_edit: fn(edit Lot)) -> Text? {
   var changed = copy lot
   make_edit(edit changed)
-  broken_rule(user_id, state_with(lot), db => force_save(edit db, changed))
+  event = told else true_event(lot, changed)
+  broken_rule(user_id, state_with(lot), db => force_save(edit db, user_id, changed, event))
+}
+
+fn true_event(was: Lot, now: Lot) -> Event {
+  for reading in Reading.all {
+    weight = now.weights.at(reading) else continue
+    if was.weights.at(reading) != weight { return :weighed(reading, weight) }
+  }
+
+  for checkpoint in Checkpoint.all {
+    ruling = now.rulings.at(checkpoint) else continue
+    if was.rulings.at(checkpoint) != ruling { return :ruled(checkpoint, ruling) }
+  }
+
+  for stage in Stage.all {
+    (old_name, new_name) = (was.families.at(stage), now.families.at(stage))
+    if old_name != new_name { return :reassigned(stage, old_name, new_name) }
+    if was.has_received.at(stage) != now.has_received.at(stage) { return :received(stage) }
+    settlement = now.settlements.at(stage) else continue
+    if was.settlements.at(stage) != settlement { return :settled(stage, settlement) }
+  }
+
+  if now.sale is some(sale) and was.sale != sale { return :sold(sale) }
+  match now.outcome {
+    :paid(_) => :paid_out
+    :canceled(reason) => :canceled(reason)
+    :open => :noted("Nothing has happened")
+  }
 }
 
 test "only a mediator can set someone else's name" {
@@ -83,7 +113,8 @@ test "only its own family records a weight" {
   expect broken_by(other, lot, it => { it.weights.sorting_out = 910 }) == rule
   expect broken_by(other, lot, it => { it.weights.sorting_out = none }) == rule
   expect broken_by("sorting", lot, it => { it.weights.washing_in = 900 }) == rule
-  expect broken_rule("sorting", db => force_save(edit db, lot_with([1000, 900, 900]))) == rule
+  expect broken_rule("sorting", db => force_save(edit db, "sorting", lot_with([1000, 900, 900])))
+    == rule
 }
 
 test "a weight is final once both are in" {
@@ -125,8 +156,9 @@ fn paid_lot() -> Lot {
 
 test "only the seller or a mediator records a sale" {
   lot = sold([1000, 900, 900, 830, 830, 800])
-  expect broken_by(each("pelleting", "mediator"), lot, it => { it.sale = none }) is none
-  expect broken_by("washing", lot, it => { it.sale = none })
+  corrected = Sale { price: 90, buyer: "Nile Pipes" }
+  expect broken_by(each("pelleting", "mediator"), lot, it => { it.sale = corrected }) is none
+  expect broken_by("washing", lot, it => { it.sale = each(none, some(corrected)) })
     == "only the seller or a mediator records a sale"
 }
 
@@ -206,4 +238,61 @@ test "every change stays in the history" {
   expect broken_rule("mediator", before, db => db.history.remove((1, 0))) == rule
   weighed = Private(book_owner, lot_with([1000, 900]))
   expect broken_rule("sorting", before, db => db.lots.put(1, weighed)) == rule
+}
+
+test "a new line comes last, with its author and its time" {
+  before = state_with(lot_with([1000]))
+  note = Entry { event: :noted("It's wet"), user_id: "washing", at: Moment.epoch() }
+  expect broken_rule("washing", before, db => db.history.put((1, 1), Private(book_owner, note)))
+    is none
+
+  (line, forged) = each(
+    (1, Entry { ..note, user_id: "sorting" }),
+    (1, Entry { ..note, at: note.at - 1h }),
+    (-1, note),
+    (2, note),
+  )
+  expect broken_rule(
+    "washing",
+    before,
+    db => db.history.put((1, line), Private(book_owner, forged)),
+  ) == "a new line comes last, with its author and its time"
+}
+
+const untrue = "a new line tells just what changed"
+
+test "a line can't tell of another change, or of half of one" {
+  lot = lot_with([1000])
+  other = each(Event.weighed(:sorting_out, 901), :weighed(:washing_in, 900), :noted("Hello"))
+  expect broken_by("sorting", lot, told: other, it => { it.weights.sorting_out = 900 }) == untrue
+  expect broken_by("sorting", lot, it => {
+    it.weights.sorting_out = 900
+    it.plastic = :pvc
+  }) == untrue
+
+  misnamed = each(
+    Event.reassigned(:pelleting, "pelleting", "Rizk"),
+    :reassigned(:pelleting, "Rizk", "cousins"),
+  )
+  expect broken_by("mediator", lot, told: misnamed, it => { it.families.pelleting = "cousins" })
+    == untrue
+  expect broken_by("mediator", lot, told: :paid_out, it => { it.outcome = :canceled("Burned") })
+    == untrue
+}
+
+test "a line can't tell of something that didn't happen" {
+  lot = lot_with([1000, 700, 700])
+  made_up = each(
+    Event.weighed(:washing_out, 650),
+    :ruled(:intake, Ruling { weight: 800, reason: "A slip" }),
+    :settled(:sorting, deducting_ten(1000, 700)),
+    :sold(Sale { price: 100, buyer: "Nile Pipes" }),
+    :paid_out,
+    :received(:sorting),
+    :reassigned(:pelleting, "pelleting", "cousins"),
+    :canceled("Burned"),
+  )
+  expect broken_by("mediator", lot, told: made_up, _ => {}) == untrue
+  expect broken_by("mediator", paid_lot(), told: :paid_out, _ => {}) == untrue
+  expect broken_by("sorting", lot, it => { it.has_received.sorting = true }) == untrue
 }

@@ -1,0 +1,40 @@
+// What a new line of a lot's history may say. `State.rules` asks this of every change.
+import server/store
+import ../share/stages { Stage }
+import ./lot_record { Event }
+import ./lot_rules { Change }
+import ./state { Family }
+
+// Whether the event is the whole of the change: doing what it says to the old lot gives the new
+// one.
+pub fn tells(event: Event, change: Change, families: store.Table<Text, Family>) -> Bool {
+  Change { was, now } = change
+  var told = copy was
+  match event {
+    :weighed(reading, weight) => told.weights.set(reading, weight)
+    :ruled(checkpoint, ruling) => told.rulings.set(checkpoint, ruling)
+    :settled(stage, settlement) => told.settlements.set(stage, settlement)
+    :sold(sale) => told.sale = sale
+    :paid_out => {
+      if was.outcome is not :open or now.outcome is not :paid(_) { return false }
+      told.outcome = now.outcome
+    }
+    :received(stage) => {
+      if was.outcome is not :paid(_) { return false }
+      told.has_received.set(stage, true)
+    }
+    :reassigned(stage, old_name, new_name) => {
+      if families.get(was.families.at(stage))?.name != old_name { return false }
+      if families.get(now.families.at(stage))?.name != new_name { return false }
+      if Stage.all.any(it => it != stage and was.families.at(it) != now.families.at(it)) {
+        return false
+      }
+
+      told.families = now.families
+    }
+    :canceled(reason) => told.outcome = :canceled(reason)
+    :noted(_) => {}
+  }
+
+  told == now
+}
