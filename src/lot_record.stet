@@ -102,6 +102,14 @@ pub fn Lot.is_weighed(self, checkpoint: Checkpoint) -> Bool {
 
 // The checkpoint that the lot has reached, or none once the pellets have been weighed.
 pub fn Lot.next_checkpoint(self) -> Checkpoint? {
+  claim every checkpoint: Checkpoint {
+    if result is some(next) and Int(checkpoint) >= Int(next) {
+      not @is_weighed(next)
+    } else {
+      @is_weighed(checkpoint)
+    }
+  }
+
   Checkpoint.all.first_where(checkpoint => not @is_weighed(checkpoint))
 }
 

@@ -9,7 +9,8 @@ import ./state { Actor }
 
 pub data Change { was: Lot, now: Lot }
 
-// A new lot is judged as a change from one on which nothing had been recorded.
+// A new lot is judged as a change from one on which nothing had been recorded. That takes its terms
+// and its families as given, so state.stet tests those against the rest of the book.
 pub fn opening(lot: Lot) -> Change {
   Lot { plastic, description, opened_at, terms, families, .. } = lot
   blank = Lot { plastic, description, opened_at, terms, families, weights: Weights {} }
@@ -26,8 +27,18 @@ pub fn Change.is_own_weight(self, actor: Actor) -> Bool {
 // Otherwise two families could make an unusual loss go away without the mediator.
 pub fn Change.keeps_final_weights(self) -> Bool {
   Reading.all.all(reading => {
-    is_final = @was.is_weighed(reading.checkpoint) and @was.is_weighed(:to_washers)
+    is_final =
+      @was.is_weighed(if reading is :sorting_in { :to_washers } else { reading.checkpoint })
     @was.weights.at(reading) == @now.weights.at(reading) or not is_final
+  })
+}
+
+pub fn Change.weighs_in_order(self) -> Bool {
+  if @was.weights == @now.weights { return true }
+  Reading.all.all(reading => {
+    @was.weights.at(reading) == @now.weights.at(reading)
+      or reading is :sorting_in
+      or @was.next_checkpoint() == reading.checkpoint
   })
 }
 

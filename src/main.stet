@@ -23,6 +23,7 @@ claim never uses private_rows.read_as except [
   access.read_lot,
   access.read_history,
   state.State.rules,
+  state.State.invariants,
 ]
 
 fn main() {

@@ -5,7 +5,7 @@ import server/private_rows { Private, Reader }
 import server/saved_state
 import server/store
 import ../share/agreement { Terms }
-import ../share/stages { Stage }
+import ../share/stages { PerStage, Stage }
 import ./history_rules
 import ./lot_record { Entry, Lot }
 import ./lot_rules { Change }
@@ -49,7 +49,12 @@ pub fn State.actor(self, user_id: Str, rank: Int) -> Actor {
   :family(@memberships.get(user_id) else return :newcomer)
 }
 
-pub fn State.current_terms(self) -> Terms? { @editions.get(@editions.size())?.terms }
+pub fn State.current_terms(self) -> Terms? {
+  // The rules call this too. They number the editions in order, so this is the newest.
+  claim result == @editions.row(@editions.count_in(:all))?.terms
+
+  @editions.get(@editions.size())?.terms
+}
 
 // For claims, which have to say what's saved whoever is asking.
 pub spec fn State.saved_lot(self, number: Int) -> Lot? {
@@ -82,7 +87,7 @@ pub State is saved_state.Stored {
   // also has `stet prove` show that no mutation can break that rule.
   fn rules(before: State, after: State, edit tx: saved_state.Tx) {
     State { names, families, memberships, editions, lots, history } = after
-    is_mediator = roles.mediates(tx.role)
+    (author, time, is_mediator) = (copy tx.user_id, tx.now, roles.mediates(tx.role))
 
     only_own_name = names.all_changes(before.names, (user_id, _, _) => user_id == tx.user_id)
     tx.guard_rule("only a mediator can set someone else's name", only_own_name or is_mediator)
@@ -99,7 +104,11 @@ pub State is saved_state.Stored {
     kept_places = tx.keeps_rule("only a mediator says who is in a family", placed_fairly)
     proved require kept_places
 
-    only_added = editions.all_changes(before.editions, (_, was, _) => is_mediator and was is none)
+    only_added = editions.all_changes(before.editions, (number, was, now) => {
+      is_next = was is none and number == before.editions.size() + 1
+      is_mediator and is_next and now?.user_id == author and now?.at == time
+    })
+
     kept_terms = tx.keeps_rule("only a mediator sets terms, and earlier ones stay", only_added)
     proved require kept_terms
 
@@ -158,6 +167,22 @@ pub State is saved_state.Stored {
     kept_same_terms = tx.keeps_rule("a lot keeps its terms", same_terms)
     proved require kept_same_terms
 
+    in_order = all_lots(before, after, reader, it => it.weighs_in_order())
+    kept_order = tx.keeps_rule("a lot is weighed in order", in_order)
+    proved require kept_order
+
+    openings = lots.all_changes(before.lots, (_, old_row, new_row) => {
+      if old_row is not none { return true }
+      lot = new_row?.read(reader) else return false
+      actor == :family(lot.families.sorting)
+        and lot.weights.sorting_in is not none
+        and before.current_terms() == lot.terms
+        and lot.opened_at == time
+    })
+
+    kept_openings = tx.keeps_rule("its sorters open a lot, under the terms in force", openings)
+    proved require kept_openings
+
     is_written_down = history.all_old_rows(before.history, _ => false)
       and lots.all_changes(before.lots, (number, _, _) => {
         history.count_under(number) > before.history.count_under(number)
@@ -166,7 +191,6 @@ pub State is saved_state.Stored {
     kept_history = tx.keeps_rule("every change stays in the history", is_written_down)
     proved require kept_history
 
-    (author, time) = (copy tx.user_id, tx.now)
     is_signed = history.all_changes(before.history, ((number, line), _, row) => {
       entry = row?.read(reader) else return false
       entry.user_id == author and entry.at == time and line == before.history.count_under(number)
@@ -184,6 +208,27 @@ pub State is saved_state.Stored {
     kept_true = tx.keeps_rule("a new line tells just what changed", is_true)
     proved require kept_true
   }
+
+  // Unlike the rules, these are also tried on the rows that an earlier release saved.
+  fn invariants(before: State, after: State, edit checks: saved_state.Checks) {
+    reader = private_rows.read_as(book_owner)
+    right_trades = has_trade(before, after, reader, :sorting)
+      and has_trade(before, after, reader, :washing)
+      and has_trade(before, after, reader, :pelleting)
+
+    // A family has one trade, which never changes. So none is on both sides of a handover.
+    kept_trades = checks.keeps_rule("each stage is done by a family of that trade", right_trades)
+    proved require kept_trades
+  }
+}
+
+// Tests each family that has been given this stage of a lot.
+fn has_trade(before: State, after: State, reader: Reader, stage: Stage) -> Bool {
+  after.lots.all_new_values(
+    before.lots,
+    row => row.read(reader).map(lot => copy lot.families.at(stage)),
+    family_id => family_id is some(id) and after.families.get(id)?.trade == stage,
+  )
 }
 
 // Tests each lot that has been added or edited. Removing one never passes.

@@ -104,6 +104,12 @@ test "only a mediator sets terms, and earlier ones stay" {
   expect broken_rule("mediator", db => db.editions.put(2, first_edition)) is none
   expect broken_rule("sorting", db => db.editions.put(2, first_edition)) is not none
   expect broken_rule("mediator", db => db.editions.remove(1)) is not none
+  expect broken_rule("mediator", db => db.editions.put(each(0, 3), first_edition)) is not none
+  forged = each(
+    Edition { ..first_edition, user_id: "ann" },
+    Edition { ..first_edition, at: Moment.epoch() - 1h },
+  )
+  expect broken_rule("mediator", db => db.editions.put(2, forged)) is not none
 }
 
 test "only its own family records a weight" {
@@ -231,6 +237,49 @@ test "a lot keeps its terms, and is never removed" {
   lot = lot_with([1000])
   expect broken_by("mediator", lot, it => { it.terms.tolerance = 9 }) == "a lot keeps its terms"
   expect broken_rule("mediator", state_with(lot), db => db.lots.remove(1)) is not none
+}
+
+test "a lot is weighed in order" {
+  (count, early) = each((2, Reading.washing_out), (2, :pelleting_in), (4, :pelleting_out))
+  weights: [Weight] = [1000, 900, 900, 830]
+  expect broken_by(early.stage.name, lot_with(weights[..count]), it => it.weights.set(early, 800))
+    == "a lot is weighed in order"
+}
+
+// The same as `broken_rule`, for a lot that the sorters open.
+fn broken_by_opening(lot: Lot, before: State = sample_state()) -> Text? {
+  broken_rule("sorting", before, db => force_save(edit db, "sorting", lot))
+}
+
+test "its sorters open a lot, under the terms in force" {
+  (lot, rule) = (lot_with([1000]), "its sorters open a lot, under the terms in force")
+  lax = Lot { ..lot, terms: Terms { ..lot.terms, tolerance: 50 } }
+  expect broken_by_opening(lot) is none and broken_by_opening(lax) == rule
+  expect broken_by_opening(Lot { ..lot, opened_at: lot.opened_at - 1h }) == rule
+
+  var (revised, unset) = (sample_state(), sample_state())
+  revised.editions.put(2, Edition { ..first_edition, terms: lax.terms })
+  expect broken_by_opening(lot, revised) == rule and broken_by_opening(lax, revised) is none
+  unset.editions.remove(1)
+  expect broken_by_opening(lot, unset) == rule
+
+  user = each("sorting", "washing", "mediator")
+  expect broken_rule(user, db => force_save(edit db, user, lot_with([]), :noted("Unweighed")))
+    == rule
+}
+
+test "no family is on both sides of a handover, or does another's trade" {
+  rule = "each stage is done by a family of that trade"
+  (stage, family_id) =
+    each((Stage.washing, "sorting"), (:washing, "pelleting"), (:pelleting, "washing"))
+  var lot = lot_with([1000])
+  expect broken_by("mediator", lot, it => it.families.set(stage, family_id)) == rule
+  lot.families.set(stage, each(family_id, "nobody"))
+  expect broken_by_opening(lot) == rule
+
+  var own = lot_with([1000])
+  own.families.sorting = "washing"
+  expect broken_rule("washing", db => force_save(edit db, "washing", own)) == rule
 }
 
 test "every change stays in the history" {
