@@ -59,6 +59,13 @@ pub fn sorters(db: State, user: User) -> Text {
 
 // Returns the lot if the user may do this to it now. Otherwise the page shows why they may not.
 pub fn lot_for(db: State, user: User, number: Int, action: Action) -> Lot {
+  claim if succeeds { identical(db.saved_lot(number), some(result)) }
+  claim if succeeds {
+    actor_refusal(db.actor(user.id, user.role), result, action) is none
+  }
+
+  claim if succeeds { actions.refusal(result, action) is none }
+
   actor = insider(db, user)
   saved = lot(db, actor, number)
   if refusal(actor, saved, action) is some(reason) { fail reason }

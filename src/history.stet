@@ -31,6 +31,8 @@ fn told(actor: Actor, lot: Lot, event: Event) -> Told {
 }
 
 export mutation add_note(user: User, edit db: State, edit tx: Tx, number: Int, text: Remark) {
+  claim if succeeds { book.is_fair_edit(old db, db, user, tx, number) }
+
   lot = access.lot(db, access.insider(db, user), number)
   book.save(edit db, tx, number, lot, :noted(text))
 }

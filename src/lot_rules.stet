@@ -17,7 +17,30 @@ pub fn opening(lot: Lot) -> Change {
   Change { was: blank, now: lot }
 }
 
-pub fn Change.is_own_weight(self, actor: Actor) -> Bool {
+// Returns the name of the first rule that's broken, if any.
+pub fn Change.broken_rule(self, actor: Actor) -> Literal? {
+  is_mediator = actor is :mediator
+  if not @is_own_weight(actor) { return "only its own family records a weight" }
+  if not @keeps_final_weights() { return "a weight is final once both are in" }
+  if not @keeps_workers() { return "a family that has weighed a lot stays on it" }
+  if not (is_mediator or @decides_nothing()) { return "only a mediator decides" }
+  if not (is_mediator or @is_own_sale(actor)) {
+    return "only the seller or a mediator records a sale"
+  }
+
+  if not @pays_only_if_clear() { return "nothing unsettled is paid out" }
+  if not @pays_whole_price() { return "the shares add up to the price" }
+  if not @shorts_nobody() { return "only a settlement lowers a family's share" }
+  if not @pays_what_is_due() { return "each family is paid what it's due" }
+  if not @settles_only_unusual() { return "only an unusual loss is settled" }
+  if not @stays_closed() { return "a closed lot never changes" }
+  if not @is_own_receipt(actor) { return "only its own family confirms a share" }
+  if not @weighs_in_order() { return "a lot is weighed in order" }
+  if @was.terms != @now.terms { return "a lot keeps its terms" }
+  none
+}
+
+fn Change.is_own_weight(self, actor: Actor) -> Bool {
   Reading.all.all(reading => {
     @was.weights.at(reading) == @now.weights.at(reading)
       or actor == :family(@was.families.at(reading.stage))
@@ -25,7 +48,7 @@ pub fn Change.is_own_weight(self, actor: Actor) -> Bool {
 }
 
 // Otherwise two families could make an unusual loss go away without the mediator.
-pub fn Change.keeps_final_weights(self) -> Bool {
+fn Change.keeps_final_weights(self) -> Bool {
   Reading.all.all(reading => {
     is_final =
       @was.is_weighed(if reading is :sorting_in { :to_washers } else { reading.checkpoint })
@@ -33,7 +56,7 @@ pub fn Change.keeps_final_weights(self) -> Bool {
   })
 }
 
-pub fn Change.weighs_in_order(self) -> Bool {
+fn Change.weighs_in_order(self) -> Bool {
   if @was.weights == @now.weights { return true }
   Reading.all.all(reading => {
     @was.weights.at(reading) == @now.weights.at(reading)
@@ -43,25 +66,25 @@ pub fn Change.weighs_in_order(self) -> Bool {
 }
 
 // Otherwise its weights would pass for another family's, who would get its share.
-pub fn Change.keeps_workers(self) -> Bool {
+fn Change.keeps_workers(self) -> Bool {
   Reading.all.all(reading => {
     @was.weights.at(reading) is none
       or @was.families.at(reading.stage) == @now.families.at(reading.stage)
   })
 }
 
-pub fn Change.decides_nothing(self) -> Bool {
+fn Change.decides_nothing(self) -> Bool {
   @was.rulings == @now.rulings
     and @was.settlements == @now.settlements
     and @was.families == @now.families
     and @was.outcome == @now.outcome
 }
 
-pub fn Change.is_own_sale(self, actor: Actor) -> Bool {
+fn Change.is_own_sale(self, actor: Actor) -> Bool {
   @was.sale == @now.sale or actor == :family(@was.families.pelleting)
 }
 
-pub fn Change.pays_only_if_clear(self) -> Bool {
+fn Change.pays_only_if_clear(self) -> Bool {
   @was.outcome == @now.outcome or @now.outcome is not :paid(_) or losses.is_clear(@now)
 }
 
@@ -89,7 +112,7 @@ pub fn Change.shorts_nobody(self) -> Bool {
 
 // Otherwise a deduction could take the share of a family whose loss was normal. A loss that has
 // been settled once may be settled again.
-pub fn Change.settles_only_unusual(self) -> Bool {
+fn Change.settles_only_unusual(self) -> Bool {
   Stage.all.all(stage => {
     loss = @now.settlements.at(stage)?.loss else return true
     @was.settlements.at(stage)?.loss == loss
@@ -98,11 +121,11 @@ pub fn Change.settles_only_unusual(self) -> Bool {
   })
 }
 
-pub fn Change.stays_closed(self) -> Bool {
+fn Change.stays_closed(self) -> Bool {
   @was.outcome is :open or @now == Lot { ..@was, has_received: @now.has_received }
 }
 
-pub fn Change.is_own_receipt(self, actor: Actor) -> Bool {
+fn Change.is_own_receipt(self, actor: Actor) -> Bool {
   Stage.all.all(stage => {
     @was.has_received.at(stage) == @now.has_received.at(stage)
       or actor == :family(@was.families.at(stage))

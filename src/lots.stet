@@ -58,6 +58,8 @@ export mutation reassign(
   seen: Seen<Text>,
   family_id: Text,
 ) {
+  claim if succeeds { book.is_fair_edit(old db, db, user, tx, number) }
+
   var lot = access.lot_for(db, user, number, :reassign(stage))
   previous = families.name_of(db, lot.families.at(stage))
   seen.check_unchanged(lot.families.at(stage))
@@ -75,6 +77,8 @@ export mutation cancel(
   seen: Seen<Sale?>,
   reason: Remark,
 ) {
+  claim if succeeds { book.is_fair_edit(old db, db, user, tx, number) }
+
   var lot = access.lot_for(db, user, number, :cancel)
   seen.check_unchanged(lot.sale)
   lot.outcome = :canceled(reason)

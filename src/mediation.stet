@@ -6,9 +6,7 @@ import ../share/checkpoints { Checkpoint }
 import ../share/stages { Stage }
 import ./access
 import ./book
-import ./history_rules
-import ./lot_record { Lot, Remark, Ruling, Settlement }
-import ./lot_rules { Change }
+import ./lot_record { Remark, Ruling, Settlement }
 import ./lot_view { LossView }
 import ./state { State }
 
@@ -22,6 +20,8 @@ export mutation rule(
   seen: Seen<Ruling?>,
   ruling: Ruling,
 ) {
+  claim if succeeds { book.is_fair_edit(old db, db, user, tx, number) }
+
   var lot = access.lot_for(db, user, number, :rule(checkpoint))
   seen.check_unchanged(lot.rulings.at(checkpoint))
   lot.rulings.set(checkpoint, ruling)
@@ -38,24 +38,12 @@ export mutation settle(
   deduction: Amount,
   reason: Remark,
 ) {
-  // The proof of `State.rules` goes by this claim, and so needn't follow the sums.
-  claim if succeeds {
-    book.change(old db, db, tx, number) is some(change)
-      and (old db).actor(user.id, user.role) is :mediator
-      and change.was.outcome is :open
-      and identical(change.now, Lot { ..change.was, settlements: change.now.settlements })
-      and change.settles_only_unusual()
-  }
+  claim if succeeds { book.is_fair_edit(old db, db, user, tx, number) }
 
   var lot = access.lot_for(db, user, number, :settle(stage))
-  spec was = lot
-  prove identical(db.saved_lot(number), some(was))
   loss = lot_view.of_loss(lot, stage) else panic("only a known loss may be settled")
   seen.check_unchanged(loss)
   settlement = Settlement { loss: loss.weights, deduction, reason }
   lot.settlements.set(stage, settlement)
-  prove Change { was, now: lot }.settles_only_unusual()
-  prove history_rules.tells(:settled(stage, settlement), Change { was, now: lot }, db.families)
   book.save(edit db, tx, number, lot, :settled(stage, settlement))
-  prove identical(book.change(old db, db, tx, number), some(Change { was, now: lot }))
 }

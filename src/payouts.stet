@@ -4,7 +4,6 @@ import server/backend { Tx, User }
 import ../share/stages { Stage }
 import ./access
 import ./book
-import ./history_rules
 import ./lot_record { Lot, Sale }
 import ./lot_rules { Change }
 import ./lot_view { Proceeds }
@@ -21,6 +20,8 @@ export mutation sell(
   seen: Seen<Sale?>,
   sale: Sale,
 ) {
+  claim if succeeds { book.is_fair_edit(old db, db, user, tx, number) }
+
   var lot = access.lot_for(db, user, number, :sell)
   seen.check_unchanged(lot.sale)
   lot.sale = sale
@@ -35,27 +36,11 @@ export mutation release(
   number: Int,
   seen: Seen<Proceeds?>,
 ) {
-  // The proof of `State.rules` goes by this claim, and so needn't follow the sums.
-  claim if succeeds {
-    book.change(old db, db, tx, number) is some(change)
-      and (old db).actor(user.id, user.role) is :mediator
-      and change.was.outcome is :open
-      and identical(change.now, Lot { ..change.was, outcome: change.now.outcome })
-      and change.pays_only_if_clear()
-      and change.pays_whole_price()
-      and change.shorts_nobody()
-      and change.pays_what_is_due()
-  }
+  claim if succeeds { book.is_fair_edit(old db, db, user, tx, number) }
 
   lot = access.lot_for(db, user, number, :pay_out)
-  prove identical(db.saved_lot(number), some(lot))
-  prove db.actor(user.id, user.role) is :mediator
-  prove lot.outcome is :open and losses.is_clear(lot)
   seen.check_unchanged(lot_view.proceeds(lot))
-  paid = paid_out(lot)
-  prove history_rules.tells(:paid_out, Change { was: lot, now: paid }, db.families)
-  book.save(edit db, tx, number, paid, :paid_out)
-  prove identical(book.change(old db, db, tx, number), some(Change { was: lot, now: paid }))
+  book.save(edit db, tx, number, paid_out(lot), :paid_out)
 }
 
 // The shares are saved as they stand, so that no later version of the sums can change them.
@@ -70,6 +55,8 @@ fn paid_out(lot: Lot) -> Lot {
 }
 
 export mutation confirm(user: User, edit db: State, edit tx: Tx, number: Int, stage: Stage) {
+  claim if succeeds { book.is_fair_edit(old db, db, user, tx, number) }
+
   var lot = access.lot_for(db, user, number, :confirm(stage))
   lot.has_received.set(stage, true)
   book.save(edit db, tx, number, lot, :received(stage))

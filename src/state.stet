@@ -5,7 +5,7 @@ import server/private_rows { Private, Reader }
 import server/saved_state
 import server/store
 import ../share/agreement { Terms }
-import ../share/stages { PerStage, Stage }
+import ../share/stages { Stage }
 import ./history_rules
 import ./lot_record { Entry, Lot }
 import ./lot_rules { Change }
@@ -115,61 +115,13 @@ pub State is saved_state.Stored {
     actor = before.actor(tx.user_id, tx.role)
     reader = private_rows.read_as(book_owner)
 
-    own_weights = all_lots(before, after, reader, it => it.is_own_weight(actor))
-    kept_own_weights = tx.keeps_rule("only its own family records a weight", own_weights)
-    proved require kept_own_weights
+    lots_follow_rules = lots.all_changes(before.lots, (_, old_row, new_row) => {
+      change_of(old_row, new_row, reader) is some(change) and change.broken_rule(actor) is none
+    })
 
-    final_weights = all_lots(before, after, reader, it => it.keeps_final_weights())
-    kept_final_weights = tx.keeps_rule("a weight is final once both are in", final_weights)
-    proved require kept_final_weights
-
-    workers = all_lots(before, after, reader, it => it.keeps_workers())
-    kept_workers = tx.keeps_rule("a family that has weighed a lot stays on it", workers)
-    proved require kept_workers
-
-    decisions = all_lots(before, after, reader, it => is_mediator or it.decides_nothing())
-    kept_decisions = tx.keeps_rule("only a mediator decides", decisions)
-    proved require kept_decisions
-
-    sales = all_lots(before, after, reader, it => is_mediator or it.is_own_sale(actor))
-    kept_sales = tx.keeps_rule("only the seller or a mediator records a sale", sales)
-    proved require kept_sales
-
-    clear = all_lots(before, after, reader, it => it.pays_only_if_clear())
-    kept_clear = tx.keeps_rule("nothing unsettled is paid out", clear)
-    proved require kept_clear
-
-    totals = all_lots(before, after, reader, it => it.pays_whole_price())
-    kept_totals = tx.keeps_rule("the shares add up to the price", totals)
-    proved require kept_totals
-
-    floors = all_lots(before, after, reader, it => it.shorts_nobody())
-    kept_floors = tx.keeps_rule("only a settlement lowers a family's share", floors)
-    proved require kept_floors
-
-    dues = all_lots(before, after, reader, it => it.pays_what_is_due())
-    kept_dues = tx.keeps_rule("each family is paid what it's due", dues)
-    proved require kept_dues
-
-    unusual = all_lots(before, after, reader, it => it.settles_only_unusual())
-    kept_unusual = tx.keeps_rule("only an unusual loss is settled", unusual)
-    proved require kept_unusual
-
-    closed = all_lots(before, after, reader, it => it.stays_closed())
-    kept_closed = tx.keeps_rule("a closed lot never changes", closed)
-    proved require kept_closed
-
-    receipts = all_lots(before, after, reader, it => it.is_own_receipt(actor))
-    kept_receipts = tx.keeps_rule("only its own family confirms a share", receipts)
-    proved require kept_receipts
-
-    same_terms = all_lots(before, after, reader, it => it.was.terms == it.now.terms)
-    kept_same_terms = tx.keeps_rule("a lot keeps its terms", same_terms)
-    proved require kept_same_terms
-
-    in_order = all_lots(before, after, reader, it => it.weighs_in_order())
-    kept_order = tx.keeps_rule("a lot is weighed in order", in_order)
-    proved require kept_order
+    if not lots_follow_rules { name_broken_rule(before, after, reader, actor, edit tx) }
+    kept_lots = tx.keeps_rule("a lot is never removed, and follows its rules", lots_follow_rules)
+    proved require kept_lots
 
     openings = lots.all_changes(before.lots, (_, old_row, new_row) => {
       if old_row is not none { return true }
@@ -231,10 +183,20 @@ fn has_trade(before: State, after: State, reader: Reader, stage: Stage) -> Bool 
   )
 }
 
-// Tests each lot that has been added or edited. Removing one never passes.
-fn all_lots(before: State, after: State, reader: Reader, rule: fn(Change) -> Bool) -> Bool {
-  after.lots.all_changes(before.lots, (_, old_row, new_row) => {
-    rule(change_of(old_row, new_row, reader) else return false)
+// So that the log says which of a lot's rules it was.
+fn name_broken_rule(
+  before: State,
+  after: State,
+  reader: Reader,
+  actor: Actor,
+  edit tx: saved_state.Tx,
+) {
+  _ = after.lots.all_changes(before.lots, (_, old_row, new_row) => {
+    if change_of(old_row, new_row, reader)?.broken_rule(actor) is some(name) {
+      tx.guard_rule(name, false)
+    }
+
+    true
   })
 }
 

@@ -17,6 +17,8 @@ export mutation record(
   seen: Seen<Weight?>,
   weight: Weight,
 ) {
+  claim if succeeds { book.is_fair_edit(old db, db, user, tx, number) }
+
   var lot = access.lot_for(db, user, number, :weigh(reading))
   seen.check_unchanged(lot.weights.at(reading))
   lot.weights.set(reading, weight)
