@@ -74,7 +74,7 @@ Invitation is backend.Change {
     member = password_reset.invite(edit tx, @email, members.as_staff(staff), database)
     members.set_role(edit tx, member.id, @role.rank(), members.as_staff(staff), database)
     db.names.put(member.id, @name)
-    set_family(edit db, member.id, @role.rank(), @family_id)
+    set_family(edit db, tx, member.id, @family_id)
   }
 }
 
@@ -86,16 +86,17 @@ export mutation place(
   id: Text,
   family_id: Edit<Text?>,
 ) -> Text? {
-  member = tx.members.get(id) else fail calls.not_found()
+  if tx.members.get(id) is none { fail calls.not_found() }
   chosen = family_id.over(db.memberships.get(id))
-  set_family(edit db, id, member.role, chosen)
+  set_family(edit db, tx, id, chosen)
   chosen
 }
 
-fn set_family(edit db: State, user_id: Str, rank: Int, family_id: Text?) {
+fn set_family(edit db: State, tx: Tx, user_id: Str, family_id: Text?) {
   id = family_id else return db.memberships.remove(user_id)
   if not db.families.has(id) { fail calls.invalid("Choose one of the families.") }
-  check_may_have_family(rank)
+  member = tx.members.get(user_id) else panic("only someone with an account is placed")
+  check_may_have_family(member.role)
   db.memberships.put(user_id, id)
 }
 

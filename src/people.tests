@@ -1,5 +1,5 @@
 import test_tabs { css }
-import server/scenarios { TestClient, anonymous, becomes_true, checkpoint }
+import server/scenarios { TestClient, anonymous, becomes_true, checkpoint, kill, start }
 import ./account { joined, mailed_code, signed_in }
 import ./main { play }
 import ./people
@@ -95,5 +95,34 @@ test "nobody is both a mediator and in a family" with scenarios {
     expect admin.send(placing) fails e and e.message == refusal
     inviting = Server.people.invite("cy", "cy@example.com", :mediator, hanna)
     expect admin.send(inviting) fails e and e.message == refusal
+  })
+}
+
+fn has_no_mediator_in_a_family(admin: TestClient) -> Bool {
+  admin.send(Server.people.list()).all(it => it.role is :member or it.family_id is none)
+}
+
+test "inviting someone again doesn't leave them both a mediator and in a family" with scenarios {
+  play(() => {
+    admin = signed_in("admin")
+    hanna = admin.send(Server.families.add("Hanna", :sorting))
+    as_member = Server.people.invite("ann", "ann@example.com", :member, hanna)
+    as_mediator = Server.people.invite("ann", "ann@example.com", :mediator)
+    for call in [copy as_member, as_mediator, as_member] {
+      admin.send(call)
+      expect has_no_mediator_in_a_family(admin)
+    }
+  })
+}
+
+test "nor does naming them in ADMIN_EMAIL" with scenarios {
+  play(() => {
+    admin = signed_in("admin")
+    hanna = admin.send(Server.families.add("Hanna", :sorting))
+    _ = invited("ann", family_id: hanna)
+    admin.send(Server.people.invite("bo", "bo@example.com", :member, hanna))
+    kill()
+    start(["ADMIN_EMAIL={each("ann", "bo")}@example.com"])
+    expect has_no_mediator_in_a_family(admin)
   })
 }

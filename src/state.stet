@@ -42,11 +42,12 @@ pub State is store.Tables
 
 pub fn State.actor(self, user_id: Str, rank: Int) -> Actor {
   // The rules and the mutations both call this, so only these claims would notice a mistake in it.
-  claim (result is :mediator) == (rank >= 1)
+  claim (result is :mediator) == (rank >= 1 and @memberships.row(user_id) is none)
   claim if result is :family(family_id) { @memberships.row(user_id) == family_id }
 
-  if roles.mediates(rank) { return :mediator }
-  :family(@memberships.get(user_id) else return :newcomer)
+  // The family comes first, so that no rank lets anyone settle their own family's loss.
+  if @memberships.get(user_id) is some(id) { return :family(id) }
+  if roles.mediates(rank) { :mediator } else { :newcomer }
 }
 
 pub fn State.current_terms(self) -> Terms? {
@@ -103,6 +104,20 @@ pub State is saved_state.Stored {
     placed_fairly = memberships.all_changes(before.memberships, (_, _, _) => is_mediator)
     kept_places = tx.keeps_rule("only a mediator says who is in a family", placed_fairly)
     proved require kept_places
+
+    // Roles are saved with the accounts, so either that table or this one could break the rule.
+    places_no_mediator = memberships.all_changes(before.memberships, (user_id, _, family_id) => {
+      family_id is none or not (tx.members.get(user_id) is some(it) and roles.mediates(it.role))
+    })
+
+    kept_unplaced = tx.keeps_rule("a mediator isn't placed in a family", places_no_mediator)
+    proved require kept_unplaced
+
+    promotes_no_relative =
+      tx.members.new_roles().all(it => not roles.mediates(it.role) or not memberships.has(it.id))
+
+    // This is only checked, since a proof doesn't know which roles the library has set.
+    tx.guard_rule("nobody in a family is made a mediator", promotes_no_relative)
 
     only_added = editions.all_changes(before.editions, (number, was, now) => {
       is_next = was is none and number == before.editions.size() + 1

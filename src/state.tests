@@ -100,6 +100,25 @@ test "only a mediator says who is in a family" {
   expect broken_rule("sorting", db => db.memberships.remove("washing")) is not none
 }
 
+test "nobody is both a mediator and in a family" {
+  role = each(Role.member, :mediator, :admin)
+  var tx = saved_state.fake_tx("admin", Moment.epoch(), Role.admin.rank())
+  ann = members.add_account(edit tx, "ann", members.no_password(), database)
+  members.set_role(edit tx, ann.id, role.rank(), members.allowed_by_app(), database)
+
+  (was_placed, rule) = each(
+    (true, "nobody in a family is made a mediator"),
+    (false, "a mediator isn't placed in a family"),
+  )
+  var before = sample_state()
+  if was_placed { before.memberships.put(ann.id, "sorting") }
+  var after = copy before
+  after.memberships.put(ann.id, "sorting")
+  saved_state.run_rules(before, after, edit tx)
+  expect tx.broken_rule.map(it => "{it.text()}")
+    == if role is :member { none } else { some(Text(rule)) }
+}
+
 test "only a mediator sets terms, and earlier ones stay" {
   expect broken_rule("mediator", db => db.editions.put(2, first_edition)) is none
   expect broken_rule("sorting", db => db.editions.put(2, first_edition)) is not none
@@ -150,6 +169,16 @@ test "only a mediator decides" {
   expect broken_by(user, lot, it => { it.settlements.sorting = settlement }) == rule
   expect broken_by(user, lot, it => { it.families.pelleting = "cousins" }) == rule
   expect broken_by(user, lot, it => { it.outcome = :canceled("Burned") }) == rule
+}
+
+test "no rank lets someone in a family decide" {
+  lot = lot_with([1000, 700, 700])
+  var before = state_with(lot), excused = copy lot
+  before.memberships.put("mediator", each("sorting", "cousins"))
+  excused.settlements.sorting = deducting_ten(1000, 700)
+  event = true_event(lot, excused)
+  expect broken_rule("mediator", before, db => force_save(edit db, "mediator", excused, event))
+    == "only a mediator decides"
 }
 
 fn sold(weights: [Weight]) -> Lot {
