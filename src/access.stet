@@ -45,6 +45,7 @@ pub fn lots(db: State, actor: Actor) -> List<(Int, Lot)> {
 
 pub fn read_history(db: State, actor: Actor, number: Int) -> List<Entry> {
   claim if read_lot(db, actor, number) is none { result.is_empty() }
+  claim if read_lot(db, actor, number) is not none { identical(result, db.saved_history(number)) }
 
   if read_lot(db, actor, number) is none { return [] }
   reader = private_rows.read_as(state.book_owner)

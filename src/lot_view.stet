@@ -93,7 +93,7 @@ pub fn status(lot: Lot) -> Status {
   }
 }
 
-fn of_checkpoint(db: State, actor: Actor, lot: Lot, checkpoint: Checkpoint) -> CheckpointView {
+pub fn of_checkpoint(db: State, actor: Actor, lot: Lot, checkpoint: Checkpoint) -> CheckpointView {
   readings = Reading.all.filter(reading => reading.checkpoint == checkpoint)
   CheckpointView {
     checkpoint,
@@ -104,7 +104,7 @@ fn of_checkpoint(db: State, actor: Actor, lot: Lot, checkpoint: Checkpoint) -> C
   }
 }
 
-fn of_reading(db: State, actor: Actor, lot: Lot, reading: Reading) -> ReadingView {
+pub fn of_reading(db: State, actor: Actor, lot: Lot, reading: Reading) -> ReadingView {
   weight = lot.weights.at(reading)
   is_sealed = weight is not none and not access.may_see_weight(actor, lot, reading)
   ReadingView {
@@ -115,7 +115,7 @@ fn of_reading(db: State, actor: Actor, lot: Lot, reading: Reading) -> ReadingVie
   }
 }
 
-fn of_stage(db: State, actor: Actor, lot: Lot, stage: Stage) -> StageView {
+pub fn of_stage(db: State, actor: Actor, lot: Lot, stage: Stage) -> StageView {
   StageView {
     stage,
     family_id: lot.families.at(stage),

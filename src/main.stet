@@ -16,6 +16,7 @@ import ./access
 import ./people
 import ./progress  // so that its claims are proved
 import ./routes
+import ./secrecy  // so that its claims are proved
 import ./state { database }
 
 // A query that's added later can't reach a lot without asking who may see it.

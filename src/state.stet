@@ -66,6 +66,11 @@ pub spec fn State.saved_line(self, key: (Int, Int)) -> Entry? {
   @history.row(key)?.read(private_rows.read_as(book_owner))
 }
 
+pub spec fn State.saved_history(self, number: Int) -> List<Entry> {
+  reader = private_rows.read_as(book_owner)
+  @history.all().under(number).values().filter_map(stored => some(copy try stored.read(reader)))
+}
+
 pub const database = saved_state.Database<State>.new()
 
 // Users sign in with an email address that they've shown is theirs. Their session is in a cookie.
