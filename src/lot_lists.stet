@@ -21,7 +21,7 @@ export query unfinished(user: User, db: State) -> List<LotView> {
     .map(((number, lot)) => lot_view.of(db, actor, number, lot))
 }
 
-fn awaits_receipt(actor: Actor, lot: Lot) -> Bool {
+pub fn awaits_receipt(actor: Actor, lot: Lot) -> Bool {
   Stage.all.any(
     stage => access.works_on(actor, lot, stage) and actions.refusal(lot, :confirm(stage)) is none
   )
@@ -45,8 +45,11 @@ pub Row is fields.Fields
 // The book only grows, so the page gets it a part at a time.
 export query page(user: User, db: State, query: Query) -> ServerPage<Row> {
   actor = access.insider(db, user)
+  search(access.lots(db, actor).map(((number, lot)) => row_of(db, actor, number, lot)), query)
+}
+
+fn search(take found: List<Row>, query: Query) -> ServerPage<Row> {
   (words, statuses) = (query.search_words(), query.filter_values("status"))
-  var found = access.lots(db, actor).map(((number, lot)) => row_of(db, actor, number, lot))
   found.retain(row => statuses.is_empty() or statuses.has(row.status.name))
   found.retain(row => words.all(word => mentions(row, word)))
   order = query.order("-number")
@@ -55,7 +58,7 @@ export query page(user: User, db: State, query: Query) -> ServerPage<Row> {
   query.page_of(found)
 }
 
-fn row_of(db: State, actor: Actor, number: Int, lot: Lot) -> Row {
+pub fn row_of(db: State, actor: Actor, number: Int, lot: Lot) -> Row {
   proceeds = lot_view.proceeds(lot)
   own_stage = Stage.all.first_where(stage => access.works_on(actor, lot, stage))
   Row {

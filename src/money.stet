@@ -21,27 +21,40 @@ pub Debt is fields.Fields
 // A family gets only its own balance, since it can't see all the lots that make up another's.
 export query balances(user: User, db: State) -> List<Balance> {
   actor = access.insider(db, user)
+  add_up(access.lots(db, actor).flat_map(((_, lot)) => shares_of(db, actor, lot)))
+}
+
+pub type Standing = expected | owed | received
+
+pub data Share { family_id: Text, family: Text, amount: Pounds, standing: Standing }
+
+pub fn shares_of(db: State, actor: Actor, lot: Lot) -> List<Share> {
+  proceeds = lot_view.proceeds(lot) else return []
+  Stage.all.filter(stage => access.follows(actor, lot, stage)).map(stage => Share {
+    family_id: lot.families.at(stage),
+    family: families.name_of(db, lot.families.at(stage)),
+    amount: proceeds.shares.at(stage),
+    standing: standing(lot, stage),
+  })
+}
+
+fn standing(lot: Lot, stage: Stage) -> Standing {
+  if lot.outcome is :open { return :expected }
+  if lot.has_share(stage) { :received } else { :owed }
+}
+
+fn add_up(shares: [Share]) -> List<Balance> {
   var by_family = Map<Text, Balance>()
-  for (_, lot) in access.lots(db, actor) {
-    proceeds = lot_view.proceeds(lot) else continue
-    for stage in Stage.all.filter(it => access.follows(actor, lot, it)) {
-      id = lot.families.at(stage)
-      edit balance = by_family.get_or_insert(id, Balance { family: families.name_of(db, id) })
-      balance.add(lot, stage, proceeds.shares.at(stage))
+  for share in shares {
+    edit balance = by_family.get_or_insert(share.family_id, Balance { family: share.family })
+    match share.standing {
+      :expected => balance.expected += share.amount
+      :owed => balance.owed += share.amount
+      :received => balance.received += share.amount
     }
   }
 
   by_family.values()
-}
-
-fn Balance.add(edit self, lot: Lot, stage: Stage, share: Pounds) {
-  if lot.outcome is :open {
-    @expected += share
-  } else if lot.has_share(stage) {
-    @received += share
-  } else {
-    @owed += share
-  }
 }
 
 export query debts(user: User, db: State) -> List<Debt> {
@@ -50,7 +63,7 @@ export query debts(user: User, db: State) -> List<Debt> {
 }
 
 // The pellet makers hold the proceeds, so they're shown what they owe the others.
-fn debts_of(db: State, actor: Actor, number: Int, lot: Lot) -> List<Debt> {
+pub fn debts_of(db: State, actor: Actor, number: Int, lot: Lot) -> List<Debt> {
   :paid(shares) = lot.outcome else return []
   is_payer = access.works_on(actor, lot, :pelleting)
   Stage.all

@@ -3,7 +3,7 @@
 import server/backend { Now, User }
 import ../share/amounts { Kilos }
 import ../share/checkpoints { Checkpoint }
-import ../share/stages { Stage }
+import ../share/stages { PerStage, Stage }
 import ./access
 import ./families
 import ./losses
@@ -13,7 +13,7 @@ import ./state { State }
 
 pub type Period = month | quarter | year
 
-table days(period: Period) -> Int {
+pub table days(period: Period) -> Int {
   :month   => 30
   :quarter => 90
   :year    => 365
@@ -38,31 +38,51 @@ const max_latest = 30
 
 export query over(user: User, db: State, now: Now, period: Period) -> Report {
   start = now - 24h * days(period)
-  var lots = access.lots(db, access.insider(db, user))
-  lots.retain(((_, lot)) => lot.outcome is not :canceled(_) and lot.opened_at >= start)
-  finished =
-    lots.map(((_, lot)) => counted_weights(lot)).filter(it => it.size == Checkpoint.all.size)
-  Report {
-    finished: finished.size,
-    totals: Checkpoint.all.map(checkpoint => finished.sum(weights => weights[Int(checkpoint)])),
-    families: Stage.all.flat_map(stage => by_family(db, lots, stage)),
+  lots = access.lots(db, access.insider(db, user))
+  add_up(lots.filter_map(((number, lot)) => figures_of(db, start, number, lot)))
+}
+
+// All that the report uses of one lot. `counted` has the weights that are known to count.
+pub data Figures { number: Int, counted: List<Kilos>, work: PerStage<Work?> }
+
+pub data Work { family_id: Text, family: Text, loss: LossView }
+
+// Returns none if the report leaves the lot out.
+pub fn figures_of(db: State, start: Moment, number: Int, lot: Lot) -> Figures? {
+  if lot.outcome is :canceled(_) or lot.opened_at < start { return none }
+  Figures {
+    number,
+    counted: Checkpoint.all.filter_map(it => some(Kilos(try losses.counted(lot, it)))),
+    work: PerStage {
+      sorting: work_at(db, lot, :sorting),
+      washing: work_at(db, lot, :washing),
+      pelleting: work_at(db, lot, :pelleting),
+    },
   }
 }
 
-fn counted_weights(lot: Lot) -> List<Kilos> {
-  Checkpoint.all.filter_map(checkpoint => some(Kilos(try losses.counted(lot, checkpoint))))
+fn work_at(db: State, lot: Lot, stage: Stage) -> Work? {
+  (loss, family_id) = (try lot_view.of_loss(lot, stage), lot.families.at(stage))
+  Work { family_id, family: families.name_of(db, family_id), loss }
 }
 
-fn by_family(db: State, lots: [(Int, Lot)], stage: Stage) -> List<FamilyLosses> {
+fn add_up(lots: [Figures]) -> Report {
+  finished = lots.map(lot => copy lot.counted).filter(it => it.size == Checkpoint.all.size)
+  Report {
+    finished: finished.size,
+    totals: Checkpoint.all.map(checkpoint => finished.sum(weights => weights[Int(checkpoint)])),
+    families: Stage.all.flat_map(stage => by_family(lots, stage)),
+  }
+}
+
+fn by_family(lots: [Figures], stage: Stage) -> List<FamilyLosses> {
   var found = Map<Text, FamilyLosses>()
-  for (number, lot) in reverse lots {
-    loss = lot_view.of_loss(lot, stage) else continue
-    id = lot.families.at(stage)
-    edit family =
-      found.get_or_insert(id, FamilyLosses { id, name: families.name_of(db, id), stage })
+  for lot in reverse lots {
+    Work { family_id: id, family: name, loss } = lot.work.at(stage) else continue
+    edit family = found.get_or_insert(id, FamilyLosses { id, name, stage })
     family.weight_in += loss.weights.weight_in
     family.weight_out += loss.weights.weight_out
-    if family.latest.size < max_latest { family.latest.push(LotLoss { number, loss }) }
+    if family.latest.size < max_latest { family.latest.push(LotLoss { number: lot.number, loss }) }
   }
 
   found.values()

@@ -2,13 +2,18 @@
 // books that differ only in such figures. Nothing calls this code.
 import calls { CallError }
 import error
-import server/backend { User }
+import extra/data_table
+import server/backend { Now, User }
 import ../share/checkpoints { Reading }
 import ./history
+import ./lot_lists
 import ./lot_record { Entry, Lot }
 import ./lot_view { LotView }
 import ./lots
+import ./money
+import ./report
 import ./secrecy_lemmas
+import ./secrecy_lists
 import ./state { Actor, State }
 
 pub proof fn no_query_tells(user: User, here: State, there: State, query: Query) {
@@ -20,12 +25,33 @@ pub proof fn no_query_tells(user: User, here: State, there: State, query: Query)
 
   if query is :lot(number) { secrecy_lemmas.same_one(user, here, there, number) }
   if query is :history(number) { secrecy_lemmas.same_lines(user, here, there, number) }
+  if query is :unfinished { secrecy_lists.same_unfinished(user, here, there) }
+  if query is :page(wanted) { secrecy_lists.same_page(user, here, there, wanted) }
+  if query is :balances { secrecy_lists.same_balances(user, here, there) }
+  if query is :debts { secrecy_lists.same_debts(user, here, there) }
+  if query is :report(now, period) { secrecy_lists.same_report(user, here, there, now, period) }
 }
 
-// The queries about one lot.
-pub type Query = lot(number: Int) | history(number: Int)
+// Every query that reads a lot.
+pub type Query =
+  | lot(number: Int)
+  | history(number: Int)
+  | unfinished
+  | page(data_table.Query)
+  | balances
+  | debts
+  | report(now: Now, period: report.Period)
 
-type Outcome = lot(LotView) | history(List<history.Line>) | refused(CallError) | failed(error.Error)
+type Outcome =
+  | lot(LotView)
+  | history(List<history.Line>)
+  | unfinished(List<LotView>)
+  | page(data_table.ServerPage<lot_lists.Row>)
+  | balances(List<money.Balance>)
+  | debts(List<money.Debt>)
+  | report(report.Report)
+  | refused(CallError)
+  | failed(error.Error)
 
 fn outcome(user: User, db: State, query: Query) -> Outcome fails nothing {
   reply(user, db, query) catch problem {
@@ -40,6 +66,11 @@ fn reply(user: User, db: State, query: Query) -> Outcome {
   match query {
     :lot(number) => :lot(lots.one(user, db, number))
     :history(number) => :history(history.lines(user, db, number))
+    :unfinished => :unfinished(lot_lists.unfinished(user, db))
+    :page(wanted) => :page(lot_lists.page(user, db, wanted))
+    :balances => :balances(money.balances(user, db))
+    :debts => :debts(money.debts(user, db))
+    :report(now, period) => :report(report.over(user, db, now, period))
   }
 }
 

@@ -152,37 +152,6 @@ pub proof fn same_lot(here: State, there: State, actor: Actor, number: Int) {
   prove lots_are_alike(actor, here.saved_lot(number), there.saved_lot(number))
 }
 
-pub spec fn lists_are_alike(actor: Actor, xs: [(Int, Lot)], ys: [(Int, Lot)]) -> Bool {
-  xs.size == ys.size
-    and every i in 0..xs.size { xs[i].0 == ys[i].0 and are_alike(actor, xs[i].1, ys[i].1) }
-}
-
-proof fn same_lots_among(here: State, there: State, actor: Actor, numbers: [Int]) {
-  require books_are_alike(actor, here, there)
-
-  claim lists_are_alike(
-    actor,
-    numbers.filter_map(number => some((number, try access.read_lot(here, actor, number)))),
-    numbers.filter_map(number => some((number, try access.read_lot(there, actor, number)))),
-  )
-
-  if numbers.last() is some(last) {
-    same_lots_among(here, there, actor, numbers[..numbers.size - 1])
-    same_lot(here, there, actor, last)
-  }
-}
-
-pub proof fn same_lots(here: State, there: State, actor: Actor) {
-  require books_are_alike(actor, here, there)
-  require here.lots.all().keys() == there.lots.all().keys()
-
-  claim if access.lots(here, actor) returns xs and access.lots(there, actor) returns ys {
-    lists_are_alike(actor, xs, ys)
-  }
-
-  same_lots_among(here, there, actor, here.lots.all().keys())
-}
-
 pub proof fn same_one(user: User, here: State, there: State, number: Int) {
   spec actor = here.actor(user.id, user.role)
 
