@@ -13,11 +13,20 @@ import server/http
 import server/private_rows
 import server/saved_state
 import ./access
+import ./history
+import ./lot_lists
+import ./lots
+import ./mediation
+import ./money
+import ./payouts
 import ./people
 import ./progress  // so that its claims are proved
+import ./report
 import ./routes
-import ./secrecy  // so that its claims are proved
+import ./secrecy           // so that its claims are proved
+import ./secrecy_refusals  // the same
 import ./state { database }
+import ./weighing
 
 // A query that's added later can't reach a lot without asking who may see it.
 claim never uses private_rows.read_as except [
@@ -25,6 +34,14 @@ claim never uses private_rows.read_as except [
   access.read_history,
   state.State.rules,
   state.State.invariants,
+]
+
+// An export that reads a lot needs a case in secrecy.stet or secrecy_refusals.stet before it's
+// listed.
+claim never uses access.read_lot except [
+  history.add_note, history.lines, lot_lists.page, lot_lists.unfinished, lots.cancel, lots.one,
+  lots.reassign, mediation.rule, mediation.settle, money.balances, money.debts, payouts.confirm,
+  payouts.release, payouts.sell, report.over, weighing.record,
 ]
 
 fn main() {

@@ -188,3 +188,33 @@ pub proof fn same_lines(user: User, here: State, there: State, number: Int) {
     prove every i in 0..x.size { identical(x[i], y[i]) }
   }
 }
+
+// All that a mutation looks at before it refuses.
+pub proof fn same_grounds(here: State, there: State, actor: Actor, number: Int) {
+  require books_are_alike(actor, here, there)
+
+  claim lots_are_alike(
+    actor,
+    access.read_lot(here, actor, number),
+    access.read_lot(there, actor, number),
+  )
+  claim if access.read_lot(here, actor, number) is some(a)
+      and access.read_lot(there, actor, number) is some(b) {
+    identical(lot_view.proceeds(a), lot_view.proceeds(b))
+      and every it: Stage { identical(lot_view.of_loss(a, it), lot_view.of_loss(b, it)) }
+      and every it: Action {
+        identical(access.refusal(actor, a, it), access.refusal(actor, b, it))
+      }
+  }
+
+  same_lot(here, there, actor, number)
+  if access.read_lot(here, actor, number) is some(a)
+      and access.read_lot(there, actor, number) is some(b) {
+    same_sums(actor, a, b)
+    prove every it: Action {
+      identical(access.refusal(actor, a, it), access.refusal(actor, b, it))
+    } by {
+      same_refusal(actor, a, b, it)
+    }
+  }
+}

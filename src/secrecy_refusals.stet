@@ -1,0 +1,77 @@
+// Proves that a waiting weight can't be guessed at through a mutation: whether one is refused, and
+// what it says then, is the same in two books that are alike. Nothing calls this code.
+import calls { CallError, Seen }
+import error
+import server/backend { Tx, User }
+import ../share/amounts { Amount, Weight }
+import ../share/checkpoints { Checkpoint, Reading }
+import ../share/stages { Stage }
+import ./history
+import ./lot_record { Remark, Ruling, Sale }
+import ./lot_view { LossView, Proceeds }
+import ./lots
+import ./mediation
+import ./payouts
+import ./secrecy { books_are_alike }
+import ./secrecy_lemmas { same_grounds }
+import ./state { State }
+import ./weighing
+
+pub fn no_refusal_tells(
+  user: User,
+  edit here: State,
+  edit there: State,
+  edit tx: Tx,
+  number: Int,
+  request: Request,
+) -> ProofOnly<Bool> fails nothing {
+  proved require books_are_alike(here.actor(user.id, user.role), here, there)
+  claim result
+
+  proof same_grounds(here, there, here.actor(user.id, user.role), number)
+  first = outcome(user, edit here, edit tx, number, request)
+  second = outcome(user, edit there, edit tx, number, request)
+  proof_only(identical(first, second))
+}
+
+// Every mutation that reads a lot. None of them has a result.
+pub type Request =
+  | record(reading: Reading, seen: Seen<Weight?>, weight: Weight)
+  | rule(checkpoint: Checkpoint, seen: Seen<Ruling?>, ruling: Ruling)
+  | settle(stage: Stage, seen: Seen<LossView>, deduction: Amount, reason: Remark)
+  | sell(seen: Seen<Sale?>, sale: Sale)
+  | release(seen: Seen<Proceeds?>)
+  | confirm(stage: Stage)
+  | reassign(stage: Stage, seen: Seen<Text>, family_id: Text)
+  | cancel(seen: Seen<Sale?>, reason: Remark)
+  | add_note(text: Remark)
+
+type Outcome = saved | refused(CallError) | failed(error.Error)
+
+fn outcome(user: User, edit db: State, edit tx: Tx, number: Int, request: Request) -> Outcome {
+  send(user, edit db, edit tx, number, request) catch problem {
+    match problem {
+      CallError(refusal) => return :refused(refusal)
+      error.Error(failure) => return :failed(failure)
+    }
+  }
+
+  :saved
+}
+
+fn send(user: User, edit db: State, edit tx: Tx, number: Int, request: Request) {
+  match request {
+    :record(reading, seen, weight) =>
+      weighing.record(user, edit db, edit tx, number, reading, seen, weight)
+    :rule(checkpoint, seen, ruling) =>
+      mediation.rule(user, edit db, edit tx, number, checkpoint, seen, ruling)
+    :settle(stage, seen, deduction, reason) =>
+      mediation.settle(user, edit db, edit tx, number, stage, seen, deduction, reason)
+    :sell(seen, sale) => payouts.sell(user, edit db, edit tx, number, seen, sale)
+    :release(seen) => payouts.release(user, edit db, edit tx, number, seen)
+    :confirm(stage) => payouts.confirm(user, edit db, edit tx, number, stage)
+    :reassign(stage, seen, id) => lots.reassign(user, edit db, edit tx, number, stage, seen, id)
+    :cancel(seen, reason) => lots.cancel(user, edit db, edit tx, number, seen, reason)
+    :add_note(text) => history.add_note(user, edit db, edit tx, number, text)
+  }
+}
