@@ -1,11 +1,22 @@
+import calls { Edit, Seen }
 import server/access_test { Customer }
-import server/scenarios { TestClient, anonymous }
+import server/scenarios { Reply, TestClient, anonymous }
 import server/two_worlds
+import ../share/agreement
+import ../share/amounts { Weight }
+import ../share/checkpoints { Reading }
+import ../share/stages { Stage }
 import ./account { joined, signed_in }
+import ./families
+import ./lot_lists
+import ./lots
 import ./main { play }
+import ./mediation { ruling_of, settling }
 import ./payouts { normal_weights, releasing, selling, sold_lot }
-import ./people { invited }
+import ./people { id_of, invited }
 import ./quarter { Quarter, new_family, recording }
+import ./roles { Role }
+import ./terms
 
 // This fails if a user can see or change what's another's, or use what's only for mediators. It
 // finds each export by itself. What's meant to be shared is listed here.
@@ -35,24 +46,80 @@ test "only a mediator can tell what a member's email address is" with scenarios 
       () => admin.post_call(Server.people.invite("Ann", "ann@example.com", :member)),
       () => admin.post_call(Server.people.invite("Ann", "amy@example.com", :member)),
     )
+
+    setting = Server.terms.set(Edit.of(agreement.suggested, agreement.suggested))
+    for outsider in [bo, anonymous()] { _ = outsider.post_call(setting) }
   })
 }
 
-test "nobody else can tell what a family weighed until both weights are in" with scenarios {
-  set_time_limit(5m)
+// The family weighs first at each of its handovers, on one lot once, and on another with a
+// correction.
+fn keep_weights_secret(stage: Stage, readings: [Reading], except: [Str] = []) {
   two_worlds.run(play, worlds => {
     quarter = Quarter()
-    number = quarter.weighed_lot([1000])
+    var waiting = List<Waiting>()
+    for reading in readings {
+      earlier = Reading.all.count(it => Int(it.checkpoint) < Int(reading.checkpoint))
+      for is_corrected in [false, true] {
+        waiting.push(Waiting {
+          number: quarter.weighed_lot(normal_weights[..earlier]),
+          reading,
+          is_corrected,
+        })
+      }
+    }
+
+    owner = quarter.worker(stage)
+    var outsiders = Stage.all.filter(it => it != stage).map(it => quarter.worker(it))
+    outsiders.push(quarter.mediator)
     _ = worlds.secretly_either(
-      owner: quarter.sorter,
-      outsiders: [copy quarter.washer, copy quarter.pellet_maker, copy quarter.mediator],
-      () => quarter.sorter.post_call(recording(number, :sorting_out, 900)),
-      () => quarter.sorter.post_call(recording(number, :sorting_out, 600)),
+      owner: owner,
+      outsiders: outsiders,
+      () => weigh_all(owner, waiting, slip: 90, weight: 850),
+      () => weigh_all(owner, waiting, slip: 6000, weight: 600),
     )
 
     // A right guess at the weight is refused just as a wrong one is.
-    _ = quarter.washer.post_call(recording(number, :sorting_out, 1, was: 900))
-  })
+    for outsider in outsiders {
+      for it in Stage.all { _ = outsider.post_call(Server.payouts.confirm(1, it)) }
+      for it in waiting {
+        _ = outsider.post_call(recording(it.number, it.reading, 1, was: 850))
+      }
+    }
+  }, except: except)
+}
+
+data Waiting { number: Int, reading: Reading, is_corrected: Bool }
+
+fn weigh_all(owner: TestClient, waiting: [Waiting], slip: Weight, weight: Weight) -> Reply {
+  for it in waiting {
+    was = if it.is_corrected { some(slip) } else { none }
+    if it.is_corrected { owner.send(recording(it.number, it.reading, slip)) }
+    owner.send(recording(it.number, it.reading, weight, was))
+  }
+
+  owner.post_call(Server.lot_lists.unfinished())
+}
+
+test "nobody else can tell what the sorters weighed until both weights are in" with scenarios {
+  set_time_limit(10m)
+  keep_weights_secret(:sorting, [:sorting_out])
+}
+
+test "nobody else can tell what the washers weighed until both weights are in" with scenarios {
+  set_time_limit(10m)
+
+  // Left to itself, the test has the sorters record their own weight, which rightly shows the
+  // other.
+  keep_weights_secret(:washing, [:washing_in, :washing_out], except: [
+    "POST /_calls/weighing/record",
+  ])
+}
+
+test "nobody else can tell what the pellet makers weighed until both weights are in"
+    with scenarios {
+  set_time_limit(10m)
+  keep_weights_secret(:pelleting, [:pelleting_in])
 }
 
 test "a rival family can't tell what a lot sold for" with scenarios {
@@ -82,8 +149,11 @@ fn set_up_users(name: Str) -> Customer {
   expect signed_out.post("/_calls/sign_out", "").status() == 204
   ((clerk, _), (leaver, leaver_id)) =
     (invited("clerk-{name}", :mediator), invited("left-{name}", :mediator))
+  admin.send(Server.people.invite("heir-{name}", "heir-{name}@example.com", :admin))
+  heir = id_of(admin, "heir-{name}")
+  for role in Role.all { admin.send(Server.people.set_role(heir, role)) }
   Customer {
-    people: three_families(name),
+    people: three_families(name, admin),
     staff: [copy admin, copy clerk],  // They may see every user's data.
     staff_only: [
       "/_calls/people/*", "/_calls/families/add", "/_calls/families/rename", "/_calls/terms/set",
@@ -95,12 +165,30 @@ fn set_up_users(name: Str) -> Customer {
   }
 }
 
-// Returns a member of each family, once they have one lot paid out and another under way.
-fn three_families(name: Str) -> List<TestClient> {
+// Returns a member of each family, once they have a lot paid out, one canceled and one under way.
+fn three_families(name: Str, admin: TestClient) -> List<TestClient> {
   quarter = Quarter(suffix: "-{name}")
+  newcomer = id_of(admin, "old-{name}")
+  troubled = quarter.weighed_lot([1000, 720, 680])
+  under_way = quarter.weighed_lot([1000, 900])
+
+  // The sorters don't confirm their share, so that they're shown a debt.
   paid = sold_lot(quarter, normal_weights, 1000)
   quarter.mediator.send(releasing(quarter, paid))
-  quarter.sorter.send(Server.payouts.confirm(paid, :sorting))
-  _ = quarter.weighed_lot([1000, 900])
+  quarter.washer.send(Server.payouts.confirm(paid, :washing))
+
+  // What only works once comes after the families' own requests, so that they can try it first.
+  _ = admin.send(Server.people.place(newcomer, Edit.of(none, some(quarter.family_ids.washing))))
+  admin.send(ruling_of(troubled, :to_washers, 700))
+  admin.send(settling(quarter, troubled, :sorting))
+  admin.send(Server.lots.cancel(troubled, Seen.of(none), "It was entered twice"))
+
+  for stage in [Stage.washing, :pelleting] {
+    own = quarter.family_ids.at(stage)
+    cousins = admin.send(Server.families.add("{stage.name}-{name}", stage))
+    admin.send(Server.lots.reassign(under_way, stage, Seen.of(own), cousins))
+    admin.send(Server.lots.reassign(under_way, stage, Seen.of(cousins), own))
+  }
+
   [quarter.sorter, quarter.washer, quarter.pellet_maker]
 }
