@@ -1,12 +1,12 @@
 import calls { ExportCall }
-import tasks
 import test_tabs { css }
 import server/scenarios { kill, start, wait }
 import ../share/amounts { Amount, Price, Weight }
+import ./account { signed_in }
 import ./history
 import ./main { play }
 import ./mediation { ruling_of, settling }
-import ./quarter { Quarter }
+import ./quarter { Quarter, race }
 import ./shares { three }
 
 with scenarios
@@ -95,6 +95,7 @@ test "a lot that's been paid out can't be changed, or paid again" {
 }
 
 test "if a price is corrected as it's paid out, only one of the two happens" {
+  delays = [each(0, 1, 50), each(0, 1, 50)]
   play(() => {
     quarter = Quarter()
     number = sold_lot(quarter, normal_weights, 1000)
@@ -103,11 +104,26 @@ test "if a price is corrected as it's paid out, only one of the two happens" {
       (copy quarter.pellet_maker, selling(number, 100, was: 1000)),
     ]
     simulate(only: [], () => {
-      saved = tasks.map_index(2, i => attempts[i].0.post_call(attempts[i].1).status() == 200)
+      saved = race(attempts, delays)
       lot = quarter.lot(number)
       expect saved[0] != saved[1] and (lot.status is :paid) == saved[0]
       expect lot.proceeds?.shares == if saved[0] { three(400, 250, 350) } else { three(40, 25, 35) }
     })
+  })
+}
+
+test "if a ruling makes a loss unusual as it's paid out, only one of the two happens" {
+  delays = [each(0, 1, 50), each(0, 1, 50)]
+  play(() => {
+    quarter = Quarter()
+    number = sold_lot(quarter, normal_weights, 1000)
+    attempts = [
+      (copy quarter.mediator, releasing(quarter, number)),
+      (signed_in("admin"), ruling_of(number, :pellets, 500)),
+    ]
+    saved = simulate(only: [], () => race(attempts, delays))
+    expect saved[0] != saved[1]
+    expect quarter.lot(number).status == if saved[0] { :paid } else { :held }
   })
 }
 

@@ -1,5 +1,6 @@
+import tasks
 import test_tabs { css }
-import server/scenarios { TestClient, anonymous, becomes_true, checkpoint, kill, start }
+import server/scenarios { TestClient, anonymous, becomes_true, checkpoint, kill, start, wait }
 import ./account { joined, mailed_code, signed_in }
 import ./main { play }
 import ./people
@@ -115,7 +116,7 @@ test "inviting someone again doesn't leave them both a mediator and in a family"
   })
 }
 
-test "nor does naming them in ADMIN_EMAIL" with scenarios {
+test "ADMIN_EMAIL doesn't make a mediator of someone in a family" with scenarios {
   play(() => {
     admin = signed_in("admin")
     hanna = admin.send(Server.families.add("Hanna", :sorting))
@@ -124,5 +125,23 @@ test "nor does naming them in ADMIN_EMAIL" with scenarios {
     kill()
     start(["ADMIN_EMAIL={each("ann", "bo")}@example.com"])
     expect has_no_mediator_in_a_family(admin)
+  })
+}
+
+test "if someone is placed and promoted at once, only one of the two happens" with scenarios {
+  delays = [each(0ms, 1ms, 50ms), each(0ms, 1ms, 50ms)]
+  play(() => {
+    (admin, (_, ann)) = (signed_in("admin"), invited("ann"))
+    hanna = admin.send(Server.families.add("Hanna", :sorting))
+    statuses = simulate(only: [], () => tasks.map_index(2, i => {
+      wait(delays[i])
+      if i == 0 {
+        return admin.post_call(Server.people.set_role(ann, :mediator)).status()
+      }
+
+      admin.post_call(Server.people.place(ann, Edit.of(none, some(hanna)))).status()
+    }))
+
+    expect statuses.sorted() == [200, 400] and has_no_mediator_in_a_family(admin)
   })
 }

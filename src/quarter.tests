@@ -1,7 +1,8 @@
 // The people whom most scenes begin with: a mediator, and one member each of three families, under
 // the suggested terms.
 import calls { Edit, ExportCall, Seen }
-import server/scenarios { TestClient }
+import tasks
+import server/scenarios { TestClient, wait }
 import ../share/agreement
 import ../share/amounts { Weight }
 import ../share/checkpoints { Reading }
@@ -82,4 +83,14 @@ pub fn Quarter.weighed_lot(self, weights: [Weight]) -> Int {
   }
 
   number
+}
+
+// Sends the calls together, each after its own delay in milliseconds, and returns which were saved.
+pub fn race<T: Owned>(attempts: [(TestClient, ExportCall<T>)], delays: [Int]) -> List<Bool> {
+  tasks.map_index(attempts.size, i => {
+    wait(1ms * delays[i])
+    status = attempts[i].0.post_call(attempts[i].1).status()
+    expect status < 500  // The loser is refused by its mutation, and not by a rule.
+    status == 200
+  })
 }

@@ -1,10 +1,10 @@
-import tasks
 import test_tabs { BrowserTab, css }
 import server/scenarios { becomes_true, wait }
+import ./history
 import ./lots
 import ./main { play }
 import ./people { invited }
-import ./quarter { Quarter, recording }
+import ./quarter { Quarter, race, recording }
 
 with scenarios
 
@@ -78,6 +78,7 @@ test "the receiver may weigh first, but nobody may skip a handover" {
 }
 
 test "when both families and a relative weigh at once, each family's weight is saved once" {
+  delays = [each(0..3), each(0..3), each(0..3)]  // Every order of arrival, and every tie.
   play(() => {
     quarter = Quarter()
     (relative, _) = invited("Mina", family_id: quarter.family_ids.washing)
@@ -88,11 +89,28 @@ test "when both families and a relative weigh at once, each family's weight is s
       (relative, recording(number, :washing_in, 896)),
     ]
     simulate(only: [], () => {
-      saved = tasks.map_index(3, i => attempts[i].0.post_call(attempts[i].1).status() == 200)
+      saved = race(attempts, delays)
       expect saved[0] and saved[1] != saved[2]
       halfway: Weight = if saved[1] { 899 } else { 898 }
       expect quarter.lot(number).checkpoints[1].counted == halfway
     })
+  })
+}
+
+test "a correction that races the other family's weight is saved before it, or not at all" {
+  delays = [each(0, 1, 50), each(0, 1, 50)]
+  play(() => {
+    quarter = Quarter()
+    number = quarter.weighed_lot([1000, 900])
+    attempts = [
+      (copy quarter.sorter, recording(number, :sorting_out, 896, was: 900)),
+      (copy quarter.washer, recording(number, :washing_in, 898)),
+    ]
+    saved = simulate(only: [], () => race(attempts, delays))
+    halfway: Weight = if saved[0] { 897 } else { 899 }
+    expect saved[1] and quarter.lot(number).checkpoints[1].counted == halfway
+    expect quarter.sorter.send(Server.history.lines(number)).last()?.told
+      == :whole(:weighed(:washing_in, 898))
   })
 }
 
