@@ -131,3 +131,23 @@ fn Change.is_own_receipt(self, actor: Actor) -> Bool {
       or actor == :family(@was.families.at(stage))
   })
 }
+
+// The rules and the mutations share `at` and the table of readings. This names the saved fields
+// instead, so that a slip in those can't hand one family's weight to another.
+pub proof fn each_family_keeps_its_weights(change: Change, actor: Actor) {
+  require change.broken_rule(actor) is none
+  spec was = change.was.weights
+  spec now = change.now.weights
+
+  claim if actor != :family(change.was.families.sorting) {
+    was.sorting_in == now.sorting_in and was.sorting_out == now.sorting_out
+  }
+
+  claim if actor != :family(change.was.families.washing) {
+    was.washing_in == now.washing_in and was.washing_out == now.washing_out
+  }
+
+  claim if actor != :family(change.was.families.pelleting) {
+    was.pelleting_in == now.pelleting_in and was.pelleting_out == now.pelleting_out
+  }
+}
