@@ -5,6 +5,7 @@ The brief doesn't say, so each of these has a working answer that the owner may 
 
 - **What if a family never records its weight?** The lot waits. The mediator can give a stage that hasn't begun to another family, or cancel the lot, but can't weigh in a family's place.
 - **Can one family do two stages?** No. A family has one trade, so every handover is between two families.
+- **Can someone who has left a family mediate its lots?** Yes. An admin can take them out and then make them a mediator, and the book doesn't remember where they were.
 - **Is a loss that's too small unusual?** Yes. Wet or padded plastic looks like that, so it's questioned too, and so is a gain.
 - **Does the app move money?** No. The pellet makers hold the proceeds. A payout is the mediator's word that the shares are final and are to be handed over.
 
@@ -22,7 +23,10 @@ The brief doesn't say, so each of these has a working answer that the owner may 
 7. A lot keeps the terms that it was opened under, and every family that has weighed it.
 8. Once a lot is paid out or canceled, its weights, price and shares never change.
 9. Only my family can say that it has received its share.
-10. Every change to a lot is written in its history, with who made it, and nothing there is changed or removed.
+10. Every change to a lot is written in its history just as it happened, with who made it and when, and nothing there is changed or removed.
+11. My family is paid its agreed share. Only a deduction for an unusual loss of ours can lower it.
+12. A lot is opened under the terms that a mediator set last, and each of its stages is done by a family of that trade.
+13. A mediator belongs to no family.
 
 ### Who may see and do what
 | Who | Sees | Does |
@@ -34,7 +38,6 @@ The brief doesn't say, so each of these has a working answer that the owner may 
 | An admin | The same as a mediator | The same as a mediator, and gives roles |
 
 ## Other rules that a user would notice
-- A mediator belongs to no family.
 - Weights are in kilograms to one decimal, up to 100,000. Money is in Egyptian pounds to the piastre, up to 100,000,000.
 - A lot is weighed four times, in order: by the sorters as it comes in, by both families at each of the two handovers, and by the pellet makers at the end.
 - Two weights agree if they differ by no more than the terms' tolerance, as a part of the larger. The weight that counts is then halfway between them, rounded down.

@@ -15,27 +15,38 @@ That needs Node 22.15 or later, and prints any mail in place of sending it. Sign
 
 These are proved for every mutation, and checked again as each change is saved:
 
-- Only a member of a family records or changes that family's weight, and at a handover neither weight changes once both are in.
-- A lot is paid out only if all six weights are in, each handover's two agree or have the mediator's ruling, and each loss is in its range or is the very one that the mediator settled.
-- The shares that are paid out add up to exactly the sale price.
-- Only a mediator sets the terms, places people in families, settles, reassigns, cancels or pays out. Only a mediator or the lot's pellet makers record its sale, and only a family confirms its own share.
+- Only a member of a family records or changes that family's weight. A lot is weighed in order, and at a handover neither weight changes once both are in.
+- A lot is paid out only if all six weights are in, each handover's two agree or have the mediator's ruling, and each loss is in its range or is the very one that the mediator settled. The weight that counts is the ruling, or else halfway between two that agree.
+- The shares that are paid out add up to exactly the sale price. Each is its agreed percentage, to within a piastre, with any deductions taken and split as NOTES.md says. Only an unusual loss can be settled, and a family that has had none settled is never a piastre short.
+- Only its own sorters open a lot, and under the latest terms that a mediator set. Each stage goes to a family of that trade, and a family's trade never changes, so none is on both sides of a handover.
+- Only a mediator sets the terms, places people in families, settles, reassigns, cancels or pays out. Only a mediator or the lot's pellet makers record its sale, and only a family confirms its own share, after the payout.
+- A mediator is never placed in a family. Nobody who is in one settles, reassigns, cancels or pays out, whatever their role.
 - A lot keeps its terms, and every family that has weighed it. Once it's paid out or canceled, only its receipts and its history can change.
-- Each change to a lot adds a line to its history, and no line is changed or removed.
+- Each change to a lot adds one line to the end of its history, which has its real author and time, and tells all of that change and nothing else. No line is changed or removed.
 
-These are proved of the functions that decide:
+These are proved of the queries and mutations themselves:
 
-- The shares worked out before the payout add up to the price too. A family that has had no loss settled gets at least its agreed percentage, to within a piastre.
-- An open lot that's sold, with every weight in and nothing to settle, is always in a state to be paid out.
+- **A waiting weight stays hidden** (src/secrecy.stet and src/secrecy_refusals.stet). Until the other family's is in, neither the figure nor any that it corrected makes a difference to what anyone outside that family is sent: a lot, its history, a list, a total, the report or a refusal. That holds at both handovers, whoever weighs first. A new export can't read a lot until it's listed in src/main.stet, and adding it to the proof is up to whoever lists it.
+- **A lot can move on** (src/progress.stet). A family's weight isn't refused when it's their turn, nor the pellet makers' sale once the pellets are weighed, nor the payout of a sold lot that has nothing to settle. The shares that are saved are those that the mediator was shown.
 - A saved lot and its history are read only for a mediator or one of its three families.
 
-The proofs take Stet's store and sign-in on trust.
+### Where the proofs stop
+
+- They take Stet's store and sign-in on trust, and end at the server's reply. They say nothing of a call that panics, or of how long one takes.
+- They cover the changes that this release makes. Of lots that were saved earlier, only the families' trades are checked, as the server starts.
+- They go by who is in a family now. Someone who is moved to another family, or leaves and is made a mediator, still knows what they knew.
+
+## What's checked as each change is saved, but not proved
+
+- Nobody who is in a family is made a mediator.
+- Only a mediator sets someone else's name.
 
 ## What's only tested
 
-- That each query asks as the person who called it, and that a weight is hidden until the other family's is in.
-- That a new lot gets the current terms, that a deduction is split as NOTES.md says, that the payout saves the shares that were shown, and that a line of history says what really happened.
-- That a mediator is in no family.
-- Everything on the page, including the charts and the totals over many lots.
+- That each query asks for a lot as the person who called it, so that a family that isn't on a lot learns nothing of it. That only mediators see email addresses.
+- That no mutation copies a waiting weight to somewhere that's shown.
+- That the other valid requests are accepted: opening a lot, a correction, a ruling, a settlement, a receipt, and those about people, families and terms.
+- Everything on the page, including the charts, and that the totals over many lots are right.
 - Screens that are out of date, people acting at once, lost replies, crashes and restarts.
 
 No native speaker has checked the Arabic, and mail is only in English.
@@ -46,7 +57,7 @@ A mediator decides who is in each family, and so could place a second account of
 
 ## The code
 
-Start at src/lot_record.stet, which is what's saved about a lot. losses.stet and shares.stet do the sums, state.stet and lot_rules.stet hold the rules, and access.stet and actions.stet say who may do what, and when. The page is in site/src/, and its Arabic in site/catalogs/ar.json. `stet build` lists any sentence that's missing there. After changing a saved type, run `stet accept`.
+Start at src/lot_record.stet, which is what's saved about a lot. losses.stet and shares.stet do the sums, state.stet, lot_rules.stet and history_rules.stet hold the rules, and access.stet and actions.stet say who may do what, and when. progress.stet and the secrecy files are only proofs, and never run. The page is in site/src/, and its Arabic in site/catalogs/ar.json. `stet build` lists any sentence that's missing there. After changing a saved type, run `stet accept`.
 
 The page uses Stet's look, data table, dialogs, menus, tabs, toasts, tooltips, icons and avatars. It leaves out the combobox, since a trade has few enough families for a phone's own picker. Stet has no part for charts, so those are plain HTML and CSS.
 
