@@ -136,6 +136,7 @@ fn Change.is_own_receipt(self, actor: Actor) -> Bool {
 // instead, so that a slip in those can't hand one family's weight to another.
 pub proof fn each_family_keeps_its_weights(change: Change, actor: Actor) {
   require change.broken_rule(actor) is none
+
   spec was = change.was.weights
   spec now = change.now.weights
 

@@ -20,11 +20,11 @@ import ./mediation
 import ./money
 import ./payouts
 import ./people
-import ./progress  // so that its claims are proved
+import ./progress  // This and the secrecy files are imported so that their claims are proved.
 import ./report
 import ./routes
-import ./secrecy           // so that its claims are proved
-import ./secrecy_refusals  // the same
+import ./secrecy
+import ./secrecy_refusals
 import ./state { database }
 import ./weighing
 

@@ -101,24 +101,6 @@ pub proof fn same_view(here: State, there: State, actor: Actor, number: Int, a: 
     same_refusal(actor, a, b, action)
   }
 
-  prove every it: Checkpoint {
-    if lot_view.of_checkpoint(here, actor, a, it) returns x
-        and lot_view.of_checkpoint(there, actor, b, it) returns y {
-      identical(x, y)
-    }
-  } by {
-    same_checkpoint(here, there, actor, a, b, it)
-  }
-
-  prove every it: Stage {
-    if lot_view.of_stage(here, actor, a, it) returns x
-        and lot_view.of_stage(there, actor, b, it) returns y {
-      identical(x, y)
-    }
-  } by {
-    same_stage(here, there, actor, a, b, it)
-  }
-
   if lot_view.of(here, actor, number, a) returns x
       and lot_view.of(there, actor, number, b) returns y {
     prove x.stages.size == 3 and y.stages.size == 3
