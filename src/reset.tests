@@ -1,7 +1,8 @@
 import test_tabs { open_tab }
 import server/scenarios { anonymous, checkpoint }
-import ./account { joined, mailed_code, sign_in_by_form }
+import ./account { joined, mailed_code, sign_in_by_form, signed_in }
 import ./main { play }
+import ./people
 
 test "a mailed link replaces a forgotten password, and works once" with scenarios, test_tabs {
   play(() => {
@@ -19,5 +20,18 @@ test "a mailed link replaces a forgotten password, and works once" with scenario
     expect tab.is_visible("Welcome, ann")
     expect old_session.send(Server.account.me()) fails e and e.kind is :signed_out
     expect anonymous().send(Server.reset.set_password(code, "a-third-password")) fails _
+  })
+}
+
+test "an invitation still works after switching to Arabic" with scenarios, test_tabs {
+  play(() => {
+    (admin, since) = (signed_in("admin"), checkpoint())
+    admin.send(Server.people.invite("ann", "ann@example.com", :member))
+    tab = open_tab("/reset#{mailed_code("ann", since)}")
+    tab.click("العربية")
+    tab.type("كلمة السر", "a-password")
+    tab.click("حفظ كلمة السر")
+    expect tab.is_visible("تم حفظ كلمة السر.")
+    expect signed_in("ann").send(Server.account.me()).name == "ann"
   })
 }
