@@ -2,6 +2,7 @@
 import icons { Icon }
 import locale
 import messages { translate }
+import router
 import ./sign_in { SignInAgain }
 
 // Goes around every screen.
@@ -39,10 +40,18 @@ pub view Doorway(children: view()) {
 // Each language is named in itself, for someone who can't read the other.
 pub view LanguageLink() {
   if locale.language().starts_with("ar") {
-    <a class="language" href="?lang=en" lang="en">"English"</a>
+    <a class="language" href={in_language("en")} lang="en">"English"</a>
   } else {
-    <a class="language" href="?lang=ar" lang="ar">"العربية"</a>
+    <a class="language" href={in_language("ar")} lang="ar">"العربية"</a>
   }
+}
+
+// The present address in another language. A mailed link has its code after the #, so that stays.
+fn in_language(language: Str) -> Href {
+  fragment = router.fragment()
+  router.with_current_query(
+    if fragment.is_empty() { "?lang={language}" } else { "?lang={language}#{fragment}" }
+  )
 }
 
 // An input and its label. If what's typed is refused, Stet puts the reason after the label, inside
