@@ -191,3 +191,19 @@ test "a price that changes while the mediator is confirming isn't paid out" with
     expect quarter.lot(number).status is :sold
   })
 }
+
+test "a deduction that's more than the share isn't shown as taken in full" with test_tabs {
+  play(() => {
+    quarter = Quarter()
+    number = sold_lot(quarter, [1000, 900, 900, 700, 700, 680], 10_000)
+    quarter.mediator.send(settling(quarter, number, :washing, 9000))
+    quarter.mediator.send(releasing(quarter, number))
+    tab = quarter.washer.open_tab("/lots/1")
+    expect tab.texts(css(".basis"))[1] == "25%, less EGP 2,500.00"
+    expect tab.texts(css(".decision p")) == [
+      "The mediator deducted EGP 2,500.00, the whole share, in place of EGP 9,000.00: I saw the sacks",
+    ]
+    expect tab.texts(css(".history p"))[1]
+      == "Washing: set a deduction of EGP 9,000.00. I saw the sacks"
+  })
+}
