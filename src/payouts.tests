@@ -207,3 +207,38 @@ test "a deduction that's more than the share isn't shown as taken in full" with 
       == "Washing: set a deduction of EGP 9,000.00. I saw the sacks"
   })
 }
+
+// The first amount that follows `words` in the text.
+fn amount_after(words: Str, text: Str) -> amounts.Pounds? {
+  rest = try text.cut_text("{words} EGP ").1
+  amounts.Pounds.read(rest.replace(",", "").replace(":", " ").cut(' ').0)
+}
+
+// The weights give just one stage an unusual loss.
+table weights_troubled_at(stage: Stage) -> List<Weight> {
+  :sorting   => [1000, 700, 700, 650, 650, 630]
+  :washing   => [1000, 900, 900, 700, 700, 680]
+  :pelleting => [1000, 900, 900, 830, 830, 600]
+}
+
+test "whatever a sold lot says was deducted is what that family lost" with test_tabs {
+  set_time_limit(2m)
+  stage = each(Stage.sorting, :washing, :pelleting)
+  deduction: Amount = each(0.01, 350, 9000)
+  play(() => {
+    quarter = Quarter()
+    number = quarter.weighed_lot(weights_troubled_at(stage))
+    quarter.mediator.send(settling(quarter, number, stage, deduction))
+    prices: List<Price> = [100_000, 1000, 1400, 100.01]
+    for i, price in prices {
+      quarter.pellet_maker.send(
+        selling(number, price, was: if i > 0 { prices[i - 1] } else { none })
+      )
+      tab = quarter.worker(stage).open_tab("/lots/1")
+      proceeds = quarter.lot(number).proceeds else panic("it has been sold")
+      lost = proceeds.agreed.at(stage) - proceeds.shares.at(stage)
+      told = tab.texts(css("main p")).filter_map(text => amount_after("deducted", text))
+      expect not told.is_empty() and told.all(amount => amount == lost)
+    }
+  })
+}
