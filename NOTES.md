@@ -44,7 +44,7 @@ The brief doesn't say, so each of these has a working answer that the owner may 
 - A family may correct its own weight until a loss has been worked out from it, or the other family's is in. After that only the mediator can say which weight counts, and the recorded ones stay beside it.
 - A loss that's exactly on a limit of its range is normal.
 - A settlement and its deduction count only while the stage's weights are those that the mediator saw. If one changes, the loss is judged afresh.
-- In settling a loss, the mediator may deduct an amount from that family's share. It's never more than the share, and the other two families get half each.
+- In settling a loss, the mediator may deduct an amount from that family's share. No more than the share is taken, and the other two families get half each. Once the lot has sold, it shows what's really taken, and its history keeps the amount that the mediator set.
 - An odd piastre goes to the family that's earlier in the chain.
 - Shares are shown as soon as the pellets sell, and can still change until the payout. Until then the pellet makers or the mediator may correct the sale.
 - The pellet makers' own share counts as received at the payout. The other two families confirm theirs.

@@ -37,7 +37,7 @@ test "the history has each decision, and each step of the payout" with test_tabs
       "Sorting: received the share",
       "Released the payout",
       "Washing: accepted the loss. I saw the sacks",
-      "Washing: deducted EGP 300.00. I saw the sacks",
+      "Washing: set a deduction of EGP 300.00. I saw the sacks",
       "Handover to the pellet makers: 700 kg counts. Weighed again",
       "Sold to Nile Pipes for EGP 5,000.00",
     ]

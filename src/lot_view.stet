@@ -63,8 +63,14 @@ pub data LossView {
   settlement: Settlement?,
 }
 
-// `agreed` is what the terms give each family, and `shares` is that after any deductions.
-pub data Proceeds { sale: Sale, agreed: PerStage<Amount>, shares: PerStage<Amount> }
+// `agreed` is what the terms give each family, `taken` is what a deduction really takes from that,
+// and `shares` is what each family gets in the end.
+pub data Proceeds {
+  sale: Sale,
+  agreed: PerStage<Amount>,
+  taken: PerStage<Amount>,
+  shares: PerStage<Amount>,
+}
 
 pub fn of(db: State, actor: Actor, number: Int, lot: Lot) -> LotView {
   LotView {
@@ -146,5 +152,6 @@ pub fn proceeds(lot: Lot) -> Proceeds? {
     :canceled(_) => return none
   }
 
-  Proceeds { sale, agreed: shares.agreed(sale.price, lot.terms), shares: amounts }
+  agreed = shares.agreed(sale.price, lot.terms)
+  Proceeds { sale, agreed, taken: shares.taken(lot, agreed), shares: amounts }
 }

@@ -32,9 +32,26 @@ pub fn agreed(price: Price, terms: Terms) -> PerStage<Amount> {
   }
 }
 
-// Each deduction is limited to its family's share, and goes to the other two in halves.
+// What's really taken from each family. A deduction may be set before the price is known, so it can
+// be more than the share, and then only the share is taken.
+pub fn taken(lot: Lot, shares: PerStage<Amount>) -> PerStage<Amount> {
+  claim every stage: Stage { result.at(stage) <= shares.at(stage) }
+  claim every stage: Stage {
+    result.at(stage).units
+      == deducted(lot.settlements.at(stage), losses.at(lot, stage), shares.at(stage))
+  }
+
+  PerStage {
+    sorting: min(deduction(lot, :sorting), shares.sorting),
+    washing: min(deduction(lot, :washing), shares.washing),
+    pelleting: min(deduction(lot, :pelleting), shares.pelleting),
+  }
+}
+
+// Each deduction goes to the other two families in halves.
 fn after_deductions(shares: PerStage<Amount>, deductions: PerStage<Amount>) -> PerStage<Amount> {
   require shares.sorting + shares.washing + shares.pelleting <= 100_000_000
+  require Stage.all.all(stage => deductions.at(stage) <= shares.at(stage))
   claim never panics
   claim result.sorting + result.washing + result.pelleting
     == shares.sorting + shares.washing + shares.pelleting
@@ -42,9 +59,8 @@ fn after_deductions(shares: PerStage<Amount>, deductions: PerStage<Amount>) -> P
   // No family loses more than was deducted from it, so one with no deduction loses nothing.
   claim every stage: Stage { result.at(stage) >= shares.at(stage) - deductions.at(stage) }
 
-  sorting = min(deductions.sorting.units, shares.sorting.units)
-  washing = min(deductions.washing.units, shares.washing.units)
-  pelleting = min(deductions.pelleting.units, shares.pelleting.units)
+  (sorting, washing, pelleting) =
+    (deductions.sorting.units, deductions.washing.units, deductions.pelleting.units)
   PerStage {
     sorting: piastres(shares.sorting.units - sorting + (washing + 1) / 2 + (pelleting + 1) / 2),
     washing: piastres(shares.washing.units - washing + (sorting + 1) / 2 + pelleting / 2),
@@ -71,13 +87,8 @@ pub fn due(lot: Lot) -> PerStage<Amount>? {
   }
 
   sale = try lot.sale
-  deductions = PerStage {
-    sorting: deduction(lot, :sorting),
-    washing: deduction(lot, :washing),
-    pelleting: deduction(lot, :pelleting),
-  }
-
-  after_deductions(agreed(sale.price, lot.terms), deductions)
+  parts = agreed(sale.price, lot.terms)
+  after_deductions(parts, taken(lot, parts))
 }
 
 fn deduction(lot: Lot, stage: Stage) -> Amount { losses.settlement(lot, stage)?.deduction else 0 }

@@ -20,7 +20,12 @@ test "a deduction goes to the other two families in halves" {
 }
 
 test "a deduction takes no more than the family's share" {
-  expect after_deductions(three(400, 250, 350), three(0, 9000, 0)) == three(525, 0, 475)
+  var lot = lot_with([1000, 900, 900, 700, 700, 680])
+  lot.sale = Sale { price: 1000, buyer: "Nile Pipes" }
+  loss = Loss { weight_in: 900, weight_out: 700 }
+  lot.settlements.washing = Settlement { loss, deduction: 9000, reason: "Two sacks went missing" }
+  expect taken(lot, three(400, 250, 350)) == three(0, 250, 0)
+  expect due(lot) == three(525, 0, 475)
 }
 
 test "a deduction lapses with its settlement" {

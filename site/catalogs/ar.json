@@ -36,6 +36,7 @@
   "site/src/chain.Say.deducted: The mediator deducted {amount}: {reason}": "خصم الوسيط {amount}: {reason}",
   "site/src/chain.Say.normal: Normal loss is {range}": "الفاقد المعتاد {range}",
   "site/src/chain.Say.ruled: The mediator set the weight that counts: {reason}": "حدد الوسيط الوزن المعتمد: {reason}",
+  "site/src/chain.Say.whole_share: The mediator deducted {share}, the whole share, in place of {amount}: {reason}": "خصم الوسيط {share}، وهو النصيب كله، بدلًا من {amount}: {reason}",
   "site/src/families_screen.Say.rename: Rename {family}": "تغيير اسم {family}",
   "site/src/figures.Say.gained: Gained {weight} ({part})": "زاد {weight} ({part})",
   "site/src/figures.Say.kilos: {number} kg": "{number} كجم",
@@ -46,7 +47,7 @@
   "site/src/figures.Say.range: {least} to {most}": "من {least} إلى {most}",
   "site/src/history_list.Say.accepted: {stage}: accepted the loss. {reason}": "{stage}: قُبل الفاقد. {reason}",
   "site/src/history_list.Say.canceled: Canceled the lot. {reason}": "أُلغيت الشحنة. {reason}",
-  "site/src/history_list.Say.deducted: {stage}: deducted {amount}. {reason}": "{stage}: خُصم {amount}. {reason}",
+  "site/src/history_list.Say.deducted: {stage}: set a deduction of {amount}. {reason}": "{stage}: حُدّد خصم قدره {amount}. {reason}",
   "site/src/history_list.Say.reassigned: {stage}: moved from {was} to {now}": "{stage}: نُقل من {was} إلى {now}",
   "site/src/history_list.Say.received: {stage}: received the share": "{stage}: تم استلام النصيب",
   "site/src/history_list.Say.ruled: {checkpoint}: {weight} counts. {reason}": "{checkpoint}: الوزن المعتمد {weight}. {reason}",

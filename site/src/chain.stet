@@ -74,11 +74,14 @@ view StageRow(lot: LotView, part: StageView) {
 view SettlementNote(lot: LotView, part: StageView) {
   loss = part.loss else return
   settlement = loss.settlement else return
+  taken = lot.proceeds?.taken.at(part.stage) else settlement.deduction
 
   <div class="decision">
     <p>
       if settlement.deduction == 0 {
         {say(:accepted(settlement.reason))}
+      } else if taken < settlement.deduction {
+        {say(:whole_share(pounds(taken), pounds(settlement.deduction), settlement.reason))}
       } else {
         {say(:deducted(pounds(settlement.deduction), settlement.reason))}
       }
@@ -112,6 +115,7 @@ table Say                              | text: Literal? {
   ruled(reason: Text)                  | `The mediator set the weight that counts: {reason}`
   accepted(reason: Text)               | `The mediator accepted this: {reason}`
   deducted(amount: Text, reason: Text) | `The mediator deducted {amount}: {reason}`
+  whole_share(share: Text, amount: Text, reason: Text) | `The mediator deducted {share}, the whole share, in place of {amount}: {reason}`
 }
 
 Say is translated

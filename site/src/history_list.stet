@@ -61,7 +61,7 @@ table Say                                       | text: Literal? {
   sealed(checkpoint: Text)                      | `{checkpoint}: weighed, and hidden for now`
   ruled(checkpoint: Text, weight: Text, reason: Text) | `{checkpoint}: {weight} counts. {reason}`
   accepted(stage: Text, reason: Text)           | `{stage}: accepted the loss. {reason}`
-  deducted(stage: Text, amount: Text, reason: Text) | `{stage}: deducted {amount}. {reason}`
+  deducted(stage: Text, amount: Text, reason: Text) | `{stage}: set a deduction of {amount}. {reason}`
   sold(buyer: Text, price: Text)                | `Sold to {buyer} for {price}`
   received(stage: Text)                         | `{stage}: received the share`
   reassigned(stage: Text, was: Text, now: Text) | `{stage}: moved from {was} to {now}`
