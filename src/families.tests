@@ -30,6 +30,18 @@ test "two families can't have names that read alike" with scenarios {
   })
 }
 
+test "a family's name can't be taken again with an unseen mark, or another usual spelling"
+    with scenarios {
+  play(() => {
+    admin = signed_in("admin")
+    _ = admin.send(Server.families.add("أبو حنا", :washing))
+    for name in ["أبو حنا\u{200f}", "أبو  حنا", "أبو\u{a0}حنا", "ابو حنا"] {
+      expect admin.send(Server.families.add(name, :washing)) fails e
+        and e.message == "Another family has that name."
+    }
+  })
+}
+
 test "a member can't add a family" with scenarios {
   play(() => {
     expect joined("ann").send(Server.families.add("Ann", :sorting)) fails e and e.kind is :forbidden
