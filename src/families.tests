@@ -42,6 +42,54 @@ test "a family's name can't be taken again with an unseen mark, or another usual
   })
 }
 
+const distinct_names: List<Text> = [
+  "أبو حنا", "آل فوزي", "إسحق", "عبد الله", "شحاتة", "شحات", "حنا 2", "حنا 3", "ميلاد مكرم",
+  "Abu Hanna", "Abu Hanin",
+]
+
+// Spaces, marks that aren't drawn, the stroke that stretches a word, and vowel marks.
+const fillers: List<Text> = [
+  " ", "\u{a0}", "\t", "\u{200b}", "\u{200c}", "\u{200f}", "\u{61c}", "\u{202c}", "\u{2069}",
+  "\u{feff}", "\u{640}", "\u{64e}", "\u{651}",
+]
+
+// What one person types for the first, another may type for the second.
+const spellings: List<(Text, Text)> = [
+  ("أ", "ا"), ("إ", "ا"), ("آ", "ا"), ("ي", "ى"), ("ي", "\u{6cc}"), ("ك", "\u{6a9}"), ("ة", "ه"),
+  ("لا", "\u{fefb}"), ("2", "٢"), (" ", ""), ("a", "A"),
+]
+
+type Variation = filled(at: u8, filler: u8) | respelled(spelling: u8)
+
+fn varied(name: Str, variation: Variation) -> Text {
+  match variation {
+    :filled(at, filler) => {
+      start = unicode.first_graphemes(name, Int(at) % (name.char_count() + 1))
+      "{start}{fillers[Int(filler) % fillers.size]}{name[start.size..]}"
+    }
+    :respelled(spelling) => {
+      (usual, other) = spellings[Int(spelling) % spellings.size]
+      name.replace(usual, other)
+    }
+  }
+}
+
+test "however a name is typed, it's taken by that family and by no other" (
+  variations: List<Variation>,
+) {
+  var db = State {}
+  for name in distinct_names {
+    db.families.insert(name, state.Family { name, trade: :washing })
+  }
+
+  for name in distinct_names {
+    var typed = copy name
+    for variation in variations { typed = varied(typed, variation) }
+    expect check_name_is_free(db, "a new family", typed) fails _
+    expect check_name_is_free(db, name, typed) succeeds
+  }
+}
+
 test "a member can't add a family" with scenarios {
   play(() => {
     expect joined("ann").send(Server.families.add("Ann", :sorting)) fails e and e.kind is :forbidden
