@@ -49,5 +49,5 @@ The brief doesn't say, so each of these has a working answer that the owner may 
 - Shares are shown as soon as the pellets sell, and can still change until the payout. Until then the pellet makers or the mediator may correct the sale.
 - The pellet makers' own share counts as received at the payout. The other two families confirm theirs.
 - A lot's families and the mediator can add notes to it at any time, even after it's closed.
-- Two families can't have names that read alike.
+- Two families can't have names that differ only in case, spaces, accents, vowel marks, unseen marks, or the usual Arabic spellings: أ or ا, ي or ى, and ة or ه.
 - The Losses screen goes by the day that a lot was opened, and leaves out canceled lots. It draws a dot for each family's latest 30.

@@ -1,5 +1,6 @@
 // The family workshops.
 import calls { Edit }
+import text_search
 import unicode
 import server/backend { Staff, Tx, User }
 import ../share/stages { Stage }
@@ -53,10 +54,22 @@ export mutation rename(_: Staff, edit db: State, id: Text, name: Edit<FamilyName
 
 // Sorters pick a family by its name, so two that read alike could send a share to the wrong one.
 fn check_name_is_free(db: State, own_id: Str, name: Str) {
-  wanted = unicode.name_key(name)
+  wanted = reading_key(name)
   for row in db.families.all() {
-    if row.key() != own_id and unicode.name_key(row.value().name) == wanted {
+    if row.key() != own_id and reading_key(row.value().name) == wanted {
       fail calls.invalid("Another family has that name.", field: "name")
     }
   }
+}
+
+// `fold` evens out case, accents, vowel marks, digits and most Arabic spellings. Spaces go too,
+// since عبد الله is also written عبدالله, and in Egypt a final ة is often written ه.
+fn reading_key(name: Str) -> Text {
+  var key = ""
+  for letter in text_search.fold(unicode.nfkc(name)).chars {
+    if letter.is_space() or unicode.is_default_ignorable(letter) { continue }
+    key.push_char(if letter == 'ة' { 'ه' } else { letter })
+  }
+
+  key
 }
