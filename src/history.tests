@@ -1,8 +1,10 @@
+import calls { Seen }
 import test_tabs { css }
 import server/scenarios
+import ./lot_record { Sale }
 import ./main { play }
 import ./mediation { ruling_of, settling }
-import ./payouts { releasing, sold_lot }
+import ./payouts { normal_weights, releasing, sold_lot }
 import ./quarter { Quarter, new_family, recording }
 
 with scenarios
@@ -50,5 +52,17 @@ test "another family can't read a lot's history, or write in it" {
     (outsider, _) = new_family("Rizk", :washing, "Nabil")
     expect outsider.send(Server.history.lines(number)) fails e and e.kind is :not_found
     expect outsider.send(Server.history.add_note(number, "Hello")) fails e and e.kind is :not_found
+  })
+}
+
+// U+202E isn't drawn, and has a browser draw the rest of its paragraph backward.
+test "a buyer's name can't turn the price around" with test_tabs {
+  play(() => {
+    quarter = Quarter()
+    number = quarter.weighed_lot(normal_weights)
+    sale = Sale { price: 100.09, buyer: "Nile\u{202e}" }
+    quarter.pellet_maker.send(Server.payouts.sell(number, Seen.of(none), sale))
+    expect quarter.washer.open_tab("/lots/1").texts(css(".history p"))[0]
+      == "Sold to Nile for EGP 100.09"
   })
 }
