@@ -1,7 +1,16 @@
-import calls { Seen }
+import calls { Edit, Seen }
 import test_tabs { css }
-import server/scenarios
-import ./lot_record { Sale }
+import server/scenarios { anonymous, checkpoint }
+import ../share/agreement { Terms, suggested }
+import ../share/amounts { Weight }
+import ../share/checkpoints { Reading }
+import ./account { mailed_code, signed_in }
+import ./families
+import ./lot_record { Ruling, Sale }
+import ./lots { NewLot }
+import ./people
+import ./reset
+import ./terms
 import ./main { play }
 import ./mediation { ruling_of, settling }
 import ./payouts { normal_weights, releasing, sold_lot }
@@ -64,5 +73,66 @@ test "a buyer's name can't turn the price around" with test_tabs {
     quarter.pellet_maker.send(Server.payouts.sell(number, Seen.of(none), sale))
     expect quarter.washer.open_tab("/lots/1").texts(css(".history p"))[0]
       == "Sold to Nile for EGP 100.09"
+  })
+}
+
+// Unicode's embeddings, overrides and isolates.
+const direction_marks = "\u{202a}\u{202b}\u{202c}\u{202d}\u{202e}\u{2066}\u{2067}\u{2068}\u{2069}"
+
+fn has_digit_after_mark(paragraph: Str) -> Bool {
+  var is_marked = false
+  for letter in paragraph.chars {
+    if is_marked and letter.is_digit() { return true }
+    if direction_marks.contains("{letter}") { is_marked = true }
+  }
+
+  false
+}
+
+// Opens lot 1, and puts the marks in every kind of text that someone types.
+fn mark_everything(quarter: Quarter) {
+  (admin, since, text) = (signed_in("admin"), checkpoint(), "Nile{direction_marks}")
+  admin.send(Server.people.invite(text, "mal@example.com", :mediator))
+  anonymous().send(Server.reset.set_password(mailed_code("mal", since), "a-password"))
+  mediator = signed_in("mal")
+  _ = mediator.send(Server.terms.set(Edit.of(suggested, Terms { ..suggested, tolerance: 2 })))
+  for family in admin.send(Server.families.list()) {
+    _ = admin.send(Server.families.rename(family.id, Edit.of(family.name, "{family.name}{text}")))
+  }
+
+  _ = quarter.sorter.send(Server.lots.open(NewLot { ..quarter.new_lot(1000), description: text }))
+  (own, other) = (quarter.family_ids.washing, admin.send(Server.families.add("2{text}", :washing)))
+  mediator.send(Server.lots.reassign(1, :washing, Seen.of(own), other))
+  mediator.send(Server.lots.reassign(1, :washing, Seen.of(other), own))
+  weights: List<Weight> = [1000, 700, 700, 650, 600, 580]
+  for i, reading in Reading.all {
+    if i > 0 {
+      quarter.worker(reading.stage).send(recording(1, reading, weights[i]))
+    }
+  }
+
+  mediator.send(Server.mediation.rule(1, :intake, Seen.of(none), Ruling {
+    weight: 990,
+    reason: text,
+  }))
+
+  loss = quarter.lot(1).stages[0].loss else panic("the loss is known")
+  mediator.send(Server.mediation.settle(1, :sorting, Seen.of(loss), 900, text))
+  mediator.send(Server.payouts.sell(1, Seen.of(none), Sale { price: 1000, buyer: text }))
+  mediator.send(Server.history.add_note(1, text))
+}
+
+// A <bdi> isn't enough, since U+2069 ends it early.
+test "nothing that someone types can reorder a figure or a date beside it" with test_tabs {
+  language = each("en", "ar")
+  play(() => {
+    quarter = Quarter()
+    mark_everything(quarter)
+    for path in ["/lots/1", "/", "/lots", "/losses", "/money", "/terms"] {
+      tab = quarter.mediator.open_tab("{path}?lang={language}")
+      paragraphs = tab.texts(css("h1, h2, h3, p, small, dt, dd, td"))
+      expect paragraphs.any(it => it.contains("Nile"))
+      expect paragraphs.filter(it => has_digit_after_mark(it)) == []
+    }
   })
 }
