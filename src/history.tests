@@ -130,7 +130,7 @@ test "nothing that someone types can reorder a figure or a date beside it" with 
     mark_everything(quarter)
     for path in ["/lots/1", "/", "/lots", "/losses", "/money", "/terms"] {
       tab = quarter.mediator.open_tab("{path}?lang={language}")
-      paragraphs = tab.texts(css("h1, h2, h3, p, small, dt, dd, td"))
+      paragraphs = tab.texts(css("h1, h2, h3, p, small, dt, dd, td, .lot-card span"))
       expect paragraphs.any(it => it.contains("Nile"))
       expect paragraphs.filter(it => has_digit_after_mark(it)) == []
     }

@@ -8,7 +8,7 @@ import ../../src/families { Family }
 import ./layout { Field }
 import ./parts { FormButtons, FormDialog, StageCard }
 import ./shell { Shell }
-import ./words { stage_name }
+import ./words { stage_name, unmarked }
 
 view FamiliesScreen() at "/families" in Shell {
   live all = await Server.families.list()
@@ -50,7 +50,7 @@ view FamilyRow(family: Family) {
           if family.members.is_empty() {
             translate("Nobody yet")
           } else {
-            locale.list(family.members)
+            locale.list(family.members.map(name => unmarked(name)))
           }
         }
       </small>

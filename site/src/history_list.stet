@@ -4,7 +4,7 @@ import messages { translate }
 import ../../src/history { Line }
 import ../../src/lot_record { Event }
 import ./figures { kilos, pounds }
-import ./words { checkpoint_name, stage_name }
+import ./words { checkpoint_name, stage_name, unmarked }
 
 pub view HistoryList(number: Int, lines: [Line]) {
   <form
@@ -33,7 +33,7 @@ pub view HistoryList(number: Int, lines: [Line]) {
             :whole(event) => <p>{sentence(event)}</p>
             :sealed(reading) => <p>{say(:sealed(checkpoint_name(reading.checkpoint)))}</p>
           }
-          <small><bdi>{line.author}</bdi>" – {locale.date_time(line.at)}"</small>
+          <small><bdi>{unmarked(line.author)}</bdi>" – {locale.date_time(line.at)}"</small>
         </div>
       </li>
     }
@@ -47,10 +47,10 @@ fn sentence(event: Event) -> Text {
       say(:ruled(checkpoint_name(checkpoint), kilos(ruling.weight), ruling.reason))
     :settled(stage, it) if it.deduction == 0 => say(:accepted(stage_name(stage), it.reason))
     :settled(stage, it) => say(:deducted(stage_name(stage), pounds(it.deduction), it.reason))
-    :sold(sale) => say(:sold(sale.buyer, pounds(sale.price)))
+    :sold(sale) => say(:sold(unmarked(sale.buyer), pounds(sale.price)))
     :paid_out => translate("Released the payout")
     :received(stage) => say(:received(stage_name(stage)))
-    :reassigned(stage, was, now) => say(:reassigned(stage_name(stage), was, now))
+    :reassigned(stage, was, now) => say(:reassigned(stage_name(stage), unmarked(was), now))
     :canceled(reason) => say(:canceled(reason))
     :noted(text) => text
   }

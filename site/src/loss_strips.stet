@@ -7,6 +7,7 @@ import ../../share/stages { Stage }
 import ../../src/report { FamilyLosses }
 import ./figures { change_summary, loss_summary, lot_title, normal_range, percent }
 import ./parts { StageCard }
+import ./words { unmarked }
 
 pub view LossStrips(families: [FamilyLosses], terms: Terms) {
   <p class="muted">
@@ -60,7 +61,7 @@ view Strip(family: FamilyLosses, axis: Axis, terms: StageTerms) {
 
   <div class="strip">
     <p>
-      <strong>{family.name}</strong>" "
+      <strong>{unmarked(family.name)}</strong>" "
       <span>{change_summary(family.weight_in, family.weight_out)}</span>
     </p>
     <div class="line">

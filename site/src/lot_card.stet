@@ -3,7 +3,7 @@ import messages { translate }
 import ../../src/lot_view { LotView, StageView }
 import ./figures { kilos, lot_title }
 import ./parts { StatusBadge }
-import ./words { plastic_code }
+import ./words { plastic_code, unmarked }
 
 // Returns what the lot is waiting for the reader to do, if anything.
 pub fn next_task(lot: LotView) -> Text? {
@@ -33,7 +33,7 @@ pub view LotCard(lot: LotView) {
     </div>
     <div class="line">
       <span class="muted">
-        <bdi>{lot.description}</bdi>" – "<bdi>{plastic_code(lot.plastic)}</bdi>
+        <bdi>{unmarked(lot.description)}</bdi>" – "<bdi>{plastic_code(lot.plastic)}</bdi>
       </span>
       if @weight is some(latest) { <strong class="amount">{kilos(latest)}</strong> }
     </div>

@@ -14,7 +14,7 @@ import ./share_list { ShareList }
 import ./shell { Shell }
 import ./waterfall { Waterfall, lot_bars }
 import ./weighing_cards { WeighingCards }
-import ./words { plastic_code }
+import ./words { plastic_code, unmarked }
 
 view LotScreen(number: Int) at "/lots/{number}" in Shell {
   live lot = await Server.lots.one(number)
@@ -25,7 +25,7 @@ view LotScreen(number: Int) at "/lots/{number}" in Shell {
     <hgroup>
       <h1>{lot_title(number)}</h1>
       <p>
-        <bdi>{@lot.description}</bdi>
+        <bdi>{unmarked(@lot.description)}</bdi>
         " – "
         <bdi>{plastic_code(@lot.plastic)}</bdi>
         " – {locale.moment_date(@lot.opened_at)}"

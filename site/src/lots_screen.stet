@@ -8,7 +8,7 @@ import ../../src/lot_view { Status }
 import ./figures { kilos, lot_title, pounds }
 import ./parts { StatusBadge }
 import ./shell { Shell }
-import ./words { status_name }
+import ./words { status_name, unmarked }
 
 view LotsScreen(
   edit search: Text = "",
@@ -86,7 +86,7 @@ view Cell(row: Row, field: Text) {
       <small>{locale.moment_date(row.opened_at)}</small>
     </div>
     "description" => <div class="two-lines">
-      <bdi>{row.description}</bdi><small>{row.families.join(" – ")}</small>
+      <bdi>{row.description}</bdi><small>{unmarked(row.families.join(" – "))}</small>
     </div>
     "weight_in" => <Figure text={row.weight_in.map(it => kilos(it))}/>
     "pellets" => <Figure text={row.pellets.map(it => kilos(it))}/>

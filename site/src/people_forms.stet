@@ -6,7 +6,7 @@ import ../../src/people { Person }
 import ../../src/roles { Role }
 import ./layout { Field }
 import ./parts { FormButtons, FormDialog }
-import ./words { role_name, stage_name }
+import ./words { role_name, stage_name, unmarked }
 
 pub view InviteDialog(workshops: [Family], is_admin: Bool, on.close) {
   <FormDialog title={translate("Invite someone")} on.close={on.close()}>
@@ -71,7 +71,7 @@ pub view PlaceDialog(person: Person, workshops: [Family], on.close) {
 view FamilyOptions(workshops: [Family]) {
   <option value="">{translate("No family")}</option>
   for family in workshops {
-    <option value={family.id}>"{family.name} ({stage_name(family.trade)})"</option>
+    <option value={family.id}>"{unmarked(family.name)} ({stage_name(family.trade)})"</option>
   }
 }
 

@@ -5,7 +5,7 @@ import messages { translate }
 import ../../src/lot_view { CheckpointView, LossView, LotView, StageView }
 import ./figures { kilos, loss_summary, normal_range, percent }
 import ./mediation_forms { RulingButton, SettleButton }
-import ./words { checkpoint_name, stage_name }
+import ./words { checkpoint_name, stage_name, unmarked }
 
 pub view Questions(lot: LotView) {
   if lot.status is not :held { return }
@@ -26,7 +26,7 @@ pub view Questions(lot: LotView) {
 
 view Dispute(lot: LotView, point: CheckpointView) {
   live claims =
-    point.readings.filter_map(it => some(say(:weighed(it.family, kilos(try it.weight)))))
+    point.readings.filter_map(it => some(say(:weighed(unmarked(it.family), kilos(try it.weight)))))
 
   <li>
     <div>

@@ -10,6 +10,7 @@ import ../../src/terms { Edition }
 import ./figures { normal_range, percent }
 import ./parts { FormButtons, NumberField, StageCard }
 import ./shell { Shell }
+import ./words { unmarked }
 
 view TermsScreen() at "/terms" in Shell {
   live editions = await Server.terms.editions()
@@ -62,7 +63,7 @@ view EditionCards(edition: Edition) {
     }
   </div>
   <p>{say(:tolerance(percent(edition.terms.tolerance)))}</p>
-  <p class="muted">{say(:set_by(edition.set_by, locale.moment_date(edition.set_at)))}</p>
+  <p class="muted">{say(:set_by(unmarked(edition.set_by), locale.moment_date(edition.set_at)))}</p>
 }
 
 view TermsForm(current: Terms, on.close) {

@@ -46,3 +46,15 @@ pub fn status_name(status: Status) -> Text {
 
 // These codes are stamped on the plastic itself, so they're the same in every language.
 pub fn plastic_code(plastic: Plastic) -> Text { plastic.name.upper_ascii() }
+
+// For typed text that has more after it in its paragraph. An unseen direction mark in it could have
+// the rest drawn backward, so that 100.09 reads 90.001. Such a mark can get out of a <bdi> too.
+pub fn unmarked(typed: Str) -> Text {
+  var text = ""
+  for letter in typed.chars {
+    if letter is '\u{202a}'..='\u{202e}' | '\u{2066}'..='\u{2069}' { continue }
+    text.push_char(letter)
+  }
+
+  text
+}
