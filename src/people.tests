@@ -145,3 +145,10 @@ test "if someone is placed and promoted at once, only one of the two happens" wi
     expect statuses.sorted() == [200, 400] and has_no_mediator_in_a_family(admin)
   })
 }
+
+test "a member who opens the mediator's screen is refused in Arabic" with scenarios, test_tabs {
+  play(() => {
+    tab = joined("ann").open_tab("/families/people?lang=ar")
+    expect tab.texts(css("h1")) == ["ليس مسموحًا لك بذلك."]
+  })
+}
