@@ -152,3 +152,33 @@ test "a member who opens the mediator's screen is refused in Arabic" with scenar
     expect tab.texts(css("h1")) == ["ليس مسموحًا لك بذلك."]
   })
 }
+
+const arabic_catalog: Str = embed "../site/catalogs/ar.json"
+
+// `stet build` doesn't list all of the library's refusals for translation.
+test "each way that a change to an account is refused has its Arabic" with scenarios {
+  play(() => {
+    (admin, (mediator, _), (member, member_id)) =
+      (signed_in("admin"), invited("ann", :mediator), invited("bo"))
+    var refusals = List<Text>()
+    for client in [copy admin, mediator, member, anonymous()] {
+      for id in [id_of(admin, "admin"), copy member_id, "gone"] {
+        for call in [
+          Server.people.withdraw(id),
+          Server.people.set_role(id, :member),
+          Server.people.set_disabled(id, false),
+        ] {
+          client.send(call) catch e { refusals.push(e.message) }
+        }
+      }
+
+      for email in ["bo@example.com", "not..valid@example.com"] {
+        client.send(Server.people.invite("Cy", email, :member)) catch e { refusals.push(e.message) }
+      }
+    }
+
+    expect refusals.size > 30
+    untranslated = Set.of(refusals.filter(it => not arabic_catalog.contains("\"text: {it}\"")))
+    expect untranslated == Set()
+  })
+}
