@@ -259,6 +259,7 @@
   "text: Still to be handed over": "مبالغ لم تُسلّم بعد",
   "text: Terms": "الاتفاق",
   "text: That account has been disabled.": "هذا الحساب موقوف.",
+  "text: That account may be in use, so it can't be withdrawn.": "ربما يكون هذا الحساب مستخدمًا، فلا يمكن سحب دعوته.",
   "text: That account needs a code to sign in, and this page can't take one.": "يحتاج هذا الحساب إلى رمز للدخول، وهذه الصفحة لا تستقبله.",
   "text: That changed just as you pressed it, so nothing was done. Please check it and press again.": "تغيّر هذا لحظة ضغطك، فلم يُنفّذ شيء. راجعه واضغط مرة أخرى.",
   "text: That code is wrong or has expired.": "الرمز خاطئ أو انتهت صلاحيته.",
@@ -311,6 +312,7 @@
   "text: There have been too many tries. Please wait a while, and try again.": "المحاولات كثيرة. انتظر قليلًا ثم حاول مرة أخرى.",
   "text: There's no such lot in your book.": "هذه الشحنة ليست في دفترك.",
   "text: There's nothing at this address.": "لا شيء في هذا العنوان.",
+  "text: There's nothing here.": "لا شيء هنا.",
   "text: These shares can still change until the payout.": "قد تتغير هذه الأنصبة قبل الصرف.",
   "text: This browser is too old for this page, so parts of it may not work.": "هذا المتصفح قديم، وقد لا تعمل بعض أجزاء الصفحة.",
   "text: This changed to “{text}” while you were editing.": "تغيّر هذا إلى «{text}» أثناء تعديلك.",
@@ -369,6 +371,7 @@
   "text: Yes, release it": "نعم، اعتمده",
   "text: You aren't allowed to do that.": "ليس مسموحًا لك بذلك.",
   "text: You don't have enough storage left for that.": "لم تبق لديك مساحة كافية لذلك.",
+  "text: You don't have permission to do that.": "ليس مسموحًا لك بذلك.",
   "text: You need an invitation to join.": "تحتاج إلى دعوة للانضمام.",
   "text: You sign in with your organization's account, so you can't add another way to sign in.": "أنت تدخل بحساب مؤسستك، فلا يمكنك إضافة طريقة أخرى للدخول.",
   "text: You won't be able to change it afterward.": "لن تستطيع تغييره بعد ذلك.",
