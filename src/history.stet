@@ -1,6 +1,7 @@
 // A lot's history, and the notes that its families and the mediator add to it.
 import server/backend { Tx, User }
 import ../share/checkpoints { Reading }
+import ../share/stages { Stage }
 import ./access
 import ./account
 import ./book
@@ -32,6 +33,15 @@ fn told(actor: Actor, lot: Lot, event: Event) -> Told {
 
 export mutation add_note(user: User, edit db: State, edit tx: Tx, number: Int, text: Remark) {
   claim if succeeds { book.is_fair_edit(old db, db, user, tx, number) }
+
+  // A note changes nothing in the lot, so none of its rules would stop an outsider's.
+  claim if succeeds and (old db).saved_lot(number) is some(saved) {
+    match (old db).actor(user.id, user.role) {
+      :mediator => true
+      :family(id) => any stage: Stage { saved.families.at(stage) == id }
+      :newcomer => false
+    }
+  }
 
   lot = access.lot(db, access.insider(db, user), number)
   book.save(edit db, tx, number, lot, :noted(text))

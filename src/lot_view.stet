@@ -145,6 +145,13 @@ pub fn of_loss(lot: Lot, stage: Stage) -> LossView? {
 }
 
 pub fn proceeds(lot: Lot) -> Proceeds? {
+  // The shares that are shown are those that were paid, or until then those that are due.
+  claim result?.shares == match lot.outcome {
+    :open => shares.due(lot)
+    :paid(saved) => if lot.sale is none { none } else { some(saved) }
+    :canceled(_) => none
+  }
+
   sale = try lot.sale
   amounts = match lot.outcome {
     :open => try shares.due(lot)
