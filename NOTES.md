@@ -3,7 +3,11 @@
 ## Open questions
 The brief doesn't say, so each of these has a working answer that the owner may want to change.
 
-- **What if a family never records its weight?** The lot waits. The mediator can give a stage that hasn't begun to another family, or cancel the lot, but can't weigh in a family's place.
+- **Can a mediator get into a family by a second account?** Yes, and that gets round rule 1. They can invite their own other address under a member's name, and change that family's weight while it's waiting. The history shows only the name, so it looks like that member's doing. They can also move one person from family to family, who then weighs both sides of a handover. The other way is for a family to approve who joins it.
+- **Can the mediator overrule two weights that agree?** Yes, with any figure, since both may be slips. But that can turn a normal loss into an unusual one, and so let the mediator deduct that family's whole share. The other way is to ask both families first.
+- **Can a lot be canceled after it has sold?** Yes, since it may have been entered twice. Its shares then leave every total, and nothing says that the pellet makers owe anyone. The other way is to refuse that.
+- **Who checks the first weight, the last, and the price?** Nobody but the mediator. One family enters each, and the sorters can still correct the first to suit what they handed over, until the washers' weight is in too. The history shows each correction. The other way is a second person's word for each.
+- **What if a family never records its weight?** The lot waits. The mediator can give a stage that hasn't begun to another family, or cancel the lot, but can't weigh in a family's place. So a family that takes a lot in and never weighs it out leaves the earlier families unpaid. The other way is to let the mediator rule without that weight.
 - **Can one family do two stages?** No. A family has one trade, so every handover is between two families.
 - **Can someone who has left a family mediate its lots?** Yes. An admin can take them out and then make them a mediator, and the book doesn't remember where they were.
 - **Is a loss that's too small unusual?** Yes. Wet or padded plastic looks like that, so it's questioned too, and so is a gain.
@@ -43,11 +47,11 @@ The brief doesn't say, so each of these has a working answer that the owner may 
 - Two weights agree if they differ by no more than the terms' tolerance, as a part of the larger. The weight that counts is then halfway between them, rounded down.
 - A family may correct its own weight until a loss has been worked out from it, or the other family's is in. After that only the mediator can say which weight counts, and the recorded ones stay beside it.
 - A loss that's exactly on a limit of its range is normal.
-- A settlement and its deduction count only while the stage's weights are those that the mediator saw. If one changes, the loss is judged afresh.
+- A settlement and its deduction count only while the stage's weights are those that the mediator saw. If one changes, the loss is judged afresh. If it's changed back before the loss is settled again, they count again.
 - In settling a loss, the mediator may deduct an amount from that family's share. No more than the share is taken, and the other two families get half each. Once the lot has sold, it shows what's really taken, and its history keeps the amount that the mediator set.
 - An odd piastre goes to the family that's earlier in the chain.
 - Shares are shown as soon as the pellets sell, and can still change until the payout. Until then the pellet makers or the mediator may correct the sale.
-- The pellet makers' own share counts as received at the payout. The other two families confirm theirs.
+- The pellet makers' own share counts as received at the payout. The other two families confirm theirs, even if it's zero.
 - A lot's families and the mediator can add notes to it at any time, even after it's closed.
 - Two families can't have names that differ only in case, spaces, accents, vowel marks, unseen marks, or the usual Arabic spellings: أ or ا, ي or ى, and ة or ه.
 - The Losses screen goes by the day that a lot was opened, and leaves out canceled lots. It draws a dot for each family's latest 30.

@@ -28,6 +28,8 @@ These are proved of the queries and mutations themselves:
 
 - **A waiting weight stays hidden** (src/secrecy.stet and src/secrecy_refusals.stet). Until the other family's is in, neither the figure nor any that it corrected makes a difference to what anyone outside that family is sent: a lot, its history, a list, a total, the report or a refusal. That holds at both handovers, whoever weighs first. A new export can't read a lot until it's listed in src/main.stet, and adding it to the proof is up to whoever lists it.
 - **A lot can move on** (src/progress.stet). A family's weight isn't refused when it's their turn, nor the pellet makers' sale once the pellets are weighed, nor the payout of a sold lot that has nothing to settle. The shares that are saved are those that the mediator was shown.
+- **A lot shows its real shares:** those that are due, and after the payout those that were paid.
+- **Only a mediator or one of a lot's families adds a note to it.**
 
 It's also proved that the two functions that read a saved lot and its history do so only for a mediator or one of its three families.
 
@@ -35,6 +37,7 @@ It's also proved that the two functions that read a saved lot and its history do
 
 - They take Stet's store and sign-in on trust, and end at the server's reply. They say nothing of a call that panics, or of how long one takes.
 - They cover the changes that this release makes. Of lots that were saved earlier, only the families' trades are checked, as the server starts.
+- They go by the weights that count. The mediator may overrule even two that agree, and so make a loss normal or unusual.
 - They go by who is in a family now. Someone who is moved to another family, or leaves and is made a mediator, still knows what they knew.
 
 ## What's checked as each change is saved, but not proved
@@ -47,6 +50,7 @@ It's also proved that the two functions that read a saved lot and its history do
 - That each query asks for a lot as the person who called it, so that a family that isn't on a lot learns nothing of it. That only mediators see email addresses.
 - That no mutation copies a waiting weight to somewhere that's shown.
 - That the other valid requests are accepted: opening a lot, a correction, a ruling, a settlement, a receipt, and those about people, families and terms.
+- That two families' names don't read alike.
 - Everything on the page, including the charts, and that the totals over many lots are right.
 - Screens that are out of date, people acting at once, lost replies, crashes and restarts.
 
@@ -54,7 +58,7 @@ No native speaker has checked the Arabic, and mail is only in English.
 
 ## Whom you trust
 
-A mediator decides who is in each family, and so could place a second account of their own in one. Each line of a lot's history names its author. Any admin can demote or disable the others.
+A mediator decides who is in each family, and so could place a second account of their own in one. Each line of a lot's history shows its author's name, but two accounts can have the same name. Any admin can demote or disable the others.
 
 ## The code
 
