@@ -28,7 +28,7 @@ These are proved of the queries and mutations themselves:
 
 - **A waiting weight stays hidden** (src/secrecy.stet and src/secrecy_refusals.stet). Until the other family's is in, neither the figure nor any that it corrected makes a difference to what anyone outside that family is sent: a lot, its history, a list, a total, the report or a refusal. That holds at both handovers, whoever weighs first. A new export can't read a lot until it's listed in src/main.stet, and adding it to the proof is up to whoever lists it.
 - **A lot can move on** (src/progress.stet). A family's weight isn't refused when it's their turn, nor the pellet makers' sale once the pellets are weighed, nor the payout of a sold lot that has nothing to settle. The shares that are saved are those that the mediator was shown.
-- **A lot shows its real shares:** those that are due, and after the payout those that were paid.
+- **The shares that the server works out for a screen** are those that are due, and after the payout those that were paid. Passing them on to each screen and total is only tested.
 - **Only a mediator or one of a lot's families adds a note to it.**
 
 It's also proved that the two functions that read a saved lot and its history do so only for a mediator or one of its three families.
