@@ -3,10 +3,12 @@ import test_tabs { BrowserTab, css }
 import server/scenarios { anonymous, wait }
 import ../share/agreement { Terms, suggested }
 import ./account { joined }
+import ./history
 import ./main { play }
 import ./payouts { normal_weights, releasing, sold_lot }
 import ./people { id_of }
 import ./quarter { Quarter, new_family, recording }
+import ./shares { three }
 import ./terms
 
 with scenarios
@@ -118,6 +120,32 @@ test "a mediator cancels a lot, which can then never be paid out" with test_tabs
       and tab.count(css(".amount")) == 0
     expect quarter.mediator.send(releasing(quarter, number)) fails e
       and e.message == "This lot has been canceled."
+  })
+}
+
+test "a sold lot can't be canceled, and is still paid out" with test_tabs {
+  play(() => {
+    quarter = Quarter()
+    (sold, unsold) =
+      (sold_lot(quarter, normal_weights, 10_000), quarter.weighed_lot(normal_weights))
+    lines = quarter.mediator.send(Server.history.lines(sold))
+
+    // The second screen was drawn before the sale.
+    for seen in [quarter.lot(sold).proceeds.map(it => it.sale), none] {
+      expect quarter.mediator.send(Server.lots.cancel(sold, Seen.of(seen), "Entered twice")) fails e
+        and e.message
+          == "This lot has sold, so it can't be canceled. Its shares have to be paid out."
+    }
+
+    expect quarter.mediator.send(Server.history.lines(sold)) == lines
+    tab = quarter.mediator.open_tab("/lots/{sold}")
+    expect not tab.is_visible("More") and tab.is_visible("Correct the sale")
+    quarter.mediator.send(releasing(quarter, sold))
+    expect quarter.lot(sold).status is :paid
+    expect quarter.lot(sold).proceeds?.shares == three(4000, 2500, 3500)
+
+    quarter.mediator.send(Server.lots.cancel(unsold, Seen.of(none), "Entered twice"))
+    expect quarter.lot(unsold).status is :canceled
   })
 }
 
