@@ -34,6 +34,7 @@ pub fn Change.broken_rule(self, actor: Actor) -> Literal? {
   if not @pays_what_is_due() { return "each family is paid what it's due" }
   if not @settles_only_unusual() { return "only an unusual loss is settled" }
   if not @stays_closed() { return "a closed lot never changes" }
+  if not @keeps_what_is_owed() { return "a sold lot stays sold, and open until it's paid out" }
   if not @is_own_receipt(actor) { return "only its own family confirms a share" }
   if not @weighs_in_order() { return "a lot is weighed in order" }
   if @was.terms != @now.terms { return "a lot keeps its terms" }
@@ -123,6 +124,12 @@ fn Change.settles_only_unusual(self) -> Bool {
 
 fn Change.stays_closed(self) -> Bool {
   @was.outcome is :open or @now == Lot { ..@was, has_received: @now.has_received }
+}
+
+// Otherwise the pellet makers would hold money that the book says nobody is owed.
+fn Change.keeps_what_is_owed(self) -> Bool {
+  if @now.sale is none { return @was.sale is none }
+  @now.outcome == @was.outcome or @now.outcome is :paid(_)
 }
 
 fn Change.is_own_receipt(self, actor: Actor) -> Bool {

@@ -255,6 +255,17 @@ test "a closed lot never changes" {
   expect broken_by("mediator", paid_lot(), it => { it.sale = none }) == rule
 }
 
+test "a sold lot stays sold, and open until it's paid out" {
+  lot = sold([1000, 900, 900, 830, 830, 800])
+  rule = "a sold lot stays sold, and open until it's paid out"
+  expect broken_by("mediator", lot, it => { it.outcome = :canceled("Entered twice") }) == rule
+  expect broken_by(each("mediator", "pelleting"), lot, it => { it.sale = none }) == rule
+
+  // An earlier release could cancel a sold lot, and its families may still write about it.
+  canceled = Lot { ..lot, outcome: :canceled("Entered twice") }
+  expect broken_by("washing", canceled, told: :noted("Where's our share?"), _ => {}) is none
+}
+
 test "only its own family confirms a share" {
   other = each("pelleting", "mediator")
   expect broken_by("washing", paid_lot(), it => { it.has_received.washing = true }) is none
