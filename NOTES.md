@@ -5,7 +5,6 @@ The brief doesn't say, so each of these has a working answer that the owner may 
 
 - **Can a mediator get into a family by a second account?** Yes, and that gets round rule 1. They can invite their own other address under a member's name, and change that family's weight while it's waiting. The history shows only the name, so it looks like that member's doing. They can also move one person from family to family, who then weighs both sides of a handover. The other way is for a family to approve who joins it.
 - **Can the mediator overrule two weights that agree?** Yes, with any figure, since both may be slips. But that can turn a normal loss into an unusual one, and so let the mediator deduct that family's whole share. The other way is to ask both families first.
-- **Can a lot be canceled after it has sold?** Yes, since it may have been entered twice. Its shares then leave every total, and nothing says that the pellet makers owe anyone. The other way is to refuse that.
 - **Who checks the first weight, the last, and the price?** Nobody but the mediator. One family enters each, and the sorters can still correct the first to suit what they handed over, until the washers' weight is in too. The history shows each correction. The other way is a second person's word for each.
 - **What if a family never records its weight?** The lot waits. The mediator can give a stage that hasn't begun to another family, or cancel the lot, but can't weigh in a family's place. So a family that takes a lot in and never weighs it out leaves the earlier families unpaid. The other way is to let the mediator rule without that weight.
 - **Can one family do two stages?** No. A family has one trade, so every handover is between two families.
@@ -31,6 +30,7 @@ The brief doesn't say, so each of these has a working answer that the owner may 
 11. My family is paid its agreed share. Only a deduction for an unusual loss of ours can lower it.
 12. A lot is opened under the terms that a mediator set last, and each of its stages is done by a family of that trade.
 13. A mediator belongs to no family.
+14. Once a lot has sold, the only way to close it is to pay it out.
 
 ### Who may see and do what
 | Who | Sees | Does |
@@ -51,6 +51,7 @@ The brief doesn't say, so each of these has a working answer that the owner may 
 - In settling a loss, the mediator may deduct an amount from that family's share. No more than the share is taken, and the other two families get half each. Once the lot has sold, it shows what's really taken, and its history keeps the amount that the mediator set.
 - An odd piastre goes to the family that's earlier in the chain.
 - Shares are shown as soon as the pellets sell, and can still change until the payout. Until then the pellet makers or the mediator may correct the sale.
+- A lot that an earlier release canceled after its sale stays canceled, and is in no total.
 - The pellet makers' own share counts as received at the payout. The other two families confirm theirs, even if it's zero.
 - A lot's families and the mediator can add notes to it at any time, even after it's closed.
 - Two families can't have names that differ only in case, spaces, accents, vowel marks, unseen marks, or the usual Arabic spellings: أ or ا, ي or ى, and ة or ه.

@@ -21,6 +21,7 @@ These are proved for every mutation, and checked again as each change is saved:
 - Only its own sorters open a lot, and under the latest terms that a mediator set. Each stage goes to a family of that trade, and a family's trade never changes, so none is on both sides of a handover.
 - Only a mediator sets the terms, places people in families, settles, reassigns, cancels or pays out. Only a mediator or the lot's pellet makers record its sale, and only a family confirms its own share, after the payout.
 - A mediator is never placed in a family. Nobody who is in one settles, reassigns, cancels or pays out, whatever their role.
+- A lot that has sold can't be canceled or lose its sale, so only a payout closes it.
 - A lot keeps its terms, and every family that has weighed it. Once it's paid out or canceled, only its receipts and its history can change.
 - Each change to a lot adds one line to the end of its history, which has its real author and time, and tells all of that change and nothing else. No line is changed or removed.
 

@@ -43,7 +43,7 @@ pub fn refusal(lot: Lot, action: Action) -> CallError? {
     :sell => sale_refusal(lot)
     :pay_out => payout_refusal(lot)
     :reassign(stage) => reassigning_refusal(lot, stage)
-    :cancel => none
+    :cancel => canceling_refusal(lot)
   }
 }
 
@@ -91,4 +91,9 @@ fn receipt_refusal(lot: Lot, stage: Stage) -> CallError? {
 fn reassigning_refusal(lot: Lot, stage: Stage) -> CallError? {
   has_begun = Reading.all.any(it => it.stage == stage and lot.weights.at(it) is not none)
   if has_begun { calls.invalid("That family has already weighed this lot.") } else { none }
+}
+
+fn canceling_refusal(lot: Lot) -> CallError? {
+  if lot.sale is none { return none }
+  calls.invalid("This lot has sold, so it can't be canceled. Its shares have to be paid out.")
 }

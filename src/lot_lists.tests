@@ -10,7 +10,7 @@ import ./quarter { Quarter, new_family }
 with scenarios, test_tabs
 
 // Lot 1 is paid out and only the sorters have confirmed, 2 is sold, 3 is sold but held, 4 is for
-// sale, 5 is sold but canceled, and 6 is waiting for the washers' first weight.
+// sale, 5 is weighed but canceled, and 6 is waiting for the washers' first weight.
 pub fn busy_quarter() -> Quarter {
   quarter = Quarter()
   quarter.mediator.send(releasing(quarter, sold_lot(quarter, normal_weights, 20_000)))
@@ -18,9 +18,8 @@ pub fn busy_quarter() -> Quarter {
   _ = sold_lot(quarter, [500, 450, 450, 420, 420, 400], 9000)
   _ = sold_lot(quarter, [2000, 1800, 1800, 1400, 1400, 1350], 30_000)
   _ = quarter.weighed_lot([100, 88, 88, 80, 80, 78])
-  canceled = sold_lot(quarter, normal_weights, 777)
-  seen = Seen.of(quarter.lot(canceled).proceeds.map(it => it.sale))
-  quarter.mediator.send(Server.lots.cancel(canceled, seen, "Entered twice"))
+  canceled = quarter.weighed_lot(normal_weights)
+  quarter.mediator.send(Server.lots.cancel(canceled, Seen.of(none), "Entered twice"))
   _ = quarter.weighed_lot([700, 630])
   quarter
 }

@@ -68,7 +68,7 @@ export mutation reassign(
   book.save(edit db, tx, number, lot, :reassigned(stage, previous, families.name_of(db, family_id)))
 }
 
-// `seen` stops a lot from being canceled by someone who doesn't know that it has just sold.
+// A lot that has sold is refused for that reason, whether or not the sale was `seen`.
 export mutation cancel(
   user: User,
   edit db: State,

@@ -5,9 +5,9 @@ import ../share/agreement { Terms, suggested }
 import ./account { joined }
 import ./history
 import ./main { play }
-import ./payouts { normal_weights, releasing, sold_lot }
+import ./payouts { normal_weights, releasing, selling, sold_lot }
 import ./people { id_of }
-import ./quarter { Quarter, new_family, recording }
+import ./quarter { Quarter, new_family, race, recording }
 import ./shares { three }
 import ./terms
 
@@ -106,10 +106,9 @@ test "a mediator gives a stage to another family, but not once it has begun" wit
 test "a mediator cancels a lot, which can then never be paid out" with test_tabs {
   play(() => {
     quarter = Quarter()
-    number = sold_lot(quarter, normal_weights, 100)
-    unaware_of_sale = Server.lots.cancel(number, Seen.of(none), "No buyer")
-    expect quarter.sorter.send(unaware_of_sale) fails e and e.kind is :forbidden
-    expect quarter.mediator.send(unaware_of_sale) fails e and e.code == "changed_elsewhere"
+    number = quarter.weighed_lot(normal_weights)
+    canceling = Server.lots.cancel(number, Seen.of(none), "No buyer")
+    expect quarter.sorter.send(canceling) fails e and e.kind is :forbidden
 
     tab = quarter.mediator.open_tab("/lots/1")
     tab.click("More")
@@ -118,8 +117,9 @@ test "a mediator cancels a lot, which can then never be paid out" with test_tabs
     tab.click("Yes, cancel it")
     expect tab.is_visible("Canceled the lot. It was entered twice")
       and tab.count(css(".amount")) == 0
-    expect quarter.mediator.send(releasing(quarter, number)) fails e
-      and e.message == "This lot has been canceled."
+    for call in [selling(number, 100), releasing(quarter, number)] {
+      expect quarter.mediator.send(call) fails e and e.message == "This lot has been canceled."
+    }
   })
 }
 
@@ -146,6 +146,21 @@ test "a sold lot can't be canceled, and is still paid out" with test_tabs {
 
     quarter.mediator.send(Server.lots.cancel(unsold, Seen.of(none), "Entered twice"))
     expect quarter.lot(unsold).status is :canceled
+  })
+}
+
+test "if a lot is canceled as it sells, only one of the two happens" {
+  delays = [each(0, 1, 50), each(0, 1, 50)]
+  play(() => {
+    quarter = Quarter()
+    number = quarter.weighed_lot(normal_weights)
+    attempts = [
+      (copy quarter.pellet_maker, selling(number, 10_000)),
+      (copy quarter.mediator, Server.lots.cancel(number, Seen.of(none), "No buyer")),
+    ]
+    saved = simulate(only: [], () => race(attempts, delays))
+    expect saved[0] != saved[1]
+    expect quarter.lot(number).status == if saved[0] { :sold } else { :canceled }
   })
 }
 
