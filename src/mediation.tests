@@ -88,6 +88,41 @@ test "a mediator can't rule before both have weighed, or deduct for a normal los
   })
 }
 
+const agreed = "The two families' weights agree, so the mediator can't change the one that counts."
+
+test "a mediator can't overrule two weights that agree, even if they only just do" with test_tabs {
+  play(() => {
+    quarter = Quarter()
+    number = quarter.weighed_lot([1000, 900, 891, 830, 830, 800])
+    for handover in [Checkpoint.to_washers, :to_pellet_makers] {
+      expect quarter.mediator.send(ruling_of(number, handover, 700)) fails e and e.message == agreed
+    }
+
+    tab = quarter.mediator.open_tab("/lots/{number}")
+    expect tab.texts(css(".checkpoint:has(button) h3")) == ["Before sorting", "Finished pellets"]
+    quarter.mediator.send(ruling_of(number, :intake, 1010))
+    quarter.mediator.send(ruling_of(number, :pellets, 790))
+    tab.reload()
+    expect tab.texts(css(".counted")) == ["1,010 kg", "895.5 kg", "830 kg", "790 kg"]
+  })
+}
+
+test "a mediator rules on two weights that only just disagree, and can change that" with test_tabs {
+  play(() => {
+    quarter = Quarter()
+    number = quarter.weighed_lot([1000, 900, 890.9])
+    quarter.mediator.send(ruling_of(number, :to_washers, 895))
+    quarter.mediator.send(ruling_of(number, :intake, 1010))
+    tab = quarter.mediator.open_tab("/lots/{number}")
+    expect tab.texts(css(".counted")) == ["1,010 kg", "895 kg"]
+    tab.click("Change: Handover to the washers")
+    tab.type("Weight that counts (kg)", "893")
+    tab.type("Reason", "Weighed a third time")
+    tab.click("Save the decision")
+    expect tab.texts(css(".counted")) == ["1,010 kg", "893 kg"]
+  })
+}
+
 test "each stage is marked with how its loss was judged" with test_tabs {
   play(() => {
     quarter = Quarter()
