@@ -1,6 +1,6 @@
 // How a saved lot may change. `State.rules` asks these of every change. They don't use access.stet
 // or actions.stet, so that a mistake there can't loosen them too.
-import ../share/checkpoints { Reading }
+import ../share/checkpoints { Checkpoint, Reading }
 import ../share/stages { Stage }
 import ./losses
 import ./lot_record { Lot, Weights }
@@ -24,6 +24,7 @@ pub fn Change.broken_rule(self, actor: Actor) -> Literal? {
   if not @keeps_final_weights() { return "a weight is final once both are in" }
   if not @keeps_workers() { return "a family that has weighed a lot stays on it" }
   if not (is_mediator or @decides_nothing()) { return "only a mediator decides" }
+  if not @rules_only_on_disputes() { return "a handover's first ruling is for weights that disagree" }
   if not (is_mediator or @is_own_sale(actor)) {
     return "only the seller or a mediator records a sale"
   }
@@ -79,6 +80,15 @@ fn Change.decides_nothing(self) -> Bool {
     and @was.settlements == @now.settlements
     and @was.families == @now.families
     and @was.outcome == @now.outcome
+}
+
+// Otherwise the mediator alone could turn a normal loss into one to deduct for.
+fn Change.rules_only_on_disputes(self) -> Bool {
+  [Checkpoint.to_washers, :to_pellet_makers].all(handover => {
+    @was.rulings.at(handover) is not none
+      or @now.rulings.at(handover) is none
+      or losses.is_disputed(@was, handover)
+  })
 }
 
 fn Change.is_own_sale(self, actor: Actor) -> Bool {
@@ -157,5 +167,15 @@ pub proof fn each_family_keeps_its_weights(change: Change, actor: Actor) {
 
   claim if actor != :family(change.was.families.pelleting) {
     was.pelleting_in == now.pelleting_in and was.pelleting_out == now.pelleting_out
+  }
+}
+
+// Once a handover has a weight that counts without a ruling, no change of any kind can move it.
+pub proof fn an_agreed_weight_keeps_counting(change: Change, actor: Actor, handover: Checkpoint) {
+  require change.broken_rule(actor) is none, handover is :to_washers | :to_pellet_makers
+
+  claim if change.was.rulings.at(handover) is none
+      and losses.counted(change.was, handover) is some(agreed) {
+    change.now.rulings.at(handover) is none and losses.counted(change.now, handover) == agreed
   }
 }

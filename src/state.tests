@@ -181,6 +181,24 @@ test "no rank lets someone in a family decide" {
     == "only a mediator decides"
 }
 
+test "a handover's first ruling is for weights that disagree" {
+  rule = "a handover's first ruling is for weights that disagree"
+  (handover, ruling) =
+    (each(Checkpoint.to_washers, :to_pellet_makers), Ruling { weight: 700, reason: "A slip" })
+  (agreed, disputed) = (lot_with([1000, 900, 891, 830, 830]), lot_with([1000, 900, 890, 830, 820]))
+  expect broken_by("mediator", disputed, it => it.rulings.set(handover, ruling)) is none
+
+  // A ruling that's made too early would count even if the weights then agreed.
+  for lot in [copy agreed, lot_with([1000, 900])] {
+    expect broken_by("mediator", lot, it => it.rulings.set(handover, ruling)) == rule
+  }
+
+  // An earlier release could rule on weights that agree.
+  var overruled = copy agreed
+  overruled.rulings.set(handover, Ruling { ..ruling, weight: 650 })
+  expect broken_by("mediator", overruled, it => it.rulings.set(handover, ruling)) is none
+}
+
 fn sold(weights: [Weight]) -> Lot {
   Lot { ..lot_with(weights), sale: Sale { price: 100, buyer: "Nile Pipes" } }
 }
