@@ -4,7 +4,6 @@
 The brief doesn't say, so each of these has a working answer that the owner may want to change.
 
 - **Can a mediator get into a family by a second account?** Yes, and that gets round rule 1. They can invite their own other address under a member's name, and change that family's weight while it's waiting. The history shows only the name, so it looks like that member's doing. They can also move one person from family to family, who then weighs both sides of a handover. The other way is for a family to approve who joins it.
-- **Can the mediator overrule two weights that agree?** Yes, with any figure, since both may be slips. But that can turn a normal loss into an unusual one, and so let the mediator deduct that family's whole share. The other way is to ask both families first.
 - **Who checks the first weight, the last, and the price?** Nobody but the mediator. One family enters each, and the sorters can still correct the first to suit what they handed over, until the washers' weight is in too. The history shows each correction. The other way is a second person's word for each.
 - **What if a family never records its weight?** The lot waits. The mediator can give a stage that hasn't begun to another family, or cancel the lot, but can't weigh in a family's place. So a family that takes a lot in and never weighs it out leaves the earlier families unpaid. The other way is to let the mediator rule without that weight.
 - **Can one family do two stages?** No. A family has one trade, so every handover is between two families.
@@ -31,6 +30,7 @@ The brief doesn't say, so each of these has a working answer that the owner may 
 12. A lot is opened under the terms that a mediator set last, and each of its stages is done by a family of that trade.
 13. A mediator belongs to no family.
 14. Once a lot has sold, the only way to close it is to pay it out.
+15. Where two families' weights agree, nobody can newly put another figure in their place.
 
 ### Who may see and do what
 | Who | Sees | Does |
@@ -45,7 +45,8 @@ The brief doesn't say, so each of these has a working answer that the owner may 
 - Weights are in kilograms to one decimal, up to 100,000. Money is in Egyptian pounds to the piastre, up to 100,000,000.
 - A lot is weighed four times, in order: by the sorters as it comes in, by both families at each of the two handovers, and by the pellet makers at the end.
 - Two weights agree if they differ by no more than the terms' tolerance, as a part of the larger. The weight that counts is then halfway between them, rounded down.
-- A family may correct its own weight until a loss has been worked out from it, or the other family's is in. After that only the mediator can say which weight counts, and the recorded ones stay beside it.
+- A family may correct its own weight until a loss has been worked out from it, or the other family's is in. After that the mediator can rule on the first weight, the last, or two that disagree, and the recorded ones stay beside the ruling.
+- A ruling can be changed until the lot is closed. That goes for one that an earlier release saved over two weights that agree, which still counts.
 - A loss that's exactly on a limit of its range is normal.
 - A settlement and its deduction count only while the stage's weights are those that the mediator saw. If one changes, the loss is judged afresh. If it's changed back before the loss is settled again, they count again.
 - In settling a loss, the mediator may deduct an amount from that family's share. No more than the share is taken, and the other two families get half each. Once the lot has sold, it shows what's really taken, and its history keeps the amount that the mediator set.

@@ -17,6 +17,7 @@ These are proved for every mutation, and checked again as each change is saved:
 
 - Only a member of a family records or changes that family's weight. A lot is weighed in order, and at a handover neither weight changes once both are in.
 - A lot is paid out only if all six weights are in, each handover's two agree or have the mediator's ruling, and each loss is in its range or is the very one that the mediator settled. The weight that counts is the ruling, or else halfway between two that agree.
+- Once a handover's two weights agree, the one halfway between them keeps counting, and nobody can rule on it.
 - The shares that are paid out add up to exactly the sale price. Each is its agreed percentage, to within a piastre, with any deductions taken and split as NOTES.md says. Only an unusual loss can be settled, and a family that has had none settled is never a piastre short.
 - Only its own sorters open a lot, and under the latest terms that a mediator set. Each stage goes to a family of that trade, and a family's trade never changes, so none is on both sides of a handover.
 - Only a mediator sets the terms, places people in families, settles, reassigns, cancels or pays out. Only a mediator or the lot's pellet makers record its sale, and only a family confirms its own share, after the payout.
@@ -38,7 +39,7 @@ It's also proved that the two functions that read a saved lot and its history do
 
 - They take Stet's store and sign-in on trust, and end at the server's reply. They say nothing of a call that panics, or of how long one takes.
 - They cover the changes that this release makes. Of lots that were saved earlier, only the families' trades are checked, as the server starts.
-- They go by the weights that count. The mediator may overrule even two that agree, and so make a loss normal or unusual.
+- They go by the weights that count. By a ruling on the first weight, the last, or two that disagree, the mediator can make a loss normal or unusual. A ruling that an earlier release saved over two that agree still counts, and can be changed.
 - They go by who is in a family now. Someone who is moved to another family, or leaves and is made a mediator, still knows what they knew.
 
 ## What's checked as each change is saved, but not proved

@@ -62,8 +62,14 @@ fn weighing_refusal(lot: Lot, reading: Reading) -> CallError? {
 }
 
 fn ruling_refusal(lot: Lot, checkpoint: Checkpoint) -> CallError? {
-  if is_final(lot, checkpoint) { return none }
-  calls.invalid("The families have to finish weighing first.")
+  if not is_final(lot, checkpoint) {
+    return calls.invalid("The families have to finish weighing first.")
+  }
+
+  // Only one family gives the first weight or the last, so the mediator is the check on those.
+  if checkpoint is :intake | :pellets { return none }
+  if losses.is_disputed(lot, checkpoint) or lot.rulings.at(checkpoint) is not none { return none }
+  calls.invalid("The two families' weights agree, so the mediator can't change the one that counts.")
 }
 
 fn settling_refusal(lot: Lot, stage: Stage) -> CallError? {

@@ -10,7 +10,7 @@ import ./lot_record { Remark, Ruling, Settlement }
 import ./lot_view { LossView }
 import ./state { State }
 
-// Says which weight counts, where two disagree or a final one was a slip.
+// Says which weight counts, where two disagree, or the first or the last was a slip.
 export mutation rule(
   user: User,
   edit db: State,

@@ -302,6 +302,7 @@
   "text: The server refused that.": "رفض الخادم هذا الطلب.",
   "text: The server refused to sign you out, so you may still be signed in.": "رفض الخادم تسجيل خروجك، فربما ما زال حسابك مفتوحًا.",
   "text: The three shares have to add up to 100%.": "يجب أن يكون مجموع الأنصبة الثلاثة 100٪.",
+  "text: The two families' weights agree, so the mediator can't change the one that counts.": "وزنا العائلتين متفقان، فلا يمكن للوسيط تغيير الوزن المعتمد.",
   "text: The weights disagree": "الوزنان مختلفان",
   "text: The weights, the price and the shares can't change afterward.": "لن يمكن تغيير الأوزان ولا السعر ولا الأنصبة بعد ذلك.",
   "text: Their email": "البريد الإلكتروني",
