@@ -11,7 +11,7 @@ import ./account { signed_in }
 import ./families
 import ./lot_view { LotView }
 import ./lots { NewLot }
-import ./people { invited }
+import ./people { id_of, invited }
 import ./terms
 import ./weighing
 
@@ -63,6 +63,12 @@ pub fn Quarter.worker(self, stage: Stage) -> TestClient {
     :washing => @washer
     :pelleting => @pellet_maker
   }
+}
+
+// Moves someone from one stage's family to another's.
+pub fn Quarter.move(self, name: Str, from: Stage, to: Stage) {
+  change = Edit.of(some(copy @family_ids.at(from)), some(copy @family_ids.at(to)))
+  _ = @mediator.send(Server.people.place(id_of(@mediator, name), change))
 }
 
 pub fn recording(

@@ -77,6 +77,26 @@ test "the receiver may weigh first, but nobody may skip a handover" {
   })
 }
 
+const ask_a_relative =
+  "You recorded the other family's weight at this handover, so a relative has to record this one."
+
+test "whoever recorded or corrected the sorters' weight can't record the washers' too" {
+  play(() => {
+    quarter = Quarter()
+    (corrector, _) = invited("Mina", family_id: quarter.family_ids.sorting)
+    number = quarter.weighed_lot([1000, 900])
+    corrector.send(recording(number, :sorting_out, 901, was: 900))
+    for (name, moved) in [("Mariam", copy quarter.sorter), ("Mina", corrector)] {
+      quarter.move(name, :sorting, :washing)
+      expect moved.send(recording(number, :washing_in, 900)) fails e and e.message == ask_a_relative
+    }
+
+    quarter.washer.send(recording(number, :washing_in, 900))
+    expect quarter.lot(number).checkpoints[1].counted == 900.5
+    quarter.sorter.send(recording(number, :washing_out, 830))
+  })
+}
+
 test "when both families and a relative weigh at once, each family's weight is saved once" {
   delays = [each(0..3), each(0..3), each(0..3)]  // Every order of arrival, and every tie.
   play(() => {
