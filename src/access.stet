@@ -48,8 +48,7 @@ pub fn read_history(db: State, actor: Actor, number: Int) -> List<Entry> {
   claim if read_lot(db, actor, number) is not none { identical(result, db.saved_history(number)) }
 
   if read_lot(db, actor, number) is none { return [] }
-  reader = private_rows.read_as(state.book_owner)
-  db.history.all().under(number).values().filter_map(stored => some(copy try stored.read(reader)))
+  db.lines(number, private_rows.read_as(state.book_owner))
 }
 
 // Returns the id of the family that would open a lot.

@@ -31,6 +31,11 @@ pub spec fn is_fair_edit(before: State, after: State, user: User, tx: Tx, number
       now.families.at(stage) == was.families.at(stage)
         or after.families.row(now.families.at(stage))?.trade == stage
     }
+    and if entry.event is :weighed(reading, _) {
+      history_rules.keeps_to_one_side(user.id, reading, before.saved_history(number))
+    } else {
+      true
+    }
     and entry.user_id == tx.user_id
     and entry.at == tx.now
     and has_saved_only(before, after, number)

@@ -1,7 +1,8 @@
 // What a new line of a lot's history may say. `State.rules` asks this of every change.
 import server/store
+import ../share/checkpoints { Reading }
 import ../share/stages { Stage }
-import ./lot_record { Event }
+import ./lot_record { Entry, Event }
 import ./lot_rules { Change }
 import ./state { Family }
 
@@ -37,4 +38,13 @@ pub fn tells(event: Event, change: Change, families: store.Table<Text, Family>) 
   }
 
   told == now
+}
+
+// Whether this account has given no weight for the other family at that reading's handover. People
+// can be moved between families, so only the history can say.
+pub fn keeps_to_one_side(user_id: Str, reading: Reading, earlier: [Entry]) -> Bool {
+  earlier.all(line => {
+    :weighed(other, _) = line.event else return true
+    line.user_id != user_id or other.checkpoint != reading.checkpoint or other == reading
+  })
 }

@@ -57,6 +57,11 @@ pub fn State.current_terms(self) -> Terms? {
   @editions.get(@editions.size())?.terms
 }
 
+// A lot's history, oldest first.
+pub fn State.lines(self, number: Int, reader: Reader) -> List<Entry> {
+  @history.all().under(number).values().filter_map(stored => some(copy try stored.read(reader)))
+}
+
 // For claims, which have to say what's saved whoever is asking.
 pub spec fn State.saved_lot(self, number: Int) -> Lot? {
   @lots.row(number)?.read(private_rows.read_as(book_owner))
@@ -179,6 +184,15 @@ pub State is saved_state.Stored {
 
     kept_true = tx.keeps_rule("a new line tells just what changed", is_true)
     proved require kept_true
+
+    is_one_sided = history.all_changes(before.history, ((number, _), _, row) => {
+      entry = row?.read(reader) else return false
+      :weighed(reading, _) = entry.event else return true
+      history_rules.keeps_to_one_side(entry.user_id, reading, before.lines(number, reader))
+    })
+
+    kept_sides = tx.keeps_rule("no account records both weights of a handover", is_one_sided)
+    proved require kept_sides
   }
 
   // Unlike the rules, these are also tried on the rows that an earlier release saved.

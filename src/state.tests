@@ -403,3 +403,24 @@ test "a line can't tell of something that didn't happen" {
   expect broken_by("mediator", paid_lot(), told: :paid_out, _ => {}) == untrue
   expect broken_by("sorting", lot, it => { it.has_received.sorting = true }) == untrue
 }
+
+test "no account records both weights of a handover" {
+  (count, first, second) = each(
+    (1, Reading.sorting_out, Reading.washing_in),
+    (1, :washing_in, :sorting_out),
+    (3, :washing_out, :pelleting_in),
+    (3, :pelleting_in, :washing_out),
+  )
+  weights: [Weight] = [1000, 900, 900]
+  var lot = lot_with(weights[..count]), before = state_with(lot)
+  lot.weights.set(first, 850)
+  force_save(edit before, "ann", lot, :weighed(first, 850))
+
+  // A relative's correction doesn't wipe out her part in that weight.
+  force_save(edit before, first.stage.name, lot, :weighed(first, 850))
+  before.memberships.put("ann", second.stage.name)
+  lot.weights.set(second, 850)
+  user = each("ann", second.stage.name)
+  expect broken_rule(user, before, db => force_save(edit db, user, lot, :weighed(second, 850)))
+    == if user == "ann" { some("no account records both weights of a handover") } else { none }
+}
