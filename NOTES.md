@@ -3,7 +3,7 @@
 ## Open questions
 The brief doesn't say, so each of these has a working answer that the owner may want to change.
 
-- **Can a mediator get into a family by a second account?** Yes, and that gets round rule 1. They can invite their own other address under a member's name, and change that family's weight while it's waiting. The history shows only the name, so it looks like that member's doing. They can also move one person from family to family, who then weighs both sides of a handover. The other way is for a family to approve who joins it.
+- **Can a mediator get into a family by a second account?** Yes, and that gets round rule 1. They can invite their own other address under a member's name, and change that family's weight while it's waiting. The history shows only the name, so it looks like that member's doing. The other way is for a family to approve who joins it.
 - **Who checks the first weight, the last, and the price?** Nobody but the mediator. One family enters each, and the sorters can still correct the first to suit what they handed over, until the washers' weight is in too. The history shows each correction. The other way is a second person's word for each.
 - **What if a family never records its weight?** The lot waits. The mediator can give a stage that hasn't begun to another family, or cancel the lot, but can't weigh in a family's place. So a family that takes a lot in and never weighs it out leaves the earlier families unpaid. The other way is to let the mediator rule without that weight.
 - **Can one family do two stages?** No. A family has one trade, so every handover is between two families.
@@ -31,6 +31,7 @@ The brief doesn't say, so each of these has a working answer that the owner may 
 13. A mediator belongs to no family.
 14. Once a lot has sold, the only way to close it is to pay it out.
 15. Where two families' weights agree, nobody can newly put another figure in their place.
+16. No one account records both weights of a handover. A correction counts, and so does a weight that an earlier release saved.
 
 ### Who may see and do what
 | Who | Sees | Does |
@@ -44,6 +45,7 @@ The brief doesn't say, so each of these has a working answer that the owner may 
 ## Other rules that a user would notice
 - Weights are in kilograms to one decimal, up to 100,000. Money is in Egyptian pounds to the piastre, up to 100,000,000.
 - A lot is weighed four times, in order: by the sorters as it comes in, by both families at each of the two handovers, and by the pellet makers at the end.
+- Someone who gave one weight of a handover and is then moved to the other family gets no form for its weight, and is told that a relative has to record it.
 - Two weights agree if they differ by no more than the terms' tolerance, as a part of the larger. The weight that counts is then halfway between them, rounded down.
 - A family may correct its own weight until a loss has been worked out from it, or the other family's is in. After that the mediator can rule on the first weight, the last, or two that disagree, and the recorded ones stay beside the ruling.
 - A ruling can be changed until the lot is closed. That goes for one that an earlier release saved over two weights that agree, which still counts.

@@ -16,6 +16,7 @@ That needs Node 22.15 or later, and prints any mail in place of sending it. Sign
 These are proved for every mutation, and checked again as each change is saved:
 
 - Only a member of a family records or changes that family's weight. A lot is weighed in order, and at a handover neither weight changes once both are in.
+- No account records or corrects one weight of a handover if the history has it giving the other, whichever families it has been in.
 - A lot is paid out only if all six weights are in, each handover's two agree or have the mediator's ruling, and each loss is in its range or is the very one that the mediator settled. The weight that counts is the ruling, or else halfway between two that agree.
 - Once a handover's two weights agree, the one halfway between them keeps counting, and nobody can rule on it.
 - The shares that are paid out add up to exactly the sale price. Each is its agreed percentage, to within a piastre, with any deductions taken and split as NOTES.md says. Only an unusual loss can be settled, and a family that has had none settled is never a piastre short.
@@ -29,7 +30,7 @@ These are proved for every mutation, and checked again as each change is saved:
 These are proved of the queries and mutations themselves:
 
 - **A waiting weight stays hidden** (src/secrecy.stet and src/secrecy_refusals.stet). Until the other family's is in, neither the figure nor any that it corrected makes a difference to what anyone outside that family is sent: a lot, its history, a list, a total, the report or a refusal. That holds at both handovers, whoever weighs first. A new export can't read a lot until it's listed in src/main.stet, and adding it to the proof is up to whoever lists it.
-- **A lot can move on** (src/progress.stet). A family's weight isn't refused when it's their turn, nor the pellet makers' sale once the pellets are weighed, nor the payout of a sold lot that has nothing to settle. The shares that are saved are those that the mediator was shown.
+- **A lot can move on** (src/progress.stet). A family's weight isn't refused when it's their turn, unless that account gave the other side's. Nor is the pellet makers' sale once the pellets are weighed, or the payout of a sold lot that has nothing to settle. The shares that are saved are those that the mediator was shown.
 - **The shares that the server works out for a screen** are those that are due, and after the payout those that were paid. Passing them on to each screen and total is only tested.
 - **Only a mediator or one of a lot's families adds a note to it.**
 

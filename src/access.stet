@@ -51,6 +51,18 @@ pub fn read_history(db: State, actor: Actor, number: Int) -> List<Entry> {
   db.lines(number, private_rows.read_as(state.book_owner))
 }
 
+// The weights of a lot that this account has recorded or corrected, for whichever family. They no
+// longer matter once all six are in, so a long list of finished lots doesn't read their histories.
+pub fn readings_by(db: State, user: User, number: Int) -> List<Reading> {
+  actor = db.actor(user.id, user.role)
+  if read_lot(db, actor, number)?.next_checkpoint() is none { return [] }
+  read_history(db, actor, number).filter_map(entry => reading_by(user, entry))
+}
+
+pub fn reading_by(user: User, entry: Entry) -> Reading? {
+  if entry.user_id == user.id and entry.event is :weighed(reading, _) { reading } else { none }
+}
+
 // Returns the id of the family that would open a lot.
 pub fn sorters(db: State, user: User) -> Text {
   if insider(db, user) is :family(id) and db.families.get(id)?.trade == :sorting { return id }
@@ -68,14 +80,28 @@ pub fn lot_for(db: State, user: User, number: Int, action: Action) -> Lot {
 
   actor = insider(db, user)
   saved = lot(db, actor, number)
-  if refusal(actor, saved, action) is some(reason) { fail reason }
+  if refusal(actor, readings_by(db, user, number), saved, action) is some(reason) { fail reason }
   saved
 }
 
 // The page is sent these answers too, so it offers only what the server would allow.
-pub fn refusal(actor: Actor, saved: Lot, action: Action) -> CallError? {
+pub fn refusal(actor: Actor, own_readings: [Reading], saved: Lot, action: Action) -> CallError? {
   if actor_refusal(actor, saved, action) is some(reason) { return reason }
+  if action is :weigh(reading) and needs_relative(actor, own_readings, saved, reading) {
+    return calls.forbidden(
+      "You recorded the other family's weight at this handover, so a relative has to record this one."
+    )
+  }
+
   actions.refusal(saved, action)
+}
+
+// Whether their family may record this weight now, but they can't, since they gave the other side's
+// before they were moved to it.
+pub fn needs_relative(actor: Actor, own_readings: [Reading], saved: Lot, reading: Reading) -> Bool {
+  own_readings.any(own => own.checkpoint == reading.checkpoint and own != reading)
+    and works_on(actor, saved, reading.stage)
+    and actions.refusal(saved, :weigh(reading)) is none
 }
 
 fn actor_refusal(actor: Actor, saved: Lot, action: Action) -> CallError? {

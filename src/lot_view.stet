@@ -21,6 +21,7 @@ pub type Status =
   | paid
   | canceled
 
+// `left_to_relative` is a weight that's due from this person's family, and that they can't record.
 pub data LotView {
   key number: Int,
   plastic: Plastic,
@@ -32,6 +33,7 @@ pub data LotView {
   stages: List<StageView>,
   proceeds: Proceeds?,
   allowed: List<Action>,
+  left_to_relative: Reading?,
 }
 
 pub data CheckpointView {
@@ -72,7 +74,7 @@ pub data Proceeds {
   shares: PerStage<Amount>,
 }
 
-pub fn of(db: State, actor: Actor, number: Int, lot: Lot) -> LotView {
+pub fn of(db: State, actor: Actor, own_readings: [Reading], number: Int, lot: Lot) -> LotView {
   LotView {
     number,
     plastic: lot.plastic,
@@ -83,7 +85,8 @@ pub fn of(db: State, actor: Actor, number: Int, lot: Lot) -> LotView {
     checkpoints: Checkpoint.all.map(checkpoint => of_checkpoint(db, actor, lot, checkpoint)),
     stages: Stage.all.map(stage => of_stage(db, actor, lot, stage)),
     proceeds: proceeds(lot),
-    allowed: actions.all().filter(action => access.refusal(actor, lot, action) is none),
+    allowed: actions.all().filter(action => access.refusal(actor, own_readings, lot, action) is none),
+    left_to_relative: Reading.all.first_where(it => access.needs_relative(actor, own_readings, lot, it)),
   }
 }
 

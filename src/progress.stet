@@ -4,6 +4,7 @@ import calls { Seen }
 import server/backend { Tx, User }
 import ../share/amounts { Weight }
 import ../share/checkpoints { Reading }
+import ./history_rules
 import ./losses
 import ./lot_record { Lot, Sale }
 import ./lot_view
@@ -24,6 +25,7 @@ pub fn weight_is_taken(
   spec is_due = db.saved_lot(number) is some(lot)
     and is_in_family(db, user, lot.families.at(reading.stage))
     and is_awaited(lot, reading)
+    and history_rules.keeps_to_one_side(user.id, reading, db.saved_history(number))
 
   weighing.record(user, edit db, edit tx, number, reading, Seen.of(none), weight) catch _ {
     return proof_only(not is_due)

@@ -32,10 +32,10 @@ pub proof fn same_sums(actor: Actor, a: Lot, b: Lot) {
   claim identical(lot_view.proceeds(a), lot_view.proceeds(b))
 }
 
-pub proof fn same_refusal(actor: Actor, a: Lot, b: Lot, action: Action) {
+pub proof fn same_refusal(actor: Actor, own: [Reading], a: Lot, b: Lot, action: Action) {
   require are_alike(actor, a, b)
 
-  claim identical(access.refusal(actor, a, action), access.refusal(actor, b, action))
+  claim identical(access.refusal(actor, own, a, action), access.refusal(actor, own, b, action))
 
   same_sums(actor, a, b)
 }
@@ -86,23 +86,23 @@ proof fn same_checkpoint(
   }
 }
 
-pub proof fn same_view(here: State, there: State, actor: Actor, number: Int, a: Lot, b: Lot) {
+pub proof fn same_view(here: State, there: State, actor: Actor, own: [Reading], number: Int, a: Lot, b: Lot) {
   require are_alike(actor, a, b), identical(here.families, there.families)
 
-  claim if lot_view.of(here, actor, number, a) returns x
-      and lot_view.of(there, actor, number, b) returns y {
+  claim if lot_view.of(here, actor, own, number, a) returns x
+      and lot_view.of(there, actor, own, number, b) returns y {
     identical(x, y)
   }
 
   same_sums(actor, a, b)
   prove every action: Action {
-    identical(access.refusal(actor, a, action), access.refusal(actor, b, action))
+    identical(access.refusal(actor, own, a, action), access.refusal(actor, own, b, action))
   } by {
-    same_refusal(actor, a, b, action)
+    same_refusal(actor, own, a, b, action)
   }
 
-  if lot_view.of(here, actor, number, a) returns x
-      and lot_view.of(there, actor, number, b) returns y {
+  if lot_view.of(here, actor, own, number, a) returns x
+      and lot_view.of(there, actor, own, number, b) returns y {
     prove x.stages.size == 3 and y.stages.size == 3
     prove every i in 0..3 { identical(x.stages[i], y.stages[i]) } by {
       same_stage(here, there, actor, a, b, Stage.all[i])
@@ -116,8 +116,8 @@ pub proof fn same_view(here: State, there: State, actor: Actor, number: Int, a: 
     prove identical(x.checkpoints, y.checkpoints)
     filter_same(
       actions.all(),
-      it => access.refusal(actor, a, it) is none,
-      it => access.refusal(actor, b, it) is none,
+      it => access.refusal(actor, own, a, it) is none,
+      it => access.refusal(actor, own, b, it) is none,
     )
     prove identical(x.allowed, y.allowed)
   }
@@ -134,6 +134,26 @@ pub proof fn same_lot(here: State, there: State, actor: Actor, number: Int) {
   prove lots_are_alike(actor, here.saved_lot(number), there.saved_lot(number))
 }
 
+pub proof fn same_readings_by(user: User, here: State, there: State, number: Int) {
+  spec actor = here.actor(user.id, user.role)
+
+  require books_are_alike(actor, here, there)
+
+  claim if access.readings_by(here, user, number) returns x
+      and access.readings_by(there, user, number) returns y {
+    identical(x, y)
+  }
+
+  same_lot(here, there, actor, number)
+  prove secrecy.histories_are_alike(actor, here, there, number)
+  same_results(
+    access.read_history(here, actor, number),
+    it => access.reading_by(user, it),
+    access.read_history(there, actor, number),
+    it => access.reading_by(user, it),
+  )
+}
+
 pub proof fn same_one(user: User, here: State, there: State, number: Int) {
   spec actor = here.actor(user.id, user.role)
 
@@ -147,7 +167,8 @@ pub proof fn same_one(user: User, here: State, there: State, number: Int) {
 
   same_lot(here, there, actor, number)
   if here.saved_lot(number) is some(a) and there.saved_lot(number) is some(b) {
-    same_view(here, there, actor, number, a, b)
+    same_readings_by(user, here, there, number)
+    same_view(here, there, actor, access.readings_by(here, user, number), number, a, b)
   }
 }
 
@@ -172,9 +193,13 @@ pub proof fn same_lines(user: User, here: State, there: State, number: Int) {
 }
 
 // All that a mutation looks at before it refuses.
-pub proof fn same_grounds(here: State, there: State, actor: Actor, number: Int) {
+pub proof fn same_grounds(user: User, here: State, there: State, number: Int) {
+  spec actor = here.actor(user.id, user.role)
+  spec own = access.readings_by(here, user, number)
+
   require books_are_alike(actor, here, there)
 
+  claim identical(own, access.readings_by(there, user, number))
   claim lots_are_alike(
     actor,
     access.read_lot(here, actor, number),
@@ -185,18 +210,26 @@ pub proof fn same_grounds(here: State, there: State, actor: Actor, number: Int) 
     identical(lot_view.proceeds(a), lot_view.proceeds(b))
       and every it: Stage { identical(lot_view.of_loss(a, it), lot_view.of_loss(b, it)) }
       and every it: Action {
-        identical(access.refusal(actor, a, it), access.refusal(actor, b, it))
+        identical(access.refusal(actor, own, a, it), access.refusal(actor, own, b, it))
       }
   }
 
+  same_readings_by(user, here, there, number)
   same_lot(here, there, actor, number)
   if access.read_lot(here, actor, number) is some(a)
       and access.read_lot(there, actor, number) is some(b) {
     same_sums(actor, a, b)
     prove every it: Action {
-      identical(access.refusal(actor, a, it), access.refusal(actor, b, it))
+      identical(access.refusal(actor, own, a, it), access.refusal(actor, own, b, it))
     } by {
-      same_refusal(actor, a, b, it)
+      same_refusal(actor, own, a, b, it)
     }
   }
+}
+
+pub proof fn same_results<T: Exact, U: Exact>(xs: [T], f: fn(T) -> U?, ys: [T], g: fn(T) -> U?) {
+  require xs.size == ys.size, every i in 0..xs.size { identical(f(xs[i]), g(ys[i])) }
+
+  claim identical(xs.filter_map(f), ys.filter_map(g))
+  prove identical(xs.map(f), ys.map(g))
 }

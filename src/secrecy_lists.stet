@@ -7,7 +7,7 @@ import ./lot_record { Lot }
 import ./money
 import ./report
 import ./secrecy { are_alike, books_are_alike }
-import ./secrecy_lemmas { same_lot, same_sums, same_view }
+import ./secrecy_lemmas { same_lot, same_readings_by, same_results, same_sums, same_view }
 import ./state { Actor, State }
 
 spec fn lists_are_alike(actor: Actor, xs: [(Int, Lot)], ys: [(Int, Lot)]) -> Bool {
@@ -76,7 +76,9 @@ pub proof fn same_unfinished(user: User, here: State, there: State) {
     (left, right) = (unfinished_among(actor, xs), unfinished_among(actor, ys))
     prove x.size == left.size and y.size == right.size
     prove every i in 0..x.size { identical(x[i], y[i]) } by {
-      same_view(here, there, actor, left[i].0, left[i].1, right[i].1)
+      same_readings_by(user, here, there, left[i].0)
+      own = access.readings_by(here, user, left[i].0)
+      same_view(here, there, actor, own, left[i].0, left[i].1, right[i].1)
     }
   }
 }
@@ -254,11 +256,4 @@ pub proof fn same_report(user: User, here: State, there: State, now: Now, period
       ((number, lot)) => report.figures_of(there, start, number, lot),
     )
   }
-}
-
-proof fn same_results<T: Exact, U: Exact>(xs: [T], f: fn(T) -> U?, ys: [T], g: fn(T) -> U?) {
-  require xs.size == ys.size, every i in 0..xs.size { identical(f(xs[i]), g(ys[i])) }
-
-  claim identical(xs.filter_map(f), ys.filter_map(g))
-  prove identical(xs.map(f), ys.map(g))
 }

@@ -28,7 +28,7 @@ pub fn no_refusal_tells(
   proved require books_are_alike(here.actor(user.id, user.role), here, there)
   claim result
 
-  proof same_grounds(here, there, here.actor(user.id, user.role), number)
+  proof same_grounds(user, here, there, number)
   first = outcome(user, edit here, edit tx, number, request)
   second = outcome(user, edit there, edit tx, number, request)
   proof_only(identical(first, second))

@@ -3,6 +3,7 @@ import server/scenarios { becomes_true, wait }
 import ./history
 import ./lots
 import ./main { play }
+import ./payouts { normal_weights }
 import ./people { invited }
 import ./quarter { Quarter, race, recording }
 
@@ -94,6 +95,39 @@ test "whoever recorded or corrected the sorters' weight can't record the washers
     quarter.washer.send(recording(number, :washing_in, 900))
     expect quarter.lot(number).checkpoints[1].counted == 900.5
     quarter.sorter.send(recording(number, :washing_out, 830))
+  })
+}
+
+test "someone who changes sides is told to ask a relative, at that one handover" with test_tabs {
+  (count, first, second) = each(
+    (1, Reading.sorting_out, Reading.washing_in),
+    (1, :washing_in, :sorting_out),
+    (3, :washing_out, :pelleting_in),
+    (3, :pelleting_in, :washing_out),
+  )
+  play(() => {
+    quarter = Quarter()
+    (mina, _) = invited("Mina", family_id: quarter.family_ids.at(first.stage))
+    (number, other_lot) =
+      (quarter.weighed_lot(normal_weights[..count]), quarter.weighed_lot(normal_weights[..count]))
+    mina.send(recording(number, first, 850))
+    quarter.worker(first.stage).send(recording(other_lot, first, 850))
+    quarter.move("Mina", first.stage, second.stage)
+    expect mina.send(recording(number, second, 850)) fails e and e.message == ask_a_relative
+
+    tab = mina.open_tab("/lots/{number}")
+    expect tab.texts(css(".task p")) == [ask_a_relative] and not tab.is_visible("Record the weight")
+    tab.click("Today")
+    expect tab.texts(css(".for-me h3")) == ["Lot {other_lot}"]
+    mina.send(recording(other_lot, second, 850))
+
+    // Back in her first family, she may still correct its weight.
+    quarter.move("Mina", second.stage, first.stage)
+    expect mina.send(Server.lots.one(number)).left_to_relative is none
+    mina.send(recording(number, first, 851, was: 850))
+    quarter.move("Mina", first.stage, second.stage)
+    quarter.worker(second.stage).send(recording(number, second, 851))
+    expect mina.send(Server.lots.one(number)).left_to_relative is none
   })
 }
 

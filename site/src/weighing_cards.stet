@@ -11,6 +11,16 @@ import ./parts { FormButtons, FormDialog, NumberField }
 import ./words { checkpoint_name }
 
 pub view WeighingCards(lot: LotView) {
+  if lot.left_to_relative is some(reading) {
+    <div class="card stack task">
+      <h2>{checkpoint_name(reading.checkpoint)}</h2>
+      <p>
+        {translate(
+          "You recorded the other family's weight at this handover, so a relative has to record this one."
+        )}
+      </p>
+    </div>
+  }
   for point in lot.checkpoints {
     for entry in point.readings if entry.weight is none and lot.allowed.has(:weigh(entry.reading)) {
       is_last = point.readings.all(other => other == entry or other.is_sealed)
