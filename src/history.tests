@@ -1,14 +1,14 @@
 import calls { Edit, Seen }
 import test_tabs { css }
-import server/scenarios { anonymous, checkpoint }
+import server/scenarios { anonymous, checkpoint, kill, start }
 import ../share/agreement { Terms, suggested }
 import ../share/amounts { Weight }
 import ../share/checkpoints { Reading }
-import ./account { mailed_code, signed_in }
+import ./account { joined, mailed_code, signed_in }
 import ./families
 import ./lot_record { Ruling, Sale }
 import ./lots { NewLot }
-import ./people
+import ./people { id_of, invited }
 import ./reset
 import ./terms
 import ./main { play }
@@ -52,6 +52,37 @@ test "the history has each decision, and each step of the payout" with test_tabs
       "Handover to the pellet makers: 700 kg counts. Weighed again",
       "Sold to Nile Pipes for EGP 5,000.00",
     ]
+  })
+}
+
+test "two accounts with one name are told apart by numbers, which last" with test_tabs {
+  play(() => {
+    quarter = Quarter()
+    (namesake, _) = invited("other", family_id: quarter.family_ids.washing, shown_as: "Youssef")
+    number = quarter.weighed_lot([1000])
+    quarter.washer.send(recording(number, :washing_in, 900))
+    namesake.send(recording(number, :washing_in, 800, was: 900))
+    for _ in 0..2 {
+      tab = quarter.mediator.open_tab("/lots/{number}")
+      authors = tab.texts(css(".history small")).map(it => Text(it.cut_text(" – ").0))
+      expect authors[0] != authors[1]
+      expect authors == ["Youssef #6", "Youssef #4", "Mariam #3"]
+      tab.visit("/families")
+      expect tab.texts(css(".stage-washing .name-tag")) == ["Youssef #4", "Youssef #6"]
+      tab.visit("/families/people")
+      expect tab.texts(css("tbody tr"))[4..]
+        == ["Youssef #4 youssef@example.com Girgis", "Youssef #6 other@example.com Girgis"]
+      kill()
+      start([])
+    }
+
+    quarter.mediator.send(Server.people.invite("Nabil", "nabil@example.com", :member))
+    tab = quarter.mediator.open_tab("/families/people")
+    expect tab.is_visible("Nabil #7")
+    quarter.mediator.send(Server.people.withdraw(id_of(quarter.mediator, "nabil")))
+    _ = joined("mina")
+    tab.reload()
+    expect tab.is_visible("mina #8")
   })
 }
 

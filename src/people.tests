@@ -8,10 +8,11 @@ import ./reset
 import ./roles { Role }
 import ./families
 
-// Returns someone whom the admin has invited, and their account's id.
-pub fn invited(name: Str, role: Role = :member, family_id: Text? = none) -> (TestClient, Text) {
-  (admin, since) = (signed_in("admin"), checkpoint())
-  admin.send(Server.people.invite(name, "{name.lower_ascii()}@example.com", role, family_id))
+// Returns someone whom the admin has invited, and their account's id. Their address is made from
+// `name`, even if they're `shown_as` another.
+pub fn invited(name: Str, role: Role = :member, family_id: Text? = none, shown_as: Str? = none) -> (TestClient, Text) {
+  (admin, since, email) = (signed_in("admin"), checkpoint(), "{name.lower_ascii()}@example.com")
+  admin.send(Server.people.invite(shown_as else name, email, role, family_id))
   anonymous().send(Server.reset.set_password(mailed_code(name, since), "a-password"))
   (signed_in(name), id_of(admin, name))
 }
