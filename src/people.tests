@@ -10,7 +10,12 @@ import ./families
 
 // Returns someone whom the admin has invited, and their account's id. Their address is made from
 // `name`, even if they're `shown_as` another.
-pub fn invited(name: Str, role: Role = :member, family_id: Text? = none, shown_as: Str? = none) -> (TestClient, Text) {
+pub fn invited(
+  name: Str,
+  role: Role = :member,
+  family_id: Text? = none,
+  shown_as: Str? = none,
+) -> (TestClient, Text) {
   (admin, since, email) = (signed_in("admin"), checkpoint(), "{name.lower_ascii()}@example.com")
   admin.send(Server.people.invite(shown_as else name, email, role, family_id))
   anonymous().send(Server.reset.set_password(mailed_code(name, since), "a-password"))
@@ -144,6 +149,69 @@ test "if someone is placed and promoted at once, only one of the two happens" wi
     }))
 
     expect statuses.sorted() == [200, 400] and has_no_mediator_in_a_family(admin)
+  })
+}
+
+// With only three addresses, steps often meet an account that an earlier one made.
+type Address = ann | bo | cy
+
+type AccountStep =
+  | invite(Address)
+  | withdraw(Address)
+  | join(Address)
+  | add_admin(Address)
+  | restart
+
+type AccountSteps = List<AccountStep> where it.size <= 8
+
+// Everyone is called Admin, as the admins that the server adds are. A step may be refused.
+fn take_step(admin: TestClient, step: AccountStep) {
+  everyone = admin.send(Server.people.list())
+  match step {
+    :invite(who) => expect admin.post_call(
+      Server.people.invite("Admin", "{who.name}@example.com", :member)
+    ).status() < 500
+    :withdraw(who) => {
+      person = everyone.first_where(it => it.email == "{who.name}@example.com") else return
+      expect admin.post_call(Server.people.withdraw(person.id)).status() < 500
+    }
+    :join(who) => {
+      email: Text = "{who.name}.joined@example.com"
+      if everyone.all(it => it.email != email) {
+        _ = joined("{who.name}.joined", shown_as: "Admin")
+      }
+    }
+    :add_admin(who) => {
+      kill()
+      start(["ADMIN_EMAIL={who.name}@example.com"])
+    }
+    :restart => {
+      kill()
+      start([])
+    }
+  }
+}
+
+test "however accounts come and go, each reads the same for good, and like no other ever has" (
+  steps: AccountSteps,
+) with scenarios, test_tabs {
+  set_time_limit(2m)
+  play(() => {
+    admin = signed_in("admin")
+    var labels = Map<Text, Text>()
+    for step in steps {
+      take_step(admin, step)
+      tab = admin.open_tab("/families/people")
+      (names, emails) =
+        (tab.texts(css("tbody tr > :nth-child(1)")), tab.texts(css("tbody tr > :nth-child(2)")))
+      for person in admin.send(Server.people.list()) {
+        label = names[emails.find(person.email) else panic("not listed")].replace(" Invited", "")
+        expect labels.get_or_insert(person.id, label) == label
+      }
+
+      expect Set.of(labels.values()).size == labels.size
+      tab.close()
+    }
   })
 }
 
