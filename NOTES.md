@@ -3,7 +3,6 @@
 ## Open questions
 The brief doesn't say, so each of these has a working answer that the owner may want to change.
 
-- **Can a mediator get into a family by a second account?** Yes, and that gets round rule 1. They can invite their own other address under a member's name, and change that family's weight while it's waiting. The history shows only the name, so it looks like that member's doing. The other way is for a family to approve who joins it.
 - **Who checks the first weight, the last, and the price?** Nobody but the mediator. One family enters each, and the sorters can still correct the first to suit what they handed over, until the washers' weight is in too. The history shows each correction. The other way is a second person's word for each.
 - **What if a family never records its weight?** The lot waits. The mediator can give a stage that hasn't begun to another family, or cancel the lot, but can't weigh in a family's place. So a family that takes a lot in and never weighs it out leaves the earlier families unpaid. The other way is to let the mediator rule without that weight.
 - **Can one family do two stages?** No. A family has one trade, so every handover is between two families.
@@ -32,6 +31,7 @@ The brief doesn't say, so each of these has a working answer that the owner may 
 14. Once a lot has sold, the only way to close it is to pay it out.
 15. Where two families' weights agree, nobody can newly put another figure in their place.
 16. No one account records both weights of a handover. A correction counts, and so does a weight that an earlier release saved.
+17. Every account has a number, which never changes and is never given to another.
 
 ### Who may see and do what
 | Who | Sees | Does |
@@ -57,5 +57,6 @@ The brief doesn't say, so each of these has a working answer that the owner may 
 - A lot that an earlier release canceled after its sale stays canceled, and is in no total.
 - The pellet makers' own share counts as received at the payout. The other two families confirm theirs, even if it's zero.
 - A lot's families and the mediator can add notes to it at any time, even after it's closed.
+- Accounts are numbered from 1 in the order that they were made, and a withdrawn invitation leaves a gap. The number is beside the name in each line of a lot's history, and on the Families and People screens. Two people may share a name.
 - Two families can't have names that differ only in case, spaces, accents, vowel marks, unseen marks, or the usual Arabic spellings: أ or ا, ي or ى, and ة or ه.
 - The Losses screen goes by the day that a lot was opened, and leaves out canceled lots. It draws a dot for each family's latest 30.

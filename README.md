@@ -26,6 +26,7 @@ These are proved for every mutation, and checked again as each change is saved:
 - A lot that has sold can't be canceled or lose its sale, so only a payout closes it.
 - A lot keeps its terms, and every family that has weighed it. Once it's paid out or canceled, only its receipts and its history can change.
 - Each change to a lot adds one line to the end of its history, which has its real author and time, and tells all of that change and nothing else. No line is changed or removed.
+- Every account that's given a name has a number, and no number is changed or removed.
 
 These are proved of the queries and mutations themselves:
 
@@ -47,6 +48,7 @@ It's also proved that the two functions that read a saved lot and its history do
 
 - Nobody who is in a family is made a mediator.
 - Only a mediator sets someone else's name.
+- No two accounts have the same number, even if one has been withdrawn.
 
 ## What's only tested
 
@@ -61,7 +63,7 @@ No native speaker has checked the Arabic, and mail is only in English.
 
 ## Whom you trust
 
-A mediator decides who is in each family, and so could place a second account of their own in one. Each line of a lot's history shows its author's name, but two accounts can have the same name. Any admin can demote or disable the others.
+A mediator decides who is in each family, and so could place a second account of their own in one. Each line of a lot's history shows its author's name and account number, so such an account can't pass for a member of the same name. Any admin can demote or disable the others.
 
 ## The code
 

@@ -29,6 +29,7 @@
 .list small.success { color: var(--success) }
 .list small.warning { color: var(--warning) }
 .list p { overflow-wrap: anywhere }
+.name-tag .badge { padding-block: 0 }
 .history { font-size: 0.92rem }
 .history .note { padding: 0.4rem 0.6rem; border-radius: 6px; background: var(--secondary); white-space: pre-line }
 .report { --gap: 0.6rem }

@@ -11,6 +11,25 @@ pub type UserName = state.UserName
 
 pub fn name_of(db: State, user_id: Str) -> Text { db.names.get(user_id) else "" }
 
+// Two people may have one name, so the number says which account it is.
+pub data NameTag { key number: Int, name: Text }
+
+pub fn name_tag(db: State, user_id: Str) -> NameTag {
+  number = db.account_numbers.get(user_id) else panic("every account has a number")
+  NameTag { number, name: name_of(db, user_id) }
+}
+
+pub fn set_name(edit db: State, user_id: Str, name: UserName) {
+  db.names.put(user_id, name)
+  give_number(edit db, user_id)
+}
+
+// Leaves alone an account that has one.
+pub fn give_number(edit db: State, user_id: Str) {
+  if db.account_numbers.has(user_id) { return }
+  db.account_numbers.insert(user_id, db.account_numbers.size() + 1)
+}
+
 pub data Me { name: Text, family: families.Family?, is_mediator: Bool, is_admin: Bool }
 
 export query me(user: User, db: State) -> Me {
@@ -38,7 +57,7 @@ export mutation join(
   if not anyone_may_join { fail calls.forbidden("You need an invitation to join.") }
   account_mail.check_can_send()
   backend.sign_up_with_code(edit session, email, password, code, database, (draft, user) => {
-    draft.state.names.insert(user.id, name)
+    set_name(edit draft.state, user.id, name)
   })
 }
 

@@ -5,12 +5,12 @@ import unicode
 import server/backend { Staff, Tx, User }
 import ../share/stages { Stage }
 import ./access
-import ./account
+import ./account { NameTag }
 import ./state { State }
 
 pub type FamilyName = state.FamilyName
 
-pub data Family { key id: Text, name: FamilyName, trade: Stage, members: List<Text> }
+pub data Family { key id: Text, name: FamilyName, trade: Stage, members: List<NameTag> }
 
 export query list(user: User, db: State) -> List<Family> {
   _ = access.insider(db, user)
@@ -19,9 +19,9 @@ export query list(user: User, db: State) -> List<Family> {
 
 pub fn shown(db: State, id: Str) -> Family? {
   state.Family { name, trade } = try db.families.get(id)
-  var members = List<Text>()
+  var members = List<NameTag>()
   for row in db.memberships.all() {
-    if row.value() == id { members.push(account.name_of(db, row.key())) }
+    if row.value() == id { members.push(account.name_tag(db, row.key())) }
   }
 
   Family { id, name, trade, members }

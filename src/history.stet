@@ -3,14 +3,14 @@ import server/backend { Tx, User }
 import ../share/checkpoints { Reading }
 import ../share/stages { Stage }
 import ./access
-import ./account
+import ./account { NameTag }
 import ./book
 import ./lot_record { Event, Lot, Remark }
 import ./state { Actor, State }
 
 pub type Told = whole(Event) | sealed(Reading)
 
-pub data Line { told: Told, author: Text, at: Moment }
+pub data Line { told: Told, author: NameTag, at: Moment }
 
 // The oldest is first.
 export query lines(user: User, db: State, number: Int) -> List<Line> {
@@ -18,7 +18,7 @@ export query lines(user: User, db: State, number: Int) -> List<Line> {
   lot = access.lot(db, actor, number)
   access.read_history(db, actor, number).map(entry => Line {
     told: told(actor, lot, entry.event),
-    author: account.name_of(db, entry.user_id),
+    author: account.name_tag(db, entry.user_id),
     at: entry.at,
   })
 }

@@ -18,7 +18,9 @@ export query unfinished(user: User, db: State) -> List<LotView> {
   actor = access.insider(db, user)
   access.lots(db, actor)
     .filter(((_, lot)) => lot.outcome is :open or awaits_receipt(actor, lot))
-    .map(((number, lot)) => lot_view.of(db, actor, access.readings_by(db, user, number), number, lot))
+    .map(
+      ((number, lot)) => lot_view.of(db, actor, access.readings_by(db, user, number), number, lot)
+    )
 }
 
 pub fn awaits_receipt(actor: Actor, lot: Lot) -> Bool {

@@ -8,8 +8,9 @@ import calls { Edit }
 import server/backend { After, Staff, Tx }
 import server/members
 import server/password_reset
+import server/rules
 import ./account
-import ./account { UserName }
+import ./account { NameTag, UserName }
 import ./account_mail
 import ./roles
 import ./roles { Role }
@@ -23,13 +24,23 @@ pub fn add_first_admin() {
     "ADMIN_PASSWORD",
     database,
     Role.admin.rank(),
-    (draft, admin) => { draft.state.names.insert(admin.id, "Admin") },
+    (draft, admin) => account.set_name(edit draft.state, admin.id, "Admin"),
   )
+}
+
+// Numbers the accounts that an earlier release saved, oldest first.
+pub fn number_old_accounts() {
+  saved = database.state()
+  unnumbered = saved.names.all().keys().filter(id => not saved.account_numbers.has(id))
+  if unnumbered.is_empty() { return }
+  database.change(rules.no_caller(), (db, _) => {
+    for id in unnumbered { account.give_number(edit db, id) }
+  })
 }
 
 pub data Person {
   key id: Text,
-  name: Text,
+  tag: NameTag,
   email: Text,
   role: Role,
   family_id: Text?,
@@ -41,7 +52,7 @@ pub data Person {
 export query list(staff: Staff) -> List<Person> {
   database.members().list().items.map(member => Person {
     id: member.id,
-    name: account.name_of(database.state(), member.id),
+    tag: account.name_tag(database.state(), member.id),
     email: member.name,
     role: roles.with_rank(member.role),
     family_id: database.state().memberships.get(member.id),
@@ -73,7 +84,7 @@ Invitation is backend.Change {
     if @role is not :member { roles.check_at_least(staff.role, :admin) }
     member = password_reset.invite(edit tx, @email, members.as_staff(staff), database)
     members.set_role(edit tx, member.id, @role.rank(), members.as_staff(staff), database)
-    db.names.put(member.id, @name)
+    account.set_name(edit db, member.id, @name)
     set_family(edit db, tx, member.id, @family_id)
   }
 }

@@ -85,9 +85,9 @@ test "a newcomer sees nothing until a mediator places them in a family" with sce
     office.type("Their family", "Hanna (Sorting)")
     office.click("Save")
     expect office.texts(css("tbody tr"))
-      == ["Admin admin@example.com Admin", "ann ann@example.com Hanna"]
+      == ["Admin #1 admin@example.com Admin", "ann #2 ann@example.com Hanna"]
     expect becomes_true(5s, () => home.texts(css(".me small")) == ["Hanna"])
-    expect ann.send(Server.families.list())[0].members == ["ann"]
+    expect ann.send(Server.families.list())[0].members == [NameTag { number: 2, name: "ann" }]
   })
 }
 

@@ -109,6 +109,7 @@ pub spec fn lines_are_alike(actor: Actor, lot: Lot, a: Entry, b: Entry) -> Bool 
 
 pub spec fn books_are_alike(actor: Actor, here: State, there: State) -> Bool {
   identical(here.names, there.names)
+    and identical(here.account_numbers, there.account_numbers)
     and identical(here.families, there.families)
     and identical(here.memberships, there.memberships)
     and identical(here.editions, there.editions)

@@ -28,6 +28,8 @@ pub type Actor = mediator | family(id: Text) | newcomer
 pub type State {
   // By user id. Show these to others, and not email addresses.
   pub names: store.Table<Text, UserName> = store.Table(),
+  // By user id. A row outlasts its account, so that its number isn't given to another.
+  pub account_numbers: store.Table<Text, Int, store.InMemory, NumberIndexes> = store.Table(),
   pub families: store.Table<Text, Family> = store.Table(),  // by id
   pub memberships: store.Table<Text, Text> = store.Table(),  // a family's id, by user id
   pub editions: store.Table<Int, Edition> = store.Table(),  // of the terms, counting from 1
@@ -39,6 +41,12 @@ pub type State {
 pub const book_owner = "book"
 
 pub State is store.Tables
+
+pub data NumberIndexes { number: store.Index<Int> }
+
+pub NumberIndexes is store.Indexes<Text, Int> {
+  fn add_keys(edit self, _user_id: Text, number: Int) { @number.add_unique(number) }
+}
 
 pub fn State.actor(self, user_id: Str, rank: Int) -> Actor {
   // The rules and the mutations both call this, so only these claims would notice a mistake in it.
@@ -97,11 +105,19 @@ pub State is saved_state.Stored {
   // This runs after every change, and nothing is saved if a rule is broken. Each `proved require`
   // also has `stet prove` show that no mutation can break that rule.
   fn rules(before: State, after: State, edit tx: saved_state.Tx) {
-    State { names, families, memberships, editions, lots, history } = after
+    State { names, account_numbers, families, memberships, editions, lots, history } = after
     (author, time, is_mediator) = (copy tx.user_id, tx.now, roles.mediates(tx.role))
 
     only_own_name = names.all_changes(before.names, (user_id, _, _) => user_id == tx.user_id)
     tx.guard_rule("only a mediator can set someone else's name", only_own_name or is_mediator)
+
+    numbers_last = account_numbers.all_old_rows(before.account_numbers, _ => false)
+      and names.all_changes(before.names, (user_id, _, name) => {
+        name is none or account_numbers.has(user_id)
+      })
+
+    kept_numbers = tx.keeps_rule("a name comes with a number, which never changes", numbers_last)
+    proved require kept_numbers
 
     families_last = families.all_changes(before.families, (_, was, now) => {
       is_mediator and now is not none and (was is none or was?.trade == now?.trade)

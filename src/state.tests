@@ -2,6 +2,7 @@
 // would notice if a rule were weakened or removed.
 import ../share/amounts { Weight }
 import ../share/checkpoints { Checkpoint, Reading }
+import ./account
 import ./book
 import ./losses { lot_with }
 import ./lot_record { Event, Loss, Ruling, Sale, Settlement }
@@ -81,8 +82,19 @@ fn true_event(was: Lot, now: Lot) -> Event {
 }
 
 test "only a mediator can set someone else's name" {
-  expect broken_rule(each("ann", "mediator"), db => db.names.put("ann", "Ann")) is none
-  expect broken_rule("bo", db => db.names.put("ann", "Ann")) is not none
+  expect broken_rule(each("ann", "mediator"), db => account.set_name(edit db, "ann", "Ann")) is none
+  expect broken_rule("bo", db => account.set_name(edit db, "ann", "Ann")) is not none
+}
+
+test "a name comes with a number, which never changes and is no other account's" {
+  rule = "a name comes with a number, which never changes"
+  var before = sample_state()
+  account.set_name(edit before, "ann", "Ann")
+  expect broken_rule("mediator", before, db => db.names.put("bo", "Ann")) == rule
+  expect broken_rule("mediator", before, db => db.account_numbers.put("ann", 2)) == rule
+  expect broken_rule("mediator", before, db => db.names.remove("ann")) is none
+  expect broken_rule("mediator", before, db => db.account_numbers.remove("ann")) == rule
+  expect before.account_numbers.has_conflict("bo", 1)
 }
 
 test "only a mediator adds or renames a family, which keeps its trade and is never removed" {

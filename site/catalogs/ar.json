@@ -56,6 +56,7 @@
   "site/src/history_list.Say.weighed: {checkpoint}: weighed {weight}": "{checkpoint}: الوزن {weight}",
   "site/src/losses_screen.Say.finished: {count, plural, one {# finished lot} other {# finished lots together}}": "{count, plural, zero {لا شحنات مكتملة} one {شحنة مكتملة واحدة} two {مجموع شحنتين مكتملتين} few {مجموع # شحنات مكتملة} many {مجموع # شحنة مكتملة} other {مجموع # شحنة مكتملة}}",
   "site/src/lot_menu.Say.replace: Replace {family}": "استبدال {family}",
+  "site/src/parts.Say.account_number: #{number}": "رقم {number, number}",
   "site/src/payout_cards.Say.receipt: Has your family received {amount}?": "هل استلمت عائلتك {amount}؟",
   "site/src/payout_cards.Say.release: Pay out {price}?": "هل تعتمد صرف {price}؟",
   "site/src/payout_cards.Say.share: Your family's share is {amount}": "نصيب عائلتك {amount}",

@@ -1,14 +1,13 @@
 // The mediator's list of the family workshops, by trade.
 import editing { Draft }
 import icons { Icon }
-import locale
 import messages { translate }
 import ../../share/stages { Stage }
 import ../../src/families { Family }
 import ./layout { Field }
-import ./parts { FormButtons, FormDialog, StageCard }
+import ./parts { AccountName, FormButtons, FormDialog, StageCard }
 import ./shell { Shell }
-import ./words { stage_name, unmarked }
+import ./words { stage_name }
 
 view FamiliesScreen() at "/families" in Shell {
   live all = await Server.families.list()
@@ -45,15 +44,8 @@ view FamilyRow(family: Family) {
   <li>
     <div>
       <strong>{family.name}</strong>
-      <small>
-        {
-          if family.members.is_empty() {
-            translate("Nobody yet")
-          } else {
-            locale.list(family.members.map(name => unmarked(name)))
-          }
-        }
-      </small>
+      if family.members.is_empty() { <small>{translate("Nobody yet")}</small> }
+      for member in family.members { <small><AccountName tag={member}/></small> }
     </div>
     <button
       class="ghost icon"

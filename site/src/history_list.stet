@@ -4,6 +4,7 @@ import messages { translate }
 import ../../src/history { Line }
 import ../../src/lot_record { Event }
 import ./figures { kilos, pounds }
+import ./parts { AccountName }
 import ./words { checkpoint_name, stage_name, unmarked }
 
 pub view HistoryList(number: Int, lines: [Line]) {
@@ -33,7 +34,7 @@ pub view HistoryList(number: Int, lines: [Line]) {
             :whole(event) => <p>{sentence(event)}</p>
             :sealed(reading) => <p>{say(:sealed(checkpoint_name(reading.checkpoint)))}</p>
           }
-          <small><bdi>{unmarked(line.author)}</bdi>" – {locale.date_time(line.at)}"</small>
+          <small><AccountName tag={line.author}/>" – {locale.date_time(line.at)}"</small>
         </div>
       </li>
     }

@@ -3,10 +3,11 @@ import icons { Icon }
 import messages { translate }
 import widgets/dialog
 import ../../share/stages { Stage }
+import ../../src/account { NameTag }
 import ../../src/families { Family }
 import ../../src/lot_view { Status }
 import ./layout { Field }
-import ./words { stage_name, status_name }
+import ./words { stage_name, status_name, unmarked }
 
 // Its color comes from the `stage-…` class of an element around it.
 pub view StageIcon(stage: Stage) {
@@ -24,6 +25,13 @@ pub view StageCard(stage: Stage, children: view()) {
     <h2 class="row"><StageIcon stage={stage}/>{stage_name(stage)}</h2>
     children()
   </div>
+}
+
+// The number is drawn as a badge, so that one that's typed into a name can't pass for it.
+pub view AccountName(tag: NameTag) {
+  <span class="name-tag">
+    <bdi>{unmarked(tag.name)}</bdi>" "<span class="badge">{say(:account_number(tag.number))}</span>
+  </span>
 }
 
 pub view StatusBadge(status: Status) {
@@ -77,3 +85,9 @@ pub view FormButtons(label: Str, on.cancel) {
     <button type="button" on.click={on.cancel()}>{translate("Cancel")}</button>
   </footer>
 }
+
+table Say | text: Literal? {
+  account_number(number: Int) | `#{number}`
+}
+
+Say is translated

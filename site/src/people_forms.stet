@@ -49,7 +49,7 @@ pub view InviteDialog(workshops: [Family], is_admin: Bool, on.close) {
 pub view PlaceDialog(person: Person, workshops: [Family], on.close) {
   var draft = Draft.of(person.family_id)
 
-  <FormDialog title={person.name} on.close={on.close()}>
+  <FormDialog title={person.tag.name} on.close={on.close()}>
     <form
       edits={edit @draft}
       key={person.id}

@@ -9,6 +9,7 @@ import ../../src/account
 import ../../src/families
 import ../../src/people { Person }
 import ../../src/roles { Role }
+import ./parts { AccountName }
 import ./people_forms { InviteDialog, PlaceDialog }
 import ./shell { Shell }
 import ./words { role_name }
@@ -23,7 +24,7 @@ view PeopleScreen() at "/families/people" in Shell {
   live me = await Server.account.me()
   live rows = @everyone.map(it => Row {
     id: it.id,
-    name: it.name,
+    name: it.tag.name,
     email: it.email,
     place: place_name(it, @workshops),
   })
@@ -79,7 +80,7 @@ fn place_name(person: Person, workshops: [families.Family]) -> Text {
 }
 
 view NameCell(person: Person) {
-  "{person.name} "
+  <AccountName tag={person.tag}/>" "
   if person.is_invited { <span class="badge">{translate("Invited")}</span> }
   if person.is_disabled { <span class="badge danger">{translate("Disabled")}</span> }
 }
