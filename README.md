@@ -57,6 +57,7 @@ It's also proved that the two functions that read a saved lot and its history do
 - That the other valid requests are accepted: opening a lot, a correction, a ruling, a settlement, a receipt, and those about people, families and terms.
 - That two families' names don't read alike.
 - Everything on the page, including the charts, and that the totals over many lots are right.
+- That a book from the first release opens, and its accounts get their numbers (test/old_book.py).
 - Screens that are out of date, people acting at once, lost replies, crashes and restarts.
 
 No native speaker has checked the Arabic, and mail is only in English.

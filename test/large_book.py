@@ -1,16 +1,14 @@
 #!/usr/bin/env python3
 """Takes a thousand lots through the built server, several at once, and checks the totals."""
-import json
 import os
 import re
-import subprocess
 import time
-import urllib.request
 from concurrent.futures import ThreadPoolExecutor
 from decimal import Decimal
 
+from served import PASSWORD, Client, eventually, server, signed_in
+
 LOTS = int(os.environ.get("LOTS", 1000))
-PASSWORD = "a-long-test-password"
 READINGS = {
     "sorting_out": 900, "washing_in": 898, "washing_out": 830, "pelleting_in": 831, "pelleting_out": 800,
 }
@@ -22,37 +20,6 @@ TERMS = {
     },
     "tolerance": 1,
 }
-
-
-class Client:
-    def __init__(self):
-        self.opener = urllib.request.build_opener(
-            urllib.request.ProxyHandler({}), urllib.request.HTTPCookieProcessor()
-        )
-
-    def call(self, export, **arguments):
-        url = os.environ["URL"].rstrip("/")
-        headers = {"content-type": "application/json", "origin": url}
-        body = json.dumps(arguments, default=float).encode()
-        request = urllib.request.Request(f"{url}/_calls/{export}", body, headers)
-        with self.opener.open(request, timeout=60) as reply:
-            return json.load(reply, parse_float=Decimal)
-
-
-def signed_in(name):
-    client = Client()
-    client.call("account/sign_in", email=f"{name}@example.com", password=PASSWORD)
-    return client
-
-
-def eventually(attempt):
-    """Waits for the server to start, or to print a mail."""
-    for _ in range(300):
-        try:
-            return attempt()
-        except (OSError, IndexError):
-            time.sleep(0.1)
-    return attempt()
 
 
 def mailed_codes():
@@ -90,8 +57,7 @@ def timed(client, export, **arguments):
     return result
 
 
-def check():
-    admin = eventually(lambda: signed_in("admin"))
+def check(admin):
     admin.call("terms/set", change={"was": TERMS, "now": TERMS})
     ids, members = add_families(admin)
     prices = [20000 + Decimal("0.07") * i for i in range(LOTS)]
@@ -106,11 +72,5 @@ def check():
     assert timed(admin, "lot_lists/unfinished") == []
 
 
-settings = {"ADMIN_EMAIL": "admin@example.com", "ADMIN_PASSWORD": PASSWORD, "SMTP": "log", "DATA": "data"}
-with open("server.log", "w") as output:
-    server = subprocess.Popen([os.environ["PROGRAM"]], env=os.environ | settings, stdout=output, stderr=output)
-    try:
-        check()
-    finally:
-        server.terminate()
-        server.wait()
+with server() as admin:
+    check(admin)
