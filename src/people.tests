@@ -122,6 +122,26 @@ test "inviting someone again doesn't leave them both a mediator and in a family"
   })
 }
 
+test "someone who is invited again stays in their family, unless another is chosen"
+    with scenarios, test_tabs {
+  play(() => {
+    admin = signed_in("admin")
+    _ = admin.send(Server.families.add("Hanna", :sorting))
+    _ = admin.send(Server.families.add("Girgis", :washing))
+    office = admin.open_tab("/families/people")
+    for (choice, family) in [
+      ("Girgis (Washing)", "Girgis"), ("No family", "Girgis"), ("Hanna (Sorting)", "Hanna"),
+    ] {
+      office.click("Invite someone")
+      office.type("Their name", "ann")
+      office.type("Their email", "ann@example.com")
+      office.type("Their family", choice)
+      office.click("Invite")
+      expect office.texts(css("tbody tr"))[1..] == ["ann #2 Invited ann@example.com {family}"]
+    }
+  })
+}
+
 test "ADMIN_EMAIL doesn't make a mediator of someone in a family" with scenarios {
   play(() => {
     admin = signed_in("admin")
