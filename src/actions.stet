@@ -69,7 +69,9 @@ fn ruling_refusal(lot: Lot, checkpoint: Checkpoint) -> CallError? {
   // Only one family gives the first weight or the last, so the mediator is the check on those.
   if checkpoint is :intake | :pellets { return none }
   if losses.is_disputed(lot, checkpoint) or lot.rulings.at(checkpoint) is not none { return none }
-  calls.invalid("The two families' weights agree, so the mediator can't change the one that counts.")
+  calls.invalid(
+    "The two families' weights agree, so the mediator can't change the one that counts."
+  )
 }
 
 fn settling_refusal(lot: Lot, stage: Stage) -> CallError? {

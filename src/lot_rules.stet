@@ -24,7 +24,10 @@ pub fn Change.broken_rule(self, actor: Actor) -> Literal? {
   if not @keeps_final_weights() { return "a weight is final once both are in" }
   if not @keeps_workers() { return "a family that has weighed a lot stays on it" }
   if not (is_mediator or @decides_nothing()) { return "only a mediator decides" }
-  if not @rules_only_on_disputes() { return "a handover's first ruling is for weights that disagree" }
+  if not @rules_only_on_disputes() {
+    return "a handover's first ruling is for weights that disagree"
+  }
+
   if not (is_mediator or @is_own_sale(actor)) {
     return "only the seller or a mediator records a sale"
   }

@@ -85,8 +85,11 @@ pub fn of(db: State, actor: Actor, own_readings: [Reading], number: Int, lot: Lo
     checkpoints: Checkpoint.all.map(checkpoint => of_checkpoint(db, actor, lot, checkpoint)),
     stages: Stage.all.map(stage => of_stage(db, actor, lot, stage)),
     proceeds: proceeds(lot),
-    allowed: actions.all().filter(action => access.refusal(actor, own_readings, lot, action) is none),
-    left_to_relative: Reading.all.first_where(it => access.needs_relative(actor, own_readings, lot, it)),
+    allowed: actions.all()
+      .filter(action => access.refusal(actor, own_readings, lot, action) is none),
+    left_to_relative: Reading.all.first_where(
+      it => access.needs_relative(actor, own_readings, lot, it)
+    ),
   }
 }
 

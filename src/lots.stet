@@ -45,7 +45,13 @@ export mutation open(user: User, edit db: State, edit tx: Tx, new: NewLot) -> In
 
 export query one(user: User, db: State, number: Int) -> LotView {
   actor = access.insider(db, user)
-  lot_view.of(db, actor, access.readings_by(db, user, number), number, access.lot(db, actor, number))
+  lot_view.of(
+    db,
+    actor,
+    access.readings_by(db, user, number),
+    number,
+    access.lot(db, actor, number),
+  )
 }
 
 // Gives a stage to another family. `seen` is the id of the one that the mediator's screen showed.

@@ -86,7 +86,15 @@ proof fn same_checkpoint(
   }
 }
 
-pub proof fn same_view(here: State, there: State, actor: Actor, own: [Reading], number: Int, a: Lot, b: Lot) {
+pub proof fn same_view(
+  here: State,
+  there: State,
+  actor: Actor,
+  own: [Reading],
+  number: Int,
+  a: Lot,
+  b: Lot,
+) {
   require are_alike(actor, a, b), identical(here.families, there.families)
 
   claim if lot_view.of(here, actor, own, number, a) returns x

@@ -86,7 +86,7 @@ pub view FormButtons(label: Str, on.cancel) {
   </footer>
 }
 
-table Say | text: Literal? {
+table Say                     | text: Literal? {
   account_number(number: Int) | `#{number}`
 }
 
