@@ -81,6 +81,13 @@ data Invitation { name: UserName, email: Text, role: Role, family_id: Text? }
 
 Invitation is backend.Change {
   fn save(self, staff: Staff, edit db: State, edit tx: Tx) {
+    // An invitation as a member leaves nobody without the family that they had.
+    claim if succeeds and @role is :member {
+      every id: Text {
+        if (old db).memberships.row(id) is not none { db.memberships.row(id) is not none }
+      }
+    }
+
     if @role is not :member { roles.check_at_least(staff.role, :admin) }
     member = password_reset.invite(edit tx, @email, members.as_staff(staff), database)
     members.set_role(edit tx, member.id, @role.rank(), members.as_staff(staff), database)
