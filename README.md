@@ -34,6 +34,7 @@ These are proved of the queries and mutations themselves:
 - **A lot can move on** (src/progress.stet). A family's weight isn't refused when it's their turn, unless that account gave the other side's. Nor is the pellet makers' sale once the pellets are weighed, or the payout of a sold lot that has nothing to settle. The shares that are saved are those that the mediator was shown.
 - **The shares that the server works out for a screen** are those that are due, and after the payout those that were paid. Passing them on to each screen and total is only tested.
 - **Only a mediator or one of a lot's families adds a note to it.**
+- **Inviting someone as a member never leaves them without the family that they had.** Which family they end up in is only tested.
 
 It's also proved that the two functions that read a saved lot and its history do so only for a mediator or one of its three families.
 

@@ -92,6 +92,9 @@ Invitation is backend.Change {
     member = password_reset.invite(edit tx, @email, members.as_staff(staff), database)
     members.set_role(edit tx, member.id, @role.rank(), members.as_staff(staff), database)
     account.set_name(edit db, member.id, @name)
+
+    // The form starts at "No family", so for a member that isn't a request to leave theirs.
+    if @role is :member and @family_id is none { return }
     set_family(edit db, tx, member.id, @family_id)
   }
 }

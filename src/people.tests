@@ -119,6 +119,9 @@ test "inviting someone again doesn't leave them both a mediator and in a family"
       admin.send(call)
       expect has_no_mediator_in_a_family(admin)
     }
+
+    admin.send(Server.people.invite("ann", "ann@example.com", each(Role.mediator, :admin)))
+    expect admin.send(Server.families.list())[0].members.is_empty()
   })
 }
 
