@@ -75,6 +75,21 @@ test "the table has each lot's weights and the family's share, to sort, filter a
   })
 }
 
+test "a lot is found by what the screens call it, but not by another family" {
+  language = each("en", "ar")
+  play(() => {
+    quarter = Quarter()
+    for _ in 0..12 { _ = quarter.weighed_lot([1000]) }
+    (outsider, _) = new_family("Rizk", :washing, "Nabil")
+    title = copy quarter.washer.open_tab("/lots/2?lang={language}").texts(css("h1"))[0]
+    for search in [copy title, "Lot 2", "lot 2", "LOT 2", "شحنة ٢", "lot 2 bottles"] {
+      address: Text = "/lots?lang={language}&search={search.replace(" ", "+")}"
+      expect quarter.washer.open_tab(address).texts(css(".row-link")) == [title]
+      expect outsider.send(Server.lot_lists.page(Query { search })).total == 0
+    }
+  })
+}
+
 test "the mediator's table has each price and status, and a card shows how far its lot has come" {
   play(() => {
     tab = busy_quarter().mediator.open_tab("/lots?sort=number")
