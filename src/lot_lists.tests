@@ -118,3 +118,50 @@ test "every screen fits a small phone, in both languages" {
     }
   })
 }
+
+fn listed(number: Int, description: Str) -> Row {
+  Row {
+    number,
+    opened_at: Moment.epoch(),
+    description,
+    families: ["Hanna", "Girgis", "Fawzy"],
+    weight_in: none,
+    pellets: none,
+    price: none,
+    share: none,
+    status: :with_sorters,
+  }
+}
+
+// How a browser may write a number, by its language.
+fn spellings(number: Int) -> List<Text> {
+  var arabic = number.with_commas().replace(",", "٬")
+  for digit, letter in ["٠", "١", "٢", "٣", "٤", "٥", "٦", "٧", "٨", "٩"] {
+    arabic = arabic.replace("{digit}", letter)
+  }
+
+  ["{number}", number.with_commas(), arabic]
+}
+
+fn numbers_found(rows: List<Row>, typed: Str) -> List<Int> {
+  search(rows, Query { search: typed }).rows.map(row => row.number)
+}
+
+test "any lot's title finds just what its number does, among any other words" (number: u32) {
+  wanted = Int(number)
+  rows: List<Row> = [
+    listed(wanted, "Clear bottles"),
+    listed(wanted * 10 + 1, "Clear bottles"),
+    listed(wanted * 10 + 2, "{wanted} crates"),
+    listed(wanted * 10 + 3, "A mixed lot"),
+  ]
+  expect numbers_found(rows, "lot") == [wanted * 10 + 3]
+  for (before, after) in [("", ""), ("hanna ", ""), (" ", " bottles"), ("", " mixed")] {
+    expected = numbers_found(rows, "{before}{wanted}{after}")
+    for word in ["Lot", "lOT", "شحنة", "شحنه", "الشحنة", "الشحنه"] {
+      for spelled in spellings(wanted) {
+        expect numbers_found(rows, "{before}{word} {spelled}{after}") == expected
+      }
+    }
+  }
+}
