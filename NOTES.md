@@ -60,4 +60,5 @@ The brief doesn't say, so each of these has a working answer that the owner may 
 - Accounts are numbered from 1 in the order that they were made, and a withdrawn invitation leaves a gap. The number is beside the name in each line of a lot's history, and on the Families and People screens. Two people may share a name.
 - Someone who is invited again as a member, with "No family", stays in theirs. Choosing another family moves them, and inviting them as a mediator or an admin takes them out.
 - Two families can't have names that differ only in case, spaces, accents, vowel marks, unseen marks, or the usual Arabic spellings: أ or ا, ي or ى, and ة or ه.
+- Searching the lots for "Lot 2", in any case, or for "شحنة ٢" is the same as searching for "2". That finds lot 2, and any lot with a 2 in its description or a family's name.
 - The Losses screen goes by the day that a lot was opened, and leaves out canceled lots. It draws a dot for each family's latest 30.

@@ -51,13 +51,31 @@ export query page(user: User, db: State, query: Query) -> ServerPage<Row> {
 }
 
 fn search(take found: List<Row>, query: Query) -> ServerPage<Row> {
-  (words, statuses) = (query.search_words(), query.filter_values("status"))
+  (words, statuses) = (without_titles(query.search_words()), query.filter_values("status"))
   found.retain(row => statuses.is_empty() or statuses.has(row.status.name))
   found.retain(row => words.all(word => mentions(row, word)))
   order = query.order("-number")
   found.sort_by(row => sort_key(row, order.field))
   if order.is_descending { found.reverse() }
   query.page_of(found)
+}
+
+// What the screens put before a lot's number, and the other usual ways to write the Arabic.
+const lot_words: List<Text> = ["lot", "شحنة", "شحنه", "الشحنة", "الشحنه"]
+
+// Leaves just the number of each title, such as "lot 2" or "شحنة 1,234".
+fn without_titles(words: [Text]) -> List<Text> {
+  var kept = List<Text>()
+  for word in words {
+    digits = word.replace(",", "").replace("٬", "")
+    if kept.last() is some(last) and lot_words.has(last) and digits.parse_digits(10) is not none {
+      kept[kept.size - 1] = digits
+    } else {
+      kept.push(word)
+    }
+  }
+
+  kept
 }
 
 pub fn row_of(db: State, actor: Actor, number: Int, lot: Lot) -> Row {
