@@ -33,6 +33,7 @@ These are proved of the queries and mutations themselves:
 - **A waiting weight stays hidden** (src/secrecy.stet and src/secrecy_refusals.stet). Until the other family's is in, neither the figure nor any that it corrected makes a difference to what anyone outside that family is sent: a lot, its history, a list, a total, the report or a refusal. That holds at both handovers, whoever weighs first. A new export can't read a lot until it's listed in src/main.stet, and adding it to the proof is up to whoever lists it.
 - **A lot can move on** (src/progress.stet). A family's weight isn't refused when it's their turn, unless that account gave the other side's. Nor is the pellet makers' sale once the pellets are weighed, or the payout of a sold lot that has nothing to settle. The shares that are saved are those that the mediator was shown.
 - **The shares that the server works out for a screen** are those that are due, and after the payout those that were paid. Passing them on to each screen and total is only tested.
+- **An out-of-date screen can't overwrite a newer decision.** A weight, a ruling, a settlement, a sale or a reassignment is saved only if what it replaces is what the request says was on the screen.
 - **Only a mediator or one of a lot's families adds a note to it.**
 - **Inviting someone as a member never leaves them without the family that they had.** Which family they end up in is only tested.
 
@@ -59,7 +60,8 @@ It's also proved that the two functions that read a saved lot and its history do
 - That two families' names don't read alike.
 - Everything on the page, including the charts, and that the totals over many lots are right.
 - That a book from the first release opens, and its accounts get their numbers (test/old_book.py).
-- Screens that are out of date, people acting at once, lost replies, crashes and restarts.
+- That the page sends what it really showed, and the other screens that can be out of date: the payout, the terms, a family's name and someone's place.
+- People acting at once, lost replies, crashes and restarts.
 
 No native speaker has checked the Arabic, and mail is only in English.
 

@@ -65,6 +65,9 @@ export mutation reassign(
   family_id: Text,
 ) {
   claim if succeeds { book.is_fair_edit(old db, db, user, tx, number) }
+  claim if succeeds {
+    (old db).saved_lot(number) is some(was) and was.families.at(stage) == seen.value
+  }
 
   var lot = access.lot_for(db, user, number, :reassign(stage))
   previous = families.name_of(db, lot.families.at(stage))

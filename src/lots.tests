@@ -2,7 +2,7 @@ import calls { Edit }
 import test_tabs { BrowserTab, css }
 import server/scenarios { anonymous, wait }
 import ../share/agreement { Terms, suggested }
-import ./account { joined }
+import ./account { joined, signed_in }
 import ./history
 import ./main { play }
 import ./payouts { normal_weights, releasing, selling, sold_lot }
@@ -100,6 +100,28 @@ test "a mediator gives a stage to another family, but not once it has begun" wit
     nabil.send(recording(number, :washing_in, 900))
     expect quarter.mediator.send(back) fails e
       and e.message == "That family has already weighed this lot."
+  })
+}
+
+test "a stage isn't reassigned from a screen that shows an earlier family" with test_tabs {
+  play(() => {
+    (quarter, admin) = (Quarter(), signed_in("admin"))
+    rizk = admin.send(Server.families.add("Rizk", :washing))
+    _ = admin.send(Server.families.add("Makram", :washing))
+    number = quarter.weighed_lot([1000])
+    tab = admin.open_tab("/lots/{number}")
+    tab.click("More")
+    tab.click("Replace Girgis")
+    tab.type("Who will do it instead?", "Makram")
+
+    // This request leaves before the page hears of the other, so only the server can stop it.
+    tab.set_network(:late_request(5s))
+    tab.click("Save")
+    seen = Seen.of(quarter.family_ids.washing)
+    quarter.mediator.send(Server.lots.reassign(number, :washing, seen, rizk))
+    wait(10s)
+    expect tab.has_text(css("body"), "has changed since")
+    expect quarter.lot(number).stages[1].family == "Rizk"
   })
 }
 

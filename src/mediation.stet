@@ -21,6 +21,9 @@ export mutation rule(
   ruling: Ruling,
 ) {
   claim if succeeds { book.is_fair_edit(old db, db, user, tx, number) }
+  claim if succeeds {
+    (old db).saved_lot(number) is some(was) and was.rulings.at(checkpoint) == seen.value
+  }
 
   var lot = access.lot_for(db, user, number, :rule(checkpoint))
   seen.check_unchanged(lot.rulings.at(checkpoint))
@@ -39,6 +42,9 @@ export mutation settle(
   reason: Remark,
 ) {
   claim if succeeds { book.is_fair_edit(old db, db, user, tx, number) }
+  claim if succeeds {
+    (old db).saved_lot(number) is some(was) and lot_view.of_loss(was, stage) == seen.value
+  }
 
   var lot = access.lot_for(db, user, number, :settle(stage))
   loss = lot_view.of_loss(lot, stage) else panic("only a known loss may be settled")

@@ -21,6 +21,9 @@ export mutation sell(
   sale: Sale,
 ) {
   claim if succeeds { book.is_fair_edit(old db, db, user, tx, number) }
+  claim if succeeds {
+    (old db).saved_lot(number) is some(was) and was.sale == seen.value
+  }
 
   var lot = access.lot_for(db, user, number, :sell)
   seen.check_unchanged(lot.sale)

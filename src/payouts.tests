@@ -6,6 +6,7 @@ import ./account { signed_in }
 import ./history
 import ./main { play }
 import ./mediation { ruling_of, settling }
+import ./people { invited }
 import ./quarter { Quarter, race }
 import ./shares { three }
 
@@ -175,6 +176,28 @@ test "a payout is saved once and survives a restart, even if the server or its d
     expect quarter.lot(number).proceeds?.shares == three(400, 250, 350)
     lines = quarter.washer.send(Server.history.lines(number))
     expect lines.count(line => line.told is :whole(:paid_out)) == 1
+  })
+}
+
+test "a sale from an old screen doesn't replace a relative's" with test_tabs {
+  play(() => {
+    quarter = Quarter()
+    (relative, _) = invited("Mina", family_id: quarter.family_ids.pelleting)
+    number = quarter.weighed_lot(normal_weights)
+    tab = relative.open_tab("/lots/{number}")
+    tab.type("Price for the whole lot (EGP)", "9000")
+    tab.type("Buyer", "Nile Pipes")
+
+    // Her request leaves before the page hears of the other sale, so only the server can stop it.
+    tab.set_network(:late_request(5s))
+    tab.click("Record the sale")
+    quarter.pellet_maker.send(selling(number, 10_000))
+    wait(10s)
+    expect tab.has_text(css("body"), "has changed since")
+    expect quarter.lot(number).proceeds?.sale.price == 10_000
+
+    // The same goes for a correction.
+    expect relative.send(selling(number, 9000, was: 9500)) fails e and e.code == "changed_elsewhere"
   })
 }
 

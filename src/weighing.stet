@@ -18,6 +18,9 @@ export mutation record(
   weight: Weight,
 ) {
   claim if succeeds { book.is_fair_edit(old db, db, user, tx, number) }
+  claim if succeeds {
+    (old db).saved_lot(number) is some(was) and was.weights.at(reading) == seen.value
+  }
 
   var lot = access.lot_for(db, user, number, :weigh(reading))
   seen.check_unchanged(lot.weights.at(reading))
