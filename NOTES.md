@@ -1,14 +1,7 @@
 # Notes
 
 ## Open questions
-The brief doesn't say, so each of these has a working answer that the owner may want to change.
-
-- **Who checks the first weight, the last, and the price?** Nobody but the mediator. One family enters each, and the sorters can still correct the first to suit what they handed over, until the washers' weight is in too. The history shows each correction. The other way is a second person's word for each.
-- **What if a family never records its weight?** The lot waits. The mediator can give a stage that hasn't begun to another family, or cancel the lot, but can't weigh in a family's place. So a family that takes a lot in and never weighs it out leaves the earlier families unpaid. The other way is to let the mediator rule without that weight.
-- **Can one family do two stages?** No. A family has one trade, so every handover is between two families.
-- **Can someone who has left a family mediate its lots?** Yes. An admin can take them out and then make them a mediator, and the book doesn't remember where they were.
-- **Is a loss that's too small unusual?** Yes. Wet or padded plastic looks like that, so it's questioned too, and so is a gain.
-- **Does the app move money?** No. The pellet makers hold the proceeds. A payout is the mediator's word that the shares are final and are to be handed over.
+None.
 
 ## Rules that must always hold
 
@@ -43,13 +36,18 @@ The brief doesn't say, so each of these has a working answer that the owner may 
 | An admin | The same as a mediator | The same as a mediator, and gives roles |
 
 ## Other rules that a user would notice
+- The mediator alone decides who is in a family. Someone who has left a family may be made a mediator, and then mediate its lots.
+- A family has one trade, so every handover is between two families.
+- One family enters the first weight, the last or the price, and the mediator is the check on it.
+- Nobody weighs in a family's place, even if the lot then waits. The mediator can give a stage that hasn't begun to another family, or cancel a lot that hasn't sold.
+- The app moves no money. The pellet makers hold the proceeds, and a payout is the mediator's word that the shares are final and are to be handed over.
 - Weights are in kilograms to one decimal, up to 100,000. Money is in Egyptian pounds to the piastre, up to 100,000,000.
 - A lot is weighed four times, in order: by the sorters as it comes in, by both families at each of the two handovers, and by the pellet makers at the end.
 - Someone who gave one weight of a handover and is then moved to the other family gets no form for its weight, and is told that a relative has to record it.
 - Two weights agree if they differ by no more than the terms' tolerance, as a part of the larger. The weight that counts is then halfway between them, rounded down.
 - A family may correct its own weight until a loss has been worked out from it, or the other family's is in. After that the mediator can rule on the first weight, the last, or two that disagree, and the recorded ones stay beside the ruling.
 - A ruling can be changed until the lot is closed. That goes for one that an earlier release saved over two weights that agree, which still counts.
-- A loss that's exactly on a limit of its range is normal.
+- A loss that's exactly on a limit of its range is normal. One that's too small is questioned too, and so is a gain.
 - A settlement and its deduction count only while the stage's weights are those that the mediator saw. If one changes, the loss is judged afresh. If it's changed back before the loss is settled again, they count again.
 - In settling a loss, the mediator may deduct an amount from that family's share. No more than the share is taken, and the other two families get half each. Once the lot has sold, it shows what's really taken, and its history keeps the amount that the mediator set.
 - An odd piastre goes to the family that's earlier in the chain.

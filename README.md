@@ -44,7 +44,8 @@ It's also proved that the two functions that read a saved lot and its history do
 - They take Stet's store and sign-in on trust, and end at the server's reply. They say nothing of a call that panics, or of how long one takes.
 - They cover the changes that this release makes. Of lots that were saved earlier, only the families' trades are checked, as the server starts.
 - They go by the weights that count. By a ruling on the first weight, the last, or two that disagree, the mediator can make a loss normal or unusual. A ruling that an earlier release saved over two that agree still counts, and can be changed.
-- They go by who is in a family now. Someone who is moved to another family, or leaves and is made a mediator, still knows what they knew.
+- A settlement goes by its weights too, so one that has lapsed counts again if they're changed back.
+- Apart from the two weights of a handover, they go by who is in a family now. Someone who is moved to another family, or leaves and is made a mediator, still knows what they knew.
 
 ## What's checked as each change is saved, but not proved
 
@@ -67,7 +68,11 @@ No native speaker has checked the Arabic, and mail is only in English.
 
 ## Whom you trust
 
-A mediator decides who is in each family, and so could place a second account of their own in one. Each line of a lot's history shows its author's name and account number, so such an account can't pass for a member of the same name. Any admin can demote or disable the others.
+- A mediator alone decides who is in each family, and so could place a second account of their own in one. Each line of a lot's history shows its author's name and account number, which tells that account from a member of the same name. The book knows accounts and not people, so someone with two could still give both weights of a handover.
+- Someone who has left a family may be made a mediator, and then settle and pay out its lots. Any admin can demote or disable the others.
+- One family enters the first weight, the last or the price, and the mediator is the only check on it. The sorters can correct the first weight until both weights of the first handover are in.
+- Nobody weighs in a family's place. If a family takes a lot in and never weighs it out, the lot waits, and the earlier families go unpaid.
+- The app moves no money. The pellet makers hold the proceeds, and each of the other families says when its share has come.
 
 ## The code
 
