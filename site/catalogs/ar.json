@@ -376,7 +376,7 @@
   "text: You don't have enough storage left for that.": "لم تبق لديك مساحة كافية لذلك.",
   "text: You don't have permission to do that.": "ليس مسموحًا لك بذلك.",
   "text: You need an invitation to join.": "تحتاج إلى دعوة للانضمام.",
-  "text: You recorded the other family's weight at this handover, so a relative has to record this one.": "سجّلتَ وزن العائلة الأخرى في هذا التسليم، فيجب أن يسجّل أحد أقاربك هذا الوزن.",
+  "text: You recorded the other family's weight at this handover, so a relative has to record this one.": "سبق لك تسجيل وزن العائلة الأخرى في هذا التسليم، فيجب أن يسجّل أحد أقاربك هذا الوزن.",
   "text: You sign in with your organization's account, so you can't add another way to sign in.": "أنت تدخل بحساب مؤسستك، فلا يمكنك إضافة طريقة أخرى للدخول.",
   "text: You won't be able to change it afterward.": "لن تستطيع تغييره بعد ذلك.",
   "text: You're signed in now. Please try again.": "تم دخولك الآن. حاول مرة أخرى.",
