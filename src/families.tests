@@ -2,6 +2,7 @@ import test_tabs { css }
 import server/scenarios
 import ./account { joined, signed_in }
 import ./main { play }
+import ./people { invited }
 
 test "a mediator adds a family under its trade, and renames it" with scenarios, test_tabs {
   play(() => {
@@ -88,6 +89,20 @@ test "however a name is typed, it's taken by that family and by no other" (
     expect check_name_is_free(db, "a new family", typed) fails _
     expect check_name_is_free(db, name, typed) succeeds
   }
+}
+
+test "a family isn't renamed, nor someone moved, from a screen that's out of date" with scenarios {
+  play(() => {
+    admin = signed_in("admin")
+    hanna = admin.send(Server.families.add("Hanna", :sorting))
+    (_, ann) = invited("ann", family_id: hanna)
+    girgis = admin.send(Server.families.add("Girgs", :washing))
+    _ = admin.send(Server.families.rename(girgis, Edit.of("Girgs", "Girgis")))
+    expect admin.send(Server.families.rename(girgis, Edit.of("Girgs", "Gerges"))) fails e
+      and e.code == "changed_elsewhere"
+    expect admin.send(Server.people.place(ann, Edit.of(none, some(girgis)))) fails e
+      and e.code == "changed_elsewhere"
+  })
 }
 
 test "a member can't add a family" with scenarios {
