@@ -18,7 +18,7 @@ These are proved for every mutation, and checked again as each change is saved:
 - Only a member of a family records or changes that family's weight. A lot is weighed in order, and at a handover neither weight changes once both are in.
 - No account records or corrects one weight of a handover if the history has it giving the other, whichever families it has been in.
 - A lot is paid out only if all six weights are in, each handover's two agree or have the mediator's ruling, and each loss is in its range or is the very one that the mediator settled. The weight that counts is the ruling, or else halfway between two that agree.
-- Once a handover's two weights agree, the one halfway between them keeps counting, and nobody can rule on it.
+- A handover gets its first ruling only while its two weights disagree. Where they agree and have no ruling, the one halfway between them keeps counting.
 - The shares that are paid out add up to exactly the sale price. Each is its agreed percentage, to within a piastre, with any deductions taken and split as NOTES.md says. Only an unusual loss can be settled, and a family that has had none settled is never a piastre short.
 - Only its own sorters open a lot, and under the latest terms that a mediator set. Each stage goes to a family of that trade, and a family's trade never changes, so none is on both sides of a handover.
 - Only a mediator sets the terms, places people in families, settles, reassigns, cancels or pays out. Only a mediator or the lot's pellet makers record its sale, and only a family confirms its own share, after the payout.
@@ -33,7 +33,7 @@ These are proved of the queries and mutations themselves:
 - **A waiting weight stays hidden** (src/secrecy.stet and src/secrecy_refusals.stet). Until the other family's is in, neither the figure nor any that it corrected makes a difference to what anyone outside that family is sent: a lot, its history, a list, a total, the report or a refusal. That holds at both handovers, whoever weighs first. A new export can't read a lot until it's listed in src/main.stet, and adding it to the proof is up to whoever lists it.
 - **A lot can move on** (src/progress.stet). A family's weight isn't refused when it's their turn, unless that account gave the other side's. Nor is the pellet makers' sale once the pellets are weighed, or the payout of a sold lot that has nothing to settle. The shares that are saved are those that the mediator was shown.
 - **The shares that the server works out for a screen** are those that are due, and after the payout those that were paid. Passing them on to each screen and total is only tested.
-- **An out-of-date screen can't overwrite a newer decision.** A weight, a ruling, a settlement, a sale or a reassignment is saved only if what it replaces is what the request says was on the screen.
+- **A screen overwrites nothing that it didn't show.** A weight, a ruling, a settlement, a sale or a reassignment is saved only if what it replaces is what the request says was on the screen.
 - **Only a mediator or one of a lot's families adds a note to it.**
 - **Inviting someone as a member never leaves them without the family that they had.** Which family they end up in is only tested.
 
@@ -57,11 +57,12 @@ It's also proved that the two functions that read a saved lot and its history do
 
 - That each query asks for a lot as the person who called it, so that a family that isn't on a lot learns nothing of it. That only mediators see email addresses.
 - That no mutation copies a waiting weight to somewhere that's shown.
-- That the other valid requests are accepted: opening a lot, a correction, a ruling, a settlement, a receipt, and those about people, families and terms.
-- That two families' names don't read alike.
+- That the other valid requests are accepted: opening a lot, a correction, a ruling, a settlement, a receipt, canceling an unsold lot, and those about people, families and terms.
+- That two families' names don't read alike, and that the number beside a name is that account's.
+- Searching the lots.
 - Everything on the page, including the charts, and that the totals over many lots are right.
 - That a book from the first release opens, and its accounts get their numbers (test/old_book.py).
-- That the page sends what it really showed, and the other screens that can be out of date: the payout, the terms, a family's name and someone's place.
+- That the page sends what it really showed, and the other screens that can be out of date: the terms, a family's name and someone's place.
 - People acting at once, lost replies, crashes and restarts.
 
 No native speaker has checked the Arabic, and mail is only in English.
@@ -87,5 +88,6 @@ For a hosting service, run `stet release --verify --target x86_64-linux-gnu` and
 - HOST=0.0.0.0 serves other machines, and PORT is 8080 by default. HOSTS lists the names that people call it by, separated by commas, such as notes.example.com or a router's nas.lan or nas.fritz.box. The server refuses any other, apart from an address or a local name such as localhost.
 - STET_BEHIND_PROXY=https says that a proxy in front of it handles TLS. With no proxy, as on a local network, set it to `none`. Passwords and cookies then travel unencrypted.
 - DATA is the folder that it saves in, which has to be on a disk that lasts. After the first start, set DATA_THERE=1, so that it won't start empty if that disk is missing. Back it up with `out/backup --from FOLDER --to NEW_FOLDER`, and never with cp.
+- A book from before accounts had numbers gets them at the first start. The earlier release won't open it after that, so back it up first.
 - ADMIN_EMAIL and ADMIN_PASSWORD add an admin. Use an address that's yours, since its mail can reset the password. If no admin can sign in, a new address adds another.
 - SMTP is the mail relay's HOST:PORT, and SMTP_LOGIN is user:password@HOST if it needs a login. MAIL_FROM is the sender's address, and SITE_URL is where a mail's links lead.
