@@ -33,8 +33,6 @@ pub spec fn is_fair_edit(before: State, after: State, user: User, tx: Tx, number
     }
     and if entry.event is :weighed(reading, _) {
       history_rules.keeps_to_one_side(user.id, reading, before.saved_history(number))
-    } else {
-      true
     }
     and entry.user_id == tx.user_id
     and entry.at == tx.now
