@@ -1,0 +1,76 @@
+// A lot's sales and payouts. Each sale is in just one place: waiting, or in the payout that paid
+// it.
+import ../share/amounts { Amount, Kilos, Pounds, Price, Weight }
+import ../share/stages { PerStage, Stage }
+import ./lot_record { Label }
+
+pub const max_sales = 100
+pub const max_takings: Pounds = 100_000_000
+
+// What the seller enters, and may correct.
+pub data Deal { buyer: Label, weight: Weight, price: Price }
+
+pub data Sale { key number: Int, deal: Deal }
+
+pub type Sales = List<Sale> where it.size <= max_sales
+
+// `agreed` is what the terms give each family, `taken` is what a deduction really takes from that,
+// and `shares` is what each family gets in the end.
+pub data Division { agreed: PerStage<Amount>, taken: PerStage<Amount>, shares: PerStage<Amount> }
+
+// The division is saved as it stood, so that no later version of the sums can change it.
+pub data Payout {
+  sales: Sales,
+  division: Division,
+  has_confirmed: PerStage<Bool> = PerStage { sorting: false, washing: false, pelleting: false },
+}
+
+// A payout's number is its place in the list, counting from 1.
+pub data Ledger { last_sale_number: Int = 0, waiting: Sales = [], payouts: List<Payout> = [] }
+
+// To the nearest piastre, with a half going up. A weight's units are tenths of a kilogram.
+pub fn Deal.price_per_kilo(self) -> Pounds {
+  claim -@weight.units < 2 * (result.units * @weight.units - @price.units * 10) <= @weight.units
+
+  Pounds.units((@price.units * 20 + @weight.units) / (@weight.units * 2))
+}
+
+pub fn weight_of(sales: Sales) -> Kilos { Kilos.units(sales.sum(it => it.deal.weight.units)) }
+pub fn price_of(sales: Sales) -> Pounds { Pounds.units(sales.sum(it => it.deal.price.units)) }
+
+// These three cover the sales that have been paid out, and those that are waiting.
+pub fn Ledger.sale_count(self) -> Int { @payouts.sum(it => it.sales.size) + @waiting.size }
+
+pub fn Ledger.weight_sold(self) -> Kilos {
+  Kilos.units(@payouts.sum(it => weight_of(it.sales).units)) + weight_of(@waiting)
+}
+
+pub fn Ledger.takings(self) -> Pounds {
+  Pounds.units(@payouts.sum(it => price_of(it.sales).units)) + price_of(@waiting)
+}
+
+// Where that sale is among those that are waiting, if it's one of them.
+pub fn Ledger.place_of(self, sale_number: Int) -> Int? {
+  @waiting.find_where(it => it.number == sale_number)
+}
+
+// Returns the new sale.
+pub fn Ledger.record(edit self, deal: Deal) -> Sale {
+  @last_sale_number += 1
+  sale = Sale { number: @last_sale_number, deal }
+  @waiting = Sales(@waiting + [sale])
+  sale
+}
+
+pub fn Ledger.correct(edit self, place: Int, deal: Deal) { @waiting[place].deal = deal }
+
+// Pays out all the sales that are waiting.
+pub fn Ledger.release(edit self, division: Division) {
+  @payouts.push(Payout { sales: @waiting, division })
+  @waiting = []
+}
+
+// The pellet makers hold the proceeds, so their own share is theirs as soon as it's released.
+pub fn Payout.is_owed(self, stage: Stage) -> Bool {
+  stage is not :pelleting and not @has_confirmed.at(stage)
+}
