@@ -181,7 +181,7 @@ fn three_families(name: Str, admin: TestClient) -> List<TestClient> {
   _ = admin.send(Server.people.place(newcomer, Edit.of(none, some(quarter.family_ids.washing))))
   admin.send(ruling_of(troubled, :to_washers, 700))
   admin.send(settling(quarter, troubled, :sorting))
-  admin.send(Server.lots.cancel(troubled, Seen.of(none), "It was entered twice"))
+  admin.send(Server.lots.cancel(troubled, "It was entered twice"))
 
   for stage in [Stage.washing, :pelleting] {
     own = quarter.family_ids.at(stage)

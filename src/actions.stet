@@ -30,12 +30,13 @@ pub fn all() -> List<Action> {
 pub fn refusal(lot: Lot, action: Action) -> CallError? {
   // The rules would all hold if no lot were ever paid, so this says exactly when one can be.
   claim if action is :pay_out {
-    (result is none) == (lot.outcome is :open and lot.sale is not none and losses.is_clear(lot))
+    (result is none)
+      == (lot.outcome is :open and lot.ledger.waiting.size > 0 and losses.is_clear(lot))
   }
 
   match action {
     :confirm(stage) => receipt_refusal(lot, stage)
-    _ if lot.outcome is :paid(_) => calls.invalid("This lot has been paid out, so it can't change.")
+    _ if lot.outcome is :paid => calls.invalid("This lot has been paid out, so it can't change.")
     _ if lot.outcome is :canceled(_) => calls.invalid("This lot has been canceled.")
     :weigh(reading) => weighing_refusal(lot, reading)
     :rule(checkpoint) => ruling_refusal(lot, checkpoint)
@@ -85,14 +86,14 @@ fn sale_refusal(lot: Lot) -> CallError? {
 }
 
 fn payout_refusal(lot: Lot) -> CallError? {
-  if lot.sale is none { return calls.invalid("The pellets haven't been sold yet.") }
+  if lot.ledger.waiting.is_empty() { return calls.invalid("The pellets haven't been sold yet.") }
   if losses.is_clear(lot) { return none }
   calls.invalid("The mediator has to settle this lot first.")
 }
 
 fn receipt_refusal(lot: Lot, stage: Stage) -> CallError? {
-  if lot.outcome is not :paid(_) { return calls.invalid("This lot hasn't been paid out.") }
-  if not lot.has_share(stage) { return none }
+  if lot.ledger.payouts.is_empty() { return calls.invalid("This lot hasn't been paid out.") }
+  if lot.ledger.payouts.any(it => it.is_owed(stage)) { return none }
   calls.invalid("Your family already has its share.")
 }
 
@@ -102,6 +103,6 @@ fn reassigning_refusal(lot: Lot, stage: Stage) -> CallError? {
 }
 
 fn canceling_refusal(lot: Lot) -> CallError? {
-  if lot.sale is none { return none }
+  if lot.ledger.waiting.is_empty() and lot.ledger.payouts.is_empty() { return none }
   calls.invalid("This lot has sold, so it can't be canceled. Its shares have to be paid out.")
 }

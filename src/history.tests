@@ -6,7 +6,7 @@ import ../share/amounts { Weight }
 import ../share/checkpoints { Reading }
 import ./account { joined, mailed_code, signed_in }
 import ./families
-import ./lot_record { Ruling, Sale }
+import ./lot_record { Ruling, WholeSale }
 import ./lots { NewLot }
 import ./people { id_of, invited }
 import ./reset
@@ -100,7 +100,7 @@ test "a buyer's name can't turn the price around" with test_tabs {
   play(() => {
     quarter = Quarter()
     number = quarter.weighed_lot(normal_weights)
-    sale = Sale { price: 100.09, buyer: "Nile\u{202e}" }
+    sale = WholeSale { price: 100.09, buyer: "Nile\u{202e}" }
     quarter.pellet_maker.send(Server.payouts.sell(number, Seen.of(none), sale))
     expect quarter.washer.open_tab("/lots/1").texts(css(".history p"))[0]
       == "Sold to Nile for EGP 100.09"
@@ -149,7 +149,7 @@ fn mark_everything(quarter: Quarter) {
 
   loss = quarter.lot(1).stages[0].loss else panic("the loss is known")
   mediator.send(Server.mediation.settle(1, :sorting, Seen.of(loss), 900, text))
-  mediator.send(Server.payouts.sell(1, Seen.of(none), Sale { price: 1000, buyer: text }))
+  mediator.send(Server.payouts.sell(1, Seen.of(none), WholeSale { price: 1000, buyer: text }))
   mediator.send(Server.history.add_note(1, text))
 }
 

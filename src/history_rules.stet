@@ -15,14 +15,22 @@ pub fn tells(event: Event, change: Change, families: store.Table<Text, Family>) 
     :weighed(reading, weight) => told.weights.set(reading, weight)
     :ruled(checkpoint, ruling) => told.rulings.set(checkpoint, ruling)
     :settled(stage, settlement) => told.settlements.set(stage, settlement)
-    :sold(sale) => told.sale = sale
+    :sold(sale) => {
+      deal = now.ledger.waiting.first()?.deal else return false
+      if deal.buyer != sale.buyer or deal.price != sale.price { return false }
+      if was.ledger.waiting.is_empty() {
+        _ = told.ledger.record(deal)
+      } else {
+        told.ledger.correct(0, deal)
+      }
+    }
     :paid_out => {
-      if was.outcome is not :open or now.outcome is not :paid(_) { return false }
-      told.outcome = now.outcome
+      told.ledger.release(change.released()?.division else return false)
+      told.outcome = :paid
     }
     :received(stage) => {
-      if was.outcome is not :paid(_) { return false }
-      told.has_received.set(stage, true)
+      if was.ledger.payouts.is_empty() { return false }
+      told.ledger.payouts[0].has_confirmed.set(stage, true)
     }
     :reassigned(stage, old_name, new_name) => {
       if families.get(was.families.at(stage))?.name != old_name { return false }

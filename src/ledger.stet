@@ -1,8 +1,8 @@
-// A lot's sales and payouts. Each sale is in just one place: waiting, or in the payout that paid
-// it.
+// A lot's sales and payouts. Each sale is in just one place: it's waiting, it's in the payout that
+// paid it, or it has been withdrawn.
 import ../share/amounts { Amount, Kilos, Pounds, Price, Weight }
 import ../share/stages { PerStage, Stage }
-import ./lot_record { Label }
+import ./lot_record { Label, Remark }
 
 pub const max_sales = 100
 pub const max_takings: Pounds = 100_000_000
@@ -25,8 +25,15 @@ pub data Payout {
   has_confirmed: PerStage<Bool> = PerStage { sorting: false, washing: false, pelleting: false },
 }
 
+pub data Withdrawal { sale: Sale, reason: Remark }
+
 // A payout's number is its place in the list, counting from 1.
-pub data Ledger { last_sale_number: Int = 0, waiting: Sales = [], payouts: List<Payout> = [] }
+pub data Ledger {
+  last_sale_number: Int = 0,
+  waiting: Sales = [],
+  payouts: List<Payout> = [],
+  withdrawals: List<Withdrawal> = [],
+}
 
 // To the nearest piastre, with a half going up. A weight's units are tenths of a kilogram.
 pub fn Deal.price_per_kilo(self) -> Pounds {

@@ -19,7 +19,7 @@ pub fn busy_quarter() -> Quarter {
   _ = sold_lot(quarter, [2000, 1800, 1800, 1400, 1400, 1350], 30_000)
   _ = quarter.weighed_lot([100, 88, 88, 80, 80, 78])
   canceled = quarter.weighed_lot(normal_weights)
-  quarter.mediator.send(Server.lots.cancel(canceled, Seen.of(none), "Entered twice"))
+  quarter.mediator.send(Server.lots.cancel(canceled, "Entered twice"))
   _ = quarter.weighed_lot([700, 630])
   quarter
 }

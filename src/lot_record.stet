@@ -1,8 +1,11 @@
 // What's saved about one lot. Its losses and its shares are worked out from this.
+import server/store
 import ../share/agreement { Terms }
 import ../share/amounts { Amount, Price, Weight }
 import ../share/checkpoints { Checkpoint, Reading }
 import ../share/stages { PerStage, Stage }
+import ./ledger { Ledger }
+import ./old_lots { LotV1 }
 
 pub type Label = Text
   where not it.is_blank() and it.char_count() <= 60, "Enter a few words, up to 60 characters."
@@ -77,9 +80,10 @@ pub data Loss { weight_in: Weight, weight_out: Weight }
 // It names the loss that the mediator saw, so that it can't excuse a different one.
 pub data Settlement { loss: Loss, deduction: Amount, reason: Remark }
 
-pub data Sale { price: Price, buyer: Label }
+// A sale of all of a lot's pellets.
+pub data WholeSale { price: Price, buyer: Label }
 
-pub type Outcome = open | paid(shares: PerStage<Amount>) | canceled(reason: Remark)
+pub type Outcome = open | paid | canceled(reason: Remark)
 
 pub data Lot {
   plastic: Plastic,
@@ -90,9 +94,13 @@ pub data Lot {
   weights: Weights,
   rulings: Rulings = Rulings {},
   settlements: PerStage<Settlement?> = PerStage { sorting: none, washing: none, pelleting: none },
-  sale: Sale? = none,
+  ledger: Ledger = Ledger {},
   outcome: Outcome = :open,
-  has_received: PerStage<Bool> = PerStage { sorting: false, washing: false, pelleting: false },
+}
+
+pub Lot is store.Row {
+  version = 2
+  fn upgrade(take old: LotV1) -> Lot { old_lots.upgraded(old) }
 }
 
 pub fn Lot.is_weighed(self, checkpoint: Checkpoint) -> Bool {
@@ -113,11 +121,6 @@ pub fn Lot.next_checkpoint(self) -> Checkpoint? {
   Checkpoint.all.first_where(checkpoint => not @is_weighed(checkpoint))
 }
 
-// The pellet makers hold the proceeds, so their own share is theirs as soon as it's released.
-pub fn Lot.has_share(self, stage: Stage) -> Bool {
-  @outcome is :paid(_) and (stage is :pelleting or @has_received.at(stage))
-}
-
 pub fn Lot.involves(self, family_id: Str) -> Bool {
   @families.sorting == family_id
     or @families.washing == family_id
@@ -129,7 +132,7 @@ pub type Event =
   | weighed(reading: Reading, weight: Weight)
   | ruled(checkpoint: Checkpoint, ruling: Ruling)
   | settled(stage: Stage, settlement: Settlement)
-  | sold(sale: Sale)
+  | sold(sale: WholeSale)
   | paid_out
   | received(stage: Stage)
   | reassigned(stage: Stage, old_name: Text, new_name: Text)

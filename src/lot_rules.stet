@@ -2,6 +2,7 @@
 // or actions.stet, so that a mistake there can't loosen them too.
 import ../share/checkpoints { Checkpoint, Reading }
 import ../share/stages { Stage }
+import ./ledger { Ledger, Payout }
 import ./losses
 import ./lot_record { Lot, Weights }
 import ./shares
@@ -32,7 +33,9 @@ pub fn Change.broken_rule(self, actor: Actor) -> Literal? {
     return "only the seller or a mediator records a sale"
   }
 
+  if not @keeps_payouts() { return "a payout never changes" }
   if not @pays_only_if_clear() { return "nothing unsettled is paid out" }
+  if not @pays_each_sale_once() { return "a payout takes just the sales that were waiting" }
   if not @pays_whole_price() { return "the shares add up to the price" }
   if not @shorts_nobody() { return "only a settlement lowers a family's share" }
   if not @pays_what_is_due() { return "each family is paid what it's due" }
@@ -83,6 +86,8 @@ fn Change.decides_nothing(self) -> Bool {
     and @was.settlements == @now.settlements
     and @was.families == @now.families
     and @was.outcome == @now.outcome
+    and @was.ledger.payouts.size == @now.ledger.payouts.size
+    and @was.ledger.withdrawals == @now.ledger.withdrawals
 }
 
 // Otherwise the mediator alone could turn a normal loss into one to deduct for.
@@ -95,32 +100,50 @@ fn Change.rules_only_on_disputes(self) -> Bool {
 }
 
 fn Change.is_own_sale(self, actor: Actor) -> Bool {
-  @was.sale == @now.sale or actor == :family(@was.families.pelleting)
+  @was.ledger.waiting == @now.ledger.waiting or actor == :family(@was.families.pelleting)
 }
 
-fn Change.pays_only_if_clear(self) -> Bool {
-  @was.outcome == @now.outcome or @now.outcome is not :paid(_) or losses.is_clear(@now)
+// The payout that this change releases, if any.
+pub fn Change.released(self) -> read Payout? { @now.ledger.payouts.get(@was.ledger.payouts.size) }
+
+fn Change.keeps_payouts(self) -> Bool {
+  (earlier, later) = (@was.ledger.payouts, @now.ledger.payouts)
+  if later.size < earlier.size { return false }
+  for i, payout in earlier {
+    if later[i].sales != payout.sales or later[i].division != payout.division { return false }
+  }
+
+  true
+}
+
+fn Change.pays_only_if_clear(self) -> Bool { @released() is none or losses.is_clear(@now) }
+
+fn Change.pays_each_sale_once(self) -> Bool {
+  payout = @released() else return true
+  @now.ledger.payouts.size == @was.ledger.payouts.size + 1
+    and payout.sales == @was.ledger.waiting
+    and @now.ledger.waiting.is_empty()
 }
 
 pub fn Change.pays_whole_price(self) -> Bool {
-  :paid(amounts) = @now.outcome else return true
-  @was.outcome == @now.outcome
-    or (@now.sale is some(sale)
-      and amounts.sorting + amounts.washing + amounts.pelleting == sale.price)
+  payout = @released() else return true
+  amounts = payout.division.shares
+  amounts.sorting + amounts.washing + amounts.pelleting == ledger.price_of(payout.sales)
 }
 
 // The claims on `shares.due` say what each family is due.
 pub fn Change.pays_what_is_due(self) -> Bool {
-  :paid(amounts) = @now.outcome else return true
-  @was.outcome == @now.outcome or shares.due(@was) == amounts
+  payout = @released() else return true
+  shares.due(@was) == payout.division
 }
 
 // Whatever `shares.due` says, a family that has had no loss settled is never short by a piastre.
 pub fn Change.shorts_nobody(self) -> Bool {
-  (:paid(amounts), some(sale)) = (@now.outcome, @now.sale) else return true
-  @was.outcome == @now.outcome or Stage.all.all(stage => {
-    thousandths = sale.price.units * @now.terms.stages.at(stage).share.units
-    @now.settlements.at(stage) is not none or (amounts.at(stage).units + 1) * 1000 > thousandths
+  payout = @released() else return true
+  Stage.all.all(stage => {
+    thousandths = ledger.price_of(payout.sales).units * @now.terms.stages.at(stage).share.units
+    @now.settlements.at(stage) is not none
+      or (payout.division.shares.at(stage).units + 1) * 1000 > thousandths
   })
 }
 
@@ -135,21 +158,32 @@ fn Change.settles_only_unusual(self) -> Bool {
   })
 }
 
+// Its shares may still be confirmed. `keeps_payouts` covers the rest of each payout.
 fn Change.stays_closed(self) -> Bool {
-  @was.outcome is :open or @now == Lot { ..@was, has_received: @now.has_received }
+  if @was.outcome is :open { return true }
+  confirmed = Ledger { ..@was.ledger, payouts: @now.ledger.payouts }
+  @released() is none and @now == Lot { ..@was, ledger: confirmed }
 }
 
 // Otherwise the pellet makers would hold money that the book says nobody is owed.
 fn Change.keeps_what_is_owed(self) -> Bool {
-  if @now.sale is none { return @was.sale is none }
-  @now.outcome == @was.outcome or @now.outcome is :paid(_)
+  (earlier, later) = (@was.ledger, @now.ledger)
+  if later.waiting.size < earlier.waiting.size and @released() is none { return false }
+  @now.outcome == @was.outcome
+    or (later.waiting.is_empty() and later.payouts.is_empty() == (@now.outcome is :canceled(_)))
 }
 
 fn Change.is_own_receipt(self, actor: Actor) -> Bool {
-  Stage.all.all(stage => {
-    @was.has_received.at(stage) == @now.has_received.at(stage)
-      or actor == :family(@was.families.at(stage))
-  })
+  for i, payout in @now.ledger.payouts {
+    is_own = Stage.all.all(stage => {
+      had_confirmed = @was.ledger.payouts.get(i)?.has_confirmed.at(stage) == true
+      had_confirmed == payout.has_confirmed.at(stage) or actor == :family(@was.families.at(stage))
+    })
+
+    if not is_own { return false }
+  }
+
+  true
 }
 
 // The rules and the mutations share `at` and the table of readings. This names the saved fields

@@ -7,7 +7,7 @@ import ./access
 import ./actions { Action }
 import ./families
 import ./losses { Verdict }
-import ./lot_record { Loss, Lot, Plastic, Ruling, Sale, Settlement }
+import ./lot_record { Loss, Lot, Plastic, Ruling, Settlement, WholeSale }
 import ./shares
 import ./state { Actor, State }
 
@@ -68,7 +68,7 @@ pub data LossView {
 // `agreed` is what the terms give each family, `taken` is what a deduction really takes from that,
 // and `shares` is what each family gets in the end.
 pub data Proceeds {
-  sale: Sale,
+  sale: WholeSale,
   agreed: PerStage<Amount>,
   taken: PerStage<Amount>,
   shares: PerStage<Amount>,
@@ -94,14 +94,14 @@ pub fn of(db: State, actor: Actor, own_readings: [Reading], number: Int, lot: Lo
 }
 
 pub fn status(lot: Lot) -> Status {
-  if lot.outcome is :paid(_) { return :paid }
+  if lot.outcome is :paid { return :paid }
   if lot.outcome is :canceled(_) { return :canceled }
   if losses.is_held(lot) { return :held }
   match lot.next_checkpoint() {
     some(:intake) | some(:to_washers) => :with_sorters
     some(:to_pellet_makers) => :with_washers
     some(:pellets) => :with_pellet_makers
-    none => if lot.sale is none { :for_sale } else { :sold }
+    none => if lot.ledger.waiting.is_empty() { :for_sale } else { :sold }
   }
 }
 
@@ -135,7 +135,7 @@ pub fn of_stage(db: State, actor: Actor, lot: Lot, stage: Stage) -> StageView {
     is_mine: access.works_on(actor, lot, stage),
     terms: lot.terms.stages.at(stage),
     loss: of_loss(lot, stage),
-    has_received: lot.has_share(stage),
+    has_received: lot.ledger.payouts.any(it => not it.is_owed(stage)),
   }
 }
 
@@ -151,20 +151,11 @@ pub fn of_loss(lot: Lot, stage: Stage) -> LossView? {
 }
 
 pub fn proceeds(lot: Lot) -> Proceeds? {
-  // The shares that are shown are those that were paid, or until then those that are due.
-  claim result?.shares == match lot.outcome {
-    :open => shares.due(lot)
-    :paid(saved) => if lot.sale is none { none } else { some(saved) }
-    :canceled(_) => none
+  (sales, division) = match lot.ledger.payouts.first() {
+    some(payout) => (payout.sales, payout.division)
+    none => (lot.ledger.waiting, try shares.due(lot))
   }
 
-  sale = try lot.sale
-  amounts = match lot.outcome {
-    :open => try shares.due(lot)
-    :paid(saved) => saved
-    :canceled(_) => return none
-  }
-
-  agreed = shares.agreed(sale.price, lot.terms)
-  Proceeds { sale, agreed, taken: shares.taken(lot, agreed), shares: amounts }
+  sale = WholeSale { price: sales[0].deal.price, buyer: sales[0].deal.buyer }
+  Proceeds { sale, agreed: division.agreed, taken: division.taken, shares: division.shares }
 }

@@ -6,7 +6,7 @@ import ../share/stages { PerStage, Stage }
 import ./access
 import ./book
 import ./families
-import ./lot_record { Label, Lot, Plastic, Remark, Sale, Weights }
+import ./lot_record { Label, Lot, Plastic, Remark, Weights }
 import ./lot_view { LotView }
 import ./state { State }
 
@@ -77,19 +77,11 @@ export mutation reassign(
   book.save(edit db, tx, number, lot, :reassigned(stage, previous, families.name_of(db, family_id)))
 }
 
-// A lot that has sold is refused for that reason, whether or not the sale was `seen`.
-export mutation cancel(
-  user: User,
-  edit db: State,
-  edit tx: Tx,
-  number: Int,
-  seen: Seen<Sale?>,
-  reason: Remark,
-) {
+// It needs nothing that was seen, since a lot that has sold in the meantime is refused.
+export mutation cancel(user: User, edit db: State, edit tx: Tx, number: Int, reason: Remark) {
   claim if succeeds { book.is_fair_edit(old db, db, user, tx, number) }
 
   var lot = access.lot_for(db, user, number, :cancel)
-  seen.check_unchanged(lot.sale)
   lot.outcome = :canceled(reason)
   book.save(edit db, tx, number, lot, :canceled(reason))
 }

@@ -129,7 +129,7 @@ test "a mediator cancels a lot, which can then never be paid out" with test_tabs
   play(() => {
     quarter = Quarter()
     number = quarter.weighed_lot(normal_weights)
-    canceling = Server.lots.cancel(number, Seen.of(none), "No buyer")
+    canceling = Server.lots.cancel(number, "No buyer")
     expect quarter.sorter.send(canceling) fails e and e.kind is :forbidden
 
     tab = quarter.mediator.open_tab("/lots/1")
@@ -152,12 +152,8 @@ test "a sold lot can't be canceled, and is still paid out" with test_tabs {
       (sold_lot(quarter, normal_weights, 10_000), quarter.weighed_lot(normal_weights))
     lines = quarter.mediator.send(Server.history.lines(sold))
 
-    // The second screen was drawn before the sale.
-    for seen in [quarter.lot(sold).proceeds.map(it => it.sale), none] {
-      expect quarter.mediator.send(Server.lots.cancel(sold, Seen.of(seen), "Entered twice")) fails e
-        and e.message
-          == "This lot has sold, so it can't be canceled. Its shares have to be paid out."
-    }
+    expect quarter.mediator.send(Server.lots.cancel(sold, "Entered twice")) fails e
+      and e.message == "This lot has sold, so it can't be canceled. Its shares have to be paid out."
 
     expect quarter.mediator.send(Server.history.lines(sold)) == lines
     tab = quarter.mediator.open_tab("/lots/{sold}")
@@ -166,7 +162,7 @@ test "a sold lot can't be canceled, and is still paid out" with test_tabs {
     expect quarter.lot(sold).status is :paid
     expect quarter.lot(sold).proceeds?.shares == three(4000, 2500, 3500)
 
-    quarter.mediator.send(Server.lots.cancel(unsold, Seen.of(none), "Entered twice"))
+    quarter.mediator.send(Server.lots.cancel(unsold, "Entered twice"))
     expect quarter.lot(unsold).status is :canceled
   })
 }
@@ -178,7 +174,7 @@ test "if a lot is canceled as it sells, only one of the two happens" {
     number = quarter.weighed_lot(normal_weights)
     attempts = [
       (copy quarter.pellet_maker, selling(number, 10_000)),
-      (copy quarter.mediator, Server.lots.cancel(number, Seen.of(none), "No buyer")),
+      (copy quarter.mediator, Server.lots.cancel(number, "No buyer")),
     ]
     saved = simulate(only: [], () => race(attempts, delays))
     expect saved[0] != saved[1]

@@ -1,12 +1,13 @@
 // Where each family's shares stand, over all the lots in the reader's book.
 import fields
 import server/backend { User }
-import ../share/amounts { Pounds }
+import ../share/amounts { Amount, Pounds }
 import ../share/stages { Stage }
 import ./access
 import ./families
+import ./ledger { Division, Ledger }
 import ./lot_record { Lot }
-import ./lot_view
+import ./shares
 import ./state { Actor, State }
 
 // A share is `expected` from the sale until the payout, and then `owed` until it's `received`.
@@ -29,23 +30,32 @@ pub type Standing = expected | owed | received
 pub data Share { family_id: Text, family: Text, amount: Pounds, standing: Standing }
 
 pub fn shares_of(db: State, actor: Actor, lot: Lot) -> List<Share> {
-  proceeds = lot_view.proceeds(lot) else return []
-  Stage.all.filter(stage => access.follows(actor, lot, stage)).map(stage => Share {
-    family_id: lot.families.at(stage),
-    family: families.name_of(db, lot.families.at(stage)),
-    amount: proceeds.shares.at(stage),
-    standing: standing(lot, stage),
+  due = shares.due(lot)
+  Stage.all.filter(stage => access.follows(actor, lot, stage)).flat_map(stage => {
+    family_id = lot.families.at(stage)
+    parts_of(lot.ledger, due, stage).map(((amount, standing)) => Share {
+      family_id,
+      family: families.name_of(db, family_id),
+      amount,
+      standing,
+    })
   })
 }
 
-fn standing(lot: Lot, stage: Stage) -> Standing {
-  if lot.outcome is :open { return :expected }
-  if lot.has_share(stage) { :received } else { :owed }
+// One family's share of each payout, and then of the sales that are waiting for one.
+fn parts_of(sales: Ledger, due: Division?, stage: Stage) -> List<(Amount, Standing)> {
+  var parts = sales.payouts.map(payout => {
+    standing: Standing = if payout.is_owed(stage) { :owed } else { :received }
+    (payout.division.shares.at(stage), standing)
+  })
+
+  if due is some(division) { parts.push((division.shares.at(stage), :expected)) }
+  parts
 }
 
-fn add_up(shares: [Share]) -> List<Balance> {
+fn add_up(all: [Share]) -> List<Balance> {
   var by_family = Map<Text, Balance>()
-  for share in shares {
+  for share in all {
     edit balance = by_family.get_or_insert(share.family_id, Balance { family: share.family })
     match share.standing {
       :expected => balance.expected += share.amount
@@ -64,15 +74,15 @@ export query debts(user: User, db: State) -> List<Debt> {
 
 // The pellet makers hold the proceeds, so they're shown what they owe the others.
 pub fn debts_of(db: State, actor: Actor, number: Int, lot: Lot) -> List<Debt> {
-  :paid(shares) = lot.outcome else return []
+  payout = lot.ledger.payouts.first() else return []
   is_payer = access.works_on(actor, lot, :pelleting)
   Stage.all
     .filter(stage => is_payer or access.follows(actor, lot, stage))
-    .filter(stage => not lot.has_share(stage))
+    .filter(stage => payout.is_owed(stage))
     .map(stage => Debt {
       number,
       payer: families.name_of(db, lot.families.pelleting),
       payee: families.name_of(db, lot.families.at(stage)),
-      amount: shares.at(stage),
+      amount: payout.division.shares.at(stage),
     })
 }

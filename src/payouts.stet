@@ -4,8 +4,8 @@ import server/backend { Tx, User }
 import ../share/stages { Stage }
 import ./access
 import ./book
-import ./lot_record { Lot, Sale }
-import ./lot_rules { Change }
+import ./ledger { Deal }
+import ./lot_record { Lot, WholeSale }
 import ./lot_view { Proceeds }
 import ./shares
 import ./state { State }
@@ -17,17 +17,24 @@ export mutation sell(
   edit db: State,
   edit tx: Tx,
   number: Int,
-  seen: Seen<Sale?>,
-  sale: Sale,
+  seen: Seen<WholeSale?>,
+  sale: WholeSale,
 ) {
   claim if succeeds { book.is_fair_edit(old db, db, user, tx, number) }
   claim if succeeds {
-    (old db).saved_lot(number) is some(was) and was.sale == seen.value
+    (old db).saved_lot(number) is some(was) and lot_view.proceeds(was)?.sale == seen.value
   }
 
   var lot = access.lot_for(db, user, number, :sell)
-  seen.check_unchanged(lot.sale)
-  lot.sale = sale
+  seen.check_unchanged(lot_view.proceeds(lot).map(it => it.sale))
+  weight = losses.counted(lot, :pellets) else panic("only weighed pellets may be sold")
+  deal = Deal { buyer: sale.buyer, weight, price: sale.price }
+  if lot.ledger.waiting.is_empty() {
+    _ = lot.ledger.record(deal)
+  } else {
+    lot.ledger.correct(0, deal)
+  }
+
   book.save(edit db, tx, number, lot, :sold(sale))
 }
 
@@ -46,21 +53,16 @@ export mutation release(
   book.save(edit db, tx, number, paid_out(lot), :paid_out)
 }
 
-// The shares are saved as they stand, so that no later version of the sums can change them.
-fn paid_out(lot: Lot) -> Lot {
-  claim losses.is_clear(result) == losses.is_clear(lot)
-  claim result.outcome is :paid(_) and identical(result, Lot { ..lot, outcome: result.outcome })
-  claim Change { was: lot, now: result }.pays_whole_price()
-  claim Change { was: lot, now: result }.shorts_nobody()
-  claim Change { was: lot, now: result }.pays_what_is_due()
-
-  Lot { ..lot, outcome: :paid(shares.due(lot) else panic("only a sold lot may be paid out")) }
+fn paid_out(take lot: Lot) -> Lot {
+  lot.ledger.release(shares.due(lot) else panic("only a sold lot may be paid out"))
+  lot.outcome = :paid
+  lot
 }
 
 export mutation confirm(user: User, edit db: State, edit tx: Tx, number: Int, stage: Stage) {
   claim if succeeds { book.is_fair_edit(old db, db, user, tx, number) }
 
   var lot = access.lot_for(db, user, number, :confirm(stage))
-  lot.has_received.set(stage, true)
+  lot.ledger.payouts[0].has_confirmed.set(stage, true)
   book.save(edit db, tx, number, lot, :received(stage))
 }

@@ -15,8 +15,8 @@ with scenarios
 pub const normal_weights: List<Weight> = [1000, 900, 900, 830, 830, 800]
 
 pub fn selling(number: Int, price: Price, was: Price? = none) -> ExportCall<()> {
-  seen = was.map(old_price => Sale { price: old_price, buyer: "Nile Pipes" })
-  Server.payouts.sell(number, Seen.of(seen), Sale { price, buyer: "Nile Pipes" })
+  seen = was.map(old_price => WholeSale { price: old_price, buyer: "Nile Pipes" })
+  Server.payouts.sell(number, Seen.of(seen), WholeSale { price, buyer: "Nile Pipes" })
 }
 
 // The call that releases the shares as they stand now.

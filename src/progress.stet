@@ -6,7 +6,7 @@ import ../share/amounts { Weight }
 import ../share/checkpoints { Reading }
 import ./history_rules
 import ./losses
-import ./lot_record { Lot, Sale }
+import ./lot_record { Lot, WholeSale }
 import ./lot_view
 import ./payouts
 import ./state { State }
@@ -39,7 +39,7 @@ pub fn sale_is_taken(
   edit db: State,
   edit tx: Tx,
   number: Int,
-  sale: Sale,
+  sale: WholeSale,
 ) -> ProofOnly<Bool> fails nothing {
   claim result
 
@@ -47,13 +47,13 @@ pub fn sale_is_taken(
     and is_in_family(db, user, lot.families.pelleting)
     and lot.outcome is :open
     and lot.weights.pelleting_out is not none
-    and lot.sale is none
+    and lot.ledger.waiting.is_empty()
 
   payouts.sell(user, edit db, edit tx, number, Seen.of(none), sale) catch _ {
     return proof_only(not is_due)
   }
 
-  proof_only(db.saved_lot(number)?.sale == sale)
+  proof_only(db.saved_lot(number)?.ledger.waiting.last()?.deal.price == sale.price)
 }
 
 // The shares that are saved are the very ones that the mediator was shown.
@@ -70,12 +70,15 @@ pub fn payout_is_released(
     and user.role >= 1
     and db.memberships.row(user.id) is none
     and lot.outcome is :open
-    and lot.sale is not none
+    and lot.ledger.waiting.size > 0
     and losses.is_clear(lot)
     and seen.value == lot_view.proceeds(lot)
 
   payouts.release(user, edit db, edit tx, number, seen) catch _ { return proof_only(not is_due) }
-  proof_only(seen.value is some(shown) and db.saved_lot(number)?.outcome == :paid(shown.shares))
+  proof_only(
+    seen.value is some(shown)
+      and db.saved_lot(number)?.ledger.payouts.last()?.division.shares == shown.shares
+  )
 }
 
 spec fn is_in_family(db: State, user: User, family_id: Str) -> Bool {

@@ -7,7 +7,7 @@ import ../share/amounts { Amount, Weight }
 import ../share/checkpoints { Checkpoint, Reading }
 import ../share/stages { Stage }
 import ./history
-import ./lot_record { Remark, Ruling, Sale }
+import ./lot_record { Remark, Ruling, WholeSale }
 import ./lot_view { LossView, Proceeds }
 import ./lots
 import ./mediation
@@ -39,11 +39,11 @@ pub type Request =
   | record(reading: Reading, seen: Seen<Weight?>, weight: Weight)
   | rule(checkpoint: Checkpoint, seen: Seen<Ruling?>, ruling: Ruling)
   | settle(stage: Stage, seen: Seen<LossView>, deduction: Amount, reason: Remark)
-  | sell(seen: Seen<Sale?>, sale: Sale)
+  | sell(seen: Seen<WholeSale?>, sale: WholeSale)
   | release(seen: Seen<Proceeds?>)
   | confirm(stage: Stage)
   | reassign(stage: Stage, seen: Seen<Text>, family_id: Text)
-  | cancel(seen: Seen<Sale?>, reason: Remark)
+  | cancel(reason: Remark)
   | add_note(text: Remark)
 
 type Outcome = saved | refused(CallError) | failed(error.Error)
@@ -71,7 +71,7 @@ fn send(user: User, edit db: State, edit tx: Tx, number: Int, request: Request) 
     :release(seen) => payouts.release(user, edit db, edit tx, number, seen)
     :confirm(stage) => payouts.confirm(user, edit db, edit tx, number, stage)
     :reassign(stage, seen, id) => lots.reassign(user, edit db, edit tx, number, stage, seen, id)
-    :cancel(seen, reason) => lots.cancel(user, edit db, edit tx, number, seen, reason)
+    :cancel(reason) => lots.cancel(user, edit db, edit tx, number, reason)
     :add_note(text) => history.add_note(user, edit db, edit tx, number, text)
   }
 }

@@ -1,8 +1,9 @@
-// Dividing a sale among the three families. The sums are done in piastres, and a percentage's units
-// are thousandths.
+// Dividing a payout among the three families. The sums are done in piastres, and a percentage's
+// units are thousandths.
 import ../share/agreement { Terms }
 import ../share/amounts { Amount, Pounds, Price }
 import ../share/stages { PerStage, Stage }
+import ./ledger { Division }
 import ./losses
 import ./lot_record { Loss, Lot, Settlement }
 
@@ -68,27 +69,31 @@ fn after_deductions(shares: PerStage<Amount>, deductions: PerStage<Amount>) -> P
   }
 }
 
-// What each family would get as the lot stands, or none if it hasn't been sold.
-pub fn due(lot: Lot) -> PerStage<Amount>? {
-  claim (result is none) == (lot.sale is none)
-  claim if result is some(shares) and lot.sale is some(sale) {
-    shares.sorting + shares.washing + shares.pelleting == sale.price
+// How the sales that are waiting would be divided as the lot stands, or none if there aren't any.
+pub fn due(lot: Lot) -> Division? {
+  spec price = lot.ledger.waiting.sum(sale => sale.deal.price.units)
+
+  claim (result is none) == lot.ledger.waiting.is_empty()
+  claim if result?.shares is some(shares) {
+    shares.sorting.units + shares.washing.units + shares.pelleting.units == price
+  }
+
+  claim if result is some(division) {
+    division.agreed == agreed(Price(Pounds.units(price)), lot.terms)
+      and is_divided_by_rule(lot, division.agreed, division.shares)
   }
 
   // A family that has had nothing settled gets at least its agreed part.
   claim every stage: Stage {
-    if result is some(shares) and lot.sale is some(sale) and lot.settlements.at(stage) is none {
-      shares.at(stage) >= agreed(sale.price, lot.terms).at(stage)
+    if result is some(division) and lot.settlements.at(stage) is none {
+      division.shares.at(stage) >= division.agreed.at(stage)
     }
   }
 
-  claim if result is some(shares) and lot.sale is some(sale) {
-    is_divided_by_rule(lot, agreed(sale.price, lot.terms), shares)
-  }
-
-  sale = try lot.sale
-  parts = agreed(sale.price, lot.terms)
-  after_deductions(parts, taken(lot, parts))
+  if lot.ledger.waiting.is_empty() { return none }
+  parts = agreed(Price(ledger.price_of(lot.ledger.waiting)), lot.terms)
+  deductions = taken(lot, parts)
+  Division { agreed: parts, taken: deductions, shares: after_deductions(parts, deductions) }
 }
 
 fn deduction(lot: Lot, stage: Stage) -> Amount { losses.settlement(lot, stage)?.deduction else 0 }

@@ -1,5 +1,6 @@
+import ./ledger { deal_of }
 import ./losses { lot_with }
-import ./lot_record { Loss, Ruling, Sale, Settlement }
+import ./lot_record { Loss, Ruling, Settlement }
 
 pub fn three(sorting: Amount, washing: Amount, pelleting: Amount) -> PerStage<Amount> {
   PerStage { sorting, washing, pelleting }
@@ -21,19 +22,19 @@ test "a deduction goes to the other two families in halves" {
 
 test "a deduction takes no more than the family's share" {
   var lot = lot_with([1000, 900, 900, 700, 700, 680])
-  lot.sale = Sale { price: 1000, buyer: "Nile Pipes" }
+  _ = lot.ledger.record(deal_of(680, 1000))
   loss = Loss { weight_in: 900, weight_out: 700 }
   lot.settlements.washing = Settlement { loss, deduction: 9000, reason: "Two sacks went missing" }
   expect taken(lot, three(400, 250, 350)) == three(0, 250, 0)
-  expect due(lot) == three(525, 0, 475)
+  expect due(lot)?.shares == three(525, 0, 475)
 }
 
 test "a deduction lapses with its settlement" {
   var lot = lot_with([1000, 900, 900, 700, 700, 680])
-  lot.sale = Sale { price: 1000, buyer: "Nile Pipes" }
+  _ = lot.ledger.record(deal_of(680, 1000))
   loss = Loss { weight_in: 900, weight_out: 700 }
   lot.settlements.washing = Settlement { loss, deduction: 100, reason: "Two sacks went missing" }
-  expect due(lot) == three(450, 150, 400)
+  expect due(lot)?.shares == three(450, 150, 400)
   lot.rulings.to_pellet_makers = Ruling { weight: 820, reason: "The sacks were found" }
-  expect due(lot) == three(400, 250, 350)
+  expect due(lot)?.shares == three(400, 250, 350)
 }

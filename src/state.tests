@@ -1,11 +1,13 @@
 // These tests break each rule in `State.rules` on purpose. The mutations never do, so nothing else
 // would notice if a rule were weakened or removed.
-import ../share/amounts { Weight }
+import ../share/amounts { Amount, Weight }
 import ../share/checkpoints { Checkpoint, Reading }
+import ../share/stages { PerStage }
 import ./account
 import ./book
+import ./ledger { Division, deal_of, plainly }
 import ./losses { lot_with }
-import ./lot_record { Event, Loss, Ruling, Sale, Settlement }
+import ./lot_record { Event, Loss, Outcome, Ruling, Settlement, WholeSale }
 import ./shares { three }
 
 const first_edition = Edition {
@@ -68,16 +70,28 @@ fn true_event(was: Lot, now: Lot) -> Event {
   for stage in Stage.all {
     (old_name, new_name) = (was.families.at(stage), now.families.at(stage))
     if old_name != new_name { return :reassigned(stage, old_name, new_name) }
-    if was.has_received.at(stage) != now.has_received.at(stage) { return :received(stage) }
     settlement = now.settlements.at(stage) else continue
     if was.settlements.at(stage) != settlement { return :settled(stage, settlement) }
   }
 
-  if now.sale is some(sale) and was.sale != sale { return :sold(sale) }
+  for i, payout in now.ledger.payouts {
+    earlier = was.ledger.payouts.get(i) else return :paid_out
+    for stage in Stage.all {
+      if earlier.has_confirmed.at(stage) != payout.has_confirmed.at(stage) {
+        return :received(stage)
+      }
+    }
+  }
+
+  for sale in now.ledger.waiting {
+    if not was.ledger.waiting.has(sale) {
+      return :sold(WholeSale { price: sale.deal.price, buyer: sale.deal.buyer })
+    }
+  }
+
   match now.outcome {
-    :paid(_) => :paid_out
     :canceled(reason) => :canceled(reason)
-    :open => :noted("Nothing has happened")
+    :open | :paid => :noted("Nothing has happened")
   }
 }
 
@@ -211,36 +225,71 @@ test "a handover's first ruling is for weights that disagree" {
   expect broken_by("mediator", overruled, it => it.rulings.set(handover, ruling)) is none
 }
 
+// All its pellets have sold for 100.
 fn sold(weights: [Weight]) -> Lot {
-  Lot { ..lot_with(weights), sale: Sale { price: 100, buyer: "Nile Pipes" } }
+  var lot = lot_with(weights)
+  _ = lot.ledger.record(deal_of(weights[weights.size - 1], 100))
+  lot
+}
+
+// Releases the last payout of such a lot, with these shares.
+fn pay(edit lot: Lot, shares: PerStage<Amount>, taken: PerStage<Amount> = three(0, 0, 0)) {
+  lot.ledger.release(Division { agreed: three(40, 25, 35), taken, shares })
+  lot.outcome = :paid
 }
 
 fn paid_lot() -> Lot {
-  Lot { ..sold([1000, 900, 900, 830, 830, 800]), outcome: :paid(three(40, 25, 35)) }
+  var lot = sold([1000, 900, 900, 830, 830, 800])
+  pay(edit lot, three(40, 25, 35))
+  lot
 }
 
 test "only the seller or a mediator records a sale" {
+  (lot, rule) =
+    (sold([1000, 900, 900, 830, 830, 800]), "only the seller or a mediator records a sale")
+  corrected = deal_of(800, 90)
+  expect broken_by(each("pelleting", "mediator"), lot, it => it.ledger.correct(0, corrected))
+    is none
+  expect broken_by("washing", lot, it => it.ledger.correct(0, corrected)) == rule
+  expect broken_by("washing", lot, it => { it.ledger.waiting = [] }) == rule
+}
+
+test "a payout never changes" {
+  rule = "a payout never changes"
+  expect broken_by("mediator", paid_lot(), it => it.ledger.payouts.clear()) == rule
+  expect broken_by("pelleting", paid_lot(), it => { it.ledger.payouts[0].sales[0].deal.price = 90 })
+    == rule
+  expect broken_by("mediator", paid_lot(), it => {
+    it.ledger.payouts[0].division = plainly(three(35, 25, 40))
+  }) == rule
+}
+
+test "a payout takes just the sales that were waiting" {
   lot = sold([1000, 900, 900, 830, 830, 800])
-  corrected = Sale { price: 90, buyer: "Nile Pipes" }
-  expect broken_by(each("pelleting", "mediator"), lot, it => { it.sale = corrected }) is none
-  expect broken_by("washing", lot, it => { it.sale = each(none, some(corrected)) })
-    == "only the seller or a mediator records a sale"
+  slip = each(0..3)
+  expect broken_by("mediator", lot, it => {
+    pay(edit it, three(40, 25, 35))
+    match slip {
+      0 => it.ledger.waiting = lot.ledger.waiting
+      1 => it.ledger.payouts[0].sales[0].deal.buyer = "Someone else"
+      else => it.ledger.payouts.push(copy it.ledger.payouts[0])
+    }
+  }) == "a payout takes just the sales that were waiting"
 }
 
 test "nothing unsettled is paid out" {
   unusual = sold([1000, 900, 900, 830, 830, 500])
   disputed = sold([1000, 920, 880, 830, 830, 800])
   lot = each(unusual, disputed, sold([1000, 900]))
-  expect broken_by("mediator", lot, it => { it.outcome = :paid(three(40, 25, 35)) })
+  expect broken_by("mediator", lot, it => pay(edit it, three(40, 25, 35)))
     == "nothing unsettled is paid out"
 }
 
 test "the shares add up to the price" {
   lot = sold([1000, 900, 900, 830, 830, 800])
   wrong = each(three(40, 25, 34.99), three(40.01, 25, 35))
-  expect broken_by("mediator", lot, it => { it.outcome = :paid(three(40, 25, 35)) }) is none
-  expect broken_by("mediator", lot, it => { it.outcome = :paid(wrong) })
-    == "the shares add up to the price"
+  expect broken_by("mediator", lot, it => pay(edit it, three(40, 25, 35))) is none
+  expect broken_by("mediator", lot, it => pay(edit it, wrong)) == "the shares add up to the price"
 }
 
 test "only a settlement lowers a family's share" {
@@ -251,7 +300,7 @@ test "only a settlement lowers a family's share" {
     three(40.01, 24.99, 35),
     three(40, 25.01, 34.99),
   )
-  expect broken_by("mediator", lot, it => { it.outcome = :paid(unfair) })
+  expect broken_by("mediator", lot, it => pay(edit it, unfair))
     == "only a settlement lowers a family's share"
 }
 
@@ -262,11 +311,11 @@ fn deducting_ten(weight_in: Weight, weight_out: Weight) -> Settlement {
 test "each family is paid what it's due" {
   var lot = sold([1000, 900, 900, 700, 700, 680])
   lot.settlements.washing = deducting_ten(900, 700)
-  expect broken_by("mediator", lot, it => { it.outcome = :paid(three(45, 15, 40)) }) is none
+  expect broken_by("mediator", lot, it => pay(edit it, three(45, 15, 40), three(0, 10, 0))) is none
 
   // The deduction is forgotten, doubled, or given to one family.
   wrong = each(three(40, 25, 35), three(50, 5, 45), three(50, 15, 35))
-  expect broken_by("mediator", lot, it => { it.outcome = :paid(wrong) })
+  expect broken_by("mediator", lot, it => pay(edit it, wrong, three(0, 10, 0)))
     == "each family is paid what it's due"
 }
 
@@ -282,14 +331,15 @@ test "only an unusual loss is settled" {
 test "a closed lot never changes" {
   rule = "a closed lot never changes"
   expect broken_by("mediator", paid_lot(), it => { it.outcome = :open }) == rule
-  expect broken_by("mediator", paid_lot(), it => { it.sale = none }) == rule
+  expect broken_by("mediator", paid_lot(), it => { it.description = "Crates" }) == rule
 }
 
 test "a sold lot stays sold, and open until it's paid out" {
   lot = sold([1000, 900, 900, 830, 830, 800])
   rule = "a sold lot stays sold, and open until it's paid out"
-  expect broken_by("mediator", lot, it => { it.outcome = :canceled("Entered twice") }) == rule
-  expect broken_by(each("mediator", "pelleting"), lot, it => { it.sale = none }) == rule
+  closed = each(Outcome.canceled("Entered twice"), :paid)
+  expect broken_by("mediator", lot, it => { it.outcome = closed }) == rule
+  expect broken_by(each("mediator", "pelleting"), lot, it => { it.ledger.waiting = [] }) == rule
 
   // An earlier release could cancel a sold lot, and its families may still write about it.
   canceled = Lot { ..lot, outcome: :canceled("Entered twice") }
@@ -298,8 +348,11 @@ test "a sold lot stays sold, and open until it's paid out" {
 
 test "only its own family confirms a share" {
   other = each("pelleting", "mediator")
-  expect broken_by("washing", paid_lot(), it => { it.has_received.washing = true }) is none
-  expect broken_by(other, paid_lot(), it => { it.has_received.washing = true })
+  expect broken_by("washing", paid_lot(), it => {
+    it.ledger.payouts[0].has_confirmed.washing = true
+  }) is none
+
+  expect broken_by(other, paid_lot(), it => { it.ledger.payouts[0].has_confirmed.washing = true })
     == "only its own family confirms a share"
 }
 
@@ -405,7 +458,7 @@ test "a line can't tell of something that didn't happen" {
     Event.weighed(:washing_out, 650),
     :ruled(:intake, Ruling { weight: 800, reason: "A slip" }),
     :settled(:sorting, deducting_ten(1000, 700)),
-    :sold(Sale { price: 100, buyer: "Nile Pipes" }),
+    :sold(WholeSale { price: 100, buyer: "Nile Pipes" }),
     :paid_out,
     :received(:sorting),
     :reassigned(:pelleting, "pelleting", "cousins"),
@@ -413,7 +466,6 @@ test "a line can't tell of something that didn't happen" {
   )
   expect broken_by("mediator", lot, told: made_up, _ => {}) == untrue
   expect broken_by("mediator", paid_lot(), told: :paid_out, _ => {}) == untrue
-  expect broken_by("sorting", lot, it => { it.has_received.sorting = true }) == untrue
 }
 
 test "no account records both weights of a handover" {

@@ -10,7 +10,6 @@ import ../../src/lots
 import ./parts { FamilyChoice, FormButtons, FormDialog, ReasonField }
 
 pub view LotMenu(lot: LotView) {
-  live decision = calls.deciding_on(lot.proceeds.map(it => it.sale))
   var reassigning: Stage? = none
   var is_canceling = false
 
@@ -28,7 +27,7 @@ pub view LotMenu(lot: LotView) {
   }
   if @is_canceling {
     <FormDialog title={translate("Cancel this lot")} on.close={@is_canceling = false}>
-      <form on.submit={await Server.lots.cancel(lot.number, @decision.seen, form)}>
+      <form on.submit={await Server.lots.cancel(lot.number, form)}>
         <p>{translate("It stays in the book, but can never be paid out.")}</p>
         <ReasonField/>
         <footer>

@@ -4,7 +4,7 @@ import messages { translate }
 import widgets/dialog
 import ../../share/amounts { Amount }
 import ../../share/stages { Stage }
-import ../../src/lot_record { Sale }
+import ../../src/lot_record { WholeSale }
 import ../../src/lot_view { LotView, Proceeds }
 import ../../src/payouts
 import ./figures { pounds }
@@ -27,7 +27,7 @@ pub view PayoutCards(lot: LotView) {
   }
 }
 
-pub view CorrectSaleButton(number: Int, sale: Sale) {
+pub view CorrectSaleButton(number: Int, sale: WholeSale) {
   var is_open = false
 
   <button class="link" on.click={@is_open = true}>{translate("Correct the sale")}</button>
@@ -40,7 +40,7 @@ pub view CorrectSaleButton(number: Int, sale: Sale) {
   }
 }
 
-view SaleForm(number: Int, saved: Sale?, on.saved, children: view(), ...form) {
+view SaleForm(number: Int, saved: WholeSale?, on.saved, children: view(), ...form) {
   live decision = calls.deciding_on(saved)
 
   <form

@@ -1,0 +1,53 @@
+import ../share/amounts { Weight }
+import ./ledger { deal_of }
+import ./losses { lot_with }
+import ./lot_record { Loss, Ruling }
+import ./shares { three }
+
+fn sold_for_ten_thousand(readings: [Weight]) -> LotV1 {
+  Lot { plastic, description, opened_at, terms, families, weights, .. } = lot_with(readings)
+  sale = WholeSale { price: 10_000, buyer: "Nile Pipes" }
+  LotV1 { plastic, description, opened_at, terms, families, weights, sale }
+}
+
+test "an old sale is one of all the pellets that count" {
+  var was = sold_for_ten_thousand([1000, 900, 900, 830, 830, 800])
+  expect upgraded(was).ledger.waiting == [Sale { number: 1, deal: deal_of(800, 10_000) }]
+  was.rulings.pellets = Ruling { weight: 790, reason: "Weighed again" }
+  var lot = upgraded(was)
+  expect lot.ledger.weight_sold() == 790 and lot.outcome is :open and lot.rulings == was.rulings
+  expect lot.ledger.record(deal_of(1, 1)).number == 2
+
+  was.sale = none
+  expect upgraded(was).ledger == Ledger {}
+}
+
+test "an old payout keeps its shares, what was deducted, and who has confirmed" {
+  var was = sold_for_ten_thousand([1000, 900, 900, 700, 700, 680])
+  loss = Loss { weight_in: 900, weight_out: 700 }
+  was.settlements.washing = Settlement { loss, deduction: 9000, reason: "Two sacks went missing" }
+  was.outcome = :paid(three(5250, 0, 4750))
+  was.has_received.sorting = true
+
+  lot = upgraded(was)
+  expect lot.outcome is :paid and lot.ledger.waiting.is_empty()
+  expect lot.ledger.payouts == [
+    Payout {
+      sales: [Sale { number: 1, deal: deal_of(680, 10_000) }],
+      division: Division {
+        agreed: three(4000, 2500, 3500),
+        taken: three(0, 2500, 0),
+        shares: three(5250, 0, 4750),
+      },
+      has_confirmed: PerStage { sorting: true, washing: false, pelleting: false },
+    },
+  ]
+}
+
+test "a lot that was canceled after its sale stays canceled, and the sale counts toward nothing" {
+  var was = sold_for_ten_thousand([1000, 900, 900, 830, 830, 800])
+  was.outcome = :canceled("Entered twice")
+  lot = upgraded(was)
+  expect lot.outcome == :canceled("Entered twice") and lot.ledger.takings() == 0
+  expect lot.ledger.withdrawals.map(it => copy it.reason) == ["Entered twice"]
+}
