@@ -84,6 +84,14 @@ pub fn lot_for(db: State, user: User, number: Int, action: Action) -> Lot {
   saved
 }
 
+// Returns the lot if it's for this user to do this to it, whether or not the time is right.
+pub fn lot_entrusted_to(db: State, user: User, number: Int, action: Action) -> Lot {
+  actor = insider(db, user)
+  saved = lot(db, actor, number)
+  if actor_refusal(actor, saved, action) is some(reason) { fail reason }
+  saved
+}
+
 // The page is sent these answers too, so it offers only what the server would allow.
 pub fn refusal(actor: Actor, own_readings: [Reading], saved: Lot, action: Action) -> CallError? {
   if actor_refusal(actor, saved, action) is some(reason) { return reason }
@@ -110,8 +118,9 @@ fn actor_refusal(actor: Actor, saved: Lot, action: Action) -> CallError? {
     :weigh(_) => calls.forbidden("Only that family can record its own weight.")
     :confirm(stage) if works_on(actor, saved, stage) => none
     :confirm(_) => calls.forbidden("Only that family can say that its share came.")
-    :sell if actor is :mediator or works_on(actor, saved, :pelleting) => none
-    :sell => calls.forbidden("Only the pellet makers or a mediator can record the sale.")
+    :sell | :correct_sale if actor is :mediator or works_on(actor, saved, :pelleting) => none
+    :sell | :correct_sale =>
+      calls.forbidden("Only the pellet makers or a mediator can record the sale.")
     :rule(_) | :settle(_) | :pay_out | :reassign(_) | :cancel => unless_mediator(actor)
   }
 }

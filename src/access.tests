@@ -12,10 +12,11 @@ import ./lot_lists
 import ./lots
 import ./main { play }
 import ./mediation { ruling_of, settling }
-import ./payouts { normal_weights, releasing, selling, sold_lot }
+import ./payouts { normal_weights, releasing, sold_lot }
 import ./people { id_of, invited }
 import ./quarter { Quarter, new_family, recording }
 import ./roles { Role }
+import ./sales { correcting, selling }
 import ./terms
 
 // This fails if a user can see or change what's another's, or use what's only for mediators. It
@@ -127,11 +128,12 @@ test "a rival family can't tell what a lot sold for" with scenarios {
   two_worlds.run(play, worlds => {
     quarter = Quarter()
     number = quarter.weighed_lot(normal_weights)
+    (cheap, dear) = (selling(quarter, number, 800, 1000), selling(quarter, number, 700, 2000))
     _ = worlds.secretly_either(
       owner: quarter.pellet_maker,
       outsiders: [new_family("Rizk", :pelleting, "Nabil").0, joined("mal")],
-      () => quarter.pellet_maker.post_call(selling(number, 1000)),
-      () => quarter.pellet_maker.post_call(selling(number, 2000)),
+      () => quarter.pellet_maker.post_call(cheap),
+      () => quarter.pellet_maker.post_call(dear),
     )
   })
 }
@@ -174,6 +176,7 @@ fn three_families(name: Str, admin: TestClient) -> List<TestClient> {
 
   // The sorters don't confirm their share, so that they're shown a debt.
   paid = sold_lot(quarter, normal_weights, 1000)
+  quarter.pellet_maker.send(correcting(quarter, paid, 1, 800, 1200))
   quarter.mediator.send(releasing(quarter, paid))
   quarter.washer.send(Server.payouts.confirm(paid, :washing))
 

@@ -1,6 +1,7 @@
 // What can be done to a lot, and when. access.stet says by whom.
 import calls { CallError }
 import ../share/checkpoints { Checkpoint, Reading }
+import ../share/sale_limits { max_sales, max_takings }
 import ../share/stages { Stage }
 import ./losses
 import ./lot_record { Lot }
@@ -10,13 +11,14 @@ pub type Action =
   | rule(Checkpoint)
   | settle(Stage)
   | sell
+  | correct_sale
   | pay_out
   | confirm(Stage)
   | reassign(Stage)
   | cancel
 
 pub fn all() -> List<Action> {
-  var listed: List<Action> = [:sell, :pay_out, :cancel]
+  var listed: List<Action> = [:sell, :correct_sale, :pay_out, :cancel]
   for reading in Reading.all { listed.push(:weigh(reading)) }
   for checkpoint in Checkpoint.all { listed.push(:rule(checkpoint)) }
   for stage in Stage.all {
@@ -42,6 +44,7 @@ pub fn refusal(lot: Lot, action: Action) -> CallError? {
     :rule(checkpoint) => ruling_refusal(lot, checkpoint)
     :settle(stage) => settling_refusal(lot, stage)
     :sell => sale_refusal(lot)
+    :correct_sale => if lot.ledger.waiting.is_empty() { no_such_sale() } else { none }
     :pay_out => payout_refusal(lot)
     :reassign(stage) => reassigning_refusal(lot, stage)
     :cancel => canceling_refusal(lot)
@@ -81,12 +84,28 @@ fn settling_refusal(lot: Lot, stage: Stage) -> CallError? {
 }
 
 fn sale_refusal(lot: Lot) -> CallError? {
-  if lot.is_weighed(:pellets) { return none }
-  calls.invalid("The pellets have to be weighed first.")
+  if not lot.is_weighed(:pellets) {
+    return calls.invalid("The pellets have to be weighed first.")
+  }
+
+  if losses.pellets_left(lot) <= 0 { return calls.invalid("All the pellets have been sold.") }
+  if lot.ledger.sale_count() >= max_sales {
+    return calls.invalid("A lot can't have more than 100 sales.")
+  }
+
+  if lot.ledger.takings() < max_takings { return none }
+  calls.invalid("A lot's sales can't come to more than EGP 100,000,000.")
+}
+
+pub fn no_such_sale() -> CallError {
+  calls.invalid("Only a sale that's awaiting its payout can be changed.")
 }
 
 fn payout_refusal(lot: Lot) -> CallError? {
-  if lot.ledger.waiting.is_empty() { return calls.invalid("The pellets haven't been sold yet.") }
+  if lot.ledger.waiting.is_empty() or losses.pellets_left(lot) > 0 {
+    return calls.invalid("The pellets haven't been sold yet.")
+  }
+
   if losses.is_clear(lot) { return none }
   calls.invalid("The mediator has to settle this lot first.")
 }

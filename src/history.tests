@@ -6,10 +6,12 @@ import ../share/amounts { Weight }
 import ../share/checkpoints { Reading }
 import ./account { joined, mailed_code, signed_in }
 import ./families
-import ./lot_record { Ruling, WholeSale }
+import ./ledger { Deal }
+import ./lot_record { Ruling }
 import ./lots { NewLot }
 import ./people { id_of, invited }
 import ./reset
+import ./sales
 import ./terms
 import ./main { play }
 import ./mediation { ruling_of, settling }
@@ -50,7 +52,7 @@ test "the history has each decision, and each step of the payout" with test_tabs
       "Washing: accepted the loss. I saw the sacks",
       "Washing: set a deduction of EGP 300.00. I saw the sacks",
       "Handover to the pellet makers: 700 kg counts. Weighed again",
-      "Sold to Nile Pipes for EGP 5,000.00",
+      "Sale 1: sold 680 kg to Nile Pipes for EGP 5,000.00",
     ]
   })
 }
@@ -100,10 +102,12 @@ test "a buyer's name can't turn the price around" with test_tabs {
   play(() => {
     quarter = Quarter()
     number = quarter.weighed_lot(normal_weights)
-    sale = WholeSale { price: 100.09, buyer: "Nile\u{202e}" }
-    quarter.pellet_maker.send(Server.payouts.sell(number, Seen.of(none), sale))
+    deal = Deal { buyer: "Nile\u{202e}", weight: 800, price: 100.09 }
+    quarter.pellet_maker.send(
+      Server.sales.record(number, Seen.of(quarter.lot(number).snapshot), deal)
+    )
     expect quarter.washer.open_tab("/lots/1").texts(css(".history p"))[0]
-      == "Sold to Nile for EGP 100.09"
+      == "Sale 1: sold 800 kg to Nile for EGP 100.09"
   })
 }
 
@@ -149,7 +153,9 @@ fn mark_everything(quarter: Quarter) {
 
   loss = quarter.lot(1).stages[0].loss else panic("the loss is known")
   mediator.send(Server.mediation.settle(1, :sorting, Seen.of(loss), 900, text))
-  mediator.send(Server.payouts.sell(1, Seen.of(none), WholeSale { price: 1000, buyer: text }))
+  deal = Deal { buyer: text, weight: 580, price: 1000 }
+  mediator.send(Server.sales.record(1, Seen.of(quarter.lot(1).snapshot), deal))
+  mediator.send(Server.sales.correct(1, 1, Seen.of(quarter.lot(1).snapshot), deal))
   mediator.send(Server.history.add_note(1, text))
 }
 

@@ -15,14 +15,11 @@ pub fn tells(event: Event, change: Change, families: store.Table<Text, Family>) 
     :weighed(reading, weight) => told.weights.set(reading, weight)
     :ruled(checkpoint, ruling) => told.rulings.set(checkpoint, ruling)
     :settled(stage, settlement) => told.settlements.set(stage, settlement)
-    :sold(sale) => {
-      deal = now.ledger.waiting.first()?.deal else return false
-      if deal.buyer != sale.buyer or deal.price != sale.price { return false }
-      if was.ledger.waiting.is_empty() {
-        _ = told.ledger.record(deal)
-      } else {
-        told.ledger.correct(0, deal)
-      }
+    :sale_recorded(sale) => {
+      if told.ledger.record(sale.deal) != sale { return false }
+    }
+    :sale_corrected(sale) => {
+      told.ledger.correct(was.ledger.place_of(sale.number) else return false, sale.deal)
     }
     :paid_out => {
       told.ledger.release(change.released()?.division else return false)
@@ -43,6 +40,7 @@ pub fn tells(event: Event, change: Change, families: store.Table<Text, Family>) 
     }
     :canceled(reason) => told.outcome = :canceled(reason)
     :noted(_) => {}
+    :sold(_) => return false
   }
 
   told == now

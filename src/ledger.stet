@@ -1,11 +1,9 @@
 // A lot's sales and payouts. Each sale is in just one place: it's waiting, it's in the payout that
 // paid it, or it has been withdrawn.
 import ../share/amounts { Amount, Kilos, Pounds, Price, Weight }
+import ../share/sale_limits { max_sales }
 import ../share/stages { PerStage, Stage }
 import ./lot_record { Label, Remark }
-
-pub const max_sales = 100
-pub const max_takings: Pounds = 100_000_000
 
 // What the seller enters, and may correct.
 pub data Deal { buyer: Label, weight: Weight, price: Price }
@@ -33,6 +31,14 @@ pub data Ledger {
   waiting: Sales = [],
   payouts: List<Payout> = [],
   withdrawals: List<Withdrawal> = [],
+}
+
+// Enough to tell whether a screen has a lot's latest sales, since one that has stopped waiting
+// never changes. Any number can be withdrawn, so a request couldn't always hold them all.
+pub data Snapshot { last_sale_number: Int, waiting: Sales }
+
+pub fn Ledger.snapshot(self) -> Snapshot {
+  Snapshot { last_sale_number: @last_sale_number, waiting: @waiting }
 }
 
 // To the nearest piastre, with a half going up. A weight's units are tenths of a kilogram.

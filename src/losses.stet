@@ -60,6 +60,11 @@ spec fn should_count(lot: Lot, checkpoint: Checkpoint) -> Weight? {
   Weight(Kilos.units((given.units + received.units) / 2))
 }
 
+// The pellets that haven't been sold. There are none until they're weighed.
+pub fn pellets_left(lot: Lot) -> Kilos {
+  Kilos.units(counted(lot, :pellets)?.units else 0) - lot.ledger.weight_sold()
+}
+
 pub fn is_disputed(lot: Lot, checkpoint: Checkpoint) -> Bool {
   lot.is_weighed(checkpoint) and counted(lot, checkpoint) is none
 }

@@ -3,7 +3,7 @@ import fields
 import text_search
 import extra/data_table { Query, ServerPage }
 import server/backend { User }
-import ../share/amounts { Amount, Price, Weight }
+import ../share/amounts { Amount, Pounds, Weight }
 import ../share/stages { Stage }
 import ./access
 import ./actions
@@ -37,7 +37,7 @@ pub data Row {
   families: List<Text>,
   weight_in: Weight?,
   pellets: Weight?,
-  price: Price?,
+  price: Pounds?,
   share: Amount?,
   status: Status,
 }
@@ -88,7 +88,7 @@ pub fn row_of(db: State, actor: Actor, number: Int, lot: Lot) -> Row {
     families: Stage.all.map(stage => families.name_of(db, lot.families.at(stage))),
     weight_in: losses.counted(lot, :intake),
     pellets: losses.counted(lot, :pellets),
-    price: proceeds?.sale.price,
+    price: proceeds?.price,
     share: if own_stage is some(stage) and proceeds is some(sold) {
       sold.shares.at(stage)
     } else {

@@ -4,7 +4,7 @@ import ../share/agreement { Terms }
 import ../share/amounts { Amount, Price, Weight }
 import ../share/checkpoints { Checkpoint, Reading }
 import ../share/stages { PerStage, Stage }
-import ./ledger { Ledger }
+import ./ledger { Ledger, Sale }
 import ./old_lots { LotV1 }
 
 pub type Label = Text
@@ -80,7 +80,7 @@ pub data Loss { weight_in: Weight, weight_out: Weight }
 // It names the loss that the mediator saw, so that it can't excuse a different one.
 pub data Settlement { loss: Loss, deduction: Amount, reason: Remark }
 
-// A sale of all of a lot's pellets.
+// A sale of all of a lot's pellets, as an earlier release saved it.
 pub data WholeSale { price: Price, buyer: Label }
 
 pub type Outcome = open | paid | canceled(reason: Remark)
@@ -132,11 +132,14 @@ pub type Event =
   | weighed(reading: Reading, weight: Weight)
   | ruled(checkpoint: Checkpoint, ruling: Ruling)
   | settled(stage: Stage, settlement: Settlement)
-  | sold(sale: WholeSale)
+  | sale_recorded(sale: Sale)
+  | sale_corrected(sale: Sale)
   | paid_out
   | received(stage: Stage)
   | reassigned(stage: Stage, old_name: Text, new_name: Text)
   | canceled(reason: Remark)
   | noted(text: Remark)
+  // Only earlier releases wrote this.
+  | sold(sale: WholeSale)
 
 pub data Entry { event: Event, user_id: Text, at: Moment }

@@ -39,6 +39,7 @@ pub fn Change.broken_rule(self, actor: Actor) -> Literal? {
   if not @pays_whole_price() { return "the shares add up to the price" }
   if not @shorts_nobody() { return "only a settlement lowers a family's share" }
   if not @pays_what_is_due() { return "each family is paid what it's due" }
+  if not @sells_only_its_pellets() { return "a lot's sales weigh no more than its pellets" }
   if not @settles_only_unusual() { return "only an unusual loss is settled" }
   if not @stays_closed() { return "a closed lot never changes" }
   if not @keeps_what_is_owed() { return "a sold lot stays sold, and open until it's paid out" }
@@ -101,6 +102,11 @@ fn Change.rules_only_on_disputes(self) -> Bool {
 
 fn Change.is_own_sale(self, actor: Actor) -> Bool {
   @was.ledger.waiting == @now.ledger.waiting or actor == :family(@was.families.pelleting)
+}
+
+// A proof starts from any lot at all, so this says that no change is the first to break the rule.
+fn Change.sells_only_its_pellets(self) -> Bool {
+  losses.pellets_left(@now) >= 0 or losses.pellets_left(@was) < 0
 }
 
 // The payout that this change releases, if any.

@@ -1,13 +1,15 @@
 // A lot as one person may see it. Every screen draws from this, so none works out a rule itself.
+import fields
 import ../share/agreement { StageTerms }
-import ../share/amounts { Amount, Percent, Portion, Weight }
+import ../share/amounts { Amount, Kilos, Percent, Portion, Pounds, Price, Weight }
 import ../share/checkpoints { Checkpoint, Reading }
 import ../share/stages { PerStage, Stage }
 import ./access
 import ./actions { Action }
 import ./families
+import ./ledger { Ledger, Sale, Snapshot }
 import ./losses { Verdict }
-import ./lot_record { Loss, Lot, Plastic, Ruling, Settlement, WholeSale }
+import ./lot_record { Loss, Lot, Plastic, Remark, Ruling, Settlement }
 import ./shares
 import ./state { Actor, State }
 
@@ -31,6 +33,10 @@ pub data LotView {
   tolerance: Portion,
   checkpoints: List<CheckpointView>,
   stages: List<StageView>,
+  sales: List<SaleView>,
+  snapshot: Snapshot,
+  sold: Kilos,
+  left: Kilos,
   proceeds: Proceeds?,
   allowed: List<Action>,
   left_to_relative: Reading?,
@@ -65,10 +71,24 @@ pub data LossView {
   settlement: Settlement?,
 }
 
+pub type Fate = waiting | paid(payout_number: Int) | withdrawn(reason: Remark)
+
+pub data SaleView {
+  key number: Int,
+  buyer: Text,
+  weight: Weight,
+  price: Price,
+  price_per_kilo: Pounds,
+  fate: Fate,
+}
+
+pub SaleView is fields.Fields
+
 // `agreed` is what the terms give each family, `taken` is what a deduction really takes from that,
 // and `shares` is what each family gets in the end.
 pub data Proceeds {
-  sale: WholeSale,
+  sales: List<Sale>,
+  price: Pounds,
   agreed: PerStage<Amount>,
   taken: PerStage<Amount>,
   shares: PerStage<Amount>,
@@ -84,6 +104,10 @@ pub fn of(db: State, actor: Actor, own_readings: [Reading], number: Int, lot: Lo
     tolerance: lot.terms.tolerance,
     checkpoints: Checkpoint.all.map(checkpoint => of_checkpoint(db, actor, lot, checkpoint)),
     stages: Stage.all.map(stage => of_stage(db, actor, lot, stage)),
+    sales: of_sales(lot.ledger),
+    snapshot: lot.ledger.snapshot(),
+    sold: lot.ledger.weight_sold(),
+    left: losses.pellets_left(lot),
     proceeds: proceeds(lot),
     allowed: actions.all()
       .filter(action => access.refusal(actor, own_readings, lot, action) is none),
@@ -101,7 +125,7 @@ pub fn status(lot: Lot) -> Status {
     some(:intake) | some(:to_washers) => :with_sorters
     some(:to_pellet_makers) => :with_washers
     some(:pellets) => :with_pellet_makers
-    none => if lot.ledger.waiting.is_empty() { :for_sale } else { :sold }
+    none => if losses.pellets_left(lot) > 0 { :for_sale } else { :sold }
   }
 }
 
@@ -150,12 +174,40 @@ pub fn of_loss(lot: Lot, stage: Stage) -> LossView? {
   }
 }
 
+// In the order that they were recorded.
+pub fn of_sales(sales: Ledger) -> List<SaleView> {
+  var shown = sales.waiting.map(sale => of_sale(sale, :waiting))
+  for i, payout in sales.payouts {
+    shown += payout.sales.map(sale => of_sale(sale, :paid(i + 1)))
+  }
+
+  shown += sales.withdrawals.map(it => of_sale(it.sale, :withdrawn(it.reason)))
+  shown.sorted_by(sale => sale.number)
+}
+
+fn of_sale(sale: Sale, fate: Fate) -> SaleView {
+  Sale { number, deal } = sale
+  SaleView {
+    number,
+    buyer: deal.buyer,
+    weight: deal.weight,
+    price: deal.price,
+    price_per_kilo: deal.price_per_kilo(),
+    fate,
+  }
+}
+
 pub fn proceeds(lot: Lot) -> Proceeds? {
   (sales, division) = match lot.ledger.payouts.first() {
     some(payout) => (payout.sales, payout.division)
     none => (lot.ledger.waiting, try shares.due(lot))
   }
 
-  sale = WholeSale { price: sales[0].deal.price, buyer: sales[0].deal.buyer }
-  Proceeds { sale, agreed: division.agreed, taken: division.taken, shares: division.shares }
+  Proceeds {
+    sales,
+    price: ledger.price_of(sales),
+    agreed: division.agreed,
+    taken: division.taken,
+    shares: division.shares,
+  }
 }

@@ -5,9 +5,10 @@ import ../share/agreement { Terms, suggested }
 import ./account { joined, signed_in }
 import ./history
 import ./main { play }
-import ./payouts { normal_weights, releasing, selling, sold_lot }
+import ./payouts { normal_weights, releasing, sold_lot }
 import ./people { id_of }
 import ./quarter { Quarter, new_family, race, recording }
+import ./sales { selling }
 import ./shares { three }
 import ./terms
 
@@ -139,7 +140,7 @@ test "a mediator cancels a lot, which can then never be paid out" with test_tabs
     tab.click("Yes, cancel it")
     expect tab.is_visible("Canceled the lot. It was entered twice")
       and tab.count(css(".amount")) == 0
-    for call in [selling(number, 100), releasing(quarter, number)] {
+    for call in [selling(quarter, number, 800, 100), releasing(quarter, number)] {
       expect quarter.mediator.send(call) fails e and e.message == "This lot has been canceled."
     }
   })
@@ -157,7 +158,7 @@ test "a sold lot can't be canceled, and is still paid out" with test_tabs {
 
     expect quarter.mediator.send(Server.history.lines(sold)) == lines
     tab = quarter.mediator.open_tab("/lots/{sold}")
-    expect not tab.is_visible("More") and tab.is_visible("Correct the sale")
+    expect not tab.is_visible("More") and tab.is_visible("Correct sale 1")
     quarter.mediator.send(releasing(quarter, sold))
     expect quarter.lot(sold).status is :paid
     expect quarter.lot(sold).proceeds?.shares == three(4000, 2500, 3500)
@@ -173,7 +174,7 @@ test "if a lot is canceled as it sells, only one of the two happens" {
     quarter = Quarter()
     number = quarter.weighed_lot(normal_weights)
     attempts = [
-      (copy quarter.pellet_maker, selling(number, 10_000)),
+      (copy quarter.pellet_maker, selling(quarter, number, 800, 10_000)),
       (copy quarter.mediator, Server.lots.cancel(number, "No buyer")),
     ]
     saved = simulate(only: [], () => race(attempts, delays))

@@ -23,6 +23,7 @@ import ./people
 import ./progress  // This and the secrecy files are imported so that their claims are proved.
 import ./report
 import ./routes
+import ./sales
 import ./secrecy
 import ./secrecy_refusals
 import ./state { database }
@@ -41,7 +42,7 @@ claim never uses private_rows.read_as except [
 claim never uses access.read_lot except [
   history.add_note, history.lines, lot_lists.page, lot_lists.unfinished, lots.cancel, lots.one,
   lots.reassign, mediation.rule, mediation.settle, money.balances, money.debts, payouts.confirm,
-  payouts.release, payouts.sell, report.over, weighing.record,
+  payouts.release, report.over, sales.correct, sales.record, weighing.record,
 ]
 
 fn main() {

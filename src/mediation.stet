@@ -27,6 +27,10 @@ export mutation rule(
 
   var lot = access.lot_for(db, user, number, :rule(checkpoint))
   seen.check_unchanged(lot.rulings.at(checkpoint))
+  if checkpoint is :pellets and ruling.weight < lot.ledger.weight_sold() {
+    fail calls.invalid("The lot's sales would weigh more than its pellets.", field: "weight")
+  }
+
   lot.rulings.set(checkpoint, ruling)
   book.save(edit db, tx, number, lot, :ruled(checkpoint, ruling))
 }

@@ -1,42 +1,13 @@
-// The pellets sell, the mediator releases the payout, and each family says that its share came.
+// The mediator releases the payout, and each family says that its share came.
 import calls { Seen }
 import server/backend { Tx, User }
 import ../share/stages { Stage }
 import ./access
 import ./book
-import ./ledger { Deal }
-import ./lot_record { Lot, WholeSale }
+import ./lot_record { Lot }
 import ./lot_view { Proceeds }
 import ./shares
 import ./state { State }
-import ./losses
-
-// Records the sale, or corrects the one that was `seen`.
-export mutation sell(
-  user: User,
-  edit db: State,
-  edit tx: Tx,
-  number: Int,
-  seen: Seen<WholeSale?>,
-  sale: WholeSale,
-) {
-  claim if succeeds { book.is_fair_edit(old db, db, user, tx, number) }
-  claim if succeeds {
-    (old db).saved_lot(number) is some(was) and lot_view.proceeds(was)?.sale == seen.value
-  }
-
-  var lot = access.lot_for(db, user, number, :sell)
-  seen.check_unchanged(lot_view.proceeds(lot).map(it => it.sale))
-  weight = losses.counted(lot, :pellets) else panic("only weighed pellets may be sold")
-  deal = Deal { buyer: sale.buyer, weight, price: sale.price }
-  if lot.ledger.waiting.is_empty() {
-    _ = lot.ledger.record(deal)
-  } else {
-    lot.ledger.correct(0, deal)
-  }
-
-  book.save(edit db, tx, number, lot, :sold(sale))
-}
 
 // The mediator pays out the very price and shares that their screen showed, or nothing.
 export mutation release(

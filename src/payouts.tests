@@ -8,25 +8,22 @@ import ./main { play }
 import ./mediation { ruling_of, settling }
 import ./people { invited }
 import ./quarter { Quarter, race }
+import ./sales { correcting, fill_in_sale, selling }
 import ./shares { three }
 
 with scenarios
 
 pub const normal_weights: List<Weight> = [1000, 900, 900, 830, 830, 800]
 
-pub fn selling(number: Int, price: Price, was: Price? = none) -> ExportCall<()> {
-  seen = was.map(old_price => WholeSale { price: old_price, buyer: "Nile Pipes" })
-  Server.payouts.sell(number, Seen.of(seen), WholeSale { price, buyer: "Nile Pipes" })
-}
-
 // The call that releases the shares as they stand now.
 pub fn releasing(quarter: Quarter, number: Int) -> ExportCall<()> {
   Server.payouts.release(number, Seen.of(quarter.lot(number).proceeds))
 }
 
+// All its pellets go in one sale.
 pub fn sold_lot(quarter: Quarter, weights: [Weight], price: Price) -> Int {
   number = quarter.weighed_lot(weights)
-  quarter.pellet_maker.send(selling(number, price))
+  quarter.pellet_maker.send(selling(quarter, number, weights[5], price))
   number
 }
 
@@ -60,7 +57,7 @@ test "each step is refused before its time, and to anyone whose step it isn't" {
   play(() => {
     quarter = Quarter()
     early = quarter.weighed_lot(normal_weights[..5])
-    expect quarter.pellet_maker.send(selling(early, 100)) fails e
+    expect quarter.pellet_maker.send(selling(quarter, early, 800, 100)) fails e
       and e.message == "The pellets have to be weighed first."
     expect quarter.mediator.send(releasing(quarter, early)) fails e
       and e.message == "The pellets haven't been sold yet."
@@ -68,7 +65,10 @@ test "each step is refused before its time, and to anyone whose step it isn't" {
     number = sold_lot(quarter, normal_weights, 100)
     confirming = Server.payouts.confirm(number, :washing)
     expect quarter.washer.send(confirming) fails e and e.message == "This lot hasn't been paid out."
-    expect quarter.washer.send(selling(number, 900, was: 100)) fails e and e.kind is :forbidden
+    for call in [selling(quarter, number, 1, 900), correcting(quarter, number, 1, 800, 900)] {
+      expect quarter.washer.send(call) fails e and e.kind is :forbidden
+    }
+
     expect quarter.pellet_maker.send(releasing(quarter, number)) fails e and e.kind is :forbidden
     quarter.mediator.send(releasing(quarter, number))
     expect quarter.pellet_maker.send(confirming) fails e and e.kind is :forbidden
@@ -86,7 +86,8 @@ test "a lot that's been paid out can't be changed, or paid again" {
     quarter.mediator.send(releasing(quarter, number))
     for call in [
       releasing(quarter, number),
-      selling(number, 5, was: 100),
+      selling(quarter, number, 1, 5),
+      correcting(quarter, number, 1, 800, 5),
       ruling_of(number, :pellets, 5),
     ] {
       expect quarter.mediator.send(call) fails e
@@ -102,7 +103,7 @@ test "if a price is corrected as it's paid out, only one of the two happens" {
     number = sold_lot(quarter, normal_weights, 1000)
     attempts = [
       (copy quarter.mediator, releasing(quarter, number)),
-      (copy quarter.pellet_maker, selling(number, 100, was: 1000)),
+      (copy quarter.pellet_maker, correcting(quarter, number, 1, 800, 100)),
     ]
     simulate(only: [], () => {
       saved = race(attempts, delays)
@@ -120,7 +121,7 @@ test "if a ruling makes a loss unusual as it's paid out, only one of the two hap
     number = sold_lot(quarter, normal_weights, 1000)
     attempts = [
       (copy quarter.mediator, releasing(quarter, number)),
-      (signed_in("admin"), ruling_of(number, :pellets, 500)),
+      (signed_in("admin"), ruling_of(number, :intake, 2000)),
     ]
     saved = simulate(only: [], () => race(attempts, delays))
     expect saved[0] != saved[1]
@@ -134,11 +135,10 @@ test "a sale shows each family's share, which is then released and received" wit
     number = quarter.weighed_lot([1000, 900, 900, 700, 700, 680])
     (seller, mediator) =
       (quarter.pellet_maker.open_tab("/lots/1"), quarter.mediator.open_tab("/lots/1"))
-    seller.type("Price for the whole lot (EGP)", "2000")
-    seller.type("Buyer", "Nile Pipes")
+    fill_in_sale(seller, "2000")
     seller.click("Record the sale")
-    seller.click("Correct the sale")
-    seller.type("Price for the whole lot (EGP)", "20000.01")
+    seller.click("Correct sale 1")
+    seller.type("Price for that weight (EGP)", "20000.01")
     seller.click("Save")
     expect seller.texts(css(".amount"))
       == ["EGP 8,000.01", "EGP 5,000.00", "EGP 7,000.00", "EGP 20,000.01"]
@@ -185,19 +185,20 @@ test "a sale from an old screen doesn't replace a relative's" with test_tabs {
     (relative, _) = invited("Mina", family_id: quarter.family_ids.pelleting)
     number = quarter.weighed_lot(normal_weights)
     tab = relative.open_tab("/lots/{number}")
-    tab.type("Price for the whole lot (EGP)", "9000")
-    tab.type("Buyer", "Nile Pipes")
+    fill_in_sale(tab, "9000")
 
     // Her request leaves before the page hears of the other sale, so only the server can stop it.
     tab.set_network(:late_request(5s))
     tab.click("Record the sale")
-    quarter.pellet_maker.send(selling(number, 10_000))
+    quarter.pellet_maker.send(selling(quarter, number, 800, 10_000))
     wait(10s)
     expect tab.has_text(css("body"), "has changed since")
-    expect quarter.lot(number).proceeds?.sale.price == 10_000
+    expect quarter.lot(number).sales.map(it => it.price) == [10_000]
 
     // The same goes for a correction.
-    expect relative.send(selling(number, 9000, was: 9500)) fails e and e.code == "changed_elsewhere"
+    late = correcting(quarter, number, 1, 800, 9000)
+    quarter.pellet_maker.send(correcting(quarter, number, 1, 800, 9500))
+    expect relative.send(late) fails e and e.code == "changed_elsewhere"
   })
 }
 
@@ -207,7 +208,7 @@ test "a price that changes while the mediator is confirming isn't paid out" with
     number = sold_lot(quarter, normal_weights, 1000)
     tab = quarter.mediator.open_tab("/lots/1")
     tab.click("Release the payout")
-    quarter.pellet_maker.send(selling(number, 100, was: 1000))
+    quarter.pellet_maker.send(correcting(quarter, number, 1, 800, 100))
     wait(3s)
     tab.click("Yes, release it")
     expect tab.has_text(css("body"), "has changed since")
@@ -250,13 +251,12 @@ test "whatever a sold lot says was deducted is what that family lost" with test_
   deduction: Amount = each(0.01, 350, 9000)
   play(() => {
     quarter = Quarter()
-    number = quarter.weighed_lot(weights_troubled_at(stage))
+    weights = weights_troubled_at(stage)
+    number = sold_lot(quarter, weights, 1)
     quarter.mediator.send(settling(quarter, number, stage, deduction))
     prices: List<Price> = [100_000, 1000, 1400, 100.01]
-    for i, price in prices {
-      quarter.pellet_maker.send(
-        selling(number, price, was: if i > 0 { prices[i - 1] } else { none })
-      )
+    for price in prices {
+      quarter.pellet_maker.send(correcting(quarter, number, 1, weights[5], price))
       tab = quarter.worker(stage).open_tab("/lots/1")
       proceeds = quarter.lot(number).proceeds else panic("it has been sold")
       lost = proceeds.agreed.at(stage) - proceeds.shares.at(stage)

@@ -5,10 +5,12 @@ import server/backend { Tx, User }
 import ../share/amounts { Weight }
 import ../share/checkpoints { Reading }
 import ./history_rules
+import ./ledger { Deal, Snapshot }
 import ./losses
-import ./lot_record { Lot, WholeSale }
+import ./lot_record { Lot }
 import ./lot_view
 import ./payouts
+import ./sales
 import ./state { State }
 import ./weighing
 
@@ -39,7 +41,8 @@ pub fn sale_is_taken(
   edit db: State,
   edit tx: Tx,
   number: Int,
-  sale: WholeSale,
+  seen: Seen<Snapshot>,
+  deal: Deal,
 ) -> ProofOnly<Bool> fails nothing {
   claim result
 
@@ -47,13 +50,14 @@ pub fn sale_is_taken(
     and is_in_family(db, user, lot.families.pelleting)
     and lot.outcome is :open
     and lot.weights.pelleting_out is not none
-    and lot.ledger.waiting.is_empty()
+    and sales.was_shown(db, number, seen.value)
+    and lot.ledger.sale_count() < 100
+    and lot.ledger.takings() + deal.price <= 100_000_000
+    and losses.counted(lot, :pellets) is some(pellets)
+    and lot.ledger.weight_sold() + deal.weight <= pellets
 
-  payouts.sell(user, edit db, edit tx, number, Seen.of(none), sale) catch _ {
-    return proof_only(not is_due)
-  }
-
-  proof_only(db.saved_lot(number)?.ledger.waiting.last()?.deal.price == sale.price)
+  sales.record(user, edit db, edit tx, number, seen, deal) catch _ { return proof_only(not is_due) }
+  proof_only(db.saved_lot(number)?.ledger.waiting.last()?.deal == deal)
 }
 
 // The shares that are saved are the very ones that the mediator was shown.

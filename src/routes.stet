@@ -13,6 +13,7 @@ import ./payouts
 import ./people
 import ./report
 import ./reset
+import ./sales
 import ./state { database }
 import ./terms
 import ./weighing
@@ -37,6 +38,7 @@ pub fn add(edit router: backend.Router) {
   people.add_routes(edit router)
   report.add_routes(edit router)
   reset.add_routes(edit router)
+  sales.add_routes(edit router)
   terms.add_routes(edit router)
   weighing.add_routes(edit router)
   backend.add_sign_out(edit router, database)

@@ -7,11 +7,13 @@ import ../share/amounts { Amount, Weight }
 import ../share/checkpoints { Checkpoint, Reading }
 import ../share/stages { Stage }
 import ./history
-import ./lot_record { Remark, Ruling, WholeSale }
+import ./ledger { Deal, Snapshot }
+import ./lot_record { Remark, Ruling }
 import ./lot_view { LossView, Proceeds }
 import ./lots
 import ./mediation
 import ./payouts
+import ./sales
 import ./secrecy { books_are_alike }
 import ./secrecy_lemmas { same_grounds }
 import ./state { State }
@@ -39,7 +41,8 @@ pub type Request =
   | record(reading: Reading, seen: Seen<Weight?>, weight: Weight)
   | rule(checkpoint: Checkpoint, seen: Seen<Ruling?>, ruling: Ruling)
   | settle(stage: Stage, seen: Seen<LossView>, deduction: Amount, reason: Remark)
-  | sell(seen: Seen<WholeSale?>, sale: WholeSale)
+  | sell(seen: Seen<Snapshot>, deal: Deal)
+  | correct(sale_number: Int, seen: Seen<Snapshot>, deal: Deal)
   | release(seen: Seen<Proceeds?>)
   | confirm(stage: Stage)
   | reassign(stage: Stage, seen: Seen<Text>, family_id: Text)
@@ -67,7 +70,9 @@ fn send(user: User, edit db: State, edit tx: Tx, number: Int, request: Request) 
       mediation.rule(user, edit db, edit tx, number, checkpoint, seen, ruling)
     :settle(stage, seen, deduction, reason) =>
       mediation.settle(user, edit db, edit tx, number, stage, seen, deduction, reason)
-    :sell(seen, sale) => payouts.sell(user, edit db, edit tx, number, seen, sale)
+    :sell(seen, deal) => sales.record(user, edit db, edit tx, number, seen, deal)
+    :correct(sale_number, seen, deal) =>
+      sales.correct(user, edit db, edit tx, number, sale_number, seen, deal)
     :release(seen) => payouts.release(user, edit db, edit tx, number, seen)
     :confirm(stage) => payouts.confirm(user, edit db, edit tx, number, stage)
     :reassign(stage, seen, id) => lots.reassign(user, edit db, edit tx, number, stage, seen, id)

@@ -5,7 +5,7 @@ import ../share/checkpoints { Checkpoint, Reading }
 import ../share/stages { PerStage }
 import ./account
 import ./book
-import ./ledger { Division, deal_of, plainly }
+import ./ledger { Division, Sale, deal_of, plainly }
 import ./losses { lot_with }
 import ./lot_record { Event, Loss, Outcome, Ruling, Settlement, WholeSale }
 import ./shares { three }
@@ -84,9 +84,8 @@ fn true_event(was: Lot, now: Lot) -> Event {
   }
 
   for sale in now.ledger.waiting {
-    if not was.ledger.waiting.has(sale) {
-      return :sold(WholeSale { price: sale.deal.price, buyer: sale.deal.buyer })
-    }
+    if sale.number > was.ledger.last_sale_number { return :sale_recorded(sale) }
+    if not was.ledger.waiting.has(sale) { return :sale_corrected(sale) }
   }
 
   match now.outcome {
@@ -252,6 +251,29 @@ test "only the seller or a mediator records a sale" {
     is none
   expect broken_by("washing", lot, it => it.ledger.correct(0, corrected)) == rule
   expect broken_by("washing", lot, it => { it.ledger.waiting = [] }) == rule
+}
+
+test "a lot's sales weigh no more than its pellets" {
+  (lot, rule) =
+    (sold([1000, 900, 900, 830, 830, 800]), "a lot's sales weigh no more than its pellets")
+  lower = Ruling { weight: 799.9, reason: "A slip" }
+  expect broken_by("mediator", lot, it => { _ = it.ledger.record(deal_of(0.1, 1)) }) == rule
+  expect broken_by("mediator", lot, it => it.ledger.correct(0, deal_of(800.1, 1))) == rule
+  expect broken_by("mediator", lot, it => { it.rulings.pellets = lower }) == rule
+  expect broken_by("mediator", lot_with([1000]), it => { _ = it.ledger.record(deal_of(1, 1)) })
+    == rule
+}
+
+test "a sale takes the next number, and keeps it" {
+  var lot = lot_with([1000, 900, 900, 830, 830, 800])
+  _ = lot.ledger.record(deal_of(1, 1))
+  sale = Sale { number: each(0, 1, 3), deal: deal_of(2, 2) }
+  expect broken_by("pelleting", lot, told: :sale_recorded(sale), it => {
+    _ = it.ledger.record(sale.deal)
+    it.ledger.waiting[1].number = sale.number
+  }) == untrue
+
+  expect broken_by("pelleting", lot, it => { it.ledger.waiting[0].number = 0 }) == untrue
 }
 
 test "a payout never changes" {
@@ -458,6 +480,8 @@ test "a line can't tell of something that didn't happen" {
     Event.weighed(:washing_out, 650),
     :ruled(:intake, Ruling { weight: 800, reason: "A slip" }),
     :settled(:sorting, deducting_ten(1000, 700)),
+    :sale_recorded(Sale { number: 1, deal: deal_of(1, 100) }),
+    :sale_corrected(Sale { number: 1, deal: deal_of(1, 100) }),
     :sold(WholeSale { price: 100, buyer: "Nile Pipes" }),
     :paid_out,
     :received(:sorting),

@@ -45,8 +45,9 @@ def take_through(admin, ids, members, price):
     for reading, weight in READINGS.items():
         member = members[reading.split("_")[0]]
         member.call("weighing/record", number=number, reading=reading, seen=None, weight=weight)
-    sale = {"price": price, "buyer": "Nile Pipes"}
-    members["pelleting"].call("payouts/sell", number=number, seen=None, sale=sale)
+    deal = {"buyer": "Nile Pipes", "weight": 800, "price": price}
+    seen = admin.call("lots/one", number=number)["snapshot"]
+    members["pelleting"].call("sales/record", number=number, seen=seen, deal=deal)
     admin.call("payouts/release", number=number, seen=admin.call("lots/one", number=number)["proceeds"])
 
 

@@ -45,12 +45,15 @@
   "site/src/figures.Say.percent: {number}%": "{number}٪",
   "site/src/figures.Say.pounds: EGP {number}": "{number} جنيه",
   "site/src/figures.Say.range: {least} to {most}": "من {least} إلى {most}",
+  "site/src/figures.Say.sale: Sale {number}": "بيعة {number, number}",
   "site/src/history_list.Say.accepted: {stage}: accepted the loss. {reason}": "{stage}: قُبل الفاقد. {reason}",
   "site/src/history_list.Say.canceled: Canceled the lot. {reason}": "أُلغيت الشحنة. {reason}",
+  "site/src/history_list.Say.corrected: Corrected sale {number}: {weight} to {buyer} for {price}": "صُحّحت البيعة {number, number}: {weight} إلى {buyer} بسعر {price}",
   "site/src/history_list.Say.deducted: {stage}: set a deduction of {amount}. {reason}": "{stage}: حُدّد خصم قدره {amount}. {reason}",
   "site/src/history_list.Say.reassigned: {stage}: moved from {was} to {now}": "{stage}: نُقل من {was} إلى {now}",
   "site/src/history_list.Say.received: {stage}: received the share": "{stage}: تم استلام النصيب",
   "site/src/history_list.Say.ruled: {checkpoint}: {weight} counts. {reason}": "{checkpoint}: الوزن المعتمد {weight}. {reason}",
+  "site/src/history_list.Say.sale: Sale {number}: sold {weight} to {buyer} for {price}": "بيعة {number, number}: بيع {weight} إلى {buyer} بسعر {price}",
   "site/src/history_list.Say.sealed: {checkpoint}: weighed, and hidden for now": "{checkpoint}: سُجّل الوزن، وهو مخفي الآن",
   "site/src/history_list.Say.sold: Sold to {buyer} for {price}": "بيعت إلى {buyer} بسعر {price}",
   "site/src/history_list.Say.weighed: {checkpoint}: weighed {weight}": "{checkpoint}: الوزن {weight}",
@@ -66,7 +69,10 @@
   "site/src/questions.Say.dispute: {weights}. That's more than {tolerance} apart.": "{weights}. الفرق أكبر من {tolerance}.",
   "site/src/questions.Say.unusual: {loss}, where a loss of {range} is normal.": "{loss}، والفاقد المعتاد {range}.",
   "site/src/questions.Say.weighed: {family} weighed {weight}": "وزن {family} هو {weight}",
-  "site/src/share_list.Say.buyer: Sold to {name}": "بيعت إلى {name}",
+  "site/src/sale_forms.Say.correct: Correct sale {number}": "تصحيح البيعة {number, number}",
+  "site/src/sale_forms.Say.recorded: Recorded a sale of {weight}": "تم تسجيل بيع {weight}",
+  "site/src/sale_table.Say.paid: In payout {number}": "صُرفت في الدفعة {number, number}",
+  "site/src/sale_table.Say.withdrawn: Withdrawn: {reason}": "سُحبت: {reason}",
   "site/src/share_list.Say.less: {portion}, less {amount}": "{portion}، ناقص {amount}",
   "site/src/share_list.Say.plus: {portion}, plus {amount}": "{portion}، زائد {amount}",
   "site/src/terms_screen.Say.set_by: Set by {name} on {day}": "بقرار من {name} في {day}",
@@ -83,7 +89,9 @@
   "text: A change made by the previous account may or may not have been saved.": "لا نعرف هل حُفظ تعديل أجراه الحساب السابق.",
   "text: A change wasn't kept, because its item has been closed, replaced or removed.": "لم يُحفظ تعديل لأن ما يخصه أُغلق أو استُبدل أو حُذف.",
   "text: A family's trade can't be changed later.": "لا يمكن تغيير صنعة العائلة لاحقًا.",
+  "text: A lot can't have more than 100 sales.": "لا يمكن أن تزيد مبيعات الشحنة على 100 بيعة.",
   "text: A lot keeps the terms that it was opened under.": "تبقى كل شحنة على الاتفاق الذي فُتحت به.",
+  "text: A lot's sales can't come to more than EGP 100,000,000.": "لا يمكن أن يزيد مجموع مبيعات الشحنة على 100,000,000 جنيه.",
   "text: A mediator can't also be in a family.": "لا يجوز أن يكون الوسيط فردًا في إحدى العائلات.",
   "text: A mediator has to place you in a family first.": "يجب أن يضمك الوسيط إلى عائلة أولًا.",
   "text: A normal loss ends inside its bracket.": "الفاقد المعتاد ينتهي داخل هذا القوس.",
@@ -96,6 +104,7 @@
   "text: Add a family for each of the three trades": "أضف عائلة لكل صنعة من الثلاث",
   "text: Add a note": "إضافة ملاحظة",
   "text: Admin": "مدير",
+  "text: All the pellets have been sold.": "بيع الخرز كله.",
   "text: Amount": "المبلغ",
   "text: An admin can demote or disable any other admin, including you.": "يستطيع المدير خفض دور أي مدير آخر أو إيقافه، بمن فيهم أنت.",
   "text: Another family has that name.": "هذا الاسم لعائلة أخرى.",
@@ -123,7 +132,6 @@
   "text: Confirm your share": "أكّد استلام نصيبك",
   "text: Continue as a visitor": "المتابعة كزائر",
   "text: Correct": "تصحيح",
-  "text: Correct the sale": "تصحيح البيع",
   "text: Create an account": "إنشاء حساب",
   "text: Current password": "كلمة السر الحالية",
   "text: Deduct from their share (EGP)": "الخصم من نصيبهم (جنيه)",
@@ -160,7 +168,7 @@
   "text: Get a new link": "اطلب رابطًا جديدًا",
   "text: Handover to the pellet makers": "التسليم للتخريز",
   "text: Handover to the washers": "التسليم للغسيل",
-  "text: Have the pellets sold?": "هل بيع الخرز؟",
+  "text: Have any pellets sold?": "هل بيع شيء من الخرز؟",
   "text: History and notes": "السجل والملاحظات",
   "text: How far two scales may differ (%)": "الفرق المسموح بين الميزانين (٪)",
   "text: If that address has an account, a link is on its way. We send at most one every ten minutes. If your invitation has expired, ask to be invited again.": "إن كان لهذا البريد حساب فالرابط في الطريق. نرسل رابطًا واحدًا كل عشر دقائق على الأكثر. إن انتهت دعوتك فاطلب دعوة جديدة.",
@@ -174,6 +182,7 @@
   "text: Keep mine": "إبقاء ما كتبتُه",
   "text: Least normal loss (%)": "أقل فاقد معتاد (٪)",
   "text: Leave it at 0 to accept the loss. A deduction goes to the other two families in halves, and is never more than the share.": "اتركه صفرًا لقبول الفاقد. يُقسم الخصم مناصفة بين العائلتين الأخريين، ولا يزيد على النصيب.",
+  "text: Left": "المتبقي",
   "text: Losses": "الفاقد",
   "text: Lot": "الشحنة",
   "text: Lots": "الشحنات",
@@ -204,6 +213,7 @@
   "text: Notifications": "الإشعارات",
   "text: OK": "حسنًا",
   "text: Only a mediator can do that.": "هذا للوسيط وحده.",
+  "text: Only a sale that's awaiting its payout can be changed.": "لا يمكن تغيير بيعة إلا وهي في انتظار الصرف.",
   "text: Only a sorting family can open a lot.": "لا تفتح الشحنات إلا عائلات الفرز.",
   "text: Only that family can record its own weight.": "لا يسجّل وزن تلك العائلة أحد غيرها.",
   "text: Only that family can say that its share came.": "لا يؤكد استلام نصيب تلك العائلة أحد غيرها.",
@@ -218,10 +228,12 @@
   "text: Pellet making": "التخريز",
   "text: Pellets": "الخرز",
   "text: People": "الأفراد",
+  "text: Per kilogram": "سعر الكيلو",
   "text: Period": "المدة",
   "text: Plastic": "نوع البلاستيك",
   "text: Please sign in.": "سجّل الدخول من فضلك.",
-  "text: Price for the whole lot (EGP)": "سعر الشحنة كلها (جنيه)",
+  "text: Price": "السعر",
+  "text: Price for that weight (EGP)": "سعر هذا الوزن كله (جنيه)",
   "text: Ready to pay out": "جاهزة للصرف",
   "text: Ready to sell": "جاهزة للبيع",
   "text: Reason": "السبب",
@@ -232,7 +244,9 @@
   "text: Release the payout": "اعتمد الصرف",
   "text: Released the payout": "تم اعتماد الصرف",
   "text: Reload": "إعادة التحميل",
+  "text: Sale": "البيعة",
   "text: Sale price": "سعر البيع",
+  "text: Sales": "المبيعات",
   "text: Save": "حفظ",
   "text: Save the decision": "حفظ القرار",
   "text: Send a link": "أرسل رابطًا",
@@ -251,6 +265,7 @@
   "text: Sign in with it": "ادخل بها",
   "text: Sign out": "تسجيل الخروج",
   "text: Signing out. Please keep this page open while your changes are sent.": "جارٍ الخروج. اترك الصفحة مفتوحة حتى تُرسل تعديلاتك.",
+  "text: Sold": "المبيع",
   "text: Some changes haven't been saved. Sign out anyway?": "لم تُحفظ بعض التعديلات. هل تخرج رغم ذلك؟",
   "text: Some of what you typed was missed while the form was busy. Please check the form before you send it.": "ضاع بعض ما كتبته أثناء انشغال النموذج. راجعه قبل الإرسال.",
   "text: Something wasn't saved, because you were being signed in or out. Please try again.": "لم يُحفظ أحد التعديلات أثناء الدخول أو الخروج. حاول مرة أخرى.",
@@ -289,6 +304,7 @@
   "text: The form was busy, so it didn't take what you typed: “{text}”": "كان النموذج مشغولًا، فلم يستقبل ما كتبته: «{text}»",
   "text: The form was busy, so your last press didn't count.": "كان النموذج مشغولًا، فلم تُحتسب ضغطتك الأخيرة.",
   "text: The least loss can't be more than the most.": "لا يمكن أن يزيد أقل فاقد على أكبر فاقد.",
+  "text: The lot's sales would weigh more than its pellets.": "سيزيد بذلك وزن مبيعات الشحنة على وزن خرزها.",
   "text: The mediator has to settle this lot first.": "يجب أن يسوّي الوسيط هذه الشحنة أولًا.",
   "text: The mediator hasn't set the terms yet.": "لم يحدد الوسيط الاتفاق بعد.",
   "text: The password can't be the name that you sign in with.": "لا يجوز أن تكون كلمة السر هي اسم الدخول.",
@@ -351,10 +367,12 @@
   "text: We've emailed you a code.": "أرسلنا رمزًا إلى بريدك.",
   "text: Weigh it on your own scale. Neither family sees the other's weight until both are in.": "زِنها على ميزانك. لا ترى أي عائلة وزن الأخرى حتى يُسجّل الوزنان.",
   "text: Weighed, and hidden for now": "سُجّل، وهو مخفي الآن",
+  "text: Weight": "الوزن",
   "text: Weight Book": "دفتر الميزان",
   "text: Weight before sorting (kg)": "الوزن قبل الفرز (كجم)",
   "text: Weight in": "الوزن الداخل",
   "text: Weight on your scale (kg)": "الوزن على ميزانك (كجم)",
+  "text: Weight sold (kg)": "الوزن المبيع (كجم)",
   "text: Weight that counts (kg)": "الوزن المعتمد (كجم)",
   "text: Welcome": "أهلًا بك",
   "text: What each family recorded stays in the book.": "ما سجّلته كل عائلة يبقى في الدفتر.",

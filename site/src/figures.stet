@@ -14,6 +14,7 @@ pub fn normal_range(terms: StageTerms) -> Text {
 }
 
 pub fn lot_title(number: Int) -> Text { say(:lot(number)) }
+pub fn sale_title(number: Int) -> Text { say(:sale(number)) }
 
 pub fn loss_summary(loss: LossView) -> Text {
   summary(loss.weights.weight_in - loss.weights.weight_out, loss.percent)
@@ -37,6 +38,7 @@ table Say                          | text: Literal? {
   percent(number: Text)            | `{number}%`
   range(least: Text, most: Text)   | `{least} to {most}`
   lot(number: Int)                 | `Lot {number}`
+  sale(number: Int)                | `Sale {number}`
   lost(weight: Text, part: Text)   | `Lost {weight} ({part})`
   gained(weight: Text, part: Text) | `Gained {weight} ({part})`
 }

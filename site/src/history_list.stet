@@ -2,6 +2,7 @@
 import locale
 import messages { translate }
 import ../../src/history { Line }
+import ../../src/ledger { Sale }
 import ../../src/lot_record { Event }
 import ./figures { kilos, pounds }
 import ./parts { AccountName }
@@ -48,12 +49,16 @@ fn sentence(event: Event) -> Text {
       say(:ruled(checkpoint_name(checkpoint), kilos(ruling.weight), ruling.reason))
     :settled(stage, it) if it.deduction == 0 => say(:accepted(stage_name(stage), it.reason))
     :settled(stage, it) => say(:deducted(stage_name(stage), pounds(it.deduction), it.reason))
-    :sold(sale) => say(:sold(unmarked(sale.buyer), pounds(sale.price)))
+    :sale_recorded(Sale { number, deal }) =>
+      say(:sale(number, kilos(deal.weight), unmarked(deal.buyer), pounds(deal.price)))
+    :sale_corrected(Sale { number, deal }) =>
+      say(:corrected(number, kilos(deal.weight), unmarked(deal.buyer), pounds(deal.price)))
     :paid_out => translate("Released the payout")
     :received(stage) => say(:received(stage_name(stage)))
     :reassigned(stage, was, now) => say(:reassigned(stage_name(stage), unmarked(was), now))
     :canceled(reason) => say(:canceled(reason))
     :noted(text) => text
+    :sold(sale) => say(:sold(unmarked(sale.buyer), pounds(sale.price)))
   }
 }
 
@@ -63,6 +68,8 @@ table Say                                       | text: Literal? {
   ruled(checkpoint: Text, weight: Text, reason: Text) | `{checkpoint}: {weight} counts. {reason}`
   accepted(stage: Text, reason: Text)           | `{stage}: accepted the loss. {reason}`
   deducted(stage: Text, amount: Text, reason: Text) | `{stage}: set a deduction of {amount}. {reason}`
+  sale(number: Int, weight: Text, buyer: Text, price: Text) | `Sale {number}: sold {weight} to {buyer} for {price}`
+  corrected(number: Int, weight: Text, buyer: Text, price: Text) | `Corrected sale {number}: {weight} to {buyer} for {price}`
   sold(buyer: Text, price: Text)                | `Sold to {buyer} for {price}`
   received(stage: Text)                         | `{stage}: received the share`
   reassigned(stage: Text, was: Text, now: Text) | `{stage}: moved from {was} to {now}`

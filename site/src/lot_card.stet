@@ -13,9 +13,7 @@ pub fn next_task(lot: LotView) -> Text? {
   })
 
   if has_weight_to_record { return translate("Record your weight") }
-  if is_own and lot.proceeds is none and lot.allowed.has(:sell) {
-    return translate("Record the sale")
-  }
+  if is_own and lot.allowed.has(:sell) { return translate("Record the sale") }
 
   if not is_own and lot.status is :held { return translate("Settle it") }
   if lot.allowed.has(:pay_out) { return translate("Release the payout") }

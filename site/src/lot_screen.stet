@@ -10,6 +10,8 @@ import ./lot_menu { LotMenu }
 import ./parts { StatusBadge }
 import ./payout_cards { PayoutCards }
 import ./questions { Questions }
+import ./sale_forms { NewSaleCard }
+import ./sale_table { SaleTable }
 import ./share_list { ShareList }
 import ./shell { Shell }
 import ./waterfall { Waterfall, lot_bars }
@@ -37,6 +39,8 @@ view LotScreen(number: Int) at "/lots/{number}" in Shell {
   <Questions lot={@lot}/>
   <WeighingCards lot={@lot}/>
   <PayoutCards lot={@lot}/>
+  if @lot.allowed.has(:sell) { <NewSaleCard lot={@lot}/> }
+  if not @lot.sales.is_empty() { <SaleTable lot={@lot}/> }
   <div class="lot-grid">
     <section>
       <h2>{translate("Where the weight went")}</h2>

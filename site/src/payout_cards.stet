@@ -1,15 +1,12 @@
-// The steps from the pellets to the money: the sale, the payout and each family's receipt.
+// The steps from a sale to the money: the payout and each family's receipt.
 import calls
 import messages { translate }
 import widgets/dialog
 import ../../share/amounts { Amount }
 import ../../share/stages { Stage }
-import ../../src/lot_record { WholeSale }
 import ../../src/lot_view { LotView, Proceeds }
 import ../../src/payouts
 import ./figures { pounds }
-import ./layout { Field }
-import ./parts { FormButtons, FormDialog, NumberField }
 
 pub view PayoutCards(lot: LotView) {
   if lot.proceeds is some(proceeds) {
@@ -17,47 +14,7 @@ pub view PayoutCards(lot: LotView) {
     for stage in Stage.all if lot.allowed.has(:confirm(stage)) {
       <ReceiptCard number={lot.number} stage={stage} amount={proceeds.shares.at(stage)}/>
     }
-  } else if lot.allowed.has(:sell) {
-    <div class="card stack task">
-      <h2>{translate("Have the pellets sold?")}</h2>
-      <SaleForm number={lot.number} saved={none} class="inline-form" on.saved={}>
-        <button class="primary">{translate("Record the sale")}</button>
-      </SaleForm>
-    </div>
   }
-}
-
-pub view CorrectSaleButton(number: Int, sale: WholeSale) {
-  var is_open = false
-
-  <button class="link" on.click={@is_open = true}>{translate("Correct the sale")}</button>
-  if @is_open {
-    <FormDialog title={translate("Correct the sale")} on.close={@is_open = false}>
-      <SaleForm number={number} saved={sale} on.saved={@is_open = false}>
-        <FormButtons label={translate("Save")} on.cancel={@is_open = false}/>
-      </SaleForm>
-    </FormDialog>
-  }
-}
-
-view SaleForm(number: Int, saved: WholeSale?, on.saved, children: view(), ...form) {
-  live decision = calls.deciding_on(saved)
-
-  <form
-    on.submit={
-      await Server.payouts.sell(number, @decision.seen, form)
-      await on.saved()
-    }
-    ...
-  >
-    <NumberField
-      label={translate("Price for the whole lot (EGP)")}
-      name="price"
-      value={saved?.price}
-    />
-    <Field label={translate("Buyer")} name="buyer" value={saved?.buyer} required/>
-    children()
-  </form>
 }
 
 view ReleaseCard(number: Int, proceeds: Proceeds) {
@@ -65,7 +22,7 @@ view ReleaseCard(number: Int, proceeds: Proceeds) {
 
   fn release() {
     is_sure = await dialog.confirm(
-      say(:release(pounds(proceeds.sale.price))),
+      say(:release(pounds(proceeds.price))),
       detail: translate("The weights, the price and the shares can't change afterward."),
       accept: translate("Yes, release it"),
     )

@@ -3,25 +3,19 @@ import messages { translate }
 import ../../src/lot_view { LotView, Proceeds, StageView }
 import ./figures { percent, pounds }
 import ./parts { StageIcon }
-import ./payout_cards { CorrectSaleButton }
 
 pub view ShareList(lot: LotView) {
   <ul class="list shares">
     for part in lot.stages { <ShareRow lot={lot} part={part}/> }
     if lot.proceeds is some(proceeds) {
       <li>
-        <div>{translate("Sale price")}<small>{say(:buyer(proceeds.sale.buyer))}</small></div>
-        <strong class="amount">{pounds(proceeds.sale.price)}</strong>
+        <div>{translate("Sale price")}</div>
+        <strong class="amount">{pounds(proceeds.price)}</strong>
       </li>
     }
   </ul>
   if lot.proceeds is some(proceeds) and lot.status is not :paid {
-    <p class="muted">
-      {translate("These shares can still change until the payout.")}
-      if lot.allowed.has(:sell) {
-        " " <CorrectSaleButton number={lot.number} sale={proceeds.sale}/>
-      }
-    </p>
+    <p class="muted">{translate("These shares can still change until the payout.")}</p>
   }
 }
 
@@ -54,7 +48,6 @@ fn basis(part: StageView, proceeds: Proceeds?) -> Text {
 }
 
 table Say                           | text: Literal? {
-  buyer(name: Text)                 | `Sold to {name}`
   less(portion: Text, amount: Text) | `{portion}, less {amount}`
   plus(portion: Text, amount: Text) | `{portion}, plus {amount}`
 }

@@ -1,0 +1,76 @@
+// The pellets go to several buyers, a part at a time.
+import calls { Seen }
+import server/backend { Tx, User }
+import ../share/amounts { Kilos, Pounds }
+import ../share/sale_limits { max_takings }
+import ./access
+import ./actions { Action }
+import ./book
+import ./ledger { Deal, Sale, Snapshot }
+import ./losses
+import ./lot_record { Lot }
+import ./state { State }
+
+export mutation record(
+  user: User,
+  edit db: State,
+  edit tx: Tx,
+  number: Int,
+  seen: Seen<Snapshot>,
+  deal: Deal,
+) {
+  claim if succeeds { book.is_fair_edit(old db, db, user, tx, number) }
+  claim if succeeds { was_shown(old db, number, seen.value) }
+
+  var lot = lot_as_seen(db, user, number, :sell, seen)
+  check_room(lot, deal.weight, deal.price)
+  sale = lot.ledger.record(deal)
+  book.save(edit db, tx, number, lot, :sale_recorded(sale))
+}
+
+export mutation correct(
+  user: User,
+  edit db: State,
+  edit tx: Tx,
+  number: Int,
+  sale_number: Int,
+  seen: Seen<Snapshot>,
+  deal: Deal,
+) {
+  claim if succeeds { book.is_fair_edit(old db, db, user, tx, number) }
+  claim if succeeds { was_shown(old db, number, seen.value) }
+
+  var lot = lot_as_seen(db, user, number, :correct_sale, seen)
+  place = waiting_place(lot, sale_number)
+  earlier = lot.ledger.waiting[place].deal
+  check_room(lot, deal.weight - earlier.weight, deal.price - earlier.price)
+  lot.ledger.correct(place, deal)
+  book.save(edit db, tx, number, lot, :sale_corrected(Sale { number: sale_number, deal }))
+}
+
+// An old screen is told so first. "Nothing is left to sell" wouldn't tell someone that a relative
+// has entered the same sale.
+fn lot_as_seen(db: State, user: User, number: Int, action: Action, seen: Seen<Snapshot>) -> Lot {
+  seen.check_unchanged(access.lot_entrusted_to(db, user, number, action).ledger.snapshot())
+  access.lot_for(db, user, number, action)
+}
+
+pub spec fn was_shown(before: State, number: Int, shown: Snapshot) -> Bool {
+  before.saved_lot(number) is some(was)
+    and was.ledger.last_sale_number == shown.last_sale_number
+    and was.ledger.waiting == shown.waiting
+}
+
+fn waiting_place(lot: Lot, sale_number: Int) -> Int {
+  lot.ledger.place_of(sale_number) else fail actions.no_such_sale()
+}
+
+fn check_room(lot: Lot, added_weight: Kilos, added_price: Pounds) {
+  if added_weight > losses.pellets_left(lot) {
+    fail calls.invalid("The lot's sales would weigh more than its pellets.", field: "weight")
+  }
+
+  if lot.ledger.takings() + added_price > max_takings {
+    fail calls.invalid("A lot's sales can't come to more than EGP 100,000,000.", field: "price")
+  }
+}

@@ -1,0 +1,138 @@
+import calls { ExportCall }
+import test_tabs { BrowserTab, css }
+import server/scenarios { wait }
+import ../share/amounts { Price, Weight }
+import ./ledger { deal_of }
+import ./main { play }
+import ./mediation { ruling_of }
+import ./payouts { normal_weights, releasing }
+import ./people { invited }
+import ./quarter { Quarter, race }
+
+with scenarios
+
+// These calls are made from a screen that shows the lot as it stands now.
+pub fn selling(quarter: Quarter, number: Int, weight: Weight, price: Price) -> ExportCall<()> {
+  Server.sales.record(number, Seen.of(quarter.lot(number).snapshot), deal_of(weight, price))
+}
+
+pub fn correcting(
+  quarter: Quarter,
+  number: Int,
+  sale_number: Int,
+  weight: Weight,
+  price: Price,
+) -> ExportCall<()> {
+  seen = Seen.of(quarter.lot(number).snapshot)
+  Server.sales.correct(number, sale_number, seen, deal_of(weight, price))
+}
+
+pub fn sell(quarter: Quarter, number: Int, weight: Weight, price: Price) {
+  quarter.pellet_maker.send(selling(quarter, number, weight, price))
+}
+
+// With no `weight`, the form keeps the one that it started at.
+pub fn fill_in_sale(tab: BrowserTab, price: Str, weight: Str? = none) {
+  tab.type("Buyer", "Nile Pipes")
+  tab.type("Price for that weight (EGP)", price)
+  if weight is some(typed) { tab.type("Weight sold (kg)", typed) }
+}
+
+const too_heavy = "The lot's sales would weigh more than its pellets."
+
+test "no sale, correction or ruling leaves more sold than the pellets weigh" {
+  play(() => {
+    quarter = Quarter()
+    number = quarter.weighed_lot(normal_weights)
+    sell(quarter, number, 500, 5000)
+    expect sell(quarter, number, 300.1, 3000) fails e and e.message == too_heavy
+    sell(quarter, number, 300, 3000)
+    expect sell(quarter, number, 0.1, 1) fails e and e.message == "All the pellets have been sold."
+    for call in [correcting(quarter, number, 1, 500.1, 5000), ruling_of(number, :pellets, 799.9)] {
+      expect quarter.mediator.send(call) fails e and e.message == too_heavy
+    }
+
+    quarter.mediator.send(ruling_of(number, :pellets, 805))
+    expect quarter.lot(number).left == 5
+    quarter.mediator.send(correcting(quarter, number, 1, 505, 5000))
+    expect quarter.lot(number).left == 0
+  })
+}
+
+test "the form starts at what's left, and each form says why a weight is refused" with test_tabs {
+  play(() => {
+    quarter = Quarter()
+    tab = quarter.mediator.open_tab("/lots/{quarter.weighed_lot(normal_weights)}")
+    expect tab.value("Weight sold (kg)") == "800.0"
+    fill_in_sale(tab, "9000", weight: "299.5")
+    tab.click("Record the sale")
+    expect tab.value("Weight sold (kg)") == "500.5" and tab.value("Buyer") == ""
+
+    fill_in_sale(tab, "9000", weight: "500.6")
+    tab.click("Record the sale")
+    expect tab.texts(css(".field-error")) == [too_heavy]
+
+    tab.click("Correct sale 1")
+    tab.type(css("dialog [name=weight]"), "300")
+    tab.click("Save")
+    expect tab.texts(css(".sales dd")) == ["300 kg", "500 kg"]
+    expect tab.texts(css(".history p"))[..2] == [
+      "Corrected sale 1: 300 kg to Nile Pipes for EGP 9,000.00",
+      "Sale 1: sold 299.5 kg to Nile Pipes for EGP 9,000.00",
+    ]
+
+    tab.click("Change: Finished pellets")
+    tab.type("Weight that counts (kg)", "299.9")
+    tab.type("Reason", "Weighed again")
+    tab.click("Save the decision")
+    expect tab.texts(css("dialog .field-error")) == [too_heavy]
+  })
+}
+
+test "a lot's sales come to no more than EGP 100,000,000" {
+  play(() => {
+    quarter = Quarter()
+    (number, too_dear) = (
+      quarter.weighed_lot(normal_weights),
+      "A lot's sales can't come to more than EGP 100,000,000.",
+    )
+    sell(quarter, number, 1, 99_999_999)
+    expect sell(quarter, number, 1, 1.01) fails e and e.message == too_dear
+    sell(quarter, number, 1, 1)
+    expect not quarter.lot(number).allowed.has(:sell)
+    for call in [selling(quarter, number, 1, 0.01), correcting(quarter, number, 2, 1, 1.01)] {
+      expect quarter.pellet_maker.send(call) fails e and e.message == too_dear
+    }
+
+    quarter.pellet_maker.send(correcting(quarter, number, 1, 798, 99_999_998))
+    sell(quarter, number, 1, 1)
+    quarter.mediator.send(releasing(quarter, number))
+  })
+}
+
+test "two relatives who enter one sale together save it once" {
+  delays = [each(0, 1, 50), each(0, 1, 50)]
+  play(() => {
+    quarter = Quarter()
+    (relative, _) = invited("Mina", family_id: quarter.family_ids.pelleting)
+    number = quarter.weighed_lot(normal_weights)
+    call = selling(quarter, number, 300, 9000)
+    saved = simulate(
+      only: [],
+      () => race([(copy quarter.pellet_maker, copy call), (copy relative, copy call)], delays),
+    )
+    expect saved[0] != saved[1] and quarter.lot(number).left == 500
+  })
+}
+
+test "a sale is saved once, whatever the network does" with test_tabs {
+  play(() => {
+    quarter = Quarter()
+    tab = quarter.pellet_maker.open_tab("/lots/{quarter.weighed_lot(normal_weights)}")
+    fill_in_sale(tab, "9000", weight: "300")
+    tab.set_network(each(:lost_request(1), :lost_reply(1), :repeat(5s)))
+    tab.click("Record the sale")
+    wait(45s)
+    expect tab.texts(css(".sales dd")) == ["300 kg", "500 kg"] and tab.value("Buyer") == ""
+  })
+}
