@@ -40,6 +40,9 @@ pub fn refusal(lot: Lot, action: Action) -> CallError? {
     :confirm(stage) => receipt_refusal(lot, stage)
     _ if lot.outcome is :paid => calls.invalid("This lot has been paid out, so it can't change.")
     _ if lot.outcome is :canceled(_) => calls.invalid("This lot has been canceled.")
+    :weigh(_) | :rule(_) | :settle(_) if not lot.ledger.payouts.is_empty() => calls.invalid(
+      "This lot has had a payout, so its weights and the mediator's decisions are final."
+    )
     :weigh(reading) => weighing_refusal(lot, reading)
     :rule(checkpoint) => ruling_refusal(lot, checkpoint)
     :settle(stage) => settling_refusal(lot, stage)

@@ -62,6 +62,11 @@ pub fn Ledger.takings(self) -> Pounds {
   Pounds.units(@payouts.sum(it => price_of(it.sales).units)) + price_of(@waiting)
 }
 
+// What the payouts so far have deducted from one family.
+pub fn Ledger.deducted(self, stage: Stage) -> Pounds {
+  Pounds.units(@payouts.sum(it => it.division.taken.at(stage).units))
+}
+
 // Where that sale is among those that are waiting, if it's one of them.
 pub fn Ledger.place_of(self, sale_number: Int) -> Int? {
   @waiting.find_where(it => it.number == sale_number)

@@ -38,9 +38,14 @@ pub fn Change.broken_rule(self, actor: Actor) -> Literal? {
   if not @pays_each_sale_once() { return "a payout takes just the sales that were waiting" }
   if not @pays_whole_price() { return "the shares add up to the price" }
   if not @shorts_nobody() { return "only a settlement lowers a family's share" }
+  if not @deducts_once() { return "no more is deducted than the mediator set" }
   if not @pays_what_is_due() { return "each family is paid what it's due" }
   if not @sells_only_its_pellets() { return "a lot's sales weigh no more than its pellets" }
   if not @settles_only_unusual() { return "only an unusual loss is settled" }
+  if not @keeps_grounds() {
+    return "the first payout makes the weights and decisions final"
+  }
+
   if not @stays_closed() { return "a closed lot never changes" }
   if not @keeps_what_is_owed() { return "a sold lot stays sold, and open until it's paid out" }
   if not @is_own_receipt(actor) { return "only its own family confirms a share" }
@@ -143,14 +148,32 @@ pub fn Change.pays_what_is_due(self) -> Bool {
   shares.due(@was) == payout.division
 }
 
-// Whatever `shares.due` says, a family that has had no loss settled is never short by a piastre.
+// Whatever `shares.due` says, no family is short by a piastre more than the payout says it took,
+// and nothing is taken from one that has had no loss settled.
 pub fn Change.shorts_nobody(self) -> Bool {
+  Payout { sales, division, .. } = @released() else return true
+  Stage.all.all(stage => {
+    thousandths = ledger.price_of(sales).units * @now.terms.stages.at(stage).share.units
+    (division.shares.at(stage).units + division.taken.at(stage).units + 1) * 1000 > thousandths
+      and (@now.settlements.at(stage) is not none or division.taken.at(stage) == 0)
+  })
+}
+
+// This adds up all the lot's payouts. `keeps_grounds` stops a deduction from being lowered later.
+pub fn Change.deducts_once(self) -> Bool {
   payout = @released() else return true
   Stage.all.all(stage => {
-    thousandths = ledger.price_of(payout.sales).units * @now.terms.stages.at(stage).share.units
-    @now.settlements.at(stage) is not none
-      or (payout.division.shares.at(stage).units + 1) * 1000 > thousandths
+    payout.division.taken.at(stage) == 0
+      or @now.ledger.deducted(stage) <= (@now.settlements.at(stage)?.deduction else 0)
   })
+}
+
+// What the earlier payouts went by has to hold for the later ones.
+fn Change.keeps_grounds(self) -> Bool {
+  @now.ledger.payouts.is_empty()
+    or (@was.weights == @now.weights
+      and @was.rulings == @now.rulings
+      and @was.settlements == @now.settlements)
 }
 
 // Otherwise a deduction could take the share of a family whose loss was normal. A loss that has

@@ -1,4 +1,4 @@
-// The mediator's decisions about weights and losses. Either can be made again until the payout.
+// The mediator's decisions about weights and losses. Either can be made again until a payout.
 import calls { Seen }
 import server/backend { Tx, User }
 import ../share/amounts { Amount }

@@ -5,7 +5,7 @@ import ../share/amounts { Amount, Pounds, Price }
 import ../share/stages { PerStage, Stage }
 import ./ledger { Division }
 import ./losses
-import ./lot_record { Loss, Lot, Settlement }
+import ./lot_record { Lot, Settlement }
 
 fn piastres(count: Int) -> Amount { Amount(Pounds.units(count)) }
 
@@ -33,19 +33,18 @@ pub fn agreed(price: Price, terms: Terms) -> PerStage<Amount> {
   }
 }
 
-// What's really taken from each family. A deduction may be set before the price is known, so it can
-// be more than the share, and then only the share is taken.
+// What a payout really takes from each family: what remains of its deduction, up to its agreed
+// part.
 pub fn taken(lot: Lot, shares: PerStage<Amount>) -> PerStage<Amount> {
   claim every stage: Stage { result.at(stage) <= shares.at(stage) }
   claim every stage: Stage {
-    result.at(stage).units
-      == deducted(lot.settlements.at(stage), losses.at(lot, stage), shares.at(stage))
+    result.at(stage).units == deducted(lot, stage, lot.settlements.at(stage), shares.at(stage))
   }
 
   PerStage {
-    sorting: min(deduction(lot, :sorting), shares.sorting),
-    washing: min(deduction(lot, :washing), shares.washing),
-    pelleting: min(deduction(lot, :pelleting), shares.pelleting),
+    sorting: min(still_to_deduct(lot, :sorting), shares.sorting),
+    washing: min(still_to_deduct(lot, :washing), shares.washing),
+    pelleting: min(still_to_deduct(lot, :pelleting), shares.pelleting),
   }
 }
 
@@ -96,23 +95,29 @@ pub fn due(lot: Lot) -> Division? {
   Division { agreed: parts, taken: deductions, shares: after_deductions(parts, deductions) }
 }
 
-fn deduction(lot: Lot, stage: Stage) -> Amount { losses.settlement(lot, stage)?.deduction else 0 }
+// A deduction is taken once over the whole lot, so this is what its payouts have left of it.
+pub fn still_to_deduct(lot: Lot, stage: Stage) -> Amount {
+  settlement = losses.settlement(lot, stage) else return 0
+  Amount(settlement.deduction - lot.ledger.deducted(stage))
+}
 
 // NOTES.md's rule, stated apart from the code. A family gets its agreed part, less what's deducted
 // from it, plus half of what's deducted from each of the others. The earlier gets the larger half.
 spec fn is_divided_by_rule(lot: Lot, parts: PerStage<Amount>, shares: PerStage<Amount>) -> Bool {
   opaque
-  first = deducted(lot.settlements.sorting, losses.at(lot, :sorting), parts.sorting)
-  second = deducted(lot.settlements.washing, losses.at(lot, :washing), parts.washing)
-  third = deducted(lot.settlements.pelleting, losses.at(lot, :pelleting), parts.pelleting)
+  first = deducted(lot, :sorting, lot.settlements.sorting, parts.sorting)
+  second = deducted(lot, :washing, lot.settlements.washing, parts.washing)
+  third = deducted(lot, :pelleting, lot.settlements.pelleting, parts.pelleting)
   shares.sorting.units == parts.sorting.units - first + larger_half(second) + larger_half(third)
     and shares.washing.units == parts.washing.units - second + larger_half(first) + third / 2
     and shares.pelleting.units == parts.pelleting.units - third + first / 2 + second / 2
 }
 
-spec fn deducted(settlement: Settlement?, loss: Loss?, part: Amount) -> Int {
+spec fn deducted(lot: Lot, stage: Stage, settlement: Settlement?, part: Amount) -> Int {
   settled = settlement else return 0
-  if loss == settled.loss { min(settled.deduction.units, part.units) } else { 0 }
+  if losses.at(lot, stage) != settled.loss { return 0 }
+  earlier = lot.ledger.payouts.sum(payout => payout.division.taken.at(stage).units)
+  min(settled.deduction.units - earlier, part.units)
 }
 
 spec fn larger_half(count: Int) -> Int { count - count / 2 }

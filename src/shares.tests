@@ -29,6 +29,23 @@ test "a deduction takes no more than the family's share" {
   expect due(lot)?.shares == three(525, 0, 475)
 }
 
+test "each payout takes what remains of a deduction, up to the family's part" {
+  var lot = lot_with([1000, 900, 900, 700, 700, 680])
+  loss = Loss { weight_in: 900, weight_out: 700 }
+  lot.settlements.washing = Settlement { loss, deduction: 1500, reason: "Two sacks went missing" }
+  payouts: [(Price, PerStage<Amount>, Amount)] = [
+    (4000, three(2100, 0, 1900), 500),
+    (6000, three(2650, 1000, 2350), 0),
+    (4000, three(1600, 1000, 1400), 0),
+  ]
+  for (price, expected, remaining) in payouts {
+    _ = lot.ledger.record(deal_of(200, price))
+    division = due(lot) else panic("a sale is waiting")
+    lot.ledger.release(division)
+    expect division.shares == expected and still_to_deduct(lot, :washing) == remaining
+  }
+}
+
 test "a deduction lapses with its settlement" {
   var lot = lot_with([1000, 900, 900, 700, 700, 680])
   _ = lot.ledger.record(deal_of(680, 1000))

@@ -335,10 +335,43 @@ test "each family is paid what it's due" {
   lot.settlements.washing = deducting_ten(900, 700)
   expect broken_by("mediator", lot, it => pay(edit it, three(45, 15, 40), three(0, 10, 0))) is none
 
-  // The deduction is forgotten, doubled, or given to one family.
-  wrong = each(three(40, 25, 35), three(50, 5, 45), three(50, 15, 35))
+  // The deduction is forgotten, or given to one family.
+  wrong = each(three(40, 25, 35), three(50, 15, 35))
   expect broken_by("mediator", lot, it => pay(edit it, wrong, three(0, 10, 0)))
     == "each family is paid what it's due"
+
+  // It's doubled, and the payout says so, or doesn't.
+  expect broken_by("mediator", lot, it => pay(edit it, three(50, 5, 45), three(0, 20, 0)))
+    == "no more is deducted than the mediator set"
+  expect broken_by("mediator", lot, it => pay(edit it, three(50, 5, 45), three(0, 10, 0)))
+    == "only a settlement lowers a family's share"
+}
+
+// Half its pellets have been sold for 100 and paid out, which took the washers' whole deduction.
+fn partly_sold() -> Lot {
+  var lot = lot_with([1000, 900, 900, 700, 700, 680])
+  lot.settlements.washing = deducting_ten(900, 700)
+  _ = lot.ledger.record(deal_of(340, 100))
+  lot.ledger.release(Division { ..plainly(three(45, 15, 40)), taken: three(0, 10, 0) })
+  lot
+}
+
+test "no more is deducted than the mediator set" {
+  var lot = partly_sold()
+  _ = lot.ledger.record(deal_of(340, 100))
+  expect broken_by("mediator", lot, it => pay(edit it, three(40, 25, 35))) is none
+  expect broken_by("mediator", lot, it => pay(edit it, three(40.01, 24.99, 35), three(0, 0.01, 0)))
+    == "no more is deducted than the mediator set"
+}
+
+test "the first payout makes the weights and decisions final" {
+  rule = "the first payout makes the weights and decisions final"
+  (ruling, lower) = (
+    Ruling { weight: 990, reason: "A slip" },
+    Settlement { ..deducting_ten(900, 700), deduction: 5 },
+  )
+  expect broken_by("mediator", partly_sold(), it => { it.rulings.intake = ruling }) == rule
+  expect broken_by("mediator", partly_sold(), it => { it.settlements.washing = lower }) == rule
 }
 
 test "only an unusual loss is settled" {

@@ -341,6 +341,7 @@
   "text: This link has been used or has expired.": "هذا الرابط استُخدم أو انتهت صلاحيته.",
   "text: This lot has been canceled.": "هذه الشحنة ملغاة.",
   "text: This lot has been paid out, so it can't change.": "صُرف ثمن هذه الشحنة، فلا يمكن تغييرها.",
+  "text: This lot has had a payout, so its weights and the mediator's decisions are final.": "صُرفت دفعة من هذه الشحنة، فأصبحت أوزانها وقرارات الوسيط نهائية.",
   "text: This lot has sold, so it can't be canceled. Its shares have to be paid out.": "بيعت هذه الشحنة، فلا يمكن إلغاؤها. يجب صرف أنصبتها.",
   "text: This lot hasn't been paid out.": "لم يُصرف ثمن هذه الشحنة.",
   "text: This may or may not have been saved. Please check.": "لا نعرف هل تم الحفظ. تحقق من ذلك.",

@@ -21,6 +21,7 @@ pub view NewSaleCard(lot: LotView) {
 
   <div class="card stack task new-sale">
     <h2>{translate("Have any pellets sold?")}</h2>
+    // allow(unchecked-edit): it adds a sale, and only suggests the weight that's left.
     <form
       class="inline-form"
       on.submit={

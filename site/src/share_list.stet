@@ -14,7 +14,7 @@ pub view ShareList(lot: LotView) {
       </li>
     }
   </ul>
-  if lot.proceeds is some(proceeds) and lot.status is not :paid {
+  if lot.proceeds is not none and lot.status is not :paid {
     <p class="muted">{translate("These shares can still change until the payout.")}</p>
   }
 }
