@@ -29,6 +29,8 @@
 .list small.success { color: var(--success) }
 .list small.warning { color: var(--warning) }
 .list p { overflow-wrap: anywhere }
+.payout + .payout { margin-block-start: 1.5rem }
+.payout > h3 { margin: 0; font-size: 1rem }
 .name-tag .badge { padding-block: 0 }
 .history { font-size: 0.92rem }
 .history .note { padding: 0.4rem 0.6rem; border-radius: 6px; background: var(--secondary); white-space: pre-line }

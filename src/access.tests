@@ -82,7 +82,7 @@ fn keep_weights_secret(stage: Stage, readings: [Reading], except: [Str] = []) {
 
     // A right guess at the weight is refused just as a wrong one is.
     for outsider in outsiders {
-      for it in Stage.all { _ = outsider.post_call(Server.payouts.confirm(1, it)) }
+      for it in Stage.all { _ = outsider.post_call(Server.payouts.confirm(1, 1, it)) }
       for it in waiting {
         _ = outsider.post_call(recording(it.number, it.reading, 1, was: 850))
       }
@@ -178,7 +178,7 @@ fn three_families(name: Str, admin: TestClient) -> List<TestClient> {
   paid = sold_lot(quarter, normal_weights, 1000)
   quarter.pellet_maker.send(correcting(quarter, paid, 1, 800, 1200))
   quarter.mediator.send(releasing(quarter, paid))
-  quarter.washer.send(Server.payouts.confirm(paid, :washing))
+  quarter.washer.send(Server.payouts.confirm(paid, 1, :washing))
 
   // What only works once comes after the families' own requests, so that they can try it first.
   _ = admin.send(Server.people.place(newcomer, Edit.of(none, some(quarter.family_ids.washing))))

@@ -105,8 +105,9 @@ pub fn no_such_sale() -> CallError {
 }
 
 fn payout_refusal(lot: Lot) -> CallError? {
-  if lot.ledger.waiting.is_empty() or losses.pellets_left(lot) > 0 {
-    return calls.invalid("The pellets haven't been sold yet.")
+  if lot.ledger.waiting.is_empty() {
+    if lot.ledger.payouts.is_empty() { return calls.invalid("The pellets haven't been sold yet.") }
+    return calls.invalid("Every sale has already been paid out.")
   }
 
   if losses.is_clear(lot) { return none }
@@ -116,8 +117,10 @@ fn payout_refusal(lot: Lot) -> CallError? {
 fn receipt_refusal(lot: Lot, stage: Stage) -> CallError? {
   if lot.ledger.payouts.is_empty() { return calls.invalid("This lot hasn't been paid out.") }
   if lot.ledger.payouts.any(it => it.is_owed(stage)) { return none }
-  calls.invalid("Your family already has its share.")
+  nothing_owed()
 }
+
+pub fn nothing_owed() -> CallError { calls.invalid("Your family already has its share.") }
 
 fn reassigning_refusal(lot: Lot, stage: Stage) -> CallError? {
   has_begun = Reading.all.any(it => it.stage == stage and lot.weights.at(it) is not none)

@@ -45,10 +45,10 @@ test "the history has each decision, and each step of the payout" with test_tabs
     quarter.mediator.send(settling(quarter, number, :washing, 300))
     quarter.mediator.send(settling(quarter, number, :washing))
     quarter.mediator.send(releasing(quarter, number))
-    quarter.sorter.send(Server.payouts.confirm(number, :sorting))
+    quarter.sorter.send(Server.payouts.confirm(number, 1, :sorting))
     expect quarter.washer.open_tab("/lots/1").texts(css(".history p"))[..6] == [
-      "Sorting: received the share",
-      "Released the payout",
+      "Sorting: received the share of payout 1",
+      "Released payout 1, of EGP 5,000.00",
       "Washing: accepted the loss. I saw the sacks",
       "Washing: set a deduction of EGP 300.00. I saw the sacks",
       "Handover to the pellet makers: 700 kg counts. Weighed again",

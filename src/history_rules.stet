@@ -2,6 +2,7 @@
 import server/store
 import ../share/checkpoints { Reading }
 import ../share/stages { Stage }
+import ./ledger
 import ./lot_record { Entry, Event }
 import ./lot_rules { Change }
 import ./state { Family }
@@ -21,13 +22,15 @@ pub fn tells(event: Event, change: Change, families: store.Table<Text, Family>) 
     :sale_corrected(sale) => {
       told.ledger.correct(was.ledger.place_of(sale.number) else return false, sale.deal)
     }
-    :paid_out => {
+    :payout_released(number, price) => {
+      if number != was.ledger.payouts.size + 1 { return false }
+      if price != ledger.price_of(was.ledger.waiting) { return false }
       told.ledger.release(change.released()?.division else return false)
-      told.outcome = :paid
+      if now.outcome is :paid { told.outcome = :paid }
     }
-    :received(stage) => {
-      if was.ledger.payouts.is_empty() { return false }
-      told.ledger.payouts[0].has_confirmed.set(stage, true)
+    :share_received(payout_number, stage) => {
+      if was.ledger.payout(payout_number)?.is_owed(stage) != true { return false }
+      told.ledger.confirm(payout_number, stage)
     }
     :reassigned(stage, old_name, new_name) => {
       if families.get(was.families.at(stage))?.name != old_name { return false }
@@ -40,7 +43,7 @@ pub fn tells(event: Event, change: Change, families: store.Table<Text, Family>) 
     }
     :canceled(reason) => told.outcome = :canceled(reason)
     :noted(_) => {}
-    :sold(_) => return false
+    :sold(_) | :paid_out | :received(_) => return false
   }
 
   told == now

@@ -88,6 +88,14 @@ pub fn Ledger.release(edit self, division: Division) {
   @waiting = []
 }
 
+pub fn Ledger.payout(self, number: Int) -> read Payout? {
+  if 1 <= number <= @payouts.size { @payouts[number - 1] } else { none }
+}
+
+pub fn Ledger.confirm(edit self, payout_number: Int, stage: Stage) {
+  @payouts[payout_number - 1].has_confirmed.set(stage, true)
+}
+
 // The pellet makers hold the proceeds, so their own share is theirs as soon as it's released.
 pub fn Payout.is_owed(self, stage: Stage) -> Bool {
   stage is not :pelleting and not @has_confirmed.at(stage)

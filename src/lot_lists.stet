@@ -3,7 +3,7 @@ import fields
 import text_search
 import extra/data_table { Query, ServerPage }
 import server/backend { User }
-import ../share/amounts { Amount, Pounds, Weight }
+import ../share/amounts { Pounds, Weight }
 import ../share/stages { Stage }
 import ./access
 import ./actions
@@ -11,6 +11,7 @@ import ./families
 import ./losses
 import ./lot_record { Lot }
 import ./lot_view { LotView, Status }
+import ./shares
 import ./state { Actor, State }
 
 // The lots that are still open, and those whose share this family has yet to confirm.
@@ -29,7 +30,7 @@ pub fn awaits_receipt(actor: Actor, lot: Lot) -> Bool {
   )
 }
 
-// `share` is that of the reader's own family.
+// `price` and `share` cover every sale that stands, and `share` is that of the reader's own family.
 pub data Row {
   number: Int,
   opened_at: Moment,
@@ -38,7 +39,7 @@ pub data Row {
   weight_in: Weight?,
   pellets: Weight?,
   price: Pounds?,
-  share: Amount?,
+  share: Pounds?,
   status: Status,
 }
 
@@ -79,7 +80,7 @@ fn without_titles(words: [Text]) -> List<Text> {
 }
 
 pub fn row_of(db: State, actor: Actor, number: Int, lot: Lot) -> Row {
-  proceeds = lot_view.proceeds(lot)
+  has_sold = lot.ledger.sale_count() > 0
   own_stage = Stage.all.first_where(stage => access.works_on(actor, lot, stage))
   Row {
     number,
@@ -88,12 +89,8 @@ pub fn row_of(db: State, actor: Actor, number: Int, lot: Lot) -> Row {
     families: Stage.all.map(stage => families.name_of(db, lot.families.at(stage))),
     weight_in: losses.counted(lot, :intake),
     pellets: losses.counted(lot, :pellets),
-    price: proceeds?.price,
-    share: if own_stage is some(stage) and proceeds is some(sold) {
-      sold.shares.at(stage)
-    } else {
-      none
-    },
+    price: if has_sold { lot.ledger.takings() } else { none },
+    share: if has_sold and own_stage is some(stage) { shares.total(lot, stage) } else { none },
     status: lot_view.status(lot),
   }
 }

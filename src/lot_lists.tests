@@ -4,8 +4,9 @@ import server/scenarios { TestClient }
 import ./account { joined, signed_in }
 import ./lots
 import ./main { play }
-import ./payouts { normal_weights, releasing, sold_lot }
+import ./payouts { normal_weights, pay_out, releasing, sold_lot }
 import ./quarter { Quarter, new_family }
+import ./sales { sell }
 
 with scenarios, test_tabs
 
@@ -14,7 +15,7 @@ with scenarios, test_tabs
 pub fn busy_quarter() -> Quarter {
   quarter = Quarter()
   quarter.mediator.send(releasing(quarter, sold_lot(quarter, normal_weights, 20_000)))
-  quarter.sorter.send(Server.payouts.confirm(1, :sorting))
+  quarter.sorter.send(Server.payouts.confirm(1, 1, :sorting))
   _ = sold_lot(quarter, [500, 450, 450, 420, 420, 400], 9000)
   _ = sold_lot(quarter, [2000, 1800, 1800, 1400, 1400, 1350], 30_000)
   _ = quarter.weighed_lot([100, 88, 88, 80, 80, 78])
@@ -39,6 +40,32 @@ test "each person's first screen has just what's waiting for them" {
     expect quarter.sorter.open_tab("/").texts(css(".for-others .amount"))
       == ["400 kg", "1,350 kg", "78 kg", "700 kg"]
     expect new_family("Rizk", :washing, "Nabil").0.open_tab("/").count(css(".lot-card")) == 0
+  })
+}
+
+test "a partly sold lot waits for each person in turn, and can be filtered for" {
+  play(() => {
+    quarter = Quarter()
+    (number, _) = (quarter.weighed_lot(normal_weights), quarter.weighed_lot([1000, 900, 900]))
+    sell(quarter, number, 300, 9000)
+    expect tasks_of(quarter.mediator) == ["Lot 1", "Release the payout"]
+    expect tasks_of(quarter.pellet_maker)[..2] == ["Lot 1", "Record the sale"]
+    pay_out(quarter, number)
+    expect tasks_of(quarter.mediator).is_empty()
+    expect tasks_of(quarter.sorter) == ["Lot 1", "Confirm your share"]
+    expect tasks_of(quarter.pellet_maker)[..2] == ["Lot 1", "Record the sale"]
+    tab = quarter.mediator.open_tab("/lots?filter=status:partly_sold")
+    expect tab.texts(css(".row-link, td .badge")) == ["Lot 1", "Partly sold"]
+
+    // The table's figures cover the sale that's waiting too.
+    sell(quarter, number, 500, 1000)
+    expect tasks_of(quarter.pellet_maker) == ["Lot 2", "Record your weight"]
+    for (person, figure) in [
+      (copy quarter.mediator, "EGP 10,000.00"),
+      (copy quarter.washer, "EGP 2,500.00"),
+    ] {
+      expect person.open_tab("/lots").texts(css("td:nth-child(5)")) == ["–", figure]
+    }
   })
 }
 

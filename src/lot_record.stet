@@ -1,7 +1,7 @@
 // What's saved about one lot. Its losses and its shares are worked out from this.
 import server/store
 import ../share/agreement { Terms }
-import ../share/amounts { Amount, Price, Weight }
+import ../share/amounts { Amount, Pounds, Price, Weight }
 import ../share/checkpoints { Checkpoint, Reading }
 import ../share/stages { PerStage, Stage }
 import ./ledger { Ledger, Sale }
@@ -83,6 +83,7 @@ pub data Settlement { loss: Loss, deduction: Amount, reason: Remark }
 // A sale of all of a lot's pellets, as an earlier release saved it.
 pub data WholeSale { price: Price, buyer: Label }
 
+// A lot is `paid` once a payout has left no pellets.
 pub type Outcome = open | paid | canceled(reason: Remark)
 
 pub data Lot {
@@ -134,12 +135,14 @@ pub type Event =
   | settled(stage: Stage, settlement: Settlement)
   | sale_recorded(sale: Sale)
   | sale_corrected(sale: Sale)
-  | paid_out
-  | received(stage: Stage)
+  | payout_released(number: Int, price: Pounds)
+  | share_received(payout_number: Int, stage: Stage)
   | reassigned(stage: Stage, old_name: Text, new_name: Text)
   | canceled(reason: Remark)
   | noted(text: Remark)
-  // Only earlier releases wrote this.
+  // Only earlier releases wrote these three.
   | sold(sale: WholeSale)
+  | paid_out
+  | received(stage: Stage)
 
 pub data Entry { event: Event, user_id: Text, at: Moment }

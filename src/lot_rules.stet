@@ -48,6 +48,7 @@ pub fn Change.broken_rule(self, actor: Actor) -> Literal? {
 
   if not @stays_closed() { return "a closed lot never changes" }
   if not @keeps_what_is_owed() { return "a sold lot stays sold, and open until it's paid out" }
+  if not @closes_when_nothing_is_left() { return "a payout closes a lot if it leaves no pellets" }
   if not @is_own_receipt(actor) { return "only its own family confirms a share" }
   if not @weighs_in_order() { return "a lot is weighed in order" }
   if @was.terms != @now.terms { return "a lot keeps its terms" }
@@ -132,6 +133,7 @@ fn Change.pays_only_if_clear(self) -> Bool { @released() is none or losses.is_cl
 fn Change.pays_each_sale_once(self) -> Bool {
   payout = @released() else return true
   @now.ledger.payouts.size == @was.ledger.payouts.size + 1
+    and not payout.sales.is_empty()
     and payout.sales == @was.ledger.waiting
     and @now.ledger.waiting.is_empty()
 }
@@ -200,6 +202,11 @@ fn Change.keeps_what_is_owed(self) -> Bool {
   if later.waiting.size < earlier.waiting.size and @released() is none { return false }
   @now.outcome == @was.outcome
     or (later.waiting.is_empty() and later.payouts.is_empty() == (@now.outcome is :canceled(_)))
+}
+
+fn Change.closes_when_nothing_is_left(self) -> Bool {
+  is_last_payout = @released() is not none and losses.pellets_left(@now) == 0
+  @was.outcome is not :open or (@now.outcome is :paid) == is_last_payout
 }
 
 fn Change.is_own_receipt(self, actor: Actor) -> Bool {

@@ -7,7 +7,7 @@ import ../share/stages { PerStage, Stage }
 import ./access
 import ./actions { Action }
 import ./families
-import ./ledger { Ledger, Sale, Snapshot }
+import ./ledger { Division, Ledger, Sale, Snapshot }
 import ./losses { Verdict }
 import ./lot_record { Loss, Lot, Plastic, Remark, Ruling, Settlement }
 import ./shares
@@ -20,6 +20,7 @@ pub type Status =
   | with_pellet_makers
   | for_sale
   | sold
+  | partly_sold
   | paid
   | canceled
 
@@ -37,7 +38,8 @@ pub data LotView {
   snapshot: Snapshot,
   sold: Kilos,
   left: Kilos,
-  proceeds: Proceeds?,
+  due: Due?,
+  payouts: List<PayoutView>,
   allowed: List<Action>,
   left_to_relative: Reading?,
 }
@@ -53,6 +55,8 @@ pub data CheckpointView {
 // A weight that `is_sealed` has been recorded, but isn't shown to this person yet.
 pub data ReadingView { key reading: Reading, family: Text, weight: Weight?, is_sealed: Bool }
 
+// `deducted` is what the payouts so far have taken from this family, and `to_deduct` is the rest of
+// its deduction.
 pub data StageView {
   key stage: Stage,
   family_id: Text,
@@ -60,7 +64,8 @@ pub data StageView {
   is_mine: Bool,
   terms: StageTerms,
   loss: LossView?,
-  has_received: Bool,
+  deducted: Pounds,
+  to_deduct: Amount,
 }
 
 pub data LossView {
@@ -84,14 +89,15 @@ pub data SaleView {
 
 pub SaleView is fields.Fields
 
-// `agreed` is what the terms give each family, `taken` is what a deduction really takes from that,
-// and `shares` is what each family gets in the end.
-pub data Proceeds {
-  sales: List<Sale>,
+// The next payout, as it stands. It closes the lot if no pellets are `left`.
+pub data Due { sales: Snapshot, price: Pounds, left: Kilos, division: Division }
+
+pub data PayoutView {
+  key number: Int,
+  sale_numbers: List<Int>,
   price: Pounds,
-  agreed: PerStage<Amount>,
-  taken: PerStage<Amount>,
-  shares: PerStage<Amount>,
+  division: Division,
+  is_owed: PerStage<Bool>,
 }
 
 pub fn of(db: State, actor: Actor, own_readings: [Reading], number: Int, lot: Lot) -> LotView {
@@ -108,7 +114,8 @@ pub fn of(db: State, actor: Actor, own_readings: [Reading], number: Int, lot: Lo
     snapshot: lot.ledger.snapshot(),
     sold: lot.ledger.weight_sold(),
     left: losses.pellets_left(lot),
-    proceeds: proceeds(lot),
+    due: due(lot),
+    payouts: of_payouts(lot.ledger),
     allowed: actions.all()
       .filter(action => access.refusal(actor, own_readings, lot, action) is none),
     left_to_relative: Reading.all.first_where(
@@ -125,7 +132,8 @@ pub fn status(lot: Lot) -> Status {
     some(:intake) | some(:to_washers) => :with_sorters
     some(:to_pellet_makers) => :with_washers
     some(:pellets) => :with_pellet_makers
-    none => if losses.pellets_left(lot) > 0 { :for_sale } else { :sold }
+    none if not lot.ledger.waiting.is_empty() => :sold
+    none => if lot.ledger.payouts.is_empty() { :for_sale } else { :partly_sold }
   }
 }
 
@@ -159,7 +167,8 @@ pub fn of_stage(db: State, actor: Actor, lot: Lot, stage: Stage) -> StageView {
     is_mine: access.works_on(actor, lot, stage),
     terms: lot.terms.stages.at(stage),
     loss: of_loss(lot, stage),
-    has_received: lot.ledger.payouts.any(it => not it.is_owed(stage)),
+    deducted: lot.ledger.deducted(stage),
+    to_deduct: if lot.outcome is :open { shares.still_to_deduct(lot, stage) } else { 0 },
   }
 }
 
@@ -197,17 +206,39 @@ fn of_sale(sale: Sale, fate: Fate) -> SaleView {
   }
 }
 
-pub fn proceeds(lot: Lot) -> Proceeds? {
-  (sales, division) = match lot.ledger.payouts.first() {
-    some(payout) => (payout.sales, payout.division)
-    none => (lot.ledger.waiting, try shares.due(lot))
+pub fn due(lot: Lot) -> Due? {
+  claim result?.division == shares.due(lot)
+
+  division = try shares.due(lot)
+  Due {
+    sales: lot.ledger.snapshot(),
+    price: ledger.price_of(lot.ledger.waiting),
+    left: losses.pellets_left(lot),
+    division,
+  }
+}
+
+pub fn of_payouts(sales: Ledger) -> List<PayoutView> {
+  // The shares that are shown are those that were paid.
+  claim result.size == sales.payouts.size
+  claim every i in 0..result.size {
+    result[i].number == i + 1 and result[i].division == sales.payouts[i].division
   }
 
-  Proceeds {
-    sales,
-    price: ledger.price_of(sales),
-    agreed: division.agreed,
-    taken: division.taken,
-    shares: division.shares,
+  var shown = List<PayoutView>()
+  for i, payout in sales.payouts {
+    shown.push(PayoutView {
+      number: i + 1,
+      sale_numbers: payout.sales.map(sale => sale.number),
+      price: ledger.price_of(payout.sales),
+      division: payout.division,
+      is_owed: PerStage {
+        sorting: payout.is_owed(:sorting),
+        washing: payout.is_owed(:washing),
+        pelleting: payout.is_owed(:pelleting),
+      },
+    })
   }
+
+  shown
 }

@@ -5,7 +5,7 @@ import ../share/agreement { Terms, suggested }
 import ./account { joined, signed_in }
 import ./history
 import ./main { play }
-import ./payouts { normal_weights, releasing, sold_lot }
+import ./payouts { normal_weights, paid_shares, releasing, sold_lot }
 import ./people { id_of }
 import ./quarter { Quarter, new_family, race, recording }
 import ./sales { selling }
@@ -161,7 +161,7 @@ test "a sold lot can't be canceled, and is still paid out" with test_tabs {
     expect not tab.is_visible("More") and tab.is_visible("Correct sale 1")
     quarter.mediator.send(releasing(quarter, sold))
     expect quarter.lot(sold).status is :paid
-    expect quarter.lot(sold).proceeds?.shares == three(4000, 2500, 3500)
+    expect paid_shares(quarter, sold) == [three(4000, 2500, 3500)]
 
     quarter.mediator.send(Server.lots.cancel(unsold, "Entered twice"))
     expect quarter.lot(unsold).status is :canceled

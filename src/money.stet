@@ -2,7 +2,7 @@
 import fields
 import server/backend { User }
 import ../share/amounts { Amount, Pounds }
-import ../share/stages { Stage }
+import ../share/stages { PerStage, Stage }
 import ./access
 import ./families
 import ./ledger { Division, Ledger }
@@ -14,7 +14,7 @@ import ./state { Actor, State }
 pub data Balance { family: Text, expected: Pounds = 0, owed: Pounds = 0, received: Pounds = 0 }
 
 // A share that has been released, and that its family hasn't yet confirmed.
-pub data Debt { number: Int, payer: Text, payee: Text, amount: Pounds }
+pub data Debt { number: Int, payout_number: Int, payer: Text, payee: Text, amount: Pounds }
 
 pub Balance is fields.Fields
 pub Debt is fields.Fields
@@ -74,15 +74,31 @@ export query debts(user: User, db: State) -> List<Debt> {
 
 // The pellet makers hold the proceeds, so they're shown what they owe the others.
 pub fn debts_of(db: State, actor: Actor, number: Int, lot: Lot) -> List<Debt> {
-  payout = lot.ledger.payouts.first() else return []
   is_payer = access.works_on(actor, lot, :pelleting)
-  Stage.all
-    .filter(stage => is_payer or access.follows(actor, lot, stage))
-    .filter(stage => payout.is_owed(stage))
-    .map(stage => Debt {
-      number,
-      payer: families.name_of(db, lot.families.pelleting),
-      payee: families.name_of(db, lot.families.at(stage)),
-      amount: payout.division.shares.at(stage),
-    })
+  followed = Stage.all.filter(stage => is_payer or access.follows(actor, lot, stage))
+  owed_to(db, lot.families, followed, number, lot.ledger)
+}
+
+fn owed_to(
+  db: State,
+  family_ids: PerStage<Text>,
+  followed: [Stage],
+  number: Int,
+  sales: Ledger,
+) -> List<Debt> {
+  var owed = List<Debt>()
+  for i, payout in sales.payouts {
+    for stage in followed {
+      if not payout.is_owed(stage) { continue }
+      owed.push(Debt {
+        number,
+        payout_number: i + 1,
+        payer: families.name_of(db, family_ids.pelleting),
+        payee: families.name_of(db, family_ids.at(stage)),
+        amount: payout.division.shares.at(stage),
+      })
+    }
+  }
+
+  owed
 }

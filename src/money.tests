@@ -11,9 +11,9 @@ test "a family sees its own totals, and the pellet makers what they still have t
     quarter = busy_quarter()
     washer = quarter.washer.open_tab("/money")
     expect washer.texts(css(".stats dd")) == ["EGP 9,750.00", "EGP 5,000.00", "EGP 0.00"]
-    expect washer.texts(css(".debts tbody tr")) == ["Lot 1 Fawzy Girgis EGP 5,000.00"]
+    expect washer.texts(css(".debts tbody tr")) == ["Lot 1 Payout 1 Fawzy Girgis EGP 5,000.00"]
     expect quarter.pellet_maker.open_tab("/money").texts(css(".debts tbody tr"))
-      == ["Lot 1 Fawzy Girgis EGP 5,000.00"]
+      == ["Lot 1 Payout 1 Fawzy Girgis EGP 5,000.00"]
 
     outsider = new_family("Rizk", :washing, "Nabil").0.open_tab("/money")
     expect outsider.texts(css(".stats dd")) == ["EGP 0.00", "EGP 0.00", "EGP 0.00"]

@@ -2,13 +2,15 @@ import calls { ExportCall }
 import test_tabs { css }
 import server/scenarios { kill, start, wait }
 import ../share/amounts { Amount, Price, Weight }
+import ../share/stages { PerStage }
 import ./account { signed_in }
 import ./history
+import ./lots
 import ./main { play }
 import ./mediation { ruling_of, settling }
 import ./people { invited }
 import ./quarter { Quarter, race }
-import ./sales { correcting, fill_in_sale, selling }
+import ./sales { correcting, fill_in_sale, sell, selling }
 import ./shares { three }
 
 with scenarios
@@ -17,7 +19,13 @@ pub const normal_weights: List<Weight> = [1000, 900, 900, 830, 830, 800]
 
 // The call that releases the shares as they stand now.
 pub fn releasing(quarter: Quarter, number: Int) -> ExportCall<()> {
-  Server.payouts.release(number, Seen.of(quarter.lot(number).proceeds))
+  Server.payouts.release(number, Seen.of(quarter.lot(number).due))
+}
+
+pub fn pay_out(quarter: Quarter, number: Int) { quarter.mediator.send(releasing(quarter, number)) }
+
+pub fn paid_shares(quarter: Quarter, number: Int) -> List<PerStage<Amount>> {
+  quarter.lot(number).payouts.map(payout => payout.division.shares)
 }
 
 // All its pellets go in one sale.
@@ -39,7 +47,7 @@ test "a payout waits until every unusual loss is settled" {
     quarter.mediator.send(settling(quarter, number, :pelleting))
     quarter.mediator.send(releasing(quarter, number))
     expect quarter.lot(number).status is :paid
-    expect quarter.lot(number).proceeds?.shares == three(4250, 2000, 3750)
+    expect paid_shares(quarter, number) == [three(4250, 2000, 3750)]
   })
 }
 
@@ -63,7 +71,7 @@ test "each step is refused before its time, and to anyone whose step it isn't" {
       and e.message == "The pellets haven't been sold yet."
 
     number = sold_lot(quarter, normal_weights, 100)
-    confirming = Server.payouts.confirm(number, :washing)
+    confirming = Server.payouts.confirm(number, 1, :washing)
     expect quarter.washer.send(confirming) fails e and e.message == "This lot hasn't been paid out."
     for call in [selling(quarter, number, 1, 900), correcting(quarter, number, 1, 800, 900)] {
       expect quarter.washer.send(call) fails e and e.kind is :forbidden
@@ -109,7 +117,8 @@ test "if a price is corrected as it's paid out, only one of the two happens" {
       saved = race(attempts, delays)
       lot = quarter.lot(number)
       expect saved[0] != saved[1] and (lot.status is :paid) == saved[0]
-      expect lot.proceeds?.shares == if saved[0] { three(400, 250, 350) } else { three(40, 25, 35) }
+      expect paid_shares(quarter, number) == if saved[0] { [three(400, 250, 350)] } else { [] }
+      expect lot.due?.division.shares == if saved[0] { none } else { some(three(40, 25, 35)) }
     })
   })
 }
@@ -151,12 +160,12 @@ test "a sale shows each family's share, which is then released and received" wit
     mediator.click("Yes, release it")
 
     washer = quarter.washer.open_tab("/lots/1")
-    expect washer.is_visible("Your family's share is EGP 4,100.00")
+    expect washer.is_visible("Your family's share of payout 1 is EGP 4,100.00")
     expect washer.texts(css(".basis"))
       == ["40%, plus EGP 450.00", "25%, less EGP 900.00", "35%, plus EGP 450.00"]
     expect washer.texts(css(".amount"))
       == ["EGP 8,450.01", "EGP 4,100.00", "EGP 7,450.00", "EGP 20,000.01"]
-    washer.click("We have received it")
+    washer.click("We have received it: Payout 1")
     washer.click("Yes, all of it")
     expect washer.texts(css(".basis + small")) == ["Not received yet", "Received", "Received"]
   })
@@ -173,9 +182,9 @@ test "a payout is saved once and survives a restart, even if the server or its d
     kill()
     start([])
     expect quarter.lot(number).status is :paid
-    expect quarter.lot(number).proceeds?.shares == three(400, 250, 350)
+    expect paid_shares(quarter, number) == [three(400, 250, 350)]
     lines = quarter.washer.send(Server.history.lines(number))
-    expect lines.count(line => line.told is :whole(:paid_out)) == 1
+    expect lines.count(line => line.told is :whole(:payout_released(_, _))) == 1
   })
 }
 
@@ -258,10 +267,116 @@ test "whatever a sold lot says was deducted is what that family lost" with test_
     for price in prices {
       quarter.pellet_maker.send(correcting(quarter, number, 1, weights[5], price))
       tab = quarter.worker(stage).open_tab("/lots/1")
-      proceeds = quarter.lot(number).proceeds else panic("it has been sold")
-      lost = proceeds.agreed.at(stage) - proceeds.shares.at(stage)
+      division = quarter.lot(number).due?.division else panic("it has been sold")
+      lost = division.agreed.at(stage) - division.shares.at(stage)
       told = tab.texts(css("main p")).filter_map(text => amount_after("deducted", text))
       expect not told.is_empty() and told.all(amount => amount == lost)
+    }
+  })
+}
+
+test "a lot is paid out as it sells, and each payout is confirmed by itself" with test_tabs {
+  play(() => {
+    quarter = Quarter()
+    number = quarter.weighed_lot(normal_weights)
+    sell(quarter, number, 300, 9000)
+    sell(quarter, number, 200, 6500)
+    pay_out(quarter, number)
+    expect pay_out(quarter, number) fails e and e.message == "Every sale has already been paid out."
+    washer = quarter.washer.open_tab("/lots/1")
+    expect washer.is_visible("Partly sold")
+      and washer.texts(css(".sales dd")) == ["500 kg", "300 kg"]
+
+    quarter.sorter.send(Server.payouts.confirm(number, 1, :sorting))
+    sell(quarter, number, 300, 8000)
+    money = quarter.mediator.open_tab("/money")
+    expect money.texts(css(".stats dd")) == ["EGP 8,000.00", "EGP 3,875.00", "EGP 11,625.00"]
+    washer.reload()
+    expect washer.texts(css(".sales tbody tr")) == [
+      "Sale 3 Nile Pipes 300 kg EGP 8,000.00 EGP 26.67 Awaiting payout",
+      "Sale 2 Nile Pipes 200 kg EGP 6,500.00 EGP 32.50 In payout 1",
+      "Sale 1 Nile Pipes 300 kg EGP 9,000.00 EGP 30.00 In payout 1",
+    ]
+
+    pay_out(quarter, number)
+    washer.reload()
+    washer.click("We have received it: Payout 2")
+    washer.click("Yes, all of it")
+    expect washer.is_visible("Paid out")
+    expect washer.texts(css(".task h2")) == ["Your family's share of payout 1 is EGP 3,875.00"]
+    expect washer.texts(css(".payout h3, .covered"))
+      == ["Payout 2", "Sale 3", "Payout 1", "Sales 1 and 2"]
+    expect washer.texts(css(".payout .amount")) == [
+      "EGP 3,200.00", "EGP 2,000.00", "EGP 2,800.00", "EGP 8,000.00",
+      "EGP 6,200.00", "EGP 3,875.00", "EGP 5,425.00", "EGP 15,500.00",
+    ]
+    expect washer.texts(css(".basis + small"))
+      == ["Not received yet", "Received", "Received", "Received", "Not received yet", "Received"]
+    money.reload()
+    expect money.texts(css(".debts tbody tr"))
+      == ["Lot 1 Payout 1 Fawzy Girgis EGP 3,875.00", "Lot 1 Payout 2 Fawzy Hanna EGP 3,200.00"]
+
+    expect quarter.washer.send(Server.payouts.confirm(number, 2, :washing)) fails e
+      and e.message == "Your family already has its share."
+    for missing in [Int.min_value(), 0, 3] {
+      expect quarter.washer.send(Server.payouts.confirm(number, missing, :washing)) fails e
+        and e.message == "There's no such payout."
+    }
+  })
+}
+
+test "a deduction is taken once over the payouts, and the first makes it final" with test_tabs {
+  play(() => {
+    quarter = Quarter()
+    number = quarter.weighed_lot([1000, 900, 900, 700, 700, 680])
+    sell(quarter, number, 200, 4000)
+    expect pay_out(quarter, number) fails e and e.message == held
+    quarter.mediator.send(settling(quarter, number, :washing, 1500))
+    pay_out(quarter, number)
+    tab = quarter.mediator.open_tab("/lots/1")
+    expect tab.texts(css(".decision p")) == [
+      "The mediator set a deduction of EGP 1,500.00: I saw the sacks",
+      "Payouts have taken EGP 1,000.00 so far, and EGP 500.00 remains to be deducted.",
+    ]
+    expect tab.count(css(".chain button")) == 0
+    for call in [settling(quarter, number, :washing, 1000), ruling_of(number, :intake, 990)] {
+      expect quarter.mediator.send(call) fails e
+        and e.message
+          == "This lot has had a payout, so its weights and the mediator's decisions are final."
+    }
+
+    sell(quarter, number, 280, 6000)
+    pay_out(quarter, number)
+    sell(quarter, number, 200, 4000)
+    pay_out(quarter, number)
+    expect paid_shares(quarter, number)
+      == [three(2100, 0, 1900), three(2650, 1000, 2350), three(1600, 1000, 1400)]
+    tab.reload()
+    expect tab.texts(css(".decision p")) == ["The mediator deducted EGP 1,500.00: I saw the sacks"]
+  })
+}
+
+test "a payout's prices are added up before they're divided, and are then final" {
+  play(() => {
+    quarter = Quarter()
+    (together, apart) = (quarter.weighed_lot(normal_weights), quarter.weighed_lot(normal_weights))
+    for _ in 0..2 {
+      sell(quarter, together, 1, 100.03)
+      sell(quarter, apart, 1, 100.03)
+      pay_out(quarter, apart)
+    }
+
+    pay_out(quarter, together)
+    expect paid_shares(quarter, together) == [three(80.03, 50.01, 70.02)]
+    expect paid_shares(quarter, apart) == [three(40.02, 25, 35.01), three(40.02, 25, 35.01)]
+
+    // The second time round, another sale is waiting.
+    for _ in 0..2 {
+      expect quarter.mediator.send(correcting(quarter, apart, 1, 1, 50)) fails e
+        and e.message == "Only a sale that's awaiting its payout can be changed."
+      expect quarter.mediator.send(Server.lots.cancel(apart, "Entered twice")) fails e
+        and e.message.starts_with("This lot has sold, so it can't be canceled.")
+      sell(quarter, apart, 1, 1)
     }
   })
 }

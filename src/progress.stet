@@ -66,7 +66,7 @@ pub fn payout_is_released(
   edit db: State,
   edit tx: Tx,
   number: Int,
-  seen: Seen<lot_view.Proceeds?>,
+  seen: Seen<lot_view.Due?>,
 ) -> ProofOnly<Bool> fails nothing {
   claim result
 
@@ -76,12 +76,12 @@ pub fn payout_is_released(
     and lot.outcome is :open
     and lot.ledger.waiting.size > 0
     and losses.is_clear(lot)
-    and seen.value == lot_view.proceeds(lot)
+    and seen.value == lot_view.due(lot)
 
   payouts.release(user, edit db, edit tx, number, seen) catch _ { return proof_only(not is_due) }
   proof_only(
     seen.value is some(shown)
-      and db.saved_lot(number)?.ledger.payouts.last()?.division.shares == shown.shares
+      and db.saved_lot(number)?.ledger.payouts.last()?.division == shown.division
   )
 }
 

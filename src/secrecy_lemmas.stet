@@ -29,7 +29,7 @@ pub proof fn same_sums(actor: Actor, a: Lot, b: Lot) {
   claim losses.is_held(a) == losses.is_held(b)
   claim losses.is_clear(a) == losses.is_clear(b)
   claim lot_view.status(a) == lot_view.status(b)
-  claim identical(lot_view.proceeds(a), lot_view.proceeds(b))
+  claim identical(lot_view.due(a), lot_view.due(b))
 }
 
 pub proof fn same_refusal(actor: Actor, own: [Reading], a: Lot, b: Lot, action: Action) {
@@ -215,7 +215,7 @@ pub proof fn same_grounds(user: User, here: State, there: State, number: Int) {
   )
   claim if access.read_lot(here, actor, number) is some(a)
       and access.read_lot(there, actor, number) is some(b) {
-    identical(lot_view.proceeds(a), lot_view.proceeds(b))
+    identical(lot_view.due(a), lot_view.due(b))
       and every it: Stage { identical(lot_view.of_loss(a, it), lot_view.of_loss(b, it)) }
       and every it: Action {
         identical(access.refusal(actor, own, a, it), access.refusal(actor, own, b, it))

@@ -9,7 +9,7 @@ import ../share/stages { Stage }
 import ./history
 import ./ledger { Deal, Snapshot }
 import ./lot_record { Remark, Ruling }
-import ./lot_view { LossView, Proceeds }
+import ./lot_view { Due, LossView }
 import ./lots
 import ./mediation
 import ./payouts
@@ -43,8 +43,8 @@ pub type Request =
   | settle(stage: Stage, seen: Seen<LossView>, deduction: Amount, reason: Remark)
   | sell(seen: Seen<Snapshot>, deal: Deal)
   | correct(sale_number: Int, seen: Seen<Snapshot>, deal: Deal)
-  | release(seen: Seen<Proceeds?>)
-  | confirm(stage: Stage)
+  | release(seen: Seen<Due?>)
+  | confirm(payout_number: Int, stage: Stage)
   | reassign(stage: Stage, seen: Seen<Text>, family_id: Text)
   | cancel(reason: Remark)
   | add_note(text: Remark)
@@ -74,7 +74,8 @@ fn send(user: User, edit db: State, edit tx: Tx, number: Int, request: Request) 
     :correct(sale_number, seen, deal) =>
       sales.correct(user, edit db, edit tx, number, sale_number, seen, deal)
     :release(seen) => payouts.release(user, edit db, edit tx, number, seen)
-    :confirm(stage) => payouts.confirm(user, edit db, edit tx, number, stage)
+    :confirm(payout_number, stage) =>
+      payouts.confirm(user, edit db, edit tx, number, payout_number, stage)
     :reassign(stage, seen, id) => lots.reassign(user, edit db, edit tx, number, stage, seen, id)
     :cancel(reason) => lots.cancel(user, edit db, edit tx, number, reason)
     :add_note(text) => history.add_note(user, edit db, edit tx, number, text)

@@ -95,6 +95,12 @@ pub fn due(lot: Lot) -> Division? {
   Division { agreed: parts, taken: deductions, shares: after_deductions(parts, deductions) }
 }
 
+// One family's shares of all the lot's sales, whether or not they've been paid out.
+pub fn total(lot: Lot, stage: Stage) -> Pounds {
+  paid = Pounds.units(lot.ledger.payouts.sum(payout => payout.division.shares.at(stage).units))
+  paid + (due(lot)?.shares.at(stage) else 0)
+}
+
 // A deduction is taken once over the whole lot, so this is what its payouts have left of it.
 pub fn still_to_deduct(lot: Lot, stage: Stage) -> Amount {
   settlement = losses.settlement(lot, stage) else return 0

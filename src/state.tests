@@ -75,10 +75,11 @@ fn true_event(was: Lot, now: Lot) -> Event {
   }
 
   for i, payout in now.ledger.payouts {
-    earlier = was.ledger.payouts.get(i) else return :paid_out
+    earlier =
+      was.ledger.payouts.get(i) else return :payout_released(i + 1, ledger.price_of(payout.sales))
     for stage in Stage.all {
       if earlier.has_confirmed.at(stage) != payout.has_confirmed.at(stage) {
-        return :received(stage)
+        return :share_received(i + 1, stage)
       }
     }
   }
@@ -401,6 +402,16 @@ test "a sold lot stays sold, and open until it's paid out" {
   expect broken_by("washing", canceled, told: :noted("Where's our share?"), _ => {}) is none
 }
 
+test "a payout closes a lot if it leaves no pellets, and only then" {
+  rule = "a payout closes a lot if it leaves no pellets"
+  var lot = sold([1000, 900, 900, 830, 830, 800])
+  expect broken_by("mediator", lot, it => it.ledger.release(plainly(three(40, 25, 35)))) == rule
+  lot.ledger.correct(0, deal_of(799.9, 100))
+  expect broken_by("mediator", lot, it => it.ledger.release(plainly(three(40, 25, 35)))) is none
+  expect broken_by("mediator", lot, it => pay(edit it, three(40, 25, 35))) == rule
+  expect broken_by("mediator", partly_sold(), it => { it.outcome = :paid }) == rule
+}
+
 test "only its own family confirms a share" {
   other = each("pelleting", "mediator")
   expect broken_by("washing", paid_lot(), it => {
@@ -503,8 +514,9 @@ test "a line can't tell of another change, or of half of one" {
   )
   expect broken_by("mediator", lot, told: misnamed, it => { it.families.pelleting = "cousins" })
     == untrue
-  expect broken_by("mediator", lot, told: :paid_out, it => { it.outcome = :canceled("Burned") })
-    == untrue
+  expect broken_by("mediator", lot, told: :payout_released(1, 0), it => {
+    it.outcome = :canceled("Burned")
+  }) == untrue
 }
 
 test "a line can't tell of something that didn't happen" {
@@ -516,13 +528,22 @@ test "a line can't tell of something that didn't happen" {
     :sale_recorded(Sale { number: 1, deal: deal_of(1, 100) }),
     :sale_corrected(Sale { number: 1, deal: deal_of(1, 100) }),
     :sold(WholeSale { price: 100, buyer: "Nile Pipes" }),
+    :payout_released(1, 0),
+    :share_received(1, :sorting),
     :paid_out,
     :received(:sorting),
     :reassigned(:pelleting, "pelleting", "cousins"),
     :canceled("Burned"),
   )
   expect broken_by("mediator", lot, told: made_up, _ => {}) == untrue
-  expect broken_by("mediator", paid_lot(), told: :paid_out, _ => {}) == untrue
+  repeated = each(Event.payout_released(1, 100), :share_received(1, :pelleting), :paid_out)
+  expect broken_by("mediator", paid_lot(), told: repeated, _ => {}) == untrue
+}
+
+test "a line can't give a payout another number or price" {
+  wrong = each(Event.payout_released(2, 100), :payout_released(1, 99))
+  lot = sold([1000, 900, 900, 830, 830, 800])
+  expect broken_by("mediator", lot, told: wrong, it => pay(edit it, three(40, 25, 35))) == untrue
 }
 
 test "no account records both weights of a handover" {

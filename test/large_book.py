@@ -48,7 +48,7 @@ def take_through(admin, ids, members, price):
     deal = {"buyer": "Nile Pipes", "weight": 800, "price": price}
     seen = admin.call("lots/one", number=number)["snapshot"]
     members["pelleting"].call("sales/record", number=number, seen=seen, deal=deal)
-    admin.call("payouts/release", number=number, seen=admin.call("lots/one", number=number)["proceeds"])
+    admin.call("payouts/release", number=number, seen=admin.call("lots/one", number=number)["due"])
 
 
 def timed(client, export, **arguments):

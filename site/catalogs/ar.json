@@ -34,7 +34,9 @@
   "document: Weight Book": "دفتر الميزان",
   "site/src/chain.Say.accepted: The mediator accepted this: {reason}": "قبل الوسيط هذا الفاقد: {reason}",
   "site/src/chain.Say.deducted: The mediator deducted {amount}: {reason}": "خصم الوسيط {amount}: {reason}",
+  "site/src/chain.Say.deducting: The mediator set a deduction of {amount}: {reason}": "حدد الوسيط خصمًا قدره {amount}: {reason}",
   "site/src/chain.Say.normal: Normal loss is {range}": "الفاقد المعتاد {range}",
+  "site/src/chain.Say.remaining: Payouts have taken {taken} so far, and {rest} remains to be deducted.": "خُصم من الدفعات حتى الآن {taken}، والباقي من الخصم {rest}.",
   "site/src/chain.Say.ruled: The mediator set the weight that counts: {reason}": "حدد الوسيط الوزن المعتمد: {reason}",
   "site/src/chain.Say.whole_share: The mediator deducted {share}, the whole share, in place of {amount}: {reason}": "خصم الوسيط {share}، وهو النصيب كله، بدلًا من {amount}: {reason}",
   "site/src/families_screen.Say.rename: Rename {family}": "تغيير اسم {family}",
@@ -42,6 +44,7 @@
   "site/src/figures.Say.kilos: {number} kg": "{number} كجم",
   "site/src/figures.Say.lost: Lost {weight} ({part})": "نقص {weight} ({part})",
   "site/src/figures.Say.lot: Lot {number}": "شحنة {number, number}",
+  "site/src/figures.Say.payout: Payout {number}": "الدفعة {number, number}",
   "site/src/figures.Say.percent: {number}%": "{number}٪",
   "site/src/figures.Say.pounds: EGP {number}": "{number} جنيه",
   "site/src/figures.Say.range: {least} to {most}": "من {least} إلى {most}",
@@ -52,6 +55,8 @@
   "site/src/history_list.Say.deducted: {stage}: set a deduction of {amount}. {reason}": "{stage}: حُدّد خصم قدره {amount}. {reason}",
   "site/src/history_list.Say.reassigned: {stage}: moved from {was} to {now}": "{stage}: نُقل من {was} إلى {now}",
   "site/src/history_list.Say.received: {stage}: received the share": "{stage}: تم استلام النصيب",
+  "site/src/history_list.Say.received_of: {stage}: received the share of payout {number}": "{stage}: تم استلام النصيب من الدفعة {number, number}",
+  "site/src/history_list.Say.released: Released payout {number}, of {price}": "تم اعتماد صرف الدفعة {number, number}، وقدرها {price}",
   "site/src/history_list.Say.ruled: {checkpoint}: {weight} counts. {reason}": "{checkpoint}: الوزن المعتمد {weight}. {reason}",
   "site/src/history_list.Say.sale: Sale {number}: sold {weight} to {buyer} for {price}": "بيعة {number, number}: بيع {weight} إلى {buyer} بسعر {price}",
   "site/src/history_list.Say.sealed: {checkpoint}: weighed, and hidden for now": "{checkpoint}: سُجّل الوزن، وهو مخفي الآن",
@@ -62,7 +67,7 @@
   "site/src/parts.Say.account_number: #{number}": "رقم {number, number}",
   "site/src/payout_cards.Say.receipt: Has your family received {amount}?": "هل استلمت عائلتك {amount}؟",
   "site/src/payout_cards.Say.release: Pay out {price}?": "هل تعتمد صرف {price}؟",
-  "site/src/payout_cards.Say.share: Your family's share is {amount}": "نصيب عائلتك {amount}",
+  "site/src/payout_cards.Say.share: Your family's share of payout {number} is {amount}": "نصيب عائلتك من الدفعة {number, number} هو {amount}",
   "site/src/people_forms.Say.warning: Whoever signs in as {email} will see this family's lots, and record weights in its name.": "من يدخل بحساب {email} سيرى شحنات هذه العائلة ويسجّل الأوزان باسمها.",
   "site/src/people_screen.Say.change: Change {email}": "تعديل {email}",
   "site/src/people_screen.Say.give_role: Change role to {role}": "تغيير الدور إلى {role}",
@@ -73,6 +78,7 @@
   "site/src/sale_forms.Say.recorded: Recorded a sale of {weight}": "تم تسجيل بيع {weight}",
   "site/src/sale_table.Say.paid: In payout {number}": "صُرفت في الدفعة {number, number}",
   "site/src/sale_table.Say.withdrawn: Withdrawn: {reason}": "سُحبت: {reason}",
+  "site/src/share_list.Say.covered: {count, plural, one {Sale} other {Sales}} {numbers}": "{count, plural, zero {البيعات} one {البيعة} two {البيعتان} few {البيعات} many {البيعات} other {البيعات}} {numbers}",
   "site/src/share_list.Say.less: {portion}, less {amount}": "{portion}، ناقص {amount}",
   "site/src/share_list.Say.plus: {portion}, plus {amount}": "{portion}، زائد {amount}",
   "site/src/terms_screen.Say.set_by: Set by {name} on {day}": "بقرار من {name} في {day}",
@@ -154,6 +160,7 @@
   "text: Enter a weight from 0.1 to 100,000 kg.": "اكتب وزنًا من 0.1 إلى 100 ألف كجم.",
   "text: Enter an amount from 0 to 100,000,000.": "اكتب مبلغًا من صفر إلى 100 مليون.",
   "text: Every family's shares": "أنصبة كل العائلات",
+  "text: Every sale has already been paid out.": "صُرف ثمن كل البيعات بالفعل.",
   "text: Explain a loss, or question a figure": "اشرح سبب فاقد، أو اسأل عن رقم",
   "text: Families": "العائلات",
   "text: Family": "العائلة",
@@ -224,7 +231,9 @@
   "text: Paid out": "تم الصرف",
   "text: Part of it may have been done, so please check.": "ربما نُفّذ جزء منه، فتحقق من ذلك.",
   "text: Part of this form may not have loaded. Continue anyway?": "ربما لم يكتمل تحميل النموذج. هل تتابع؟",
+  "text: Partly sold": "بيع جزء منها",
   "text: Password": "كلمة السر",
+  "text: Payout": "الدفعة",
   "text: Pellet making": "التخريز",
   "text: Pellets": "الخرز",
   "text: People": "الأفراد",
@@ -304,6 +313,7 @@
   "text: The form was busy, so it didn't take what you typed: “{text}”": "كان النموذج مشغولًا، فلم يستقبل ما كتبته: «{text}»",
   "text: The form was busy, so your last press didn't count.": "كان النموذج مشغولًا، فلم تُحتسب ضغطتك الأخيرة.",
   "text: The least loss can't be more than the most.": "لا يمكن أن يزيد أقل فاقد على أكبر فاقد.",
+  "text: The lot stays open, but its weights, your decisions, these sales and their shares can't change afterward.": "ستبقى الشحنة مفتوحة، لكن لن يمكن بعد ذلك تغيير أوزانها ولا قراراتك ولا هذه البيعات وأنصبتها.",
   "text: The lot's sales would weigh more than its pellets.": "سيزيد بذلك وزن مبيعات الشحنة على وزن خرزها.",
   "text: The mediator has to settle this lot first.": "يجب أن يسوّي الوسيط هذه الشحنة أولًا.",
   "text: The mediator hasn't set the terms yet.": "لم يحدد الوسيط الاتفاق بعد.",
@@ -329,6 +339,7 @@
   "text: There have been too many attempts. Try again later.": "المحاولات كثيرة. حاول لاحقًا.",
   "text: There have been too many tries. Please wait a while, and try again.": "المحاولات كثيرة. انتظر قليلًا ثم حاول مرة أخرى.",
   "text: There's no such lot in your book.": "هذه الشحنة ليست في دفترك.",
+  "text: There's no such payout.": "لا توجد دفعة بهذا الرقم.",
   "text: There's nothing at this address.": "لا شيء في هذا العنوان.",
   "text: There's nothing here.": "لا شيء هنا.",
   "text: These shares can still change until the payout.": "قد تتغير هذه الأنصبة قبل الصرف.",

@@ -74,18 +74,23 @@ view StageRow(lot: LotView, part: StageView) {
 view SettlementNote(lot: LotView, part: StageView) {
   loss = part.loss else return
   settlement = loss.settlement else return
-  taken = lot.proceeds?.taken.at(part.stage) else settlement.deduction
+  taken = part.deducted + (lot.due?.division.taken.at(part.stage) else 0)
 
   <div class="decision">
     <p>
       if settlement.deduction == 0 {
         {say(:accepted(settlement.reason))}
-      } else if taken < settlement.deduction {
+      } else if lot.sold == 0 or taken == settlement.deduction {
+        {say(:deducted(pounds(settlement.deduction), settlement.reason))}
+      } else if lot.left == 0 {
         {say(:whole_share(pounds(taken), pounds(settlement.deduction), settlement.reason))}
       } else {
-        {say(:deducted(pounds(settlement.deduction), settlement.reason))}
+        {say(:deducting(pounds(settlement.deduction), settlement.reason))}
       }
     </p>
+    if settlement.deduction > 0 and not lot.payouts.is_empty() and lot.status is not :paid {
+      <p class="remaining">{say(:remaining(pounds(part.deducted), pounds(part.to_deduct)))}</p>
+    }
     if lot.allowed.has(:settle(part.stage)) {
       <SettleButton
         number={lot.number}
@@ -110,11 +115,13 @@ view VerdictBadge(loss: LossView) {
   }
 }
 
-table Say                              | text: Literal? {
-  normal(range: Text)                  | `Normal loss is {range}`
-  ruled(reason: Text)                  | `The mediator set the weight that counts: {reason}`
-  accepted(reason: Text)               | `The mediator accepted this: {reason}`
-  deducted(amount: Text, reason: Text) | `The mediator deducted {amount}: {reason}`
+table Say                               | text: Literal? {
+  normal(range: Text)                   | `Normal loss is {range}`
+  ruled(reason: Text)                   | `The mediator set the weight that counts: {reason}`
+  accepted(reason: Text)                | `The mediator accepted this: {reason}`
+  deducted(amount: Text, reason: Text)  | `The mediator deducted {amount}: {reason}`
+  deducting(amount: Text, reason: Text) | `The mediator set a deduction of {amount}: {reason}`
+  remaining(taken: Text, rest: Text)    | `Payouts have taken {taken} so far, and {rest} remains to be deducted.`
   whole_share(share: Text, amount: Text, reason: Text) | `The mediator deducted {share}, the whole share, in place of {amount}: {reason}`
 }
 

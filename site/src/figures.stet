@@ -15,6 +15,7 @@ pub fn normal_range(terms: StageTerms) -> Text {
 
 pub fn lot_title(number: Int) -> Text { say(:lot(number)) }
 pub fn sale_title(number: Int) -> Text { say(:sale(number)) }
+pub fn payout_title(number: Int) -> Text { say(:payout(number)) }
 
 pub fn loss_summary(loss: LossView) -> Text {
   summary(loss.weights.weight_in - loss.weights.weight_out, loss.percent)
@@ -39,6 +40,7 @@ table Say                          | text: Literal? {
   range(least: Text, most: Text)   | `{least} to {most}`
   lot(number: Int)                 | `Lot {number}`
   sale(number: Int)                | `Sale {number}`
+  payout(number: Int)              | `Payout {number}`
   lost(weight: Text, part: Text)   | `Lost {weight} ({part})`
   gained(weight: Text, part: Text) | `Gained {weight} ({part})`
 }

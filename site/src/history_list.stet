@@ -53,12 +53,14 @@ fn sentence(event: Event) -> Text {
       say(:sale(number, kilos(deal.weight), unmarked(deal.buyer), pounds(deal.price)))
     :sale_corrected(Sale { number, deal }) =>
       say(:corrected(number, kilos(deal.weight), unmarked(deal.buyer), pounds(deal.price)))
-    :paid_out => translate("Released the payout")
-    :received(stage) => say(:received(stage_name(stage)))
+    :payout_released(number, price) => say(:released(number, pounds(price)))
+    :share_received(number, stage) => say(:received_of(stage_name(stage), number))
     :reassigned(stage, was, now) => say(:reassigned(stage_name(stage), unmarked(was), now))
     :canceled(reason) => say(:canceled(reason))
     :noted(text) => text
     :sold(sale) => say(:sold(unmarked(sale.buyer), pounds(sale.price)))
+    :paid_out => translate("Released the payout")
+    :received(stage) => say(:received(stage_name(stage)))
   }
 }
 
@@ -70,6 +72,8 @@ table Say                                       | text: Literal? {
   deducted(stage: Text, amount: Text, reason: Text) | `{stage}: set a deduction of {amount}. {reason}`
   sale(number: Int, weight: Text, buyer: Text, price: Text) | `Sale {number}: sold {weight} to {buyer} for {price}`
   corrected(number: Int, weight: Text, buyer: Text, price: Text) | `Corrected sale {number}: {weight} to {buyer} for {price}`
+  released(number: Int, price: Text)            | `Released payout {number}, of {price}`
+  received_of(stage: Text, number: Int)         | `{stage}: received the share of payout {number}`
   sold(buyer: Text, price: Text)                | `Sold to {buyer} for {price}`
   received(stage: Text)                         | `{stage}: received the share`
   reassigned(stage: Text, was: Text, now: Text) | `{stage}: moved from {was} to {now}`

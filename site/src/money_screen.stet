@@ -3,7 +3,7 @@ import messages { translate }
 import extra/data_table
 import ../../src/account
 import ../../src/money { Balance, Debt }
-import ./figures { lot_title, pounds }
+import ./figures { lot_title, payout_title, pounds }
 import ./shell { Shell }
 
 view MoneyScreen() at "/money" in Shell {
@@ -37,11 +37,13 @@ view Debts(debts: List<Debt>) {
   live title = translate("Still to be handed over")
   live columns = [
     data_table.column("number", translate("Lot")),
+    data_table.column("payout_number", translate("Payout")),
     data_table.column("payer", translate("From")),
     data_table.column("payee", translate("To")),
     data_table.column("amount", translate("Amount")),
   ]
-  live table = data_table.table(debts, debt => "{debt.number} {debt.payee}", @columns)
+  live table =
+    data_table.table(debts, debt => "{debt.number} {debt.payout_number} {debt.payee}", @columns)
 
   <section class="debts">
     <h2>{@title}</h2>
@@ -49,6 +51,7 @@ view Debts(debts: List<Debt>) {
       view cell(debt, field) {
         match field {
           "number" => <a class="row-link" href="/lots/{debt.number}">{lot_title(debt.number)}</a>
+          "payout_number" => "{payout_title(debt.payout_number)}"
           "amount" => "{pounds(debt.amount)}"
           else => "{@table.cell_text(debt, field)}"
         }

@@ -39,12 +39,12 @@ pub view StatusBadge(status: Status) {
 }
 
 table tone(status: Status) -> Literal {
-  :held                            => "danger"
-  :with_sorters                    => "staged stage-sorting"
-  :with_washers                    => "staged stage-washing"
-  :with_pellet_makers or :for_sale => "staged stage-pelleting"
-  :sold                            => "success"
-  :paid or :canceled               => ""
+  :held              => "danger"
+  :with_sorters      => "staged stage-sorting"
+  :with_washers      => "staged stage-washing"
+  :with_pellet_makers or :for_sale or :partly_sold => "staged stage-pelleting"
+  :sold              => "success"
+  :paid or :canceled => ""
 }
 
 // A field of `type="number"` would turn down the digits of an Arabic keyboard.

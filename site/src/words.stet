@@ -39,6 +39,7 @@ pub fn status_name(status: Status) -> Text {
     :with_pellet_makers => translate("With the pellet makers")
     :for_sale => translate("Ready to sell")
     :sold => translate("Ready to pay out")
+    :partly_sold => translate("Partly sold")
     :paid => translate("Paid out")
     :canceled => translate("Canceled")
   }
