@@ -96,7 +96,8 @@ pub fn Ledger.confirm(edit self, payout_number: Int, stage: Stage) {
   @payouts[payout_number - 1].has_confirmed.set(stage, true)
 }
 
-// The pellet makers hold the proceeds, so their own share is theirs as soon as it's released.
+// The pellet makers hold the proceeds, so their own share is theirs as soon as it's released. A
+// share of zero leaves nothing to hand over.
 pub fn Payout.is_owed(self, stage: Stage) -> Bool {
-  stage is not :pelleting and not @has_confirmed.at(stage)
+  stage is not :pelleting and @division.shares.at(stage) > 0 and not @has_confirmed.at(stage)
 }

@@ -42,6 +42,9 @@ test "an old payout keeps its shares, what was deducted, and who has confirmed" 
       has_confirmed: PerStage { sorting: true, washing: false, pelleting: false },
     },
   ]
+
+  // The washers never confirmed their share of zero, and no longer have to.
+  expect not lot.ledger.payouts[0].is_owed(:washing)
 }
 
 test "a lot that was canceled after its sale stays canceled, and the sale counts toward nothing" {

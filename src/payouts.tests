@@ -380,3 +380,26 @@ test "a payout's prices are added up before they're divided, and are then final"
     }
   })
 }
+
+test "a share of zero isn't owed, and needs no confirming" with test_tabs {
+  play(() => {
+    quarter = Quarter()
+    weights: [Weight] = [1000, 900, 900, 700, 700, 680]
+    (closed, open) = (sold_lot(quarter, weights, 4000), quarter.weighed_lot(weights))
+    sell(quarter, open, 200, 4000)
+    for number in [closed, open] {
+      quarter.mediator.send(settling(quarter, number, :washing, 1500))
+      pay_out(quarter, number)
+      expect quarter.washer.send(Server.payouts.confirm(number, 1, :washing)) fails e
+        and e.message == "Your family already has its share."
+    }
+
+    tab = quarter.washer.open_tab("/")
+    expect tab.texts(css(".for-me h3")) == [] and tab.texts(css(".for-others h3")) == ["Lot 2"]
+    tab.visit("/lots/{open}")
+    expect tab.count(css(".task")) == 0
+    expect tab.texts(css(".basis + small")) == ["Not received yet", "Received"]
+    expect quarter.mediator.open_tab("/money").texts(css(".debts tbody tr"))
+      == ["Lot 1 Payout 1 Fawzy Hanna EGP 2,100.00", "Lot 2 Payout 1 Fawzy Hanna EGP 2,100.00"]
+  })
+}

@@ -55,7 +55,7 @@ view ShareRow(part: StageView, division: Division?, is_owed: Bool? = none) {
     <div>
       {part.family}
       <small class="basis">{basis(part, division)}</small>
-      if is_owed == false {
+      if is_owed == false and division?.shares.at(part.stage) != 0 {
         <small class="success">{translate("Received")}</small>
       } else if is_owed == true {
         <small class="warning">{translate("Not received yet")}</small>
