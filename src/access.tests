@@ -16,7 +16,7 @@ import ./payouts { normal_weights, releasing, sold_lot }
 import ./people { id_of, invited }
 import ./quarter { Quarter, new_family, recording }
 import ./roles { Role }
-import ./sales { correcting, selling }
+import ./sales { correcting, sell, selling, withdrawing }
 import ./terms
 
 // This fails if a user can see or change what's another's, or use what's only for mediators. It
@@ -160,7 +160,7 @@ fn set_up_users(name: Str) -> Customer {
     staff_only: [
       "/_calls/people/*", "/_calls/families/add", "/_calls/families/rename", "/_calls/terms/set",
       "/_calls/mediation/*", "/_calls/payouts/release", "/_calls/lots/reassign",
-      "/_calls/lots/cancel",
+      "/_calls/lots/cancel", "/_calls/sales/withdraw",
     ],
     refused: [(signed_out, "/_calls/account/me"), (clerk, only_for_admins)],
     leavers: [(leaver, admin.new_call(Server.people.set_disabled(leaver_id, true)))],
@@ -182,6 +182,9 @@ fn three_families(name: Str, admin: TestClient) -> List<TestClient> {
 
   // What only works once comes after the families' own requests, so that they can try it first.
   _ = admin.send(Server.people.place(newcomer, Edit.of(none, some(quarter.family_ids.washing))))
+  partly_sold = quarter.weighed_lot(normal_weights)
+  sell(quarter, partly_sold, 100, 1000)
+  admin.send(withdrawing(quarter, partly_sold, 1))
   admin.send(ruling_of(troubled, :to_washers, 700))
   admin.send(settling(quarter, troubled, :sorting))
   admin.send(Server.lots.cancel(troubled, "It was entered twice"))

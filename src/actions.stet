@@ -12,13 +12,14 @@ pub type Action =
   | settle(Stage)
   | sell
   | correct_sale
+  | withdraw_sale
   | pay_out
   | confirm(Stage)
   | reassign(Stage)
   | cancel
 
 pub fn all() -> List<Action> {
-  var listed: List<Action> = [:sell, :correct_sale, :pay_out, :cancel]
+  var listed: List<Action> = [:sell, :correct_sale, :withdraw_sale, :pay_out, :cancel]
   for reading in Reading.all { listed.push(:weigh(reading)) }
   for checkpoint in Checkpoint.all { listed.push(:rule(checkpoint)) }
   for stage in Stage.all {
@@ -47,7 +48,11 @@ pub fn refusal(lot: Lot, action: Action) -> CallError? {
     :rule(checkpoint) => ruling_refusal(lot, checkpoint)
     :settle(stage) => settling_refusal(lot, stage)
     :sell => sale_refusal(lot)
-    :correct_sale => if lot.ledger.waiting.is_empty() { no_such_sale() } else { none }
+    :correct_sale | :withdraw_sale => if lot.ledger.waiting.is_empty() {
+      no_such_sale()
+    } else {
+      none
+    }
     :pay_out => payout_refusal(lot)
     :reassign(stage) => reassigning_refusal(lot, stage)
     :cancel => canceling_refusal(lot)

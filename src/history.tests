@@ -156,6 +156,8 @@ fn mark_everything(quarter: Quarter) {
   deal = Deal { buyer: text, weight: 580, price: 1000 }
   mediator.send(Server.sales.record(1, Seen.of(quarter.lot(1).snapshot), deal))
   mediator.send(Server.sales.correct(1, 1, Seen.of(quarter.lot(1).snapshot), deal))
+  mediator.send(Server.sales.withdraw(1, 1, Seen.of(quarter.lot(1).snapshot), text))
+  mediator.send(Server.sales.record(1, Seen.of(quarter.lot(1).snapshot), deal))
   mediator.send(Server.history.add_note(1, text))
 }
 

@@ -22,6 +22,9 @@ pub fn tells(event: Event, change: Change, families: store.Table<Text, Family>) 
     :sale_corrected(sale) => {
       told.ledger.correct(was.ledger.place_of(sale.number) else return false, sale.deal)
     }
+    :sale_withdrawn(number, reason) => {
+      told.ledger.withdraw(was.ledger.place_of(number) else return false, reason)
+    }
     :payout_released(number, price) => {
       if number != was.ledger.payouts.size + 1 { return false }
       if price != ledger.price_of(was.ledger.waiting) { return false }

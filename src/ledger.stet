@@ -82,6 +82,11 @@ pub fn Ledger.record(edit self, deal: Deal) -> Sale {
 
 pub fn Ledger.correct(edit self, place: Int, deal: Deal) { @waiting[place].deal = deal }
 
+pub fn Ledger.withdraw(edit self, place: Int, reason: Remark) {
+  @withdrawals.push(Withdrawal { sale: @waiting[place], reason })
+  @waiting = Sales(@waiting[..place] + @waiting[place + 1..])
+}
+
 // Pays out all the sales that are waiting.
 pub fn Ledger.release(edit self, division: Division) {
   @payouts.push(Payout { sales: @waiting, division })

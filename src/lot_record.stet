@@ -135,6 +135,7 @@ pub type Event =
   | settled(stage: Stage, settlement: Settlement)
   | sale_recorded(sale: Sale)
   | sale_corrected(sale: Sale)
+  | sale_withdrawn(number: Int, reason: Remark)
   | payout_released(number: Int, price: Pounds)
   | share_received(payout_number: Int, stage: Stage)
   | reassigned(stage: Stage, old_name: Text, new_name: Text)

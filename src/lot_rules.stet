@@ -47,7 +47,10 @@ pub fn Change.broken_rule(self, actor: Actor) -> Literal? {
   }
 
   if not @stays_closed() { return "a closed lot never changes" }
-  if not @keeps_what_is_owed() { return "a sold lot stays sold, and open until it's paid out" }
+  if not @keeps_what_is_owed() {
+    return "a sale waits on an open lot until it's paid out or withdrawn"
+  }
+
   if not @closes_when_nothing_is_left() { return "a payout closes a lot if it leaves no pellets" }
   if not @is_own_receipt(actor) { return "only its own family confirms a share" }
   if not @weighs_in_order() { return "a lot is weighed in order" }
@@ -199,7 +202,8 @@ fn Change.stays_closed(self) -> Bool {
 // Otherwise the pellet makers would hold money that the book says nobody is owed.
 fn Change.keeps_what_is_owed(self) -> Bool {
   (earlier, later) = (@was.ledger, @now.ledger)
-  if later.waiting.size < earlier.waiting.size and @released() is none { return false }
+  withdrawn = later.withdrawals.size - earlier.withdrawals.size
+  if later.waiting.size + withdrawn < earlier.waiting.size and @released() is none { return false }
   @now.outcome == @was.outcome
     or (later.waiting.is_empty() and later.payouts.is_empty() == (@now.outcome is :canceled(_)))
 }

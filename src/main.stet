@@ -42,7 +42,7 @@ claim never uses private_rows.read_as except [
 claim never uses access.read_lot except [
   history.add_note, history.lines, lot_lists.page, lot_lists.unfinished, lots.cancel, lots.one,
   lots.reassign, mediation.rule, mediation.settle, money.balances, money.debts, payouts.confirm,
-  payouts.release, report.over, sales.correct, sales.record, weighing.record,
+  payouts.release, report.over, sales.correct, sales.record, sales.withdraw, weighing.record,
 ]
 
 fn main() {

@@ -10,7 +10,7 @@ import ./main { play }
 import ./mediation { ruling_of, settling }
 import ./people { invited }
 import ./quarter { Quarter, race }
-import ./sales { correcting, fill_in_sale, sell, selling }
+import ./sales { correcting, fill_in_sale, sell, selling, withdrawing }
 import ./shares { three }
 
 with scenarios
@@ -372,8 +372,11 @@ test "a payout's prices are added up before they're divided, and are then final"
 
     // The second time round, another sale is waiting.
     for _ in 0..2 {
-      expect quarter.mediator.send(correcting(quarter, apart, 1, 1, 50)) fails e
-        and e.message == "Only a sale that's awaiting its payout can be changed."
+      for call in [correcting(quarter, apart, 1, 1, 50), withdrawing(quarter, apart, 2)] {
+        expect quarter.mediator.send(call) fails e
+          and e.message == "Only a sale that's awaiting its payout can be changed."
+      }
+
       expect quarter.mediator.send(Server.lots.cancel(apart, "Entered twice")) fails e
         and e.message.starts_with("This lot has sold, so it can't be canceled.")
       sell(quarter, apart, 1, 1)

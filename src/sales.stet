@@ -8,7 +8,7 @@ import ./actions { Action }
 import ./book
 import ./ledger { Deal, Sale, Snapshot }
 import ./losses
-import ./lot_record { Lot }
+import ./lot_record { Lot, Remark }
 import ./state { State }
 
 export mutation record(
@@ -46,6 +46,23 @@ export mutation correct(
   check_room(lot, deal.weight - earlier.weight, deal.price - earlier.price)
   lot.ledger.correct(place, deal)
   book.save(edit db, tx, number, lot, :sale_corrected(Sale { number: sale_number, deal }))
+}
+
+export mutation withdraw(
+  user: User,
+  edit db: State,
+  edit tx: Tx,
+  number: Int,
+  sale_number: Int,
+  seen: Seen<Snapshot>,
+  reason: Remark,
+) {
+  claim if succeeds { book.is_fair_edit(old db, db, user, tx, number) }
+  claim if succeeds { was_shown(old db, number, seen.value) }
+
+  var lot = lot_as_seen(db, user, number, :withdraw_sale, seen)
+  lot.ledger.withdraw(waiting_place(lot, sale_number), reason)
+  book.save(edit db, tx, number, lot, :sale_withdrawn(sale_number, reason))
 }
 
 // An old screen is told so first. "Nothing is left to sell" wouldn't tell someone that a relative

@@ -3,9 +3,10 @@ import test_tabs { BrowserTab, css }
 import server/scenarios { wait }
 import ../share/amounts { Price, Weight }
 import ./ledger { deal_of }
+import ./lots
 import ./main { play }
 import ./mediation { ruling_of }
-import ./payouts { normal_weights, releasing }
+import ./payouts { normal_weights, pay_out, releasing, sold_lot }
 import ./people { invited }
 import ./quarter { Quarter, race }
 
@@ -25,6 +26,11 @@ pub fn correcting(
 ) -> ExportCall<()> {
   seen = Seen.of(quarter.lot(number).snapshot)
   Server.sales.correct(number, sale_number, seen, deal_of(weight, price))
+}
+
+pub fn withdrawing(quarter: Quarter, number: Int, sale_number: Int) -> ExportCall<()> {
+  seen = Seen.of(quarter.lot(number).snapshot)
+  Server.sales.withdraw(number, sale_number, seen, "The buyer backed out")
 }
 
 pub fn sell(quarter: Quarter, number: Int, weight: Weight, price: Price) {
@@ -134,5 +140,60 @@ test "a sale is saved once, whatever the network does" with test_tabs {
     tab.click("Record the sale")
     wait(45s)
     expect tab.texts(css(".sales dd")) == ["300 kg", "500 kg"] and tab.value("Buyer") == ""
+  })
+}
+
+test "only the mediator withdraws a sale, which then counts toward nothing" with test_tabs {
+  play(() => {
+    quarter = Quarter()
+    number = sold_lot(quarter, normal_weights, 10_000)
+    canceling = Server.lots.cancel(number, "Entered twice")
+    expect quarter.mediator.send(canceling) fails e and e.message.starts_with("This lot has sold")
+    expect quarter.pellet_maker.send(withdrawing(quarter, number, 1)) fails e
+      and e.kind is :forbidden
+    expect not quarter.pellet_maker.open_tab("/lots/1").is_visible("Withdraw sale 1")
+
+    tab = quarter.mediator.open_tab("/lots/1")
+    tab.click("Withdraw sale 1")
+    tab.type("Reason", "The check bounced")
+    tab.click("Withdraw the sale")
+    expect tab.count(css("dialog[open], .payout, .sales td button")) == 0
+    expect tab.is_visible("Ready to sell") and tab.texts(css(".sales dd")) == ["0 kg", "800 kg"]
+    expect tab.texts(css(".fate")) == ["Withdrawn: The check bounced"]
+    expect tab.texts(css(".history p"))[..2] == [
+      "Withdrew sale 1. The check bounced",
+      "Sale 1: sold 800 kg to Nile Pipes for EGP 10,000.00",
+    ]
+    tab.visit("/money")
+    expect tab.texts(css(".stats dd")) == ["EGP 0.00", "EGP 0.00", "EGP 0.00"]
+
+    sell(quarter, number, 800, 9000)
+    expect quarter.lot(number).sales.map(it => it.number) == [1, 2]
+    for call in [withdrawing(quarter, number, 1), correcting(quarter, number, 1, 1, 1)] {
+      expect quarter.mediator.send(call) fails e
+        and e.message == "Only a sale that's awaiting its payout can be changed."
+    }
+
+    quarter.mediator.send(withdrawing(quarter, number, 2))
+    quarter.mediator.send(canceling)
+    expect quarter.lot(number).status is :canceled
+  })
+}
+
+test "a lot has up to 100 sales, counting those paid out but not those withdrawn" {
+  play(() => {
+    quarter = Quarter()
+    number = quarter.weighed_lot(normal_weights)
+    for count in 1..=100 {
+      sell(quarter, number, 1, 30)
+      if count == 60 { pay_out(quarter, number) }
+    }
+
+    expect sell(quarter, number, 1, 30) fails e
+      and e.message == "A lot can't have more than 100 sales."
+    quarter.mediator.send(withdrawing(quarter, number, 70))
+    sell(quarter, number, 1, 30)
+    lot = quarter.lot(number)
+    expect lot.sales.last()?.number == 101 and lot.left == 700 and lot.due?.price == 1200
   })
 }

@@ -43,6 +43,7 @@ pub type Request =
   | settle(stage: Stage, seen: Seen<LossView>, deduction: Amount, reason: Remark)
   | sell(seen: Seen<Snapshot>, deal: Deal)
   | correct(sale_number: Int, seen: Seen<Snapshot>, deal: Deal)
+  | withdraw(sale_number: Int, seen: Seen<Snapshot>, reason: Remark)
   | release(seen: Seen<Due?>)
   | confirm(payout_number: Int, stage: Stage)
   | reassign(stage: Stage, seen: Seen<Text>, family_id: Text)
@@ -73,6 +74,8 @@ fn send(user: User, edit db: State, edit tx: Tx, number: Int, request: Request) 
     :sell(seen, deal) => sales.record(user, edit db, edit tx, number, seen, deal)
     :correct(sale_number, seen, deal) =>
       sales.correct(user, edit db, edit tx, number, sale_number, seen, deal)
+    :withdraw(sale_number, seen, reason) =>
+      sales.withdraw(user, edit db, edit tx, number, sale_number, seen, reason)
     :release(seen) => payouts.release(user, edit db, edit tx, number, seen)
     :confirm(payout_number, stage) =>
       payouts.confirm(user, edit db, edit tx, number, payout_number, stage)

@@ -84,6 +84,10 @@ fn true_event(was: Lot, now: Lot) -> Event {
     }
   }
 
+  if now.ledger.withdrawals.get(was.ledger.withdrawals.size) is some(it) {
+    return :sale_withdrawn(it.sale.number, it.reason)
+  }
+
   for sale in now.ledger.waiting {
     if sale.number > was.ledger.last_sale_number { return :sale_recorded(sale) }
     if not was.ledger.waiting.has(sale) { return :sale_corrected(sale) }
@@ -254,6 +258,13 @@ test "only the seller or a mediator records a sale" {
   expect broken_by("washing", lot, it => { it.ledger.waiting = [] }) == rule
 }
 
+test "only a mediator withdraws a sale" {
+  lot = sold([1000, 900, 900, 830, 830, 800])
+  expect broken_by("mediator", lot, it => it.ledger.withdraw(0, "Returned")) is none
+  expect broken_by("pelleting", lot, it => it.ledger.withdraw(0, "Returned"))
+    == "only a mediator decides"
+}
+
 test "a lot's sales weigh no more than its pellets" {
   (lot, rule) =
     (sold([1000, 900, 900, 830, 830, 800]), "a lot's sales weigh no more than its pellets")
@@ -390,12 +401,13 @@ test "a closed lot never changes" {
   expect broken_by("mediator", paid_lot(), it => { it.description = "Crates" }) == rule
 }
 
-test "a sold lot stays sold, and open until it's paid out" {
+test "a sale waits on an open lot until it's paid out or withdrawn" {
   lot = sold([1000, 900, 900, 830, 830, 800])
-  rule = "a sold lot stays sold, and open until it's paid out"
+  rule = "a sale waits on an open lot until it's paid out or withdrawn"
   closed = each(Outcome.canceled("Entered twice"), :paid)
   expect broken_by("mediator", lot, it => { it.outcome = closed }) == rule
   expect broken_by(each("mediator", "pelleting"), lot, it => { it.ledger.waiting = [] }) == rule
+  expect broken_by("mediator", partly_sold(), it => { it.outcome = :canceled("Burned") }) == rule
 
   // An earlier release could cancel a sold lot, and its families may still write about it.
   canceled = Lot { ..lot, outcome: :canceled("Entered twice") }
@@ -528,6 +540,7 @@ test "a line can't tell of something that didn't happen" {
     :sale_recorded(Sale { number: 1, deal: deal_of(1, 100) }),
     :sale_corrected(Sale { number: 1, deal: deal_of(1, 100) }),
     :sold(WholeSale { price: 100, buyer: "Nile Pipes" }),
+    :sale_withdrawn(1, "Returned"),
     :payout_released(1, 0),
     :share_received(1, :sorting),
     :paid_out,

@@ -62,6 +62,7 @@
   "site/src/history_list.Say.sealed: {checkpoint}: weighed, and hidden for now": "{checkpoint}: سُجّل الوزن، وهو مخفي الآن",
   "site/src/history_list.Say.sold: Sold to {buyer} for {price}": "بيعت إلى {buyer} بسعر {price}",
   "site/src/history_list.Say.weighed: {checkpoint}: weighed {weight}": "{checkpoint}: الوزن {weight}",
+  "site/src/history_list.Say.withdrawn: Withdrew sale {number}. {reason}": "سُحبت البيعة {number, number}. {reason}",
   "site/src/losses_screen.Say.finished: {count, plural, one {# finished lot} other {# finished lots together}}": "{count, plural, zero {لا شحنات مكتملة} one {شحنة مكتملة واحدة} two {مجموع شحنتين مكتملتين} few {مجموع # شحنات مكتملة} many {مجموع # شحنة مكتملة} other {مجموع # شحنة مكتملة}}",
   "site/src/lot_menu.Say.replace: Replace {family}": "استبدال {family}",
   "site/src/parts.Say.account_number: #{number}": "رقم {number, number}",
@@ -76,6 +77,8 @@
   "site/src/questions.Say.weighed: {family} weighed {weight}": "وزن {family} هو {weight}",
   "site/src/sale_forms.Say.correct: Correct sale {number}": "تصحيح البيعة {number, number}",
   "site/src/sale_forms.Say.recorded: Recorded a sale of {weight}": "تم تسجيل بيع {weight}",
+  "site/src/sale_forms.Say.withdraw: Withdraw sale {number}": "سحب البيعة {number, number}",
+  "site/src/sale_forms.Say.withdraw_this: Withdraw": "سحب",
   "site/src/sale_table.Say.paid: In payout {number}": "صُرفت في الدفعة {number, number}",
   "site/src/sale_table.Say.withdrawn: Withdrawn: {reason}": "سُحبت: {reason}",
   "site/src/share_list.Say.covered: {count, plural, one {Sale} other {Sales}} {numbers}": "{count, plural, zero {البيعات} one {البيعة} two {البيعتان} few {البيعات} many {البيعات} other {البيعات}} {numbers}",
@@ -183,6 +186,7 @@
   "text: Invite someone": "دعوة شخص",
   "text: Invited": "مدعو",
   "text: It stays in the book, but can never be paid out.": "ستبقى في الدفتر، ولن يمكن صرف ثمنها أبدًا.",
+  "text: It stays in the book, but counts toward nothing.": "ستبقى في الدفتر، لكنها لن تُحسب في أي شيء.",
   "text: It will keep trying.": "ستستمر المحاولة.",
   "text: Join": "انضمام",
   "text: Keep it": "إبقاء الشحنة",
@@ -397,6 +401,7 @@
   "text: With the sorters": "في الفرز",
   "text: With the washers": "في الغسيل",
   "text: Withdraw the invitation": "سحب الدعوة",
+  "text: Withdraw the sale": "اسحب البيعة",
   "text: Write something, up to 500 characters.": "اكتب نصًا لا يزيد على 500 حرف.",
   "text: Yes, all of it": "نعم، كاملًا",
   "text: Yes, cancel it": "نعم، ألغِها",

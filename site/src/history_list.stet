@@ -53,6 +53,7 @@ fn sentence(event: Event) -> Text {
       say(:sale(number, kilos(deal.weight), unmarked(deal.buyer), pounds(deal.price)))
     :sale_corrected(Sale { number, deal }) =>
       say(:corrected(number, kilos(deal.weight), unmarked(deal.buyer), pounds(deal.price)))
+    :sale_withdrawn(number, reason) => say(:withdrawn(number, reason))
     :payout_released(number, price) => say(:released(number, pounds(price)))
     :share_received(number, stage) => say(:received_of(stage_name(stage), number))
     :reassigned(stage, was, now) => say(:reassigned(stage_name(stage), unmarked(was), now))
@@ -72,6 +73,7 @@ table Say                                       | text: Literal? {
   deducted(stage: Text, amount: Text, reason: Text) | `{stage}: set a deduction of {amount}. {reason}`
   sale(number: Int, weight: Text, buyer: Text, price: Text) | `Sale {number}: sold {weight} to {buyer} for {price}`
   corrected(number: Int, weight: Text, buyer: Text, price: Text) | `Corrected sale {number}: {weight} to {buyer} for {price}`
+  withdrawn(number: Int, reason: Text)          | `Withdrew sale {number}. {reason}`
   released(number: Int, price: Text)            | `Released payout {number}, of {price}`
   received_of(stage: Text, number: Int)         | `{stage}: received the share of payout {number}`
   sold(buyer: Text, price: Text)                | `Sold to {buyer} for {price}`

@@ -1,4 +1,4 @@
-// Where the pellet makers or the mediator record a sale, and correct one.
+// Where the pellet makers or the mediator record or correct a sale, and the mediator withdraws one.
 import calls
 import messages { translate }
 import widgets/toasts
@@ -6,9 +6,9 @@ import ../../share/amounts { Kilos }
 import ../../src/ledger { Deal }
 import ../../src/lot_view { LotView, SaleView }
 import ../../src/sales
-import ./figures { kilos }
+import ./figures { kilos, pounds }
 import ./layout { Field }
-import ./parts { FormButtons, FormDialog, NumberField }
+import ./parts { FormButtons, FormDialog, NumberField, ReasonField }
 
 pub view NewSaleCard(lot: LotView) {
   live decision = calls.deciding_on(lot.snapshot)
@@ -63,6 +63,34 @@ view CorrectionForm(lot: LotView, sale: SaleView, on.close) {
   </form>
 }
 
+pub view WithdrawSaleButton(lot: LotView, sale: SaleView) {
+  live title = say(:withdraw(sale.number))
+  var is_open = false
+
+  <button class="link" aria-label={@title} on.click={@is_open = true}>{say(:withdraw_this)}</button>
+  if @is_open {
+    <FormDialog title={@title} on.close={@is_open = false}>
+      <WithdrawalForm lot={lot} sale={sale} on.close={@is_open = false}/>
+    </FormDialog>
+  }
+}
+
+// A sale that has been withdrawn has no button, so this closes by itself.
+view WithdrawalForm(lot: LotView, sale: SaleView, on.close) {
+  live decision = calls.deciding_on(lot.snapshot)
+
+  <form on.submit={await Server.sales.withdraw(lot.number, sale.number, @decision.seen, form)}>
+    <dl class="facts">
+      <div><dt>{translate("Buyer")}</dt><dd>{sale.buyer}</dd></div>
+      <div><dt>{translate("Weight")}</dt><dd>{kilos(sale.weight)}</dd></div>
+      <div><dt>{translate("Price")}</dt><dd>{pounds(sale.price)}</dd></div>
+    </dl>
+    <p>{translate("It stays in the book, but counts toward nothing.")}</p>
+    <ReasonField/>
+    <FormButtons label={translate("Withdraw the sale")} on.cancel={on.close()}/>
+  </form>
+}
+
 view DealFields(weight: Kilos, saved: SaleView?) {
   <Field label={translate("Buyer")} name="buyer" value={saved?.buyer} required/>
   <NumberField label={translate("Weight sold (kg)")} name="weight" value={weight}/>
@@ -72,6 +100,8 @@ view DealFields(weight: Kilos, saved: SaleView?) {
 table Say                | text: Literal? {
   recorded(weight: Text) | `Recorded a sale of {weight}`
   correct(number: Int)   | `Correct sale {number}`
+  withdraw(number: Int)  | `Withdraw sale {number}`
+  withdraw_this          | `Withdraw`
 }
 
 Say is translated

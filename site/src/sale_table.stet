@@ -3,7 +3,7 @@ import messages { translate }
 import extra/data_table
 import ../../src/lot_view { Fate, LotView }
 import ./figures { kilos, pounds, sale_title }
-import ./sale_forms { CorrectSaleButton }
+import ./sale_forms { CorrectSaleButton, WithdrawSaleButton }
 import ./words { unmarked }
 
 pub view SaleTable(lot: LotView) {
@@ -44,6 +44,9 @@ pub view SaleTable(lot: LotView) {
             <span class="fate">{fate_text(sale.fate)}</span>
             if sale.fate is :waiting and lot.allowed.has(:correct_sale) {
               <CorrectSaleButton lot={lot} sale={sale}/>
+            }
+            if sale.fate is :waiting and lot.allowed.has(:withdraw_sale) {
+              <WithdrawSaleButton lot={lot} sale={sale}/>
             }
           </div>
         }
