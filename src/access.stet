@@ -121,7 +121,7 @@ fn actor_refusal(actor: Actor, saved: Lot, action: Action) -> CallError? {
     :sell | :correct_sale if actor is :mediator or works_on(actor, saved, :pelleting) => none
     :sell | :correct_sale =>
       calls.forbidden("Only the pellet makers or a mediator can record the sale.")
-    :rule(_) | :settle(_) | :withdraw_sale | :pay_out | :reassign(_) | :cancel =>
+    :rule(_) | :settle(_) | :withdraw_sale | :pay_out | :write_off | :reassign(_) | :cancel =>
       unless_mediator(actor)
   }
 }

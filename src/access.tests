@@ -16,7 +16,7 @@ import ./payouts { normal_weights, releasing, sold_lot }
 import ./people { id_of, invited }
 import ./quarter { Quarter, new_family, recording }
 import ./roles { Role }
-import ./sales { correcting, sell, selling, withdrawing }
+import ./sales { correcting, sell, selling, withdrawing, writing_off }
 import ./terms
 
 // This fails if a user can see or change what's another's, or use what's only for mediators. It
@@ -160,14 +160,15 @@ fn set_up_users(name: Str) -> Customer {
     staff_only: [
       "/_calls/people/*", "/_calls/families/add", "/_calls/families/rename", "/_calls/terms/set",
       "/_calls/mediation/*", "/_calls/payouts/release", "/_calls/lots/reassign",
-      "/_calls/lots/cancel", "/_calls/sales/withdraw",
+      "/_calls/lots/cancel", "/_calls/sales/withdraw", "/_calls/sales/write_off",
     ],
     refused: [(signed_out, "/_calls/account/me"), (clerk, only_for_admins)],
     leavers: [(leaver, admin.new_call(Server.people.set_disabled(leaver_id, true)))],
   }
 }
 
-// Returns a member of each family, once they have a lot paid out, one canceled and one under way.
+// Returns a member of each family, once they have a lot paid out, one written off, one canceled and
+// one under way.
 fn three_families(name: Str, admin: TestClient) -> List<TestClient> {
   quarter = Quarter(suffix: "-{name}")
   newcomer = id_of(admin, "old-{name}")
@@ -185,6 +186,9 @@ fn three_families(name: Str, admin: TestClient) -> List<TestClient> {
   partly_sold = quarter.weighed_lot(normal_weights)
   sell(quarter, partly_sold, 100, 1000)
   admin.send(withdrawing(quarter, partly_sold, 1))
+  sell(quarter, partly_sold, 100, 1000)
+  admin.send(releasing(quarter, partly_sold))
+  admin.send(writing_off(quarter, partly_sold))
   admin.send(ruling_of(troubled, :to_washers, 700))
   admin.send(settling(quarter, troubled, :sorting))
   admin.send(Server.lots.cancel(troubled, "It was entered twice"))

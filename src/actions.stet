@@ -15,11 +15,12 @@ pub type Action =
   | withdraw_sale
   | pay_out
   | confirm(Stage)
+  | write_off
   | reassign(Stage)
   | cancel
 
 pub fn all() -> List<Action> {
-  var listed: List<Action> = [:sell, :correct_sale, :withdraw_sale, :pay_out, :cancel]
+  var listed: List<Action> = [:sell, :correct_sale, :withdraw_sale, :pay_out, :write_off, :cancel]
   for reading in Reading.all { listed.push(:weigh(reading)) }
   for checkpoint in Checkpoint.all { listed.push(:rule(checkpoint)) }
   for stage in Stage.all {
@@ -39,7 +40,8 @@ pub fn refusal(lot: Lot, action: Action) -> CallError? {
 
   match action {
     :confirm(stage) => receipt_refusal(lot, stage)
-    _ if lot.outcome is :paid => calls.invalid("This lot has been paid out, so it can't change.")
+    _ if lot.outcome is :paid | :written_off(_) =>
+      calls.invalid("This lot has been paid out, so it can't change.")
     _ if lot.outcome is :canceled(_) => calls.invalid("This lot has been canceled.")
     :weigh(_) | :rule(_) | :settle(_) if not lot.ledger.payouts.is_empty() => calls.invalid(
       "This lot has had a payout, so its weights and the mediator's decisions are final."
@@ -54,6 +56,7 @@ pub fn refusal(lot: Lot, action: Action) -> CallError? {
       none
     }
     :pay_out => payout_refusal(lot)
+    :write_off => write_off_refusal(lot)
     :reassign(stage) => reassigning_refusal(lot, stage)
     :cancel => canceling_refusal(lot)
   }
@@ -126,6 +129,11 @@ fn receipt_refusal(lot: Lot, stage: Stage) -> CallError? {
 }
 
 pub fn nothing_owed() -> CallError { calls.invalid("Your family already has its share.") }
+
+fn write_off_refusal(lot: Lot) -> CallError? {
+  if lot.ledger.waiting.is_empty() and not lot.ledger.payouts.is_empty() { return none }
+  calls.invalid("The rest can only be written off after a payout, with no sale waiting.")
+}
 
 fn reassigning_refusal(lot: Lot, stage: Stage) -> CallError? {
   has_begun = Reading.all.any(it => it.stage == stage and lot.weights.at(it) is not none)

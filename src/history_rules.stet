@@ -35,6 +35,10 @@ pub fn tells(event: Event, change: Change, families: store.Table<Text, Family>) 
       if was.ledger.payout(payout_number)?.is_owed(stage) != true { return false }
       told.ledger.confirm(payout_number, stage)
     }
+    :written_off(rest) => {
+      if was.outcome is not :open { return false }
+      told.outcome = :written_off(rest)
+    }
     :reassigned(stage, old_name, new_name) => {
       if families.get(was.families.at(stage))?.name != old_name { return false }
       if families.get(now.families.at(stage))?.name != new_name { return false }

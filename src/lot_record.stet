@@ -83,8 +83,11 @@ pub data Settlement { loss: Loss, deduction: Amount, reason: Remark }
 // A sale of all of a lot's pellets, as an earlier release saved it.
 pub data WholeSale { price: Price, buyer: Label }
 
+// The pellets that never sold. They're no part of any stage's loss.
+pub data WriteOff { weight: Weight, reason: Remark }
+
 // A lot is `paid` once a payout has left no pellets.
-pub type Outcome = open | paid | canceled(reason: Remark)
+pub type Outcome = open | paid | written_off(WriteOff) | canceled(reason: Remark)
 
 pub data Lot {
   plastic: Plastic,
@@ -138,6 +141,7 @@ pub type Event =
   | sale_withdrawn(number: Int, reason: Remark)
   | payout_released(number: Int, price: Pounds)
   | share_received(payout_number: Int, stage: Stage)
+  | written_off(WriteOff)
   | reassigned(stage: Stage, old_name: Text, new_name: Text)
   | canceled(reason: Remark)
   | noted(text: Remark)

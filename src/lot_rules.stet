@@ -52,6 +52,7 @@ pub fn Change.broken_rule(self, actor: Actor) -> Literal? {
   }
 
   if not @closes_when_nothing_is_left() { return "a payout closes a lot if it leaves no pellets" }
+  if not @writes_off_all_the_rest() { return "a write-off is of all the pellets that are left" }
   if not @is_own_receipt(actor) { return "only its own family confirms a share" }
   if not @weighs_in_order() { return "a lot is weighed in order" }
   if @was.terms != @now.terms { return "a lot keeps its terms" }
@@ -211,6 +212,11 @@ fn Change.keeps_what_is_owed(self) -> Bool {
 fn Change.closes_when_nothing_is_left(self) -> Bool {
   is_last_payout = @released() is not none and losses.pellets_left(@now) == 0
   @was.outcome is not :open or (@now.outcome is :paid) == is_last_payout
+}
+
+fn Change.writes_off_all_the_rest(self) -> Bool {
+  :written_off(rest) = @now.outcome else return true
+  @was.outcome == @now.outcome or rest.weight == losses.pellets_left(@now)
 }
 
 fn Change.is_own_receipt(self, actor: Actor) -> Bool {

@@ -9,7 +9,7 @@ import ./actions { Action }
 import ./families
 import ./ledger { Division, Ledger, Sale, Snapshot }
 import ./losses { Verdict }
-import ./lot_record { Loss, Lot, Plastic, Remark, Ruling, Settlement }
+import ./lot_record { Loss, Lot, Plastic, Remark, Ruling, Settlement, WriteOff }
 import ./shares
 import ./state { Actor, State }
 
@@ -38,6 +38,7 @@ pub data LotView {
   snapshot: Snapshot,
   sold: Kilos,
   left: Kilos,
+  write_off: WriteOff?,
   due: Due?,
   payouts: List<PayoutView>,
   allowed: List<Action>,
@@ -113,7 +114,8 @@ pub fn of(db: State, actor: Actor, own_readings: [Reading], number: Int, lot: Lo
     sales: of_sales(lot.ledger),
     snapshot: lot.ledger.snapshot(),
     sold: lot.ledger.weight_sold(),
-    left: losses.pellets_left(lot),
+    left: if lot.outcome is :written_off(_) { 0 } else { losses.pellets_left(lot) },
+    write_off: if lot.outcome is :written_off(rest) { rest } else { none },
     due: due(lot),
     payouts: of_payouts(lot.ledger),
     allowed: actions.all()
@@ -125,7 +127,7 @@ pub fn of(db: State, actor: Actor, own_readings: [Reading], number: Int, lot: Lo
 }
 
 pub fn status(lot: Lot) -> Status {
-  if lot.outcome is :paid { return :paid }
+  if lot.outcome is :paid | :written_off(_) { return :paid }
   if lot.outcome is :canceled(_) { return :canceled }
   if losses.is_held(lot) { return :held }
   match lot.next_checkpoint() {

@@ -40,9 +40,25 @@ claim never uses private_rows.read_as except [
 // An export that reads a lot needs a case in secrecy.stet or secrecy_refusals.stet before it's
 // listed.
 claim never uses access.read_lot except [
-  history.add_note, history.lines, lot_lists.page, lot_lists.unfinished, lots.cancel, lots.one,
-  lots.reassign, mediation.rule, mediation.settle, money.balances, money.debts, payouts.confirm,
-  payouts.release, report.over, sales.correct, sales.record, sales.withdraw, weighing.record,
+  history.add_note,
+  history.lines,
+  lot_lists.page,
+  lot_lists.unfinished,
+  lots.cancel,
+  lots.one,
+  lots.reassign,
+  mediation.rule,
+  mediation.settle,
+  money.balances,
+  money.debts,
+  payouts.confirm,
+  payouts.release,
+  report.over,
+  sales.correct,
+  sales.record,
+  sales.withdraw,
+  sales.write_off,
+  weighing.record,
 ]
 
 fn main() {

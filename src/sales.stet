@@ -1,14 +1,14 @@
-// The pellets go to several buyers, a part at a time.
+// The pellets go to several buyers, a part at a time, and some may never sell.
 import calls { Seen }
 import server/backend { Tx, User }
-import ../share/amounts { Kilos, Pounds }
+import ../share/amounts { Kilos, Pounds, Weight }
 import ../share/sale_limits { max_takings }
 import ./access
 import ./actions { Action }
 import ./book
 import ./ledger { Deal, Sale, Snapshot }
 import ./losses
-import ./lot_record { Lot, Remark }
+import ./lot_record { Lot, Remark, WriteOff }
 import ./state { State }
 
 export mutation record(
@@ -63,6 +63,25 @@ export mutation withdraw(
   var lot = lot_as_seen(db, user, number, :withdraw_sale, seen)
   lot.ledger.withdraw(waiting_place(lot, sale_number), reason)
   book.save(edit db, tx, number, lot, :sale_withdrawn(sale_number, reason))
+}
+
+// Closes the lot. No later payout can then take what remains of a deduction.
+export mutation write_off(
+  user: User,
+  edit db: State,
+  edit tx: Tx,
+  number: Int,
+  seen: Seen<Snapshot>,
+  reason: Remark,
+) {
+  claim if succeeds { book.is_fair_edit(old db, db, user, tx, number) }
+  claim if succeeds { was_shown(old db, number, seen.value) }
+
+  var lot = lot_as_seen(db, user, number, :write_off, seen)
+  weight =
+    Weight.of(losses.pellets_left(lot)) else panic("a payout that leaves none closes its lot")
+  lot.outcome = :written_off(WriteOff { weight, reason })
+  book.save(edit db, tx, number, lot, :written_off(WriteOff { weight, reason }))
 }
 
 // An old screen is told so first. "Nothing is left to sell" wouldn't tell someone that a relative

@@ -5,10 +5,11 @@ import ../share/amounts { Price, Weight }
 import ./ledger { deal_of }
 import ./lots
 import ./main { play }
-import ./mediation { ruling_of }
-import ./payouts { normal_weights, pay_out, releasing, sold_lot }
+import ./mediation { ruling_of, settling }
+import ./payouts { normal_weights, paid_shares, pay_out, releasing, sold_lot }
 import ./people { invited }
 import ./quarter { Quarter, race }
+import ./shares { three }
 
 with scenarios
 
@@ -31,6 +32,10 @@ pub fn correcting(
 pub fn withdrawing(quarter: Quarter, number: Int, sale_number: Int) -> ExportCall<()> {
   seen = Seen.of(quarter.lot(number).snapshot)
   Server.sales.withdraw(number, sale_number, seen, "The buyer backed out")
+}
+
+pub fn writing_off(quarter: Quarter, number: Int) -> ExportCall<()> {
+  Server.sales.write_off(number, Seen.of(quarter.lot(number).snapshot), "Nobody wants it")
 }
 
 pub fn sell(quarter: Quarter, number: Int, weight: Weight, price: Price) {
@@ -195,5 +200,61 @@ test "a lot has up to 100 sales, counting those paid out but not those withdrawn
     sell(quarter, number, 1, 30)
     lot = quarter.lot(number)
     expect lot.sales.last()?.number == 101 and lot.left == 700 and lot.due?.price == 1200
+  })
+}
+
+test "after a payout the mediator writes off the rest, which closes the lot" with test_tabs {
+  play(() => {
+    quarter = Quarter()
+    number = quarter.weighed_lot(normal_weights)
+    too_soon = "The rest can only be written off after a payout, with no sale waiting."
+    expect quarter.mediator.send(writing_off(quarter, number)) fails e and e.message == too_soon
+    sell(quarter, number, 795, 10_000)
+    expect quarter.mediator.send(writing_off(quarter, number)) fails e and e.message == too_soon
+    pay_out(quarter, number)
+    expect paid_shares(quarter, number) == [three(4000, 2500, 3500)]
+    sell(quarter, number, 1, 10)
+    expect quarter.mediator.send(writing_off(quarter, number)) fails e and e.message == too_soon
+    quarter.mediator.send(withdrawing(quarter, number, 2))
+    expect quarter.pellet_maker.send(writing_off(quarter, number)) fails e and e.kind is :forbidden
+
+    tab = quarter.mediator.open_tab("/lots/1")
+    tab.click("Write off the rest")
+    expect tab.texts(css("dialog[open] p"))
+      == ["This closes the lot, so the 5 kg that's left can never be sold."]
+    tab.type("Reason", "It's only dust")
+    tab.click("Yes, write it off")
+    expect tab.is_visible("Paid out") and tab.texts(css(".sales dd")) == ["795 kg", "0 kg", "5 kg"]
+    expect tab.is_visible("The mediator wrote off the rest: It's only dust")
+    expect tab.texts(css(".history p"))[0] == "Wrote off the last 5 kg. It's only dust"
+    for call in [selling(quarter, number, 5, 50), writing_off(quarter, number)] {
+      expect quarter.mediator.send(call) fails e
+        and e.message == "This lot has been paid out, so it can't change."
+    }
+
+    quarter.sorter.send(Server.payouts.confirm(number, 1, :sorting))
+    expect tab.texts(css(".stage-pelleting .loss")) == ["Lost 30 kg (3.6%)"]
+    tab.visit("/losses")
+    expect tab.texts(css(".step strong"))[3..] == ["Lost 30 kg (3.6%)", "800 kg"]
+    expect tab.texts(css(".strip p"))[2] == "Fawzy Lost 30 kg (3.6%)"
+  })
+}
+
+test "a write-off drops what remains of a deduction, and says so first" with test_tabs {
+  play(() => {
+    quarter = Quarter()
+    number = quarter.weighed_lot([1000, 900, 900, 700, 700, 680])
+    quarter.mediator.send(settling(quarter, number, :washing, 1500))
+    sell(quarter, number, 200, 4000)
+    pay_out(quarter, number)
+    tab = quarter.mediator.open_tab("/lots/1")
+    tab.click("Write off the rest")
+    expect tab.is_visible("The EGP 500.00 that remains to be deducted from Girgis is dropped.")
+    tab.type("Reason", "It got wet")
+    tab.click("Yes, write it off")
+    expect tab.texts(css(".decision p")) == [
+      "The mediator deducted EGP 1,000.00, the whole share, in place of EGP 1,500.00: I saw the sacks",
+    ]
+    expect quarter.lot(number).stages[1].to_deduct == 0
   })
 }

@@ -44,6 +44,7 @@ pub type Request =
   | sell(seen: Seen<Snapshot>, deal: Deal)
   | correct(sale_number: Int, seen: Seen<Snapshot>, deal: Deal)
   | withdraw(sale_number: Int, seen: Seen<Snapshot>, reason: Remark)
+  | write_off(seen: Seen<Snapshot>, reason: Remark)
   | release(seen: Seen<Due?>)
   | confirm(payout_number: Int, stage: Stage)
   | reassign(stage: Stage, seen: Seen<Text>, family_id: Text)
@@ -76,6 +77,7 @@ fn send(user: User, edit db: State, edit tx: Tx, number: Int, request: Request) 
       sales.correct(user, edit db, edit tx, number, sale_number, seen, deal)
     :withdraw(sale_number, seen, reason) =>
       sales.withdraw(user, edit db, edit tx, number, sale_number, seen, reason)
+    :write_off(seen, reason) => sales.write_off(user, edit db, edit tx, number, seen, reason)
     :release(seen) => payouts.release(user, edit db, edit tx, number, seen)
     :confirm(payout_number, stage) =>
       payouts.confirm(user, edit db, edit tx, number, payout_number, stage)

@@ -7,7 +7,7 @@ import ./account
 import ./book
 import ./ledger { Division, Sale, deal_of, plainly }
 import ./losses { lot_with }
-import ./lot_record { Event, Loss, Outcome, Ruling, Settlement, WholeSale }
+import ./lot_record { Event, Loss, Outcome, Ruling, Settlement, WholeSale, WriteOff }
 import ./shares { three }
 
 const first_edition = Edition {
@@ -95,6 +95,7 @@ fn true_event(was: Lot, now: Lot) -> Event {
 
   match now.outcome {
     :canceled(reason) => :canceled(reason)
+    :written_off(rest) => :written_off(rest)
     :open | :paid => :noted("Nothing has happened")
   }
 }
@@ -424,6 +425,22 @@ test "a payout closes a lot if it leaves no pellets, and only then" {
   expect broken_by("mediator", partly_sold(), it => { it.outcome = :paid }) == rule
 }
 
+fn writing_off(weight: Weight) -> Outcome { :written_off(WriteOff { weight, reason: "Dust" }) }
+
+test "a write-off is the mediator's, of all the pellets that are left once every sale is paid" {
+  var lot = partly_sold()
+  expect broken_by("mediator", lot, it => { it.outcome = writing_off(340) }) is none
+  expect broken_by("pelleting", lot, it => { it.outcome = writing_off(340) })
+    == "only a mediator decides"
+  expect broken_by("mediator", lot, it => { it.outcome = writing_off(339.9) })
+    == "a write-off is of all the pellets that are left"
+
+  _ = lot.ledger.record(deal_of(40, 100))
+  unsold = lot_with([1000, 900, 900, 320, 320, 300])
+  expect broken_by("mediator", each(lot, unsold), it => { it.outcome = writing_off(300) })
+    == "a sale waits on an open lot until it's paid out or withdrawn"
+}
+
 test "only its own family confirms a share" {
   other = each("pelleting", "mediator")
   expect broken_by("washing", paid_lot(), it => {
@@ -543,6 +560,7 @@ test "a line can't tell of something that didn't happen" {
     :sale_withdrawn(1, "Returned"),
     :payout_released(1, 0),
     :share_received(1, :sorting),
+    :written_off(WriteOff { weight: 1, reason: "Dust" }),
     :paid_out,
     :received(:sorting),
     :reassigned(:pelleting, "pelleting", "cousins"),

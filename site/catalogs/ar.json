@@ -63,6 +63,7 @@
   "site/src/history_list.Say.sold: Sold to {buyer} for {price}": "بيعت إلى {buyer} بسعر {price}",
   "site/src/history_list.Say.weighed: {checkpoint}: weighed {weight}": "{checkpoint}: الوزن {weight}",
   "site/src/history_list.Say.withdrawn: Withdrew sale {number}. {reason}": "سُحبت البيعة {number, number}. {reason}",
+  "site/src/history_list.Say.written_off: Wrote off the last {weight}. {reason}": "شُطب المتبقي، ووزنه {weight}. {reason}",
   "site/src/losses_screen.Say.finished: {count, plural, one {# finished lot} other {# finished lots together}}": "{count, plural, zero {لا شحنات مكتملة} one {شحنة مكتملة واحدة} two {مجموع شحنتين مكتملتين} few {مجموع # شحنات مكتملة} many {مجموع # شحنة مكتملة} other {مجموع # شحنة مكتملة}}",
   "site/src/lot_menu.Say.replace: Replace {family}": "استبدال {family}",
   "site/src/parts.Say.account_number: #{number}": "رقم {number, number}",
@@ -75,12 +76,15 @@
   "site/src/questions.Say.dispute: {weights}. That's more than {tolerance} apart.": "{weights}. الفرق أكبر من {tolerance}.",
   "site/src/questions.Say.unusual: {loss}, where a loss of {range} is normal.": "{loss}، والفاقد المعتاد {range}.",
   "site/src/questions.Say.weighed: {family} weighed {weight}": "وزن {family} هو {weight}",
+  "site/src/sale_forms.Say.closing: This closes the lot, so the {weight} that's left can never be sold.": "ستُغلق الشحنة بذلك، ولن يمكن أبدًا بيع المتبقي منها، ووزنه {weight}.",
   "site/src/sale_forms.Say.correct: Correct sale {number}": "تصحيح البيعة {number, number}",
+  "site/src/sale_forms.Say.dropping: The {amount} that remains to be deducted from {family} is dropped.": "يسقط الباقي من الخصم، وقدره {amount}، عن {family}.",
   "site/src/sale_forms.Say.recorded: Recorded a sale of {weight}": "تم تسجيل بيع {weight}",
   "site/src/sale_forms.Say.withdraw: Withdraw sale {number}": "سحب البيعة {number, number}",
   "site/src/sale_forms.Say.withdraw_this: Withdraw": "سحب",
   "site/src/sale_table.Say.paid: In payout {number}": "صُرفت في الدفعة {number, number}",
   "site/src/sale_table.Say.withdrawn: Withdrawn: {reason}": "سُحبت: {reason}",
+  "site/src/sale_table.Say.written_off: The mediator wrote off the rest: {reason}": "شطب الوسيط المتبقي: {reason}",
   "site/src/share_list.Say.covered: {count, plural, one {Sale} other {Sales}} {numbers}": "{count, plural, zero {البيعات} one {البيعة} two {البيعتان} few {البيعات} many {البيعات} other {البيعات}} {numbers}",
   "site/src/share_list.Say.less: {portion}, less {amount}": "{portion}، ناقص {amount}",
   "site/src/share_list.Say.plus: {portion}, plus {amount}": "{portion}، زائد {amount}",
@@ -327,6 +331,7 @@
   "text: The password is too short. It needs at least {count} characters.": "كلمة السر قصيرة جدًا. أقل عدد للحروف {count}.",
   "text: The pellets have to be weighed first.": "يجب وزن الخرز أولًا.",
   "text: The pellets haven't been sold yet.": "لم يُبع الخرز بعد.",
+  "text: The rest can only be written off after a payout, with no sale waiting.": "لا يُشطب المتبقي إلا بعد صرف دفعة، وبشرط ألا تكون هناك بيعة في انتظار الصرف.",
   "text: The server can't be reached. Please try again.": "تعذّر الاتصال بالخادم. حاول مرة أخرى.",
   "text: The server didn't answer. Please try again.": "لم يرد الخادم. حاول مرة أخرى.",
   "text: The server isn't answering, so your change may not have been saved. This page will keep checking.": "الخادم لا يرد، فربما لم يُحفظ تعديلك. ستستمر الصفحة في التحقق.",
@@ -402,11 +407,14 @@
   "text: With the washers": "في الغسيل",
   "text: Withdraw the invitation": "سحب الدعوة",
   "text: Withdraw the sale": "اسحب البيعة",
+  "text: Write off the rest": "شطب المتبقي",
   "text: Write something, up to 500 characters.": "اكتب نصًا لا يزيد على 500 حرف.",
+  "text: Written off": "المشطوب",
   "text: Yes, all of it": "نعم، كاملًا",
   "text: Yes, cancel it": "نعم، ألغِها",
   "text: Yes, record it": "نعم، سجّله",
   "text: Yes, release it": "نعم، اعتمده",
+  "text: Yes, write it off": "نعم، اشطبه",
   "text: You aren't allowed to do that.": "ليس مسموحًا لك بذلك.",
   "text: You don't have enough storage left for that.": "لم تبق لديك مساحة كافية لذلك.",
   "text: You don't have permission to do that.": "ليس مسموحًا لك بذلك.",

@@ -56,6 +56,7 @@ fn sentence(event: Event) -> Text {
     :sale_withdrawn(number, reason) => say(:withdrawn(number, reason))
     :payout_released(number, price) => say(:released(number, pounds(price)))
     :share_received(number, stage) => say(:received_of(stage_name(stage), number))
+    :written_off(rest) => say(:written_off(kilos(rest.weight), rest.reason))
     :reassigned(stage, was, now) => say(:reassigned(stage_name(stage), unmarked(was), now))
     :canceled(reason) => say(:canceled(reason))
     :noted(text) => text
@@ -76,6 +77,7 @@ table Say                                       | text: Literal? {
   withdrawn(number: Int, reason: Text)          | `Withdrew sale {number}. {reason}`
   released(number: Int, price: Text)            | `Released payout {number}, of {price}`
   received_of(stage: Text, number: Int)         | `{stage}: received the share of payout {number}`
+  written_off(weight: Text, reason: Text)       | `Wrote off the last {weight}. {reason}`
   sold(buyer: Text, price: Text)                | `Sold to {buyer} for {price}`
   received(stage: Text)                         | `{stage}: received the share`
   reassigned(stage: Text, was: Text, now: Text) | `{stage}: moved from {was} to {now}`

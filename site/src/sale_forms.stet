@@ -1,4 +1,5 @@
-// Where the pellet makers or the mediator record or correct a sale, and the mediator withdraws one.
+// Where the pellet makers or the mediator record or correct a sale, and the mediator withdraws one
+// or writes off the rest.
 import calls
 import messages { translate }
 import widgets/toasts
@@ -9,6 +10,7 @@ import ../../src/sales
 import ./figures { kilos, pounds }
 import ./layout { Field }
 import ./parts { FormButtons, FormDialog, NumberField, ReasonField }
+import ./words { unmarked }
 
 pub view NewSaleCard(lot: LotView) {
   live decision = calls.deciding_on(lot.snapshot)
@@ -91,17 +93,38 @@ view WithdrawalForm(lot: LotView, sale: SaleView, on.close) {
   </form>
 }
 
+pub view WriteOffButton(lot: LotView) {
+  live decision = calls.deciding_on(lot.snapshot)
+  live title = translate("Write off the rest")
+  var is_open = false
+
+  <button on.click={@is_open = true}>{@title}</button>
+  if not @is_open { return }
+  <FormDialog title={@title} on.close={@is_open = false}>
+    <form on.submit={await Server.sales.write_off(lot.number, @decision.seen, form)}>
+      <p>{say(:closing(kilos(lot.left)))}</p>
+      for part in lot.stages if part.to_deduct > 0 {
+        <p>{say(:dropping(pounds(part.to_deduct), unmarked(part.family)))}</p>
+      }
+      <ReasonField/>
+      <FormButtons label={translate("Yes, write it off")} on.cancel={@is_open = false}/>
+    </form>
+  </FormDialog>
+}
+
 view DealFields(weight: Kilos, saved: SaleView?) {
   <Field label={translate("Buyer")} name="buyer" value={saved?.buyer} required/>
   <NumberField label={translate("Weight sold (kg)")} name="weight" value={weight}/>
   <NumberField label={translate("Price for that weight (EGP)")} name="price" value={saved?.price}/>
 }
 
-table Say                | text: Literal? {
-  recorded(weight: Text) | `Recorded a sale of {weight}`
-  correct(number: Int)   | `Correct sale {number}`
-  withdraw(number: Int)  | `Withdraw sale {number}`
-  withdraw_this          | `Withdraw`
+table Say                              | text: Literal? {
+  recorded(weight: Text)               | `Recorded a sale of {weight}`
+  correct(number: Int)                 | `Correct sale {number}`
+  withdraw(number: Int)                | `Withdraw sale {number}`
+  withdraw_this                        | `Withdraw`
+  closing(weight: Text)                | `This closes the lot, so the {weight} that's left can never be sold.`
+  dropping(amount: Text, family: Text) | `The {amount} that remains to be deducted from {family} is dropped.`
 }
 
 Say is translated

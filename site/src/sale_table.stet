@@ -3,7 +3,7 @@ import messages { translate }
 import extra/data_table
 import ../../src/lot_view { Fate, LotView }
 import ./figures { kilos, pounds, sale_title }
-import ./sale_forms { CorrectSaleButton, WithdrawSaleButton }
+import ./sale_forms { CorrectSaleButton, WithdrawSaleButton, WriteOffButton }
 import ./words { unmarked }
 
 pub view SaleTable(lot: LotView) {
@@ -25,11 +25,18 @@ pub view SaleTable(lot: LotView) {
     data_table.table(lot.sales, sale => "{sale.number}", @columns, default_sort: "-number")
 
   <section class="sales">
-    <h2>{@title}</h2>
+    <header>
+      <h2>{@title}</h2>
+      if lot.allowed.has(:write_off) { <WriteOffButton lot={lot}/> }
+    </header>
     <dl class="stats">
       <div><dt>{translate("Sold")}</dt><dd>{kilos(lot.sold)}</dd></div>
       <div><dt>{translate("Left")}</dt><dd>{kilos(lot.left)}</dd></div>
+      if lot.write_off is some(rest) {
+        <div><dt>{translate("Written off")}</dt><dd>{kilos(rest.weight)}</dd></div>
+      }
     </dl>
+    if lot.write_off is some(rest) { <p class="write-off">{say(:written_off(rest.reason))}</p> }
     <data_table.Table table={@table} label={@title}>
       view cell(sale, field) {
         match field {
@@ -64,9 +71,10 @@ fn fate_text(fate: Fate) -> Text {
   }
 }
 
-table Say                 | text: Literal? {
-  paid(number: Int)       | `In payout {number}`
-  withdrawn(reason: Text) | `Withdrawn: {reason}`
+table Say                   | text: Literal? {
+  paid(number: Int)         | `In payout {number}`
+  withdrawn(reason: Text)   | `Withdrawn: {reason}`
+  written_off(reason: Text) | `The mediator wrote off the rest: {reason}`
 }
 
 Say is translated
