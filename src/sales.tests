@@ -258,3 +258,109 @@ test "a write-off drops what remains of a deduction, and says so first" with tes
     expect quarter.lot(number).stages[1].to_deduct == 0
   })
 }
+
+test "of two relatives who enter one sale, the second is told that it has changed" with test_tabs {
+  is_heard_of = each(true, false)
+  play(() => {
+    quarter = Quarter()
+    (relative, _) = invited("Mina", family_id: quarter.family_ids.pelleting)
+    number = quarter.weighed_lot(normal_weights)
+    (first, second) = (quarter.pellet_maker.open_tab("/lots/1"), relative.open_tab("/lots/1"))
+    fill_in_sale(first, "9000", weight: "300")
+    fill_in_sale(second, "9000", weight: "300")
+
+    // Either her page hears of the other sale before she presses, or her request has already left.
+    if not is_heard_of {
+      second.set_network(:late_request(5s))
+      second.click("Record the sale")
+    }
+
+    first.click("Record the sale")
+    wait(10s)
+    if is_heard_of { second.click("Record the sale") }
+    expect second.has_text(css("body"), "has changed since") and quarter.lot(number).left == 500
+
+    mediator = quarter.mediator.open_tab("/lots/1")
+    mediator.click("Release the payout")
+    second.set_network(:ok)
+    second.reload()
+    fill_in_sale(second, "9000", weight: "300")
+    second.click("Record the sale")
+    expect second.texts(css(".sales dd")) == ["600 kg", "200 kg"]
+    wait(3s)
+    mediator.click("Yes, release it")
+    expect mediator.has_text(css("body"), "has changed since")
+      and paid_shares(quarter, number) == []
+  })
+}
+
+test "after any change to a lot's sales, each call from an older screen is refused as changed" {
+  change = each(0..6)
+  play(() => {
+    quarter = Quarter()
+    number = quarter.weighed_lot(normal_weights)
+    sell(quarter, number, 300, 9000)
+    late = [
+      selling(quarter, number, 500, 6500),
+      correcting(quarter, number, 1, 300, 9500),
+      withdrawing(quarter, number, 1),
+      releasing(quarter, number),
+      writing_off(quarter, number),
+    ]
+    match change {
+      0..=3 => quarter.mediator.send(late[change])
+      4 => {
+        sell(quarter, number, 1, 1)
+        quarter.mediator.send(withdrawing(quarter, number, 2))
+      }
+      else => {
+        sell(quarter, number, 500, 1)
+        pay_out(quarter, number)
+      }
+    }
+
+    before = quarter.lot(number)
+    for call in late {
+      expect quarter.mediator.send(call) fails e and e.code == "changed_elsewhere"
+    }
+
+    expect quarter.lot(number) == before
+  })
+}
+
+test "each of the mediator's dialogs notices a sale that's made while it's open" with test_tabs {
+  (opener, field, button) = each(
+    ("Correct sale 2", "buyer", "Save"),
+    ("Withdraw sale 2", "reason", "Withdraw the sale"),
+    ("Write off the rest", "reason", "Yes, write it off"),
+  )
+  play(() => {
+    quarter = Quarter()
+    number = quarter.weighed_lot(normal_weights)
+    sell(quarter, number, 100, 3000)
+    pay_out(quarter, number)
+    is_write_off = opener == "Write off the rest"
+    if not is_write_off { sell(quarter, number, 100, 3000) }
+    tab = quarter.mediator.open_tab("/lots/1")
+    tab.click(opener)
+    tab.type(css(if field == "buyer" { "dialog [name=buyer]" } else { "dialog textarea" }), "Delta")
+    tab.set_network(:late_request(5s))
+    tab.click(button)
+    sell(quarter, number, 100, 3000)
+    if is_write_off { pay_out(quarter, number) }
+    before = quarter.lot(number)
+    wait(10s)
+    expect tab.has_text(css("body"), "has changed since") and quarter.lot(number) == before
+  })
+}
+
+test "a payout isn't released from a screen that shows other kilograms left" {
+  play(() => {
+    quarter = Quarter()
+    number = quarter.weighed_lot(normal_weights)
+    sell(quarter, number, 795, 10_000)
+    late = releasing(quarter, number)
+    quarter.mediator.send(ruling_of(number, :pellets, 795))
+    expect quarter.mediator.send(late) fails e and e.code == "changed_elsewhere"
+  })
+}
