@@ -5,11 +5,9 @@ Lot 1 was canceled after it sold for 10,000. On lot 2 both families recorded 830
 ruled 700. On lot 3 the sorter has recorded 900 kg, and the washers nothing. No account has a number.
 """
 import json
-import tarfile
-from pathlib import Path
 from urllib.error import HTTPError
 
-from served import server, signed_in
+from served import server, signed_in, unpack_book
 
 NUMBERS = {"admin": 1, "sorting": 2, "washing": 3, "pelleting": 4, "namesake": 5, "off": 6}
 
@@ -23,7 +21,8 @@ def numbers(admin):
 
 
 def check_canceled_lot(admin):
-    assert admin.call("lots/one", number=1)["status"] == "canceled"
+    lot = admin.call("lots/one", number=1)
+    assert lot["status"] == "canceled" and lot["sold"] == 0 and "withdrawn" in lot["sales"][0]["fate"]
     assert admin.call("money/balances") == []
     authors = [line["author"]["number"] for line in admin.call("history/lines", number=1)]
     assert authors == [2, 2, 3, 3, 4, 4, 4, 1]
@@ -51,10 +50,7 @@ def check_waiting_weight(admin):
     signed_in("washing").call("weighing/record", **weighing)
 
 
-Path("data").mkdir(mode=0o700)
-with tarfile.open(Path(__file__).with_name("first_release_book.tar.gz")) as archive:
-    for file in archive:
-        Path("data", file.name).write_bytes(archive.extractfile(file).read())
+unpack_book("first_release_book.tar.gz")
 
 with server() as admin:
     assert numbers(admin) == NUMBERS

@@ -2,10 +2,12 @@
 import json
 import os
 import subprocess
+import tarfile
 import time
 import urllib.request
 from contextlib import contextmanager
 from decimal import Decimal
+from pathlib import Path
 
 PASSWORD = "a-long-test-password"
 
@@ -39,6 +41,14 @@ def eventually(attempt):
         except (OSError, IndexError):
             time.sleep(0.1)
     return attempt()
+
+
+def unpack_book(name):
+    """Puts a book that an earlier release saved in data/."""
+    Path("data").mkdir(mode=0o700)
+    with tarfile.open(Path(__file__).with_name(name)) as archive:
+        for file in archive:
+            Path("data", file.name).write_bytes(archive.extractfile(file).read())
 
 
 @contextmanager
