@@ -24,11 +24,18 @@
 .lot-cards { display: grid; grid-template-columns: repeat(auto-fill, minmax(min(18rem, 100%), 1fr)); gap: 1rem }
 .lot-grid { display: grid; grid-template-columns: minmax(0, 1fr); gap: 2rem 2.5rem; padding-block-start: 0.75rem }
 @media (min-width: 68rem) { .lot-grid { grid-template-columns: minmax(0, 3fr) minmax(0, 2fr) } }
+/* Several payouts run down beside the chart and the chain, and leave no gap between those. */
+@media (min-width: 68rem) {
+  .lot-grid:has(.payout + .payout) { grid-template-rows: auto auto 1fr }
+  .lot-grid > section:has(.payout + .payout) { grid-row: span 3 }
+}
 .lot-grid > section { margin: 0; padding: 0; border: 0 }
 .list small { white-space: normal }
 .list small.success { color: var(--success) }
 .list small.warning { color: var(--warning) }
 .list p { overflow-wrap: anywhere }
+.sales .stats { grid-template-columns: repeat(auto-fit, minmax(8rem, 1fr)) }
+.sales small, .sales .fate, .sales > p, .sales .facts dd { overflow-wrap: anywhere }
 .payout + .payout { margin-block-start: 1.5rem }
 .payout > h3 { margin: 0; font-size: 1rem }
 .name-tag .badge { padding-block: 0 }

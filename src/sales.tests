@@ -364,3 +364,38 @@ test "a payout isn't released from a screen that shows other kilograms left" {
     expect quarter.mediator.send(late) fails e and e.code == "changed_elsewhere"
   })
 }
+
+test "a lot with the longest texts and figures fits a small phone, in both languages"
+    with test_tabs {
+  set_time_limit(120s)
+  language = each("en", "ar")
+  play(() => {
+    quarter = Quarter()
+    number = quarter.weighed_lot([100_000, 90_000, 90_000, 70_000, 70_000, 68_000])
+    quarter.mediator.send(settling(quarter, number, :washing, 100_000_000))
+    deal = Deal { buyer: "W".repeat(60), weight: 0.1, price: 49_999_999.99 }
+    for count in 1..=3 {
+      quarter.mediator.send(
+        Server.sales.record(number, Seen.of(quarter.lot(number).snapshot), deal)
+      )
+      seen = Seen.of(quarter.lot(number).snapshot)
+      if count == 1 {
+        quarter.mediator.send(Server.sales.withdraw(number, 1, seen, "W".repeat(500)))
+      }
+
+      if count == 2 { pay_out(quarter, number) }
+    }
+
+    for person in [copy quarter.mediator, copy quarter.sorter] {
+      tab = person.open_tab("/?lang={language}")
+      tab.resize(340, 700)
+      for screen in ["lots/1", "money"] {
+        tab.visit("/{screen}")
+        expect not tab.overflows_horizontally(css("html"))
+        expect not tab.overflows_horizontally(
+          css(if screen == "money" { ".debts table" } else { ".sales table" })
+        )
+      }
+    }
+  })
+}

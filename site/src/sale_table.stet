@@ -9,7 +9,7 @@ import ./words { unmarked }
 pub view SaleTable(lot: LotView) {
   live title = translate("Sales")
   live columns = [
-    data_table.column("number", translate("Sale")),
+    data_table.column("number", translate("Sale"), cell_class: "wrap"),
     data_table.column("weight", translate("Weight"), numeric: true),
     data_table.column("price", translate("Price"), numeric: true),
     data_table.column("price_per_kilo", translate("Per kilogram"), numeric: true),
