@@ -84,8 +84,14 @@ pub fn lot_for(db: State, user: User, number: Int, action: Action) -> Lot {
   saved
 }
 
-// Returns the lot if it's for this user to do this to it, whether or not the time is right.
+// Returns the lot if it's for this user to do this to it, whether or not the time is right. The
+// caller goes on to `actions.check`, once it has refused a screen that's out of date.
 pub fn lot_entrusted_to(db: State, user: User, number: Int, action: Action) -> Lot {
+  claim if succeeds { identical(db.saved_lot(number), some(result)) }
+  claim if succeeds {
+    actor_refusal(db.actor(user.id, user.role), result, action) is none
+  }
+
   actor = insider(db, user)
   saved = lot(db, actor, number)
   if actor_refusal(actor, saved, action) is some(reason) { fail reason }

@@ -62,6 +62,10 @@ pub fn refusal(lot: Lot, action: Action) -> CallError? {
   }
 }
 
+pub fn check(lot: Lot, action: Action) {
+  if refusal(lot, action) is some(reason) { fail reason }
+}
+
 // Nothing is worked out from the first weight until the first handover, so it's open until then.
 fn is_final(lot: Lot, checkpoint: Checkpoint) -> Bool {
   lot.is_weighed(if checkpoint is :intake { :to_washers } else { checkpoint })

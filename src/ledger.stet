@@ -23,13 +23,16 @@ pub data Payout {
   has_confirmed: PerStage<Bool> = PerStage { sorting: false, washing: false, pelleting: false },
 }
 
+// Each has at least one sale.
+pub type Payouts = List<Payout> where it.size <= max_sales
+
 pub data Withdrawal { sale: Sale, reason: Remark }
 
 // A payout's number is its place in the list, counting from 1.
 pub data Ledger {
   last_sale_number: Int = 0,
   waiting: Sales = [],
-  payouts: List<Payout> = [],
+  payouts: Payouts = [],
   withdrawals: List<Withdrawal> = [],
 }
 
@@ -69,27 +72,54 @@ pub fn Ledger.deducted(self, stage: Stage) -> Pounds {
 
 // Where that sale is among those that are waiting, if it's one of them.
 pub fn Ledger.place_of(self, sale_number: Int) -> Int? {
+  claim if result is some(place) { @waiting[place].number == sale_number }
+
   @waiting.find_where(it => it.number == sale_number)
 }
 
-// Returns the new sale.
+// The mutations and the history's rules both make their edits with these methods, so each one's
+// claims say all that it does. This one returns the new sale.
 pub fn Ledger.record(edit self, deal: Deal) -> Sale {
+  claim result == Sale { number: old @last_sale_number + 1, deal }
+  claim @waiting == old @waiting + [result]
+  claim identical(self, Ledger { ..old self, last_sale_number: result.number, waiting: @waiting })
+
   @last_sale_number += 1
   sale = Sale { number: @last_sale_number, deal }
   @waiting = Sales(@waiting + [sale])
   sale
 }
 
-pub fn Ledger.correct(edit self, place: Int, deal: Deal) { @waiting[place].deal = deal }
+pub fn Ledger.correct(edit self, place: Int, deal: Deal) {
+  claim @waiting.size == (old @waiting).size
+  claim every i, was in old @waiting {
+    @waiting[i] == if i == place { Sale { ..was, deal } } else { was }
+  }
+
+  claim identical(self, Ledger { ..old self, waiting: @waiting })
+
+  @waiting[place].deal = deal
+}
 
 pub fn Ledger.withdraw(edit self, place: Int, reason: Remark) {
+  claim @waiting == (old @waiting).without(place)
+  claim @withdrawals == old @withdrawals + [Withdrawal { sale: (old @waiting)[place], reason }]
+  claim identical(self, Ledger { ..old self, waiting: @waiting, withdrawals: @withdrawals })
+
   @withdrawals.push(Withdrawal { sale: @waiting[place], reason })
   @waiting = Sales(@waiting[..place] + @waiting[place + 1..])
 }
 
 // Pays out all the sales that are waiting.
 pub fn Ledger.release(edit self, division: Division) {
-  @payouts.push(Payout { sales: @waiting, division })
+  claim identical(@payouts, old @payouts + [Payout { sales: old @waiting, division }])
+  claim identical(self, Ledger { ..old self, waiting: [], payouts: @payouts })
+  claim @weight_sold() == old @weight_sold()
+  claim every stage: Stage {
+    @deducted(stage) == old @deducted(stage) + division.taken.at(stage)
+  }
+
+  @payouts = Payouts(@payouts + [Payout { sales: @waiting, division }])
   @waiting = []
 }
 
@@ -98,6 +128,9 @@ pub fn Ledger.payout(self, number: Int) -> read Payout? {
 }
 
 pub fn Ledger.confirm(edit self, payout_number: Int, stage: Stage) {
+  claim @payouts[payout_number - 1].has_confirmed.at(stage)
+  claim @weight_sold() == old @weight_sold()
+
   @payouts[payout_number - 1].has_confirmed.set(stage, true)
 }
 

@@ -8,6 +8,7 @@ import ./book
 import ./ledger
 import ./losses
 import ./lot_record { Lot }
+import ./lot_rules { Change }
 import ./lot_view { Due }
 import ./shares
 import ./state { State }
@@ -16,16 +17,28 @@ import ./state { State }
 export mutation release(user: User, edit db: State, edit tx: Tx, number: Int, seen: Seen<Due?>) {
   claim if succeeds { book.is_fair_edit(old db, db, user, tx, number) }
 
-  seen.check_unchanged(lot_view.due(access.lot_entrusted_to(db, user, number, :pay_out)))
-  lot = access.lot_for(db, user, number, :pay_out)
+  lot = access.lot_entrusted_to(db, user, number, :pay_out)
+  seen.check_unchanged(lot_view.due(lot))
+  actions.check(lot, :pay_out)
   (payout_number, price) = (lot.ledger.payouts.size + 1, ledger.price_of(lot.ledger.waiting))
   book.save(edit db, tx, number, paid_out(lot), :payout_released(payout_number, price))
 }
 
-fn paid_out(take lot: Lot) -> Lot {
-  if losses.pellets_left(lot) == 0 { lot.outcome = :paid }
-  lot.ledger.release(shares.due(lot) else panic("a payout needs a sale"))
-  lot
+fn paid_out(lot: Lot) -> Lot {
+  spec change = Change { was: lot, now: result }
+
+  claim losses.is_clear(result) == losses.is_clear(lot)
+  claim losses.pellets_left(result) == losses.pellets_left(lot)
+  claim change.pays_whole_price()
+  claim change.shorts_nobody()
+  claim change.deducts_once()
+  claim change.pays_what_is_due()
+  claim if lot.outcome is :open and losses.is_clear(lot) { change.broken_rule(:mediator) is none }
+
+  var paid = lot
+  paid.ledger.release(shares.due(lot) else panic("a payout needs a sale"))
+  if losses.pellets_left(lot) == 0 { paid.outcome = :paid }
+  paid
 }
 
 export mutation confirm(

@@ -76,7 +76,7 @@ pub fn payout_is_released(
     and lot.outcome is :open
     and lot.ledger.waiting.size > 0
     and losses.is_clear(lot)
-    and seen.value == lot_view.due(lot)
+    and if lot_view.due(lot) returns due { seen.value == due }
 
   payouts.release(user, edit db, edit tx, number, seen) catch _ { return proof_only(not is_due) }
   proof_only(
@@ -89,9 +89,11 @@ spec fn is_in_family(db: State, user: User, family_id: Str) -> Bool {
   user.role == 0 and db.memberships.row(user.id) == family_id
 }
 
-// The first weight is never awaited, since a lot is opened with it.
+// The first weight is never awaited, since a lot is opened with it. No weight is awaited after a
+// payout, which needs all six.
 spec fn is_awaited(lot: Lot, reading: Reading) -> Bool {
   lot.outcome is :open
+    and lot.ledger.payouts.is_empty()
     and reading is not :sorting_in
     and lot.weights.at(reading) is none
     and every other: Reading {

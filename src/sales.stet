@@ -87,8 +87,10 @@ export mutation write_off(
 // An old screen is told so first. "Nothing is left to sell" wouldn't tell someone that a relative
 // has entered the same sale.
 fn lot_as_seen(db: State, user: User, number: Int, action: Action, seen: Seen<Snapshot>) -> Lot {
-  seen.check_unchanged(access.lot_entrusted_to(db, user, number, action).ledger.snapshot())
-  access.lot_for(db, user, number, action)
+  lot = access.lot_entrusted_to(db, user, number, action)
+  seen.check_unchanged(lot.ledger.snapshot())
+  actions.check(lot, action)
+  lot
 }
 
 pub spec fn was_shown(before: State, number: Int, shown: Snapshot) -> Bool {

@@ -28,6 +28,7 @@ pub proof fn same_sums(actor: Actor, a: Lot, b: Lot) {
   claim a.next_checkpoint() == b.next_checkpoint()
   claim losses.is_held(a) == losses.is_held(b)
   claim losses.is_clear(a) == losses.is_clear(b)
+  claim losses.pellets_left(a) == losses.pellets_left(b)
   claim lot_view.status(a) == lot_view.status(b)
   claim identical(lot_view.due(a), lot_view.due(b))
 }
@@ -36,6 +37,7 @@ pub proof fn same_refusal(actor: Actor, own: [Reading], a: Lot, b: Lot, action: 
   require are_alike(actor, a, b)
 
   claim identical(access.refusal(actor, own, a, action), access.refusal(actor, own, b, action))
+  claim identical(actions.refusal(a, action), actions.refusal(b, action))
 
   same_sums(actor, a, b)
 }
@@ -216,6 +218,8 @@ pub proof fn same_grounds(user: User, here: State, there: State, number: Int) {
   claim if access.read_lot(here, actor, number) is some(a)
       and access.read_lot(there, actor, number) is some(b) {
     identical(lot_view.due(a), lot_view.due(b))
+      and losses.pellets_left(a) == losses.pellets_left(b)
+      and every it: Action { identical(actions.refusal(a, it), actions.refusal(b, it)) }
       and every it: Stage { identical(lot_view.of_loss(a, it), lot_view.of_loss(b, it)) }
       and every it: Action {
         identical(access.refusal(actor, own, a, it), access.refusal(actor, own, b, it))
@@ -229,6 +233,7 @@ pub proof fn same_grounds(user: User, here: State, there: State, number: Int) {
     same_sums(actor, a, b)
     prove every it: Action {
       identical(access.refusal(actor, own, a, it), access.refusal(actor, own, b, it))
+        and identical(actions.refusal(a, it), actions.refusal(b, it))
     } by {
       same_refusal(actor, own, a, b, it)
     }

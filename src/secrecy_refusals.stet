@@ -30,10 +30,19 @@ pub fn no_refusal_tells(
   proved require books_are_alike(here.actor(user.id, user.role), here, there)
   claim result
 
-  proof same_grounds(user, here, there, number)
-  first = outcome(user, edit here, edit tx, number, request)
-  second = outcome(user, edit there, edit tx, number, request)
-  proof_only(identical(first, second))
+  // One proof for every mutation would be too long a search.
+  match request {
+    :record(_, _, _) | :rule(_, _, _) | :settle(_, _, _, _) =>
+      same_for_weights(user, edit here, edit there, edit tx, number, request)
+    :sell(_, _) | :correct(_, _, _) =>
+      same_for_new_sales(user, edit here, edit there, edit tx, number, request)
+    :withdraw(_, _, _) | :write_off(_, _) =>
+      same_for_unsold_pellets(user, edit here, edit there, edit tx, number, request)
+    :release(_) | :confirm(_, _) =>
+      same_for_payouts(user, edit here, edit there, edit tx, number, request)
+    :reassign(_, _, _) | :cancel(_) | :add_note(_) =>
+      same_for_the_lot(user, edit here, edit there, edit tx, number, request)
+  }
 }
 
 // Every mutation that reads a lot. None of them has a result.
@@ -85,4 +94,94 @@ fn send(user: User, edit db: State, edit tx: Tx, number: Int, request: Request) 
     :cancel(reason) => lots.cancel(user, edit db, edit tx, number, reason)
     :add_note(text) => history.add_note(user, edit db, edit tx, number, text)
   }
+}
+
+fn same_for_weights(
+  user: User,
+  edit here: State,
+  edit there: State,
+  edit tx: Tx,
+  number: Int,
+  request: Request,
+) -> ProofOnly<Bool> fails nothing {
+  proved require books_are_alike(here.actor(user.id, user.role), here, there)
+  proved require request is :record(_, _, _) | :rule(_, _, _) | :settle(_, _, _, _)
+  claim result
+
+  proof same_grounds(user, here, there, number)
+  first = outcome(user, edit here, edit tx, number, request)
+  second = outcome(user, edit there, edit tx, number, request)
+  proof_only(identical(first, second))
+}
+
+fn same_for_new_sales(
+  user: User,
+  edit here: State,
+  edit there: State,
+  edit tx: Tx,
+  number: Int,
+  request: Request,
+) -> ProofOnly<Bool> fails nothing {
+  proved require books_are_alike(here.actor(user.id, user.role), here, there)
+  proved require request is :sell(_, _) | :correct(_, _, _)
+  claim result
+
+  proof same_grounds(user, here, there, number)
+  first = outcome(user, edit here, edit tx, number, request)
+  second = outcome(user, edit there, edit tx, number, request)
+  proof_only(identical(first, second))
+}
+
+fn same_for_unsold_pellets(
+  user: User,
+  edit here: State,
+  edit there: State,
+  edit tx: Tx,
+  number: Int,
+  request: Request,
+) -> ProofOnly<Bool> fails nothing {
+  proved require books_are_alike(here.actor(user.id, user.role), here, there)
+  proved require request is :withdraw(_, _, _) | :write_off(_, _)
+  claim result
+
+  proof same_grounds(user, here, there, number)
+  first = outcome(user, edit here, edit tx, number, request)
+  second = outcome(user, edit there, edit tx, number, request)
+  proof_only(identical(first, second))
+}
+
+fn same_for_payouts(
+  user: User,
+  edit here: State,
+  edit there: State,
+  edit tx: Tx,
+  number: Int,
+  request: Request,
+) -> ProofOnly<Bool> fails nothing {
+  proved require books_are_alike(here.actor(user.id, user.role), here, there)
+  proved require request is :release(_) | :confirm(_, _)
+  claim result
+
+  proof same_grounds(user, here, there, number)
+  first = outcome(user, edit here, edit tx, number, request)
+  second = outcome(user, edit there, edit tx, number, request)
+  proof_only(identical(first, second))
+}
+
+fn same_for_the_lot(
+  user: User,
+  edit here: State,
+  edit there: State,
+  edit tx: Tx,
+  number: Int,
+  request: Request,
+) -> ProofOnly<Bool> fails nothing {
+  proved require books_are_alike(here.actor(user.id, user.role), here, there)
+  proved require request is :reassign(_, _, _) | :cancel(_) | :add_note(_)
+  claim result
+
+  proof same_grounds(user, here, there, number)
+  first = outcome(user, edit here, edit tx, number, request)
+  second = outcome(user, edit there, edit tx, number, request)
+  proof_only(identical(first, second))
 }

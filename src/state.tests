@@ -291,7 +291,7 @@ test "a sale takes the next number, and keeps it" {
 
 test "a payout never changes" {
   rule = "a payout never changes"
-  expect broken_by("mediator", paid_lot(), it => it.ledger.payouts.clear()) == rule
+  expect broken_by("mediator", paid_lot(), it => { it.ledger.payouts = [] }) == rule
   expect broken_by("pelleting", paid_lot(), it => { it.ledger.payouts[0].sales[0].deal.price = 90 })
     == rule
   expect broken_by("mediator", paid_lot(), it => {
