@@ -54,14 +54,25 @@ pub fn Deal.price_per_kilo(self) -> Pounds {
 pub fn weight_of(sales: Sales) -> Kilos { Kilos.units(sales.sum(it => it.deal.weight.units)) }
 pub fn price_of(sales: Sales) -> Pounds { Pounds.units(sales.sum(it => it.deal.price.units)) }
 
-// These three cover the sales that have been paid out, and those that are waiting.
-pub fn Ledger.sale_count(self) -> Int { @payouts.sum(it => it.sales.size) + @waiting.size }
+// Every sale that counts. The rules share the three totals below, so each claims to cover just
+// these.
+pub spec fn Ledger.standing(self) -> [Sale] { @payouts.flat_map(it => it.sales) + @waiting }
+
+pub fn Ledger.sale_count(self) -> Int {
+  claim result == @standing().size
+
+  @payouts.sum(it => it.sales.size) + @waiting.size
+}
 
 pub fn Ledger.weight_sold(self) -> Kilos {
+  claim result.units == @standing().sum(sale => sale.deal.weight.units)
+
   Kilos.units(@payouts.sum(it => weight_of(it.sales).units)) + weight_of(@waiting)
 }
 
 pub fn Ledger.takings(self) -> Pounds {
+  claim result.units == @standing().sum(sale => sale.deal.price.units)
+
   Pounds.units(@payouts.sum(it => price_of(it.sales).units)) + price_of(@waiting)
 }
 

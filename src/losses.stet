@@ -62,6 +62,8 @@ spec fn should_count(lot: Lot, checkpoint: Checkpoint) -> Weight? {
 
 // The pellets that haven't been sold. There are none until they're weighed.
 pub fn pellets_left(lot: Lot) -> Kilos {
+  claim result.units + lot.ledger.weight_sold().units == (should_count(lot, :pellets)?.units else 0)
+
   Kilos.units(counted(lot, :pellets)?.units else 0) - lot.ledger.weight_sold()
 }
 

@@ -262,3 +262,19 @@ pub proof fn an_agreed_weight_keeps_counting(change: Change, actor: Actor, hando
     change.now.rulings.at(handover) is none and losses.counted(change.now, handover) == agreed
   }
 }
+
+// Over all of a lot's payouts, no more is taken from my family than the
+// deduction that the mediator set.
+pub spec fn deducts_no_more_than_was_set(lot: Lot) -> Bool {
+  every stage: Stage {
+    lot.ledger.payouts.sum(payout => payout.division.taken.at(stage).units)
+      <= (lot.settlements.at(stage)?.deduction.units else 0)
+  }
+}
+
+// No change of any kind is the first to take too much, whether by a payout or by a new settlement.
+pub proof fn no_change_takes_too_much(change: Change, actor: Actor) {
+  require change.broken_rule(actor) is none, deducts_no_more_than_was_set(change.was)
+
+  claim deducts_no_more_than_was_set(change.now)
+}

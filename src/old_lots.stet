@@ -4,7 +4,9 @@ import ../share/agreement { Terms }
 import ../share/amounts { Amount }
 import ../share/stages { PerStage }
 import ./ledger { Deal, Division, Ledger, Payout, Sale, Withdrawal }
+import ./losses
 import ./lot_record { Label, Lot, Plastic, Remark, Rulings, Settlement, Weights, WholeSale }
+import ./lot_rules
 import ./shares
 
 pub type OutcomeV1 = open | paid(shares: PerStage<Amount>) | canceled(reason: Remark)
@@ -30,6 +32,19 @@ pub LotV1 is store.Row
 // The sale becomes one of all the lot's pellets, and keeps the shares that were paid for it.
 pub fn upgraded(was: LotV1) -> Lot {
   claim never panics
+
+  // The rules only see changes, so these start an old lot off within them.
+  claim losses.pellets_left(result) >= 0 and lot_rules.deducts_no_more_than_was_set(result)
+  claim (result.outcome is :open) == (was.outcome is :open)
+  claim result.outcome is :open or result.ledger.waiting.is_empty()
+
+  claim if was.sale is some(sale) and was.outcome is not :canceled(_) {
+    result.ledger.takings() == sale.price and losses.pellets_left(result) == 0
+  }
+
+  claim if was.sale is not none and was.outcome is :paid(paid) {
+    result.ledger.payouts.map(it => it.division.shares) == [paid]
+  }
 
   LotV1 { plastic, description, opened_at, terms, families, weights, rulings, settlements, .. } =
     was

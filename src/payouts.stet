@@ -10,12 +10,16 @@ import ./losses
 import ./lot_record { Lot }
 import ./lot_rules { Change }
 import ./lot_view { Due }
+import ./sales
 import ./shares
 import ./state { State }
 
 // The mediator pays out the very sales and shares that their screen showed, or nothing.
 export mutation release(user: User, edit db: State, edit tx: Tx, number: Int, seen: Seen<Due?>) {
   claim if succeeds { book.is_fair_edit(old db, db, user, tx, number) }
+  claim if succeeds {
+    seen.value is some(shown) and sales.was_shown(old db, number, shown.sales)
+  }
 
   lot = access.lot_entrusted_to(db, user, number, :pay_out)
   seen.check_unchanged(lot_view.due(lot))
