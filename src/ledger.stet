@@ -139,7 +139,14 @@ pub fn Ledger.payout(self, number: Int) -> read Payout? {
 }
 
 pub fn Ledger.confirm(edit self, payout_number: Int, stage: Stage) {
-  claim @payouts[payout_number - 1].has_confirmed.at(stage)
+  claim identical(self, Ledger { ..old self, payouts: @payouts })
+  claim every i, was in old @payouts {
+    every other: Stage {
+      @payouts[i].has_confirmed.at(other)
+        == (was.has_confirmed.at(other) or (i + 1 == payout_number and other == stage))
+    }
+  }
+
   claim @weight_sold() == old @weight_sold()
 
   @payouts[payout_number - 1].has_confirmed.set(stage, true)

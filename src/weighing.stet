@@ -5,6 +5,7 @@ import ../share/amounts { Weight }
 import ../share/checkpoints { Reading }
 import ./access
 import ./book
+import ./losses
 import ./state { State }
 
 // `seen` is the weight that their screen had, so that two relatives can't overwrite each other.
@@ -24,6 +25,8 @@ export mutation record(
 
   var lot = access.lot_for(db, user, number, :weigh(reading))
   seen.check_unchanged(lot.weights.at(reading))
+  spec was_left = losses.pellets_left(lot)
   lot.weights.set(reading, weight)
+  prove losses.pellets_left(lot) >= was_left
   book.save(edit db, tx, number, lot, :weighed(reading, weight))
 }
