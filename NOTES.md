@@ -1,7 +1,7 @@
 # Notes
 
 ## Open questions
-None.
+- Should a family be warned that its weight disagrees with the other's? That sends a lot to the mediator too, but it isn't warned of. By trying figures and going back, a family could find the weight that rule 6 hides, and copy it. So two weights that each give a normal loss can still hold a lot with no warning.
 
 ## Rules that must always hold
 
@@ -27,6 +27,8 @@ None.
 17. Every account has a number, which never changes and is never given to another.
 18. A lot's sales never weigh more than its pellets.
 19. Sales and payouts are each numbered from 1 within their lot, and no number is reused.
+20. A warning never stops my family from recording what its scale says, and never alters the figure.
+21. If I go back from a warning, nothing is saved, and nobody else can tell what I typed.
 
 ### Who may see and do what
 | Who | Sees | Does |
@@ -50,6 +52,10 @@ None.
 - A family may correct its own weight until a loss has been worked out from it, or the other family's is in. After that the mediator can rule on the first weight, the last, or two that disagree, and the recorded ones stay beside the ruling.
 - A ruling can be changed until the first payout. That goes for one that an earlier release saved over two weights that agree, which still counts.
 - A loss that's exactly on a limit of its range is normal. One that's too small is questioned too, and so is a gain.
+- Before a weight or a correction is saved, whoever typed it is warned if it would give an unusual loss to the stage that has just ended, under the lot's own terms. The warning names the stage, the loss or gain as the lot would show it, and the normal range. They can go back to the form, or record it anyway.
+- A warning compares the typed weight alone with the one that counts at the start of the stage, as the screen has it. The other family's hidden weight plays no part, so near a limit, the weight halfway between the two can be judged otherwise.
+- There's no warning while the weight at the start of the stage is in dispute, or for a lot's first weight or a correction of it, a ruling or a sale.
+- A family is asked once at most. If its weight can't be changed afterward, the warning says so, even if the other family's came in while the warning was open.
 - A settlement and its deduction count only while the stage's weights are those that the mediator saw. If one changes, the loss is judged afresh. If it's changed back before the loss is settled again, they count again.
 - In settling a loss, the mediator may deduct an amount from that family's share. Each payout takes what remains of it, up to that family's agreed part of that payout, and the other two families get half each. Whatever remains when the lot closes is dropped.
 - From the first payout until it closes, a lot shows what remains of each deduction. Once it has no pellets left, it shows what's really taken, and its history keeps the amount that the mediator set.
