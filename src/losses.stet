@@ -1,9 +1,9 @@
 // Which weights count, what each stage lost, and whether the mediator has anything to settle.
-import ../share/agreement { StageTerms }
-import ../share/amounts { Kilos, Percent, Portion, Weight }
+import ../share/amounts { Kilos, Portion, Weight }
 import ../share/checkpoints { Checkpoint, Reading }
 import ../share/stages { Stage }
-import ./lot_record { Loss, Lot, Ruling, Settlement }
+import ../share/verdicts { Loss, is_in_range, verdict }
+import ./lot_record { Lot, Ruling, Settlement }
 
 // Returns the weight halfway between two that agree, or none if they don't.
 fn agreed_weight(given: Weight, received: Weight, tolerance: Portion) -> Weight? {
@@ -86,32 +86,6 @@ spec fn loss_between(lot: Lot, start: Checkpoint, end: Checkpoint) -> Loss? {
   Loss { weight_in: try should_count(lot, start), weight_out: try should_count(lot, end) }
 }
 
-pub type Verdict = normal | too_high | too_low
-
-// This compares whole numbers, so that no loss is rounded into its range. A percentage's units are
-// thousandths.
-pub fn verdict(loss: Loss, terms: StageTerms) -> Verdict {
-  claim (result is :normal) == is_in_range(loss, terms)
-  claim if loss.weight_out > loss.weight_in { result is not :normal }
-
-  lost = (loss.weight_in.units - loss.weight_out.units) * 1000
-  if lost > loss.weight_in.units * terms.most_loss.units { return :too_high }
-  if lost < loss.weight_in.units * terms.least_loss.units { return :too_low }
-  :normal
-}
-
-// An unusual loss is rounded away from its range, so that 15.01% isn't shown as a normal 15%.
-pub fn percent(loss: Loss, terms: StageTerms) -> Percent {
-  rounding: Round = match verdict(loss, terms) {
-    :normal => :half_up
-    :too_high => :ceiling
-    :too_low => :floor
-  }
-
-  lost = loss.weight_in.units - loss.weight_out.units
-  Percent.from_ratio(lost * 100, loss.weight_in.units, rounding) else panic("a weight is above 0")
-}
-
 // Returns a stage's settlement, unless its weights have changed since.
 pub fn settlement(lot: Lot, stage: Stage) -> Settlement? {
   saved = try lot.settlements.at(stage)
@@ -154,13 +128,6 @@ pub fn is_clear(lot: Lot) -> Bool {
 spec fn is_accounted_for(lot: Lot, stage: Stage, start: Checkpoint, end: Checkpoint) -> Bool {
   loss = loss_between(lot, start, end) else return false
   is_in_range(loss, lot.terms.stages.at(stage)) or lot.settlements.at(stage)?.loss == loss
-}
-
-spec fn is_in_range(loss: Loss, terms: StageTerms) -> Bool {
-  opaque
-  least_left = loss.weight_in.units * (1000 - terms.most_loss.units)
-  most_left = loss.weight_in.units * (1000 - terms.least_loss.units)
-  least_left <= loss.weight_out.units * 1000 <= most_left
 }
 
 spec fn is_undisputed(lot: Lot, given: Weight?, received: Weight?, ruling: Ruling?) -> Bool {

@@ -23,18 +23,6 @@ test "two weights agree up to the tolerance, whichever is the larger" {
   expect agreed_weight(100.1, 100, 1) == 100
 }
 
-fn judged(weight_in: Weight, weight_out: Weight) -> (Verdict, Percent) {
-  (loss, terms) = (Loss { weight_in, weight_out }, agreement.suggested.stages.sorting)
-  (verdict(loss, terms), percent(loss, terms))
-}
-
-test "a loss on a limit is normal, and one just past it never looks normal" {
-  expect judged(1000, 850) == (:normal, 15) and judged(1000, 849.9) == (:too_high, 15.1)
-  expect judged(1000, 950) == (:normal, 5) and judged(1000, 950.1) == (:too_low, 4.9)
-  expect judged(1000, 1020) == (:too_low, -2)
-  expect judged(0.1, 100_000) == (:too_low, -99_999_900)
-}
-
 test "a lot is clear only once all six weights are in" {
   readings: [Weight] = [1000, 900, 900, 830, 830, 800]
   count = each(1..=6)

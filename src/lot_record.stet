@@ -4,6 +4,7 @@ import ../share/agreement { Terms }
 import ../share/amounts { Amount, Pounds, Price, Weight }
 import ../share/checkpoints { Checkpoint, Reading }
 import ../share/stages { PerStage, Stage }
+import ../share/verdicts { Loss }
 import ./ledger { Ledger, Sale }
 import ./old_lots { LotV1 }
 
@@ -73,9 +74,6 @@ pub fn Rulings.set(edit self, checkpoint: Checkpoint, ruling: Ruling) {
     :pellets => @pellets = ruling
   }
 }
-
-// The weights that count before and after a stage.
-pub data Loss { weight_in: Weight, weight_out: Weight }
 
 // It names the loss that the mediator saw, so that it can't excuse a different one.
 pub data Settlement { loss: Loss, deduction: Amount, reason: Remark }

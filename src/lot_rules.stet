@@ -2,6 +2,7 @@
 // or actions.stet, so that a mistake there can't loosen them too.
 import ../share/checkpoints { Checkpoint, Reading }
 import ../share/stages { Stage }
+import ../share/verdicts
 import ./ledger { Ledger, Payout }
 import ./losses
 import ./lot_record { Lot, Weights }
@@ -189,7 +190,7 @@ fn Change.settles_only_unusual(self) -> Bool {
     loss = @now.settlements.at(stage)?.loss else return true
     @was.settlements.at(stage)?.loss == loss
       or (losses.at(@was, stage) == loss
-        and losses.verdict(loss, @was.terms.stages.at(stage)) is not :normal)
+        and verdicts.verdict(loss, @was.terms.stages.at(stage)) is not :normal)
   })
 }
 

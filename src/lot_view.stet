@@ -4,12 +4,13 @@ import ../share/agreement { StageTerms }
 import ../share/amounts { Amount, Kilos, Percent, Portion, Pounds, Price, Weight }
 import ../share/checkpoints { Checkpoint, Reading }
 import ../share/stages { PerStage, Stage }
+import ../share/verdicts { Loss, Verdict }
 import ./access
 import ./actions { Action }
 import ./families
 import ./ledger { Division, Ledger, Sale, Snapshot }
-import ./losses { Verdict }
-import ./lot_record { Loss, Lot, Plastic, Remark, Ruling, Settlement, WriteOff }
+import ./losses
+import ./lot_record { Lot, Plastic, Remark, Ruling, Settlement, WriteOff }
 import ./shares
 import ./state { Actor, State }
 
@@ -178,8 +179,8 @@ pub fn of_loss(lot: Lot, stage: Stage) -> LossView? {
   (loss, terms) = (try losses.at(lot, stage), lot.terms.stages.at(stage))
   LossView {
     weights: loss,
-    percent: losses.percent(loss, terms),
-    verdict: losses.verdict(loss, terms),
+    percent: verdicts.percent(loss, terms),
+    verdict: verdicts.verdict(loss, terms),
     is_questioned: losses.is_questioned(lot, stage),
     settlement: losses.settlement(lot, stage),
   }

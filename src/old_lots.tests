@@ -1,7 +1,8 @@
 import ../share/amounts { Weight }
+import ../share/verdicts { Loss }
 import ./ledger { deal_of }
 import ./losses { lot_with }
-import ./lot_record { Loss, Ruling }
+import ./lot_record { Ruling }
 import ./shares { three }
 
 fn sold_for_ten_thousand(readings: [Weight]) -> LotV1 {

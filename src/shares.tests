@@ -1,6 +1,7 @@
+import ../share/verdicts { Loss }
 import ./ledger { deal_of }
 import ./losses { lot_with }
-import ./lot_record { Loss, Ruling, Settlement }
+import ./lot_record { Ruling, Settlement }
 
 pub fn three(sorting: Amount, washing: Amount, pelleting: Amount) -> PerStage<Amount> {
   PerStage { sorting, washing, pelleting }

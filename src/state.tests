@@ -3,11 +3,12 @@
 import ../share/amounts { Amount, Weight }
 import ../share/checkpoints { Checkpoint, Reading }
 import ../share/stages { PerStage }
+import ../share/verdicts { Loss }
 import ./account
 import ./book
 import ./ledger { Division, Sale, deal_of, plainly }
 import ./losses { lot_with }
-import ./lot_record { Event, Loss, Outcome, Ruling, Settlement, WholeSale, WriteOff }
+import ./lot_record { Event, Outcome, Ruling, Settlement, WholeSale, WriteOff }
 import ./shares { three }
 
 const first_edition = Edition {
