@@ -20,6 +20,7 @@ test "two families weigh a handover, and neither sees the other's weight first" 
     (giver, receiver) = (quarter.sorter.open_tab(address), quarter.washer.open_tab(address))
     giver.type("Weight on your scale (kg)", "90")
     giver.click("Record the weight")
+    giver.click("Record it anyway")
     giver.click("Correct your weight: Handover to the washers")
     giver.type("Weight on your scale (kg)", "900")
     giver.click("Save")

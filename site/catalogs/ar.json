@@ -96,6 +96,8 @@
   "site/src/weighing_cards.Say.correct: Correct your weight: {checkpoint}": "تصحيح وزنك: {checkpoint}",
   "site/src/weighing_cards.Say.question: Record {weight}?": "هل تسجّل {weight}؟",
   "site/src/weighing_cards.Say.recorded: Recorded {weight}": "تم تسجيل {weight}",
+  "site/src/weight_warning.Say.gain: {stage} would gain {weight} ({part}), where a loss of {range} is normal.": "سيزيد الوزن في {stage} بمقدار {weight} ({part})، والفاقد المعتاد {range}.",
+  "site/src/weight_warning.Say.loss: {stage} would lose {weight} ({part}), where a loss of {range} is normal.": "سينقص الوزن في {stage} بمقدار {weight} ({part})، والفاقد المعتاد {range}.",
   "text: (what you haven't saved will be lost)": "(سيضيع ما لم تحفظه)",
   "text: 30 days": "شهر",
   "text: 90 days": "ثلاثة أشهر",
@@ -180,6 +182,7 @@
   "text: From hand to hand": "من يد إلى يد",
   "text: From the sorters to the washers to the pellet makers: two weights at every handover, and a fair share of every sale.": "من الفرز إلى الغسيل إلى التخريز: وزنان عند كل تسليم، ونصيب عادل من كل بيعة.",
   "text: Get a new link": "اطلب رابطًا جديدًا",
+  "text: Go back": "ارجع",
   "text: Handover to the pellet makers": "التسليم للتخريز",
   "text: Handover to the washers": "التسليم للغسيل",
   "text: Have any pellets sold?": "هل بيع شيء من الخرز؟",
@@ -255,6 +258,7 @@
   "text: Ready to sell": "جاهزة للبيع",
   "text: Reason": "السبب",
   "text: Received": "تم استلامه",
+  "text: Record it anyway": "سجّله على أي حال",
   "text: Record the sale": "سجّل البيع",
   "text: Record the weight": "سجّل الوزن",
   "text: Record your weight": "سجّل وزنك",

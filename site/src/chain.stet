@@ -40,7 +40,7 @@ view ReadingItem(lot: LotView, entry: ReadingView) {
     <dt>{entry.family}</dt>
     <dd class="reading">{reading_text(entry)}</dd>
     if entry.weight is not none and lot.allowed.has(:weigh(entry.reading)) {
-      <dd><CorrectButton number={lot.number} entry={entry}/></dd>
+      <dd><CorrectButton lot={lot} entry={entry}/></dd>
     }
   </div>
 }

@@ -8,6 +8,7 @@ import ../../src/lot_view { LotView, ReadingView }
 import ../../src/weighing
 import ./figures { kilos }
 import ./parts { FormButtons, FormDialog, NumberField }
+import ./weight_warning { WarningDialog, warning_for }
 import ./words { checkpoint_name }
 
 pub view WeighingCards(lot: LotView) {
@@ -33,13 +34,7 @@ pub view WeighingCards(lot: LotView) {
             )}
           </p>
         }
-        <WeightForm
-          number={lot.number}
-          entry={entry}
-          is_final={is_last}
-          class="inline-form"
-          on.saved={}
-        >
+        <WeightForm lot={lot} entry={entry} is_final={is_last} class="inline-form" on.saved={}>
           <button class="primary">{translate("Record the weight")}</button>
         </WeightForm>
       </div>
@@ -47,7 +42,7 @@ pub view WeighingCards(lot: LotView) {
   }
 }
 
-pub view CorrectButton(number: Int, entry: ReadingView) {
+pub view CorrectButton(lot: LotView, entry: ReadingView) {
   var is_open = false
   live title = say(:correct(checkpoint_name(entry.reading.checkpoint)))
 
@@ -56,7 +51,7 @@ pub view CorrectButton(number: Int, entry: ReadingView) {
   </button>
   if @is_open {
     <FormDialog title={@title} on.close={@is_open = false}>
-      <WeightForm number={number} entry={entry} is_final={false} on.saved={@is_open = false}>
+      <WeightForm lot={lot} entry={entry} is_final={false} on.saved={@is_open = false}>
         <FormButtons label={translate("Save")} on.cancel={@is_open = false}/>
       </WeightForm>
     </FormDialog>
@@ -64,7 +59,7 @@ pub view CorrectButton(number: Int, entry: ReadingView) {
 }
 
 view WeightForm(
-  number: Int,
+  lot: LotView,
   entry: ReadingView,
   is_final: Bool,
   on.saved,
@@ -72,10 +67,25 @@ view WeightForm(
   ...form,
 ) {
   live decision = calls.deciding_on(entry.weight)
+  var warned_of: Weight? = none
+  var answer: Bool? = none
+
+  fn is_kept_anyway(weight: Weight) -> Bool {
+    @answer = none
+    @warned_of = weight
+    await until @answer is not none
+    @warned_of = none
+    @answer == true
+  }
 
   fn record(weight: Weight) {
-    if is_final and not await is_sure(weight) { return }
-    await Server.weighing.record(number, entry.reading, @decision.seen, weight)
+    if warning_for(lot, entry.reading.checkpoint, weight) is not none {
+      if not await is_kept_anyway(weight) { return }
+    } else if is_final and not await is_sure(weight) {
+      return
+    }
+
+    await Server.weighing.record(lot.number, entry.reading, @decision.seen, weight)
     toasts.show(say(:recorded(kilos(weight))), kind: :success)
     await on.saved()
   }
@@ -84,6 +94,14 @@ view WeightForm(
     <NumberField label={translate("Weight on your scale (kg)")} name="weight"/>
     children()
   </form>
+  if @warned_of is some(weight) {
+    <WarningDialog
+      title={say(:question(kilos(weight)))}
+      warning={warning_for(lot, entry.reading.checkpoint, weight)}
+      is_final={is_final}
+      on.answer={@answer = value}
+    />
+  }
 }
 
 fn is_sure(weight: Weight) -> Bool {

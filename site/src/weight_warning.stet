@@ -1,0 +1,66 @@
+// Warns a family of a weight that would give an unusual loss. It goes only by the lot that the page
+// was sent, so the figure stays on the device, and no hidden weight can make a difference.
+import icons { Icon }
+import messages { translate }
+import widgets/dialog
+import ../../share/agreement { StageTerms }
+import ../../share/amounts { Weight }
+import ../../share/checkpoints { Checkpoint, around }
+import ../../share/stages { Stage }
+import ../../share/verdicts { Loss }
+import ../../src/lot_view { LotView }
+import ./figures { kilos, normal_range, percent }
+import ./words { stage_name }
+
+pub data Warning { stage: Stage, terms: StageTerms, loss: Loss }
+
+// No stage ends at a lot's first weight, and no weight counts where two are in dispute.
+pub fn warning_for(lot: LotView, checkpoint: Checkpoint, typed: Weight) -> Warning? {
+  part = try lot.stages.first_where(it => around(it.stage).1 == checkpoint)
+  start = try lot.checkpoints.first_where(it => it.checkpoint == around(part.stage).0)
+  loss = Loss { weight_in: try start.counted, weight_out: typed }
+  if verdicts.verdict(loss, part.terms) is :normal { return none }
+  Warning { stage: part.stage, terms: part.terms, loss }
+}
+
+// Unlike `dialog.confirm`, this follows the lot while it's open. The other family is often weighing
+// at the same time, and its weight makes this one final.
+pub view WarningDialog(title: Str, warning: Warning?, is_final: Bool, on.answer: Bool) {
+  <dialog.AlertDialog
+    class="form-dialog weight-warning"
+    aria-label={title}
+    aria-describedby="weight-warning"
+    on.close={on.answer(false)}
+  >
+    <h2>{title}</h2>
+    <div id="weight-warning" class="stack">
+      if warning is some(unusual) {
+        <p class="alert warning"><Icon name={icons.triangle_alert}/>{wording(unusual)}</p>
+      }
+      if is_final {
+        <p>{translate("You won't be able to change it afterward.")}</p>
+      }
+    </div>
+    <footer>
+      <button type="button" class="primary" autofocus on.click={on.answer(false)}>
+        {translate("Go back")}
+      </button>
+      <button type="button" on.click={on.answer(true)}>{translate("Record it anyway")}</button>
+    </footer>
+  </dialog.AlertDialog>
+}
+
+fn wording(warning: Warning) -> Text {
+  Warning { stage, terms, loss } = warning
+  lost = loss.weight_in - loss.weight_out
+  (weight, part) = (kilos(lost.abs()), percent(verdicts.percent(loss, terms).abs()))
+  (name, range) = (stage_name(stage), normal_range(terms))
+  say(if lost < 0 { :gain(name, weight, part, range) } else { :loss(name, weight, part, range) })
+}
+
+table Say | text: Literal? {
+  loss(stage: Text, weight: Text, part: Text, range: Text) | `{stage} would lose {weight} ({part}), where a loss of {range} is normal.`
+  gain(stage: Text, weight: Text, part: Text, range: Text) | `{stage} would gain {weight} ({part}), where a loss of {range} is normal.`
+}
+
+Say is translated
