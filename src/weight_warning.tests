@@ -1,15 +1,18 @@
 // The page's warning of a weight that looks wrong. Each lot is opened at 1,000 kg.
 import calls { Edit }
 import test_tabs { BrowserTab, css }
-import server/scenarios
+import server/scenarios { wait }
 import ../share/agreement
 import ../share/amounts { Weight }
 import ../share/checkpoints { Reading }
 import ./history
 import ./main { play }
 import ./mediation { ruling_of }
-import ./quarter { Quarter }
+import ./payouts { normal_weights }
+import ./people { invited }
+import ./quarter { Quarter, recording }
 import ./terms
+import ./lots
 
 with scenarios, test_tabs
 
@@ -171,5 +174,179 @@ test "a correction of a lot's first weight gets no warning, whatever loss it wou
     tab.click("Correct your weight: Before sorting")
     correct(tab, "100")
     expect not is_asking(tab) and last_weight(quarter, number, :sorting_in) == 100
+  })
+}
+
+// Each handover with the giver first and with the receiver first, and then the pellets.
+const turns: List<(Int, Reading, Reading?)> = [
+  (1, :sorting_out, :washing_in),
+  (1, :washing_in, :sorting_out),
+  (3, :washing_out, :pelleting_in),
+  (3, :pelleting_in, :washing_out),
+  (5, :pelleting_out, none),
+]
+
+test "a weight is saved as typed, and was warned of just when it then holds the lot" {
+  (count, reading, other) = turns[each(0..5)]
+
+  // These are just outside and just inside each limit, from 1,000, 897.3 and 831.7 kg.
+  edges: List<Weight> = match count {
+    1 => [849.9, 850, 950, 950.1]
+    3 => [789.6, 789.7, 861.4, 861.5]
+    else => [781.7, 781.8, 823.3, 823.4]
+  }
+
+  play(() => {
+    quarter = Quarter()
+    tab = quarter.worker(reading.stage).open_tab("/")
+    earlier: [Weight] = [1000, 899, 895.7, 830, 833.4]
+    for i, weight in edges {
+      number = quarter.weighed_lot(earlier[..count])
+      tab.visit("/lots/{number}")
+      weigh(tab, "{weight}")
+      said = warning(tab).first()?.replace(" would lose ", ": Lost ")
+      expect (said is not none) == (i is 0 | 3)
+      if is_asking(tab) {
+        tab.click(if said is none { "Yes, record it" } else { "Record it anyway" })
+      }
+
+      expect not is_asking(tab) and last_weight(quarter, number, reading) == weight
+      expect line_count(quarter, number) == count + 1
+
+      if other is some(second) {
+        quarter.worker(second.stage).send(recording(number, second, weight))
+      }
+
+      tab.reload()
+      judged = tab.texts(css(".questions li p")).first()
+      expect said?.cut_text(": ").1 == judged
+    }
+  })
+}
+
+test "the other family's hidden weight makes no difference to what's asked" {
+  (count, reading, other) = turns[each(0..4)]
+  play(() => {
+    quarter = Quarter()
+    tab = quarter.worker(reading.stage).open_tab("/")
+    second = other else panic("a handover has two weights")
+    (normal, unusual) = if count == 1 { ("900", "849") } else { ("830", "791") }
+    hidden_weights: [Weight] = [0.1, 791, 796, 830, 849, 855, 900, 100_000]
+    var asked = Set<List<Text>>()
+    for hidden in hidden_weights {
+      number = quarter.weighed_lot(normal_weights[..count])
+      quarter.worker(second.stage).send(recording(number, second, hidden))
+      tab.visit("/lots/{number}")
+      weigh(tab, normal)
+      expect tab.texts(css("dialog[open] p")) == [finality]
+      tab.click("Cancel")
+      weigh(tab, unusual)
+      expect warning(tab).size == 2 and warning(tab).last() == finality
+      asked.add(warning(tab))
+      tab.click("Go back")
+    }
+
+    expect asked.size == 1
+  })
+}
+
+test "a warning needs no network, and going back leaves nothing for anyone else to see" {
+  play(() => {
+    quarter = Quarter()
+    number = quarter.weighed_lot([1000])
+    before = quarter.sorter.send(Server.lots.one(number))
+    tab = quarter.sorter.open_tab("/lots/{number}")
+    tab.set_network(:offline)
+    weigh(tab, "123.4")
+    expect warning(tab).size == 1
+    tab.press("escape")
+    expect not is_asking(tab) and tab.value(field) == "123.4"
+    tab.set_network(:ok)
+    wait(1m)
+    expect quarter.sorter.send(Server.lots.one(number)) == before
+    expect line_count(quarter, number) == 1
+
+    // The washers borrow the phone.
+    tab.click("Your account")
+    tab.click("Sign out")
+    tab.type("Email", "youssef@example.com")
+    tab.type("Password", "a-password")
+    tab.click("Sign in")
+    tab.visit("/lots/{number}")
+    expect tab.value(field) == "" and not tab.screen().contains("123.4")
+  })
+}
+
+test "leaving the screen during a warning saves nothing, and the form still works afterward" {
+  play(() => {
+    quarter = Quarter()
+    number = quarter.weighed_lot([1000])
+    tab = quarter.sorter.open_tab("/lots")
+    tab.click(css(".row-link"))
+    weigh(tab, "90")
+    tab.back()
+    expect not is_asking(tab) and line_count(quarter, number) == 1
+    tab.forward()
+    weigh(tab, "91")
+    tab.click("Record it anyway")
+    expect line_count(quarter, number) == 2 and last_weight(quarter, number, :sorting_out) == 91
+  })
+}
+
+test "an open warning follows the lot, and says so once the weight would be final" {
+  play(() => {
+    quarter = Quarter()
+    number = quarter.weighed_lot([1000])
+    tab = quarter.washer.open_tab("/lots/{number}")
+    weigh(tab, "700")
+    quarter.sorter.send(recording(number, :sorting_in, 875, was: 1000))
+    quarter.sorter.send(recording(number, :sorting_out, 702))
+    wait(5s)
+    expect warning(tab)
+      == ["Sorting would lose 175 kg (20%), where a loss of 5% to 15% is normal.", finality]
+    tab.click("Record it anyway")
+    expect not is_asking(tab) and quarter.lot(number).checkpoints[1].counted == 701
+  })
+}
+
+test "recording anyway doesn't overwrite a weight that a relative saved during the warning" {
+  is_correction = each(false, true)
+  play(() => {
+    quarter = Quarter()
+    (relative, _) = invited("Mina", family_id: quarter.family_ids.sorting)
+    number = quarter.weighed_lot(normal_weights[..if is_correction { 2 } else { 1 }])
+    was = quarter.sorter.send(Server.lots.one(number)).checkpoints[1].readings[0].weight
+    tab = quarter.sorter.open_tab("/lots/{number}")
+    if is_correction {
+      tab.click("Correct your weight: Handover to the washers")
+      correct(tab, "90")
+    } else {
+      weigh(tab, "90")
+    }
+
+    relative.send(recording(number, :sorting_out, 905, was: was))
+    wait(5s)
+    if is_correction { tab.click("Record it anyway") }
+    expect warning(tab).is_empty() and last_weight(quarter, number, :sorting_out) == 905
+
+    // Once they've seen it, they can still put their own figure in its place.
+    if not is_correction { tab.click("Correct your weight: Handover to the washers") }
+    correct(tab, "90")
+    tab.click("Record it anyway")
+    expect not is_asking(tab) and last_weight(quarter, number, :sorting_out) == 90
+  })
+}
+
+test "a weight that's recorded anyway is saved once, with no second question, on a bad network" {
+  play(() => {
+    quarter = Quarter()
+    number = quarter.weighed_lot([1000])
+    tab = quarter.sorter.open_tab("/lots/{number}")
+    weigh(tab, "90.5")
+    tab.set_network(each(:lost_request(1), :lost_reply(1), :repeat(5s)))
+    tab.click("Record it anyway")
+    wait(1m)
+    expect not is_asking(tab) and line_count(quarter, number) == 2
+    expect last_weight(quarter, number, :sorting_out) == 90.5
   })
 }
