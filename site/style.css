@@ -58,6 +58,8 @@ th:first-child button { flex-direction: row; justify-content: start }
 .short-form { max-width: 28rem }
 .form-dialog { width: 30rem }
 .form-dialog > h2 { margin-block-end: 1rem }
+/* A correction's warning is inside that dialog, and would get its last child's margin and small text. */
+dialog.weight-warning { margin: auto; font-size: 1rem }
 .me { display: flex; align-items: center; gap: 0.6rem; color: inherit; text-decoration: none }
 .row > .language { margin-inline-start: auto }
 .me small { display: block; color: var(--muted-foreground) }

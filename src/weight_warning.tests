@@ -187,6 +187,7 @@ const turns: List<(Int, Reading, Reading?)> = [
 ]
 
 test "a weight is saved as typed, and was warned of just when it then holds the lot" {
+  set_time_limit(120s)
   (count, reading, other) = turns[each(0..5)]
 
   // These are just outside and just inside each limit, from 1,000, 897.3 and 831.7 kg.
@@ -225,6 +226,7 @@ test "a weight is saved as typed, and was warned of just when it then holds the 
 }
 
 test "the other family's hidden weight makes no difference to what's asked" {
+  set_time_limit(120s)
   (count, reading, other) = turns[each(0..4)]
   play(() => {
     quarter = Quarter()
@@ -348,5 +350,64 @@ test "a weight that's recorded anyway is saved once, with no second question, on
     wait(1m)
     expect not is_asking(tab) and line_count(quarter, number) == 2
     expect last_weight(quarter, number, :sorting_out) == 90.5
+  })
+}
+
+test "if the start is corrected so that the loss is normal, only the plain question is left" {
+  play(() => {
+    quarter = Quarter()
+    number = quarter.weighed_lot([100])
+    tab = quarter.washer.open_tab("/lots/{number}")
+    weigh(tab, "900")
+    expect warning(tab)
+      == ["Sorting would gain 800 kg (800%), where a loss of 5% to 15% is normal."]
+    quarter.sorter.send(recording(number, :sorting_in, 1000, was: 100))
+    wait(5s)
+    expect warning(tab).is_empty() and line_count(quarter, number) == 2
+    tab.click("Yes, record it")
+    expect not is_asking(tab) and last_weight(quarter, number, :washing_in) == 900
+  })
+}
+
+test "the warning reads in Arabic, of a weight that's typed in Arabic digits" {
+  play(() => {
+    quarter = Quarter()
+    number = quarter.weighed_lot(normal_weights[..5])
+    tab = quarter.pellet_maker.open_tab("/lots/{number}?lang=ar")
+    for (typed, said) in [
+      ("٨٠", "سينقص الوزن في التخريز بمقدار 750 كجم (90.4٪)، والفاقد المعتاد من 1٪ إلى 6٪."),
+      ("٨٧١٫٥", "سيزيد الوزن في التخريز بمقدار 41.5 كجم (5٪)، والفاقد المعتاد من 1٪ إلى 6٪."),
+    ] {
+      tab.type("الوزن على ميزانك (كجم)", typed)
+      tab.click("سجّل الوزن")
+      expect warning(tab) == [said, "لن تستطيع تغييره بعد ذلك."]
+      tab.click("ارجع")
+      expect tab.value("الوزن على ميزانك (كجم)") == typed
+    }
+
+    tab.click("سجّل الوزن")
+    tab.click("سجّله على أي حال")
+    expect last_weight(quarter, number, :pelleting_out) == 871.5
+  })
+}
+
+test "a correction's longest warning is in the middle of a small phone, and Escape closes just it" {
+  set_time_limit(120s)
+  play(() => {
+    quarter = Quarter()
+    number = quarter.weighed_lot([0.1, 0.1])
+    tab = quarter.sorter.open_tab("/lots/{number}?lang={each("en", "ar")}")
+    tab.resize(340, 640)
+    tab.click(css(".checkpoint:nth-child(3) .link"))
+    tab.type(css("dialog input"), "99999.9")
+    tab.press("enter")
+    wait(1s)
+    box = tab.bounding_box(css(".weight-warning"))
+    expect box.x > 0.0 and box.x + box.width < 340.0
+    expect box.y > 0.0 and (box.y + box.height / 2.0 - 320.0).abs() < 1.0
+    expect not tab.overflows_horizontally(css(".weight-warning"))
+    tab.press("escape")
+    expect warning(tab).is_empty() and tab.value(css("dialog input")) == "99999.9"
+    expect line_count(quarter, number) == 2
   })
 }

@@ -45,7 +45,9 @@ pub view WarningDialog(title: Str, warning: Warning?, is_final: Bool, on.answer:
       <button type="button" class="primary" autofocus on.click={on.answer(false)}>
         {translate("Go back")}
       </button>
-      <button type="button" on.click={on.answer(true)}>{translate("Record it anyway")}</button>
+      <button type="button" on.click={on.answer(true)}>
+        {if warning is none { translate("Yes, record it") } else { translate("Record it anyway") }}
+      </button>
     </footer>
   </dialog.AlertDialog>
 }
