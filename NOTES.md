@@ -55,6 +55,7 @@
 - Before a weight or a correction is saved, whoever typed it is warned if it would give an unusual loss to the stage that has just ended, under the lot's own terms. The warning names the stage, the loss or gain as the lot would show it, and the normal range. They can go back to the form, or record it anyway.
 - A warning compares the typed weight alone with the one that counts at the start of the stage, as the screen has it. The other family's hidden weight plays no part, so near a limit, the weight halfway between the two can be judged otherwise.
 - There's no warning while the weight at the start of the stage is in dispute, or for a lot's first weight or a correction of it, a ruling or a sale.
+- An open warning follows the lot. If the loss becomes normal meanwhile, only the plain question is left.
 - A family is asked once at most. If its weight can't be changed afterward, the warning says so, even if the other family's came in while the warning was open.
 - A settlement and its deduction count only while the stage's weights are those that the mediator saw. If one changes, the loss is judged afresh. If it's changed back before the loss is settled again, they count again.
 - In settling a loss, the mediator may deduct an amount from that family's share. Each payout takes what remains of it, up to that family's agreed part of that payout, and the other two families get half each. Whatever remains when the lot closes is dropped.

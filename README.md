@@ -1,6 +1,6 @@
 # Weight Book
 
-A shared weight book for Cairo's family recycling workshops, in Arabic and English. It follows each lot of plastic from the sorters to the washers to the pellet makers. At each handover both families record a weight, and neither sees the other's first. Weights that disagree and losses outside the agreed range go to a mediator, and the lot isn't paid out until they're settled. The app charts where the weight went, and pays the families as the pellets sell, a part at a time and to the piastre. NOTES.md has the rules.
+A shared weight book for Cairo's family recycling workshops, in Arabic and English. It follows each lot of plastic from the sorters to the washers to the pellet makers. At each handover both families record a weight, and neither sees the other's first. A family is warned before it saves a weight that would give an unusual loss. Weights that disagree and losses outside the agreed range go to a mediator, and the lot isn't paid out until they're settled. The app charts where the weight went, and pays the families as the pellets sell, a part at a time and to the piastre. NOTES.md has the rules.
 
 ## Starting it
 
@@ -65,6 +65,7 @@ It's also proved that the two functions that read a saved lot and its history do
 - That a lot's sales stop at 100, and at EGP 100,000,000 in all. That a share of zero isn't owed, and that a write-off stays out of the losses.
 - That two families' names don't read alike, and that the number beside a name is that account's.
 - Searching the lots.
+- The warning of a weight that looks wrong: when it comes, what it says, that going back saves nothing, and that recording anyway saves the figure as typed. The page works it out from the lot that it was sent, which is proved to have no hidden weight, and with the same proved test of a normal loss as the server.
 - Everything on the page, including the charts, and that the totals over many lots are right. src/sales_model.tests compares one lot's sales, payouts and totals with a plain model.
 - That a book from the first release opens, and its accounts get their numbers (test/old_book.py). That one from before partial sales opens with the same totals and histories (test/one_sale_book.py).
 - That the page sends what it really showed, and the other screens that can be out of date: the terms, a family's name and someone's place.
@@ -83,9 +84,9 @@ No native speaker has checked the Arabic, and mail is only in English.
 
 ## The code
 
-Start at src/lot_record.stet, which is what's saved about a lot, and ledger.stet, which is its sales and payouts. losses.stet and shares.stet do the sums, state.stet, lot_rules.stet and history_rules.stet hold the rules, and access.stet and actions.stet say who may do what, and when. progress.stet and the secrecy files are only proofs, and never run. The page is in site/src/, and its Arabic in site/catalogs/ar.json. `stet build` lists any sentence that's missing there. After changing a saved type, run `stet accept`.
+Start at src/lot_record.stet, which is what's saved about a lot, and ledger.stet, which is its sales and payouts. losses.stet, shares.stet and share/verdicts.stet do the sums, state.stet, lot_rules.stet and history_rules.stet hold the rules, and access.stet and actions.stet say who may do what, and when. progress.stet and the secrecy files are only proofs, and never run. The page is in site/src/, and its Arabic in site/catalogs/ar.json. `stet build` lists any sentence that's missing there. After changing a saved type, run `stet accept`.
 
-The page uses Stet's look, data table, dialogs, menus, tabs, toasts, tooltips, icons and avatars. It leaves out the combobox, since a trade has few enough families for a phone's own picker. Stet has no part for charts, so those are plain HTML and CSS.
+The page uses Stet's look, data table, dialogs, menus, tabs, toasts, tooltips, icons and avatars. It leaves out the combobox, since a trade has few enough families for a phone's own picker. The warning of a weight is an `AlertDialog` and not a `dialog.confirm`, whose words can't follow the lot while it's open. Stet has no part for charts, so those are plain HTML and CSS.
 
 ## Putting it online
 Stet's pages are experimental, and `stet doc KNOWN.pages` lists their known bugs.
