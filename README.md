@@ -13,43 +13,64 @@ That needs Node 22.15 or later, and prints any mail in place of sending it. Sign
 
 ## What's proved
 
-These are proved for every mutation, and checked again as each change is saved:
+These are proved of the server. The first four lists hold for every change that it can make, and are checked again as each is saved. "Where the proofs stop" applies to all of them.
 
-- Only a member of a family records or changes that family's weight. A lot is weighed in order, and at a handover neither weight changes once both are in.
-- No account records or corrects one weight of a handover if the history has it giving the other, whichever families it has been in.
-- A lot has a payout only if all six weights are in, each handover's two agree or have the mediator's ruling, and each loss is in its range or is the very one that the mediator settled. The weight that counts is the ruling, or else halfway between two that agree.
-- A handover gets its first ruling only while its two weights disagree. Where they agree and have no ruling, the one halfway between them keeps counting.
-- No change leaves a lot's sales weighing more than its pellets that count. A withdrawn sale isn't counted.
-- A payout takes all the sales that were waiting, at least one, and leaves none waiting, so no sale is paid out twice. Its sales and shares never change afterward.
-- A payout's shares add up to exactly its sales' prices. Each is its agreed percentage, to within a piastre, with any deductions taken and split as NOTES.md says. Only an unusual loss can be settled, and a family that has had none settled is never a piastre short in any one payout.
-- Over all of a lot's payouts, no more is deducted from a family than the mediator set. From the first payout on, the lot's weights, rulings and settlements don't change.
-- Each new sale and each payout takes the next number within its lot, and a sale keeps its number.
-- Only its own sorters open a lot, and under the latest terms that a mediator set. Each stage goes to a family of that trade, and a family's trade never changes, so none is on both sides of a handover.
-- Only a mediator sets the terms, places people in families, settles, reassigns, cancels, withdraws a sale, pays out or writes off. Only a mediator or the lot's pellet makers record or correct a sale, and only a family confirms its own share of a payout.
-- A mediator is never placed in a family. Nobody who is in one settles, reassigns, cancels, withdraws a sale, pays out or writes off, whatever their role.
-- A sale waits until it's paid out or withdrawn, and no lot closes while one is waiting. A payout closes its lot just when it leaves no pellets. A write-off needs an earlier payout, and is of all that's left. A lot that has had a payout can't be canceled.
+Weights:
+
+- Only a member of a family records or changes that family's weight.
+- A lot is weighed in order. Once both weights of a handover are in, neither changes.
+- No account gives both weights of a handover, even by a correction, or after moving to the other family.
+- The weight that counts is the mediator's ruling, or else halfway between two that agree. The mediator can't step in at a handover whose two weights agree.
+- Only an unusual loss can be settled.
+- From a lot's first payout on, its weights, rulings and settlements don't change.
+
+Sales and payouts:
+
+- A lot is paid out only if all six weights are in, each handover's two agree or have a ruling, and each loss is normal or is the very one that the mediator settled.
+- A lot's sales never weigh more than its pellets. A withdrawn sale isn't counted.
+- A sale waits until it's paid out or withdrawn, and no lot closes while one is waiting.
+- A payout takes all the sales that are waiting, and needs at least one. So no sale is paid out twice. Its sales and shares never change afterward.
+- A payout's shares add up to exactly its sales' prices.
+- Each share is the family's agreed percentage to within a piastre, less what's deducted from it, plus half of what's deducted from each of the others. So a family with no settled loss is never a whole piastre short in a payout.
+- Over all of a lot's payouts, no more is deducted from a family than the mediator set. That later payouts take all that remains of a deduction is only tested.
+- A payout closes its lot if it leaves no pellets, and not otherwise. A write-off needs an earlier payout, and is of all that's left. A lot that has had a payout can't be canceled.
+- Sales and payouts are each numbered in order within their lot, and a sale keeps its number.
+
+Who may do what:
+
+- Only its own sorters open a lot, and under the latest terms.
+- Each stage goes to a family of that trade. A family's trade never changes, so none is on both sides of a handover.
+- Only a mediator sets the terms, or places people in families. A mediator is never placed in one.
+- Only a mediator rules on a weight, settles a loss, reassigns a stage, cancels a lot, withdraws a sale, pays out or writes off. Nobody who is in a family can, whatever their role.
+- Only a mediator or the lot's pellet makers record or correct a sale.
+- Only a family itself confirms that its share came.
+
+The record:
+
 - A lot keeps its terms, and every family that has weighed it. Once it's closed, only its receipts and its history can change.
-- Each change to a lot adds one line to the end of its history, which has its real author and time, and tells all of that change and nothing else. No line is changed or removed.
-- Every account that's given a name has a number, and no number is changed or removed.
+- Each change to a lot adds one true line to the end of its history, with its real author and time. No line is changed or removed.
+- Every account that has a name has a number, and no number is changed or removed.
 
-These are proved of the queries and mutations themselves:
+What the server tells people, and what it accepts:
 
-- **A waiting weight stays hidden** (src/secrecy.stet and src/secrecy_refusals.stet). Until the other family's is in, neither the figure nor any that it corrected makes a difference to what anyone outside that family is sent: a lot, its history, a list, a total, the report or a refusal. That holds at both handovers, whoever weighs first. A new export can't read a lot until it's listed in src/main.stet, and adding it to the proof is up to whoever lists it.
-- **A lot can move on** (src/progress.stet). A family's weight isn't refused when it's their turn, unless that account gave the other side's. Nor, from a screen that's up to date, is a sale by the pellet makers that fits the pellets left and the lot's limits, or the payout of the waiting sales on a lot that has nothing to settle. The shares that are saved are those that the mediator was shown.
-- **The shares that the server works out for a screen** are those that are due, and for each payout those that were paid. A price per kilogram is to the nearest piastre, with a half going up. Passing these on to each screen and total is only tested.
-- **A screen overwrites nothing that it didn't show.** A weight, a ruling, a settlement or a reassignment is saved only if what it replaces is what the request says was on the screen. A sale, a correction, a withdrawal, a payout or a write-off is saved only if the request has the lot's waiting sales and its last sale's number as they stand.
+- **A weight stays hidden until the other family's is in.** Until then neither the figure, nor any that it corrected, affects what anyone outside that family is sent: a lot, its history, a list, a total, the report or a refusal. That holds at both handovers, whoever weighs first (src/secrecy.stet and src/secrecy_refusals.stet).
+- **A lot and its history are read only on behalf of a mediator or one of its three families.** That this is always the person who asked is only tested.
 - **Only a mediator or one of a lot's families adds a note to it.**
-- **Inviting someone as a member never leaves them without the family that they had.** Which family they end up in is only tested.
-
-It's also proved that the two functions that read a saved lot and its history do so only for a mediator or one of its three families. And when a lot from before partial sales is read (src/old_lots.stet), it stays open or closed, its sale is of all its pellets at the same price unless the lot was canceled, the shares that were paid are kept, and it starts within the rules above on weight sold and on deductions.
+- **A lot that has nothing to settle can move on** (src/progress.stet). A family's weight is accepted in its turn, unless that account gave the other side's. From a screen that's up to date, so is a sale by the pellet makers that fits the pellets left and the lot's limits, and so is the payout. Each is saved as it was sent, and the shares are those that the mediator was shown.
+- **The shares that are worked out for a screen** are those that are due, or for a past payout, those that were paid. A price per kilogram is to the nearest piastre, with a half going up. Passing these on to each screen and total is only tested.
+- **An out-of-date screen overwrites nothing on a lot.** Each request says what its screen showed. A weight, a ruling, a settlement or a reassignment is refused if what it would replace has changed since. Recording, correcting or withdrawing a sale, a payout and a write-off are refused if the waiting sales or the last sale's number have changed.
+- **Inviting someone as a member never leaves them without a family, if they had one.** Which family they end up in is only tested.
+- **A lot from before partial sales keeps its money** (src/old_lots.stet). It stays open or closed, and keeps the shares that were paid. Unless it was canceled, its sale is of all its pellets at the same price. It starts within the rules above on weight sold and on deductions.
 
 ### Where the proofs stop
 
-- They take Stet's store and sign-in on trust, and end at the server's reply. They say nothing of a call that panics, or of how long one takes.
-- They cover the changes that this release makes. Of lots that were saved earlier, only the families' trades are checked as the server starts, apart from what's proved of reading them.
+- They go by what's saved. For a new lot, a correction, a ruling, a deduction, a reassignment and the terms, it's only tested that this is what the person sent.
+- They take Stet's store and sign-in on trust, and end at the server's reply, so they don't cover the page. They say nothing of a request that crashes, or of how long one takes.
+- They cover the changes that this release makes. For lots that were saved earlier, the server checks only the families' trades as it starts.
 - They go by the weights that count. By a ruling on the first weight, the last, or two that disagree, the mediator can make a loss normal or unusual. A ruling that an earlier release saved over two that agree still counts, and can be changed.
-- A settlement goes by its weights too, so one that has lapsed counts again if they're changed back.
+- A settlement lapses if its weights change, and counts again if they're changed back.
 - Apart from the two weights of a handover, they go by who is in a family now. Someone who is moved to another family, or leaves and is made a mediator, still knows what they knew.
+- New code that reads a lot has to be listed in src/main.stet. Whoever lists it has to add it to the proof about hidden weights, since nothing does that for them.
 
 ## What's checked as each change is saved, but not proved
 
