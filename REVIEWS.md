@@ -38,3 +38,38 @@ README.md or NOTES.md names each of these. I tried them, and they could hurt a f
 ### Smaller things, not counted as bugs
 - A loss of 200 kg from 900 reads 22.3% on its lot, and 22.2% on Losses when it's the only lot there.
 - A canceled lot still says "The mediator deducted EGP 3,000.00", though nothing was taken.
+
+## 2027-01-08, at ea1f8b0
+
+One small bug, in the search. The code is the same as at the last review, so its two bugs stand, and I didn't try them again. I found none in the money, in who may see or do what, or in what's saved.
+
+### What I tried
+- **The built server in a real Chromium,** where the last review used scenes. Double clicks where "Record it anyway" opens under the pointer, at five screen sizes and in both languages. Half-typed forms across a reload, Back and a sign-out. A session that ends under an open warning, an outage of over a minute, and someone moved or disabled with a screen open. Two people correcting one sale, or the terms.
+- **Prices and prefilled figures** under seven browser locales, including Egypt's and those with a decimal comma. None was saved as another number.
+- **Upgrades:** I built two earlier releases (0cec483 and 9407df7), filled each with 250 random lots, and opened those books in this one. The statuses, weights, balances, report and histories were the same. So were the debts, but for those of zero. Every lot that was ready was then paid out.
+- **Accounts:** joining, resetting a password, old, withdrawn and disabled invitations, and two admins removing each other at once. An invitation made while mail was down still came after a restart.
+- **The data folder:** a journal cut in half, a second server, and a missing folder with DATA_THERE were each refused at the start. A linked folder worked.
+- **Size, with the browser slowed four times:** with 3,000 lots, Lots, Money and Losses each took about 3 s or less. Today took 17 s for a family that had confirmed none of its shares, and a lot with 3,000 notes took 13 s.
+
+### Bugs
+**1. A lot isn't found by its own description, if that has a number with a thousands mark after the word for "lot".**
+- Input: open a lot described as "شحنة ١٬٥٠٠ كجم", "شحنة 1,500 كجم" or "Big lot 1,500 kg". On Lots, search for exactly that description.
+- Right: the lot is listed. NOTES.md says that searching for "Lot 2" is the same as searching for "2", and "1,500" or "١٬٥٠٠" alone does find it.
+- Seen: "No results", for all three, and for "lot 1,500". "Big lot 900 kg" is found by its description.
+
+### For the owner to decide
+Each follows from a rule in README.md or NOTES.md, and isn't in the last review's list. I tried them, and they could hurt a family.
+- **A slip that both families make can't be mended, even before a payout.** If both type 90 for 900, and then weigh 830, the book says for good that sorting lost 91% and washing gained 822.3%. The mediator can settle those losses, but can't rule on the 90.
+- **The pellet makers can lower a price that the mediator entered.** They corrected EGP 20,000 to 2,000. The sale and the payout's card then show only the new price, and only the history says that it was changed. The sorters got 800, in place of 8,000.
+- **A share that's confirmed by mistake is off the book for good.** After "Yes, all of it", neither the family nor the mediator can mark it as owed again.
+- **The pellet makers can shrink their own deduction by reporting a low price.** With EGP 5,000 set against them, they sold everything for 2,000. The payout took 700, and the other 4,300 was dropped.
+- **Washers who have the sacks, but haven't weighed them, can be replaced.** They then can't open the lot, even to read their own note that the sacks had come.
+- **After 100 sales, the rest can only be written off.** A lot sold in 2 kg bags had 600 kg left that it couldn't sell.
+- **Disabling an admin leaves their invitations working.** One who had invited a second address of their own as an admin came back through it. People does list it, as invited.
+
+### Smaller things, not counted as bugs
+- If the mediator rules the pellets from 800 to 820 kg while a sale is being typed, the suggested weight becomes 820, and the next press saves that. A withdrawal at the same moment stops the press.
+- An Egyptian browser shows a price as ١٢٬٥٠٠٫٠٠, but the form refuses ١٢٬٥٠٠, with a message about decimal places. It takes ١٢,٥٠٠.
+- Searching for عائله doesn't find عائلة, though those count as the same in a family's name.
+- "Hanna" with a Cyrillic а is accepted beside "Hanna".
+- On a small phone, a long buyer's name breaks the label "Buyer" in two in the dialog that withdraws a sale.
