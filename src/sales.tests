@@ -1,7 +1,8 @@
 import calls { ExportCall }
 import test_tabs { BrowserTab, css }
-import server/scenarios { wait }
+import server/scenarios { kill, start, wait }
 import ../share/amounts { Price, Weight }
+import ./history
 import ./ledger { deal_of }
 import ./lots
 import ./main { play }
@@ -182,6 +183,64 @@ test "only the mediator withdraws a sale, which then counts toward nothing" with
     quarter.mediator.send(withdrawing(quarter, number, 2))
     quarter.mediator.send(canceling)
     expect quarter.lot(number).status is :canceled
+  })
+}
+
+const mediators_only = "A mediator entered this sale, so only a mediator can correct it."
+
+test "the pellet makers can't change a sale that the mediator recorded" with test_tabs {
+  play(() => {
+    quarter = Quarter()
+    number = quarter.weighed_lot(normal_weights)
+    deal = deal_of(800, 20_000)
+    quarter.mediator.send(selling(quarter, number, deal.weight, deal.price))
+    (lot, lines) = (quarter.lot(number), quarter.mediator.send(Server.history.lines(number)))
+    for is_restarted in [false, true] {
+      if is_restarted {
+        kill()
+        start([])
+      }
+
+      for changed in [deal_of(800, 2000), deal_of(80, 20_000), Deal { ..deal, buyer: "Delta" }] {
+        call = Server.sales.correct(number, 1, Seen.of(lot.snapshot), changed)
+        expect quarter.pellet_maker.send(call) fails e and e.message == mediators_only
+      }
+    }
+
+    expect quarter.lot(number) == lot
+    expect quarter.mediator.send(Server.history.lines(number)) == lines
+    sellers = quarter.pellet_maker.open_tab("/lots/{number}")
+    expect sellers.count(css(".sales td button")) == 0 and sellers.is_visible(mediators_only)
+
+    tab = quarter.mediator.open_tab("/lots/{number}")
+    tab.click("Correct sale 1")
+    tab.type(css("dialog [name=price]"), "21000")
+    tab.click("Save")
+    pay_out(quarter, number)
+    expect paid_shares(quarter, number) == [three(8400, 5250, 7350)]
+  })
+}
+
+test "a sale that the mediator corrects is no longer the pellet makers', but their others are"
+    with test_tabs {
+  play(() => {
+    quarter = Quarter()
+    number = quarter.weighed_lot(normal_weights)
+    sell(quarter, number, 300, 6000)
+    sell(quarter, number, 200, 5000)
+    quarter.mediator.send(correcting(quarter, number, 1, 300, 7500))
+    expect quarter.pellet_maker.send(correcting(quarter, number, 1, 300, 6000)) fails e
+      and e.message == mediators_only
+
+    tab = quarter.pellet_maker.open_tab("/lots/{number}")
+    expect not tab.is_visible("Correct sale 1")
+    expect tab.count(css(".sales tbody tr"), showing: mediators_only) == 1
+    tab.click("Correct sale 2")
+    tab.type(css("dialog [name=price]"), "5500")
+    tab.click("Save")
+    pay_out(quarter, number)
+    expect quarter.lot(number).payouts.map(it => it.price) == [13_000]
+    expect paid_shares(quarter, number) == [three(5200, 3250, 4550)]
   })
 }
 
