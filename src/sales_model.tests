@@ -19,13 +19,15 @@ with scenarios
 type Pick = Int where 1 <= it <= 3
 type Kilograms = Int where 1 <= it <= 250
 type Piastres = Int where 1 <= it <= 2000
+type Author = pellet_makers | mediator
 
 // Whatever weight is ruled for the pellets, their loss stays normal.
 type Step =
-  | sell(Kilograms, Piastres)
-  | sell_the_rest(Piastres)
-  | sell_and_pay_out(Kilograms, Piastres)
-  | correct(Pick, Kilograms, Piastres)
+  | sell(Author, Kilograms, Piastres)
+  | sell_the_rest(Author, Piastres)
+  | sell_and_pay_out(Author, Kilograms, Piastres)
+  | correct(Author, Pick, Kilograms, Piastres)
+  | correct_nothing(Author, Pick)
   | withdraw(Pick)
   | rule(Pick)
   | pay_out
@@ -34,7 +36,7 @@ type Step =
   | cancel
 
 type Mark = unpaid | paid | withdrawn
-data Sold { kilograms: Int, piastres: Int, mark: Mark = :unpaid }
+data Sold { authors: List<Author>, kilograms: Int, piastres: Int, mark: Mark = :unpaid }
 data Paid { shares: List<Int>, owed: List<Int> }
 
 data Model {
@@ -65,10 +67,13 @@ fn Model.status(self) -> Status {
 fn Model.apply(edit self, step: Step) -> Bool {
   if @closed_as is not none and step is not :confirm(_, _) { return false }
   match step {
-    :sell(kilograms, piastres) => @sales.push(Sold { kilograms, piastres })
-    :correct(number, kilograms, piastres) => {
+    :sell(author, kilograms, piastres) =>
+      @sales.push(Sold { authors: [author], kilograms, piastres })
+    :correct(author, number, kilograms, piastres) => {
       if @sales.get(number - 1)?.mark != :unpaid { return false }
-      @sales[number - 1] = Sold { kilograms, piastres }
+      earlier = @sales[number - 1].authors
+      if author is :pellet_makers and earlier.has(:mediator) { return false }
+      @sales[number - 1] = Sold { authors: earlier + [author], kilograms, piastres }
     }
     :withdraw(number) => {
       if @sales.get(number - 1)?.mark != :unpaid { return false }
@@ -95,7 +100,8 @@ fn Model.apply(edit self, step: Step) -> Bool {
       if @sales.any(it => it.mark is not :withdrawn) { return false }
       @closed_as = :canceled
     }
-    :sell_the_rest(_) | :sell_and_pay_out(_, _) => panic("the test splits these into plain steps")
+    :sell_the_rest(_, _) | :sell_and_pay_out(_, _, _) | :correct_nothing(_, _) =>
+      panic("the test splits these into plain steps")
   }
 
   @left() >= 0 and @sales.count(it => it.mark is not :withdrawn) <= 100
@@ -127,8 +133,8 @@ fn price(piastres: Int) -> Price { Price(Pounds.units(piastres)) }
 // Returns whether the server saved it.
 fn send(quarter: Quarter, step: Step) -> Bool {
   call: ExportCall<()> = match step {
-    :sell(kilograms, piastres) => selling(quarter, 1, weight(kilograms), price(piastres))
-    :correct(number, kilograms, piastres) =>
+    :sell(_, kilograms, piastres) => selling(quarter, 1, weight(kilograms), price(piastres))
+    :correct(_, number, kilograms, piastres) =>
       correcting(quarter, 1, number, weight(kilograms), price(piastres))
     :withdraw(number) => withdrawing(quarter, 1, number)
     :rule(pick) => Server.mediation.rule(
@@ -141,13 +147,14 @@ fn send(quarter: Quarter, step: Step) -> Bool {
     :confirm(number, is_sorter) => Server.payouts.confirm(1, number, stage_of(is_sorter))
     :write_off => writing_off(quarter, 1)
     :cancel => Server.lots.cancel(1, "Entered twice")
-    :sell_the_rest(_) | :sell_and_pay_out(_, _) => panic("the test splits these into plain steps")
+    :sell_the_rest(_, _) | :sell_and_pay_out(_, _, _) | :correct_nothing(_, _) =>
+      panic("the test splits these into plain steps")
   }
 
-  sender = if step is :confirm(_, is_sorter) {
-    quarter.worker(stage_of(is_sorter))
-  } else {
-    copy quarter.mediator
+  sender = match step {
+    :confirm(_, is_sorter) => quarter.worker(stage_of(is_sorter))
+    :sell(:pellet_makers, _, _) | :correct(:pellet_makers, _, _, _) => copy quarter.pellet_maker
+    else => copy quarter.mediator
   }
 
   status = sender.post_call(call).status()
@@ -159,12 +166,17 @@ fn stage_of(is_sorter: Bool) -> Stage {
   if is_sorter { :sorting } else { :washing }
 }
 
-fn plain_steps(step: Step, left: Int) -> List<Step> {
+fn plain_steps(step: Step, model: Model) -> List<Step> {
+  left = model.left()
   match step {
-    :sell_and_pay_out(kilograms, piastres) => [:sell(kilograms, piastres), :pay_out]
-    :sell_the_rest(piastres) => [left / 2, left - left / 2].filter_map(
-      half => some(Step.sell(try Kilograms.of(half), piastres))
+    :sell_and_pay_out(author, kilograms, piastres) => [:sell(author, kilograms, piastres), :pay_out]
+    :sell_the_rest(author, piastres) => [left / 2, left - left / 2].filter_map(
+      half => some(Step.sell(author, try Kilograms.of(half), piastres))
     )
+    :correct_nothing(author, number) => {
+      sale = model.sales.get(number - 1) else return []
+      [:correct(author, number, Kilograms(sale.kilograms), Piastres(sale.piastres))]
+    }
     else => [step]
   }
 }
@@ -188,12 +200,7 @@ fn compare(quarter: Quarter, model: Model) {
     == model.payouts.flat_map(it => it.owed.filter(amount => amount > 0))
 }
 
-test "a lot's sales, payouts and totals follow the model" (
-  first: Piastres,
-  second: Piastres,
-  steps: List<Step>,
-) {
-  set_time_limit(5m)
+fn follow(first: Piastres, second: Piastres, steps: [Step]) {
   play(() => {
     quarter = Quarter()
     number = quarter.weighed_lot([1000, 700, 700, 500, 500, 480])
@@ -201,7 +208,7 @@ test "a lot's sales, payouts and totals follow the model" (
     quarter.mediator.send(settling(quarter, number, :washing, price(second)))
     var model = Model { to_deduct: [first, second] }
     for drawn in steps {
-      for step in plain_steps(drawn, model.left()) {
+      for step in plain_steps(drawn, model) {
         var tried = copy model
         is_allowed = tried.apply(step)
         expect send(quarter, step) == is_allowed
@@ -210,4 +217,30 @@ test "a lot's sales, payouts and totals follow the model" (
       }
     }
   })
+}
+
+test "a lot's sales, payouts and totals follow the model" (
+  first: Piastres,
+  second: Piastres,
+  steps: List<Step>,
+) {
+  set_time_limit(5m)
+  follow(first, second, steps)
+}
+
+// Random steps seldom come back to one sale this often.
+test "who may correct a sale follows the model, whoever has entered it or its neighbor" {
+  set_time_limit(5m)
+  corrector = each(Author.all)
+  follow(1, 1, [
+    :sell(each(Author.all), 100, 1000),
+    :sell(each(Author.all), 100, 1000),
+    each(Step.correct(corrector, 2, 90, 900), :correct_nothing(corrector, 2)),
+    each(Step.correct(:pellet_makers, 1, 80, 800), :withdraw(1)),
+    :correct_nothing(:pellet_makers, 2),
+    :correct(:pellet_makers, 2, 70, 700),
+    :correct(:mediator, 2, 60, 600),
+    :correct(:pellet_makers, 2, 50, 500),
+    :pay_out,
+  ])
 }
