@@ -29,13 +29,14 @@
 19. Sales and payouts are each numbered from 1 within their lot, and no number is reused.
 20. A warning never stops my family from recording what its scale says, and never alters the figure.
 21. If I go back from a warning, nothing is saved, and nobody else can tell what I typed.
+22. No family can change a sale that a mediator has recorded or corrected.
 
 ### Who may see and do what
 | Who | Sees | Does |
 |-|-|-|
 | A visitor | Nothing | Creates an account, and signs in |
 | A newcomer, who has no family yet | Their own name | Waits for a mediator |
-| A member of a family | The terms, the families and who is in them, and the lots that their family works on | Records and corrects their family's weights, writes notes, and confirms that each of its shares came. Sorters open lots, and pellet makers record and correct sales |
+| A member of a family | The terms, the families and who is in them, and the lots that their family works on | Records and corrects their family's weights, writes notes, and confirms that each of its shares came. Sorters open lots, and pellet makers record sales and correct their own |
 | A mediator | Every lot, but not a weight that's waiting for the other family's. Everyone's name and email address | Adds families, invites people and places them, sets the terms, settles, reassigns and cancels. Records, corrects and withdraws sales, releases payouts, and writes off what doesn't sell |
 | An admin | The same as a mediator | The same as a mediator, and gives roles |
 
@@ -64,7 +65,8 @@
 - Once its pellets are weighed, a lot can have up to 100 sales, worth EGP 100,000,000 in all. Those that are paid out count toward both limits, and those that are withdrawn toward neither.
 - A sale, a correction or a ruling is refused if it would leave more sold than the pellets' weight that counts.
 - A sale shows its price per kilogram to the nearest piastre, with a half going up.
-- Until a sale is paid out, the pellet makers or the mediator may correct it, and the mediator may withdraw it, with a reason. A withdrawn sale stays on the lot, with that reason.
+- Until a sale is paid out, the mediator may correct it, or withdraw it with a reason. A withdrawn sale stays on the lot, with that reason.
+- The pellet makers may correct a sale until it's paid out, unless a mediator has recorded or corrected it, even with the same figures. The families then see that reason beside it.
 - A payout covers all the sales that are waiting, and needs at least one. Their prices are added up and then divided. Its shares are shown as soon as there's a sale, and can still change until it's released.
 - A payout that leaves no pellets closes the lot. After any other, while no sale is waiting, the lot is "Partly sold", and the mediator can write off all the rest, with a reason. That closes it as "Paid out", and isn't a stage's loss.
 - Each payout's shares are confirmed separately, in any order. The pellet makers' own counts as received at once, and a share of zero isn't confirmed or listed as owed.

@@ -43,6 +43,7 @@ Who may do what:
 - Only a mediator sets the terms, or places people in families. A mediator is never placed in one.
 - Only a mediator rules on a weight, settles a loss, reassigns a stage, cancels a lot, withdraws a sale, pays out or writes off. Nobody who is in a family can, whatever their role.
 - Only a mediator or the lot's pellet makers record or correct a sale.
+- Once a mediator has recorded or corrected a sale, no family can change it. That leaves out what a mediator entered under an earlier release: a sale that was already in the book counts as the pellet makers' until a mediator next corrects it.
 - Only a family itself confirms that its share came.
 
 The record:
@@ -88,7 +89,7 @@ What the server tells people, and what it accepts:
 - Searching the lots.
 - The warning of a weight that looks wrong: when it comes, what it says, that going back saves nothing, and that recording anyway saves the figure as typed. The page works it out from the lot that it was sent, which is proved to have no hidden weight, and with the same proved test of a normal loss as the server.
 - Everything on the page, including the charts, and that the totals over many lots are right. src/sales_model.tests compares one lot's sales, payouts and totals with a plain model.
-- That a book from the first release opens, and its accounts get their numbers (test/old_book.py). That one from before partial sales opens with the same totals and histories (test/one_sale_book.py).
+- That a book from the first release opens, and its accounts get their numbers (test/old_book.py). That one from before partial sales opens with the same totals and histories (test/one_sale_book.py). That an earlier release's sale is the pellet makers' until a mediator corrects it (test/unmarked_sale_book.py).
 - That the page sends what it really showed, and the other screens that can be out of date: the terms, a family's name and someone's place.
 - People acting at once, lost replies, crashes and restarts.
 
@@ -118,5 +119,6 @@ For a hosting service, run `stet release --verify --target x86_64-linux-gnu` and
 - DATA is the folder that it saves in, which has to be on a disk that lasts. After the first start, set DATA_THERE=1, so that it won't start empty if that disk is missing. Back it up with `out/backup --from FOLDER --to NEW_FOLDER`, and never with cp.
 - A book from before accounts had numbers gets them at the first start. The earlier release won't open it after that, so back it up first.
 - A book from before partial sales opens as it is. Back that up first too, since the earlier release may not open it again. Pages that were already open will ask to be reloaded.
+- So does a book from before a sale said whether a mediator had entered it, with the same need for a backup. To keep a waiting sale from the pellet makers, a mediator opens Correct and saves it as it is.
 - ADMIN_EMAIL and ADMIN_PASSWORD add an admin. Use an address that's yours, since its mail can reset the password. If no admin can sign in, a new address adds another.
 - SMTP is the mail relay's HOST:PORT, and SMTP_LOGIN is user:password@HOST if it needs a login. MAIL_FROM is the sender's address, and SITE_URL is where a mail's links lead.

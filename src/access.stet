@@ -19,6 +19,8 @@ pub fn insider(db: State, user: User) -> Actor {
   actor
 }
 
+pub fn is_mediator(db: State, user: User) -> Bool { db.actor(user.id, user.role) is :mediator }
+
 // Returns none unless the actor is a mediator, or in one of the lot's three families.
 pub fn read_lot(db: State, actor: Actor, number: Int) -> Lot? {
   claim if result is some(found) {
@@ -124,8 +126,10 @@ fn actor_refusal(actor: Actor, saved: Lot, action: Action) -> CallError? {
     :weigh(_) => calls.forbidden("Only that family can record its own weight.")
     :confirm(stage) if works_on(actor, saved, stage) => none
     :confirm(_) => calls.forbidden("Only that family can say that its share came.")
-    :sell | :correct_sale if actor is :mediator or works_on(actor, saved, :pelleting) => none
-    :sell | :correct_sale =>
+    :correct_sale(number) if actor is not :mediator and saved.ledger.is_mediators(number) =>
+      calls.forbidden("A mediator entered this sale, so only a mediator can correct it.")
+    :sell | :correct_sale(_) if actor is :mediator or works_on(actor, saved, :pelleting) => none
+    :sell | :correct_sale(_) =>
       calls.forbidden("Only the pellet makers or a mediator can record the sale.")
     :rule(_) | :settle(_) | :withdraw_sale | :pay_out | :write_off | :reassign(_) | :cancel =>
       unless_mediator(actor)

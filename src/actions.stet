@@ -3,6 +3,7 @@ import calls { CallError }
 import ../share/checkpoints { Checkpoint, Reading }
 import ../share/sale_limits { max_sales, max_takings }
 import ../share/stages { Stage }
+import ./ledger { Sale }
 import ./losses
 import ./lot_record { Lot }
 
@@ -11,7 +12,7 @@ pub type Action =
   | rule(Checkpoint)
   | settle(Stage)
   | sell
-  | correct_sale
+  | correct_sale(number: Int)
   | withdraw_sale
   | pay_out
   | confirm(Stage)
@@ -19,8 +20,9 @@ pub type Action =
   | reassign(Stage)
   | cancel
 
-pub fn all() -> List<Action> {
-  var listed: List<Action> = [:sell, :correct_sale, :withdraw_sale, :pay_out, :write_off, :cancel]
+pub fn all(waiting: [Sale]) -> List<Action> {
+  var listed: List<Action> = [:sell, :withdraw_sale, :pay_out, :write_off, :cancel]
+  for sale in waiting { listed.push(:correct_sale(sale.number)) }
   for reading in Reading.all { listed.push(:weigh(reading)) }
   for checkpoint in Checkpoint.all { listed.push(:rule(checkpoint)) }
   for stage in Stage.all {
@@ -50,7 +52,7 @@ pub fn refusal(lot: Lot, action: Action) -> CallError? {
     :rule(checkpoint) => ruling_refusal(lot, checkpoint)
     :settle(stage) => settling_refusal(lot, stage)
     :sell => sale_refusal(lot)
-    :correct_sale | :withdraw_sale => if lot.ledger.waiting.is_empty() {
+    :correct_sale(_) | :withdraw_sale => if lot.ledger.waiting.is_empty() {
       no_such_sale()
     } else {
       none

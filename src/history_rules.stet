@@ -17,10 +17,11 @@ pub fn tells(event: Event, change: Change, families: store.Table<Text, Family>) 
     :ruled(checkpoint, ruling) => told.rulings.set(checkpoint, ruling)
     :settled(stage, settlement) => told.settlements.set(stage, settlement)
     :sale_recorded(sale) => {
-      if told.ledger.record(sale.deal) != sale { return false }
+      if told.ledger.record(sale.deal, is_mediators: sale.is_mediators) != sale { return false }
     }
     :sale_corrected(sale) => {
-      told.ledger.correct(was.ledger.place_of(sale.number) else return false, sale.deal)
+      place = was.ledger.place_of(sale.number) else return false
+      told.ledger.correct(place, sale.deal, is_mediators: sale.is_mediators)
     }
     :sale_withdrawn(number, reason) => {
       told.ledger.withdraw(was.ledger.place_of(number) else return false, reason)

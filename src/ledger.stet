@@ -8,7 +8,9 @@ import ./lot_record { Label, Remark }
 // What the seller enters, and may correct.
 pub data Deal { buyer: Label, weight: Weight, price: Price }
 
-pub data Sale { key number: Int, deal: Deal }
+// A sale `is_mediators` once a mediator has recorded or corrected it. Earlier releases didn't save
+// that, so theirs count as the pellet makers'.
+pub data Sale { key number: Int, deal: Deal, is_mediators: Bool = false }
 
 pub type Sales = List<Sale> where it.size <= max_sales
 
@@ -88,28 +90,33 @@ pub fn Ledger.place_of(self, sale_number: Int) -> Int? {
   @waiting.find_where(it => it.number == sale_number)
 }
 
+pub fn Ledger.is_mediators(self, sale_number: Int) -> Bool {
+  @place_of(sale_number) is some(place) and @waiting[place].is_mediators
+}
+
 // The mutations and the history's rules both make their edits with these methods, so each one's
 // claims say all that it does. This one returns the new sale.
-pub fn Ledger.record(edit self, deal: Deal) -> Sale {
-  claim result == Sale { number: old @last_sale_number + 1, deal }
+pub fn Ledger.record(edit self, deal: Deal, is_mediators: Bool = false) -> Sale {
+  claim result == Sale { number: old @last_sale_number + 1, deal, is_mediators }
   claim @waiting == old @waiting + [result]
   claim identical(self, Ledger { ..old self, last_sale_number: result.number, waiting: @waiting })
 
   @last_sale_number += 1
-  sale = Sale { number: @last_sale_number, deal }
+  sale = Sale { number: @last_sale_number, deal, is_mediators }
   @waiting = Sales(@waiting + [sale])
   sale
 }
 
-pub fn Ledger.correct(edit self, place: Int, deal: Deal) {
+pub fn Ledger.correct(edit self, place: Int, deal: Deal, is_mediators: Bool = false) {
   claim @waiting.size == (old @waiting).size
   claim every i, was in old @waiting {
-    @waiting[i] == if i == place { Sale { ..was, deal } } else { was }
+    @waiting[i] == if i == place { Sale { ..was, deal, is_mediators } } else { was }
   }
 
   claim identical(self, Ledger { ..old self, waiting: @waiting })
 
   @waiting[place].deal = deal
+  @waiting[place].is_mediators = is_mediators
 }
 
 pub fn Ledger.withdraw(edit self, place: Int, reason: Remark) {

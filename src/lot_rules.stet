@@ -3,7 +3,7 @@
 import ../share/checkpoints { Checkpoint, Reading }
 import ../share/stages { Stage }
 import ../share/verdicts
-import ./ledger { Ledger, Payout }
+import ./ledger { Ledger, Payout, Sale }
 import ./losses
 import ./lot_record { Lot, Weights }
 import ./shares
@@ -54,6 +54,8 @@ pub fn Change.broken_rule(self, actor: Actor) -> Literal? {
 
   if not @closes_when_nothing_is_left() { return "a payout closes a lot if it leaves no pellets" }
   if not @writes_off_all_the_rest() { return "a write-off is of all the pellets that are left" }
+  if not (is_mediator or @keeps_mediators_sales()) { return "no family changes a mediator's sale" }
+  if not @marks_sales(is_mediator) { return "a sale says whether a mediator entered it" }
   if not @is_own_receipt(actor) { return "only its own family confirms a share" }
   if not @weighs_in_order() { return "a lot is weighed in order" }
   if @was.terms != @now.terms { return "a lot keeps its terms" }
@@ -113,6 +115,15 @@ fn Change.rules_only_on_disputes(self) -> Bool {
 
 fn Change.is_own_sale(self, actor: Actor) -> Bool {
   @was.ledger.waiting == @now.ledger.waiting or actor == :family(@was.families.pelleting)
+}
+
+// The mediator is the check on a sale, so the pellet makers can't have the last word.
+fn Change.keeps_mediators_sales(self) -> Bool {
+  @was.ledger.waiting.all(sale => not sale.is_mediators or @now.ledger.waiting.has(sale))
+}
+
+fn Change.marks_sales(self, is_mediator: Bool) -> Bool {
+  @now.ledger.waiting.all(sale => sale.is_mediators == is_mediator or @was.ledger.waiting.has(sale))
 }
 
 // A proof starts from any lot at all, so this says that no change is the first to break the rule.
@@ -262,6 +273,15 @@ pub proof fn an_agreed_weight_keeps_counting(change: Change, actor: Actor, hando
       and losses.counted(change.was, handover) is some(agreed) {
     change.now.rulings.at(handover) is none and losses.counted(change.now, handover) == agreed
   }
+}
+
+// What a mediator has put in a sale is still there after any later change by anyone else.
+pub proof fn a_mediators_sale_stands(entry: Change, sale: Sale, later: Change, actor: Actor) {
+  require entry.broken_rule(:mediator) is none
+  require entry.now.ledger.waiting.has(sale) and not entry.was.ledger.waiting.has(sale)
+  require later.broken_rule(actor) is none, actor is not :mediator
+
+  claim if later.was.ledger.waiting.has(sale) { later.now.ledger.waiting.has(sale) }
 }
 
 // Over all of a lot's payouts, no more is taken from my family than the

@@ -86,6 +86,7 @@ pub data SaleView {
   weight: Weight,
   price: Price,
   price_per_kilo: Pounds,
+  is_mediators: Bool,
   fate: Fate,
 }
 
@@ -119,7 +120,7 @@ pub fn of(db: State, actor: Actor, own_readings: [Reading], number: Int, lot: Lo
     write_off: if lot.outcome is :written_off(rest) { rest } else { none },
     due: due(lot),
     payouts: of_payouts(lot.ledger),
-    allowed: actions.all()
+    allowed: actions.all(lot.ledger.waiting)
       .filter(action => access.refusal(actor, own_readings, lot, action) is none),
     left_to_relative: Reading.all.first_where(
       it => access.needs_relative(actor, own_readings, lot, it)
@@ -198,13 +199,14 @@ pub fn of_sales(sales: Ledger) -> List<SaleView> {
 }
 
 fn of_sale(sale: Sale, fate: Fate) -> SaleView {
-  Sale { number, deal } = sale
+  Sale { number, deal, is_mediators } = sale
   SaleView {
     number,
     buyer: deal.buyer,
     weight: deal.weight,
     price: deal.price,
     price_per_kilo: deal.price_per_kilo(),
+    is_mediators,
     fate,
   }
 }

@@ -24,7 +24,7 @@ export mutation record(
 
   var lot = lot_as_seen(db, user, number, :sell, seen)
   check_room(lot, deal.weight, deal.price)
-  sale = lot.ledger.record(deal)
+  sale = lot.ledger.record(deal, is_mediators: access.is_mediator(db, user))
   book.save(edit db, tx, number, lot, :sale_recorded(sale))
 }
 
@@ -40,12 +40,19 @@ export mutation correct(
   claim if succeeds { book.is_fair_edit(old db, db, user, tx, number) }
   claim if succeeds { was_shown(old db, number, seen.value) }
 
-  var lot = lot_as_seen(db, user, number, :correct_sale, seen)
+  // The rules can't see a correction that changes no figure, and that makes it the mediator's too.
+  claim if succeeds and (old db).actor(user.id, user.role) is :mediator {
+    db.saved_lot(number) is some(now)
+      and now.ledger.waiting.has(Sale { number: sale_number, deal, is_mediators: true })
+  }
+
+  var lot = lot_as_seen(db, user, number, :correct_sale(sale_number), seen)
   place = waiting_place(lot, sale_number)
   earlier = lot.ledger.waiting[place].deal
   check_room(lot, deal.weight - earlier.weight, deal.price - earlier.price)
-  lot.ledger.correct(place, deal)
-  book.save(edit db, tx, number, lot, :sale_corrected(Sale { number: sale_number, deal }))
+  sale = Sale { number: sale_number, deal, is_mediators: access.is_mediator(db, user) }
+  lot.ledger.correct(place, deal, is_mediators: sale.is_mediators)
+  book.save(edit db, tx, number, lot, :sale_corrected(sale))
 }
 
 export mutation withdraw(

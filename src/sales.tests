@@ -244,6 +244,23 @@ test "a sale that the mediator corrects is no longer the pellet makers', but the
   })
 }
 
+test "a correction that races the mediator's is saved before it, or not at all" {
+  delays = [each(0, 1, 50), each(0, 1, 50)]
+  play(() => {
+    quarter = Quarter()
+    number = sold_lot(quarter, normal_weights, 6000)
+    attempts = [
+      (copy quarter.mediator, correcting(quarter, number, 1, 800, 7500)),
+      (copy quarter.pellet_maker, correcting(quarter, number, 1, 800, 5000)),
+    ]
+    saved = simulate(only: [], () => race(attempts, delays))
+    price: Price = if saved[0] { 7500 } else { 5000 }
+    lot = quarter.pellet_maker.send(Server.lots.one(number))
+    expect saved[0] != saved[1] and lot.sales[0].price == price
+    expect lot.allowed.has(:correct_sale(1)) == saved[1]
+  })
+}
+
 test "a lot has up to 100 sales, counting those paid out but not those withdrawn" {
   play(() => {
     quarter = Quarter()

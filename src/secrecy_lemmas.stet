@@ -125,7 +125,7 @@ pub proof fn same_view(
 
     prove identical(x.checkpoints, y.checkpoints)
     filter_same(
-      actions.all(),
+      actions.all(a.ledger.waiting),
       it => access.refusal(actor, own, a, it) is none,
       it => access.refusal(actor, own, b, it) is none,
     )

@@ -254,10 +254,34 @@ test "only the seller or a mediator records a sale" {
   (lot, rule) =
     (sold([1000, 900, 900, 830, 830, 800]), "only the seller or a mediator records a sale")
   corrected = deal_of(800, 90)
-  expect broken_by(each("pelleting", "mediator"), lot, it => it.ledger.correct(0, corrected))
+  expect broken_by("pelleting", lot, it => it.ledger.correct(0, corrected)) is none
+  expect broken_by("mediator", lot, it => it.ledger.correct(0, corrected, is_mediators: true))
     is none
   expect broken_by("washing", lot, it => it.ledger.correct(0, corrected)) == rule
   expect broken_by("washing", lot, it => { it.ledger.waiting = [] }) == rule
+}
+
+test "no family changes a mediator's sale" {
+  rule = "no family changes a mediator's sale"
+  var lot = lot_with([1000, 900, 900, 830, 830, 800])
+  _ = lot.ledger.record(deal_of(300, 100), is_mediators: true)
+  _ = lot.ledger.record(deal_of(200, 100))
+  (deal, is_mediators) = each((deal_of(300, 10), each(false, true)), (deal_of(300, 100), false))
+  expect broken_by("pelleting", lot, it => it.ledger.correct(0, deal, is_mediators: is_mediators))
+    == rule
+  expect broken_by("pelleting", lot, it => it.ledger.correct(1, deal)) is none
+  expect broken_by("mediator", lot, it => it.ledger.correct(0, deal, is_mediators: true)) is none
+}
+
+test "a sale says whether a mediator entered it" {
+  rule = "a sale says whether a mediator entered it"
+  var lot = lot_with([1000, 900, 900, 830, 830, 800])
+  _ = lot.ledger.record(deal_of(300, 100))
+  (user, is_mediators) = each(("mediator", false), ("pelleting", true))
+  deal = deal_of(200, 100)
+  expect broken_by(user, lot, it => it.ledger.correct(0, deal, is_mediators: is_mediators)) == rule
+  expect broken_by(user, lot, it => { _ = it.ledger.record(deal, is_mediators: is_mediators) })
+    == rule
 }
 
 test "only a mediator withdraws a sale" {

@@ -108,6 +108,7 @@
   "text: A lot keeps the terms that it was opened under.": "تبقى كل شحنة على الاتفاق الذي فُتحت به.",
   "text: A lot's sales can't come to more than EGP 100,000,000.": "لا يمكن أن يزيد مجموع مبيعات الشحنة على 100,000,000 جنيه.",
   "text: A mediator can't also be in a family.": "لا يجوز أن يكون الوسيط فردًا في إحدى العائلات.",
+  "text: A mediator entered this sale, so only a mediator can correct it.": "أدخل الوسيط هذه البيعة، فلا يصحّحها إلا الوسيط.",
   "text: A mediator has to place you in a family first.": "يجب أن يضمك الوسيط إلى عائلة أولًا.",
   "text: A normal loss ends inside its bracket.": "الفاقد المعتاد ينتهي داخل هذا القوس.",
   "text: A password has to be 1 to 4,096 bytes.": "يجب أن يكون طول كلمة السر من 1 إلى 4096 بايت.",

@@ -49,9 +49,9 @@ fn sentence(event: Event) -> Text {
       say(:ruled(checkpoint_name(checkpoint), kilos(ruling.weight), ruling.reason))
     :settled(stage, it) if it.deduction == 0 => say(:accepted(stage_name(stage), it.reason))
     :settled(stage, it) => say(:deducted(stage_name(stage), pounds(it.deduction), it.reason))
-    :sale_recorded(Sale { number, deal }) =>
+    :sale_recorded(Sale { number, deal, .. }) =>
       say(:sale(number, kilos(deal.weight), unmarked(deal.buyer), pounds(deal.price)))
-    :sale_corrected(Sale { number, deal }) =>
+    :sale_corrected(Sale { number, deal, .. }) =>
       say(:corrected(number, kilos(deal.weight), unmarked(deal.buyer), pounds(deal.price)))
     :sale_withdrawn(number, reason) => say(:withdrawn(number, reason))
     :payout_released(number, price) => say(:released(number, pounds(price)))

@@ -49,8 +49,12 @@ pub view SaleTable(lot: LotView) {
           "price_per_kilo" => "{pounds(sale.price_per_kilo)}"
           else => <div class="row">
             <span class="fate">{fate_text(sale.fate)}</span>
-            if sale.fate is :waiting and lot.allowed.has(:correct_sale) {
+            if lot.allowed.has(:correct_sale(sale.number)) {
               <CorrectSaleButton lot={lot} sale={sale}/>
+            } else if sale.fate is :waiting and sale.is_mediators {
+              <small class="muted">
+                {translate("A mediator entered this sale, so only a mediator can correct it.")}
+              </small>
             }
             if sale.fate is :waiting and lot.allowed.has(:withdraw_sale) {
               <WithdrawSaleButton lot={lot} sale={sale}/>
