@@ -19,12 +19,12 @@ with scenarios, test_tabs
 const field = "Weight on your scale (kg)"
 const finality = "You won't be able to change it afterward."
 
-fn weigh(tab: BrowserTab, typed: Str) {
+pub fn weigh(tab: BrowserTab, typed: Str) {
   tab.type(field, typed)
   tab.click("Record the weight")
 }
 
-fn correct(tab: BrowserTab, typed: Str) {
+pub fn correct(tab: BrowserTab, typed: Str) {
   tab.type(field, typed)
   tab.click("Save")
 }
@@ -32,7 +32,7 @@ fn correct(tab: BrowserTab, typed: Str) {
 // What the open warning says below its title.
 fn warning(tab: BrowserTab) -> List<Text> { tab.texts(css(".weight-warning p")) }
 
-fn is_asking(tab: BrowserTab) -> Bool { tab.count(css("dialog[open]")) > 0 }
+pub fn is_asking(tab: BrowserTab) -> Bool { tab.count(css("dialog[open]")) > 0 }
 
 fn line_count(quarter: Quarter, number: Int) -> Int {
   quarter.mediator.send(Server.history.lines(number)).size
