@@ -64,6 +64,13 @@ pub fn refusal(lot: Lot, action: Action) -> CallError? {
   }
 }
 
+// Nobody is sent to a mediator who couldn't help them.
+pub proof fn the_mediator_can_help(lot: Lot, reading: Reading) {
+  claim if refusal(lot, :weigh(reading)) is some(it) and it.message.contains("ask the mediator") {
+    refusal(lot, :rule(reading.checkpoint)) is none
+  }
+}
+
 pub fn check(lot: Lot, action: Action) {
   if refusal(lot, action) is some(reason) { fail reason }
 }

@@ -1,11 +1,15 @@
 // What someone is told when the form for their weight goes before it's saved.
+import calls { Edit, Seen }
 import test_tabs { BrowserTab, css }
 import server/scenarios { wait }
 import ../share/amounts { Weight }
+import ../share/checkpoints { Reading }
+import ./history
+import ./lots
 import ./main { play }
 import ./payouts { normal_weights }
-import ./people { invited }
-import ./quarter { Quarter, recording }
+import ./people { id_of, invited }
+import ./quarter { Quarter, new_family, recording }
 import ./weight_warning { correct, is_asking, weigh }
 
 with scenarios, test_tabs
@@ -71,5 +75,96 @@ test "a pellet maker is told that their weight wasn't saved, once a relative's i
     relative.send(recording(1, :pelleting_out, 810))
     wait(1m)
     expect is_told(tab, "700") and quarter.lot(1).checkpoints[3].counted == 810
+  })
+}
+
+// Everything that others can do to a lot, or to someone's place, while they enter a weight.
+type Interruption = note | other_family | relative | canceled | reassigned | moved | unplaced
+
+// On lot 1, `reading` is entered by its family's first member, after `count` weights.
+data Attempt { count: Int, reading: Reading, typed: Weight }
+
+const attempts: List<Attempt> = [
+  Attempt { count: 1, reading: :washing_in, typed: 700 },   // a warning
+  Attempt { count: 2, reading: :washing_in, typed: 700 },   // a warning of a final weight
+  Attempt { count: 2, reading: :washing_in, typed: 898 },   // the plain question
+  Attempt { count: 2, reading: :sorting_out, typed: 700 },  // a warning of a correction
+  Attempt { count: 2, reading: :sorting_in, typed: 990 },   // a correction with no question
+  Attempt { count: 5, reading: :pelleting_out, typed: 700 },
+]
+
+// Some of these are refused on some lots, and then change nothing.
+fn interrupt(quarter: Quarter, attempt: Attempt, interruption: Interruption) {
+  Attempt { count, reading, .. } = attempt
+  family_id = quarter.family_ids.at(reading.stage)
+  name = ["Mariam", "Youssef", "Adel"][Int(reading.stage)]
+  match interruption {
+    :note => quarter.mediator.send(Server.history.add_note(1, "It's wet"))
+    :other_family => {
+      other = if reading is :washing_in { Reading.sorting_out } else { :washing_in }
+      _ = quarter.worker(other.stage).post_call(recording(1, other, 900))
+    }
+    :relative => {
+      was = normal_weights[..count].get(Int(reading))
+      invited("Mina", family_id: family_id).0.send(recording(1, reading, 810, was: was))
+    }
+    :canceled => quarter.mediator.send(Server.lots.cancel(1, "Entered twice"))
+    :reassigned => {
+      (_, rivals) = new_family("Rizk", reading.stage, "Nabil")
+      _ = quarter.mediator.post_call(
+        Server.lots.reassign(1, reading.stage, Seen.of(family_id), rivals)
+      )
+    }
+    :moved => quarter.move(
+      name,
+      reading.stage,
+      if reading.stage is :sorting { :pelleting } else { :sorting },
+    )
+    :unplaced => {
+      change = Edit.of(some(copy family_id), none)
+      _ = quarter.mediator.send(Server.people.place(id_of(quarter.mediator, name), change))
+    }
+  }
+}
+
+fn say_yes(tab: BrowserTab) {
+  for label in ["Record it anyway", "Yes, record it"] {
+    if tab.is_visible(label) { tab.click(label) }
+  }
+}
+
+test "whatever happens meanwhile, a weight is saved as typed, or its author is told that it wasn't" {
+  set_time_limit(5m)
+  (attempt, interruption) = (each(attempts), each(Interruption.all))
+  is_on_its_way = each(false, true)
+  play(() => {
+    quarter = Quarter()
+    Attempt { count, reading, typed } = attempt
+    _ = quarter.weighed_lot(normal_weights[..count])
+    tab = quarter.worker(reading.stage).open_tab("/lots/1")
+    if is_on_its_way { tab.set_network(:late_request(5s)) }
+    if Int(reading) < count {
+      tab.click(css(".checkpoint:nth-child({2 * Int(reading.checkpoint) + 1}) .link"))
+      correct(tab, "{typed}")
+    } else {
+      weigh(tab, "{typed}")
+    }
+
+    if is_on_its_way { say_yes(tab) }
+    interrupt(quarter, attempt, interruption)
+    wait(10s)
+    say_yes(tab)
+    wait(1m)
+
+    // The mediator sees every line, but not a weight that's waiting for the other family's.
+    lines =
+      quarter.mediator.send(Server.history.lines(1))[count..].filter(it => it.author.name != "Mina")
+    is_saved =
+      lines.any(it => it.told == :whole(:weighed(reading, typed)) or it.told == :sealed(reading))
+
+    // A form that's still there keeps the figure, and gives the reason itself.
+    is_in_form = tab.count(css(".form-error"), showing: "didn't go through") == 1
+      and tab.value(css("[name=weight]")) == "{typed}"
+    expect [is_saved, is_in_form, is_told(tab, "{typed.units / 10}")].count(it => it) == 1
   })
 }
