@@ -30,6 +30,7 @@
 20. A warning never stops my family from recording what its scale says, and never alters the figure.
 21. If I go back from a warning, nothing is saved, and nobody else can tell what I typed.
 22. No family can change a sale that a mediator has recorded or corrected.
+23. A weight that I set out to save is saved as I typed it, or I'm told that it wasn't, unless I go back or leave.
 
 ### Who may see and do what
 | Who | Sees | Does |
@@ -58,6 +59,8 @@
 - There's no warning while the weight at the start of the stage is in dispute, or for a lot's first weight or a correction of it, a ruling or a sale.
 - An open warning follows the lot. If the loss becomes normal meanwhile, only the plain question is left.
 - A family is asked once at most. If its weight can't be changed afterward, the warning says so, even if the other family's came in while the warning was open.
+- If someone else's change takes a weight's form away after it has been sent, as during its question, whoever typed it is told that it wasn't saved, and what it was. That stays until they dismiss it or leave the screen. A figure that hadn't been sent is quoted in a notice.
+- A weight that comes too late is refused as final. The refusal says to ask the mediator only where the mediator can rule on it.
 - A settlement and its deduction count only while the stage's weights are those that the mediator saw. If one changes, the loss is judged afresh. If it's changed back before the loss is settled again, they count again.
 - In settling a loss, the mediator may deduct an amount from that family's share. Each payout takes what remains of it, up to that family's agreed part of that payout, and the other two families get half each. Whatever remains when the lot closes is dropped.
 - From the first payout until it closes, a lot shows what remains of each deduction. Once it has no pellets left, it shows what's really taken, and its history keeps the amount that the mediator set.

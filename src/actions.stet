@@ -82,7 +82,13 @@ fn is_final(lot: Lot, checkpoint: Checkpoint) -> Bool {
 
 fn weighing_refusal(lot: Lot, reading: Reading) -> CallError? {
   if is_final(lot, reading.checkpoint) {
-    return calls.invalid("That weight is final. If it's wrong, ask the mediator.")
+    if ruling_refusal(lot, reading.checkpoint) is none {
+      return calls.invalid("That weight is final. If it's wrong, ask the mediator.")
+    }
+
+    return calls.invalid(
+      "That weight is final. The two families' weights agree, so nobody can change it."
+    )
   }
 
   if reading is :sorting_in or lot.next_checkpoint() == reading.checkpoint { return none }

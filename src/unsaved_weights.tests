@@ -94,8 +94,7 @@ const attempts: List<Attempt> = [
 ]
 
 // Some of these are refused on some lots, and then change nothing.
-fn interrupt(quarter: Quarter, attempt: Attempt, interruption: Interruption) {
-  Attempt { count, reading, .. } = attempt
+fn interrupt(quarter: Quarter, reading: Reading, interruption: Interruption) {
   family_id = quarter.family_ids.at(reading.stage)
   name = ["Mariam", "Youssef", "Adel"][Int(reading.stage)]
   match interruption {
@@ -105,8 +104,9 @@ fn interrupt(quarter: Quarter, attempt: Attempt, interruption: Interruption) {
       _ = quarter.worker(other.stage).post_call(recording(1, other, 900))
     }
     :relative => {
-      was = normal_weights[..count].get(Int(reading))
-      invited("Mina", family_id: family_id).0.send(recording(1, reading, 810, was: was))
+      (mina, _) = invited("Mina", family_id: family_id)
+      readings = mina.send(Server.lots.one(1)).checkpoints.flat_map(it => it.readings)
+      mina.send(recording(1, reading, 810, was: readings[Int(reading)].weight))
     }
     :canceled => quarter.mediator.send(Server.lots.cancel(1, "Entered twice"))
     :reassigned => {
@@ -151,10 +151,10 @@ test "whatever happens meanwhile, a weight is saved as typed, or its author is t
     }
 
     if is_on_its_way { say_yes(tab) }
-    interrupt(quarter, attempt, interruption)
+    interrupt(quarter, reading, interruption)
     wait(10s)
     say_yes(tab)
-    wait(1m)
+    wait(10s)
 
     // The mediator sees every line, but not a weight that's waiting for the other family's.
     lines =
@@ -163,8 +163,69 @@ test "whatever happens meanwhile, a weight is saved as typed, or its author is t
       lines.any(it => it.told == :whole(:weighed(reading, typed)) or it.told == :sealed(reading))
 
     // A form that's still there keeps the figure, and gives the reason itself.
-    is_in_form = tab.count(css(".form-error"), showing: "didn't go through") == 1
+    is_in_form = tab.count(css(".form-error"), showing: "has changed since") == 1
       and tab.value(css("[name=weight]")) == "{typed}"
     expect [is_saved, is_in_form, is_told(tab, "{typed.units / 10}")].count(it => it) == 1
+  })
+}
+
+test "the message goes once it's dismissed or they leave, and going back or leaving gets none" {
+  ending = each(0..4)
+  play(() => {
+    quarter = Quarter()
+    _ = quarter.weighed_lot([1000])
+    tab = quarter.washer.open_tab("/lots")
+    tab.click(css(".row-link"))
+    weigh(tab, "700")
+    if ending == 0 { tab.click("Go back") }
+    if ending == 1 { tab.back() }
+    interrupt(quarter, :washing_in, :relative)
+    wait(1m)
+    expect is_told(tab, "700") == (ending >= 2)
+    if ending == 2 { tab.click("OK") }
+    if ending == 3 { tab.click("Today") }
+    expect not is_told(tab, "700")
+    if ending is 1 | 3 {
+      if ending == 1 { tab.forward() } else { tab.back() }
+    }
+
+    expect tab.address() == "/lots/1" and not is_told(tab, "700")
+  })
+}
+
+test "a figure that's still being typed when its form goes is quoted" {
+  play(() => {
+    quarter = Quarter()
+    tab = warned_of_correction(quarter)
+    tab.click("Go back")
+    tab.type(css("dialog input"), "880")
+    quarter.washer.send(recording(1, :washing_in, 900))
+    wait(1m)
+    expect tab.has_text(css("body"), "may not have been saved. You had typed: “880”")
+  })
+}
+
+test "on a small phone, in both languages, the message is clear of the refusal and the links" {
+  set_time_limit(120s)
+  (language, message) = each(
+    ("en", not_saved("800")),
+    ("ar", "لم يُحفظ الوزن الذي كتبته (800 كجم)، لأن الدفتر تغيّر أثناء إدخاله."),
+  )
+  play(() => {
+    quarter = Quarter()
+    tab = quarter.sorter.open_tab("/lots/{quarter.weighed_lot([1000, 900])}?lang={language}")
+    tab.resize(340, 640)
+    tab.click(css(".checkpoint:nth-child(3) .link"))
+    tab.type(css("dialog input"), "800")
+    tab.press("enter")
+    tab.set_network(:late_request(5s))
+    tab.click(css(".weight-warning button:last-child"))
+    quarter.washer.send(recording(1, :washing_in, 900))
+    wait(1m)
+    expect tab.has_text(css(".toast-list"), message)
+    box = tab.bounding_box(css(".toast-list"))
+    expect box.x >= 0.0 and box.x + box.width <= 340.0 and box.y > 0.0
+    expect not box.overlaps(tab.bounding_box(css("#notices")))
+    expect not box.overlaps(tab.bounding_box(css(".shell nav")))
   })
 }

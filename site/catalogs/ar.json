@@ -93,6 +93,7 @@
   "site/src/terms_screen.Say.total: The shares add up to {part}.": "مجموع الأنصبة {part}.",
   "site/src/today_screen.Say.greeting: Welcome, {name}": "أهلًا يا {name}",
   "site/src/today_screen.Say.waiting: {count, plural, one {# person is} other {# people are}} waiting to be placed in a family": "{count, plural, zero {لا أحد} one {شخص واحد} two {شخصان} few {# أشخاص} many {# شخصًا} other {# شخص}} في انتظار الضم إلى عائلة",
+  "site/src/unsaved_weights.Say.unsaved: Your {weight} wasn't saved, because the book changed while you were entering it.": "لم يُحفظ الوزن الذي كتبته ({weight})، لأن الدفتر تغيّر أثناء إدخاله.",
   "site/src/weighing_cards.Say.correct: Correct your weight: {checkpoint}": "تصحيح وزنك: {checkpoint}",
   "site/src/weighing_cards.Say.question: Record {weight}?": "هل تسجّل {weight}؟",
   "site/src/weighing_cards.Say.recorded: Recorded {weight}": "تم تسجيل {weight}",
@@ -321,6 +322,7 @@
   "text: That wasn't saved, because the server can't be reached. Please try again.": "لم يُحفظ لتعذّر الاتصال بالخادم. حاول مرة أخرى.",
   "text: That wasn't saved, because this has changed since you opened it. Please check it and try again.": "لم يُحفظ لأن البيانات تغيّرت منذ فتحتها. راجعها وحاول مرة أخرى.",
   "text: That weight is final. If it's wrong, ask the mediator.": "هذا الوزن نهائي. إن كان خاطئًا فكلّم الوسيط.",
+  "text: That weight is final. The two families' weights agree, so nobody can change it.": "هذا الوزن نهائي. وزنا العائلتين متفقان، فلا يمكن لأحد تغييره.",
   "text: The change that this page was checking on was saved after all.": "تبيّن أن التعديل قد حُفظ.",
   "text: The families have to finish weighing first.": "يجب أن تنتهي العائلات من الوزن أولًا.",
   "text: The form was busy, so it didn't take what you typed: “{text}”": "كان النموذج مشغولًا، فلم يستقبل ما كتبته: «{text}»",

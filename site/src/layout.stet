@@ -3,6 +3,7 @@ import icons { Icon }
 import locale
 import messages { translate }
 import router
+import widgets/toasts
 import ./sign_in { SignInAgain }
 
 // Goes around every screen.
@@ -10,8 +11,12 @@ pub view Layout(children: view()) {
   <title>{translate("Weight Book")}</title>
   if Server.session_ended { <SignInAgain/> }
 
-  // An invisible screen keeps its typing and its scroll position.
-  <div class.signed-out={Server.session_ended}>children()</div>
+  // An invisible screen keeps its typing and its scroll position. The toasts are out here so that
+  // they show over the error page too.
+  <div class.signed-out={Server.session_ended}>
+    children()
+    <toasts.ToastList class="toast-list"/>
+  </div>
 
   // The last title wins, and the screen's may be private.
   if Server.session_ended { <title>{translate("Sign in again")}</title> }

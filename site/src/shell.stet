@@ -4,7 +4,6 @@ import icons { Icon }
 import messages { translate }
 import router
 import widgets/dialog
-import widgets/toasts
 import ../../src/account
 import ./layout { LanguageLink, Layout }
 
@@ -40,7 +39,6 @@ pub view Shell(children: view()) in Layout {
     <main class="flow">children()</main>
   </div>
   <dialog.ConfirmDialog/>
-  <toasts.ToastList/>
 }
 
 view Links(is_mediator: Bool) {

@@ -8,6 +8,7 @@ import ../../src/lot_view { LotView, ReadingView }
 import ../../src/weighing
 import ./figures { kilos }
 import ./parts { FormButtons, FormDialog, NumberField }
+import ./unsaved_weights
 import ./weight_warning { WarningDialog, warning_for }
 import ./words { checkpoint_name }
 
@@ -69,23 +70,40 @@ view WeightForm(
   live decision = calls.deciding_on(entry.weight)
   var warned_of: Weight? = none
   var answer: Bool? = none
+  var is_gone = false
+
+  // Someone else's change can take this form away while `record` is waiting, and that runs on.
+  task notice_removal {
+    on_exit(() => { @is_gone = true })
+    await until false
+  }
 
   fn is_kept_anyway(weight: Weight) -> Bool {
     @answer = none
     @warned_of = weight
-    await until @answer is not none
+    await until @answer is not none or @is_gone
     @warned_of = none
     @answer == true
   }
 
   fn record(weight: Weight) {
-    if warning_for(lot, entry.reading.checkpoint, weight) is not none {
-      if not await is_kept_anyway(weight) { return }
-    } else if is_final and not await is_sure(weight) {
+    is_confirmed = if warning_for(lot, entry.reading.checkpoint, weight) is not none {
+      await is_kept_anyway(weight)
+    } else {
+      not is_final or await is_sure(weight)
+    }
+
+    if not is_confirmed {
+      if @is_gone { unsaved_weights.tell(lot.number, weight) }
       return
     }
 
-    await Server.weighing.record(lot.number, entry.reading, @decision.seen, weight)
+    await Server.weighing.record(lot.number, entry.reading, @decision.seen, weight) catch problem {
+      await next_draw()  // The refusal comes with the latest lot, which may have no place for it.
+      if @is_gone and problem.kind is not :uncertain { unsaved_weights.tell(lot.number, weight) }
+      fail problem
+    }
+
     toasts.show(say(:recorded(kilos(weight))), kind: :success)
     await on.saved()
   }
