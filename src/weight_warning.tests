@@ -369,6 +369,42 @@ test "if the start is corrected so that the loss is normal, only the plain quest
   })
 }
 
+test "the plain question becomes the warning once a ruling makes the loss unusual" {
+  play(() => {
+    quarter = Quarter()
+    number = quarter.weighed_lot([1000, 900, 800, 830])
+    tab = quarter.pellet_maker.open_tab("/lots/{number}")
+    weigh(tab, "83")
+    expect tab.is_visible("Record 83 kg?") and tab.texts(css("dialog[open] p")) == [finality]
+    quarter.mediator.send(ruling_of(number, :to_washers, 900))
+    wait(1m)
+    expect warning(tab)
+      == ["Washing would lose 817 kg (90.8%), where a loss of 4% to 12% is normal.", finality]
+    expect tab.is_focused("Go back")
+    tab.click("Go back")
+    expect not is_asking(tab) and line_count(quarter, number) == 5
+
+    weigh(tab, "830")
+    expect tab.is_visible("Record 830 kg?") and tab.texts(css("dialog[open] p")) == [finality]
+  })
+}
+
+test "a plain question that has become the warning is the only one that's asked" {
+  play(() => {
+    quarter = Quarter()
+    number = quarter.weighed_lot([1000, 900])
+    tab = quarter.washer.open_tab("/lots/{number}")
+    weigh(tab, "900")
+    expect tab.texts(css("dialog[open] p")) == [finality]
+    quarter.sorter.send(recording(number, :sorting_in, 2000, was: 1000))
+    wait(5s)
+    expect warning(tab)
+      == ["Sorting would lose 1,100 kg (55%), where a loss of 5% to 15% is normal.", finality]
+    tab.click("Record it anyway")
+    expect not is_asking(tab) and last_weight(quarter, number, :washing_in) == 900
+  })
+}
+
 test "the warning reads in Arabic, of a weight that's typed in Arabic digits" {
   play(() => {
     quarter = Quarter()
