@@ -1,11 +1,12 @@
 // The page's warning of a weight that looks wrong. Each lot is opened at 1,000 kg.
-import calls { Edit }
+import calls { Edit, Seen }
 import test_tabs { BrowserTab, css }
 import server/scenarios { wait }
 import ../share/agreement
-import ../share/amounts { Weight }
+import ../share/amounts { Kilos, Weight }
 import ../share/checkpoints { Reading }
 import ./history
+import ./lot_record { Ruling }
 import ./main { play }
 import ./mediation { ruling_of }
 import ./payouts { normal_weights }
@@ -402,6 +403,49 @@ test "a plain question that has become the warning is the only one that's asked"
       == ["Sorting would lose 1,100 kg (55%), where a loss of 5% to 15% is normal.", finality]
     tab.click("Record it anyway")
     expect not is_asking(tab) and last_weight(quarter, number, :washing_in) == 900
+  })
+}
+
+// All that an open question says, and its buttons.
+fn question(tab: BrowserTab) -> List<Text> { tab.texts(css("dialog[open] :is(h2, p, button)")) }
+
+test "however the lot changes, an open question is the one that would be asked afresh" {
+  set_time_limit(120s)
+  (count, reading) = each((2, Reading.washing_in), (4, :pelleting_in), (5, :pelleting_out))
+
+  // Each figure is normal after one of the three starts, and a loss or a gain after the others.
+  figures = if count == 5 { ["800", "1600", "400"] } else { ["900", "1800", "450"] }
+  typed = figures[each(0..3)]
+  play(() => {
+    quarter = Quarter()
+    weights: [Weight] = [1000, 1000, 900, 830, 700]
+    number = quarter.weighed_lot(weights[..count])
+    open = quarter.worker(reading.stage).open_tab("/lots/{number}")
+    weigh(open, typed)
+    starts: [Weight] = if count == 5 { [830, 1660, 415, 830] } else { [1000, 2000, 500, 1000] }
+    var asked = Set<List<Text>>()
+    for i, start in starts {
+      point = quarter.lot(number).checkpoints[Int(reading.checkpoint) - 1]
+      if point.checkpoint is :intake {
+        quarter.sorter.send(recording(number, :sorting_in, start, was: point.counted))
+      } else {
+        ruling = Ruling { weight: start, reason: "Weighed again" }
+        quarter.mediator.send(
+          Server.mediation.rule(number, point.checkpoint, Seen.of(point.ruling), ruling)
+        )
+      }
+
+      wait(5s)
+      fresh = quarter.worker(reading.stage).open_tab("/lots/{number}", browser: "phone{i}")
+      weigh(fresh, typed)
+      expect question(open) == question(fresh)
+      asked.add(question(fresh))
+      fresh.close()
+    }
+
+    open.click(css("dialog[open] button:last-child"))
+    expect asked.size == 3 and not is_asking(open)
+    expect last_weight(quarter, number, reading) == Kilos.read(typed)
   })
 }
 
