@@ -57,7 +57,7 @@
 - Before a weight or a correction is saved, whoever typed it is warned if it would give an unusual loss to the stage that has just ended, under the lot's own terms. The warning names the stage, the loss or gain as the lot would show it, and the normal range. They can go back to the form, or record it anyway.
 - A warning compares the typed weight alone with the one that counts at the start of the stage, as the screen has it. The other family's hidden weight plays no part, so near a limit, the weight halfway between the two can be judged otherwise.
 - There's no warning while the weight at the start of the stage is in dispute, or for a lot's first weight or a correction of it, a ruling or a sale.
-- An open warning follows the lot. If the loss becomes normal meanwhile, only the plain question is left.
+- An open question follows the lot. A plain one becomes the warning if the loss becomes unusual meanwhile, and a warning becomes the plain question if it becomes normal.
 - A family is asked once at most. If its weight can't be changed afterward, the warning says so, even if the other family's came in while the warning was open.
 - If someone else's change takes a weight's form away after it has been sent, as during its question, whoever typed it is told that it wasn't saved, and what it was. That stays until they dismiss it or leave the screen. A figure that hadn't been sent is quoted in a notice.
 - A weight that comes too late is refused as final. The refusal says to ask the mediator only where the mediator can rule on it.

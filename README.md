@@ -108,7 +108,7 @@ No native speaker has checked the Arabic, and mail is only in English.
 
 Start at src/lot_record.stet, which is what's saved about a lot, and ledger.stet, which is its sales and payouts. losses.stet, shares.stet and share/verdicts.stet do the sums, state.stet, lot_rules.stet and history_rules.stet hold the rules, and access.stet and actions.stet say who may do what, and when. progress.stet and the secrecy files are only proofs, and never run. The page is in site/src/, and its Arabic in site/catalogs/ar.json. `stet build` lists any sentence that's missing there. After changing a saved type, run `stet accept`.
 
-The page uses Stet's look, data table, dialogs, menus, tabs, toasts, tooltips, icons and avatars. It leaves out the combobox, since a trade has few enough families for a phone's own picker. The warning of a weight is an `AlertDialog` and not a `dialog.confirm`, whose words can't follow the lot while it's open. Stet has no part for charts, so those are plain HTML and CSS.
+The page uses Stet's look, data table, dialogs, menus, tabs, toasts, tooltips, icons and avatars. It leaves out the combobox, since a trade has few enough families for a phone's own picker. The question before a weight is saved is an `AlertDialog` and not a `dialog.confirm`, whose words can't follow the lot while it's open. Stet has no part for charts, so those are plain HTML and CSS.
 
 ## Putting it online
 Stet's pages are experimental, and `stet doc KNOWN.pages` lists their known bugs.

@@ -59,7 +59,7 @@ th:first-child button { flex-direction: row; justify-content: start }
 .form-dialog { width: 30rem }
 .form-dialog > h2 { margin-block-end: 1rem }
 /* A correction's warning is inside that dialog, and would get its last child's margin and small text. */
-dialog.weight-warning { margin: auto; font-size: 1rem }
+dialog.weight-question { margin: auto; font-size: 1rem }
 /* An error stays, and at the foot of a phone it would cover the links, or be covered by a refusal. */
 .toast-list:has([data-kind=error]) { --toasts-inset: 4rem 1rem auto auto }
 .me { display: flex; align-items: center; gap: 0.6rem; color: inherit; text-decoration: none }

@@ -219,7 +219,7 @@ test "on a small phone, in both languages, the message is clear of the refusal a
     tab.type(css("dialog input"), "800")
     tab.press("enter")
     tab.set_network(:late_request(5s))
-    tab.click(css(".weight-warning button:last-child"))
+    tab.click(css(".weight-question button:last-child"))
     quarter.washer.send(recording(1, :washing_in, 900))
     wait(1m)
     expect tab.has_text(css(".toast-list"), message)

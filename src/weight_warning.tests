@@ -31,7 +31,7 @@ pub fn correct(tab: BrowserTab, typed: Str) {
 }
 
 // What the open warning says below its title.
-fn warning(tab: BrowserTab) -> List<Text> { tab.texts(css(".weight-warning p")) }
+fn warning(tab: BrowserTab) -> List<Text> { tab.texts(css(".weight-question:has(.alert) p")) }
 
 pub fn is_asking(tab: BrowserTab) -> Bool { tab.count(css("dialog[open]")) > 0 }
 
@@ -482,10 +482,10 @@ test "a correction's longest warning is in the middle of a small phone, and Esca
     tab.type(css("dialog input"), "99999.9")
     tab.press("enter")
     wait(1s)
-    box = tab.bounding_box(css(".weight-warning"))
+    box = tab.bounding_box(css(".weight-question"))
     expect box.x > 0.0 and box.x + box.width < 340.0
     expect box.y > 0.0 and (box.y + box.height / 2.0 - 320.0).abs() < 1.0
-    expect not tab.overflows_horizontally(css(".weight-warning"))
+    expect not tab.overflows_horizontally(css(".weight-question"))
     tab.press("escape")
     expect warning(tab).is_empty() and tab.value(css("dialog input")) == "99999.9"
     expect line_count(quarter, number) == 2

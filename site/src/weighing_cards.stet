@@ -1,7 +1,6 @@
 // Where a family records its weight, and corrects it while it still may.
 import calls
 import messages { translate }
-import widgets/dialog
 import widgets/toasts
 import ../../share/amounts { Weight }
 import ../../src/lot_view { LotView, ReadingView }
@@ -9,7 +8,7 @@ import ../../src/weighing
 import ./figures { kilos }
 import ./parts { FormButtons, FormDialog, NumberField }
 import ./unsaved_weights
-import ./weight_warning { WarningDialog, warning_for }
+import ./weight_warning { WeightQuestion, warning_for }
 import ./words { checkpoint_name }
 
 pub view WeighingCards(lot: LotView) {
@@ -68,7 +67,7 @@ view WeightForm(
   ...form,
 ) {
   live decision = calls.deciding_on(entry.weight)
-  var warned_of: Weight? = none
+  var asked_about: Weight? = none
   var answer: Bool? = none
   var is_gone = false
 
@@ -78,22 +77,17 @@ view WeightForm(
     await until false
   }
 
-  fn is_kept_anyway(weight: Weight) -> Bool {
+  fn is_confirmed(weight: Weight) -> Bool {
+    if not is_final and warning_for(lot, entry.reading.checkpoint, weight) is none { return true }
     @answer = none
-    @warned_of = weight
+    @asked_about = weight
     await until @answer is not none or @is_gone
-    @warned_of = none
+    @asked_about = none
     @answer == true
   }
 
   fn record(weight: Weight) {
-    is_confirmed = if warning_for(lot, entry.reading.checkpoint, weight) is not none {
-      await is_kept_anyway(weight)
-    } else {
-      not is_final or await is_sure(weight)
-    }
-
-    if not is_confirmed {
+    if not await is_confirmed(weight) {
       if @is_gone { unsaved_weights.tell(lot.number, weight) }
       return
     }
@@ -112,22 +106,14 @@ view WeightForm(
     <NumberField label={translate("Weight on your scale (kg)")} name="weight"/>
     children()
   </form>
-  if @warned_of is some(weight) {
-    <WarningDialog
+  if @asked_about is some(weight) {
+    <WeightQuestion
       title={say(:question(kilos(weight)))}
       warning={warning_for(lot, entry.reading.checkpoint, weight)}
       is_final={is_final}
       on.answer={@answer = value}
     />
   }
-}
-
-fn is_sure(weight: Weight) -> Bool {
-  await dialog.confirm(
-    say(:question(kilos(weight))),
-    detail: translate("You won't be able to change it afterward."),
-    accept: translate("Yes, record it"),
-  )
 }
 
 table Say                   | text: Literal? {

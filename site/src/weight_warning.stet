@@ -23,29 +23,37 @@ pub fn warning_for(lot: LotView, checkpoint: Checkpoint, typed: Weight) -> Warni
   Warning { stage: part.stage, terms: part.terms, loss }
 }
 
-// Unlike `dialog.confirm`, this follows the lot while it's open. The other family is often weighing
-// at the same time, and its weight makes this one final.
-pub view WarningDialog(title: Str, warning: Warning?, is_final: Bool, on.answer: Bool) {
+// The one question about a weight, which is plain while there's no warning. Unlike
+// `dialog.confirm`, it follows the lot while it's open. The other family is often weighing at the
+// same time, and the weight at the start of the stage can be corrected or ruled on.
+pub view WeightQuestion(title: Str, warning: Warning?, is_final: Bool, on.answer: Bool) {
   <dialog.AlertDialog
-    class="form-dialog weight-warning"
+    class="form-dialog weight-question"
     aria-label={title}
-    aria-describedby="weight-warning"
+    aria-describedby="weight-question"
     on.close={on.answer(false)}
   >
     <h2>{title}</h2>
-    <div id="weight-warning" class="stack">
+    <div id="weight-question" class="stack">
       if warning is some(unusual) {
-        <p class="alert warning"><Icon name={icons.triangle_alert}/>{wording(unusual)}</p>
+        <p class="alert warning" role="alert">
+          <Icon name={icons.triangle_alert}/>{wording(unusual)}
+        </p>
       }
       if is_final {
         <p>{translate("You won't be able to change it afterward.")}</p>
       }
     </div>
     <footer>
-      <button type="button" class="primary" autofocus on.click={on.answer(false)}>
-        {translate("Go back")}
+      <button
+        type="button"
+        class.primary={warning is not none}
+        autofocus
+        on.click={on.answer(false)}
+      >
+        {if warning is none { translate("Cancel") } else { translate("Go back") }}
       </button>
-      <button type="button" on.click={on.answer(true)}>
+      <button type="button" class.primary={warning is none} on.click={on.answer(true)}>
         {if warning is none { translate("Yes, record it") } else { translate("Record it anyway") }}
       </button>
     </footer>
