@@ -48,6 +48,7 @@
 - Nobody weighs in a family's place, even if the lot then waits. The mediator can give a stage that hasn't begun to another family, or cancel a lot that has no sales but withdrawn ones.
 - The app moves no money. The pellet makers hold the proceeds, and a payout is the mediator's word that the shares are final and are to be handed over.
 - Weights are in kilograms to one decimal, up to 100,000. Money is in Egyptian pounds to the piastre, up to 100,000,000.
+- A weight or a sum of money may be typed with the Arabic thousands mark (٬) between groups of three digits, in any language. The marks leave the field as its form is sent. One that's anywhere else is refused.
 - A lot is weighed four times, in order: by the sorters as it comes in, by both families at each of the two handovers, and by the pellet makers at the end.
 - Someone who gave one weight of a handover and is then moved to the other family gets no form for its weight, and is told that a relative has to record it.
 - Two weights agree if they differ by no more than the terms' tolerance, as a part of the larger. The weight that counts is then halfway between them, rounded down.

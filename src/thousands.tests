@@ -1,6 +1,6 @@
 // Figures that are typed with the Arabic thousands mark, as the book itself writes them.
 import test_tabs { BrowserTab, css, open_blank_tab }
-import server/scenarios
+import server/scenarios { wait }
 import ../share/amounts { Pounds, Price, Weight }
 import ../share/checkpoints { Reading }
 import ./lots
@@ -57,10 +57,8 @@ test "a price with a misplaced thousands mark is refused, as one with a comma is
   play(() => {
     quarter = Quarter()
     tab = browser_in("ar-EG", "adel", "/lots/{quarter.weighed_lot(normal_weights)}")
-    sell_for(tab, "12,5")
-    refusal = tab.texts(css(".field-error"))
-    sell_for(tab, "١٢٬٥")
-    expect refusal.size == 1 and tab.texts(css(".field-error")) == refusal
+    sell_for(tab, each("12,5", "١٢٬٥"))
+    expect tab.texts(css(".field-error")) == ["اكتب رقمًا مثل 1.50، لا تزيد خاناته العشرية على 2."]
     expect quarter.lot(1).sales.is_empty()
   })
 }
@@ -132,5 +130,21 @@ test "a mark is only taken between groups of three, wherever one or two are put"
     }
 
     expect quarter.lot(1).sales.first()?.price == Pounds.read(shown)
+  })
+}
+
+test "a figure with a mark is kept through a reload, and doesn't outlast its sale" {
+  play(() => {
+    quarter = Quarter()
+    number = quarter.weighed_lot([10_000, 9000, 9000, 8300, 8300, 8000])
+    tab = browser_in("ar-EG", "adel", "/lots/{number}")
+    tab.type(css("[name=buyer]"), "Nile Pipes")
+    tab.type(css("[name=weight]"), "١٬٠٠٠")
+    tab.type(css("[name=price]"), "٩٬٠٠٠")
+    if each(false, true) { tab.reload() }
+    tab.click("سجّل البيع")
+    wait(1s)
+    sell_for(tab, "٨٠٠")
+    expect quarter.lot(number).sales.map(it => (it.weight, it.price)) == [(1000, 9000), (7000, 800)]
   })
 }

@@ -1,4 +1,5 @@
 // Small views that several screens use.
+import browser
 import icons { Icon }
 import messages { translate }
 import widgets/dialog
@@ -7,6 +8,7 @@ import ../../src/account { NameTag }
 import ../../src/families { Family }
 import ../../src/lot_view { Status }
 import ./layout { Field }
+import ./thousands
 import ./words { stage_name, status_name, unmarked }
 
 // Its color comes from the `stage-…` class of an element around it.
@@ -49,7 +51,14 @@ table tone(status: Status) -> Literal {
 
 // A field of `type="number"` would turn down the digits of an Arabic keyboard.
 pub view NumberField(label: Str, ...input) {
-  <Field label={label} inputmode="decimal" autocomplete="off" required .../>
+  <Field
+    label={label}
+    inputmode="decimal"
+    autocomplete="off"
+    required
+    on.mount={thousands.drop_marks_on_submit(element)}
+    ...
+  />
 }
 
 pub view ReasonField() {
