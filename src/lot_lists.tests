@@ -1,8 +1,9 @@
 import calls { Seen }
 import test_tabs { css }
-import server/scenarios { TestClient }
+import server/scenarios { TestClient, wait }
 import ./account { joined, signed_in }
-import ./lots
+import ./lot_record { Label }
+import ./lots { NewLot }
 import ./main { play }
 import ./payouts { normal_weights, pay_out, releasing, sold_lot }
 import ./quarter { Quarter, new_family }
@@ -117,6 +118,30 @@ test "a lot is found by what the screens call it, but not by another family" {
   })
 }
 
+test "a lot is found by its own description, with a thousands mark after the word for lot" {
+  play(() => {
+    quarter = Quarter()
+    descriptions: [Label] = [
+      "شحنة ١٬٥٠٠ كجم", "شحنة 1,500 كجم", "Big lot 1,500 kg", "Big lot 900 kg",
+    ]
+    for description in descriptions {
+      _ = quarter.sorter.send(Server.lots.open(NewLot { ..quarter.new_lot(1000), description }))
+    }
+
+    (outsider, _) = new_family("Rizk", :washing, "Nabil")
+    tab = quarter.washer.open_tab("/lots")
+    var searches = List<(Text, List<Text>)>()
+    for i, description in descriptions { searches.push((description, ["Lot {i + 1}"])) }
+    searches.extend([("lot 1,500", ["Lot 3", "Lot 2"]), ("Lot 2", ["Lot 2"])])
+    for (search, titles) in searches {
+      tab.type("Search", search)
+      wait(2s)
+      expect tab.texts(css(".row-link")) == titles
+      expect outsider.send(Server.lot_lists.page(Query { search })).total == 0
+    }
+  })
+}
+
 test "the mediator's table has each price and status, and a card shows how far its lot has come" {
   play(() => {
     tab = busy_quarter().mediator.open_tab("/lots?sort=number")
@@ -172,6 +197,11 @@ fn spellings(number: Int) -> List<Text> {
 
 fn numbers_found(rows: List<Row>, typed: Str) -> List<Int> {
   search(rows, Query { search: typed }).rows.map(row => row.number)
+}
+
+test "a lot's title finds it with or without a thousands mark" {
+  rows: List<Row> = [listed(1, "Crates"), listed(234, "Crates"), listed(1234, "Crates")]
+  expect numbers_found(rows, each("Lot 1,234", "Lot 1234", "شحنة ١٬٢٣٤")) == [1234]
 }
 
 test "any lot's title finds just what its number does, among any other words" (number: u32) {
