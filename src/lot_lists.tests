@@ -222,3 +222,27 @@ test "any lot's title finds just what its number does, among any other words" (n
     }
   }
 }
+
+// What descriptions are made of, with much that a title is made of too.
+type Piece = lot_word(u8) | number(u32, spelling: u8) | sign(u8) | other(Text)
+
+fn written(piece: Piece) -> Text {
+  signs = [" ", "  ", ",", "٬", ".", "٫", "-", "\"", "#", "0", "\u{a0}", "\u{200f}", "\u{64e}"]
+  match piece {
+    :lot_word(pick) => "{["Lot", "LOT", "شحنة", "شَحنه", "الشحنة"][pick % 5]} "
+    :number(number, spelling) => spellings(Int(number) * 37)[spelling % 3]
+    :sign(pick) => signs[Int(pick) % signs.size]
+    :other(text) => text
+  }
+}
+
+test "any lot is found by its whole description" (pieces: List<Piece>, separator: Bool) {
+  text = pieces.map(it => written(it)).join(if separator { " " } else { "" })
+  letters = text.chars.map(it => "{it}")
+
+  // A long text is cut into as many descriptions as it takes.
+  for part in letters.chunks(60) {
+    description = Label.of(part.join("")) else continue
+    expect numbers_found([listed(7, description)], description) == [7]
+  }
+}
