@@ -31,6 +31,7 @@
 21. If I go back from a warning, nothing is saved, and nobody else can tell what I typed.
 22. No family can change a sale that a mediator has recorded or corrected.
 23. A weight that I set out to save is saved as I typed it, or I'm told that it wasn't, unless I go back or leave.
+24. Searching for a lot's whole description finds it, for anyone who may see that lot.
 
 ### Who may see and do what
 | Who | Sees | Does |
@@ -83,5 +84,5 @@
 - Accounts are numbered from 1 in the order that they were made, and a withdrawn invitation leaves a gap. The number is beside the name in each line of a lot's history, and on the Families and People screens. Two people may share a name.
 - Someone who is invited again as a member, with "No family", stays in theirs. Choosing another family moves them, and inviting them as a mediator or an admin takes them out.
 - Two families can't have names that differ only in case, spaces, accents, vowel marks, unseen marks, or the usual Arabic spellings: أ or ا, ي or ى, and ة or ه.
-- Searching the lots for "Lot 2", in any case, or for "شحنة ٢" is the same as searching for "2". That finds lot 2, and any lot with a 2 in its description or a family's name.
+- Searching the lots for "Lot 2", in any case, or for "شحنة ٢" is the same as searching for "2". That finds lot 2, and any lot with a 2 in its description or a family's name. "Lot 1,500" finds what "1500" does, and also any lot with "1,500" there.
 - The Losses screen goes by the day that a lot was opened, and leaves out canceled lots. It draws a dot for each family's latest 30.

@@ -54,7 +54,7 @@ export query page(user: User, db: State, query: Query) -> ServerPage<Row> {
 fn search(take found: List<Row>, query: Query) -> ServerPage<Row> {
   (words, statuses) = (without_titles(query.search_words()), query.filter_values("status"))
   found.retain(row => statuses.is_empty() or statuses.has(row.status.name))
-  found.retain(row => words.all(word => mentions(row, word)))
+  found.retain(row => words.all(word => word.is_in(row)))
   order = query.order("-number")
   found.sort_by(row => sort_key(row, order.field))
   if order.is_descending { found.reverse() }
@@ -64,15 +64,25 @@ fn search(take found: List<Row>, query: Query) -> ServerPage<Row> {
 // What the screens put before a lot's number, and the other usual ways to write the Arabic.
 const lot_words: List<Text> = ["lot", "شحنة", "شحنه", "الشحنة", "الشحنه"]
 
-// Leaves just the number of each title, such as "lot 2" or "شحنة 1,234".
-fn without_titles(words: [Text]) -> List<Text> {
-  var kept = List<Text>()
-  for word in words {
-    digits = word.replace(",", "").replace("٬", "")
-    if kept.last() is some(last) and lot_words.has(last) and digits.parse_digits(10) is not none {
-      kept[kept.size - 1] = digits
+// A row has to mention a word as it was typed, or else its `digits`.
+data Wanted { typed: Text, digits: Text? = none }
+
+fn Wanted.is_in(self, row: Row) -> Bool {
+  mentions(row, @typed) or (@digits is some(digits) and mentions(row, digits))
+}
+
+// Leaves just the number of each title, such as "lot 2" or "شحنة 1,234". That may really be part of
+// a description, which would have the thousands marks.
+fn without_titles(words: [Text]) -> List<Wanted> {
+  var kept = List<Wanted>()
+  for typed in words {
+    digits = typed.replace(",", "").replace("٬", "")
+    if kept.last() is some(last)
+        and lot_words.has(last.typed)
+        and digits.parse_digits(10) is not none {
+      kept[kept.size - 1] = Wanted { typed, digits }
     } else {
-      kept.push(word)
+      kept.push(Wanted { typed })
     }
   }
 

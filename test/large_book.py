@@ -84,6 +84,7 @@ def check(admin):
     assert sum(it["owed"] + it["received"] for it in balances) == sum(prices)
     assert len(timed(admin, "money/debts")) == 2 * LOTS
     assert timed(admin, "lot_lists/page", query={"search": "bottles"})["total"] == LOTS
+    assert timed(admin, "lot_lists/page", query={"search": f"Lot {LOTS:,}"})["total"] == 1
     assert timed(admin, "report/over", period="year")["totals"][3] == 800 * LOTS
     assert timed(admin, "lot_lists/unfinished") == []
     check_largest_lots(admin, ids, members)
