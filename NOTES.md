@@ -1,7 +1,7 @@
 # Notes
 
 ## Open questions
-- Should a family be warned that its weight disagrees with the other's? That sends a lot to the mediator too, but it isn't warned of. By trying figures and going back, a family could find the weight that rule 6 hides, and copy it. So two weights that each give a normal loss can still hold a lot with no warning.
+None.
 
 ## Rules that must always hold
 
@@ -58,6 +58,7 @@
 - A loss that's exactly on a limit of its range is normal. One that's too small is questioned too, and so is a gain.
 - Before a weight or a correction is saved, whoever typed it is warned if it would give an unusual loss to the stage that has just ended, under the lot's own terms. The warning names the stage, the loss or gain as the lot would show it, and the normal range. They can go back to the form, or record it anyway.
 - A warning compares the typed weight alone with the one that counts at the start of the stage, as the screen has it. The other family's hidden weight plays no part, so near a limit, the weight halfway between the two can be judged otherwise.
+- A family is never warned that its weight disagrees with the other's, since that weight has to stay hidden. So two weights that each give a normal loss can still hold a lot with no warning.
 - There's no warning while the weight at the start of the stage is in dispute, or for a lot's first weight or a correction of it, a ruling or a sale.
 - An open question follows the lot. A plain one becomes the warning if the loss becomes unusual meanwhile, and a warning becomes the plain question if it becomes normal.
 - A family is asked once at most. If its weight can't be changed afterward, the warning says so, even if the other family's came in while the warning was open.

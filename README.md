@@ -60,6 +60,7 @@ What the server tells people, and what it accepts:
 - **A lot that has nothing to settle can move on** (src/progress.stet). A family's weight is accepted in its turn, unless that account gave the other side's. From a screen that's up to date, so is a sale by the pellet makers that fits the pellets left and the lot's limits, and so is the payout. Each is saved as it was sent, and the shares are those that the mediator was shown.
 - **The shares that are worked out for a screen** are those that are due, or for a past payout, those that were paid. A price per kilogram is to the nearest piastre, with a half going up. Passing these on to each screen and total is only tested.
 - **An out-of-date screen overwrites nothing on a lot.** Each request says what its screen showed. A weight, a ruling, a settlement or a reassignment is refused if what it would replace has changed since. Recording, correcting or withdrawing a sale, a payout and a write-off are refused if the waiting sales or the last sale's number have changed.
+- **A refused weight says to ask the mediator only if the mediator can then rule on it.**
 - **Inviting someone as a member never leaves them without a family, if they had one.** Which family they end up in is only tested.
 - **A lot from before partial sales keeps its money** (src/old_lots.stet). It stays open or closed, and keeps the shares that were paid. Unless it was canceled, its sale is of all its pellets at the same price. It starts within the rules above on weight sold and on deductions.
 
@@ -86,8 +87,10 @@ What the server tells people, and what it accepts:
 - That the other valid requests are accepted: opening a lot, a correction, a ruling, a settlement, the mediator's own sale, a withdrawal, a write-off, a receipt, canceling a lot with no sale standing, and those about people, families and terms.
 - That a lot's sales stop at 100, and at EGP 100,000,000 in all. That a share of zero isn't owed, and that a write-off stays out of the losses.
 - That two families' names don't read alike, and that the number beside a name is that account's.
-- Searching the lots.
-- The warning of a weight that looks wrong: when it comes, what it says, that going back saves nothing, and that recording anyway saves the figure as typed. The page works it out from the lot that it was sent, which is proved to have no hidden weight, and with the same proved test of a normal loss as the server.
+- Searching the lots, and that any lot is found by its whole description.
+- That a weight is saved as typed, or else its author is told, whatever others do to the lot or to their place meanwhile (src/unsaved_weights.tests).
+- That every field for a weight or for money takes the Arabic thousands mark, and only between groups of three digits (src/thousands.tests).
+- The warning of a weight that looks wrong: when it comes, what it says, that an open question follows the lot, that going back saves nothing, and that recording anyway saves the figure as typed. The page works it out from the lot that it was sent, which is proved to have no hidden weight, and with the same proved test of a normal loss as the server.
 - Everything on the page, including the charts, and that the totals over many lots are right. src/sales_model.tests compares one lot's sales, payouts and totals with a plain model.
 - That a book from the first release opens, and its accounts get their numbers (test/old_book.py). That one from before partial sales opens with the same totals and histories (test/one_sale_book.py). That an earlier release's sale is the pellet makers' until a mediator corrects it (test/unmarked_sale_book.py).
 - That the page sends what it really showed, and the other screens that can be out of date: the terms, a family's name and someone's place.
