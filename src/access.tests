@@ -55,7 +55,12 @@ test "only a mediator can tell what a member's email address is" with scenarios 
 
 // The family weighs first at each of its handovers, on one lot once, and on another with a
 // correction.
-fn keep_weights_secret(stage: Stage, readings: [Reading], except: [Str] = []) {
+fn keep_weights_secret(
+  stage: Stage,
+  readings: [Reading],
+  except: [Str] = [],
+  without: Stage? = none,
+) {
   two_worlds.run(play, worlds => {
     quarter = Quarter()
     var waiting = List<Waiting>()
@@ -71,7 +76,8 @@ fn keep_weights_secret(stage: Stage, readings: [Reading], except: [Str] = []) {
     }
 
     owner = quarter.worker(stage)
-    var outsiders = Stage.all.filter(it => it != stage).map(it => quarter.worker(it))
+    var outsiders =
+      Stage.all.filter(it => it != stage and without != it).map(it => quarter.worker(it))
     outsiders.push(quarter.mediator)
     _ = worlds.secretly_either(
       owner: owner,
@@ -120,7 +126,13 @@ test "nobody else can tell what the washers weighed until both weights are in" w
 test "nobody else can tell what the pellet makers weighed until both weights are in"
     with scenarios {
   set_time_limit(10m)
-  keep_weights_secret(:pelleting, [:pelleting_in])
+
+  // The washers' own weight rightly shows it too, so each run leaves out either them or that route.
+  if each(false, true) {
+    keep_weights_secret(:pelleting, [:pelleting_in], without: :washing)
+  } else {
+    keep_weights_secret(:pelleting, [:pelleting_in], except: ["POST /_calls/weighing/record"])
+  }
 }
 
 test "a rival family can't tell what a lot sold for" with scenarios {
