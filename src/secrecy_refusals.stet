@@ -38,8 +38,8 @@ pub fn no_refusal_tells(
       same_for_new_sales(user, edit here, edit there, edit tx, number, request)
     :withdraw(_, _, _) | :write_off(_, _) =>
       same_for_unsold_pellets(user, edit here, edit there, edit tx, number, request)
-    :release(_) | :confirm(_, _) =>
-      same_for_payouts(user, edit here, edit there, edit tx, number, request)
+    :release(_) => same_for_payouts(user, edit here, edit there, edit tx, number, request)
+    :confirm(_, _) => same_for_receipts(user, edit here, edit there, edit tx, number, request)
     :reassign(_, _, _) | :cancel(_) | :add_note(_) =>
       same_for_the_lot(user, edit here, edit there, edit tx, number, request)
   }
@@ -159,7 +159,25 @@ fn same_for_payouts(
   request: Request,
 ) -> ProofOnly<Bool> fails nothing {
   proved require books_are_alike(here.actor(user.id, user.role), here, there)
-  proved require request is :release(_) | :confirm(_, _)
+  proved require request is :release(_)
+  claim result
+
+  proof same_grounds(user, here, there, number)
+  first = outcome(user, edit here, edit tx, number, request)
+  second = outcome(user, edit there, edit tx, number, request)
+  proof_only(identical(first, second))
+}
+
+fn same_for_receipts(
+  user: User,
+  edit here: State,
+  edit there: State,
+  edit tx: Tx,
+  number: Int,
+  request: Request,
+) -> ProofOnly<Bool> fails nothing {
+  proved require books_are_alike(here.actor(user.id, user.role), here, there)
+  proved require request is :confirm(_, _)
   claim result
 
   proof same_grounds(user, here, there, number)
