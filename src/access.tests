@@ -12,11 +12,12 @@ import ./lot_lists
 import ./lots
 import ./main { play }
 import ./mediation { ruling_of, settling }
-import ./payouts { normal_weights, releasing, sold_lot }
+import ./payouts { releasing, sold_lot }
 import ./people { id_of, invited }
 import ./quarter { Quarter, new_family, recording }
 import ./roles { Role }
 import ./sales { correcting, sell, selling, withdrawing, writing_off }
+import ./samples { normal_weights }
 import ./terms
 
 // This fails if a user can see or change what's another's, or use what's only for mediators. It

@@ -12,10 +12,11 @@ import ./lots { NewLot }
 import ./people { id_of, invited }
 import ./reset
 import ./sales
+import ./samples { normal_weights }
 import ./terms
 import ./main { play }
 import ./mediation { ruling_of, settling }
-import ./payouts { normal_weights, releasing, sold_lot }
+import ./payouts { releasing, sold_lot }
 import ./quarter { Quarter, new_family, recording }
 
 with scenarios

@@ -1,11 +1,4 @@
-import ./shares { three }
-
-pub fn deal_of(weight: Weight, price: Price) -> Deal { Deal { buyer: "Nile Pipes", weight, price } }
-
-// The division of a payout that has no deduction.
-pub fn plainly(shares: PerStage<Amount>) -> Division {
-  Division { agreed: shares, taken: three(0, 0, 0), shares }
-}
+import ./samples { deal_of, plainly, three }
 
 test "a price per kilogram is to the nearest piastre, and a half goes up" {
   expect deal_of(200, 6500).price_per_kilo() == 32.5

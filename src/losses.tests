@@ -1,21 +1,5 @@
-import ../share/agreement
-import ../share/stages { PerStage }
 import ./lot_record { Ruling, Weights }
-
-// A lot under the suggested terms that has the first of its six readings. Each family's id is the
-// name of its stage.
-pub fn lot_with(readings: [Weight]) -> Lot {
-  var weights = Weights {}
-  for i, weight in readings { weights.set(Reading.all[i], weight) }
-  Lot {
-    plastic: :pet,
-    description: "Bottles",
-    opened_at: Moment.epoch(),
-    terms: agreement.suggested,
-    families: PerStage { sorting: "sorting", washing: "washing", pelleting: "pelleting" },
-    weights,
-  }
-}
+import ./samples { lossy_washing_weights, lot_with, normal_weights }
 
 test "two weights agree up to the tolerance, whichever is the larger" {
   expect agreed_weight(1000, 990, 1) == 995 and agreed_weight(990, 1000, 1) == 995
@@ -24,9 +8,8 @@ test "two weights agree up to the tolerance, whichever is the larger" {
 }
 
 test "a lot is clear only once all six weights are in" {
-  readings: [Weight] = [1000, 900, 900, 830, 830, 800]
   count = each(1..=6)
-  lot = lot_with(readings[..count])
+  lot = lot_with(normal_weights[..count])
   expect is_clear(lot) == (count == 6) and not is_held(lot)
 }
 
@@ -38,7 +21,7 @@ test "weights that disagree hold a lot until there's a ruling" {
 }
 
 test "a settlement lapses if a ruling changes the loss that it was for" {
-  var lot = lot_with([1000, 900, 900, 700, 700, 680])
+  var lot = lot_with(lossy_washing_weights)
   expect is_questioned(lot, :washing) and not is_clear(lot)
   loss = Loss { weight_in: 900, weight_out: 700 }
   lot.settlements.washing = Settlement { loss, deduction: 0, reason: "Very muddy" }

@@ -5,9 +5,10 @@ import ./account { joined, signed_in }
 import ./lot_record { Label }
 import ./lots { NewLot }
 import ./main { play }
-import ./payouts { normal_weights, pay_out, releasing, sold_lot }
+import ./payouts { pay_out, releasing, sold_lot }
 import ./quarter { Quarter, new_family }
 import ./sales { sell }
+import ./samples { normal_weights }
 
 with scenarios, test_tabs
 

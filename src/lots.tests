@@ -5,11 +5,11 @@ import ../share/agreement { Terms, suggested }
 import ./account { joined, signed_in }
 import ./history
 import ./main { play }
-import ./payouts { normal_weights, paid_shares, releasing, sold_lot }
+import ./payouts { paid_shares, releasing, sold_lot }
 import ./people { id_of }
 import ./quarter { Quarter, new_family, race, recording }
 import ./sales { selling }
-import ./shares { three }
+import ./samples { normal_weights, three }
 import ./terms
 
 with scenarios

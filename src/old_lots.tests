@@ -1,9 +1,7 @@
 import ../share/amounts { Weight }
 import ../share/verdicts { Loss }
-import ./ledger { deal_of }
-import ./losses { lot_with }
 import ./lot_record { Ruling }
-import ./shares { three }
+import ./samples { deal_of, lossy_washing_weights, lot_with, normal_weights, three }
 
 fn sold_for_ten_thousand(readings: [Weight]) -> LotV1 {
   Lot { plastic, description, opened_at, terms, families, weights, .. } = lot_with(readings)
@@ -12,7 +10,7 @@ fn sold_for_ten_thousand(readings: [Weight]) -> LotV1 {
 }
 
 test "an old sale is one of all the pellets that count" {
-  var was = sold_for_ten_thousand([1000, 900, 900, 830, 830, 800])
+  var was = sold_for_ten_thousand(normal_weights)
   expect upgraded(was).ledger.waiting == [Sale { number: 1, deal: deal_of(800, 10_000) }]
   was.rulings.pellets = Ruling { weight: 790, reason: "Weighed again" }
   var lot = upgraded(was)
@@ -24,7 +22,7 @@ test "an old sale is one of all the pellets that count" {
 }
 
 test "an old payout keeps its shares, what was deducted, and who has confirmed" {
-  var was = sold_for_ten_thousand([1000, 900, 900, 700, 700, 680])
+  var was = sold_for_ten_thousand(lossy_washing_weights)
   loss = Loss { weight_in: 900, weight_out: 700 }
   was.settlements.washing = Settlement { loss, deduction: 9000, reason: "Two sacks went missing" }
   was.outcome = :paid(three(5250, 0, 4750))
@@ -49,7 +47,7 @@ test "an old payout keeps its shares, what was deducted, and who has confirmed" 
 }
 
 test "a lot that was canceled after its sale stays canceled, and the sale counts toward nothing" {
-  var was = sold_for_ten_thousand([1000, 900, 900, 830, 830, 800])
+  var was = sold_for_ten_thousand(normal_weights)
   was.outcome = :canceled("Entered twice")
   lot = upgraded(was)
   expect lot.outcome == :canceled("Entered twice") and lot.ledger.takings() == 0

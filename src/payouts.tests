@@ -11,11 +11,9 @@ import ./mediation { ruling_of, settling }
 import ./people { invited }
 import ./quarter { Quarter, race }
 import ./sales { correcting, fill_in_sale, sell, selling, withdrawing }
-import ./shares { three }
+import ./samples { lossy_washing_weights, normal_weights, three }
 
 with scenarios
-
-pub const normal_weights: List<Weight> = [1000, 900, 900, 830, 830, 800]
 
 // The call that releases the shares as they stand now.
 pub fn releasing(quarter: Quarter, number: Int) -> ExportCall<()> {
@@ -141,7 +139,7 @@ test "if a ruling makes a loss unusual as it's paid out, only one of the two hap
 test "a sale shows each family's share, which is then released and received" with test_tabs {
   play(() => {
     quarter = Quarter()
-    number = quarter.weighed_lot([1000, 900, 900, 700, 700, 680])
+    number = quarter.weighed_lot(lossy_washing_weights)
     (seller, mediator) =
       (quarter.pellet_maker.open_tab("/lots/1"), quarter.mediator.open_tab("/lots/1"))
     fill_in_sale(seller, "2000")
@@ -228,7 +226,7 @@ test "a price that changes while the mediator is confirming isn't paid out" with
 test "a deduction that's more than the share isn't shown as taken in full" with test_tabs {
   play(() => {
     quarter = Quarter()
-    number = sold_lot(quarter, [1000, 900, 900, 700, 700, 680], 10_000)
+    number = sold_lot(quarter, lossy_washing_weights, 10_000)
     quarter.mediator.send(settling(quarter, number, :washing, 9000))
     quarter.mediator.send(releasing(quarter, number))
     tab = quarter.washer.open_tab("/lots/1")
@@ -250,7 +248,7 @@ fn amount_after(words: Str, text: Str) -> amounts.Pounds? {
 // The weights give just one stage an unusual loss.
 table weights_troubled_at(stage: Stage) -> List<Weight> {
   :sorting   => [1000, 700, 700, 650, 650, 630]
-  :washing   => [1000, 900, 900, 700, 700, 680]
+  :washing   => lossy_washing_weights
   :pelleting => [1000, 900, 900, 830, 830, 600]
 }
 
@@ -328,7 +326,7 @@ test "a lot is paid out as it sells, and each payout is confirmed by itself" wit
 test "a deduction is taken once over the payouts, and the first makes it final" with test_tabs {
   play(() => {
     quarter = Quarter()
-    number = quarter.weighed_lot([1000, 900, 900, 700, 700, 680])
+    number = quarter.weighed_lot(lossy_washing_weights)
     sell(quarter, number, 200, 4000)
     expect pay_out(quarter, number) fails e and e.message == held
     quarter.mediator.send(settling(quarter, number, :washing, 1500))
@@ -387,8 +385,8 @@ test "a payout's prices are added up before they're divided, and are then final"
 test "a share of zero isn't owed, and needs no confirming" with test_tabs {
   play(() => {
     quarter = Quarter()
-    weights: [Weight] = [1000, 900, 900, 700, 700, 680]
-    (closed, open) = (sold_lot(quarter, weights, 4000), quarter.weighed_lot(weights))
+    closed = sold_lot(quarter, lossy_washing_weights, 4000)
+    open = quarter.weighed_lot(lossy_washing_weights)
     sell(quarter, open, 200, 4000)
     for number in [closed, open] {
       quarter.mediator.send(settling(quarter, number, :washing, 1500))

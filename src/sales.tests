@@ -3,14 +3,13 @@ import test_tabs { BrowserTab, css }
 import server/scenarios { kill, start, wait }
 import ../share/amounts { Price, Weight }
 import ./history
-import ./ledger { deal_of }
 import ./lots
 import ./main { play }
 import ./mediation { ruling_of, settling }
-import ./payouts { normal_weights, paid_shares, pay_out, releasing, sold_lot }
+import ./payouts { paid_shares, pay_out, releasing, sold_lot }
 import ./people { invited }
 import ./quarter { Quarter, race }
-import ./shares { three }
+import ./samples { deal_of, lossy_washing_weights, normal_weights, three }
 
 with scenarios
 
@@ -319,7 +318,7 @@ test "after a payout the mediator writes off the rest, which closes the lot" wit
 test "a write-off drops what remains of a deduction, and says so first" with test_tabs {
   play(() => {
     quarter = Quarter()
-    number = quarter.weighed_lot([1000, 900, 900, 700, 700, 680])
+    number = quarter.weighed_lot(lossy_washing_weights)
     quarter.mediator.send(settling(quarter, number, :washing, 1500))
     sell(quarter, number, 200, 4000)
     pay_out(quarter, number)

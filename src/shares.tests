@@ -1,11 +1,6 @@
 import ../share/verdicts { Loss }
-import ./ledger { deal_of }
-import ./losses { lot_with }
 import ./lot_record { Ruling, Settlement }
-
-pub fn three(sorting: Amount, washing: Amount, pelleting: Amount) -> PerStage<Amount> {
-  PerStage { sorting, washing, pelleting }
-}
+import ./samples { deal_of, lossy_washing_weights, lot_with, three }
 
 test "a price is divided by the agreed shares, and an odd piastre goes up the chain" {
   expect agreed(20_000, agreement.suggested) == three(8000, 5000, 7000)
@@ -22,7 +17,7 @@ test "a deduction goes to the other two families in halves" {
 }
 
 test "a deduction takes no more than the family's share" {
-  var lot = lot_with([1000, 900, 900, 700, 700, 680])
+  var lot = lot_with(lossy_washing_weights)
   _ = lot.ledger.record(deal_of(680, 1000))
   loss = Loss { weight_in: 900, weight_out: 700 }
   lot.settlements.washing = Settlement { loss, deduction: 9000, reason: "Two sacks went missing" }
@@ -31,7 +26,7 @@ test "a deduction takes no more than the family's share" {
 }
 
 test "each payout takes what remains of a deduction, up to the family's part" {
-  var lot = lot_with([1000, 900, 900, 700, 700, 680])
+  var lot = lot_with(lossy_washing_weights)
   loss = Loss { weight_in: 900, weight_out: 700 }
   lot.settlements.washing = Settlement { loss, deduction: 1500, reason: "Two sacks went missing" }
   payouts: [(Price, PerStage<Amount>, Amount)] = [
@@ -48,7 +43,7 @@ test "each payout takes what remains of a deduction, up to the family's part" {
 }
 
 test "a deduction lapses with its settlement" {
-  var lot = lot_with([1000, 900, 900, 700, 700, 680])
+  var lot = lot_with(lossy_washing_weights)
   _ = lot.ledger.record(deal_of(680, 1000))
   loss = Loss { weight_in: 900, weight_out: 700 }
   lot.settlements.washing = Settlement { loss, deduction: 100, reason: "Two sacks went missing" }

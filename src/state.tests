@@ -6,10 +6,11 @@ import ../share/stages { PerStage }
 import ../share/verdicts { Loss }
 import ./account
 import ./book
-import ./ledger { Division, Sale, deal_of, plainly }
-import ./losses { lot_with }
+import ./ledger { Division, Sale }
 import ./lot_record { Event, Outcome, Ruling, Settlement, WholeSale, WriteOff }
-import ./shares { three }
+import ./samples {
+  Turn, deal_of, handover_turns, lossy_washing_weights, lot_with, normal_weights, plainly, three,
+}
 
 const first_edition = Edition {
   terms: agreement.suggested,
@@ -245,14 +246,13 @@ fn pay(edit lot: Lot, shares: PerStage<Amount>, taken: PerStage<Amount> = three(
 }
 
 fn paid_lot() -> Lot {
-  var lot = sold([1000, 900, 900, 830, 830, 800])
+  var lot = sold(normal_weights)
   pay(edit lot, three(40, 25, 35))
   lot
 }
 
 test "only the seller or a mediator records a sale" {
-  (lot, rule) =
-    (sold([1000, 900, 900, 830, 830, 800]), "only the seller or a mediator records a sale")
+  (lot, rule) = (sold(normal_weights), "only the seller or a mediator records a sale")
   corrected = deal_of(800, 90)
   expect broken_by("pelleting", lot, it => it.ledger.correct(0, corrected)) is none
   expect broken_by("mediator", lot, it => it.ledger.correct(0, corrected, is_mediators: true))
@@ -263,7 +263,7 @@ test "only the seller or a mediator records a sale" {
 
 test "no family changes a mediator's sale" {
   rule = "no family changes a mediator's sale"
-  var lot = lot_with([1000, 900, 900, 830, 830, 800])
+  var lot = lot_with(normal_weights)
   _ = lot.ledger.record(deal_of(300, 100), is_mediators: true)
   _ = lot.ledger.record(deal_of(200, 100))
   (deal, is_mediators) = each((deal_of(300, 10), each(false, true)), (deal_of(300, 100), false))
@@ -275,7 +275,7 @@ test "no family changes a mediator's sale" {
 
 test "a sale says whether a mediator entered it" {
   rule = "a sale says whether a mediator entered it"
-  var lot = lot_with([1000, 900, 900, 830, 830, 800])
+  var lot = lot_with(normal_weights)
   _ = lot.ledger.record(deal_of(300, 100))
   (user, is_mediators) = each(("mediator", false), ("pelleting", true))
   deal = deal_of(200, 100)
@@ -285,15 +285,14 @@ test "a sale says whether a mediator entered it" {
 }
 
 test "only a mediator withdraws a sale" {
-  lot = sold([1000, 900, 900, 830, 830, 800])
+  lot = sold(normal_weights)
   expect broken_by("mediator", lot, it => it.ledger.withdraw(0, "Returned")) is none
   expect broken_by("pelleting", lot, it => it.ledger.withdraw(0, "Returned"))
     == "only a mediator decides"
 }
 
 test "a lot's sales weigh no more than its pellets" {
-  (lot, rule) =
-    (sold([1000, 900, 900, 830, 830, 800]), "a lot's sales weigh no more than its pellets")
+  (lot, rule) = (sold(normal_weights), "a lot's sales weigh no more than its pellets")
   lower = Ruling { weight: 799.9, reason: "A slip" }
   expect broken_by("mediator", lot, it => { _ = it.ledger.record(deal_of(0.1, 1)) }) == rule
   expect broken_by("mediator", lot, it => it.ledger.correct(0, deal_of(800.1, 1))) == rule
@@ -303,7 +302,7 @@ test "a lot's sales weigh no more than its pellets" {
 }
 
 test "a sale takes the next number, and keeps it" {
-  var lot = lot_with([1000, 900, 900, 830, 830, 800])
+  var lot = lot_with(normal_weights)
   _ = lot.ledger.record(deal_of(1, 1))
   sale = Sale { number: each(0, 1, 3), deal: deal_of(2, 2) }
   expect broken_by("pelleting", lot, told: :sale_recorded(sale), it => {
@@ -325,7 +324,7 @@ test "a payout never changes" {
 }
 
 test "a payout takes just the sales that were waiting" {
-  lot = sold([1000, 900, 900, 830, 830, 800])
+  lot = sold(normal_weights)
   slip = each(0..3)
   expect broken_by("mediator", lot, it => {
     pay(edit it, three(40, 25, 35))
@@ -346,14 +345,14 @@ test "nothing unsettled is paid out" {
 }
 
 test "the shares add up to the price" {
-  lot = sold([1000, 900, 900, 830, 830, 800])
+  lot = sold(normal_weights)
   wrong = each(three(40, 25, 34.99), three(40.01, 25, 35))
   expect broken_by("mediator", lot, it => pay(edit it, three(40, 25, 35))) is none
   expect broken_by("mediator", lot, it => pay(edit it, wrong)) == "the shares add up to the price"
 }
 
 test "only a settlement lowers a family's share" {
-  lot = sold([1000, 900, 900, 830, 830, 800])
+  lot = sold(normal_weights)
   unfair = each(
     three(100, 0, 0),
     three(39.99, 25, 35.01),
@@ -369,7 +368,7 @@ fn deducting_ten(weight_in: Weight, weight_out: Weight) -> Settlement {
 }
 
 test "each family is paid what it's due" {
-  var lot = sold([1000, 900, 900, 700, 700, 680])
+  var lot = sold(lossy_washing_weights)
   lot.settlements.washing = deducting_ten(900, 700)
   expect broken_by("mediator", lot, it => pay(edit it, three(45, 15, 40), three(0, 10, 0))) is none
 
@@ -387,7 +386,7 @@ test "each family is paid what it's due" {
 
 // Half its pellets have been sold for 100 and paid out, which took the washers' whole deduction.
 fn partly_sold() -> Lot {
-  var lot = lot_with([1000, 900, 900, 700, 700, 680])
+  var lot = lot_with(lossy_washing_weights)
   lot.settlements.washing = deducting_ten(900, 700)
   _ = lot.ledger.record(deal_of(340, 100))
   lot.ledger.release(Division { ..plainly(three(45, 15, 40)), taken: three(0, 10, 0) })
@@ -428,7 +427,7 @@ test "a closed lot never changes" {
 }
 
 test "a sale waits on an open lot until it's paid out or withdrawn" {
-  lot = sold([1000, 900, 900, 830, 830, 800])
+  lot = sold(normal_weights)
   rule = "a sale waits on an open lot until it's paid out or withdrawn"
   closed = each(Outcome.canceled("Entered twice"), :paid)
   expect broken_by("mediator", lot, it => { it.outcome = closed }) == rule
@@ -442,7 +441,7 @@ test "a sale waits on an open lot until it's paid out or withdrawn" {
 
 test "a payout closes a lot if it leaves no pellets, and only then" {
   rule = "a payout closes a lot if it leaves no pellets"
-  var lot = sold([1000, 900, 900, 830, 830, 800])
+  var lot = sold(normal_weights)
   expect broken_by("mediator", lot, it => it.ledger.release(plainly(three(40, 25, 35)))) == rule
   lot.ledger.correct(0, deal_of(799.9, 100))
   expect broken_by("mediator", lot, it => it.ledger.release(plainly(three(40, 25, 35)))) is none
@@ -484,8 +483,8 @@ test "a lot keeps its terms, and is never removed" {
 
 test "a lot is weighed in order" {
   (count, early) = each((2, Reading.washing_out), (2, :pelleting_in), (4, :pelleting_out))
-  weights: [Weight] = [1000, 900, 900, 830]
-  expect broken_by(early.stage.name, lot_with(weights[..count]), it => it.weights.set(early, 800))
+  lot = lot_with(normal_weights[..count])
+  expect broken_by(early.stage.name, lot, it => it.weights.set(early, 800))
     == "a lot is weighed in order"
 }
 
@@ -598,19 +597,13 @@ test "a line can't tell of something that didn't happen" {
 
 test "a line can't give a payout another number or price" {
   wrong = each(Event.payout_released(2, 100), :payout_released(1, 99))
-  lot = sold([1000, 900, 900, 830, 830, 800])
+  lot = sold(normal_weights)
   expect broken_by("mediator", lot, told: wrong, it => pay(edit it, three(40, 25, 35))) == untrue
 }
 
 test "no account records both weights of a handover" {
-  (count, first, second) = each(
-    (1, Reading.sorting_out, Reading.washing_in),
-    (1, :washing_in, :sorting_out),
-    (3, :washing_out, :pelleting_in),
-    (3, :pelleting_in, :washing_out),
-  )
-  weights: [Weight] = [1000, 900, 900]
-  var lot = lot_with(weights[..count]), before = state_with(lot)
+  Turn { count, first, second } = each(handover_turns)
+  var lot = lot_with(normal_weights[..count]), before = state_with(lot)
   lot.weights.set(first, 850)
   force_save(edit before, "ann", lot, :weighed(first, 850))
 

@@ -5,8 +5,8 @@ import ../share/amounts { Pounds, Price, Weight }
 import ../share/checkpoints { Reading }
 import ./lots
 import ./main { play }
-import ./payouts { normal_weights }
 import ./quarter { Quarter, recording }
+import ./samples { normal_weights }
 import ./weight_warning { is_asking }
 
 with scenarios, test_tabs

@@ -7,9 +7,9 @@ import ../share/checkpoints { Reading }
 import ./history
 import ./lots
 import ./main { play }
-import ./payouts { normal_weights }
 import ./people { id_of, invited }
 import ./quarter { Quarter, new_family, recording }
+import ./samples { normal_weights }
 import ./weight_warning { correct, is_asking, weigh }
 
 with scenarios, test_tabs

@@ -3,9 +3,9 @@ import server/scenarios { becomes_true, wait }
 import ./history
 import ./lots
 import ./main { play }
-import ./payouts { normal_weights }
 import ./people { invited }
 import ./quarter { Quarter, race, recording }
+import ./samples { Turn, handover_turns, normal_weights }
 
 with scenarios
 
@@ -100,12 +100,7 @@ test "whoever recorded or corrected the sorters' weight can't record the washers
 }
 
 test "someone who changes sides is told to ask a relative, at that one handover" with test_tabs {
-  (count, first, second) = each(
-    (1, Reading.sorting_out, Reading.washing_in),
-    (1, :washing_in, :sorting_out),
-    (3, :washing_out, :pelleting_in),
-    (3, :pelleting_in, :washing_out),
-  )
+  Turn { count, first, second } = each(handover_turns)
   play(() => {
     quarter = Quarter()
     (mina, _) = invited("Mina", family_id: quarter.family_ids.at(first.stage))

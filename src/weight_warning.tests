@@ -9,9 +9,9 @@ import ./history
 import ./lot_record { Ruling }
 import ./main { play }
 import ./mediation { ruling_of }
-import ./payouts { normal_weights }
 import ./people { invited }
 import ./quarter { Quarter, recording }
+import ./samples { Turn, handover_turns, normal_weights }
 import ./terms
 import ./lots
 
@@ -113,7 +113,7 @@ test "the receiver is warned too, may record it anyway, and is warned of a corre
 test "one question warns of the pellets' weight and says that it's final" {
   play(() => {
     quarter = Quarter()
-    weights: [Weight] = [1000, 900, 900, 830, 830]
+    weights = normal_weights[..5]
     (slipped, normal) = (quarter.weighed_lot(weights), quarter.weighed_lot(weights))
     tab = quarter.pellet_maker.open_tab("/lots/{slipped}")
     weigh(tab, "80")
@@ -178,18 +178,12 @@ test "a correction of a lot's first weight gets no warning, whatever loss it wou
   })
 }
 
-// Each handover with the giver first and with the receiver first, and then the pellets.
-const turns: List<(Int, Reading, Reading?)> = [
-  (1, :sorting_out, :washing_in),
-  (1, :washing_in, :sorting_out),
-  (3, :washing_out, :pelleting_in),
-  (3, :pelleting_in, :washing_out),
-  (5, :pelleting_out, none),
-]
-
 test "a weight is saved as typed, and was warned of just when it then holds the lot" {
   set_time_limit(120s)
-  (count, reading, other) = turns[each(0..5)]
+
+  // The pellets have no turn, since only one family weighs them.
+  turn = each(handover_turns.map(it => some(it)) + [none])
+  (count, reading) = (turn?.count else 5, turn?.first else :pelleting_out)
 
   // These are just outside and just inside each limit, from 1,000, 897.3 and 831.7 kg.
   edges: List<Weight> = match count {
@@ -215,7 +209,7 @@ test "a weight is saved as typed, and was warned of just when it then holds the 
       expect not is_asking(tab) and last_weight(quarter, number, reading) == weight
       expect line_count(quarter, number) == count + 1
 
-      if other is some(second) {
+      if turn?.second is some(second) {
         quarter.worker(second.stage).send(recording(number, second, weight))
       }
 
@@ -228,17 +222,16 @@ test "a weight is saved as typed, and was warned of just when it then holds the 
 
 test "the other family's hidden weight makes no difference to what's asked" {
   set_time_limit(120s)
-  (count, reading, other) = turns[each(0..4)]
+  Turn { count, first, second } = each(handover_turns)
   play(() => {
     quarter = Quarter()
-    tab = quarter.worker(reading.stage).open_tab("/")
-    second = other else panic("a handover has two weights")
+    tab = quarter.worker(second.stage).open_tab("/")
     (normal, unusual) = if count == 1 { ("900", "849") } else { ("830", "791") }
     hidden_weights: [Weight] = [0.1, 791, 796, 830, 849, 855, 900, 100_000]
     var asked = Set<List<Text>>()
     for hidden in hidden_weights {
       number = quarter.weighed_lot(normal_weights[..count])
-      quarter.worker(second.stage).send(recording(number, second, hidden))
+      quarter.worker(first.stage).send(recording(number, first, hidden))
       tab.visit("/lots/{number}")
       weigh(tab, normal)
       expect tab.texts(css("dialog[open] p")) == [finality]
