@@ -11,12 +11,13 @@ import ./families
 import ./lot_lists
 import ./lots
 import ./main { play }
-import ./mediation { ruling_of, settling }
-import ./payouts { releasing, sold_lot }
+import ./payouts
 import ./people { id_of, invited }
-import ./quarter { Quarter, new_family, recording }
+import ./quarter {
+  Quarter, correcting, new_family, pay_out, recording, releasing, ruling_of, sell, selling,
+  settling, sold_lot, withdrawing, writing_off,
+}
 import ./roles { Role }
-import ./sales { correcting, sell, selling, withdrawing, writing_off }
 import ./samples { normal_weights }
 import ./terms
 
@@ -191,7 +192,7 @@ fn three_families(name: Str, admin: TestClient) -> List<TestClient> {
   // The sorters don't confirm their share, so that they're shown a debt.
   paid = sold_lot(quarter, normal_weights, 1000)
   quarter.pellet_maker.send(correcting(quarter, paid, 1, 800, 1200))
-  quarter.mediator.send(releasing(quarter, paid))
+  pay_out(quarter, paid)
   quarter.washer.send(Server.payouts.confirm(paid, 1, :washing))
 
   // What only works once comes after the families' own requests, so that they can try it first.
@@ -202,7 +203,7 @@ fn three_families(name: Str, admin: TestClient) -> List<TestClient> {
   sell(quarter, partly_sold, 100, 1000)
   admin.send(releasing(quarter, partly_sold))
   admin.send(writing_off(quarter, partly_sold))
-  admin.send(ruling_of(troubled, :to_washers, 700))
+  admin.send(ruling_of(quarter, troubled, :to_washers, 700))
   admin.send(settling(quarter, troubled, :sorting))
   admin.send(Server.lots.cancel(troubled, "It was entered twice"))
 

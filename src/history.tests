@@ -7,17 +7,16 @@ import ../share/checkpoints { Reading }
 import ./account { joined, mailed_code, signed_in }
 import ./families
 import ./ledger { Deal }
-import ./lot_record { Ruling }
 import ./lots { NewLot }
 import ./people { id_of, invited }
+import ./quarter { Quarter, new_family, pay_out, recording, ruling_of, settling, sold_lot }
 import ./reset
 import ./sales
 import ./samples { normal_weights }
 import ./terms
 import ./main { play }
-import ./mediation { ruling_of, settling }
-import ./payouts { releasing, sold_lot }
-import ./quarter { Quarter, new_family, recording }
+import ./mediation
+import ./payouts
 
 with scenarios
 
@@ -42,10 +41,10 @@ test "the history has each decision, and each step of the payout" with test_tabs
   play(() => {
     quarter = Quarter()
     number = sold_lot(quarter, [1000, 900, 900, 720, 680, 680], 5000)
-    quarter.mediator.send(ruling_of(number, :to_pellet_makers, 700))
+    quarter.mediator.send(ruling_of(quarter, number, :to_pellet_makers, 700))
     quarter.mediator.send(settling(quarter, number, :washing, 300))
     quarter.mediator.send(settling(quarter, number, :washing))
-    quarter.mediator.send(releasing(quarter, number))
+    pay_out(quarter, number)
     quarter.sorter.send(Server.payouts.confirm(number, 1, :sorting))
     expect quarter.washer.open_tab("/lots/1").texts(css(".history p"))[..6] == [
       "Sorting: received the share of payout 1",
@@ -147,11 +146,7 @@ fn mark_everything(quarter: Quarter) {
     }
   }
 
-  mediator.send(Server.mediation.rule(1, :intake, Seen.of(none), Ruling {
-    weight: 990,
-    reason: text,
-  }))
-
+  mediator.send(ruling_of(quarter, 1, :intake, 990, reason: text))
   loss = quarter.lot(1).stages[0].loss else panic("the loss is known")
   mediator.send(Server.mediation.settle(1, :sorting, Seen.of(loss), 900, text))
   deal = Deal { buyer: text, weight: 580, price: 1000 }

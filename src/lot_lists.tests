@@ -5,27 +5,10 @@ import ./account { joined, signed_in }
 import ./lot_record { Label }
 import ./lots { NewLot }
 import ./main { play }
-import ./payouts { pay_out, releasing, sold_lot }
-import ./quarter { Quarter, new_family }
-import ./sales { sell }
+import ./quarter { Quarter, busy_quarter, new_family, pay_out, sell }
 import ./samples { normal_weights }
 
 with scenarios, test_tabs
-
-// Lot 1 is paid out and only the sorters have confirmed, 2 is sold, 3 is sold but held, 4 is for
-// sale, 5 is weighed but canceled, and 6 is waiting for the washers' first weight.
-pub fn busy_quarter() -> Quarter {
-  quarter = Quarter()
-  quarter.mediator.send(releasing(quarter, sold_lot(quarter, normal_weights, 20_000)))
-  quarter.sorter.send(Server.payouts.confirm(1, 1, :sorting))
-  _ = sold_lot(quarter, [500, 450, 450, 420, 420, 400], 9000)
-  _ = sold_lot(quarter, [2000, 1800, 1800, 1400, 1400, 1350], 30_000)
-  _ = quarter.weighed_lot([100, 88, 88, 80, 80, 78])
-  canceled = quarter.weighed_lot(normal_weights)
-  quarter.mediator.send(Server.lots.cancel(canceled, "Entered twice"))
-  _ = quarter.weighed_lot([700, 630])
-  quarter
-}
 
 fn tasks_of(person: TestClient) -> List<Text> {
   person.open_tab("/").texts(css(".for-me h3, .for-me .next"))

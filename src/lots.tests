@@ -5,10 +5,10 @@ import ../share/agreement { Terms, suggested }
 import ./account { joined, signed_in }
 import ./history
 import ./main { play }
-import ./payouts { paid_shares, releasing, sold_lot }
 import ./people { id_of }
-import ./quarter { Quarter, new_family, race, recording }
-import ./sales { selling }
+import ./quarter {
+  Quarter, new_family, paid_shares, pay_out, race, recording, releasing, selling, sold_lot,
+}
 import ./samples { normal_weights, three }
 import ./terms
 
@@ -159,7 +159,7 @@ test "a sold lot can't be canceled, and is still paid out" with test_tabs {
     expect quarter.mediator.send(Server.history.lines(sold)) == lines
     tab = quarter.mediator.open_tab("/lots/{sold}")
     expect not tab.is_visible("More") and tab.is_visible("Correct sale 1")
-    quarter.mediator.send(releasing(quarter, sold))
+    pay_out(quarter, sold)
     expect quarter.lot(sold).status is :paid
     expect paid_shares(quarter, sold) == [three(4000, 2500, 3500)]
 

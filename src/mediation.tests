@@ -1,28 +1,9 @@
-import calls { ExportCall }
 import test_tabs { css }
 import server/scenarios
 import ./main { play }
-import ./quarter { Quarter }
+import ./quarter { Quarter, ruling_of, settling }
 
 with scenarios
-
-// The call that settles a loss as it stands now.
-pub fn settling(
-  quarter: Quarter,
-  number: Int,
-  stage: Stage,
-  deduction: Amount = 0,
-) -> ExportCall<()> {
-  loss = quarter.lot(number).stages[Int(stage)].loss else panic("the loss isn't known")
-  Server.mediation.settle(number, stage, Seen.of(loss), deduction, "I saw the sacks")
-}
-
-pub fn ruling_of(number: Int, checkpoint: Checkpoint, weight: amounts.Weight) -> ExportCall<()> {
-  Server.mediation.rule(number, checkpoint, Seen.of(none), Ruling {
-    weight,
-    reason: "Weighed again",
-  })
-}
 
 test "a mediator settles two weights that disagree, and then the loss that this shows"
     with test_tabs {
@@ -57,7 +38,10 @@ test "a family sees what's questioned, but can't settle it" with test_tabs {
     expect tab.texts(css(".questions p"))
       == ["Gained 18 kg (2%), where a loss of 4% to 12% is normal."]
     expect tab.count(css(".questions button")) == 0
-    for call in [settling(quarter, number, :washing), ruling_of(number, :to_pellet_makers, 830)] {
+    for call in [
+      settling(quarter, number, :washing),
+      ruling_of(quarter, number, :to_pellet_makers, 830),
+    ] {
       expect quarter.washer.send(call) fails e and e.message == "Only a mediator can do that."
     }
   })
@@ -67,9 +51,9 @@ test "a loss isn't settled from a screen that shows an older one" {
   play(() => {
     quarter = Quarter()
     number = quarter.weighed_lot([1000, 840, 840])
-    late = settling(quarter, number, :sorting)
-    quarter.mediator.send(ruling_of(number, :intake, 2000))
-    for call in [late, ruling_of(number, :intake, 950)] {
+    late = [settling(quarter, number, :sorting), ruling_of(quarter, number, :intake, 950)]
+    quarter.mediator.send(ruling_of(quarter, number, :intake, 2000))
+    for call in late {
       expect quarter.mediator.send(call) fails e and e.code == "changed_elsewhere"
     }
 
@@ -81,7 +65,7 @@ test "a mediator can't rule before both have weighed, or deduct for a normal los
   play(() => {
     quarter = Quarter()
     number = quarter.weighed_lot([1000, 900, 900, 830])
-    expect quarter.mediator.send(ruling_of(number, :to_pellet_makers, 800)) fails e
+    expect quarter.mediator.send(ruling_of(quarter, number, :to_pellet_makers, 800)) fails e
       and e.message == "The families have to finish weighing first."
     expect quarter.mediator.send(settling(quarter, number, :sorting, 50)) fails e
       and e.message == "That stage has no unusual loss to settle."
@@ -95,13 +79,14 @@ test "a mediator can't overrule two weights that agree, even if they only just d
     quarter = Quarter()
     number = quarter.weighed_lot([1000, 900, 891, 830, 830, 800])
     for handover in [Checkpoint.to_washers, :to_pellet_makers] {
-      expect quarter.mediator.send(ruling_of(number, handover, 700)) fails e and e.message == agreed
+      expect quarter.mediator.send(ruling_of(quarter, number, handover, 700)) fails e
+        and e.message == agreed
     }
 
     tab = quarter.mediator.open_tab("/lots/{number}")
     expect tab.texts(css(".checkpoint:has(button) h3")) == ["Before sorting", "Finished pellets"]
-    quarter.mediator.send(ruling_of(number, :intake, 1010))
-    quarter.mediator.send(ruling_of(number, :pellets, 790))
+    quarter.mediator.send(ruling_of(quarter, number, :intake, 1010))
+    quarter.mediator.send(ruling_of(quarter, number, :pellets, 790))
     tab.reload()
     expect tab.texts(css(".counted")) == ["1,010 kg", "895.5 kg", "830 kg", "790 kg"]
   })
@@ -111,8 +96,8 @@ test "a mediator rules on two weights that only just disagree, and can change th
   play(() => {
     quarter = Quarter()
     number = quarter.weighed_lot([1000, 900, 890.9])
-    quarter.mediator.send(ruling_of(number, :to_washers, 895))
-    quarter.mediator.send(ruling_of(number, :intake, 1010))
+    quarter.mediator.send(ruling_of(quarter, number, :to_washers, 895))
+    quarter.mediator.send(ruling_of(quarter, number, :intake, 1010))
     tab = quarter.mediator.open_tab("/lots/{number}")
     expect tab.texts(css(".counted")) == ["1,010 kg", "895 kg"]
     tab.click("Change: Handover to the washers")

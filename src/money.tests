@@ -1,8 +1,7 @@
 import test_tabs { css }
 import server/scenarios
-import ./lot_lists { busy_quarter }
 import ./main { play }
-import ./quarter { new_family }
+import ./quarter { busy_quarter, new_family }
 
 with scenarios, test_tabs
 

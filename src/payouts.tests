@@ -7,31 +7,15 @@ import ./account { signed_in }
 import ./history
 import ./lots
 import ./main { play }
-import ./mediation { ruling_of, settling }
 import ./people { invited }
-import ./quarter { Quarter, race }
-import ./sales { correcting, fill_in_sale, sell, selling, withdrawing }
+import ./quarter {
+  Quarter, correcting, paid_shares, pay_out, race, releasing, ruling_of, sell, selling, settling,
+  sold_lot, withdrawing,
+}
+import ./sales { fill_in_sale }
 import ./samples { lossy_washing_weights, normal_weights, three }
 
 with scenarios
-
-// The call that releases the shares as they stand now.
-pub fn releasing(quarter: Quarter, number: Int) -> ExportCall<()> {
-  Server.payouts.release(number, Seen.of(quarter.lot(number).due))
-}
-
-pub fn pay_out(quarter: Quarter, number: Int) { quarter.mediator.send(releasing(quarter, number)) }
-
-pub fn paid_shares(quarter: Quarter, number: Int) -> List<PerStage<Amount>> {
-  quarter.lot(number).payouts.map(payout => payout.division.shares)
-}
-
-// All its pellets go in one sale.
-pub fn sold_lot(quarter: Quarter, weights: [Weight], price: Price) -> Int {
-  number = quarter.weighed_lot(weights)
-  quarter.pellet_maker.send(selling(quarter, number, weights[5], price))
-  number
-}
 
 const held = "The mediator has to settle this lot first."
 
@@ -39,11 +23,11 @@ test "a payout waits until every unusual loss is settled" {
   play(() => {
     quarter = Quarter()
     number = sold_lot(quarter, [1000, 900, 900, 700, 700, 600], 10_000)
-    expect quarter.mediator.send(releasing(quarter, number)) fails e and e.message == held
+    expect pay_out(quarter, number) fails e and e.message == held
     quarter.mediator.send(settling(quarter, number, :washing, 500))
-    expect quarter.mediator.send(releasing(quarter, number)) fails e and e.message == held
+    expect pay_out(quarter, number) fails e and e.message == held
     quarter.mediator.send(settling(quarter, number, :pelleting))
-    quarter.mediator.send(releasing(quarter, number))
+    pay_out(quarter, number)
     expect quarter.lot(number).status is :paid
     expect paid_shares(quarter, number) == [three(4250, 2000, 3750)]
   })
@@ -53,9 +37,9 @@ test "a payout waits for a ruling on weights that disagree" {
   play(() => {
     quarter = Quarter()
     number = sold_lot(quarter, [1000, 900, 900, 840, 820, 800], 10_000)
-    expect quarter.mediator.send(releasing(quarter, number)) fails e and e.message == held
-    quarter.mediator.send(ruling_of(number, :to_pellet_makers, 830))
-    quarter.mediator.send(releasing(quarter, number))
+    expect pay_out(quarter, number) fails e and e.message == held
+    quarter.mediator.send(ruling_of(quarter, number, :to_pellet_makers, 830))
+    pay_out(quarter, number)
   })
 }
 
@@ -65,8 +49,7 @@ test "each step is refused before its time, and to anyone whose step it isn't" {
     early = quarter.weighed_lot(normal_weights[..5])
     expect quarter.pellet_maker.send(selling(quarter, early, 800, 100)) fails e
       and e.message == "The pellets have to be weighed first."
-    expect quarter.mediator.send(releasing(quarter, early)) fails e
-      and e.message == "The pellets haven't been sold yet."
+    expect pay_out(quarter, early) fails e and e.message == "The pellets haven't been sold yet."
 
     number = sold_lot(quarter, normal_weights, 100)
     confirming = Server.payouts.confirm(number, 1, :washing)
@@ -76,7 +59,7 @@ test "each step is refused before its time, and to anyone whose step it isn't" {
     }
 
     expect quarter.pellet_maker.send(releasing(quarter, number)) fails e and e.kind is :forbidden
-    quarter.mediator.send(releasing(quarter, number))
+    pay_out(quarter, number)
     expect quarter.pellet_maker.send(confirming) fails e and e.kind is :forbidden
     expect quarter.mediator.send(confirming) fails e and e.kind is :forbidden
     quarter.washer.send(confirming)
@@ -89,12 +72,12 @@ test "a lot that's been paid out can't be changed, or paid again" {
   play(() => {
     quarter = Quarter()
     number = sold_lot(quarter, normal_weights, 100)
-    quarter.mediator.send(releasing(quarter, number))
+    pay_out(quarter, number)
     for call in [
       releasing(quarter, number),
       selling(quarter, number, 1, 5),
       correcting(quarter, number, 1, 800, 5),
-      ruling_of(number, :pellets, 5),
+      ruling_of(quarter, number, :pellets, 5),
     ] {
       expect quarter.mediator.send(call) fails e
         and e.message == "This lot has been paid out, so it can't change."
@@ -128,7 +111,7 @@ test "if a ruling makes a loss unusual as it's paid out, only one of the two hap
     number = sold_lot(quarter, normal_weights, 1000)
     attempts = [
       (copy quarter.mediator, releasing(quarter, number)),
-      (signed_in("admin"), ruling_of(number, :intake, 2000)),
+      (signed_in("admin"), ruling_of(quarter, number, :intake, 2000)),
     ]
     saved = simulate(only: [], () => race(attempts, delays))
     expect saved[0] != saved[1]
@@ -228,7 +211,7 @@ test "a deduction that's more than the share isn't shown as taken in full" with 
     quarter = Quarter()
     number = sold_lot(quarter, lossy_washing_weights, 10_000)
     quarter.mediator.send(settling(quarter, number, :washing, 9000))
-    quarter.mediator.send(releasing(quarter, number))
+    pay_out(quarter, number)
     tab = quarter.washer.open_tab("/lots/1")
     expect tab.texts(css(".basis"))[1] == "25%, less EGP 2,500.00"
     expect tab.texts(css(".decision p")) == [
@@ -337,7 +320,10 @@ test "a deduction is taken once over the payouts, and the first makes it final" 
       "Payouts have taken EGP 1,000.00 so far, and EGP 500.00 remains to be deducted.",
     ]
     expect tab.count(css(".chain button")) == 0
-    for call in [settling(quarter, number, :washing, 1000), ruling_of(number, :intake, 990)] {
+    for call in [
+      settling(quarter, number, :washing, 1000),
+      ruling_of(quarter, number, :intake, 990),
+    ] {
       expect quarter.mediator.send(call) fails e
         and e.message
           == "This lot has had a payout, so its weights and the mediator's decisions are final."

@@ -5,42 +5,15 @@ import ../share/amounts { Price, Weight }
 import ./history
 import ./lots
 import ./main { play }
-import ./mediation { ruling_of, settling }
-import ./payouts { paid_shares, pay_out, releasing, sold_lot }
+import ./payouts
 import ./people { invited }
-import ./quarter { Quarter, race }
+import ./quarter {
+  Quarter, correcting, paid_shares, pay_out, race, releasing, ruling_of, sell, selling, settling,
+  sold_lot, withdrawing, writing_off,
+}
 import ./samples { deal_of, lossy_washing_weights, normal_weights, three }
 
 with scenarios
-
-// These calls are made from a screen that shows the lot as it stands now.
-pub fn selling(quarter: Quarter, number: Int, weight: Weight, price: Price) -> ExportCall<()> {
-  Server.sales.record(number, Seen.of(quarter.lot(number).snapshot), deal_of(weight, price))
-}
-
-pub fn correcting(
-  quarter: Quarter,
-  number: Int,
-  sale_number: Int,
-  weight: Weight,
-  price: Price,
-) -> ExportCall<()> {
-  seen = Seen.of(quarter.lot(number).snapshot)
-  Server.sales.correct(number, sale_number, seen, deal_of(weight, price))
-}
-
-pub fn withdrawing(quarter: Quarter, number: Int, sale_number: Int) -> ExportCall<()> {
-  seen = Seen.of(quarter.lot(number).snapshot)
-  Server.sales.withdraw(number, sale_number, seen, "The buyer backed out")
-}
-
-pub fn writing_off(quarter: Quarter, number: Int) -> ExportCall<()> {
-  Server.sales.write_off(number, Seen.of(quarter.lot(number).snapshot), "Nobody wants it")
-}
-
-pub fn sell(quarter: Quarter, number: Int, weight: Weight, price: Price) {
-  quarter.pellet_maker.send(selling(quarter, number, weight, price))
-}
 
 // With no `weight`, the form keeps the one that it started at.
 pub fn fill_in_sale(tab: BrowserTab, price: Str, weight: Str? = none) {
@@ -59,11 +32,14 @@ test "no sale, correction or ruling leaves more sold than the pellets weigh" {
     expect sell(quarter, number, 300.1, 3000) fails e and e.message == too_heavy
     sell(quarter, number, 300, 3000)
     expect sell(quarter, number, 0.1, 1) fails e and e.message == "All the pellets have been sold."
-    for call in [correcting(quarter, number, 1, 500.1, 5000), ruling_of(number, :pellets, 799.9)] {
+    for call in [
+      correcting(quarter, number, 1, 500.1, 5000),
+      ruling_of(quarter, number, :pellets, 799.9),
+    ] {
       expect quarter.mediator.send(call) fails e and e.message == too_heavy
     }
 
-    quarter.mediator.send(ruling_of(number, :pellets, 805))
+    quarter.mediator.send(ruling_of(quarter, number, :pellets, 805))
     expect quarter.lot(number).left == 5
     quarter.mediator.send(correcting(quarter, number, 1, 505, 5000))
     expect quarter.lot(number).left == 0
@@ -117,7 +93,7 @@ test "a lot's sales come to no more than EGP 100,000,000" {
 
     quarter.pellet_maker.send(correcting(quarter, number, 1, 798, 99_999_998))
     sell(quarter, number, 1, 1)
-    quarter.mediator.send(releasing(quarter, number))
+    pay_out(quarter, number)
   })
 }
 
@@ -435,7 +411,7 @@ test "a payout isn't released from a screen that shows other kilograms left" {
     number = quarter.weighed_lot(normal_weights)
     sell(quarter, number, 795, 10_000)
     late = releasing(quarter, number)
-    quarter.mediator.send(ruling_of(number, :pellets, 795))
+    quarter.mediator.send(ruling_of(quarter, number, :pellets, 795))
     expect quarter.mediator.send(late) fails e and e.code == "changed_elsewhere"
   })
 }

@@ -4,15 +4,14 @@ import calls { ExportCall, Seen }
 import server/scenarios
 import ../share/amounts { Kilos, Pounds, Price, Weight }
 import ../share/stages { Stage }
-import ./lot_record { Ruling }
 import ./lot_view { Status }
 import ./lots
 import ./main { play }
-import ./mediation { settling }
 import ./money
-import ./payouts { releasing }
-import ./quarter { Quarter }
-import ./sales { correcting, selling, withdrawing, writing_off }
+import ./payouts
+import ./quarter {
+  Quarter, correcting, releasing, ruling_of, selling, settling, withdrawing, writing_off,
+}
 
 with scenarios
 
@@ -137,12 +136,7 @@ fn send(quarter: Quarter, step: Step) -> Bool {
     :correct(_, number, kilograms, piastres) =>
       correcting(quarter, 1, number, weight(kilograms), price(piastres))
     :withdraw(number) => withdrawing(quarter, 1, number)
-    :rule(pick) => Server.mediation.rule(
-      1,
-      :pellets,
-      Seen.of(quarter.lot(1).checkpoints[3].ruling),
-      Ruling { weight: weight(465 + 10 * pick), reason: "Weighed again" },
-    )
+    :rule(pick) => ruling_of(quarter, 1, :pellets, weight(465 + 10 * pick))
     :pay_out => releasing(quarter, 1)
     :confirm(number, is_sorter) => Server.payouts.confirm(1, number, stage_of(is_sorter))
     :write_off => writing_off(quarter, 1)

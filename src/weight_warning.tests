@@ -6,11 +6,9 @@ import ../share/agreement
 import ../share/amounts { Kilos, Weight }
 import ../share/checkpoints { Reading }
 import ./history
-import ./lot_record { Ruling }
 import ./main { play }
-import ./mediation { ruling_of }
 import ./people { invited }
-import ./quarter { Quarter, recording }
+import ./quarter { Quarter, recording, ruling_of }
 import ./samples { Turn, handover_turns, normal_weights }
 import ./terms
 import ./lots
@@ -136,7 +134,7 @@ test "there's no warning while the stage's first weight is in dispute, and then 
     quarter = Quarter()
     (disputed, ruled) =
       (quarter.weighed_lot([1000, 900, 800]), quarter.weighed_lot([1000, 900, 800]))
-    quarter.mediator.send(ruling_of(ruled, :to_washers, 880))
+    quarter.mediator.send(ruling_of(quarter, ruled, :to_washers, 880))
     tab = quarter.washer.open_tab("/lots/{disputed}")
     weigh(tab, "700")
     expect not is_asking(tab) and last_weight(quarter, disputed, :washing_out) == 700
@@ -370,7 +368,7 @@ test "the plain question becomes the warning once a ruling makes the loss unusua
     tab = quarter.pellet_maker.open_tab("/lots/{number}")
     weigh(tab, "83")
     expect tab.is_visible("Record 83 kg?") and tab.texts(css("dialog[open] p")) == [finality]
-    quarter.mediator.send(ruling_of(number, :to_washers, 900))
+    quarter.mediator.send(ruling_of(quarter, number, :to_washers, 900))
     wait(1m)
     expect warning(tab)
       == ["Washing would lose 817 kg (90.8%), where a loss of 4% to 12% is normal.", finality]
@@ -422,10 +420,7 @@ test "however the lot changes, an open question is the one that would be asked a
       if point.checkpoint is :intake {
         quarter.sorter.send(recording(number, :sorting_in, start, was: point.counted))
       } else {
-        ruling = Ruling { weight: start, reason: "Weighed again" }
-        quarter.mediator.send(
-          Server.mediation.rule(number, point.checkpoint, Seen.of(point.ruling), ruling)
-        )
+        quarter.mediator.send(ruling_of(quarter, number, point.checkpoint, start))
       }
 
       wait(5s)
