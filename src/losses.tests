@@ -1,4 +1,4 @@
-import ./lot_record { Ruling, Weights }
+import ./lot_record { Ruling }
 import ./samples { lossy_washing_weights, lot_with, normal_weights }
 
 test "two weights agree up to the tolerance, whichever is the larger" {

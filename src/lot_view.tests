@@ -1,22 +1,10 @@
-import test_tabs { BrowserTab, css }
+import test_tabs { css }
 import server/scenarios
 import ./main { play }
 import ./quarter { Quarter }
+import ./screens { spans }
 
 with scenarios, test_tabs
-
-// Where each match is drawn along the chart's tracks, in thousandths of their length.
-pub fn spans(tab: BrowserTab, selector: Str, along: Str = ".track") -> List<(Int, Int)> {
-  track = copy tab.bounding_boxes(css(along))[0]
-  tab.bounding_boxes(css(selector)).map(box => {
-    start = box.x - track.x
-    (thousandths(start / track.width), thousandths((start + box.width) / track.width))
-  })
-}
-
-fn thousandths(part: F64) -> Int {
-  (part * 1000.0).round().to_int() else panic("a track has a width")
-}
 
 test "the chart draws each loss to scale, against its normal range" {
   play(() => {

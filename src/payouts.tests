@@ -1,8 +1,6 @@
-import calls { ExportCall }
 import test_tabs { css }
 import server/scenarios { kill, start, wait }
 import ../share/amounts { Amount, Price, Weight }
-import ../share/stages { PerStage }
 import ./account { signed_in }
 import ./history
 import ./lots
@@ -12,8 +10,8 @@ import ./quarter {
   Quarter, correcting, paid_shares, pay_out, race, releasing, ruling_of, sell, selling, settling,
   sold_lot, withdrawing,
 }
-import ./sales { fill_in_sale }
 import ./samples { lossy_washing_weights, normal_weights, three }
+import ./screens { fill_in_sale }
 
 with scenarios
 

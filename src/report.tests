@@ -1,9 +1,9 @@
 import test_tabs { css }
 import server/scenarios { wait }
 import ./account { signed_in }
-import ./lot_view { spans }
 import ./main { play }
 import ./quarter { busy_quarter }
+import ./screens { spans }
 
 with scenarios, test_tabs
 

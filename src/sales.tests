@@ -1,5 +1,4 @@
-import calls { ExportCall }
-import test_tabs { BrowserTab, css }
+import test_tabs { css }
 import server/scenarios { kill, start, wait }
 import ../share/amounts { Price, Weight }
 import ./history
@@ -12,15 +11,9 @@ import ./quarter {
   sold_lot, withdrawing, writing_off,
 }
 import ./samples { deal_of, lossy_washing_weights, normal_weights, three }
+import ./screens { fill_in_sale }
 
 with scenarios
-
-// With no `weight`, the form keeps the one that it started at.
-pub fn fill_in_sale(tab: BrowserTab, price: Str, weight: Str? = none) {
-  tab.type("Buyer", "Nile Pipes")
-  tab.type("Price for that weight (EGP)", price)
-  if weight is some(typed) { tab.type("Weight sold (kg)", typed) }
-}
 
 const too_heavy = "The lot's sales would weigh more than its pellets."
 

@@ -1,6 +1,6 @@
 // Takes one lot through random steps, and compares the server with a plain model of the rules in
 // NOTES.md. The model counts in piastres and whole kilograms, and shares no code with the server.
-import calls { ExportCall, Seen }
+import calls { ExportCall }
 import server/scenarios
 import ../share/amounts { Kilos, Pounds, Price, Weight }
 import ../share/stages { Stage }

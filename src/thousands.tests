@@ -7,7 +7,7 @@ import ./lots
 import ./main { play }
 import ./quarter { Quarter, recording }
 import ./samples { normal_weights }
-import ./weight_warning { is_asking }
+import ./screens { is_asking }
 
 with scenarios, test_tabs
 

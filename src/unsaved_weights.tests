@@ -10,7 +10,7 @@ import ./main { play }
 import ./people { id_of, invited }
 import ./quarter { Quarter, new_family, recording }
 import ./samples { normal_weights }
-import ./weight_warning { correct, is_asking, weigh }
+import ./screens { correct, is_asking, weigh }
 
 with scenarios, test_tabs
 

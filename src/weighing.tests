@@ -6,6 +6,7 @@ import ./main { play }
 import ./people { invited }
 import ./quarter { Quarter, race, recording }
 import ./samples { Turn, handover_turns, normal_weights }
+import ./screens { correct, weigh }
 
 with scenarios
 
@@ -18,12 +19,10 @@ test "two families weigh a handover, and neither sees the other's weight first" 
     quarter = Quarter()
     address = "/lots/{quarter.weighed_lot([1000])}"
     (giver, receiver) = (quarter.sorter.open_tab(address), quarter.washer.open_tab(address))
-    giver.type("Weight on your scale (kg)", "90")
-    giver.click("Record the weight")
+    weigh(giver, "90")
     giver.click("Record it anyway")
     giver.click("Correct your weight: Handover to the washers")
-    giver.type("Weight on your scale (kg)", "900")
-    giver.click("Save")
+    correct(giver, "900")
     expect first_handover(giver) == ["900 kg", "Not weighed yet"]
     expect becomes_true(
       5s,
@@ -31,8 +30,7 @@ test "two families weigh a handover, and neither sees the other's weight first" 
     )
 
     wait(1s)
-    receiver.type("Weight on your scale (kg)", "894")
-    receiver.click("Record the weight")
+    weigh(receiver, "894")
     receiver.click("Yes, record it")
     expect becomes_true(5s, () => first_handover(giver) == ["900 kg", "894 kg"])
     expect giver.texts(css(".counted")) == ["1,000 kg", "897 kg"]

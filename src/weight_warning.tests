@@ -1,5 +1,5 @@
 // The page's warning of a weight that looks wrong. Each lot is opened at 1,000 kg.
-import calls { Edit, Seen }
+import calls { Edit }
 import test_tabs { BrowserTab, css }
 import server/scenarios { wait }
 import ../share/agreement
@@ -10,28 +10,16 @@ import ./main { play }
 import ./people { invited }
 import ./quarter { Quarter, recording, ruling_of }
 import ./samples { Turn, handover_turns, normal_weights }
+import ./screens { correct, is_asking, weigh, weight_field }
 import ./terms
 import ./lots
 
 with scenarios, test_tabs
 
-const field = "Weight on your scale (kg)"
 const finality = "You won't be able to change it afterward."
-
-pub fn weigh(tab: BrowserTab, typed: Str) {
-  tab.type(field, typed)
-  tab.click("Record the weight")
-}
-
-pub fn correct(tab: BrowserTab, typed: Str) {
-  tab.type(field, typed)
-  tab.click("Save")
-}
 
 // What the open warning says below its title.
 fn warning(tab: BrowserTab) -> List<Text> { tab.texts(css(".weight-question:has(.alert) p")) }
-
-pub fn is_asking(tab: BrowserTab) -> Bool { tab.count(css("dialog[open]")) > 0 }
 
 fn line_count(quarter: Quarter, number: Int) -> Int {
   quarter.mediator.send(Server.history.lines(number)).size
@@ -51,7 +39,9 @@ test "the sorters are warned of a slip, and go back to what they typed" {
     expect tab.is_visible("Record 90 kg?") and tab.is_focused("Go back")
     expect warning(tab) == ["Sorting would lose 910 kg (91%), where a loss of 5% to 15% is normal."]
     tab.click("Go back")
-    expect not is_asking(tab) and tab.value(field) == "90" and line_count(quarter, number) == 1
+    expect not is_asking(tab)
+      and tab.value(weight_field) == "90"
+      and line_count(quarter, number) == 1
 
     weigh(tab, "900")
     expect not is_asking(tab) and last_weight(quarter, number, :sorting_out) == 900
@@ -100,7 +90,7 @@ test "the receiver is warned too, may record it anyway, and is warned of a corre
     correct(tab, "90")
     expect warning(tab) == ["Sorting would lose 910 kg (91%), where a loss of 5% to 15% is normal."]
     tab.click("Go back")
-    expect tab.value(field) == "90"
+    expect tab.value(weight_field) == "90"
     expect line_count(quarter, number) == 2 and last_weight(quarter, number, :washing_in) == 700
 
     correct(tab, "900")
@@ -254,7 +244,7 @@ test "a warning needs no network, and going back leaves nothing for anyone else 
     weigh(tab, "123.4")
     expect warning(tab).size == 1
     tab.press("escape")
-    expect not is_asking(tab) and tab.value(field) == "123.4"
+    expect not is_asking(tab) and tab.value(weight_field) == "123.4"
     tab.set_network(:ok)
     wait(1m)
     expect quarter.sorter.send(Server.lots.one(number)) == before
@@ -267,7 +257,7 @@ test "a warning needs no network, and going back leaves nothing for anyone else 
     tab.type("Password", "a-password")
     tab.click("Sign in")
     tab.visit("/lots/{number}")
-    expect tab.value(field) == "" and not tab.screen().contains("123.4")
+    expect tab.value(weight_field) == "" and not tab.screen().contains("123.4")
   })
 }
 
