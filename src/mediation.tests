@@ -1,7 +1,10 @@
 import test_tabs { css }
-import server/scenarios
+import server/scenarios { wait }
+import ./account { signed_in }
 import ./main { play }
 import ./quarter { Quarter, ruling_of, settling }
+import ./samples { normal_weights }
+import ./screens { is_asking }
 
 with scenarios
 
@@ -115,5 +118,28 @@ test "each stage is marked with how its loss was judged" with test_tabs {
     quarter.mediator.send(settling(quarter, number, :pelleting))
     expect quarter.sorter.open_tab("/lots/1").texts(css(".work .badge"))
       == ["Unusually low", "Unusually high", "Settled"]
+  })
+}
+
+test "another mediator's ruling stops one press, whether it came before the dialog or after"
+    with test_tabs {
+  is_opened_first = each(true, false)
+  play(() => {
+    quarter = Quarter()
+    number = quarter.weighed_lot(normal_weights)
+    tab = quarter.mediator.open_tab("/lots/{number}")
+    if is_opened_first { tab.click("Change: Before sorting") }
+    signed_in("admin").send(ruling_of(quarter, number, :intake, 1010))
+    wait(1m)
+    if not is_opened_first { tab.click("Change: Before sorting") }
+    tab.type("Weight that counts (kg)", "995")
+    tab.type("Reason", "Weighed a third time")
+    tab.click("Save the decision")
+    expect tab.has_text(css("dialog[open]"), "has changed since")
+    expect quarter.lot(number).checkpoints[0].counted == 1010
+    expect tab.value("Weight that counts (kg)") == "995"
+
+    tab.click("Save the decision")
+    expect quarter.lot(number).checkpoints[0].counted == 995 and not is_asking(tab)
   })
 }

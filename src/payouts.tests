@@ -388,3 +388,53 @@ test "a share of zero isn't owed, and needs no confirming" with test_tabs {
       == ["Lot 1 Payout 1 Fawzy Hanna EGP 2,100.00", "Lot 2 Payout 1 Fawzy Hanna EGP 2,100.00"]
   })
 }
+
+test "a deduction that has lapsed counts again once its ruling is changed back" {
+  play(() => {
+    quarter = Quarter()
+    number = sold_lot(quarter, weights_troubled_at(:sorting), 10_000)
+    quarter.mediator.send(settling(quarter, number, :sorting, 500))
+    expect quarter.lot(number).due?.division.shares == three(3500, 2750, 3750)
+    quarter.mediator.send(ruling_of(quarter, number, :intake, 780))
+    expect quarter.lot(number).due?.division.shares == three(4000, 2500, 3500)
+    quarter.mediator.send(ruling_of(quarter, number, :intake, 1000))
+    expect quarter.lot(number).status is :sold
+    pay_out(quarter, number)
+    expect paid_shares(quarter, number) == [three(3500, 2750, 3750)]
+  })
+}
+
+test "with two deductions, each share says how far it is from its percentage" with test_tabs {
+  play(() => {
+    quarter = Quarter()
+    number = sold_lot(quarter, [1000, 900, 900, 700, 700, 600], 10_000)
+    quarter.mediator.send(settling(quarter, number, :washing, 100.01))
+    quarter.mediator.send(settling(quarter, number, :pelleting, 200.01))
+    tab = quarter.washer.open_tab("/lots/{number}")
+    expect tab.texts(css(".amount"))
+      == ["EGP 4,150.02", "EGP 2,499.99", "EGP 3,349.99", "EGP 10,000.00"]
+    expect tab.texts(css(".basis"))
+      == ["40%, plus EGP 150.02", "25%, less EGP 0.01", "35%, less EGP 150.01"]
+  })
+}
+
+test "what a lot says of a deduction follows its sales" with test_tabs {
+  play(() => {
+    quarter = Quarter()
+    number = quarter.weighed_lot(lossy_washing_weights)
+    quarter.mediator.send(settling(quarter, number, :washing, 1500))
+    expect decisions(quarter) == ["The mediator deducted EGP 1,500.00: I saw the sacks"]
+    sell(quarter, number, 200, 4000)
+    expect decisions(quarter) == ["The mediator set a deduction of EGP 1,500.00: I saw the sacks"]
+    quarter.pellet_maker.send(correcting(quarter, number, 1, 680, 4000))
+    expect decisions(quarter) == [
+      "The mediator deducted EGP 1,000.00, the whole share, in place of EGP 1,500.00: I saw the sacks",
+    ]
+    quarter.mediator.send(withdrawing(quarter, number, 1))
+    expect decisions(quarter) == ["The mediator deducted EGP 1,500.00: I saw the sacks"]
+  })
+}
+
+fn decisions(quarter: Quarter) -> List<Text> {
+  quarter.washer.open_tab("/lots/1").texts(css(".decision p"))
+}

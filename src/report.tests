@@ -2,7 +2,8 @@ import test_tabs { css }
 import server/scenarios { wait }
 import ./account { signed_in }
 import ./main { play }
-import ./quarter { busy_quarter }
+import ./quarter { Quarter, busy_quarter }
+import ./samples { normal_weights }
 import ./screens { spans }
 
 with scenarios, test_tabs
@@ -42,5 +43,16 @@ test "a period leaves out the lots that were opened before it" {
     tab.click("30 days")
     expect tab.is_visible("No lot from this period has become pellets yet.")
     expect tab.count(css(".dot")) == 0
+  })
+}
+
+test "a family's line adds up all its lots, and has a dot for only the latest 30" {
+  play(() => {
+    quarter = Quarter()
+    _ = quarter.weighed_lot([1000, 700, 700])
+    for _ in 0..30 { _ = quarter.weighed_lot(normal_weights[..3]) }
+    tab = quarter.mediator.open_tab("/losses")
+    expect tab.texts(css(".strip p")) == ["Hanna Lost 3,300 kg (10.6%)"]
+    expect tab.count(css(".dot")) == 30 and tab.count(css(".dot.unusual")) == 0
   })
 }

@@ -1,6 +1,7 @@
 import test_tabs { css }
 import server/scenarios { kill, start, wait }
 import ../share/amounts { Price, Weight }
+import ../share/stages { Stage }
 import ./history
 import ./lots
 import ./main { play }
@@ -11,7 +12,7 @@ import ./quarter {
   sold_lot, withdrawing, writing_off,
 }
 import ./samples { deal_of, lossy_washing_weights, normal_weights, three }
-import ./screens { fill_in_sale }
+import ./screens { fill_in_sale, is_asking }
 
 with scenarios
 
@@ -209,6 +210,36 @@ test "a sale that the mediator corrects is no longer the pellet makers', but the
     pay_out(quarter, number)
     expect quarter.lot(number).payouts.map(it => it.price) == [13_000]
     expect paid_shares(quarter, number) == [three(5200, 3250, 4550)]
+  })
+}
+
+test "the mediator takes over a sale by saving it as it is, and all see that until its payout"
+    with test_tabs {
+  play(() => {
+    quarter = Quarter()
+    number = quarter.weighed_lot(normal_weights)
+    sell(quarter, number, 300, 6000)
+    tab = quarter.mediator.open_tab("/lots/{number}")
+    tab.click("Correct sale 1")
+    tab.click("Cancel")
+    sell(quarter, number, 200, 5000)
+    wait(5s)
+    expect tab.is_visible("Correct sale 2")
+    tab.click("Correct sale 1")
+    tab.click("Save")
+    expect not is_asking(tab)
+
+    families = Stage.all.map(stage => quarter.worker(stage).open_tab("/lots/{number}"))
+    for family in families {
+      expect family.texts(css(".sales tbody tr")).map(it => it.contains(mediators_only))
+        == [false, true]
+    }
+
+    expect families[2].is_visible("Correct sale 2") and not families[2].is_visible("Correct sale 1")
+    pay_out(quarter, number)
+    expect paid_shares(quarter, number) == [three(4400, 2750, 3850)]
+    wait(5s)
+    expect not families.any(family => family.is_visible(mediators_only))
   })
 }
 

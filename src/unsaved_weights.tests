@@ -78,6 +78,19 @@ test "a pellet maker is told that their weight wasn't saved, once a relative's i
   })
 }
 
+test "the washers are told that their weight wasn't saved, if the lot is canceled as they're asked" {
+  play(() => {
+    quarter = Quarter()
+    number = quarter.weighed_lot([1000, 900])
+    tab = quarter.washer.open_tab("/lots/{number}")
+    weigh(tab, "898.5")
+    expect tab.is_visible("Yes, record it")
+    quarter.mediator.send(Server.lots.cancel(number, "Entered twice"))
+    wait(1m)
+    expect is_told(tab, "898.5") and not is_asking(tab)
+  })
+}
+
 // Everything that others can do to a lot, or to someone's place, while they enter a weight.
 type Interruption = note | other_family | relative | canceled | reassigned | moved | unplaced
 

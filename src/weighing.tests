@@ -55,6 +55,32 @@ test "nobody can record or change another family's weight" {
   })
 }
 
+test "a right guess at a hidden weight is refused in the same words as a wrong one" {
+  play(() => {
+    quarter = Quarter()
+    weights: [Weight] = [850, 600]
+    var refusals = List<List<Text>>()
+    for hidden in weights {
+      number = quarter.weighed_lot(normal_weights[..3])
+      quarter.pellet_maker.send(recording(number, :pelleting_in, hidden))
+      var messages = List<Text>()
+      for guess in weights {
+        for reading in Reading.all {
+          quarter.washer.send(recording(number, reading, guess, was: guess)) catch e {
+            messages.push(e.message)
+          }
+        }
+      }
+
+      refusals.push(messages)
+      shown = copy quarter.washer.send(Server.lots.one(number)).checkpoints[2].readings[1]
+      expect shown.is_sealed and shown.weight is none
+    }
+
+    expect refusals[0].size == 12 and refusals[0] == refusals[1]
+  })
+}
+
 test "a family can't explain away an unusual loss by changing its own weight" {
   play(() => {
     quarter = Quarter()
