@@ -9,6 +9,7 @@ import ../share/checkpoints { Checkpoint, Reading }
 import ../share/stages { PerStage, Stage }
 import ./account { signed_in }
 import ./families
+import ./history
 import ./lot_record { Remark, Ruling }
 import ./lot_view { LotView }
 import ./lots { NewLot }
@@ -64,6 +65,10 @@ pub fn Quarter.lot(self, number: Int) -> LotView { @mediator.send(Server.lots.on
 
 pub fn paid_shares(quarter: Quarter, number: Int) -> List<PerStage<Amount>> {
   quarter.lot(number).payouts.map(payout => payout.division.shares)
+}
+
+pub fn line_count(quarter: Quarter, number: Int) -> Int {
+  quarter.mediator.send(Server.history.lines(number)).size
 }
 
 pub fn Quarter.worker(self, stage: Stage) -> TestClient {

@@ -8,7 +8,7 @@ import ../share/checkpoints { Reading }
 import ./history
 import ./main { play }
 import ./people { invited }
-import ./quarter { Quarter, recording, ruling_of }
+import ./quarter { Quarter, line_count, recording, ruling_of }
 import ./samples { Turn, handover_turns, normal_weights }
 import ./screens { correct, is_asking, weigh, weight_field }
 import ./terms
@@ -20,10 +20,6 @@ const finality = "You won't be able to change it afterward."
 
 // What the open warning says below its title.
 fn warning(tab: BrowserTab) -> List<Text> { tab.texts(css(".weight-question:has(.alert) p")) }
-
-fn line_count(quarter: Quarter, number: Int) -> Int {
-  quarter.mediator.send(Server.history.lines(number)).size
-}
 
 fn last_weight(quarter: Quarter, number: Int, reading: Reading) -> Weight? {
   line = try quarter.worker(reading.stage).send(Server.history.lines(number)).last()
