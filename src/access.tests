@@ -13,7 +13,10 @@ import ./lots
 import ./main { play }
 import ./payouts
 import ./people { id_of, invited }
-import ./quarter { Quarter, correcting, new_family, pay_out, recording, releasing, ruling_of, sell, selling, settling, sold_lot, withdrawing, writing_off }
+import ./quarter {
+  Quarter, correcting, new_family, pay_out, recording, releasing, ruling_of, sell, selling,
+  settling, sold_lot, withdrawing, writing_off,
+}
 import ./roles { Role }
 import ./samples { normal_weights }
 import ./terms

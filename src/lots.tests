@@ -6,7 +6,9 @@ import ./account { joined, signed_in }
 import ./history
 import ./main { play }
 import ./people { id_of }
-import ./quarter { Quarter, new_family, paid_shares, pay_out, race, recording, releasing, selling, sold_lot }
+import ./quarter {
+  Quarter, new_family, paid_shares, pay_out, race, recording, releasing, selling, sold_lot,
+}
 import ./samples { normal_weights, three }
 import ./terms
 

@@ -6,7 +6,10 @@ import ./history
 import ./lots
 import ./main { play }
 import ./people { invited }
-import ./quarter { Quarter, correcting, paid_shares, pay_out, race, releasing, ruling_of, sell, selling, settling, sold_lot, withdrawing }
+import ./quarter {
+  Quarter, correcting, paid_shares, pay_out, race, releasing, ruling_of, sell, selling, settling,
+  sold_lot, withdrawing,
+}
 import ./samples { lossy_washing_weights, normal_weights, three }
 import ./screens { fill_in_sale }
 

@@ -7,7 +7,10 @@ import ./lots
 import ./main { play }
 import ./payouts
 import ./people { invited }
-import ./quarter { Quarter, correcting, paid_shares, pay_out, race, releasing, ruling_of, sell, selling, settling, sold_lot, withdrawing, writing_off }
+import ./quarter {
+  Quarter, correcting, paid_shares, pay_out, race, releasing, ruling_of, sell, selling, settling,
+  sold_lot, withdrawing, writing_off,
+}
 import ./samples { deal_of, lossy_washing_weights, normal_weights, three }
 import ./screens { fill_in_sale, is_asking }
 

@@ -9,7 +9,9 @@ import ./lots
 import ./main { play }
 import ./money
 import ./payouts
-import ./quarter { Quarter, correcting, releasing, ruling_of, selling, settling, withdrawing, writing_off }
+import ./quarter {
+  Quarter, correcting, releasing, ruling_of, selling, settling, withdrawing, writing_off,
+}
 
 with scenarios
 

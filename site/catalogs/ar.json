@@ -95,10 +95,10 @@
   "site/src/today_screen.Say.waiting: {count, plural, one {# person is} other {# people are}} waiting to be placed in a family": "{count, plural, zero {لا أحد} one {شخص واحد} two {شخصان} few {# أشخاص} many {# شخصًا} other {# شخص}} في انتظار الضم إلى عائلة",
   "site/src/unsaved_weights.Say.unsaved: Your {weight} wasn't saved, because the book changed while you were entering it.": "لم يُحفظ الوزن الذي كتبته ({weight})، لأن الدفتر تغيّر أثناء إدخاله.",
   "site/src/weighing_cards.Say.correct: Correct your weight: {checkpoint}": "تصحيح وزنك: {checkpoint}",
-  "site/src/weighing_cards.Say.question: Record {weight}?": "هل تسجّل {weight}؟",
-  "site/src/weighing_cards.Say.recorded: Recorded {weight}": "تم تسجيل {weight}",
-  "site/src/weight_warning.Say.gain: {stage} would gain {weight} ({part}), where a loss of {range} is normal.": "سيزيد الوزن في {stage} بمقدار {weight} ({part})، والفاقد المعتاد {range}.",
-  "site/src/weight_warning.Say.loss: {stage} would lose {weight} ({part}), where a loss of {range} is normal.": "سينقص الوزن في {stage} بمقدار {weight} ({part})، والفاقد المعتاد {range}.",
+  "site/src/weight_question.Say.gain: {stage} would gain {weight} ({part}), where a loss of {range} is normal.": "سيزيد الوزن في {stage} بمقدار {weight} ({part})، والفاقد المعتاد {range}.",
+  "site/src/weight_question.Say.loss: {stage} would lose {weight} ({part}), where a loss of {range} is normal.": "سينقص الوزن في {stage} بمقدار {weight} ({part})، والفاقد المعتاد {range}.",
+  "site/src/weight_question.Say.question: Record {weight}?": "هل تسجّل {weight}؟",
+  "site/src/weight_saving.Say.recorded: Recorded {weight}": "تم تسجيل {weight}",
   "text: (what you haven't saved will be lost)": "(سيضيع ما لم تحفظه)",
   "text: 30 days": "شهر",
   "text: 90 days": "ثلاثة أشهر",

@@ -1,14 +1,9 @@
 // Where a family records its weight, and corrects it while it still may.
-import calls
 import messages { translate }
-import widgets/toasts
-import ../../share/amounts { Weight }
 import ../../src/lot_view { LotView, ReadingView }
-import ../../src/weighing
-import ./figures { kilos }
 import ./parts { FormButtons, FormDialog, NumberField }
-import ./unsaved_weights
-import ./weight_warning { WeightQuestion, warning_for }
+import ./weight_question { WeightQuestion }
+import ./weight_saving { weight_saving }
 import ./words { checkpoint_name }
 
 pub view WeighingCards(lot: LotView) {
@@ -66,60 +61,25 @@ view WeightForm(
   children: view(),
   ...form,
 ) {
-  live decision = calls.deciding_on(entry.weight)
-  var asked_about: Weight? = none
-  var answer: Bool? = none
-  var is_gone = false
+  live saving = weight_saving(lot, entry, is_final, on.saved: await on.saved())
 
-  // Someone else's change can take this form away while `record` is waiting, and that runs on.
-  task notice_removal {
-    on_exit(() => { @is_gone = true })
-    await until false
-  }
-
-  fn is_confirmed(weight: Weight) -> Bool {
-    if not is_final and warning_for(lot, entry.reading.checkpoint, weight) is none { return true }
-    @answer = none
-    @asked_about = weight
-    await until @answer is not none or @is_gone
-    @asked_about = none
-    @answer == true
-  }
-
-  fn record(weight: Weight) {
-    if not await is_confirmed(weight) {
-      if @is_gone { unsaved_weights.tell(lot.number, weight) }
-      return
-    }
-
-    await Server.weighing.record(lot.number, entry.reading, @decision.seen, weight) catch problem {
-      await next_draw()  // The refusal comes with the latest lot, which may have no place for it.
-      if @is_gone and problem.kind is not :uncertain { unsaved_weights.tell(lot.number, weight) }
-      fail problem
-    }
-
-    toasts.show(say(:recorded(kilos(weight))), kind: :success)
-    await on.saved()
-  }
-
-  <form on.submit={await record(form)} ...>
+  <form on.submit={await @saving.save(form)} ...>
     <NumberField label={translate("Weight on your scale (kg)")} name="weight"/>
     children()
   </form>
-  if @asked_about is some(weight) {
+  if @saving.asked_about is some(weight) {
     <WeightQuestion
-      title={say(:question(kilos(weight)))}
-      warning={warning_for(lot, entry.reading.checkpoint, weight)}
+      lot={lot}
+      checkpoint={entry.reading.checkpoint}
+      weight={weight}
       is_final={is_final}
-      on.answer={@answer = value}
+      on.answer={@saving.answer(value)}
     />
   }
 }
 
 table Say                   | text: Literal? {
   correct(checkpoint: Text) | `Correct your weight: {checkpoint}`
-  question(weight: Text)    | `Record {weight}?`
-  recorded(weight: Text)    | `Recorded {weight}`
 }
 
 Say is translated

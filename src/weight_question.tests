@@ -1,4 +1,4 @@
-// The page's warning of a weight that looks wrong. Each lot is opened at 1,000 kg.
+// The question before a weight is saved, as a warning and plain. Each lot is opened at 1,000 kg.
 import calls { Edit }
 import test_tabs { BrowserTab, css }
 import server/scenarios { wait }

@@ -1,5 +1,7 @@
-// Warns a family of a weight that would give an unusual loss. It goes only by the lot that the page
-// was sent, so the figure stays on the device, and no hidden weight can make a difference.
+// The one question before a weight is saved. It's a warning if the weight would give an unusual
+// loss, and otherwise a plain question, for a weight that will be final. It goes only by the lot
+// that the page was sent, so the figure stays on the device, and no hidden weight can make a
+// difference.
 import icons { Icon }
 import messages { translate }
 import widgets/dialog
@@ -12,10 +14,14 @@ import ../../src/lot_view { LotView }
 import ./figures { kilos, normal_range, percent }
 import ./words { stage_name }
 
-pub data Warning { stage: Stage, terms: StageTerms, loss: Loss }
+data Warning { stage: Stage, terms: StageTerms, loss: Loss }
+
+pub fn needs_question(lot: LotView, checkpoint: Checkpoint, typed: Weight, is_final: Bool) -> Bool {
+  is_final or warning_for(lot, checkpoint, typed) is not none
+}
 
 // No stage ends at a lot's first weight, and no weight counts where two are in dispute.
-pub fn warning_for(lot: LotView, checkpoint: Checkpoint, typed: Weight) -> Warning? {
+fn warning_for(lot: LotView, checkpoint: Checkpoint, typed: Weight) -> Warning? {
   part = try lot.stages.first_where(it => around(it.stage).1 == checkpoint)
   start = try lot.checkpoints.first_where(it => it.checkpoint == around(part.stage).0)
   loss = Loss { weight_in: try start.counted, weight_out: typed }
@@ -23,19 +29,27 @@ pub fn warning_for(lot: LotView, checkpoint: Checkpoint, typed: Weight) -> Warni
   Warning { stage: part.stage, terms: part.terms, loss }
 }
 
-// The one question about a weight, which is plain while there's no warning. Unlike
-// `dialog.confirm`, it follows the lot while it's open. The other family is often weighing at the
-// same time, and the weight at the start of the stage can be corrected or ruled on.
-pub view WeightQuestion(title: Str, warning: Warning?, is_final: Bool, on.answer: Bool) {
+// Unlike `dialog.confirm`, this follows the lot while it's open. The other family is often weighing
+// at the same time, and the weight at the start of the stage can be corrected or ruled on.
+pub view WeightQuestion(
+  lot: LotView,
+  checkpoint: Checkpoint,
+  weight: Weight,
+  is_final: Bool,
+  on.answer: Bool,
+) {
+  live title = say(:question(kilos(weight)))
+  live warning = warning_for(lot, checkpoint, weight)
+
   <dialog.AlertDialog
     class="form-dialog weight-question"
-    aria-label={title}
+    aria-label={@title}
     aria-describedby="weight-question"
     on.close={on.answer(false)}
   >
-    <h2>{title}</h2>
+    <h2>{@title}</h2>
     <div id="weight-question" class="stack">
-      if warning is some(unusual) {
+      if @warning is some(unusual) {
         <p class="alert warning" role="alert">
           <Icon name={icons.triangle_alert}/>{wording(unusual)}
         </p>
@@ -47,14 +61,14 @@ pub view WeightQuestion(title: Str, warning: Warning?, is_final: Bool, on.answer
     <footer>
       <button
         type="button"
-        class.primary={warning is not none}
+        class.primary={@warning is not none}
         autofocus
         on.click={on.answer(false)}
       >
-        {if warning is none { translate("Cancel") } else { translate("Go back") }}
+        {if @warning is none { translate("Cancel") } else { translate("Go back") }}
       </button>
-      <button type="button" class.primary={warning is none} on.click={on.answer(true)}>
-        {if warning is none { translate("Yes, record it") } else { translate("Record it anyway") }}
+      <button type="button" class.primary={@warning is none} on.click={on.answer(true)}>
+        {if @warning is none { translate("Yes, record it") } else { translate("Record it anyway") }}
       </button>
     </footer>
   </dialog.AlertDialog>
@@ -68,7 +82,8 @@ fn wording(warning: Warning) -> Text {
   say(if lost < 0 { :gain(name, weight, part, range) } else { :loss(name, weight, part, range) })
 }
 
-table Say | text: Literal? {
+table Say                | text: Literal? {
+  question(weight: Text) | `Record {weight}?`
   loss(stage: Text, weight: Text, part: Text, range: Text) | `{stage} would lose {weight} ({part}), where a loss of {range} is normal.`
   gain(stage: Text, weight: Text, part: Text, range: Text) | `{stage} would gain {weight} ({part}), where a loss of {range} is normal.`
 }
