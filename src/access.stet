@@ -126,8 +126,9 @@ fn actor_refusal(actor: Actor, saved: Lot, action: Action) -> CallError? {
     :weigh(_) => calls.forbidden("Only that family can record its own weight.")
     :confirm(stage) if works_on(actor, saved, stage) => none
     :confirm(_) => calls.forbidden("Only that family can say that its share came.")
-    :correct_sale(number) if actor is not :mediator and saved.ledger.is_mediators(number) =>
-      calls.forbidden("A mediator entered this sale, so only a mediator can correct it.")
+    :correct_sale(number)
+      if actor is not :mediator and saved.ledger.was_entered_by_mediator(number) =>
+        calls.forbidden("A mediator entered this sale, so only a mediator can correct it.")
     :sell | :correct_sale(_) if actor is :mediator or works_on(actor, saved, :pelleting) => none
     :sell | :correct_sale(_) =>
       calls.forbidden("Only the pellet makers or a mediator can record the sale.")

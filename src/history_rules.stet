@@ -17,11 +17,11 @@ pub fn tells(event: Event, change: Change, families: store.Table<Text, Family>) 
     :ruled(checkpoint, ruling) => told.rulings.set(checkpoint, ruling)
     :settled(stage, settlement) => told.settlements.set(stage, settlement)
     :sale_recorded(sale) => {
-      if told.ledger.record(sale.deal, is_mediators: sale.is_mediators) != sale { return false }
+      if sale.number != was.ledger.last_sale_number + 1 { return false }
+      told.ledger.record(sale)
     }
     :sale_corrected(sale) => {
-      place = was.ledger.place_of(sale.number) else return false
-      told.ledger.correct(place, sale.deal, is_mediators: sale.is_mediators)
+      told.ledger.correct(was.ledger.place_of(sale.number) else return false, sale)
     }
     :sale_withdrawn(number, reason) => {
       told.ledger.withdraw(was.ledger.place_of(number) else return false, reason)

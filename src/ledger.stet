@@ -1,5 +1,7 @@
 // A lot's sales and payouts. Each sale is in just one place: it's waiting, it's in the payout that
 // paid it, or it has been withdrawn.
+import json { Json }
+import server/store
 import ../share/amounts { Amount, Kilos, Pounds, Price, Weight }
 import ../share/sale_limits { max_sales }
 import ../share/stages { PerStage, Stage }
@@ -8,9 +10,13 @@ import ./lot_record { Label, Remark }
 // What the seller enters, and may correct.
 pub data Deal { buyer: Label, weight: Weight, price: Price }
 
-// A sale `is_mediators` once a mediator has recorded or corrected it. Earlier releases didn't save
-// that, so theirs count as the pellet makers'.
-pub data Sale { key number: Int, deal: Deal, is_mediators: Bool = false }
+// A sale is `entered_by_mediator` once a mediator has recorded or corrected it. The default is for
+// the sales of earlier releases, which didn't save that, and so count as the pellet makers'.
+pub data Sale { key number: Int, deal: Deal, entered_by_mediator: Bool = false }
+
+// Saved books and open pages know the field by its first name.
+pub Sale is store.Row { entered_by_mediator as "is_mediators" }
+pub Sale is Json { entered_by_mediator as "is_mediators" }
 
 pub type Sales = List<Sale> where it.size <= max_sales
 
@@ -90,33 +96,31 @@ pub fn Ledger.place_of(self, sale_number: Int) -> Int? {
   @waiting.find_where(it => it.number == sale_number)
 }
 
-pub fn Ledger.is_mediators(self, sale_number: Int) -> Bool {
-  @place_of(sale_number) is some(place) and @waiting[place].is_mediators
+pub fn Ledger.was_entered_by_mediator(self, sale_number: Int) -> Bool {
+  @place_of(sale_number) is some(place) and @waiting[place].entered_by_mediator
 }
 
 // The mutations and the history's rules both make their edits with these methods, so each one's
-// claims say all that it does. This one returns the new sale.
-pub fn Ledger.record(edit self, deal: Deal, is_mediators: Bool = false) -> Sale {
-  claim result == Sale { number: old @last_sale_number + 1, deal, is_mediators }
-  claim @waiting == old @waiting + [result]
-  claim identical(self, Ledger { ..old self, last_sale_number: result.number, waiting: @waiting })
+// claims say all that it does.
+pub fn Ledger.record(edit self, sale: Sale) {
+  proved require sale.number == @last_sale_number + 1
+  claim @waiting == old @waiting + [sale]
+  claim identical(self, Ledger { ..old self, last_sale_number: sale.number, waiting: @waiting })
 
-  @last_sale_number += 1
-  sale = Sale { number: @last_sale_number, deal, is_mediators }
+  @last_sale_number = sale.number
   @waiting = Sales(@waiting + [sale])
-  sale
 }
 
-pub fn Ledger.correct(edit self, place: Int, deal: Deal, is_mediators: Bool = false) {
+pub fn Ledger.correct(edit self, place: Int, sale: Sale) {
+  proved require sale.number == @waiting[place].number
   claim @waiting.size == (old @waiting).size
   claim every i, was in old @waiting {
-    @waiting[i] == if i == place { Sale { ..was, deal, is_mediators } } else { was }
+    @waiting[i] == if i == place { sale } else { was }
   }
 
   claim identical(self, Ledger { ..old self, waiting: @waiting })
 
-  @waiting[place].deal = deal
-  @waiting[place].is_mediators = is_mediators
+  @waiting[place] = sale
 }
 
 pub fn Ledger.withdraw(edit self, place: Int, reason: Remark) {

@@ -1,4 +1,4 @@
-import ./samples { deal_of, plainly, three }
+import ./samples { deal_of, plainly, sale_of, three }
 
 test "a price per kilogram is to the nearest piastre, and a half goes up" {
   expect deal_of(200, 6500).price_per_kilo() == 32.5
@@ -11,13 +11,14 @@ test "a price per kilogram is to the nearest piastre, and a half goes up" {
 
 test "the totals cover paid and waiting sales, whose numbers run on past a payout" {
   var sample = Ledger {}
-  _ = sample.record(deal_of(300, 9000))
-  _ = sample.record(deal_of(200, 6500))
+  sample.record(sale_of(1, 300, 9000))
+  sample.record(sale_of(2, 200, 6500))
   sample.release(plainly(three(6200, 3875, 5425)))
-  expect sample.record(deal_of(30, 800)).number == 3
+  expect sample.last_sale_number == 2
+  sample.record(sale_of(3, 30, 800))
   expect sample.place_of(2) is none and sample.place_of(3) == 0
 
-  sample.correct(0, deal_of(0.5, 0.01))
+  sample.correct(0, sale_of(3, 0.5, 0.01))
   expect sample.payouts[0].sales.map(it => it.number) == [1, 2]
   expect (sample.sale_count(), sample.weight_sold(), sample.takings()) == (3, 500.5, 15_500.01)
 }

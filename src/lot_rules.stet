@@ -119,11 +119,13 @@ fn Change.is_own_sale(self, actor: Actor) -> Bool {
 
 // The mediator is the check on a sale, so the pellet makers can't have the last word.
 fn Change.keeps_mediators_sales(self) -> Bool {
-  @was.ledger.waiting.all(sale => not sale.is_mediators or @now.ledger.waiting.has(sale))
+  @was.ledger.waiting.all(sale => not sale.entered_by_mediator or @now.ledger.waiting.has(sale))
 }
 
 fn Change.marks_sales(self, is_mediator: Bool) -> Bool {
-  @now.ledger.waiting.all(sale => sale.is_mediators == is_mediator or @was.ledger.waiting.has(sale))
+  @now.ledger.waiting.all(
+    sale => sale.entered_by_mediator == is_mediator or @was.ledger.waiting.has(sale)
+  )
 }
 
 // A proof starts from any lot at all, so this says that no change is the first to break the rule.

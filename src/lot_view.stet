@@ -1,5 +1,6 @@
 // A lot as one person may see it. Every screen draws from this, so none works out a rule itself.
 import fields
+import json { Json }
 import ../share/agreement { StageTerms }
 import ../share/amounts { Amount, Kilos, Percent, Portion, Pounds, Price, Weight }
 import ../share/checkpoints { Checkpoint, Reading }
@@ -86,11 +87,12 @@ pub data SaleView {
   weight: Weight,
   price: Price,
   price_per_kilo: Pounds,
-  is_mediators: Bool,
+  entered_by_mediator: Bool,
   fate: Fate,
 }
 
 pub SaleView is fields.Fields
+pub SaleView is Json { entered_by_mediator as "is_mediators" }  // As for `Sale`.
 
 // The next payout, as it stands. It closes the lot if no pellets are `left`.
 pub data Due { sales: Snapshot, price: Pounds, left: Kilos, division: Division }
@@ -199,14 +201,14 @@ pub fn of_sales(sales: Ledger) -> List<SaleView> {
 }
 
 fn of_sale(sale: Sale, fate: Fate) -> SaleView {
-  Sale { number, deal, is_mediators } = sale
+  Sale { number, deal, entered_by_mediator } = sale
   SaleView {
     number,
     buyer: deal.buyer,
     weight: deal.weight,
     price: deal.price,
     price_per_kilo: deal.price_per_kilo(),
-    is_mediators,
+    entered_by_mediator,
     fate,
   }
 }

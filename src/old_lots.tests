@@ -1,7 +1,7 @@
 import ../share/amounts { Weight }
 import ../share/verdicts { Loss }
 import ./lot_record { Ruling }
-import ./samples { deal_of, lossy_washing_weights, lot_with, normal_weights, three }
+import ./samples { lossy_washing_weights, lot_with, normal_weights, sale_of, three }
 
 fn sold_for_ten_thousand(readings: [Weight]) -> LotV1 {
   Lot { plastic, description, opened_at, terms, families, weights, .. } = lot_with(readings)
@@ -11,11 +11,11 @@ fn sold_for_ten_thousand(readings: [Weight]) -> LotV1 {
 
 test "an old sale is one of all the pellets that count" {
   var was = sold_for_ten_thousand(normal_weights)
-  expect upgraded(was).ledger.waiting == [Sale { number: 1, deal: deal_of(800, 10_000) }]
+  expect upgraded(was).ledger.waiting == [sale_of(1, 800, 10_000)]
   was.rulings.pellets = Ruling { weight: 790, reason: "Weighed again" }
-  var lot = upgraded(was)
+  lot = upgraded(was)
   expect lot.ledger.weight_sold() == 790 and lot.outcome is :open and lot.rulings == was.rulings
-  expect lot.ledger.record(deal_of(1, 1)).number == 2
+  expect lot.ledger.last_sale_number == 1
 
   was.sale = none
   expect upgraded(was).ledger == Ledger {}
@@ -32,7 +32,7 @@ test "an old payout keeps its shares, what was deducted, and who has confirmed" 
   expect lot.outcome is :paid and lot.ledger.waiting.is_empty()
   expect lot.ledger.payouts == [
     Payout {
-      sales: [Sale { number: 1, deal: deal_of(680, 10_000) }],
+      sales: [sale_of(1, 680, 10_000)],
       division: Division {
         agreed: three(4000, 2500, 3500),
         taken: three(0, 2500, 0),

@@ -24,7 +24,8 @@ export mutation record(
 
   var lot = lot_as_seen(db, user, number, :sell, seen)
   check_room(lot, deal.weight, deal.price)
-  sale = lot.ledger.record(deal, is_mediators: access.is_mediator(db, user))
+  sale = entered_by(db, user, lot.ledger.last_sale_number + 1, deal)
+  lot.ledger.record(sale)
   book.save(edit db, tx, number, lot, :sale_recorded(sale))
 }
 
@@ -43,15 +44,15 @@ export mutation correct(
   // The rules can't see a correction that changes no figure, and that makes it the mediator's too.
   claim if succeeds and (old db).actor(user.id, user.role) is :mediator {
     db.saved_lot(number) is some(now)
-      and now.ledger.waiting.has(Sale { number: sale_number, deal, is_mediators: true })
+      and now.ledger.waiting.has(Sale { number: sale_number, deal, entered_by_mediator: true })
   }
 
   var lot = lot_as_seen(db, user, number, :correct_sale(sale_number), seen)
   place = waiting_place(lot, sale_number)
   earlier = lot.ledger.waiting[place].deal
   check_room(lot, deal.weight - earlier.weight, deal.price - earlier.price)
-  sale = Sale { number: sale_number, deal, is_mediators: access.is_mediator(db, user) }
-  lot.ledger.correct(place, deal, is_mediators: sale.is_mediators)
+  sale = entered_by(db, user, sale_number, deal)
+  lot.ledger.correct(place, sale)
   book.save(edit db, tx, number, lot, :sale_corrected(sale))
 }
 
@@ -104,6 +105,10 @@ pub spec fn was_shown(before: State, number: Int, shown: Snapshot) -> Bool {
   before.saved_lot(number) is some(was)
     and was.ledger.last_sale_number == shown.last_sale_number
     and was.ledger.waiting == shown.waiting
+}
+
+fn entered_by(db: State, user: User, sale_number: Int, deal: Deal) -> Sale {
+  Sale { number: sale_number, deal, entered_by_mediator: access.is_mediator(db, user) }
 }
 
 fn waiting_place(lot: Lot, sale_number: Int) -> Int {

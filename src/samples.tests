@@ -3,7 +3,7 @@ import ../share/agreement
 import ../share/amounts { Amount, Price, Weight }
 import ../share/checkpoints { Reading }
 import ../share/stages { PerStage }
-import ./ledger { Deal, Division }
+import ./ledger { Deal, Division, Sale }
 import ./lot_record { Lot, Weights }
 
 // A lot's six weights, in order. Under the suggested terms, each stage's loss is normal.
@@ -39,6 +39,11 @@ pub fn lot_with(readings: [Weight]) -> Lot {
 }
 
 pub fn deal_of(weight: Weight, price: Price) -> Deal { Deal { buyer: "Nile Pipes", weight, price } }
+
+// As the pellet makers enter it.
+pub fn sale_of(number: Int, weight: Weight, price: Price) -> Sale {
+  Sale { number, deal: deal_of(weight, price), entered_by_mediator: false }
+}
 
 pub fn three(sorting: Amount, washing: Amount, pelleting: Amount) -> PerStage<Amount> {
   PerStage { sorting, washing, pelleting }

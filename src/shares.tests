@@ -1,6 +1,6 @@
 import ../share/verdicts { Loss }
 import ./lot_record { Ruling, Settlement }
-import ./samples { deal_of, lossy_washing_weights, lot_with, three }
+import ./samples { lossy_washing_weights, lot_with, sale_of, three }
 
 test "a price is divided by the agreed shares, and an odd piastre goes up the chain" {
   expect agreed(20_000, agreement.suggested) == three(8000, 5000, 7000)
@@ -18,7 +18,7 @@ test "a deduction goes to the other two families in halves" {
 
 test "a deduction takes no more than the family's share" {
   var lot = lot_with(lossy_washing_weights)
-  _ = lot.ledger.record(deal_of(680, 1000))
+  lot.ledger.record(sale_of(1, 680, 1000))
   loss = Loss { weight_in: 900, weight_out: 700 }
   lot.settlements.washing = Settlement { loss, deduction: 9000, reason: "Two sacks went missing" }
   expect taken(lot, three(400, 250, 350)) == three(0, 250, 0)
@@ -34,8 +34,8 @@ test "each payout takes what remains of a deduction, up to the family's part" {
     (6000, three(2650, 1000, 2350), 0),
     (4000, three(1600, 1000, 1400), 0),
   ]
-  for (price, expected, remaining) in payouts {
-    _ = lot.ledger.record(deal_of(200, price))
+  for i, (price, expected, remaining) in payouts {
+    lot.ledger.record(sale_of(i + 1, 200, price))
     division = due(lot) else panic("a sale is waiting")
     lot.ledger.release(division)
     expect division.shares == expected and still_to_deduct(lot, :washing) == remaining
@@ -44,7 +44,7 @@ test "each payout takes what remains of a deduction, up to the family's part" {
 
 test "a deduction lapses with its settlement" {
   var lot = lot_with(lossy_washing_weights)
-  _ = lot.ledger.record(deal_of(680, 1000))
+  lot.ledger.record(sale_of(1, 680, 1000))
   loss = Loss { weight_in: 900, weight_out: 700 }
   lot.settlements.washing = Settlement { loss, deduction: 100, reason: "Two sacks went missing" }
   expect due(lot)?.shares == three(450, 150, 400)

@@ -9,7 +9,7 @@ import ./book
 import ./ledger { Division, Sale }
 import ./lot_record { Event, Outcome, Ruling, Settlement, WholeSale, WriteOff }
 import ./samples {
-  Turn, deal_of, handover_turns, lossy_washing_weights, lot_with, normal_weights, plainly, three,
+  Turn, handover_turns, lossy_washing_weights, lot_with, normal_weights, plainly, sale_of, three,
 }
 
 const first_edition = Edition {
@@ -235,7 +235,7 @@ test "a handover's first ruling is for weights that disagree" {
 // All its pellets have sold for 100.
 fn sold(weights: [Weight]) -> Lot {
   var lot = lot_with(weights)
-  _ = lot.ledger.record(deal_of(weights[weights.size - 1], 100))
+  lot.ledger.record(sale_of(1, weights[weights.size - 1], 100))
   lot
 }
 
@@ -251,12 +251,13 @@ fn paid_lot() -> Lot {
   lot
 }
 
+fn as_mediator(sale: Sale) -> Sale { Sale { ..sale, entered_by_mediator: true } }
+
 test "only the seller or a mediator records a sale" {
   (lot, rule) = (sold(normal_weights), "only the seller or a mediator records a sale")
-  corrected = deal_of(800, 90)
+  corrected = sale_of(1, 800, 90)
   expect broken_by("pelleting", lot, it => it.ledger.correct(0, corrected)) is none
-  expect broken_by("mediator", lot, it => it.ledger.correct(0, corrected, is_mediators: true))
-    is none
+  expect broken_by("mediator", lot, it => it.ledger.correct(0, as_mediator(corrected))) is none
   expect broken_by("washing", lot, it => it.ledger.correct(0, corrected)) == rule
   expect broken_by("washing", lot, it => { it.ledger.waiting = [] }) == rule
 }
@@ -264,24 +265,26 @@ test "only the seller or a mediator records a sale" {
 test "no family changes a mediator's sale" {
   rule = "no family changes a mediator's sale"
   var lot = lot_with(normal_weights)
-  _ = lot.ledger.record(deal_of(300, 100), is_mediators: true)
-  _ = lot.ledger.record(deal_of(200, 100))
-  (deal, is_mediators) = each((deal_of(300, 10), each(false, true)), (deal_of(300, 100), false))
-  expect broken_by("pelleting", lot, it => it.ledger.correct(0, deal, is_mediators: is_mediators))
-    == rule
-  expect broken_by("pelleting", lot, it => it.ledger.correct(1, deal)) is none
-  expect broken_by("mediator", lot, it => it.ledger.correct(0, deal, is_mediators: true)) is none
+  lot.ledger.record(as_mediator(sale_of(1, 300, 100)))
+  lot.ledger.record(sale_of(2, 200, 100))
+  sale = each(sale_of(1, 300, 10), as_mediator(sale_of(1, 300, 10)), sale_of(1, 300, 100))
+  expect broken_by("pelleting", lot, it => it.ledger.correct(0, sale)) == rule
+  expect broken_by("pelleting", lot, it => it.ledger.correct(1, Sale {
+    number: 2,
+    deal: sale.deal,
+  })) is none
+
+  expect broken_by("mediator", lot, it => it.ledger.correct(0, as_mediator(sale))) is none
 }
 
 test "a sale says whether a mediator entered it" {
   rule = "a sale says whether a mediator entered it"
   var lot = lot_with(normal_weights)
-  _ = lot.ledger.record(deal_of(300, 100))
-  (user, is_mediators) = each(("mediator", false), ("pelleting", true))
-  deal = deal_of(200, 100)
-  expect broken_by(user, lot, it => it.ledger.correct(0, deal, is_mediators: is_mediators)) == rule
-  expect broken_by(user, lot, it => { _ = it.ledger.record(deal, is_mediators: is_mediators) })
-    == rule
+  lot.ledger.record(sale_of(1, 300, 100))
+  (user, sale) =
+    each(("mediator", sale_of(1, 200, 100)), ("pelleting", as_mediator(sale_of(1, 200, 100))))
+  expect broken_by(user, lot, it => it.ledger.correct(0, sale)) == rule
+  expect broken_by(user, lot, it => it.ledger.record(Sale { ..sale, number: 2 })) == rule
 }
 
 test "only a mediator withdraws a sale" {
@@ -294,19 +297,18 @@ test "only a mediator withdraws a sale" {
 test "a lot's sales weigh no more than its pellets" {
   (lot, rule) = (sold(normal_weights), "a lot's sales weigh no more than its pellets")
   lower = Ruling { weight: 799.9, reason: "A slip" }
-  expect broken_by("mediator", lot, it => { _ = it.ledger.record(deal_of(0.1, 1)) }) == rule
-  expect broken_by("mediator", lot, it => it.ledger.correct(0, deal_of(800.1, 1))) == rule
+  expect broken_by("mediator", lot, it => it.ledger.record(sale_of(2, 0.1, 1))) == rule
+  expect broken_by("mediator", lot, it => it.ledger.correct(0, sale_of(1, 800.1, 1))) == rule
   expect broken_by("mediator", lot, it => { it.rulings.pellets = lower }) == rule
-  expect broken_by("mediator", lot_with([1000]), it => { _ = it.ledger.record(deal_of(1, 1)) })
-    == rule
+  expect broken_by("mediator", lot_with([1000]), it => it.ledger.record(sale_of(1, 1, 1))) == rule
 }
 
 test "a sale takes the next number, and keeps it" {
   var lot = lot_with(normal_weights)
-  _ = lot.ledger.record(deal_of(1, 1))
-  sale = Sale { number: each(0, 1, 3), deal: deal_of(2, 2) }
+  lot.ledger.record(sale_of(1, 1, 1))
+  sale = sale_of(each(0, 1, 3), 2, 2)
   expect broken_by("pelleting", lot, told: :sale_recorded(sale), it => {
-    _ = it.ledger.record(sale.deal)
+    it.ledger.record(Sale { ..sale, number: 2 })
     it.ledger.waiting[1].number = sale.number
   }) == untrue
 
@@ -388,14 +390,14 @@ test "each family is paid what it's due" {
 fn partly_sold() -> Lot {
   var lot = lot_with(lossy_washing_weights)
   lot.settlements.washing = deducting_ten(900, 700)
-  _ = lot.ledger.record(deal_of(340, 100))
+  lot.ledger.record(sale_of(1, 340, 100))
   lot.ledger.release(Division { ..plainly(three(45, 15, 40)), taken: three(0, 10, 0) })
   lot
 }
 
 test "no more is deducted than the mediator set" {
   var lot = partly_sold()
-  _ = lot.ledger.record(deal_of(340, 100))
+  lot.ledger.record(sale_of(2, 340, 100))
   expect broken_by("mediator", lot, it => pay(edit it, three(40, 25, 35))) is none
   expect broken_by("mediator", lot, it => pay(edit it, three(40.01, 24.99, 35), three(0, 0.01, 0)))
     == "no more is deducted than the mediator set"
@@ -443,7 +445,7 @@ test "a payout closes a lot if it leaves no pellets, and only then" {
   rule = "a payout closes a lot if it leaves no pellets"
   var lot = sold(normal_weights)
   expect broken_by("mediator", lot, it => it.ledger.release(plainly(three(40, 25, 35)))) == rule
-  lot.ledger.correct(0, deal_of(799.9, 100))
+  lot.ledger.correct(0, sale_of(1, 799.9, 100))
   expect broken_by("mediator", lot, it => it.ledger.release(plainly(three(40, 25, 35)))) is none
   expect broken_by("mediator", lot, it => pay(edit it, three(40, 25, 35))) == rule
   expect broken_by("mediator", partly_sold(), it => { it.outcome = :paid }) == rule
@@ -459,7 +461,7 @@ test "a write-off is the mediator's, of all the pellets that are left once every
   expect broken_by("mediator", lot, it => { it.outcome = writing_off(339.9) })
     == "a write-off is of all the pellets that are left"
 
-  _ = lot.ledger.record(deal_of(40, 100))
+  lot.ledger.record(sale_of(2, 40, 100))
   unsold = lot_with([1000, 900, 900, 320, 320, 300])
   expect broken_by("mediator", each(lot, unsold), it => { it.outcome = writing_off(300) })
     == "a sale waits on an open lot until it's paid out or withdrawn"
@@ -578,8 +580,8 @@ test "a line can't tell of something that didn't happen" {
     Event.weighed(:washing_out, 650),
     :ruled(:intake, Ruling { weight: 800, reason: "A slip" }),
     :settled(:sorting, deducting_ten(1000, 700)),
-    :sale_recorded(Sale { number: 1, deal: deal_of(1, 100) }),
-    :sale_corrected(Sale { number: 1, deal: deal_of(1, 100) }),
+    :sale_recorded(sale_of(1, 1, 100)),
+    :sale_corrected(sale_of(1, 1, 100)),
     :sold(WholeSale { price: 100, buyer: "Nile Pipes" }),
     :sale_withdrawn(1, "Returned"),
     :payout_released(1, 0),

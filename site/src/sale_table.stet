@@ -51,7 +51,7 @@ pub view SaleTable(lot: LotView) {
             <span class="fate">{fate_text(sale.fate)}</span>
             if lot.allowed.has(:correct_sale(sale.number)) {
               <CorrectSaleButton lot={lot} sale={sale}/>
-            } else if sale.fate is :waiting and sale.is_mediators {
+            } else if sale.fate is :waiting and sale.entered_by_mediator {
               <small class="muted">
                 {translate("A mediator entered this sale, so only a mediator can correct it.")}
               </small>
