@@ -19,21 +19,38 @@ pub fn opening(lot: Lot) -> Change {
   Change { was: blank, now: lot }
 }
 
-// Returns the name of the first rule that's broken, if any.
+// Returns the name of the first rule that's broken, if any. The methods below are in this order.
 pub fn Change.broken_rule(self, actor: Actor) -> Literal? {
   is_mediator = actor is :mediator
+
+  // Its terms, its families and their weights
+  if not @keeps_terms() { return "a lot keeps its terms" }
+  if not @keeps_workers() { return "a family that has weighed a lot stays on it" }
   if not @is_own_weight(actor) { return "only its own family records a weight" }
   if not @keeps_final_weights() { return "a weight is final once both are in" }
-  if not @keeps_workers() { return "a family that has weighed a lot stays on it" }
+  if not @weighs_in_order() { return "a lot is weighed in order" }
+
+  // The mediator's decisions
   if not (is_mediator or @decides_nothing()) { return "only a mediator decides" }
   if not @rules_only_on_disputes() {
     return "a handover's first ruling is for weights that disagree"
   }
 
+  if not @settles_only_unusual() { return "only an unusual loss is settled" }
+  if not @keeps_grounds() {
+    return "the first payout makes the weights and decisions final"
+  }
+
+  // Sales
   if not (is_mediator or @is_own_sale(actor)) {
     return "only the seller or a mediator records a sale"
   }
 
+  if not @sells_only_its_pellets() { return "a lot's sales weigh no more than its pellets" }
+  if not (is_mediator or @keeps_mediators_sales()) { return "no family changes a mediator's sale" }
+  if not @marks_sales(is_mediator) { return "a sale says whether a mediator entered it" }
+
+  // Payouts and their receipts
   if not @keeps_payouts() { return "a payout never changes" }
   if not @pays_only_if_clear() { return "nothing unsettled is paid out" }
   if not @pays_each_sale_once() { return "a payout takes just the sales that were waiting" }
@@ -41,12 +58,9 @@ pub fn Change.broken_rule(self, actor: Actor) -> Literal? {
   if not @shorts_nobody() { return "only a settlement lowers a family's share" }
   if not @deducts_once() { return "no more is deducted than the mediator set" }
   if not @pays_what_is_due() { return "each family is paid what it's due" }
-  if not @sells_only_its_pellets() { return "a lot's sales weigh no more than its pellets" }
-  if not @settles_only_unusual() { return "only an unusual loss is settled" }
-  if not @keeps_grounds() {
-    return "the first payout makes the weights and decisions final"
-  }
+  if not @is_own_receipt(actor) { return "only its own family confirms a share" }
 
+  // Closing the lot
   if not @stays_closed() { return "a closed lot never changes" }
   if not @keeps_what_is_owed() {
     return "a sale waits on an open lot until it's paid out or withdrawn"
@@ -54,12 +68,20 @@ pub fn Change.broken_rule(self, actor: Actor) -> Literal? {
 
   if not @closes_when_nothing_is_left() { return "a payout closes a lot if it leaves no pellets" }
   if not @writes_off_all_the_rest() { return "a write-off is of all the pellets that are left" }
-  if not (is_mediator or @keeps_mediators_sales()) { return "no family changes a mediator's sale" }
-  if not @marks_sales(is_mediator) { return "a sale says whether a mediator entered it" }
-  if not @is_own_receipt(actor) { return "only its own family confirms a share" }
-  if not @weighs_in_order() { return "a lot is weighed in order" }
-  if @was.terms != @now.terms { return "a lot keeps its terms" }
+
   none
+}
+
+// Its terms, its families and their weights
+
+fn Change.keeps_terms(self) -> Bool { @was.terms == @now.terms }
+
+// Otherwise its weights would pass for another family's, who would get its share.
+fn Change.keeps_workers(self) -> Bool {
+  Reading.all.all(reading => {
+    @was.weights.at(reading) is none
+      or @was.families.at(reading.stage) == @now.families.at(reading.stage)
+  })
 }
 
 fn Change.is_own_weight(self, actor: Actor) -> Bool {
@@ -87,13 +109,7 @@ fn Change.weighs_in_order(self) -> Bool {
   })
 }
 
-// Otherwise its weights would pass for another family's, who would get its share.
-fn Change.keeps_workers(self) -> Bool {
-  Reading.all.all(reading => {
-    @was.weights.at(reading) is none
-      or @was.families.at(reading.stage) == @now.families.at(reading.stage)
-  })
-}
+// The mediator's decisions
 
 fn Change.decides_nothing(self) -> Bool {
   @was.rulings == @now.rulings
@@ -113,8 +129,34 @@ fn Change.rules_only_on_disputes(self) -> Bool {
   })
 }
 
+// Otherwise a deduction could take the share of a family whose loss was normal. A loss that has
+// been settled once may be settled again.
+fn Change.settles_only_unusual(self) -> Bool {
+  Stage.all.all(stage => {
+    loss = @now.settlements.at(stage)?.loss else return true
+    @was.settlements.at(stage)?.loss == loss
+      or (losses.at(@was, stage) == loss
+        and verdicts.verdict(loss, @was.terms.stages.at(stage)) is not :normal)
+  })
+}
+
+// What the earlier payouts went by has to hold for the later ones.
+fn Change.keeps_grounds(self) -> Bool {
+  @now.ledger.payouts.is_empty()
+    or (@was.weights == @now.weights
+      and @was.rulings == @now.rulings
+      and @was.settlements == @now.settlements)
+}
+
+// Sales
+
 fn Change.is_own_sale(self, actor: Actor) -> Bool {
   @was.ledger.waiting == @now.ledger.waiting or actor == :family(@was.families.pelleting)
+}
+
+// A proof starts from any lot at all, so this says that no change is the first to break the rule.
+fn Change.sells_only_its_pellets(self) -> Bool {
+  losses.pellets_left(@now) >= 0 or losses.pellets_left(@was) < 0
 }
 
 // The mediator is the check on a sale, so the pellet makers can't have the last word.
@@ -128,10 +170,7 @@ fn Change.marks_sales(self, is_mediator: Bool) -> Bool {
   )
 }
 
-// A proof starts from any lot at all, so this says that no change is the first to break the rule.
-fn Change.sells_only_its_pellets(self) -> Bool {
-  losses.pellets_left(@now) >= 0 or losses.pellets_left(@was) < 0
-}
+// Payouts and their receipts
 
 // The payout that this change releases, if any.
 pub fn Change.released(self) -> read Payout? { @now.ledger.payouts.get(@was.ledger.payouts.size) }
@@ -162,12 +201,6 @@ pub fn Change.pays_whole_price(self) -> Bool {
   amounts.sorting + amounts.washing + amounts.pelleting == ledger.price_of(payout.sales)
 }
 
-// The claims on `shares.due` say what each family is due.
-pub fn Change.pays_what_is_due(self) -> Bool {
-  payout = @released() else return true
-  shares.due(@was) == payout.division
-}
-
 // Whatever `shares.due` says, no family is short by a piastre more than the payout says it took,
 // and nothing is taken from one that has had no loss settled.
 pub fn Change.shorts_nobody(self) -> Bool {
@@ -188,24 +221,26 @@ pub fn Change.deducts_once(self) -> Bool {
   })
 }
 
-// What the earlier payouts went by has to hold for the later ones.
-fn Change.keeps_grounds(self) -> Bool {
-  @now.ledger.payouts.is_empty()
-    or (@was.weights == @now.weights
-      and @was.rulings == @now.rulings
-      and @was.settlements == @now.settlements)
+// The claims on `shares.due` say what each family is due.
+pub fn Change.pays_what_is_due(self) -> Bool {
+  payout = @released() else return true
+  shares.due(@was) == payout.division
 }
 
-// Otherwise a deduction could take the share of a family whose loss was normal. A loss that has
-// been settled once may be settled again.
-fn Change.settles_only_unusual(self) -> Bool {
-  Stage.all.all(stage => {
-    loss = @now.settlements.at(stage)?.loss else return true
-    @was.settlements.at(stage)?.loss == loss
-      or (losses.at(@was, stage) == loss
-        and verdicts.verdict(loss, @was.terms.stages.at(stage)) is not :normal)
-  })
+fn Change.is_own_receipt(self, actor: Actor) -> Bool {
+  for i, payout in @now.ledger.payouts {
+    is_own = Stage.all.all(stage => {
+      had_confirmed = @was.ledger.payouts.get(i)?.has_confirmed.at(stage) == true
+      had_confirmed == payout.has_confirmed.at(stage) or actor == :family(@was.families.at(stage))
+    })
+
+    if not is_own { return false }
+  }
+
+  true
 }
+
+// Closing the lot
 
 // Its shares may still be confirmed. `keeps_payouts` covers the rest of each payout.
 fn Change.stays_closed(self) -> Bool {
@@ -233,18 +268,7 @@ fn Change.writes_off_all_the_rest(self) -> Bool {
   @was.outcome == @now.outcome or rest.weight == losses.pellets_left(@now)
 }
 
-fn Change.is_own_receipt(self, actor: Actor) -> Bool {
-  for i, payout in @now.ledger.payouts {
-    is_own = Stage.all.all(stage => {
-      had_confirmed = @was.ledger.payouts.get(i)?.has_confirmed.at(stage) == true
-      had_confirmed == payout.has_confirmed.at(stage) or actor == :family(@was.families.at(stage))
-    })
-
-    if not is_own { return false }
-  }
-
-  true
-}
+// What follows from the rules
 
 // The rules and the mutations share `at` and the table of readings. This names the saved fields
 // instead, so that a slip in those can't hand one family's weight to another.

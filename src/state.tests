@@ -326,7 +326,9 @@ test "a payout never changes" {
 }
 
 test "a payout takes just the sales that were waiting" {
-  lot = sold(normal_weights)
+  // Only half is sold, so that counting the sale twice doesn't also outweigh the pellets.
+  var lot = lot_with(normal_weights)
+  lot.ledger.record(sale_of(1, 400, 100))
   slip = each(0..3)
   expect broken_by("mediator", lot, it => {
     pay(edit it, three(40, 25, 35))
