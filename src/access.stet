@@ -1,6 +1,6 @@
 // Who may see and do what. Queries and mutations get their rows from these functions, and don't
 // test the user themselves.
-import calls { CallError }
+import calls { CallError, Seen }
 import server/backend { User }
 import server/private_rows
 import ../share/checkpoints { Reading }
@@ -73,36 +73,58 @@ pub fn sorters(db: State, user: User) -> Text {
 
 // Returns the lot if the user may do this to it now. Otherwise the page shows why they may not.
 pub fn lot_for(db: State, user: User, number: Int, action: Action) -> Lot {
-  claim if succeeds { identical(db.saved_lot(number), some(result)) }
-  claim if succeeds {
-    actor_refusal(db.actor(user.id, user.role), result, action) is none
+  claim if succeeds { is_granted(db, user, number, action, result) }
+
+  (actor, saved) = lot_entrusted_to(db, user, number, action)
+  if turn_refusal(actor, readings_by(db, user, number), saved, action) is some(reason) {
+    fail reason
   }
 
-  claim if succeeds { actions.refusal(result, action) is none }
-
-  actor = insider(db, user)
-  saved = lot(db, actor, number)
-  if refusal(actor, readings_by(db, user, number), saved, action) is some(reason) { fail reason }
   saved
 }
 
-// Returns the lot if it's for this user to do this to it, whether or not the time is right. The
-// caller goes on to `actions.check`, once it has refused a screen that's out of date.
-pub fn lot_entrusted_to(db: State, user: User, number: Int, action: Action) -> Lot {
-  claim if succeeds { identical(db.saved_lot(number), some(result)) }
-  claim if succeeds {
-    actor_refusal(db.actor(user.id, user.role), result, action) is none
-  }
+// The same for a request about a lot's sales, whose screen has to have seen what `shown` gives now.
+// An old screen is told so before any other reason but who is asking, since "Nothing is left to
+// sell" wouldn't tell someone that a relative has entered the same sale.
+pub fn lot_as_seen<T: Equal>(
+  db: State,
+  user: User,
+  number: Int,
+  action: Action,
+  seen: Seen<T>,
+  shown: fn(Lot) -> T,
+) -> Lot {
+  proved require action is not :weigh(_)
+  claim if succeeds { is_granted(db, user, number, action, result) }
 
+  (_, saved) = lot_entrusted_to(db, user, number, action)
+  seen.check_unchanged(shown(saved))
+  actions.check(saved, action)
+  saved
+}
+
+spec fn is_granted(db: State, user: User, number: Int, action: Action, granted: Lot) -> Bool {
+  identical(db.saved_lot(number), some(granted))
+    and actor_refusal(db.actor(user.id, user.role), granted, action) is none
+    and actions.refusal(granted, action) is none
+}
+
+// Fails unless it's for this user to do this to the lot, whether or not the time is right.
+fn lot_entrusted_to(db: State, user: User, number: Int, action: Action) -> (Actor, Lot) {
   actor = insider(db, user)
   saved = lot(db, actor, number)
   if actor_refusal(actor, saved, action) is some(reason) { fail reason }
-  saved
+  (actor, saved)
 }
 
 // The page is sent these answers too, so it offers only what the server would allow.
 pub fn refusal(actor: Actor, own_readings: [Reading], saved: Lot, action: Action) -> CallError? {
   if actor_refusal(actor, saved, action) is some(reason) { return reason }
+  turn_refusal(actor, own_readings, saved, action)
+}
+
+// Why someone can't do this now, though it's for their family or their role to do.
+fn turn_refusal(actor: Actor, own_readings: [Reading], saved: Lot, action: Action) -> CallError? {
   if action is :weigh(reading) and needs_relative(actor, own_readings, saved, reading) {
     return calls.forbidden(
       "You recorded the other family's weight at this handover, so a relative has to record this one."

@@ -124,7 +124,17 @@ fn sale_refusal(lot: Lot) -> CallError? {
   }
 
   if lot.ledger.takings() < max_takings { return none }
-  calls.invalid("A lot's sales can't come to more than EGP 100,000,000.")
+  too_dear()
+}
+
+// The forms for a sale and for a ruling both have this field.
+pub fn too_heavy() -> CallError {
+  calls.invalid("The lot's sales would weigh more than its pellets.", field: "weight")
+}
+
+// There's no `field` to blame once the lot has no room for any price.
+pub fn too_dear(field: Str? = none) -> CallError {
+  calls.invalid("A lot's sales can't come to more than EGP 100,000,000.", field: field)
 }
 
 pub fn no_such_sale() -> CallError {

@@ -5,6 +5,7 @@ import ../share/amounts { Amount }
 import ../share/checkpoints { Checkpoint }
 import ../share/stages { Stage }
 import ./access
+import ./actions
 import ./book
 import ./lot_record { Remark, Ruling, Settlement }
 import ./lot_view { LossView }
@@ -28,7 +29,7 @@ export mutation rule(
   var lot = access.lot_for(db, user, number, :rule(checkpoint))
   seen.check_unchanged(lot.rulings.at(checkpoint))
   if checkpoint is :pellets and ruling.weight < lot.ledger.weight_sold() {
-    fail calls.invalid("The lot's sales would weigh more than its pellets.", field: "weight")
+    fail actions.too_heavy()
   }
 
   lot.rulings.set(checkpoint, ruling)

@@ -21,9 +21,7 @@ export mutation release(user: User, edit db: State, edit tx: Tx, number: Int, se
     seen.value is some(shown) and sales.was_shown(old db, number, shown.sales)
   }
 
-  lot = access.lot_entrusted_to(db, user, number, :pay_out)
-  seen.check_unchanged(lot_view.due(lot))
-  actions.check(lot, :pay_out)
+  lot = access.lot_as_seen(db, user, number, :pay_out, seen, lot_view.due)
   (payout_number, price) = (lot.ledger.payouts.size + 1, ledger.price_of(lot.ledger.waiting))
   book.save(edit db, tx, number, paid_out(lot), :payout_released(payout_number, price))
 }

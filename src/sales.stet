@@ -4,7 +4,7 @@ import server/backend { Tx, User }
 import ../share/amounts { Kilos, Pounds, Weight }
 import ../share/sale_limits { max_takings }
 import ./access
-import ./actions { Action }
+import ./actions
 import ./book
 import ./ledger { Deal, Sale, Snapshot }
 import ./losses
@@ -22,7 +22,7 @@ export mutation record(
   claim if succeeds { book.is_fair_edit(old db, db, user, tx, number) }
   claim if succeeds { was_shown(old db, number, seen.value) }
 
-  var lot = lot_as_seen(db, user, number, :sell, seen)
+  var lot = access.lot_as_seen(db, user, number, :sell, seen, snapshot_of)
   check_room(lot, deal.weight, deal.price)
   sale = entered_by(db, user, lot.ledger.last_sale_number + 1, deal)
   lot.ledger.record(sale)
@@ -47,7 +47,7 @@ export mutation correct(
       and now.ledger.waiting.has(Sale { number: sale_number, deal, entered_by_mediator: true })
   }
 
-  var lot = lot_as_seen(db, user, number, :correct_sale(sale_number), seen)
+  var lot = access.lot_as_seen(db, user, number, :correct_sale(sale_number), seen, snapshot_of)
   place = waiting_place(lot, sale_number)
   earlier = lot.ledger.waiting[place].deal
   check_room(lot, deal.weight - earlier.weight, deal.price - earlier.price)
@@ -68,7 +68,7 @@ export mutation withdraw(
   claim if succeeds { book.is_fair_edit(old db, db, user, tx, number) }
   claim if succeeds { was_shown(old db, number, seen.value) }
 
-  var lot = lot_as_seen(db, user, number, :withdraw_sale, seen)
+  var lot = access.lot_as_seen(db, user, number, :withdraw_sale, seen, snapshot_of)
   lot.ledger.withdraw(waiting_place(lot, sale_number), reason)
   book.save(edit db, tx, number, lot, :sale_withdrawn(sale_number, reason))
 }
@@ -85,21 +85,14 @@ export mutation write_off(
   claim if succeeds { book.is_fair_edit(old db, db, user, tx, number) }
   claim if succeeds { was_shown(old db, number, seen.value) }
 
-  var lot = lot_as_seen(db, user, number, :write_off, seen)
+  var lot = access.lot_as_seen(db, user, number, :write_off, seen, snapshot_of)
   weight =
     Weight.of(losses.pellets_left(lot)) else panic("a payout that leaves none closes its lot")
   lot.outcome = :written_off(WriteOff { weight, reason })
   book.save(edit db, tx, number, lot, :written_off(WriteOff { weight, reason }))
 }
 
-// An old screen is told so first. "Nothing is left to sell" wouldn't tell someone that a relative
-// has entered the same sale.
-fn lot_as_seen(db: State, user: User, number: Int, action: Action, seen: Seen<Snapshot>) -> Lot {
-  lot = access.lot_entrusted_to(db, user, number, action)
-  seen.check_unchanged(lot.ledger.snapshot())
-  actions.check(lot, action)
-  lot
-}
+fn snapshot_of(lot: Lot) -> Snapshot { lot.ledger.snapshot() }
 
 pub spec fn was_shown(before: State, number: Int, shown: Snapshot) -> Bool {
   before.saved_lot(number) is some(was)
@@ -116,11 +109,6 @@ fn waiting_place(lot: Lot, sale_number: Int) -> Int {
 }
 
 fn check_room(lot: Lot, added_weight: Kilos, added_price: Pounds) {
-  if added_weight > losses.pellets_left(lot) {
-    fail calls.invalid("The lot's sales would weigh more than its pellets.", field: "weight")
-  }
-
-  if lot.ledger.takings() + added_price > max_takings {
-    fail calls.invalid("A lot's sales can't come to more than EGP 100,000,000.", field: "price")
-  }
+  if added_weight > losses.pellets_left(lot) { fail actions.too_heavy() }
+  if lot.ledger.takings() + added_price > max_takings { fail actions.too_dear(field: "price") }
 }
