@@ -190,13 +190,13 @@ pub fn of_loss(lot: Lot, stage: Stage) -> LossView? {
 }
 
 // In the order that they were recorded.
-pub fn of_sales(sales: Ledger) -> List<SaleView> {
-  var shown = sales.waiting.map(sale => of_sale(sale, :waiting))
-  for i, payout in sales.payouts {
+pub fn of_sales(lot_ledger: Ledger) -> List<SaleView> {
+  var shown = lot_ledger.waiting.map(sale => of_sale(sale, :waiting))
+  for i, payout in lot_ledger.payouts {
     shown += payout.sales.map(sale => of_sale(sale, :paid(i + 1)))
   }
 
-  shown += sales.withdrawals.map(it => of_sale(it.sale, :withdrawn(it.reason)))
+  shown += lot_ledger.withdrawals.map(it => of_sale(it.sale, :withdrawn(it.reason)))
   shown.sorted_by(sale => sale.number)
 }
 
@@ -225,15 +225,15 @@ pub fn due(lot: Lot) -> Due? {
   }
 }
 
-pub fn of_payouts(sales: Ledger) -> List<PayoutView> {
+pub fn of_payouts(lot_ledger: Ledger) -> List<PayoutView> {
   // The shares that are shown are those that were paid.
-  claim result.size == sales.payouts.size
+  claim result.size == lot_ledger.payouts.size
   claim every i in 0..result.size {
-    result[i].number == i + 1 and result[i].division == sales.payouts[i].division
+    result[i].number == i + 1 and result[i].division == lot_ledger.payouts[i].division
   }
 
   var shown = List<PayoutView>()
-  for i, payout in sales.payouts {
+  for i, payout in lot_ledger.payouts {
     shown.push(PayoutView {
       number: i + 1,
       sale_numbers: payout.sales.map(sale => sale.number),

@@ -43,8 +43,8 @@ pub fn shares_of(db: State, actor: Actor, lot: Lot) -> List<Share> {
 }
 
 // One family's share of each payout, and then of the sales that are waiting for one.
-fn parts_of(sales: Ledger, due: Division?, stage: Stage) -> List<(Amount, Standing)> {
-  var parts = sales.payouts.map(payout => {
+fn parts_of(lot_ledger: Ledger, due: Division?, stage: Stage) -> List<(Amount, Standing)> {
+  var parts = lot_ledger.payouts.map(payout => {
     standing: Standing = if payout.is_owed(stage) { :owed } else { :received }
     (payout.division.shares.at(stage), standing)
   })
@@ -84,10 +84,10 @@ fn owed_to(
   family_ids: PerStage<Text>,
   followed: [Stage],
   number: Int,
-  sales: Ledger,
+  lot_ledger: Ledger,
 ) -> List<Debt> {
   var owed = List<Debt>()
-  for i, payout in sales.payouts {
+  for i, payout in lot_ledger.payouts {
     for stage in followed {
       if not payout.is_owed(stage) { continue }
       owed.push(Debt {
