@@ -7,9 +7,10 @@ import ../../share/amounts { Kilos }
 import ../../src/ledger { Deal }
 import ../../src/lot_view { LotView, SaleView }
 import ../../src/sales
+import ./dialog_button { DialogButton, dialog_state }
 import ./figures { kilos, pounds }
 import ./layout { Field }
-import ./parts { FormButtons, FormDialog, NumberField, ReasonField }
+import ./parts { FormButtons, NumberField, ReasonField }
 import ./words { unmarked }
 
 pub view NewSaleCard(lot: LotView) {
@@ -37,51 +38,51 @@ pub view NewSaleCard(lot: LotView) {
   </div>
 }
 
+// Only a change since the dialog opened stops a press, since the form has the decision.
 pub view CorrectSaleButton(lot: LotView, sale: SaleView) {
   live title = say(:correct(sale.number))
-  var is_open = false
 
-  <button class="link" aria-label={@title} on.click={@is_open = true}>
-    {translate("Correct")}
-  </button>
-  if @is_open {
-    <FormDialog title={@title} on.close={@is_open = false}>
-      <CorrectionForm lot={lot} sale={sale} on.close={@is_open = false}/>
-    </FormDialog>
-  }
+  <DialogButton label={translate("Correct")} title={@title} class="link" aria-label={@title}>
+    view content(dialog) {
+      <CorrectionForm lot={lot} sale={sale} dialog={dialog}/>
+    }
+  </DialogButton>
 }
 
-view CorrectionForm(lot: LotView, sale: SaleView, on.close) {
+view CorrectionForm(lot: LotView, sale: SaleView, dialog: dialog_state) {
   live decision = calls.deciding_on(lot.snapshot)
 
   <form
     on.submit={
       await Server.sales.correct(lot.number, sale.number, @decision.seen, form)
-      await on.close()
+      dialog.close()
     }
   >
     <DealFields weight={sale.weight} saved={sale}/>
-    <FormButtons label={translate("Save")} on.cancel={on.close()}/>
+    <FormButtons label={translate("Save")} on.cancel={dialog.close()}/>
   </form>
 }
 
+// Only a change since the dialog opened stops a press, since the form has the decision.
 pub view WithdrawSaleButton(lot: LotView, sale: SaleView) {
   live title = say(:withdraw(sale.number))
-  var is_open = false
 
-  <button class="link" aria-label={@title} on.click={@is_open = true}>{say(:withdraw_this)}</button>
-  if @is_open {
-    <FormDialog title={@title} on.close={@is_open = false}>
-      <WithdrawalForm lot={lot} sale={sale} on.close={@is_open = false}/>
-    </FormDialog>
-  }
+  <DialogButton label={say(:withdraw_this)} title={@title} class="link" aria-label={@title}>
+    view content(dialog) {
+      <WithdrawalForm lot={lot} sale={sale} dialog={dialog}/>
+    }
+  </DialogButton>
 }
 
-// A sale that has been withdrawn has no button, so this closes by itself.
-view WithdrawalForm(lot: LotView, sale: SaleView, on.close) {
+view WithdrawalForm(lot: LotView, sale: SaleView, dialog: dialog_state) {
   live decision = calls.deciding_on(lot.snapshot)
 
-  <form on.submit={await Server.sales.withdraw(lot.number, sale.number, @decision.seen, form)}>
+  <form
+    on.submit={
+      await Server.sales.withdraw(lot.number, sale.number, @decision.seen, form)
+      dialog.close()
+    }
+  >
     <dl class="facts">
       <div><dt>{translate("Buyer")}</dt><dd>{sale.buyer}</dd></div>
       <div><dt>{translate("Weight")}</dt><dd>{kilos(sale.weight)}</dd></div>
@@ -89,27 +90,32 @@ view WithdrawalForm(lot: LotView, sale: SaleView, on.close) {
     </dl>
     <p>{translate("It stays in the book, but counts toward nothing.")}</p>
     <ReasonField/>
-    <FormButtons label={translate("Withdraw the sale")} on.cancel={on.close()}/>
+    <FormButtons label={translate("Withdraw the sale")} on.cancel={dialog.close()}/>
   </form>
 }
 
+// A change from before the dialog opened stops a press too, since the button has the decision.
 pub view WriteOffButton(lot: LotView) {
   live decision = calls.deciding_on(lot.snapshot)
   live title = translate("Write off the rest")
-  var is_open = false
 
-  <button on.click={@is_open = true}>{@title}</button>
-  if not @is_open { return }
-  <FormDialog title={@title} on.close={@is_open = false}>
-    <form on.submit={await Server.sales.write_off(lot.number, @decision.seen, form)}>
-      <p>{say(:closing(kilos(lot.left)))}</p>
-      for part in lot.stages if part.to_deduct > 0 {
-        <p>{say(:dropping(pounds(part.to_deduct), unmarked(part.family)))}</p>
-      }
-      <ReasonField/>
-      <FormButtons label={translate("Yes, write it off")} on.cancel={@is_open = false}/>
-    </form>
-  </FormDialog>
+  <DialogButton label={@title} title={@title}>
+    view content(dialog) {
+      <form
+        on.submit={
+          await Server.sales.write_off(lot.number, @decision.seen, form)
+          dialog.close()
+        }
+      >
+        <p>{say(:closing(kilos(lot.left)))}</p>
+        for part in lot.stages if part.to_deduct > 0 {
+          <p>{say(:dropping(pounds(part.to_deduct), unmarked(part.family)))}</p>
+        }
+        <ReasonField/>
+        <FormButtons label={translate("Yes, write it off")} on.cancel={dialog.close()}/>
+      </form>
+    }
+  </DialogButton>
 }
 
 view DealFields(weight: Kilos, saved: SaleView?) {

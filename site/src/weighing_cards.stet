@@ -1,7 +1,8 @@
 // Where a family records its weight, and corrects it while it still may.
 import messages { translate }
 import ../../src/lot_view { LotView, ReadingView }
-import ./parts { FormButtons, FormDialog, NumberField }
+import ./dialog_button { DialogButton }
+import ./parts { FormButtons, NumberField }
 import ./weight_question { WeightQuestion }
 import ./weight_saving { weight_saving }
 import ./words { checkpoint_name }
@@ -37,20 +38,17 @@ pub view WeighingCards(lot: LotView) {
   }
 }
 
+// Only a change since the dialog opened stops a press, since the form has the decision.
 pub view CorrectButton(lot: LotView, entry: ReadingView) {
-  var is_open = false
   live title = say(:correct(checkpoint_name(entry.reading.checkpoint)))
 
-  <button class="link" aria-label={@title} on.click={@is_open = true}>
-    {translate("Correct")}
-  </button>
-  if @is_open {
-    <FormDialog title={@title} on.close={@is_open = false}>
-      <WeightForm lot={lot} entry={entry} is_final={false} on.saved={@is_open = false}>
-        <FormButtons label={translate("Save")} on.cancel={@is_open = false}/>
+  <DialogButton label={translate("Correct")} title={@title} class="link" aria-label={@title}>
+    view content(dialog) {
+      <WeightForm lot={lot} entry={entry} is_final={false} on.saved={dialog.close()}>
+        <FormButtons label={translate("Save")} on.cancel={dialog.close()}/>
       </WeightForm>
-    </FormDialog>
-  }
+    }
+  </DialogButton>
 }
 
 view WeightForm(
