@@ -18,7 +18,7 @@ import ./quarter {
   settling, sold_lot, withdrawing, writing_off,
 }
 import ./roles { Role }
-import ./samples { normal_weights }
+import ./samples { Turn, handover_turns, normal_weights }
 import ./terms
 
 // This fails if a user can see or change what's another's, or use what's only for mediators. It
@@ -55,86 +55,127 @@ test "only a mediator can tell what a member's email address is" with scenarios 
   })
 }
 
-// The family weighs first at each of its handovers, on one lot once, and on another with a
-// correction.
-fn keep_weights_secret(
-  stage: Stage,
-  readings: [Reading],
-  except: [Str] = [],
-  without: Stage? = none,
-) {
-  two_worlds.run(play, worlds => {
-    quarter = Quarter()
-    var waiting = List<Waiting>()
-    for reading in readings {
-      earlier = Reading.all.count(it => Int(it.checkpoint) < Int(reading.checkpoint))
-      for is_corrected in [false, true] {
-        waiting.push(Waiting {
-          number: quarter.weighed_lot(normal_weights[..earlier]),
-          reading,
-          is_corrected,
-        })
-      }
-    }
+// One request rightly shows a hidden weight: the other family's own, at that handover. `two_worlds`
+// makes up its requests, and could hit on that one. So it runs once without that route, and once
+// without such families. The third check writes out their requests, and everyone else's, but that
+// one.
+type SecrecyCheck = other_routes | bystanders | every_weight
 
-    owner = quarter.worker(stage)
-    var outsiders =
-      Stage.all.filter(it => it != stage and without != it).map(it => quarter.worker(it))
-    outsiders.push(quarter.mediator)
-    _ = worlds.secretly_either(
-      owner: owner,
-      outsiders: outsiders,
-      () => weigh_all(owner, waiting, slip: 90, weight: 850),
-      () => weigh_all(owner, waiting, slip: 6000, weight: 600),
-    )
+// The first check tries these with every outsider. With only the bystanders, `two_worlds` finds no
+// arguments for them.
+const left_to_the_first_check: List<Text> = [
+  "POST /_calls/lots/reassign", "POST /_calls/mediation/rule", "POST /_calls/mediation/settle",
+  "POST /_calls/payouts/release", "POST /_calls/sales/record", "POST /_calls/sales/correct",
+  "POST /_calls/sales/withdraw", "POST /_calls/sales/write_off",
+]
 
-    // A right guess at the weight is refused just as a wrong one is.
-    for outsider in outsiders {
-      for it in Stage.all { _ = outsider.post_call(Server.payouts.confirm(1, 1, it)) }
-      for it in waiting {
-        _ = outsider.post_call(recording(it.number, it.reading, 1, was: 850))
-      }
-    }
-  }, except: except)
+fn keep_weights_secret(stage: Stage) {
+  turns = handover_turns.filter(turn => turn.first.stage == stage)
+  others = Stage.all.filter(it => it != stage)
+  bystanders = others.filter(it => turns.all(turn => turn.second.stage != it))
+  match each(SecrecyCheck.all) {
+    :other_routes => compare_worlds(turns, others, except: ["POST /_calls/weighing/record"])
+    :bystanders => compare_worlds(turns, bystanders, except: left_to_the_first_check)
+    :every_weight => compare_twin_lots(each(turns), is_corrected: each(false, true), others)
+  }
 }
 
-data Waiting { number: Int, reading: Reading, is_corrected: Bool }
+// The family's weight, and the slip that it may have corrected, in each of two worlds.
+data Secret { slip: Weight, weight: Weight }
 
-fn weigh_all(owner: TestClient, waiting: [Waiting], slip: Weight, weight: Weight) -> Reply {
+const secrets: List<Secret> = [Secret { slip: 90, weight: 850 }, Secret { slip: 6000, weight: 600 }]
+
+// A lot that has come to a handover, where a family is about to weigh first.
+data Waiting { number: Int, turn: Turn, is_corrected: Bool }
+
+fn waiting_lot(quarter: Quarter, turn: Turn, is_corrected: Bool) -> Waiting {
+  Waiting { number: quarter.weighed_lot(normal_weights[..turn.count]), turn, is_corrected }
+}
+
+fn weigh_all(owner: TestClient, waiting: [Waiting], secret: Secret) -> Reply {
   for it in waiting {
-    was = if it.is_corrected { some(slip) } else { none }
-    if it.is_corrected { owner.send(recording(it.number, it.reading, slip)) }
-    owner.send(recording(it.number, it.reading, weight, was))
+    was = if it.is_corrected { some(secret.slip) } else { none }
+    if it.is_corrected { owner.send(recording(it.number, it.turn.first, secret.slip)) }
+    owner.send(recording(it.number, it.turn.first, secret.weight, was))
   }
 
   owner.post_call(Server.lot_lists.unfinished())
 }
 
+// The outsiders are these families and the mediator.
+fn compare_worlds(turns: [Turn], families_outside: [Stage], except: [Str]) {
+  two_worlds.run(play, worlds => {
+    quarter = Quarter()
+    waiting = turns.flat_map(turn => [false, true].map(it => waiting_lot(quarter, turn, it)))
+    owner = quarter.worker(turns[0].first.stage)
+    outsiders = families_outside.map(it => quarter.worker(it)) + [copy quarter.mediator]
+    _ = worlds.secretly_either(
+      owner: owner,
+      outsiders: outsiders,
+      () => weigh_all(owner, waiting, secrets[0]),
+      () => weigh_all(owner, waiting, secrets[1]),
+    )
+
+    // These give `two_worlds` requests to vary.
+    for outsider in outsiders {
+      for it in Stage.all { _ = outsider.post_call(Server.payouts.confirm(1, 1, it)) }
+      for it in waiting {
+        _ = outsider.post_call(recording(it.number, it.turn.first, 1, was: secrets[0].weight))
+      }
+    }
+  }, except: except)
+}
+
+// Two lots differ only in the secret. Each outsider sends each of the six weights on both, as
+// either hidden figure, from a screen that's said to have shown nothing or any figure that's on
+// either lot.
+fn compare_twin_lots(turn: Turn, is_corrected: Bool, families_outside: [Stage]) {
+  play(() => {
+    quarter = Quarter()
+    twins = secrets.map(_ => waiting_lot(quarter, turn, is_corrected))
+    for i, secret in secrets {
+      _ = weigh_all(quarter.worker(turn.first.stage), [twins[i]], secret)
+    }
+
+    figures = normal_weights[..turn.count] + secrets.flat_map(it => [it.slip, it.weight])
+    shown: List<Weight?> = [none] + figures.map(it => some(it))
+    for stage in families_outside.map(it => some(it)) + [none] {
+      outsider = if stage is some(own) { quarter.worker(own) } else { copy quarter.mediator }
+      for reading in Reading.all {
+        for was in shown {
+          rightly_shows = reading == turn.second and stage == reading.stage and was is none
+          if rightly_shows { continue }
+          for secret in secrets {
+            replies =
+              twins.map(it => outsider.post_call(recording(it.number, reading, secret.weight, was)))
+            expect replies[0].status() == replies[1].status() and replies[0].body == replies[1].body
+          }
+        }
+      }
+
+      for twin in twins {
+        readings =
+          outsider.send(Server.lots.one(twin.number)).checkpoints.flat_map(it => it.readings)
+        expect readings[Int(turn.first)].is_sealed and readings[Int(turn.first)].weight is none
+      }
+    }
+  })
+}
+
 test "nobody else can tell what the sorters weighed until both weights are in" with scenarios {
   set_time_limit(10m)
-  keep_weights_secret(:sorting, [:sorting_out])
+  keep_weights_secret(:sorting)
 }
 
 test "nobody else can tell what the washers weighed until both weights are in" with scenarios {
   set_time_limit(10m)
-
-  // Left to itself, the test has the sorters record their own weight, which rightly shows the
-  // other.
-  keep_weights_secret(:washing, [:washing_in, :washing_out], except: [
-    "POST /_calls/weighing/record",
-  ])
+  keep_weights_secret(:washing)
 }
 
 test "nobody else can tell what the pellet makers weighed until both weights are in"
     with scenarios {
   set_time_limit(10m)
-
-  // The washers' own weight rightly shows it too, so each run leaves out either them or that route.
-  if each(false, true) {
-    keep_weights_secret(:pelleting, [:pelleting_in], without: :washing)
-  } else {
-    keep_weights_secret(:pelleting, [:pelleting_in], except: ["POST /_calls/weighing/record"])
-  }
+  keep_weights_secret(:pelleting)
 }
 
 test "a rival family can't tell what a lot sold for" with scenarios {
