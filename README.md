@@ -8,12 +8,12 @@ The app moves no money. The pellet makers hold the proceeds, and hand over the s
 
 You need Stet, and Node 22.15 or later. Start the server in this folder, where it keeps the book in data/ and prints each mail in place of sending it.
 
-    ADMIN_EMAIL=admin@example.com ADMIN_PASSWORD=a-long-password stet run --watch
+    ADMIN_EMAIL=admin@example.com ADMIN_PASSWORD=a-long-password stet run
 
-1. Open http://127.0.0.1:8081, and sign in with that address and password. The admin is also a mediator.
+1. Open http://127.0.0.1:8080, and sign in with that address and password. The admin is also a mediator.
 2. On **Terms**, press **Set the terms**, and **Save** the suggested ones. Sorting may lose 5% to 15% for a 40% share, washing 4% to 12% for 25%, and pellet making 1% to 6% for 35%. Two scales may differ by 1%.
 3. On **Families**, use **Add a family** to add Hanna for sorting, Girgis for washing and Fawzy for pellet making.
-4. Press **People**, and use **Invite someone** to put Mariam in Hanna, Youssef in Girgis and Adel in Fawzy. Give each an address such as mariam@example.com. The server prints a link for each. To act as one of them, open their link, set a password, press **Sign in with it** and sign in.
+4. Press **People**, and use **Invite someone** to put Mariam in Hanna, Youssef in Girgis and Adel in Fawzy. Give each an address such as mariam@example.com. The server prints a link for each, just after "You're invited". To act as one of them, open their link, set a password, press **Sign in with it** and sign in.
 5. As Mariam, press **Open a lot**. Enter 1000 kg of "Clear bottles", choose Girgis and Fawzy, and press **Open the lot**. Then record 900 kg for the handover to the washers.
 6. As Youssef, open **Lot 1**. Mariam's weight reads "Weighed, and hidden for now". Record 898 kg, and answer **Yes, record it**. The two agree, so 899 kg counts, and sorting reads "Lost 101 kg (10.1%)". Then record 830 kg for the next handover.
 7. As Adel, open the lot, and record 830 kg and then 800 kg of pellets, answering yes to each. Washing reads "Lost 69 kg (7.7%)", and pellet making "Lost 30 kg (3.6%)". Enter the buyer "Nile Pipes" and a price of 20000 for the 800 kg, and press **Record the sale**.
@@ -68,6 +68,6 @@ Stet's pages are experimental, and `stet doc KNOWN.pages` lists their known bugs
 
 ## The code
 
-The server is in src/. Start at lot_record.stet, which is what's saved about a lot, and ledger.stet, which is its sales and payouts. The sums are in losses.stet and shares.stet, the rules in state.stet, lot_rules.stet and history_rules.stet, and who may do what, and when, in access.stet and actions.stet. The page is in site/src/, and its Arabic in site/catalogs/ar.json. AGENTS.md says what a change has to keep to.
+The server is in src/. Start at lot_record.stet, which is what's saved about a lot, and ledger.stet, which is its sales and payouts. The sums are in losses.stet and shares.stet, the rules in state.stet, lot_rules.stet and history_rules.stet, and who may do what, and when, in access.stet and actions.stet. The page is in site/src/, and its Arabic in site/catalogs/ar.json. AGENTS.md says what a change has to keep to. While you work on it, `stet run --watch` serves the page on port 8081, so change the port in a printed link to match.
 
 The page uses Stet's look, data table, dialogs, menus, tabs, toasts, tooltips, icons and avatars. It leaves out the combobox, since a trade has few enough families for a phone's own picker, and asks about a weight without `dialog.confirm`, whose words can't follow the lot. Stet has no part for charts, so those are plain HTML and CSS.
