@@ -116,7 +116,7 @@ fn compare_worlds(turns: [Turn], families_outside: [Stage], except: [Str]) {
       () => weigh_all(owner, waiting, secrets[1]),
     )
 
-    // These give `two_worlds` requests to vary.
+    // A right guess at the weight is refused just as a wrong one is.
     for outsider in outsiders {
       for it in Stage.all { _ = outsider.post_call(Server.payouts.confirm(1, 1, it)) }
       for it in waiting {
